@@ -2,7 +2,10 @@
 
 pub module
 
+import ./src/design
 import ./src/distances
 
 pub type Distances = distances.Distances
 pub type DistanceError = distances.DistanceError
+pub type Design = design.Design
+pub type DesignError = design.DesignError

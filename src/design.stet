@@ -1,0 +1,91 @@
+// A study's design: which group each sample is in, and which samples may trade their groups.
+
+import ./numbering { number }
+
+internal data Sample { subject: Size, block: Size }
+
+// A shuffle moves groups between subjects. If no subjects are declared then each sample is its own,
+// and if no blocks are then all samples are in one.
+pub type Design {
+  // In the order in which they first appear. A group's number is its place in this list.
+  pub readonly group_names: List<Text>,
+  internal readonly samples: List<Sample>,
+  internal readonly subject_groups: List<Size>,
+
+  // A pool has the subjects that may trade groups, because they have equally many samples in each
+  // block. Any other trade would change the size of a group in some block.
+  internal readonly pools: List<List<Size>>,
+}
+
+pub type DesignError =
+  | fewer_than_two_groups
+  | wrong_number_of_blocks
+  | wrong_number_of_subjects
+  | subject_in_two_groups(Text)
+
+DesignError is Shown {
+  fn text(self) -> Text {
+    match self {
+      :fewer_than_two_groups => "there have to be at least two groups to compare"
+      :wrong_number_of_blocks => "there isn't exactly one block label for each sample"
+      :wrong_number_of_subjects => "there isn't exactly one subject label for each sample"
+      :subject_in_two_groups(subject) =>
+        "subject {subject} is in two groups. To compare within subjects, declare them as blocks"
+    }
+  }
+}
+
+// Each list has one label for each sample. Shuffles stay inside `blocks`, and move all of a
+// subject's samples together.
+pub fn Design.new(groups: [Text], blocks: [Text]? = none, subjects: [Text]? = none) -> Design
+    fails DesignError {
+  size = groups.size
+  block_of = if blocks is some(labels) {
+    number(labels).numbers
+  } else {
+    List<Size>.filled(size, 0)
+  }
+
+  subject_of = if subjects is some(labels) {
+    number(labels).numbers
+  } else {
+    List<Size>.filled_by(size, i => i)
+  }
+
+  if block_of.size != size { fail DesignError.wrong_number_of_blocks }
+  if subject_of.size != size { fail DesignError.wrong_number_of_subjects }
+
+  named = number(groups)
+  if named.labels.size < 2 { fail DesignError.fewer_than_two_groups }
+
+  // Subjects are numbered as they appear, so a new one is always the next in this list.
+  var subject_groups = List<Size>()
+  for at, subject in subject_of {
+    if subject == subject_groups.size { subject_groups.push(named.numbers[at]) }
+    if subjects is some(labels) and subject_groups[subject] != named.numbers[at] {
+      fail DesignError.subject_in_two_groups(labels[at])
+    }
+  }
+
+  samples = List.filled_by(size, at => Sample { subject: subject_of[at], block: block_of[at] })
+  pools = find_pools(samples, subject_groups.size)
+  Design { group_names: named.labels, samples, subject_groups, pools }
+}
+
+// The number of samples.
+pub fn Design.size(self) -> Size { @samples.size }
+
+// The number of each sample's group.
+pub fn Design.labeling(self) -> List<Size> {
+  @samples.map(sample => @subject_groups[sample.subject])
+}
+
+fn find_pools(samples: [Sample], subject_count: Size) -> List<List<Size>> {
+  var blocks_of = List.filled(subject_count, List<Size>())
+  for sample in samples { blocks_of[sample.subject].push(sample.block) }
+
+  kinds = number(blocks_of.map(blocks => blocks.sorted()))
+  var pools = List.filled(kinds.labels.size, List<Size>())
+  for subject, kind in kinds.numbers { pools[kind].push(subject) }
+  pools
+}
