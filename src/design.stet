@@ -1,5 +1,7 @@
 // A study's design: which group each sample is in, and which samples may trade their groups.
 
+part counting
+
 import ./numbering { number }
 
 internal data Sample { subject: Size, block: Size }

@@ -1,4 +1,5 @@
 import ./helpers { design_of }
+import ./model { Subjects, all_splits, labels_of }
 
 test "groups are numbered as they first appear" {
   design = Design.new(["wet", "dry", "wet"])
@@ -22,4 +23,31 @@ test "a design that makes no sense is refused" {
   expect Design.new(["a", "b"], blocks: []) fails :wrong_number_of_blocks
   expect design_of("aab", subjects: each("pq", "pqrs")) fails :wrong_number_of_subjects
   expect design_of("aabb", subjects: "pqqr") fails :subject_in_two_groups("q")
+}
+
+fn possible(groups: Str, blocks: Str, subjects: Str) -> Int? {
+  design_of(groups, blocks, subjects).possible_shuffles()
+}
+
+test possible {
+  "aaabbb", "", ""           => 10
+  "aaabbbb", "", ""          => 35
+  "aabbcc", "", ""           => 15
+  "abc", "", ""              => 1
+  "abababab", "11223344", "" => 8
+  "aabb", "1122", ""         => 1
+  "aaaabbbb", "", "ppqqrrss" => 3
+}
+
+test "the count is exact for as long as it fits in an Int" {
+  expect possible("ab".repeat(33), "", "") == 3_609_714_217_008_132_870
+  expect possible("ab".repeat(34), "", "") is none
+
+  // These can be labeled in 8e27 ways, but most of those only swap the groups' names.
+  expect possible("abcdefghijklmno".repeat(2), "", "") == 6_190_283_353_629_375
+}
+
+test "the count is that of the splits which trying every order finds" (subjects: Subjects) {
+  design = labels_of(subjects).design() else return
+  expect design.possible_shuffles() == all_splits(subjects).size
 }
