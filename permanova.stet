@@ -4,8 +4,11 @@ pub module
 
 import ./src/design
 import ./src/distances
+import ./src/shuffles
 
 pub type Distances = distances.Distances
 pub type DistanceError = distances.DistanceError
 pub type Design = design.Design
 pub type DesignError = design.DesignError
+pub type Shuffles = shuffles.Shuffles
+pub type Trials = shuffles.Trials

@@ -1,0 +1,50 @@
+import ./helpers { design_of }
+import ./model { Labels, Subjects, all_splits, labels_of, split_of }
+
+fn sizes_in_blocks(labels: Labels, groups: [Text]) -> Map<(Text, Text), Int> {
+  var sizes = Map<(Text, Text), Int>()
+  for at, group in groups { sizes.increment((labels.blocks[at], group)) }
+  sizes
+}
+
+test "a shuffle keeps each group's size in each block, and each subject whole" (
+  subjects: Subjects,
+  trials: u8,
+  seed: Int,
+) {
+  labels = labels_of(subjects)
+  design = labels.design() else return
+  allowed = all_splits(subjects)
+  for labeling in Shuffles(design, 1 + trials % 16, seed) {
+    groups = labeling.map(group => design.group_names[group])
+    expect sizes_in_blocks(labels, groups) == sizes_in_blocks(labels, labels.groups)
+    for at, subject in labels.subjects {
+      expect groups[at] == groups[labels.subjects.find(subject) else panic("it's in the list")]
+    }
+
+    expect allowed.has(split_of(labeling))
+  }
+}
+
+test "the observed labeling is the first of the trials" (seed: Int) {
+  design = design_of("abbabaabab")
+  trials = each(1, 2, 50)
+  labelings = Shuffles(design, trials, seed).list()
+  expect labelings.size == trials and labelings[0] == design.labeling()
+}
+
+test "a seed always gives the same shuffles, and another gives others" {
+  design = design_of("abbabaabab")
+  expect Shuffles(design, 20, 1).list() == Shuffles(design, 20, 1).list()
+  expect Shuffles(design, 20, 1).list() != Shuffles(design, 20, 2).list()
+}
+
+test "every labeling is drawn equally often" {
+  // There are 6 labelings in the first block and 3 in the second.
+  design = design_of("aabbabb", blocks: "1111222")
+  var draws = Map<List<Size>, Int>()
+  for seed in 0..9000 { draws.increment(Shuffles(design, 2, seed).list()[1]) }
+
+  // Each is expected 500 times, with a standard deviation of 22.
+  expect draws.size == 18 and draws.all((_, count) => 420 < count < 580)
+}
