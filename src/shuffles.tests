@@ -48,3 +48,24 @@ test "every labeling is drawn equally often" {
   // Each is expected 500 times, with a standard deviation of 22.
   expect draws.size == 18 and draws.all((_, count) => 420 < count < 580)
 }
+
+test "with enough trials, each possible split is tried exactly once" (subjects: Subjects) {
+  design = labels_of(subjects).design() else return
+  allowed = all_splits(subjects)
+  splits = Shuffles(design, allowed.size + each(0, 1000), 0).map(labeling => split_of(labeling))
+  expect splits.size == allowed.size and Set.of(splits) == allowed
+}
+
+// These are larger than the generated designs, and have twins that first appear out of order.
+test "no split is repeated where several groups could be swapped whole" {
+  (groups, blocks, possible) = each(
+    ("abcdabcd", "", 105),
+    ("abcccdde", "", 560),
+    ("cabbaccba", "121121222", 60),
+    ("xabbaxabcdcd", "122112331133", 4320),
+  )
+
+  design = design_of(groups, blocks)
+  splits = Shuffles(design, 10_000, 0).map(labeling => split_of(labeling))
+  expect splits.size == possible and Set.of(splits).size == possible
+}
