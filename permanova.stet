@@ -4,6 +4,7 @@ pub module
 
 import ./src/design
 import ./src/distances
+import ./src/probability
 import ./src/shuffles
 
 pub type Distances = distances.Distances
@@ -12,3 +13,6 @@ pub type Design = design.Design
 pub type DesignError = design.DesignError
 pub type Shuffles = shuffles.Shuffles
 pub type Trials = shuffles.Trials
+pub type Probability = probability.Probability
+pub type Significance = probability.Significance
+pub type Verdict = probability.Verdict

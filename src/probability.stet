@@ -1,0 +1,55 @@
+// Probabilities, kept as exact fractions, and what they say about significance.
+
+// The largest probability that counts as significant, such as 0.05.
+pub type Significance = F64 where 0.0 < it < 1.0
+
+// `count` of `out_of` trials were at least as extreme as the observed one, which is among them.
+pub data Probability { count: Int, out_of: Int } where 1 <= count <= out_of
+
+// This rounds only once, so 1 in 20 is exactly the 0.05 that a caller writes.
+pub fn Probability.value(self) -> F64 { F64(@count) / F64(@out_of) }
+
+// Shows at least two significant digits, so that a small probability never reads as zero.
+pub Probability is Shown {
+  fn text(self) -> Text {
+    leading_zeros = "{(@out_of - 1) / @count}".size - 1
+    @value().to_fixed(max(4, leading_zeros + 2))
+  }
+}
+
+pub table Verdict  | phrase: Str {
+  significant      | "significant"
+  not_significant  | "not significant"
+
+  // No data could have been significant under this design, so this says nothing about the groups.
+  too_few_shuffles | "undecided: the design has too few possible shuffles"
+
+  // The design has enough shuffles, but too few of them were asked for.
+  too_few_trials   | "undecided: too few trials were asked for"
+}
+
+// A test's probability, beside the lowest that any data could have given it.
+internal data Evidence {
+  observed: Probability,
+  lowest_for_trials: Probability,
+  lowest_for_design: Probability?,  // None if the design has too many shuffles to count.
+}
+
+internal fn Evidence.verdict(self, significance: Significance) -> Verdict {
+  if @lowest_for_design is some(lowest) and lowest.value() > significance {
+    return :too_few_shuffles
+  }
+
+  if @lowest_for_trials.value() > significance { return :too_few_trials }
+  if @observed.value() <= significance { :significant } else { :not_significant }
+}
+
+internal fn Evidence.new(observed: Probability, possible_shuffles: Int?) -> Evidence {
+  Evidence {
+    observed,
+    lowest_for_trials: one_in(observed.out_of),
+    lowest_for_design: possible_shuffles.map(possible => one_in(possible)),
+  }
+}
+
+fn one_in(out_of: Int) -> Probability { Probability { count: 1, out_of } }
