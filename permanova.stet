@@ -6,6 +6,8 @@ import ./src/design
 import ./src/distances
 import ./src/probability
 import ./src/shuffles
+import ./src/study
+import ./src/trials
 
 pub type Distances = distances.Distances
 pub type DistanceError = distances.DistanceError
@@ -16,3 +18,7 @@ pub type Trials = shuffles.Trials
 pub type Probability = probability.Probability
 pub type Significance = probability.Significance
 pub type Verdict = probability.Verdict
+pub type Options = trials.Options
+pub type Study = study.Study
+pub type SizeMismatch = study.SizeMismatch
+pub type Comparison = study.Comparison

@@ -82,6 +82,13 @@ pub fn Design.labeling(self) -> List<Size> {
   @samples.map(sample => @subject_groups[sample.subject])
 }
 
+// The number of samples in each group.
+pub fn Design.group_sizes(self) -> List<Size> {
+  var sizes = List<Size>.filled(@group_names.size, 0)
+  for group in @labeling() { sizes[group] += 1 }
+  sizes
+}
+
 fn find_pools(samples: [Sample], subject_count: Size) -> List<List<Size>> {
   var blocks_of = List.filled(subject_count, List<Size>())
   for sample in samples { blocks_of[sample.subject].push(sample.block) }

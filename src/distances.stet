@@ -45,7 +45,7 @@ pub fn Distances.from_matrix(matrix: [List<F64>]) -> Distances fails DistanceErr
   }
 
   distances = Distances.of_pairs(matrix.size, (a, b) => matrix[a][b])
-  tolerance = rounding_share * distances.largest()
+  tolerance = rounding_share * largest_in(distances.rows)
   for b, row in matrix {
     for a in 0..=b {
       if not row[a].is_finite() { fail DistanceError.not_finite(a, b) }
@@ -79,6 +79,22 @@ pub fn Distances.get(self, a: Size, b: Size) -> F64 {
   if a == b { 0.0 } else { @rows[max(a, b)][min(a, b)] }
 }
 
+// Squared distances, in rows like those of Distances. They're measured in a unit that makes the
+// largest 1, since the square of a very large or small distance doesn't fit in a float.
+internal data Squares { rows: List<List<F64>>, unit: F64 }
+
+// The squared distances between these samples, which are numbered anew by their place in the list.
+internal fn Distances.squares_among(self, samples: [Size]) -> Squares {
+  var rows = List.filled_by(samples.size, b => samples[..b].map(a => @get(a, samples[b])))
+  largest = largest_in(rows)
+  unit = if largest == 0.0 { 1.0 } else { largest }
+  for edit row in rows {
+    for edit distance in row { distance = (distance / unit).powi(2) }
+  }
+
+  Squares { rows, unit }
+}
+
 fn Distances.of_pairs(size: Size, measure: fn(Size, Size) -> F64) -> Distances {
   var distances = Distances {
     rows: List.filled_by(size, b => List.filled_by(b, a => measure(a, b))),
@@ -88,7 +104,7 @@ fn Distances.of_pairs(size: Size, measure: fn(Size, Size) -> F64) -> Distances {
     if row.find_where(d => not d.is_finite()) is some(a) { fail DistanceError.not_finite(a, b) }
   }
 
-  tolerance = rounding_share * distances.largest()
+  tolerance = rounding_share * largest_in(distances.rows)
   for b, edit row in distances.rows {
     for a, edit distance in row {
       if distance < -tolerance { fail DistanceError.negative(a, b) }
@@ -99,9 +115,9 @@ fn Distances.of_pairs(size: Size, measure: fn(Size, Size) -> F64) -> Distances {
   distances
 }
 
-fn Distances.largest(self) -> F64 {
+fn largest_in(rows: [List<F64>]) -> F64 {
   var largest = 0.0
-  for row in @rows {
+  for row in rows {
     for distance in row { largest = max(largest, distance) }
   }
 

@@ -1,0 +1,32 @@
+// Compares the distances within groups with those between them (PERMANOVA: Anderson, 2001).
+//
+// A set of samples' variation is the sum of their squared distances to their centroid. That equals
+// the sum of the squared distances between them, divided by their number, so it takes no
+// coordinates.
+
+import math
+import ./design { Design }
+import ./distances { Squares }
+import ./probability { Evidence }
+import ./trials { Options, Trial, f_ratio, run_trials }
+
+internal data Variation { explained: F64, pseudo_f: F64?, evidence: Evidence }
+
+internal fn test_variation(squares: Squares, design: Design, options: Options) -> Variation {
+  sizes = design.group_sizes()
+  (observed, evidence) =
+    run_trials(squares.rows, design, options, trial => within_groups(trial, sizes))
+
+  total = math.sum_of(squares.rows, row => math.sum(row)) / F64(design.size())
+  within = within_groups(observed, sizes)
+  Variation {
+    explained: if total == 0.0 { 0.0 } else { (total - within) / total },
+    pseudo_f: f_ratio(total - within, within, design),
+    evidence,
+  }
+}
+
+// Each row has only the earlier samples, so each pair is in the sums once.
+fn within_groups(trial: Trial, sizes: [Size]) -> F64 {
+  math.sum_of_pairs(trial.group_sums, trial.labeling, (sum, group) => sum / F64(sizes[group]))
+}
