@@ -22,3 +22,4 @@ pub type Options = trials.Options
 pub type Study = study.Study
 pub type SizeMismatch = study.SizeMismatch
 pub type Comparison = study.Comparison
+pub type PairComparison = study.PairComparison

@@ -89,6 +89,34 @@ pub fn Design.group_sizes(self) -> List<Size> {
   sizes
 }
 
+// The design of just these groups, and the samples that are in it.
+internal fn Design.restricted_to(self, groups: [Size]) -> (Design, List<Size>) {
+  var kept = List<Size>()
+  for at, group in @labeling() {
+    if groups.has(group) { kept.push(at) }
+  }
+
+  subjects = number(kept.map(at => @samples[at].subject))
+  samples = List.filled_by(kept.size, at => Sample {
+    subject: subjects.numbers[at],
+    block: @samples[kept[at]].block,
+  })
+
+  subject_groups = subjects.labels.map(
+    subject => Size(groups.find(@subject_groups[subject]) else panic("its samples were kept"))
+  )
+  pools = find_pools(samples, subject_groups.size)
+  (
+    Design {
+      group_names: groups.map(group => @group_names[group]),
+      samples,
+      subject_groups,
+      pools,
+    },
+    kept,
+  )
+}
+
 fn find_pools(samples: [Sample], subject_count: Size) -> List<List<Size>> {
   var blocks_of = List.filled(subject_count, List<Size>())
   for sample in samples { blocks_of[sample.subject].push(sample.block) }

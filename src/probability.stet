@@ -9,6 +9,10 @@ pub data Probability { count: Int, out_of: Int } where 1 <= count <= out_of
 // This rounds only once, so 1 in 20 is exactly the 0.05 that a caller writes.
 pub fn Probability.value(self) -> F64 { F64(@count) / F64(@out_of) }
 
+internal fn Probability.is_below(self, other: Probability) -> Bool {
+  i128(@count) * other.out_of < i128(other.count) * @out_of
+}
+
 // Shows at least two significant digits, so that a small probability never reads as zero.
 pub Probability is Shown {
   fn text(self) -> Text {
@@ -52,4 +56,4 @@ internal fn Evidence.new(observed: Probability, possible_shuffles: Int?) -> Evid
   }
 }
 
-fn one_in(out_of: Int) -> Probability { Probability { count: 1, out_of } }
+internal fn one_in(out_of: Int) -> Probability { Probability { count: 1, out_of } }

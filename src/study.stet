@@ -2,9 +2,10 @@
 
 import ./design { Design }
 import ./distances { Distances }
+import ./holm
 import ./probability { Probability, Verdict }
 import ./trials { Options }
-import ./variation { test_variation }
+import ./variation { Variation, test_variation }
 
 pub type Study { distances: Distances, design: Design }
 
@@ -27,6 +28,18 @@ pub data Comparison {
   verdict: Verdict,
 }
 
+// Whether two groups differ, from their samples alone. The fields are as in Comparison.
+pub data PairComparison {
+  first: Text,
+  second: Text,
+  explained: F64,
+  pseudo_f: F64?,
+  unadjusted_p: Probability,
+  adjusted_p: Probability,  // By Holm's method, for the number of pairs.
+  possible_shuffles: Int?,
+  verdict: Verdict,  // Of the adjusted probability.
+}
+
 // The distances and the design have to list the samples in the same order.
 pub fn Study.new(take distances: Distances, take design: Design) -> Study fails SizeMismatch {
   if distances.size() != design.size() {
@@ -44,7 +57,36 @@ pub fn Study.compare(self, options: Options = Options {}) -> Comparison {
     explained: variation.explained,
     pseudo_f: variation.pseudo_f,
     p: variation.evidence.observed,
-    possible_shuffles: @design.possible_shuffles(),
+    possible_shuffles: variation.possible_shuffles,
     verdict: variation.evidence.verdict(options.significance),
   }
+}
+
+// Tests every pair of groups, under the same blocks and subjects.
+pub fn Study.compare_pairs(self, options: Options = Options {}) -> List<PairComparison> {
+  names = @design.group_names
+  var tested = List<(Size, Size, Variation)>()
+  for first in 0..names.size {
+    for second in first + 1..names.size {
+      (design, samples) = @design.restricted_to([first, second])
+      tested.push(
+        (first, second, test_variation(@distances.squares_among(samples), design, options))
+      )
+    }
+  }
+
+  adjusted = holm.adjust_evidence(tested.map(((_, _, variation)) => variation.evidence))
+  List.filled_by(tested.size, at => {
+    (first, second, variation) = tested[at]
+    PairComparison {
+      first: names[first],
+      second: names[second],
+      explained: variation.explained,
+      pseudo_f: variation.pseudo_f,
+      unadjusted_p: variation.evidence.observed,
+      adjusted_p: adjusted[at].observed,
+      possible_shuffles: variation.possible_shuffles,
+      verdict: adjusted[at].verdict(options.significance),
+    }
+  })
 }

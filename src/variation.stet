@@ -10,7 +10,12 @@ import ./distances { Squares }
 import ./probability { Evidence }
 import ./trials { Options, Trial, f_ratio, run_trials }
 
-internal data Variation { explained: F64, pseudo_f: F64?, evidence: Evidence }
+internal data Variation {
+  explained: F64,
+  pseudo_f: F64?,
+  evidence: Evidence,
+  possible_shuffles: Int?,
+}
 
 internal fn test_variation(squares: Squares, design: Design, options: Options) -> Variation {
   sizes = design.group_sizes()
@@ -23,6 +28,7 @@ internal fn test_variation(squares: Squares, design: Design, options: Options) -
     explained: if total == 0.0 { 0.0 } else { (total - within) / total },
     pseudo_f: f_ratio(total - within, within, design),
     evidence,
+    possible_shuffles: design.possible_shuffles(),
   }
 }
 
