@@ -23,3 +23,5 @@ pub type Study = study.Study
 pub type SizeMismatch = study.SizeMismatch
 pub type Comparison = study.Comparison
 pub type PairComparison = study.PairComparison
+pub type SpreadComparison = study.SpreadComparison
+pub type Scatter = study.Scatter

@@ -89,6 +89,13 @@ pub fn Design.group_sizes(self) -> List<Size> {
   sizes
 }
 
+// The number of subjects in each group.
+internal fn Design.subject_counts(self) -> List<Size> {
+  var counts = List<Size>.filled(@group_names.size, 0)
+  for group in @subject_groups { counts[group] += 1 }
+  counts
+}
+
 // The design of just these groups, and the samples that are in it.
 internal fn Design.restricted_to(self, groups: [Size]) -> (Design, List<Size>) {
   var kept = List<Size>()

@@ -83,6 +83,10 @@ pub fn Distances.get(self, a: Size, b: Size) -> F64 {
 // largest 1, since the square of a very large or small distance doesn't fit in a float.
 internal data Squares { rows: List<List<F64>>, unit: F64 }
 
+internal fn Squares.get(self, a: Size, b: Size) -> F64 {
+  if a == b { 0.0 } else { @rows[max(a, b)][min(a, b)] }
+}
+
 // The squared distances between these samples, which are numbered anew by their place in the list.
 internal fn Distances.squares_among(self, samples: [Size]) -> Squares {
   var rows = List.filled_by(samples.size, b => samples[..b].map(a => @get(a, samples[b])))

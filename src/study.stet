@@ -4,6 +4,7 @@ import ./design { Design }
 import ./distances { Distances }
 import ./holm
 import ./probability { Probability, Verdict }
+import ./spread { fewest_for_accuracy, fewest_subjects, test_spread }
 import ./trials { Options }
 import ./variation { Variation, test_variation }
 
@@ -38,6 +39,28 @@ pub data PairComparison {
   adjusted_p: Probability,  // By Holm's method, for the number of pairs.
   possible_shuffles: Int?,
   verdict: Verdict,  // Of the adjusted probability.
+}
+
+// How far a group's samples are from its centroid, in the unit of the distances. It's corrected for
+// the group's size, so that small and large groups can be compared.
+pub data Scatter { group: Text, mean_distance: F64 }
+
+// Whether some groups are more scattered than others, wherever they sit.
+pub data SpreadComparison {
+  scatters: List<Scatter>,  // The most scattered group is first.
+  left_out: List<Text>,     // The groups that are too small for their spread to be tested.
+
+  // Whether a group that was tested has fewer than five subjects, which makes `p` tend to be too
+  // low.
+  is_rough: Bool,
+
+  // Distances that aren't Euclidean can give a sample a negative squared distance to its centroid.
+  // This many samples had one, and were counted as being at the centroid.
+  imaginary_count: Size,
+  f: F64?,  // None if each group's samples are all equally far from its centroid.
+  p: Probability,
+  possible_shuffles: Int?,
+  verdict: Verdict,
 }
 
 // The distances and the design have to list the samples in the same order.
@@ -89,4 +112,36 @@ pub fn Study.compare_pairs(self, options: Options = Options {}) -> List<PairComp
       verdict: adjusted[at].verdict(options.significance),
     }
   })
+}
+
+// Tests whether the groups are unequally scattered, which can make `compare` significant by itself.
+// It covers the groups that have at least three subjects, and is none unless two groups do.
+pub fn Study.compare_spread(self, options: Options = Options {}) -> SpreadComparison? {
+  var groups = List<Size>(), left_out = List<Text>()
+  for group, count in @design.subject_counts() {
+    if count >= fewest_subjects {
+      groups.push(group)
+    } else {
+      left_out.push(@design.group_names[group])
+    }
+  }
+
+  if groups.size < 2 { return none }
+  (design, samples) = @design.restricted_to(groups)
+  dispersion = test_spread(@distances.squares_among(samples), design, options)
+  scatters = List.filled_by(groups.size, at => Scatter {
+    group: design.group_names[at],
+    mean_distance: dispersion.scatters[at],
+  })
+
+  SpreadComparison {
+    scatters: scatters.sorted_by(scatter => -scatter.mean_distance),
+    left_out,
+    is_rough: design.subject_counts().any(count => count < fewest_for_accuracy),
+    imaginary_count: dispersion.imaginary_count,
+    f: dispersion.f,
+    p: dispersion.evidence.observed,
+    possible_shuffles: design.possible_shuffles(),
+    verdict: dispersion.evidence.verdict(options.significance),
+  }
 }

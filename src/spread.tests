@@ -1,0 +1,129 @@
+import random
+import ./distances { Distances }
+import ./helpers { design_of, is_near, on_line }
+import ./probability { Probability }
+import ./shuffles { Shuffles }
+import ./study { SpreadComparison, Study }
+
+type Point = List<F64>
+
+fn euclidean(a: Point, b: Point) -> F64 {
+  math.sum_of_pairs(a, b, (x, y) => (x - y) * (x - y)).sqrt()
+}
+
+fn cloud(edit rng: random.Rng, size: Size, dimensions: Size) -> List<Point> {
+  List.filled_by(size, _ => List.filled_by(dimensions, _ => rng.normal()))
+}
+
+fn spread_of(study: Study, options: Options = Options {}) -> SpreadComparison {
+  study.compare_spread(options) else panic("the groups are large enough")
+}
+
+test "on a line, it's Levene's test" {
+  // The distances to the centroids are 1, 0, 1 and 4, 0, 4, before the correction by √(3/2).
+  result = spread_of(on_line([1.0, 2.0, 3.0, 16.0, 20.0, 24.0], "aaabbb"))
+  expect is_near(result.f, 6.0 / (34.0 / 3.0 / 4.0))
+  expect result.scatters.map(scatter => scatter.group) == ["b", "a"]
+  expect is_near(result.scatters[0].mean_distance, 8.0 / 3.0 * F64(1.5).sqrt())
+  expect result.verdict == :too_few_shuffles and result.imaginary_count == 0
+}
+
+test "a difference in spread is told apart from one in place" {
+  var rng = random.new(1)
+  places = List.filled_by(30, _ => rng.normal())
+  options = Options { trials: 200 }
+
+  apart = on_line(List.filled_by(30, at => places[at] + F64(at % 2 * 50)), "ab".repeat(15))
+  expect apart.compare(options).verdict == :significant
+  expect spread_of(apart, options).verdict == :not_significant
+
+  wider = on_line(List.filled_by(30, at => places[at] * F64(1 + at % 2 * 5)), "ab".repeat(15))
+  expect wider.compare(options).verdict == :not_significant
+  expect spread_of(wider, options).verdict == :significant
+  expect spread_of(wider, options).scatters[0].group == "b"
+}
+
+// Each point, less the mean of its group's points.
+fn residuals(points: [Point], labeling: [Size]) -> List<Point> {
+  List.filled_by(points.size, at => List.filled_by(points[at].size, axis => {
+    own = List
+      .filled_by(points.size, other => other)
+      .filter(other => labeling[other] == labeling[at])
+    points[at][axis] - math.sum_of(own, other => points[other][axis]) / F64(own.size)
+  }))
+}
+
+// Levene's F from coordinates, for samples that are each their own subject.
+fn plain_f(points: [Point], labeling: [Size]) -> F64 {
+  offsets = residuals(points, labeling)
+  radii = List.filled_by(points.size, at => {
+    size = F64(labeling.count(group => group == labeling[at]))
+    List.filled(1, (math.dot(offsets[at], offsets[at]) * size / (size - 1.0)).sqrt())
+  })
+
+  total = math.sum_of(residuals(radii, labeling.map(_ => Size(0))), offset => offset[0].powi(2))
+  within = math.sum_of(residuals(radii, labeling), offset => offset[0].powi(2))
+  groups = Set.of(labeling).size
+  (total - within) / F64(groups - 1) / (within / F64(points.size - groups))
+}
+
+test "it agrees with coordinates, however far each group is moved" (seed: Int, moves: [i8; 3]) {
+  design = design_of("abcabcabcaab", blocks: "111111222222")
+  labeling = design.labeling()
+  var rng = random.new(seed)
+  points = cloud(edit rng, 12, 2)
+  moved = List.filled_by(12, at => points[at].map(x => x + F64(moves[labeling[at]])))
+  result =
+    spread_of(Study(Distances.between(moved, euclidean), design), Options { trials: 12, seed })
+
+  offsets = residuals(points, labeling)
+  scores = Shuffles(design, 12, seed).map(shuffled => plain_f(offsets, shuffled))
+  expect is_near(result.f, scores[0])
+  expect result.p == Probability { count: scores.count(f => f >= scores[0] - 1e-9), out_of: 12 }
+}
+
+// In many dimensions, a test that ignored the pull of a small group on its own centroid would call
+// that group tighter most of the time.
+test "a small group isn't mistaken for a tight one" {
+  set_time_limit(120s)
+  var rng = random.new(1), alarms = 0
+  for seed in 0..1000 {
+    study = Study(
+      Distances.between(cloud(edit rng, 20, 60), euclidean),
+      design_of("aaaa" + "b".repeat(16)),
+    )
+    if spread_of(study, Options { trials: 20, significance: 0.1, seed }).verdict == :significant {
+      alarms += 1
+    }
+  }
+
+  // 100 are expected, with a standard deviation of 10.
+  expect 70 <= alarms <= 130
+}
+
+test "groups that are too small are named and left out" {
+  places = [1.0, 2.0, 3.0, 50.0, 60.0, 16.0, 20.0, 24.0]
+  result = spread_of(on_line(places, "aaaccbbb"))
+  expect result.left_out == ["c"] and is_near(result.f, 36.0 / 17.0)
+  expect on_line(places, "aaaccbbb", subjects: "ppqrstuv").compare_spread() is none
+}
+
+test "a check of very small groups says that it's rough" {
+  places = List.filled_by(10, at => F64(at))
+  expect spread_of(on_line(places, "aaaabbbbbb")).is_rough
+  expect not spread_of(on_line(places, "aaaaabbbbb")).is_rough
+}
+
+test "rounding isn't taken for a difference in spread" {
+  distance = each(0.0, 0.1)
+  result = spread_of(Study(Distances.between([0; 8], (_, _) => distance), design_of("aaabbbbb")))
+  expect result.f is none and result.p == Probability { count: 56, out_of: 56 }
+}
+
+test "a sample that no Euclidean space could hold is counted" {
+  // Samples 0 and 2 are further apart than the way through sample 1.
+  places = [0.0, 1.0, 2.0, 10.0, 10.0, 11.0]
+  result =
+    spread_of(Study(Distances.between(places, (a, b) => (a - b) * (a - b)), design_of("aaabbb")))
+  expect result.imaginary_count == 1 and result.f is some(f) and f > 0.0
+}
