@@ -1,27 +1,50 @@
 // Tests whether labeled groups really differ, using only the distances between samples.
+//
+//     distances = Distances.between(samples, measure)
+//     design = Design(treatments, blocks: sites)
+//     report = permanova.analyze(Study(distances, design))
 
 pub module
 
 import ./src/design
 import ./src/distances
 import ./src/probability
+import ./src/report
 import ./src/shuffles
-import ./src/study
+import ./src/study as studies
 import ./src/trials
 
+// What goes in.
 pub type Distances = distances.Distances
-pub type DistanceError = distances.DistanceError
 pub type Design = design.Design
-pub type DesignError = design.DesignError
-pub type Shuffles = shuffles.Shuffles
-pub type Trials = shuffles.Trials
-pub type Probability = probability.Probability
-pub type Significance = probability.Significance
-pub type Verdict = probability.Verdict
+pub type Study = studies.Study
 pub type Options = trials.Options
-pub type Study = study.Study
-pub type SizeMismatch = study.SizeMismatch
-pub type Comparison = study.Comparison
-pub type PairComparison = study.PairComparison
-pub type SpreadComparison = study.SpreadComparison
-pub type Scatter = study.Scatter
+pub type Trials = shuffles.Trials
+pub type Significance = probability.Significance
+
+// Why it may be refused.
+pub type DistanceError = distances.DistanceError
+pub type DesignError = design.DesignError
+pub type SizeMismatch = studies.SizeMismatch
+
+// What comes out.
+pub type Report = report.Report
+pub type Comparison = studies.Comparison
+pub type PairComparison = studies.PairComparison
+pub type SpreadComparison = studies.SpreadComparison
+pub type Scatter = studies.Scatter
+pub type Probability = probability.Probability
+pub type Verdict = probability.Verdict
+
+// The labelings that the tests try, for use with a statistic of your own.
+pub type Shuffles = shuffles.Shuffles
+
+// Compares the groups, each pair of them and their spread. Study has a method for each of those.
+pub fn analyze(study: Study, options: Options = Options {}) -> Report {
+  Report {
+    significance: options.significance,
+    overall: study.compare(options),
+    pairs: study.compare_pairs(options),
+    spread: study.compare_spread(options),
+  }
+}

@@ -1,0 +1,25 @@
+import system { FakeLog, FakeStdout }
+
+test "grazing changes the meadow, and mowing doesn't" {
+  var stdout = FakeStdout.new()
+  code = with Console = edit stdout, Log = FakeLog.new() { main() }
+  expect code == 0
+  expect stdout.out.utf8_lossy() == """
+    Difference between groups, at the 0.05 level: significant
+    The labels explain 28.6% of the variation.
+    pseudo-F = 4.21, p = 0.00010 (1 of 10,000, from random shuffles)
+
+    Pair             Explained       p  Adjusted p
+    fenced / mown         1.4%  0.7083      0.7083  not significant
+    fenced / grazed      29.3%  0.0015      0.0046  significant
+    mown / grazed        33.3%  0.0015      0.0046  significant
+
+    Difference in spread: not significant
+    F = 0.16, p = 0.7429 (7,429 of 10,000, from random shuffles)
+    Group   Mean distance to centroid
+    mown                        0.131
+    fenced                      0.124
+    grazed                      0.115
+
+    """
+}

@@ -1,0 +1,48 @@
+import ./src/helpers { on_line }
+import ./src/model { Subjects, labels_of }
+
+test "a report says what a small design can't decide" {
+  report = analyze(on_line([1.0, 2.0, 3.0, 16.0, 20.0, 24.0, 9.0], "aaabbbc", blocks: "1111112"))
+  expect "{report}" == """
+    Difference between groups, at the 0.05 level: undecided: the design has too few possible shuffles
+    The labels explain 93.5% of the variation.
+    pseudo-F = 28.79, p = 0.1000 (1 of 10, from every possible shuffle)
+
+    Pair   Explained       p  Adjusted p
+    a / b      93.5%  0.1000      0.3000  undecided: the design has too few possible shuffles
+    a / c      94.8%  1.0000      1.0000  undecided: the design has too few possible shuffles
+    b / c      73.9%  1.0000      1.0000  undecided: the design has too few possible shuffles
+
+    Difference in spread: undecided: the design has too few possible shuffles
+    F = 2.12, p = 0.4000 (4 of 10, from every possible shuffle)
+    Group  Mean distance to centroid
+    b                           3.27
+    a                          0.816
+    c              too small to test
+    A group has fewer than five subjects, so this p may be too low.
+    """
+}
+
+test "a report warns when spread could explain the difference" {
+  places = List.filled_by(20, at => F64(if at < 10 { at } else { 20 * at }))
+  report = analyze(on_line(places, "a".repeat(10) + "b".repeat(10)), Options { trials: 100 })
+  expect "{report}".ends_with("The groups may differ only in spread, and not in where they sit.")
+}
+
+test "a report says when spread wasn't tested" {
+  expect "{analyze(on_line([1.0, 2.0, 3.0, 4.0], "aabb"))}".contains("spread: not tested")
+}
+
+test "any distances at all give a report with only real numbers" (
+  subjects: Subjects,
+  values: List<F64>,
+  options: Options,
+) {
+  labels = labels_of(subjects)
+  design_to_test = labels.design() else return
+  usable = values.filter(value => value.is_finite()).map(value => value.abs()) + [1.0]
+  samples = List.filled_by(labels.groups.size, at => at)
+  measured = Distances.between(samples, (a, b) => usable[(a * 7 + b) % usable.size])
+  text = "{analyze(Study(measured, design_to_test), options)}"
+  expect not text.contains("NaN") and not text.contains("Infinity")
+}

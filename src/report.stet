@@ -1,0 +1,91 @@
+// All of a study's results together, and how they read.
+
+import unicode
+import ./probability { Probability, Significance }
+import ./study { Comparison, PairComparison, SpreadComparison }
+
+pub data Report {
+  significance: Significance,
+  overall: Comparison,
+  pairs: List<PairComparison>,
+  spread: SpreadComparison?,  // None unless two groups have at least three subjects.
+}
+
+pub Report is Shown {
+  fn text(self) -> Text {
+    var sections = [overall_text(@overall, @significance), pairs_text(@pairs), spread_text(@spread)]
+    if @overall.verdict is :significant and @spread?.verdict == :significant {
+      sections[2].add("\nThe groups may differ only in spread, and not in where they sit.")
+    }
+
+    sections.join("\n\n")
+  }
+}
+
+fn overall_text(overall: Comparison, significance: Significance) -> Text {
+  """
+    Difference between groups, at the {significance} level: {overall.verdict.phrase}
+    The labels explain {percent(overall.explained)} of the variation.
+    {ratio_text("pseudo-F", overall.pseudo_f)}{probability_text(overall.p, overall.possible_shuffles)}
+    """
+}
+
+fn pairs_text(pairs: [PairComparison]) -> Text {
+  var rows: List<List<Text>> = [["Pair", "Explained", "p", "Adjusted p"]]
+  for pair in pairs {
+    rows.push([
+      "{pair.first} / {pair.second}",
+      percent(pair.explained),
+      "{pair.unadjusted_p}",
+      "{pair.adjusted_p}",
+      pair.verdict.phrase,
+    ])
+  }
+
+  unicode.format_table(rows, [:left, :right, :right, :right]).trim_end()
+}
+
+fn spread_text(checked: SpreadComparison?) -> Text {
+  spread = checked
+    else return "Difference in spread: not tested, as that takes two groups of at least three subjects"
+  var rows: List<List<Text>> = [["Group", "Mean distance to centroid"]]
+  for scatter in spread.scatters {
+    rows.push([scatter.group, three_digits(scatter.mean_distance)])
+  }
+
+  for group in spread.left_out { rows.push([group, "too small to test"]) }
+
+  var lines: List<Text> = [
+    "Difference in spread: {spread.verdict.phrase}",
+    ratio_text("F", spread.f) + probability_text(spread.p, spread.possible_shuffles),
+    unicode.format_table(rows, [:left, :right]).trim_end(),
+  ]
+
+  if spread.is_rough {
+    lines.push("A group has fewer than five subjects, so this p may be too low.")
+  }
+
+  if spread.imaginary_count > 0 {
+    samples = spread.imaginary_count.with_noun("sample", "samples")
+    lines.push("The distances aren't Euclidean, so {samples} had to be counted as at the centroid.")
+  }
+
+  lines.join("\n")
+}
+
+fn ratio_text(name: Str, ratio: F64?) -> Text {
+  if ratio is some(value) { "{name} = {value.to_fixed(2)}, " } else { "" }
+}
+
+fn probability_text(p: Probability, possible_shuffles: Int?) -> Text {
+  source = if possible_shuffles == p.out_of { "every possible shuffle" } else { "random shuffles" }
+  "p = {p} ({p.count.with_commas()} of {p.out_of.with_commas()}, from {source})"
+}
+
+fn percent(share: F64) -> Text { "{(100.0 * share).round_to(1).to_fixed(1)}%" }
+
+// Distances can be in any unit, so no fixed number of places suits them.
+fn three_digits(distance: F64) -> Text {
+  if distance == 0.0 { return "0" }
+  distance.to_fixed((2.0 - distance.log10().floor()).to_int_clamped(0, 100))
+}
