@@ -1,5 +1,6 @@
 // Repeats a comparison with the labels shuffled, and counts how often it's as extreme.
 
+import parallel
 import ./design { Design }
 import ./probability { Evidence, Probability, Significance }
 import ./shuffles { Shuffles, Trials }
@@ -7,6 +8,14 @@ import ./shuffles { Shuffles, Trials }
 // Labelings that tie in exact arithmetic can differ by rounding, and missing those ties would make
 // a result look more unusual than it is. Scores that agree to this share are taken as equal.
 const tie_share = 1e-10
+
+// How many trials share one pass over the matrix.
+const lanes = 16
+
+// How many labelings are held at once, to be shared among the cores.
+const round_size = 64 * lanes
+
+type Lanes = [F64; lanes]
 
 pub data Options { trials: Trials = 10_000, significance: Significance = 0.05, seed: Int = 0 }
 
@@ -22,27 +31,60 @@ internal fn run_trials(
   unexplained: pure fn(Trial) -> F64,
 ) -> (Trial, Evidence) {
   var shuffles = Shuffles(design, options.trials, options.seed)
-  observed = trial_of(matrix, shuffles.next() else panic("there's always an observed labeling"))
+  [observed] = trials_of(matrix, next_labelings(edit shuffles, 1))
+    else panic("there's always an observed labeling")
   limit = unexplained(observed) * (1.0 + tie_share)
 
-  var count = 1, out_of = 1
-  for labeling in take shuffles {
-    if unexplained(trial_of(matrix, labeling)) <= limit { count += 1 }
-    out_of += 1
+  out_of = shuffles.total
+  var count = 1
+  for _ in 1..out_of by round_size {
+    labelings = next_labelings(edit shuffles, round_size)
+    counts = parallel.map(labelings.chunks(lanes).list(), batch => {
+      trials_of(matrix, batch).count(trial => unexplained(trial) <= limit)
+    })
+
+    count += counts.sum()
   }
 
   (observed, Evidence(Probability { count, out_of }, design.possible_shuffles()))
 }
 
-fn trial_of(matrix: [List<F64>], take labeling: List<Size>) -> Trial {
-  var group_sums = List.filled(matrix.size, 0.0)
-  for a, row in matrix {
-    for b, value in row {
-      if labeling[a] == labeling[b] { group_sums[a] += value }
+fn next_labelings(edit shuffles: Shuffles, most: Size) -> List<List<Size>> {
+  var labelings = List<List<Size>>()
+  while labelings.size < most and shuffles.next() is some(labeling) { labelings.push(labeling) }
+  labelings
+}
+
+// Works out several trials side by side, one in each lane, so that the matrix is read once for all.
+fn trials_of(matrix: [List<F64>], labelings: [List<Size>]) -> List<Trial> {
+  require labelings.size <= lanes
+
+  // Groups are held as floats, so that comparing them gives a mask as wide as the sums.
+  var groups = List.filled(matrix.size, [0.0; lanes])
+  for lane, labeling in labelings {
+    for sample, group in labeling { groups[sample][lane] = F64(group) }
+  }
+
+  sums =
+    List.filled_by(matrix.size, sample => sums_in_group(matrix[sample], groups[sample], groups))
+  List.filled_by(labelings.size, lane => Trial {
+    labeling: labelings[lane],
+    group_sums: sums.map(row => row[lane]),
+  })
+}
+
+// In each lane, adds up the row's values for the samples that are in the group `own`.
+simd fn sums_in_group(row: [F64], own: Lanes, groups: [Lanes]) -> Lanes {
+  require row.size <= groups.size
+
+  var sums = [0.0; lanes]
+  for sample, value in row {
+    for lane in 0..lanes {
+      sums[lane] += if groups[sample][lane] == own[lane] { value } else { 0.0 }
     }
   }
 
-  Trial { labeling, group_sums }
+  sums
 }
 
 // The ratio of an analysis of variance, or none if nothing varies within the groups.

@@ -1,0 +1,36 @@
+// Times each test, with the default 10,000 trials, on made-up samples in equal groups. Its
+// arguments are the number of samples and the number of groups.
+import math
+import permanova { Design, Distances, Study }
+import random
+
+fn timed(name: Str, work: fn() -> Text) {
+  start = Clock.monotonic()
+  outcome = work()
+  Console.print("{name}: {outcome}, in {(Clock.monotonic() - start).float_seconds().to_fixed(2)} s")
+}
+
+fn main() -> u8 {
+  [some(size), some(groups)] = Env.args().map(arg => arg.to_int()) else return usage()
+  if not (2 <= groups <= size) { return usage() }
+
+  var rng = random.new(1)
+  points = List.filled_by(size, _ => List.filled_by(8, _ => rng.normal()))
+  distances = Distances.between(points, (a, b) => math.sum_of_pairs(a, b, (x, y) => (x - y).abs()))
+  study = Study(distances, Design(List.filled_by(size, at => "group {at % groups}")))
+
+  timed("overall", () => "p = {study.compare().p}")
+  timed("pairs", () => "{study.compare_pairs().count(pair => pair.verdict is :significant)} differ")
+  timed("spread", () => if study.compare_spread() is some(spread) {
+    "p = {spread.p}"
+  } else {
+    "none"
+  })
+
+  0
+}
+
+fn usage() -> u8 {
+  Log.line("usage: bench SAMPLES GROUPS")
+  2
+}
