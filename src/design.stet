@@ -1,6 +1,6 @@
 // A study's design: which group each sample is in, and which samples may trade their groups.
 
-part counting
+part counting, trading
 
 import ./numbering { number }
 
@@ -17,6 +17,23 @@ pub type Design {
   // A pool has the subjects that may trade groups, because they have equally many samples in each
   // block. Any other trade would change the size of a group in some block.
   internal readonly pools: List<List<Size>>,
+}
+  claim every pool in @pools { is_pool(@samples, pool) }
+
+internal spec fn samples_of(samples: [Sample], subject: Int, block: Int) -> Int {
+  samples.count(sample => sample.subject == subject and sample.block == block)
+}
+
+internal spec fn are_alike(samples: [Sample], a: Int, b: Int) -> Bool {
+  every block: Size {
+    samples_of(samples, a, block) == samples_of(samples, b, block)
+  }
+}
+
+internal spec fn is_pool(samples: [Sample], pool: [Size]) -> Bool {
+  every a in pool {
+    every b in pool { are_alike(samples, a, b) }
+  }
 }
 
 pub type DesignError =
@@ -41,6 +58,24 @@ DesignError is Shown {
 // subject's samples together.
 pub fn Design.new(groups: [Text], blocks: [Text]? = none, subjects: [Text]? = none) -> Design
     fails DesignError {
+  // The design has the caller's own groups, blocks and subjects.
+  claim if succeeds {
+    result.samples.size == groups.size and every at, sample in result.samples {
+      result.group_names[result.subject_groups[sample.subject]] == groups[at]
+    }
+  }
+
+  claim if succeeds {
+    every a, one in result.samples {
+      every b, other in result.samples {
+        (one.block == other.block)
+            == (if blocks is some(labels) { labels[a] == labels[b] } else { true })
+          and (one.subject == other.subject)
+            == (if subjects is some(labels) { labels[a] == labels[b] } else { a == b })
+      }
+    }
+  }
+
   size = groups.size
   block_of = if blocks is some(labels) {
     number(labels).numbers
@@ -63,6 +98,9 @@ pub fn Design.new(groups: [Text], blocks: [Text]? = none, subjects: [Text]? = no
   // Subjects are numbered as they appear, so a new one is always the next in this list.
   var subject_groups = List<Size>()
   for at, subject in subject_of {
+    invariant subjects is not none or subject_groups.size == at
+    invariant every done in 0..at { subject_groups.get(subject_of[done]) == named.numbers[done] }
+
     if subject == subject_groups.size { subject_groups.push(named.numbers[at]) }
     if subjects is some(labels) and subject_groups[subject] != named.numbers[at] {
       fail DesignError.subject_in_two_groups(labels[at])
@@ -125,11 +163,29 @@ internal fn Design.restricted_to(self, groups: [Size]) -> (Design, List<Size>) {
 }
 
 fn find_pools(samples: [Sample], subject_count: Size) -> List<List<Size>> {
+  claim every pool in result { is_pool(samples, pool) }
+
   var blocks_of = List.filled(subject_count, List<Size>())
-  for sample in samples { blocks_of[sample.subject].push(sample.block) }
+  for at, sample in samples {
+    invariant blocks_of.size == subject_count
+    invariant every subject, blocks in blocks_of {
+      every block: Size {
+        blocks.count_of(block) == samples_of(samples[..at], subject, block)
+      }
+    }
+
+    blocks_of[sample.subject].push(sample.block)
+  }
 
   kinds = number(blocks_of.map(blocks => blocks.sorted()))
   var pools = List.filled(kinds.labels.size, List<Size>())
-  for subject, kind in kinds.numbers { pools[kind].push(subject) }
+  for subject, kind in kinds.numbers {
+    invariant every at, pool in pools {
+      every member in pool { member < subject_count and kinds.numbers[member] == at }
+    }
+
+    pools[kind].push(subject)
+  }
+
   pools
 }

@@ -6,8 +6,23 @@ internal data Numbering<Label: Key + Copy + Owned> {
 }
 
 internal fn number<Label: Key + Copy + Owned>(items: [Label]) -> Numbering<Label> {
+  claim result.numbers.size == items.size
+  claim every at, item in items {
+    result.numbers[at] < result.labels.size and result.labels[result.numbers[at]] == item
+  }
+
+  claim every a in 0..items.size {
+    every b in 0..items.size {
+      (result.numbers[a] == result.numbers[b]) == (items[a] == items[b])
+    }
+  }
+
   var known = Map<Label, Size>(), labels = List<Label>(), numbers = List<Size>()
-  for item in items {
+  for at, item in items {
+    invariant numbers.size == at
+    invariant every label, place in known { place < labels.size and labels[place] == label }
+    invariant every done in 0..at { known.get(items[done]) == numbers[done] }
+
     if known.get(item) is some(number) {
       numbers.push(number)
     } else {

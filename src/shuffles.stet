@@ -1,7 +1,7 @@
 // The labelings that a test tries.
 
 import random
-import ./design { Design }
+import ./design { Design, Sample, have_same_sizes, size_in_block }
 import ./tour { Tour }
 
 // How many labelings to try, including the observed one.
@@ -16,6 +16,14 @@ pub type Shuffles {
   method: Method,
   done: Int,
   pub readonly total: Trials,
+}
+  claim 0 <= @done and (@done > 0 or @subject_groups == @design.subject_groups)
+  claim have_same_sizes(@design.samples, @subject_groups, @design.subject_groups)
+
+// How many of a block's samples a labeling puts in a group.
+spec fn labeled_in_block(samples: [Sample], labeling: [Size], group: Int, block: Int) -> Int {
+  range_list(0, min(samples.size, labeling.size))
+    .count(at => samples[at].block == block and labeling[at] == group)
 }
 
 // The observed labeling comes first. If there are enough trials for all the possible shuffles then
@@ -32,6 +40,34 @@ pub fn Shuffles.new(design: Design, trials: Trials, seed: Int) -> Shuffles {
 
 pub Shuffles is Iterator {
   fn next(edit self) -> List<Size>? {
+    claim (result is none) == (old @done >= @total)
+
+    // The first trial is the observed labeling.
+    claim if result is some(labeling) and old @done == 0 {
+      every at, sample in @design.samples {
+        @design.subject_groups.get(sample.subject) == labeling[at]
+      }
+    }
+
+    // Every group keeps its size in every block.
+    claim if result is some(labeling) {
+      every group: Size {
+        every block: Size {
+          labeled_in_block(@design.samples, labeling, group, block)
+            == size_in_block(@design.samples, @design.subject_groups, group, block)
+        }
+      }
+    }
+
+    // No subject is split.
+    claim if result is some(labeling) {
+      labeling.size == @design.samples.size and every a, one in @design.samples {
+        every b, other in @design.samples {
+          one.subject != other.subject or labeling[a] == labeling[b]
+        }
+      }
+    }
+
     if @done >= @total { return none }
     if @done > 0 {
       match edit @method {
@@ -41,13 +77,46 @@ pub Shuffles is Iterator {
     }
 
     @done += 1
-    @design.samples.map(sample => @subject_groups[sample.subject])
+    labeling = @design.samples.map(sample => @subject_groups[sample.subject])
+    prove every group: Size {
+      every block: Size {
+        labeled_in_block(@design.samples, labeling, group, block)
+          == size_in_block(@design.samples, @subject_groups, group, block)
+      }
+    } by {
+      labels_follow_subjects(@design.samples, @subject_groups, labeling, group, block)
+    }
+
+    labeling
   }
 }
 
 // A Fisher-Yates shuffle of each pool.
 fn shuffle(design: Design, edit subject_groups: [Size], edit rng: random.Rng) {
+  claim have_same_sizes(design.samples, subject_groups, old subject_groups)
+
   for pool in design.pools {
-    for seat in 1..pool.size { subject_groups.swap(pool[seat], pool[rng.below(seat + 1)]) }
+    invariant have_same_sizes(design.samples, subject_groups, old subject_groups)
+
+    for seat in 1..pool.size {
+      invariant have_same_sizes(design.samples, subject_groups, old subject_groups)
+
+      design.trade(pool, seat, rng.below(seat + 1), edit subject_groups)
+    }
   }
+}
+
+// Counting by each sample's label is the same as counting by its subject's group.
+proof fn labels_follow_subjects(
+  samples: [Sample],
+  subject_groups: [Size],
+  labeling: [Size],
+  group: Int,
+  block: Int,
+) {
+  require labeling.size == samples.size
+  require every at, sample in samples { subject_groups.get(sample.subject) == labeling[at] }
+
+  claim labeled_in_block(samples, labeling, group, block)
+    == size_in_block(samples, subject_groups, group, block)
 }

@@ -5,7 +5,7 @@
 // swapped whole without changing the split, so it skips any word in which twins first appear out of
 // order.
 
-import ./design { Design }
+import ./design { Design, have_same_sizes, is_pool }
 import ./numbering { number }
 
 internal type Tour {
@@ -34,17 +34,21 @@ internal fn Tour.new(design: Design) -> Tour {
 // Moves on to the next split. As on an odometer, a pool that has run out of orders starts again,
 // and the one before it moves on.
 internal fn Tour.advance(self, design: Design, edit subject_groups: [Size]) {
+  claim have_same_sizes(design.samples, subject_groups, old subject_groups)
+
   var sizes_before = List.filled(@alphabet.size, 0)
   for group in subject_groups { sizes_before[group] += 1 }
 
   for pool in reverse design.pools {
+    invariant have_same_sizes(design.samples, subject_groups, old subject_groups)
+
     if @find_trade(pool, subject_groups, edit sizes_before) is some((seat, later_seat)) {
-      subject_groups.swap(pool[seat], pool[later_seat])
-      @sort_from(seat + 1, pool, edit subject_groups)
+      design.trade(pool, seat, later_seat, edit subject_groups)
+      @sort_from(seat + 1, design, pool, edit subject_groups)
       return
     }
 
-    @sort_from(0, pool, edit subject_groups)
+    @sort_from(0, design, pool, edit subject_groups)
   }
 }
 
@@ -75,13 +79,27 @@ fn Tour.find_trade(
 }
 
 // Puts the pool's groups in alphabetical order, from one seat on.
-fn Tour.sort_from(self, first_seat: Size, pool: [Size], edit subject_groups: [Size]) {
+fn Tour.sort_from(
+  self,
+  first_seat: Size,
+  design: Design,
+  pool: [Size],
+  edit subject_groups: [Size],
+) {
+  proved require is_pool(design.samples, pool)
+
+  claim have_same_sizes(design.samples, subject_groups, old subject_groups)
+
   var next_seat = first_seat
   for group in @alphabet {
+    invariant have_same_sizes(design.samples, subject_groups, old subject_groups)
+
     unsorted = next_seat
     for seat in unsorted..pool.size {
+      invariant have_same_sizes(design.samples, subject_groups, old subject_groups)
+
       if subject_groups[pool[seat]] == group {
-        subject_groups.swap(pool[next_seat], pool[seat])
+        design.trade(pool, next_seat, seat, edit subject_groups)
         next_seat += 1
       }
     }
