@@ -136,6 +136,18 @@ internal fn Design.subject_counts(self) -> List<Size> {
 
 // The design of just these groups, and the samples that are in it.
 internal fn Design.restricted_to(self, groups: [Size]) -> (Design, List<Size>) {
+  // The samples keep their blocks and their subjects.
+  spec narrowed = result.0.samples
+  spec originals = result.1
+  claim narrowed.size == originals.size and originals.all(at => at < @samples.size)
+  claim every a, one in narrowed { one.block == @samples[originals[a]].block }
+  claim every a, one in narrowed {
+    every b, other in narrowed {
+      (one.subject == other.subject)
+        == (@samples[originals[a]].subject == @samples[originals[b]].subject)
+    }
+  }
+
   var kept = List<Size>()
   for at, group in @labeling() {
     if groups.has(group) { kept.push(at) }

@@ -1,4 +1,7 @@
 import ./helpers { on_line }
+import ./model { Subjects, labels_of }
+import ./distances { Distances }
+import ./study { Study }
 import ./probability { Verdict }
 import ./trials { Options }
 
@@ -79,4 +82,19 @@ test "adjusting can put significance out of a pair's reach" {
 test "a small pair is within reach if the larger pairs can be settled first" {
   expect verdicts_when_apart("aaaabbbbcccccc", Options {})
     == [:significant, :significant, :significant]
+}
+
+test "a pair that can't reach significance is never said to be alike" (
+  subjects: Subjects,
+  percent: u8,
+) {
+  labels = labels_of(subjects)
+  design = labels.design() else return
+  distances = Distances.between(List.filled_by(design.size(), at => F64(at)), (a, b) => b - a)
+  significance = F64(1 + percent % 99) / 100.0
+  for pair in Study(distances, design).compare_pairs(Options { significance }) {
+    if pair.possible_shuffles is some(possible) and 1.0 / F64(possible) > significance {
+      expect pair.verdict == :too_few_shuffles
+    }
+  }
 }

@@ -7,9 +7,15 @@ pub type Significance = F64 where 0.0 < it < 1.0
 pub data Probability { count: Int, out_of: Int } where 1 <= count <= out_of
 
 // This rounds only once, so 1 in 20 is exactly the 0.05 that a caller writes.
-pub fn Probability.value(self) -> F64 { F64(@count) / F64(@out_of) }
+pub fn Probability.value(self) -> F64 {
+  claim result > 0.0
+
+  F64(@count) / F64(@out_of)
+}
 
 internal fn Probability.is_below(self, other: Probability) -> Bool {
+  claim result == (@count * other.out_of < other.count * @out_of)
+
   i128(@count) * other.out_of < i128(other.count) * @out_of
 }
 

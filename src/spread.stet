@@ -8,7 +8,7 @@
 import math
 import ./design { Design }
 import ./distances { Squares }
-import ./probability { Evidence }
+import ./probability { Probability }
 import ./trials { Options, Trial, f_ratio, run_trials }
 
 // One subject is its own centroid, and two are always equally far from theirs.
@@ -25,7 +25,7 @@ internal data Dispersion {
   scatters: List<F64>,  // Each group's mean distance to its centroid.
   imaginary_count: Size,
   f: F64?,
-  evidence: Evidence,
+  p: Probability,
 }
 
 data Group {
@@ -48,14 +48,13 @@ internal fn test_spread(squares: Squares, design: Design, options: Options) -> D
   })
 
   matrix = centered(squares, design.labeling(), groups)
-  (observed, evidence) =
-    run_trials(matrix, design, options, trial => analyze(trial, groups).unexplained())
+  (observed, p) = run_trials(matrix, design, options, trial => analyze(trial, groups).unexplained())
   analysis = analyze(observed, groups)
   Dispersion {
     scatters: analysis.means.map(mean => mean * squares.unit),
     imaginary_count: analysis.imaginary_count,
     f: f_ratio(analysis.between, analysis.within, design),
-    evidence,
+    p,
   }
 }
 

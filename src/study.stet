@@ -3,7 +3,7 @@
 import ./design { Design }
 import ./distances { Distances }
 import ./holm
-import ./probability { Probability, Verdict }
+import ./probability { Evidence, Probability, Verdict }
 import ./spread { fewest_for_accuracy, fewest_subjects, test_spread }
 import ./trials { Options }
 import ./variation { Variation, test_variation }
@@ -63,6 +63,16 @@ pub data SpreadComparison {
   verdict: Verdict,
 }
 
+// A result is only called significant or not if the design and the trials could have given either.
+spec fn fair_verdict(p: Probability, possible_shuffles: Int?, significance: F64) -> Verdict {
+  if possible_shuffles is some(possible) and 1.0 / F64(possible) > significance {
+    return :too_few_shuffles
+  }
+
+  if 1.0 / F64(p.out_of) > significance { return :too_few_trials }
+  if F64(p.count) / F64(p.out_of) <= significance { :significant } else { :not_significant }
+}
+
 // The distances and the design have to list the samples in the same order.
 pub fn Study.new(take distances: Distances, take design: Design) -> Study fails SizeMismatch {
   if distances.size() != design.size() {
@@ -74,19 +84,26 @@ pub fn Study.new(take distances: Distances, take design: Design) -> Study fails 
 
 // Tests whether any of the groups differ.
 pub fn Study.compare(self, options: Options = Options {}) -> Comparison {
+  claim result.verdict == fair_verdict(result.p, result.possible_shuffles, options.significance)
+
   squares = @distances.squares_among(List<Size>.filled_by(@design.size(), sample => sample))
   variation = test_variation(squares, @design, options)
   Comparison {
     explained: variation.explained,
     pseudo_f: variation.pseudo_f,
-    p: variation.evidence.observed,
+    p: variation.p,
     possible_shuffles: variation.possible_shuffles,
-    verdict: variation.evidence.verdict(options.significance),
+    verdict: Evidence(variation.p, variation.possible_shuffles).verdict(options.significance),
   }
 }
 
 // Tests every pair of groups, under the same blocks and subjects.
 pub fn Study.compare_pairs(self, options: Options = Options {}) -> List<PairComparison> {
+  claim every pair in result { not pair.adjusted_p.is_below(pair.unadjusted_p) }
+  claim every pair in result {
+    if pair.verdict is :significant { pair.adjusted_p.value() <= options.significance }
+  }
+
   names = @design.group_names
   var tested = List<(Size, Size, Variation)>()
   for first in 0..names.size {
@@ -98,7 +115,9 @@ pub fn Study.compare_pairs(self, options: Options = Options {}) -> List<PairComp
     }
   }
 
-  adjusted = holm.adjust_evidence(tested.map(((_, _, variation)) => variation.evidence))
+  adjusted = holm.adjust_evidence(
+    tested.map(((_, _, variation)) => Evidence(variation.p, variation.possible_shuffles))
+  )
   List.filled_by(tested.size, at => {
     (first, second, variation) = tested[at]
     PairComparison {
@@ -106,7 +125,7 @@ pub fn Study.compare_pairs(self, options: Options = Options {}) -> List<PairComp
       second: names[second],
       explained: variation.explained,
       pseudo_f: variation.pseudo_f,
-      unadjusted_p: variation.evidence.observed,
+      unadjusted_p: variation.p,
       adjusted_p: adjusted[at].observed,
       possible_shuffles: variation.possible_shuffles,
       verdict: adjusted[at].verdict(options.significance),
@@ -117,6 +136,10 @@ pub fn Study.compare_pairs(self, options: Options = Options {}) -> List<PairComp
 // Tests whether the groups are unequally scattered, which can make `compare` significant by itself.
 // It covers the groups that have at least three subjects, and is none unless two groups do.
 pub fn Study.compare_spread(self, options: Options = Options {}) -> SpreadComparison? {
+  claim if result is some(spread) {
+    spread.verdict == fair_verdict(spread.p, spread.possible_shuffles, options.significance)
+  }
+
   var groups = List<Size>(), left_out = List<Text>()
   for group, count in @design.subject_counts() {
     if count >= fewest_subjects {
@@ -128,6 +151,7 @@ pub fn Study.compare_spread(self, options: Options = Options {}) -> SpreadCompar
 
   if groups.size < 2 { return none }
   (design, samples) = @design.restricted_to(groups)
+  possible_shuffles = design.possible_shuffles()
   dispersion = test_spread(@distances.squares_among(samples), design, options)
   scatters = List.filled_by(groups.size, at => Scatter {
     group: design.group_names[at],
@@ -140,8 +164,8 @@ pub fn Study.compare_spread(self, options: Options = Options {}) -> SpreadCompar
     is_rough: design.subject_counts().any(count => count < fewest_for_accuracy),
     imaginary_count: dispersion.imaginary_count,
     f: dispersion.f,
-    p: dispersion.evidence.observed,
-    possible_shuffles: design.possible_shuffles(),
-    verdict: dispersion.evidence.verdict(options.significance),
+    p: dispersion.p,
+    possible_shuffles,
+    verdict: Evidence(dispersion.p, possible_shuffles).verdict(options.significance),
   }
 }

@@ -2,7 +2,7 @@
 
 import parallel
 import ./design { Design }
-import ./probability { Evidence, Probability, Significance }
+import ./probability { Probability, Significance }
 import ./shuffles { Shuffles, Trials }
 
 // Labelings that tie in exact arithmetic can differ by rounding, and missing those ties would make
@@ -29,7 +29,7 @@ internal fn run_trials(
   design: Design,
   options: Options,
   unexplained: pure fn(Trial) -> F64,
-) -> (Trial, Evidence) {
+) -> (Trial, Probability) {
   var shuffles = Shuffles(design, options.trials, options.seed)
   [observed] = trials_of(matrix, next_labelings(edit shuffles, 1))
     else panic("there's always an observed labeling")
@@ -46,7 +46,7 @@ internal fn run_trials(
     count += counts.sum()
   }
 
-  (observed, Evidence(Probability { count, out_of }, design.possible_shuffles()))
+  (observed, Probability { count, out_of })
 }
 
 fn next_labelings(edit shuffles: Shuffles, most: Size) -> List<List<Size>> {

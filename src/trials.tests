@@ -31,10 +31,9 @@ test "no trial is lost or counted twice where a batch or a round ends" {
   matrix = random_matrix(edit rng, 12, true)
   scores = Shuffles(design, trials, 0).map(labeling => plain_trial(matrix, labeling).group_sums[0])
 
-  (_, evidence) = run_trials(matrix, design, Options { trials }, trial => trial.group_sums[0])
-  expect evidence.observed
-    == Probability { count: scores.count(score => score <= scores[0]), out_of: trials }
+  (_, p) = run_trials(matrix, design, Options { trials }, trial => trial.group_sums[0])
+  expect p == Probability { count: scores.count(score => score <= scores[0]), out_of: trials }
 
   (_, all_tied) = run_trials(matrix, design, Options { trials }, _ => 0.0)
-  expect all_tied.observed.count == trials
+  expect all_tied.count == trials
 }

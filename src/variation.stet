@@ -7,27 +7,21 @@
 import math
 import ./design { Design }
 import ./distances { Squares }
-import ./probability { Evidence }
+import ./probability { Probability }
 import ./trials { Options, Trial, f_ratio, run_trials }
 
-internal data Variation {
-  explained: F64,
-  pseudo_f: F64?,
-  evidence: Evidence,
-  possible_shuffles: Int?,
-}
+internal data Variation { explained: F64, pseudo_f: F64?, p: Probability, possible_shuffles: Int? }
 
 internal fn test_variation(squares: Squares, design: Design, options: Options) -> Variation {
   sizes = design.group_sizes()
-  (observed, evidence) =
-    run_trials(squares.rows, design, options, trial => within_groups(trial, sizes))
+  (observed, p) = run_trials(squares.rows, design, options, trial => within_groups(trial, sizes))
 
   total = math.sum_of(squares.rows, row => math.sum(row)) / F64(design.size())
   within = within_groups(observed, sizes)
   Variation {
     explained: if total == 0.0 { 0.0 } else { (total - within) / total },
     pseudo_f: f_ratio(total - within, within, design),
-    evidence,
+    p,
     possible_shuffles: design.possible_shuffles(),
   }
 }
