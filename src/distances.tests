@@ -39,3 +39,8 @@ test "rounding errors in a matrix are forgiven" {
   distances = Distances.from_matrix([[1e-16, 0.3, -2e-16], [0.1 + 0.2, 0.0, 0.3], [0.0, 0.3, 0.0]])
   expect distances == Distances.from_condensed([0.3, 0.0, 0.3])
 }
+
+test "so are those of single precision, but nothing much larger" {
+  expect Distances.from_matrix([[0.0, 0.3], [0.30000004, 0.0]]) succeeds
+  expect Distances.from_matrix([[0.0, 0.3], [0.30001, 0.0]]) fails :not_symmetric(0, 1)
+}
