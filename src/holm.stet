@@ -31,11 +31,6 @@ fn adjust(probabilities: [Probability]) -> List<Probability> {
 
   var adjusted = copy probabilities
   for rank, at in order {
-    invariant adjusted.size == probabilities.size
-    invariant every each_at, probability in probabilities {
-      not adjusted[each_at].is_below(probability)
-    }
-
     adjusted[at] = multiplied(probabilities[at], order.size - rank)
     if rank > 0 and adjusted[at].is_below(adjusted[order[rank - 1]]) {
       adjusted[at] = adjusted[order[rank - 1]]

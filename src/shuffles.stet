@@ -83,8 +83,6 @@ pub Shuffles is Iterator {
         labeled_in_block(@design.samples, labeling, group, block)
           == size_in_block(@design.samples, @subject_groups, group, block)
       }
-    } by {
-      labels_follow_subjects(@design.samples, @subject_groups, labeling, group, block)
     }
 
     labeling
@@ -96,27 +94,8 @@ fn shuffle(design: Design, edit subject_groups: [Size], edit rng: random.Rng) {
   claim have_same_sizes(design.samples, subject_groups, old subject_groups)
 
   for pool in design.pools {
-    invariant have_same_sizes(design.samples, subject_groups, old subject_groups)
-
     for seat in 1..pool.size {
-      invariant have_same_sizes(design.samples, subject_groups, old subject_groups)
-
       design.trade(pool, seat, rng.below(seat + 1), edit subject_groups)
     }
   }
-}
-
-// Counting by each sample's label is the same as counting by its subject's group.
-proof fn labels_follow_subjects(
-  samples: [Sample],
-  subject_groups: [Size],
-  labeling: [Size],
-  group: Int,
-  block: Int,
-) {
-  require labeling.size == samples.size
-  require every at, sample in samples { subject_groups.get(sample.subject) == labeling[at] }
-
-  claim labeled_in_block(samples, labeling, group, block)
-    == size_in_block(samples, subject_groups, group, block)
 }

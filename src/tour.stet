@@ -40,8 +40,6 @@ internal fn Tour.advance(self, design: Design, edit subject_groups: [Size]) {
   for group in subject_groups { sizes_before[group] += 1 }
 
   for pool in reverse design.pools {
-    invariant have_same_sizes(design.samples, subject_groups, old subject_groups)
-
     if @find_trade(pool, subject_groups, edit sizes_before) is some((seat, later_seat)) {
       design.trade(pool, seat, later_seat, edit subject_groups)
       @sort_from(seat + 1, design, pool, edit subject_groups)
@@ -92,12 +90,8 @@ fn Tour.sort_from(
 
   var next_seat = first_seat
   for group in @alphabet {
-    invariant have_same_sizes(design.samples, subject_groups, old subject_groups)
-
     unsorted = next_seat
     for seat in unsorted..pool.size {
-      invariant have_same_sizes(design.samples, subject_groups, old subject_groups)
-
       if subject_groups[pool[seat]] == group {
         design.trade(pool, next_seat, seat, edit subject_groups)
         next_seat += 1

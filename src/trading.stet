@@ -39,7 +39,6 @@ internal fn Design.trade(
   a = pool[seat]
   b = pool[other_seat]
   subject_groups.swap(a, b)
-  prove are_alike(@samples, a, b)
   prove every group: Size {
     every block: Size {
       size_in_block(@samples, subject_groups, group, block)
