@@ -1,2 +1,102 @@
 # permanova
-Tests whether labeled groups really differ, using only the distances between samples.
+A Stet package that tests whether labeled groups really differ, using only the distances between
+samples. It compares the distances within and between groups, and then repeats that with the labels
+shuffled in ways that your study's design allows. It reports the share of variation that the labels
+explain, how unusual that is, which pairs of groups differ, and whether one is just more scattered.
+
+Add it to your program with `stet add PATH/TO/THIS/FOLDER lab/permanova`.
+
+```stet
+import lab/permanova { Design, Distances, Study }
+
+fn main() {
+  weights = [4.1, 5.0, 3.8, 4.9, 6.2, 7.4, 6.0, 6.9, 5.1, 6.3, 5.2, 5.9]
+  diets: List<Text> = ["a", "b", "a", "b", "a", "b", "a", "b", "a", "b", "a", "b"]
+  farms: List<Text> = ["x", "x", "x", "x", "y", "y", "y", "y", "z", "z", "z", "z"]
+
+  distances = Distances.between(weights, (a, b) => (a - b).abs())
+  report = permanova.analyze(Study(distances, Design(diets, blocks: farms)))
+  Console.print("{report}")
+
+  match report.overall.verdict {
+    :significant => Console.print("Diet matters (p = {report.overall.p}).")
+    :not_significant => Console.print("No difference was found.")
+    :too_few_shuffles => Console.print("This design can't tell, whatever its data.")
+    :too_few_trials => Console.print("Ask for more trials.")
+  }
+}
+```
+demo/main.stet is a fuller example, with counts of species and Bray-Curtis distances.
+
+## What goes in
+| Distances | From |
+|-|-|
+| `Distances.between(samples, measure)` | Your own samples, and a function that measures two of them |
+| `Distances.from_matrix(rows)` | A square, symmetric matrix |
+| `Distances.from_condensed(values)` | One value for each pair, as from R's `dist` or SciPy's `pdist` |
+
+A design has one label for each sample, in the same order.
+
+| Design | Its shuffles | Use it when |
+|-|-|-|
+| `Design(groups)` | Move any sample | The samples are independent |
+| `Design(groups, blocks: sites)` | Stay inside each block | Groups are compared within sites or batches. If each person tried every product, the people are the blocks |
+| `Design(groups, subjects: people)` | Move whole subjects | Each subject is in one group, and was measured several times |
+
+You can give both blocks and subjects. Two subjects only trade groups if they have equally many
+samples in each block, so that no group changes size. `design.possible_shuffles()` says how many
+different shuffles there are, before you've collected any data.
+
+Each test takes an optional `Options { trials: 10_000, significance: 0.05, seed: 0 }`, shown with its
+defaults. The trials include the observed labeling. If they're enough for every possible shuffle,
+each is tried once and the probability is exact. The same seed always gives the same result. Check a
+number that a user gave you with `Trials.of` or `Significance.of`.
+
+## What comes out
+| Call | In the report | What it answers |
+|-|-|-|
+| `study.compare()` | `overall` | Do the labels matter? It has `explained` (R²), `pseudo_f`, `p` and a `verdict` (PERMANOVA) |
+| `study.compare_pairs()` | `pairs` | Which groups differ? Each pair has an `adjusted_p`, by Holm's method, and a `verdict` |
+| `study.compare_spread()` | `spread` | Is a group more scattered? It has `scatters`, widest first, `p` and a `verdict` (PERMDISP) |
+
+A probability is an exact fraction, `count` in `out_of`, and `value()` gives it as a float. To test a
+statistic of your own, loop over `Shuffles(design, trials, seed)`, which gives each sample's place in
+`design.group_names`.
+
+- Blocks and subjects only restrict the shuffles. `explained` is a share of all the variation,
+  including that between blocks.
+- Unequal spread alone can make groups differ, so read `spread` beside `overall`.
+- The check of spread is approximate. In simulations at the 0.05 level, it gave 5% false alarms for
+  normal data in groups of ten, and 10% for one strongly skewed measurement. With fewer than five
+  subjects in a group it can be several times too high, and the result has `is_rough` set.
+- Time grows with the trials and with the square of the samples. On four cores, a whole report with
+  10,000 trials takes about a second for 1,000 samples, and two minutes and 1.8 GB for 10,000.
+  bench/main.stet measures it.
+
+## What's proved
+These hold for every call that returns.
+- A design has the groups, blocks and subjects that you labeled. A design that's narrowed to a pair
+  of groups keeps its samples' blocks and subjects.
+- Every shuffle keeps each group's size in each block, and splits no subject.
+- The first shuffle is the observed labeling.
+- The overall and spread verdicts are `too_few_shuffles` exactly when 1 in `possible_shuffles` is
+  above the significance, and otherwise `too_few_trials` exactly when 1 in the trials is. If neither,
+  they're `significant` exactly when `p` is at most the significance. Counting the possible shuffles
+  is only tested.
+- A pair's adjusted probability is never below its unadjusted one, and a pair is only called
+  significant if the adjusted one is at most the significance.
+
+## What's checked at run time
+- Distances and labels are checked as they come in, and a failure says what's wrong.
+- Each probability is checked to count at least one of its trials, and no more than all of them.
+  That its `value()` is then above zero is proved.
+
+## What's only tested
+- The count of possible shuffles, and that an exact test tries each once, against trying every order
+  of small generated designs. Random shuffles are tested to be even.
+- R², the F ratios, the scatters and the probabilities, against examples worked by hand and plain
+  versions that use coordinates. That includes ties, and that moving a group doesn't change the check
+  of spread.
+- Which samples go into each pair's test, Holm's values, and when a pair is out of reach.
+- How often meaningless labels are called significant, by simulation.
+- Reading distances, and the report's wording.
