@@ -29,6 +29,8 @@ spec fn labeled_in_block(samples: [Sample], labeling: [Size], group: Int, block:
 // The observed labeling comes first. If there are enough trials for all the possible shuffles then
 // each comes once, and there are no more. Otherwise the rest are drawn at random.
 pub fn Shuffles.new(design: Design, trials: Trials, seed: Int) -> Shuffles {
+  claim result.done == 0 and identical(result.design, design)
+
   (method, total) = if design.possible_shuffles() is some(possible) and possible <= trials {
     (Method.every_split(Tour(design)), possible)
   } else {
