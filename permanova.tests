@@ -1,4 +1,4 @@
-import ./src/helpers { on_line }
+import ./src/helpers { on_line, stair, survey, uneven_sites }
 import ./src/model { Subjects, labels_of }
 
 test "a report says what a small design can't decide" {
@@ -27,6 +27,15 @@ test "a report warns when spread could explain the difference" {
   places = List.filled_by(20, at => F64(if at < 10 { at } else { 20 * at }))
   report = analyze(on_line(places, "a".repeat(10) + "b".repeat(10)), Options { trials: 100 })
   expect "{report}".ends_with("The groups may differ only in spread, and not in where they sit.")
+}
+
+test "a report doesn't blame spread for a difference in place at uneven sites" {
+  sites = uneven_sites([0.0, 30.0, 10.0])
+  unmoved = survey(sites, (_, at) => stair(at)).compare_spread()
+  report = analyze(survey(sites, (group, at) => stair(at) + F64(100 * group)))
+  expect report.overall.verdict == :significant
+  expect report.spread?.verdict == :not_significant and report.spread?.p == unmoved?.p
+  expect not "{report}".contains("may differ only in spread")
 }
 
 test "a report says when spread wasn't tested" {

@@ -1,6 +1,7 @@
 import ./design { Design }
 import ./distances { Distances }
-import ./study { Study }
+import ./study { SpreadComparison, Study }
+import ./trials { Options }
 
 // One label for each letter.
 pub fn letters(text: Str) -> List<Text> { text.chars.map(letter => "{letter}") }
@@ -23,4 +24,47 @@ pub fn on_line(places: [F64], groups: Str, blocks: Str = "", subjects: Str = "")
 
 pub fn is_near(actual: F64?, expected: F64) -> Bool {
   actual is some(value) and (value - expected).abs() <= 1e-9 * max(1.0, expected.abs())
+}
+
+// A site that's a block, with this many samples of groups a, b, c and so on.
+pub data Site { center: F64, counts: List<Size> }
+
+// Three sites that hold a and b in different proportions.
+pub fn uneven_sites(centers: [F64; 3]) -> List<Site> {
+  [
+    Site { center: centers[0], counts: [30, 10] },
+    Site { center: centers[1], counts: [10, 30] },
+    Site { center: centers[2], counts: [20, 20] },
+  ]
+}
+
+// Each subject is at its site's center plus an offset, which is chosen by its group and its number
+// among that group's subjects at the site. It has the same value at each of its visits.
+pub fn survey(sites: [Site], offset: fn(Size, Size) -> F64, visits: Size = 1) -> Study {
+  var places = List<F64>(), groups = List<Text>(), blocks = List<Text>(), subjects = List<Text>()
+  for block, site in sites {
+    for group, count in site.counts {
+      for at in 0..count {
+        place = site.center + offset(group, at)
+        for _ in 0..visits {
+          places.push(place)
+          groups.push("{Char(u8('a' + group))}")
+          blocks.push("{block}")
+          subjects.push("{block} {group} {at}")
+        }
+      }
+    }
+  }
+
+  Study(
+    Distances.between(places, (a, b) => (a - b).abs()),
+    Design.new(groups, blocks, if visits > 1 { subjects[..] } else { none }),
+  )
+}
+
+// Runs -2, -1, 0, 1, 2, and repeats.
+pub fn stair(at: Size) -> F64 { F64(at % 5 - 2) }
+
+pub fn spread_of(study: Study, options: Options = Options {}) -> SpreadComparison {
+  study.compare_spread(options) else panic("the groups are large enough")
 }

@@ -1,9 +1,9 @@
 import random
 import ./distances { Distances }
-import ./helpers { design_of, is_near, on_line }
+import ./helpers { design_of, is_near, on_line, spread_of }
 import ./probability { Probability }
 import ./shuffles { Shuffles }
-import ./study { SpreadComparison, Study }
+import ./study { Study }
 
 type Point = List<F64>
 
@@ -15,10 +15,6 @@ fn cloud(edit rng: random.Rng, size: Size, dimensions: Size) -> List<Point> {
   List.filled_by(size, _ => List.filled_by(dimensions, _ => rng.normal()))
 }
 
-fn spread_of(study: Study, options: Options = Options {}) -> SpreadComparison {
-  study.compare_spread(options) else panic("the groups are large enough")
-}
-
 test "on a line, it's Levene's test" {
   // The distances to the centroids are 1, 0, 1 and 4, 0, 4, before the correction by √(3/2).
   result = spread_of(on_line([1.0, 2.0, 3.0, 16.0, 20.0, 24.0], "aaabbb"))
@@ -26,6 +22,13 @@ test "on a line, it's Levene's test" {
   expect result.scatters.map(scatter => scatter.group) == ["b", "a"]
   expect is_near(result.scatters[0].mean_distance, 8.0 / 3.0 * F64(1.5).sqrt())
   expect result.verdict == :too_few_shuffles and result.imaginary_count == 0
+}
+
+test "without blocks, a group that's twice as wide has twice the scatter" {
+  result = spread_of(on_line([1.0, 2.0, 3.0, 4.0, 5.0, 12.0, 14.0, 16.0, 18.0, 20.0], "aaaaabbbbb"))
+  expect is_near(result.f, 72.0 / 35.0) and result.p == Probability { count: 26, out_of: 126 }
+  expect result.scatters.map(scatter => "{scatter.group} {scatter.mean_distance.to_fixed(2)}")
+    == ["b 2.68", "a 1.34"]
 }
 
 test "a difference in spread is told apart from one in place" {
