@@ -1,5 +1,6 @@
 // The check of spread, in studies that have blocks.
-import ./helpers { Site, spread_of, stair, survey, uneven_sites }
+import random
+import ./helpers { Site, is_near, spread_of, stair, survey, uneven_sites }
 
 test "groups with the same values at uneven sites are equally scattered" {
   visits = each(1, 2)
@@ -26,4 +27,78 @@ test "a wider group is found at uneven sites" {
 test "groups that never share a site can't be compared" {
   sites = [Site { center: 0.0, counts: [10, 0] }, Site { center: 30.0, counts: [0, 10] }]
   expect spread_of(survey(sites, (_, at) => stair(at))).verdict == :too_few_shuffles
+}
+
+// Two to four sites at 0, with two or three groups. A site has up to eight subjects of a group, and
+// often one or none, but at least `fewest` in all.
+fn drawn_sites(edit rng: random.Rng, fewest: Size) -> List<Site> {
+  sizes: List<Size> = [0, 1, 1, 2, 3, 5, 8]
+  loop {
+    groups = rng.between(2, 3)
+    sites = List.filled_by(rng.between(2, 4), _ => Site {
+      center: 0.0,
+      counts: List.filled_by(groups, _ => sizes[rng.below(sizes.size)]),
+    })
+
+    totals = List.filled_by(groups, group => sites.sum(site => site.counts[group]))
+    if totals.all(total => total >= 5) and sites.all(site => site.counts.sum() >= fewest) {
+      return sites
+    }
+  }
+}
+
+// A survey whose offsets are normal, and the same for the same seed, with each group then moved.
+fn noisy_survey(sites: [Site], seed: Int, visits: Size, moves: [i8; 3] = [0; 3]) -> Study {
+  var rng = random.new(seed)
+  survey(sites, (group, _) => rng.normal() + F64(moves[group]), visits)
+}
+
+fn expect_same_spread(one: Study, other: Study) {
+  before = spread_of(one, Options { trials: 40 })
+  after = spread_of(other, Options { trials: 40 })
+  expect after.p == before.p and after.verdict == before.verdict
+  expect is_near(after.f else -1.0, before.f else -1.0)
+  expect after.scatters.size == before.scatters.size
+  for at, scatter in before.scatters {
+    expect is_near(after.scatters[at].mean_distance, scatter.mean_distance)
+  }
+}
+
+type Visits = Int where 1 <= it <= 2
+
+test "where the sites are doesn't matter, however they hold the groups" (
+  seed: Int,
+  centers: [i8; 4],
+  visits: Visits,
+) {
+  var rng = random.new(seed)
+  sites = drawn_sites(edit rng, 3)
+  moved = List.filled_by(sites.size, at => Site { ..sites[at], center: F64(centers[at]) })
+  expect_same_spread(noisy_survey(sites, seed, visits), noisy_survey(moved, seed, visits))
+}
+
+test "where the groups are doesn't matter, however the sites hold them" (
+  seed: Int,
+  moves: [i8; 3],
+  visits: Visits,
+) {
+  var rng = random.new(seed)
+  sites = drawn_sites(edit rng, 1).map(site => Site { ..site, center: 10.0 * rng.normal() })
+  expect_same_spread(noisy_survey(sites, seed, visits), noisy_survey(sites, seed, visits, moves))
+}
+
+test "meaningless labels are significant about as often as the level says, at any sites" {
+  set_time_limit(120s)
+  visits = each(1, 2)
+  var rng = random.new(1), decided = 0, alarms = 0
+  while decided < 500 {
+    sites = drawn_sites(edit rng, 1).map(site => Site { ..site, center: 10.0 * rng.normal() })
+    study = survey(sites, (_, _) => rng.normal(), visits)
+    verdict = spread_of(study, Options { trials: 20, significance: 0.1, seed: decided }).verdict
+    if verdict != :too_few_shuffles { decided += 1 }
+    if verdict == :significant { alarms += 1 }
+  }
+
+  // 50 are expected, with a standard deviation of 7.
+  expect 30 <= alarms <= 75
 }
