@@ -15,11 +15,11 @@ test "grazing changes the meadow, and mowing doesn't" {
     mown / grazed        33.3%  0.0015      0.0046  significant
 
     Difference in spread: not significant
-    F = 0.16, p = 0.7429 (7,429 of 10,000, from random shuffles)
+    F = 0.02, p = 0.9917 (9,917 of 10,000, from random shuffles)
     Group   Mean distance to centroid
-    mown                        0.131
-    fenced                      0.124
-    grazed                      0.115
+    mown                       0.0825
+    grazed                     0.0823
+    fenced                     0.0801
 
     """
 }

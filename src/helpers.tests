@@ -1,3 +1,5 @@
+import math
+import random
 import ./design { Design }
 import ./distances { Distances }
 import ./study { SpreadComparison, Study }
@@ -24,6 +26,16 @@ pub fn on_line(places: [F64], groups: Str, blocks: Str = "", subjects: Str = "")
 
 pub fn is_near(actual: F64?, expected: F64) -> Bool {
   actual is some(value) and (value - expected).abs() <= 1e-9 * max(1.0, expected.abs())
+}
+
+pub type Point = List<F64>
+
+pub fn euclidean(a: Point, b: Point) -> F64 {
+  math.sum_of_pairs(a, b, (x, y) => (x - y) * (x - y)).sqrt()
+}
+
+pub fn cloud(edit rng: random.Rng, size: Size, dimensions: Size) -> List<Point> {
+  List.filled_by(size, _ => List.filled_by(dimensions, _ => rng.normal()))
 }
 
 // A site that's a block, with this many samples of groups a, b, c and so on.

@@ -4,6 +4,8 @@
 // The groups are first moved onto one centroid, so that where they sit can't matter. Each trial
 // then finds its own groups' centroids again. Shuffling just the observed distances to the
 // centroids would be cheaper, but gives more false alarms when groups are small.
+//
+// This is for samples that are all in one block. block_spread.stet has the test for several.
 
 import math
 import ./design { Design }
@@ -19,13 +21,14 @@ internal const fewest_subjects = 3
 internal const fewest_for_accuracy = 5
 
 // A squared quantity that's this small beside those it came from is only rounding.
-const noise_share = 1e-12
+internal const noise_share = 1e-12
 
 internal data Dispersion {
-  scatters: List<F64>,  // Each group's mean distance to its centroid.
+  scatters: List<F64?>,  // Each group's mean distance to its centroid, if it could be measured.
   imaginary_count: Size,
   f: F64?,
   p: Probability,
+  possible_shuffles: Int?,
 }
 
 data Group {
@@ -36,8 +39,11 @@ data Group {
   correction: F64,
 }
 
-// The analysis of variance of one trial's distances to the centroids.
-data Analysis { means: List<F64>, between: F64, within: F64, imaginary_count: Size }
+// The sums of squares of one trial's distances to the centroids.
+internal data Sums { between: F64, within: F64 }
+
+// The analysis of variance of those distances.
+data Analysis { means: List<F64>, sums: Sums, imaginary_count: Size }
 
 internal fn test_spread(squares: Squares, design: Design, options: Options) -> Dispersion {
   sizes = design.group_sizes()
@@ -48,13 +54,15 @@ internal fn test_spread(squares: Squares, design: Design, options: Options) -> D
   })
 
   matrix = centered(squares, design.labeling(), groups)
-  (observed, p) = run_trials(matrix, design, options, trial => analyze(trial, groups).unexplained())
+  (observed, p) =
+    run_trials(matrix, design, options, trial => analyze(trial, groups).sums.unexplained())
   analysis = analyze(observed, groups)
   Dispersion {
-    scatters: analysis.means.map(mean => mean * squares.unit),
+    scatters: analysis.means.map(mean => some(mean * squares.unit)),
     imaginary_count: analysis.imaginary_count,
-    f: f_ratio(analysis.between, analysis.within, design),
+    f: f_ratio(analysis.sums.between, analysis.sums.within, design),
     p,
+    possible_shuffles: design.possible_shuffles(),
   }
 }
 
@@ -93,17 +101,19 @@ fn analyze(trial: Trial, groups: [Group]) -> Analysis {
     (distance, group) => (distance - means[group]).powi(2),
   )
 
+  Analysis { means, sums: Sums(between, within, distances), imaginary_count }
+}
+
+internal fn Sums.new(between: F64, within: F64, distances: [F64]) -> Sums {
   // Where the distances are all equal, a ratio of two rounding errors could be anything.
   noise = noise_share * math.dot(distances, distances)
-  Analysis {
-    means,
+  Sums {
     between: if between <= noise { 0.0 } else { between },
     within: if within <= noise { 0.0 } else { within },
-    imaginary_count,
   }
 }
 
-fn Analysis.unexplained(self) -> F64 {
+internal fn Sums.unexplained(self) -> F64 {
   if @between == 0.0 { 1.0 } else { @within / (@within + @between) }
 }
 

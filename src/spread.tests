@@ -1,19 +1,9 @@
 import random
 import ./distances { Distances }
-import ./helpers { design_of, is_near, on_line, spread_of }
+import ./helpers { Point, cloud, design_of, euclidean, is_near, on_line, spread_of }
 import ./probability { Probability }
 import ./shuffles { Shuffles }
 import ./study { Study }
-
-type Point = List<F64>
-
-fn euclidean(a: Point, b: Point) -> F64 {
-  math.sum_of_pairs(a, b, (x, y) => (x - y) * (x - y)).sqrt()
-}
-
-fn cloud(edit rng: random.Rng, size: Size, dimensions: Size) -> List<Point> {
-  List.filled_by(size, _ => List.filled_by(dimensions, _ => rng.normal()))
-}
 
 test "on a line, it's Levene's test" {
   // The distances to the centroids are 1, 0, 1 and 4, 0, 4, before the correction by √(3/2).
@@ -71,7 +61,7 @@ fn plain_f(points: [Point], labeling: [Size]) -> F64 {
 }
 
 test "it agrees with coordinates, however far each group is moved" (seed: Int, moves: [i8; 3]) {
-  design = design_of("abcabcabcaab", blocks: "111111222222")
+  design = design_of("abcabcabcaab")
   labeling = design.labeling()
   var rng = random.new(seed)
   points = cloud(edit rng, 12, 2)

@@ -1,8 +1,10 @@
 // The questions that can be asked of a study.
 
+import ./block_spread { test_spread_in_blocks }
 import ./design { Design }
 import ./distances { Distances }
 import ./holm
+import ./layout { blocks_for_spread }
 import ./probability { Evidence, Probability, Verdict }
 import ./spread { fewest_for_accuracy, fewest_subjects, test_spread }
 import ./trials { Options }
@@ -151,12 +153,22 @@ pub fn Study.compare_spread(self, options: Options = Options {}) -> SpreadCompar
 
   if groups.size < 2 { return none }
   (design, samples) = @design.restricted_to(groups)
-  possible_shuffles = design.possible_shuffles()
-  dispersion = test_spread(@distances.squares_among(samples), design, options)
-  scatters = List.filled_by(groups.size, at => Scatter {
-    group: design.group_names[at],
-    mean_distance: dispersion.scatters[at],
-  })
+  squares = @distances.squares_among(samples)
+  blocks = blocks_for_spread(design)
+  dispersion = if blocks.any(block => block != blocks[0]) {
+    test_spread_in_blocks(squares, design, blocks, options)
+  } else {
+    test_spread(squares, design, options)
+  }
+
+  var scatters = List<Scatter>()
+  for at, group in design.group_names {
+    if dispersion.scatters[at] is some(mean_distance) {
+      scatters.push(Scatter { group, mean_distance })
+    } else {
+      left_out.push(group)
+    }
+  }
 
   SpreadComparison {
     scatters: scatters.sorted_by(scatter => -scatter.mean_distance),
@@ -165,7 +177,7 @@ pub fn Study.compare_spread(self, options: Options = Options {}) -> SpreadCompar
     imaginary_count: dispersion.imaginary_count,
     f: dispersion.f,
     p: dispersion.p,
-    possible_shuffles,
-    verdict: Evidence(dispersion.p, possible_shuffles).verdict(options.significance),
+    possible_shuffles: dispersion.possible_shuffles,
+    verdict: Evidence(dispersion.p, dispersion.possible_shuffles).verdict(options.significance),
   }
 }

@@ -30,23 +30,35 @@ internal fn run_trials(
   options: Options,
   unexplained: pure fn(Trial) -> F64,
 ) -> (Trial, Probability) {
+  observed = trials_of(matrix, [design.labeling()])[0]
+  p = rank_observed(design, options, batch => trials_of(matrix, batch).map(unexplained))
+  (observed, p)
+}
+
+// How unusual the observed labeling is. `score` is like `unexplained`, for a batch of labelings
+// that `trials_of` can take at once.
+internal fn rank_observed(
+  design: Design,
+  options: Options,
+  score: pure fn([List<Size>]) -> List<F64>,
+) -> Probability {
   var shuffles = Shuffles(design, options.trials, options.seed)
-  [observed] = trials_of(matrix, next_labelings(edit shuffles, 1))
-    else panic("there's always an observed labeling")
-  limit = unexplained(observed) * (1.0 + tie_share)
+  [observed] =
+    score(next_labelings(edit shuffles, 1)) else panic("there's always an observed labeling")
+  limit = observed * (1.0 + tie_share)
 
   out_of = shuffles.total
   var count = 1
   for _ in 1..out_of by round_size {
     labelings = next_labelings(edit shuffles, round_size)
     counts = parallel.map(labelings.chunks(lanes).list(), batch => {
-      trials_of(matrix, batch).count(trial => unexplained(trial) <= limit)
+      score(batch).count(unexplained => unexplained <= limit)
     })
 
     count += counts.sum()
   }
 
-  (observed, Probability { count, out_of })
+  Probability { count, out_of }
 }
 
 fn next_labelings(edit shuffles: Shuffles, most: Size) -> List<List<Size>> {
@@ -56,7 +68,7 @@ fn next_labelings(edit shuffles: Shuffles, most: Size) -> List<List<Size>> {
 }
 
 // Works out several trials side by side, one in each lane, so that the matrix is read once for all.
-fn trials_of(matrix: [List<F64>], labelings: [List<Size>]) -> List<Trial> {
+internal fn trials_of(matrix: [List<F64>], labelings: [List<Size>]) -> List<Trial> {
   require labelings.size <= lanes
 
   // Groups are held as floats, so that comparing them gives a mask as wide as the sums.

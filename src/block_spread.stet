@@ -1,0 +1,137 @@
+// Tests whether some groups are more scattered than others inside the blocks that they share.
+//
+// A sample's radius is its distance to the centroid of its cell, which is its group in its block.
+// The radii get an analysis of variance by block and group. So neither where a block is nor how
+// scattered it is counts for or against the groups that it holds most of.
+//
+// The shuffles are of samples from which the effects of the blocks and groups have been taken out.
+// Moving every cell onto one centroid would be simpler, but would leave the observed trial unlike
+// all the others when cells are small. Each trial finds its own centers again.
+
+import math
+import ./design { Design }
+import ./distances { Squares }
+import ./layout { Layout, cells_of }
+import ./probability { one_in }
+import ./spread { Dispersion, Sums, noise_share }
+import ./trials { Options, Trial, rank_observed, trials_of }
+import ./two_way { Cell }
+
+// The radius and the cell of each sample that could be measured in a trial.
+data Radii { values: List<F64>, cells: List<Cell>, imaginary_count: Size }
+
+internal fn test_spread_in_blocks(
+  squares: Squares,
+  design: Design,
+  blocks: [Size],
+  options: Options,
+) -> Dispersion {
+  layout = Layout(design, blocks)
+  matrix = without_effects(squares, layout, cells_of(blocks, design.labeling()))
+  observed = measure(matrix, layout, [design.labeling()])[0]
+  sums = observed.sums(layout)
+  between_freedom = layout.measured_cells.between_freedom()
+  within_freedom = layout.measured_cells.within_freedom(observed.values.size)
+  f = (sums.between / F64(between_freedom)) / (sums.within / F64(within_freedom))
+
+  // If no two groups can be compared then no shuffle can be told from another, so they count as
+  // one.
+  (p, possible_shuffles) = if between_freedom == 0 {
+    (one_in(1), some(1))
+  } else {
+    p = rank_observed(design, options, batch => {
+      measure(matrix, layout, batch).map(radii => radii.sums(layout).unexplained())
+    })
+
+    (p, design.possible_shuffles())
+  }
+
+  Dispersion {
+    scatters: observed.scatters(design.group_names.size)
+      .map(mean => mean.map(x => x * squares.unit)),
+    imaginary_count: observed.imaginary_count,
+    f: if f.is_finite() { f } else { none },
+    p,
+    possible_shuffles,
+  }
+}
+
+// The full matrix of squared distances that the samples would have if the effects of their blocks
+// and groups were taken out of their coordinates.
+fn without_effects(squares: Squares, layout: Layout, cells: [Cell]) -> List<List<F64>> {
+  // Taking the effects out of each row and each column leaves the residuals' inner products,
+  // times -2.
+  size = cells.size
+  var matrix = List.filled_by(size, a => {
+    layout.all_cells.fit(List.filled_by(size, b => squares.get(a, b)), cells).residuals
+  })
+
+  for a in 0..size {
+    for b in 0..a {
+      matrix.edit_two(a, b, (one, other) => swap(edit one[b], edit other[a]))
+    }
+  }
+
+  for edit row in matrix { row = layout.all_cells.fit(row, cells).residuals }
+
+  diagonal = List.filled_by(size, a => matrix[a][a])
+  for a, edit row in matrix {
+    for b, edit square in row {
+      // A cell is moved whole, so its own distances needn't suffer any rounding.
+      square = if cells[a] == cells[b] {
+        squares.get(a, b)
+      } else {
+        square - (diagonal[a] + diagonal[b]) / 2.0
+      }
+    }
+  }
+
+  matrix
+}
+
+// The radii under each of a batch of labelings.
+fn measure(matrix: [List<F64>], layout: Layout, labelings: [List<Size>]) -> List<Radii> {
+  group_count = layout.gauges[0].size
+  cells = labelings.map(labeling => cells_of(layout.blocks, labeling))
+  by_cell = trials_of(
+    matrix,
+    cells.map(all => all.map(cell => Size(cell.block * group_count + cell.group))),
+  )
+  List.filled_by(labelings.size, at => radii_of(layout, cells[at], by_cell[at]))
+}
+
+// `by_cell` is a trial whose labels are the cells.
+fn radii_of(layout: Layout, cells: [Cell], by_cell: Trial) -> Radii {
+  var cell_totals = layout.gauges.map(row => List.filled(row.size, 0.0))
+  for at, cell in cells {
+    cell_totals[cell.block][cell.group] += by_cell.group_sums[at]
+  }
+
+  var radii = Radii { values: [], cells: [], imaginary_count: 0 }
+  for at, cell in cells {
+    gauge = layout.gauges[cell.block][cell.group]
+    :centroid(size) = gauge.center else continue
+
+    // This is worked out as in spread.stet, and can be negative in the same way.
+    mean = cell_totals[cell.block][cell.group] / (size * size)
+    square = by_cell.group_sums[at] / size - mean / 2.0
+    noise = noise_share * mean.abs()
+    if square < -noise { radii.imaginary_count += 1 }
+    radii.values.push(if square <= noise { 0.0 } else { (square / (1.0 - gauge.leverage)).sqrt() })
+    radii.cells.push(cell)
+  }
+
+  radii
+}
+
+fn Radii.sums(self, layout: Layout) -> Sums {
+  fit = layout.measured_cells.fit(@values, @cells)
+  Sums(fit.between, math.dot(fit.residuals, fit.residuals), @values)
+}
+
+// Each group's mean radius, if it has any.
+fn Radii.scatters(self, group_count: Size) -> List<F64?> {
+  var radii = List.filled(group_count, List<F64>())
+  for at, cell in @cells { radii[cell.group].push(@values[at]) }
+  radii.map(own => if own.is_empty() { none } else { some(math.sum(own) / F64(own.size)) })
+}

@@ -1,0 +1,89 @@
+import random
+import ./distances { Distances }
+import ./helpers { Point, cloud, design_of, euclidean, is_near, on_line, spread_of }
+import ./probability { Probability }
+import ./shuffles { Shuffles }
+import ./study { Study }
+
+test "on a line, it's Levene's test by block and group" {
+  // Each cell has two samples, whose radii are both 1, 3, 2 or 8, before the correction by √2. So b
+  // is above a by 2 and by 6, which leaves 32 between the groups and 8 within.
+  places = [0.0, 2.0, 10.0, 16.0, 50.0, 54.0, 70.0, 86.0]
+  result = spread_of(on_line(places, "aabbaabb", blocks: "11112222"))
+  expect is_near(result.f, 32.0 / (8.0 / 5.0))
+  expect result.scatters.map(scatter => scatter.group) == ["b", "a"]
+  expect is_near(result.scatters[0].mean_distance, 5.5 * F64(2.0).sqrt())
+}
+
+test "a group that sits differently in each block isn't more scattered for that" {
+  places = List.filled_by(60, at => F64(at % 5 + if at % 20 < 15 { 0 } else { at / 20 * 50 }))
+  blocks = "1".repeat(20) + "2".repeat(20) + "3".repeat(20)
+  result =
+    spread_of(on_line(places, "aaaaaaaaaaaaaaabbbbb".repeat(3), blocks), Options { trials: 100 })
+  expect result.verdict == :not_significant
+}
+
+test "a design in which no groups can be compared is undecided" {
+  // Where b meets a, it has one sample, and nothing else says how far from a it should be.
+  places = List.filled_by(40, at => F64(at * at % 7))
+  result =
+    spread_of(on_line(places, "a".repeat(30) + "b".repeat(10), "1".repeat(31) + "2".repeat(9)))
+  expect result.verdict == :too_few_shuffles and result.f is none
+}
+
+// Each value, less the mean of those that have its label.
+fn less_means(values: [F64], labels: [Size]) -> List<F64> {
+  var totals = [0.0; 16], counts = [0.0; 16]
+  for at, label in labels {
+    totals[label] += values[at]
+    counts[label] += 1.0
+  }
+
+  List.filled_by(values.size, at => values[at] - totals[labels[at]] / counts[labels[at]])
+}
+
+// Taking out the blocks' and the groups' means in turn closes in on the least-squares residuals.
+fn less_effects(values: [F64], blocks: [Size], groups: [Size]) -> List<F64> {
+  var left = copy values
+  loop {
+    next = less_means(less_means(left, blocks), groups)
+    if math.sum_of_pairs(left, next, (a, b) => (a - b).abs()) < 1e-13 { return next }
+    left = next
+  }
+}
+
+// The F of spread, from each axis's coordinates, in a design whose blocks link all its groups.
+fn plain_f(axes: [List<F64>], blocks: [Size], groups: [Size]) -> F64 {
+  cells = List.filled_by(blocks.size, at => Size(blocks[at] * 4 + groups[at]))
+  offsets = axes.map(axis => less_means(axis, cells))
+  radii = List.filled_by(cells.size, at => {
+    size = F64(cells.count(cell => cell == cells[at]))
+    (math.sum_of(offsets, axis => axis[at].powi(2)) * size / (size - 1.0)).sqrt()
+  })
+
+  total = math.sum_of(less_means(radii, blocks), offset => offset.powi(2))
+  within = math.sum_of(less_effects(radii, blocks, groups), offset => offset.powi(2))
+  between_freedom = Set.of(groups).size - 1
+  within_freedom = radii.size - Set.of(blocks).size - between_freedom
+  (total - within) / F64(between_freedom) / (within / F64(within_freedom))
+}
+
+test "it agrees with coordinates, however far each group is moved" (seed: Int, moves: [i8; 3]) {
+  design = each(
+    design_of("abcabcabcaabc", blocks: "1111112222222"),
+    design_of("aaabbccbbbbccaacc", blocks: "11111112222223333"),
+  )
+
+  blocks = design.samples.map(sample => sample.block)
+  groups = design.labeling()
+  var rng = random.new(seed)
+  points = cloud(edit rng, groups.size, 2)
+  moved = List.filled_by(groups.size, at => points[at].map(x => x + F64(moves[groups[at]])))
+  result =
+    spread_of(Study(Distances.between(moved, euclidean), design), Options { trials: 12, seed })
+
+  axes = List.filled_by(2, axis => less_effects(points.map(point => point[axis]), blocks, groups))
+  scores = Shuffles(design, 12, seed).map(shuffled => plain_f(axes, blocks, shuffled))
+  expect is_near(result.f, scores[0])
+  expect result.p == Probability { count: scores.count(f => f >= scores[0] - 1e-9), out_of: 12 }
+}
