@@ -1,6 +1,7 @@
 // Tests whether some groups are more scattered than others inside the blocks that they share.
 //
-// A sample's radius is its distance to the centroid of its cell, which is its group in its block.
+// A sample's radius is its distance to the centroid of its cell, which is its group in its block,
+// or to the nearest thing that a very small cell has (layout.stet).
 // The radii get an analysis of variance by block and group. So neither where a block is nor how
 // scattered it is counts for or against the groups that it holds most of.
 //
@@ -13,9 +14,17 @@ import ./design { Design }
 import ./distances { Squares }
 import ./layout { Layout, cells_of }
 import ./probability { one_in }
-import ./spread { Dispersion, Sums, noise_share }
-import ./trials { Options, Trial, rank_observed, trials_of }
-import ./two_way { Cell }
+import ./spread { Dispersion, Sums }
+import ./trials { Options, rank_observed, trials_of }
+import ./two_way { Cell, add_scaled }
+
+// A squared radius that's this small beside the largest squared distance is only rounding. Its
+// square root would be large enough to break ties between trials.
+const noise = 1e-14
+
+// This is wider than in trials.stet. Small cells make many ties, and the radii are worked out from
+// squared distances that can be millions of times as large as theirs.
+const tie_share = 1e-7
 
 // The radius and the cell of each sample that could be measured in a trial.
 data Radii { values: List<F64>, cells: List<Cell>, imaginary_count: Size }
@@ -39,7 +48,7 @@ internal fn test_spread_in_blocks(
   (p, possible_shuffles) = if between_freedom == 0 {
     (one_in(1), some(1))
   } else {
-    p = rank_observed(design, options, batch => {
+    p = rank_observed(design, options, tie_share, batch => {
       measure(matrix, layout, batch).map(radii => radii.sums(layout).unexplained())
     })
 
@@ -97,25 +106,64 @@ fn measure(matrix: [List<F64>], layout: Layout, labelings: [List<Size>]) -> List
     matrix,
     cells.map(all => all.map(cell => Size(cell.block * group_count + cell.group))),
   )
-  List.filled_by(labelings.size, at => radii_of(layout, cells[at], by_cell[at]))
+
+  // These take several times as long as the cells' sums, and most designs don't need them.
+  by_group = if layout.has_fitted_centers() {
+    sums_by_group(matrix, labelings, group_count)
+  } else {
+    labelings.map(_ => List<List<F64>>())
+  }
+
+  List.filled_by(
+    labelings.size,
+    at => radii_of(layout, cells[at], by_cell[at].group_sums, by_group[at]),
+  )
 }
 
-// `by_cell` is a trial whose labels are the cells.
-fn radii_of(layout: Layout, cells: [Cell], by_cell: Trial) -> Radii {
+// For each labeling and each group, the sum of that group's rows of the matrix.
+fn sums_by_group(
+  matrix: [List<F64>],
+  labelings: [List<Size>],
+  group_count: Size,
+) -> List<List<List<F64>>> {
+  var sums = List.filled(labelings.size, List.filled(group_count, List.filled(matrix.size, 0.0)))
+  for sample, row in matrix {
+    for at, labeling in labelings { add_scaled(edit sums[at][labeling[sample]], row, 1.0) }
+  }
+
+  sums
+}
+
+// A sample's squared distance to a weighted mean of samples is its mean squared distance to them,
+// less half their mean squared distance to each other. That can be negative, as in spread.stet.
+//
+// `to_cell` has the sum of each sample's squared distances to its own cell, and `to_group` to each
+// group.
+fn radii_of(layout: Layout, cells: [Cell], to_cell: [F64], to_group: [List<F64>]) -> Radii {
   var cell_totals = layout.gauges.map(row => List.filled(row.size, 0.0))
+  var group_totals = to_group.map(_ => List.filled(to_group.size, 0.0))
   for at, cell in cells {
-    cell_totals[cell.block][cell.group] += by_cell.group_sums[at]
+    cell_totals[cell.block][cell.group] += to_cell[at]
+    for group, sums in to_group { group_totals[group][cell.group] += sums[at] }
   }
 
   var radii = Radii { values: [], cells: [], imaginary_count: 0 }
   for at, cell in cells {
     gauge = layout.gauges[cell.block][cell.group]
-    :centroid(size) = gauge.center else continue
+    square = match gauge.center {
+      :centroid(size) => {
+        among = cell_totals[cell.block][cell.group] / (size * size)
+        to_cell[at] / size - among / 2.0
+      }
+      :fitted(weights) => {
+        to = math.sum_of_pairs(weights, to_group, (weight, sums) => weight * sums[at])
+        among =
+          math.sum_of_pairs(weights, group_totals, (weight, row) => weight * math.dot(weights, row))
+        to - among / 2.0
+      }
+      :unknown => continue
+    }
 
-    // This is worked out as in spread.stet, and can be negative in the same way.
-    mean = cell_totals[cell.block][cell.group] / (size * size)
-    square = by_cell.group_sums[at] / size - mean / 2.0
-    noise = noise_share * mean.abs()
     if square < -noise { radii.imaginary_count += 1 }
     radii.values.push(if square <= noise { 0.0 } else { (square / (1.0 - gauge.leverage)).sqrt() })
     radii.cells.push(cell)

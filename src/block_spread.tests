@@ -1,6 +1,6 @@
 import random
 import ./distances { Distances }
-import ./helpers { Point, cloud, design_of, euclidean, is_near, on_line, spread_of }
+import ./helpers { Site, cloud, design_of, euclidean, is_near, on_line, spread_of, survey }
 import ./probability { Probability }
 import ./shuffles { Shuffles }
 import ./study { Study }
@@ -31,6 +31,35 @@ test "a design in which no groups can be compared is undecided" {
   expect result.verdict == :too_few_shuffles and result.f is none
 }
 
+test "a wider group is found with one sample of it in each block" {
+  groups = each("abc", "aab", "aaaab")
+  var rng = random.new(1)
+  sites = List.filled_by(20, _ => Site {
+    center: 100.0 * rng.normal(),
+    counts: ["a", "b", "c"].map(group => Size(groups.count(group))),
+  })
+
+  study = survey(sites, (group, _) => rng.normal() * (if group == 1 { 6.0 } else { 1.0 }))
+  result = spread_of(study, Options { trials: 100 })
+  expect result.verdict == :significant and result.scatters[0].group == "b"
+}
+
+test "rounding isn't taken for spread when blocks and groups explain everything" (seed: Int) {
+  var rng = random.new(seed)
+  sites = List.filled_by(40, _ => Site { center: rng.normal(), counts: [1 + rng.below(3), 1, 1] })
+  effects = List.filled_by(3, _ => rng.normal())
+  result = spread_of(survey(sites, (group, _) => effects[group]), Options { trials: 20 })
+  expect result.f is none and result.p.count == 20 and result.imaginary_count == 0
+}
+
+test "a group that can't be measured in any block is named and left out" {
+  // Each treatment has a block to itself, with one sample of the control, z.
+  places = List.filled_by(12, at => F64(at * at % 7))
+  result = spread_of(on_line(places, "aaazbbbzcccz", blocks: "111122223333"))
+  expect result.left_out == ["z"] and result.scatters.size == 3
+  expect result.verdict == :too_few_shuffles
+}
+
 // Each value, less the mean of those that have its label.
 fn less_means(values: [F64], labels: [Size]) -> List<F64> {
   var totals = [0.0; 16], counts = [0.0; 16]
@@ -56,9 +85,17 @@ fn less_effects(values: [F64], blocks: [Size], groups: [Size]) -> List<F64> {
 fn plain_f(axes: [List<F64>], blocks: [Size], groups: [Size]) -> F64 {
   cells = List.filled_by(blocks.size, at => Size(blocks[at] * 4 + groups[at]))
   offsets = axes.map(axis => less_means(axis, cells))
+  residuals = axes.map(axis => less_effects(axis, blocks, groups))
   radii = List.filled_by(cells.size, at => {
     size = F64(cells.count(cell => cell == cells[at]))
-    (math.sum_of(offsets, axis => axis[at].powi(2)) * size / (size - 1.0)).sqrt()
+    if size > 1.0 {
+      return (math.sum_of(offsets, axis => axis[at].powi(2)) * size / (size - 1.0)).sqrt()
+    }
+
+    // How much of a change in this sample alone is left in its residual.
+    kept =
+      less_effects(List.filled_by(cells.size, other => F64(Int(other == at))), blocks, groups)[at]
+    (math.sum_of(residuals, axis => axis[at].powi(2)) / kept).sqrt()
   })
 
   total = math.sum_of(less_means(radii, blocks), offset => offset.powi(2))
@@ -70,7 +107,9 @@ fn plain_f(axes: [List<F64>], blocks: [Size], groups: [Size]) -> F64 {
 
 test "it agrees with coordinates, however far each group is moved" (seed: Int, moves: [i8; 3]) {
   design = each(
-    design_of("abcabcabcaabc", blocks: "1111112222222"),
+    design_of("abcabcabcaab", blocks: "111111222222"),
+    design_of("abcabcaabbc", blocks: "11122233333"),
+    design_of("aaabbbacabcbcc", blocks: "11112223334444"),
     design_of("aaabbccbbbbccaacc", blocks: "11111112222223333"),
   )
 

@@ -1,13 +1,18 @@
 // What each sample's distance is measured from, when spread is checked in several blocks. It
 // depends only on how many subjects and samples each cell has, so it's the same in every shuffle.
 
+import math
 import ./design { Design }
 import ./numbering { number }
-import ./two_way { Cell, TwoWay }
+import ./two_way { Cell, TwoWay, rounding }
 
 internal type Center =
   // The centroid of the cell's own samples, of which there are this many.
   | centroid(F64)
+  // One subject is its own centroid, so it's measured from where its block and its group would put
+  // it. With the blocks' effects taken out, that's a weighted mean of all the samples, and this is
+  // the weight of a sample in each group.
+  | fitted(List<F64>)
   // The cell has too few subjects to say anything about spread.
   | unknown
 
@@ -43,17 +48,38 @@ internal fn Layout.new(design: Design, blocks: [Size]) -> Layout {
     members[cell.block][cell.group].push(design.samples[at].subject)
   }
 
-  gauges = members.map(row => row.map(subjects => {
-    size = F64(subjects.size)
-    if Set.of(subjects).size >= 2 {
-      Gauge { center: :centroid(size), leverage: 1.0 / size }
-    } else {
-      Gauge { center: :unknown, leverage: 0.0 }
-    }
+  sizes = design.group_sizes().map(size => F64(size))
+  gauges = List.filled_by(block_count, block => List.filled_by(group_count, group => {
+    gauge_for(Cell { block, group }, members[block], all_cells, sizes)
   }))
 
   measured = cells.filter(cell => gauges[cell.block][cell.group].center is not :unknown)
   Layout { blocks, gauges, all_cells, measured_cells: TwoWay(measured, block_count, group_count) }
+}
+
+// `members` has the subject of each of the block's samples, by group.
+fn gauge_for(cell: Cell, members: [List<Size>], all_cells: TwoWay, group_sizes: [F64]) -> Gauge {
+  unknown = Gauge { center: :unknown, leverage: 0.0 }
+  own = members[cell.group]
+  size = F64(own.size)
+  if own.is_empty() { return unknown }
+  if Set.of(own).size >= 2 {
+    return Gauge { center: :centroid(size), leverage: 1.0 / size }
+  }
+
+  // Two subjects are always equally far from the middle of their block, and a subject that alone
+  // decides its fitted place is always at it.
+  leverage = all_cells.leverage(cell)
+  if Set.of(members.join([])).size < 3 or size * leverage > 1.0 - rounding { return unknown }
+
+  // The samples add up to 0, so raising all the weights alike doesn't move the place.
+  weights = all_cells.weights(cell)
+  raise = (1.0 - math.dot(weights, group_sizes)) / math.sum(group_sizes)
+  Gauge { center: :fitted(weights.map(weight => weight + raise)), leverage }
+}
+
+internal fn Layout.has_fitted_centers(self) -> Bool {
+  @gauges.any(row => row.any(gauge => gauge.center is :fitted(_)))
 }
 
 // Each sample's cell, under a labeling.

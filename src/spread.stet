@@ -21,7 +21,7 @@ internal const fewest_subjects = 3
 internal const fewest_for_accuracy = 5
 
 // A squared quantity that's this small beside those it came from is only rounding.
-internal const noise_share = 1e-12
+const noise_share = 1e-12
 
 internal data Dispersion {
   scatters: List<F64?>,  // Each group's mean distance to its centroid, if it could be measured.

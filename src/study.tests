@@ -1,6 +1,6 @@
 // The check of spread, in studies that have blocks.
 import random
-import ./helpers { Site, is_near, spread_of, stair, survey, uneven_sites }
+import ./helpers { Site, spread_of, stair, survey, uneven_sites }
 
 test "groups with the same values at uneven sites are equally scattered" {
   visits = each(1, 2)
@@ -53,14 +53,18 @@ fn noisy_survey(sites: [Site], seed: Int, visits: Size, moves: [i8; 3] = [0; 3])
   survey(sites, (group, _) => rng.normal() + F64(moves[group]), visits)
 }
 
+// A radius is a square root, so rounding can move one that's nearly 0 by 1e-7 of the largest
+// distance, which is some hundreds here.
+fn is_same(a: F64, b: F64) -> Bool { (a - b).abs() <= 1e-4 * max(1.0, b.abs()) }
+
 fn expect_same_spread(one: Study, other: Study) {
   before = spread_of(one, Options { trials: 40 })
   after = spread_of(other, Options { trials: 40 })
   expect after.p == before.p and after.verdict == before.verdict
-  expect is_near(after.f else -1.0, before.f else -1.0)
+  expect is_same(after.f else -1.0, before.f else -1.0)
   expect after.scatters.size == before.scatters.size
   for at, scatter in before.scatters {
-    expect is_near(after.scatters[at].mean_distance, scatter.mean_distance)
+    expect is_same(after.scatters[at].mean_distance, scatter.mean_distance)
   }
 }
 
@@ -86,6 +90,21 @@ test "where the groups are doesn't matter, however the sites hold them" (
   sites = drawn_sites(edit rng, 1).map(site => Site { ..site, center: 10.0 * rng.normal() })
   expect_same_spread(noisy_survey(sites, seed, visits), noisy_survey(sites, seed, visits, moves))
 }
+
+fn expect_ties_kept(seed: Int, moves: [i8; 3]) {
+  var rng = random.new(seed)
+  sites = drawn_sites(edit rng, 1).map(site => Site { ..site, center: 10.0 * rng.normal() })
+  expect_same_spread(
+    survey(sites, (_, at) => F64(at % 2)),
+    survey(sites, (group, at) => F64(at % 2) + F64(moves[group])),
+  )
+}
+
+test "nor does it when many samples tie" (seed: Int, moves: [i8; 3]) {
+  expect_ties_kept(seed, moves)
+}
+
+test "rounding once broke these ties" { expect_ties_kept(13, [-104, 38, 0]) }
 
 test "meaningless labels are significant about as often as the level says, at any sites" {
   set_time_limit(120s)

@@ -31,7 +31,7 @@ internal fn run_trials(
   unexplained: pure fn(Trial) -> F64,
 ) -> (Trial, Probability) {
   observed = trials_of(matrix, [design.labeling()])[0]
-  p = rank_observed(design, options, batch => trials_of(matrix, batch).map(unexplained))
+  p = rank_observed(design, options, tie_share, batch => trials_of(matrix, batch).map(unexplained))
   (observed, p)
 }
 
@@ -40,12 +40,13 @@ internal fn run_trials(
 internal fn rank_observed(
   design: Design,
   options: Options,
+  share_for_ties: F64,
   score: pure fn([List<Size>]) -> List<F64>,
 ) -> Probability {
   var shuffles = Shuffles(design, options.trials, options.seed)
   [observed] =
     score(next_labelings(edit shuffles, 1)) else panic("there's always an observed labeling")
-  limit = observed * (1.0 + tie_share)
+  limit = observed * (1.0 + share_for_ties)
 
   out_of = shuffles.total
   var count = 1

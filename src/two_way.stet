@@ -7,7 +7,7 @@ import math
 
 // What's left of a group's comparisons, once the earlier groups' are taken out, is either 0 or at
 // least about 1 over the number of groups. Anything below this is 0, apart from rounding.
-const rounding = 1e-7
+internal const rounding = 1e-7
 
 // One group in one block.
 internal data Cell { block: Size, group: Size }
@@ -67,6 +67,7 @@ internal fn TwoWay.within_freedom(self, sample_count: Size) -> Int {
 
 // `cells` has each value's cell, with as many in each as `new` was given.
 internal fn TwoWay.fit(self, values: [F64], cells: [Cell]) -> Fit {
+  // An empty block's mean is NaN, but no sample uses it.
   var block_means = List.filled(@block_sizes.size, 0.0)
   for at, cell in cells { block_means[cell.block] += values[at] }
   for block, edit mean in block_means { mean /= @block_sizes[block] }
@@ -88,6 +89,20 @@ internal fn TwoWay.fit(self, values: [F64], cells: [Cell]) -> Fit {
   }
 }
 
+// The fitted value in a cell is its block's mean, plus each of these weights times the total by
+// which that group's samples exceed their blocks' means. The cell has to have samples.
+internal fn TwoWay.weights(self, cell: Cell) -> List<F64> {
+  var pattern = @shares[cell.block].map(share => -share)
+  pattern[cell.group] += 1.0
+  @effects(pattern)
+}
+
+// The weight that a sample in this cell has in its own fitted value.
+internal fn TwoWay.leverage(self, cell: Cell) -> F64 {
+  weights = @weights(cell)
+  1.0 / @block_sizes[cell.block] + weights[cell.group] - math.dot(@shares[cell.block], weights)
+}
+
 // Each group's effect, given the total by which its samples exceed their blocks' means.
 fn TwoWay.effects(self, totals: [F64]) -> List<F64> {
   var effects = List.filled(@group_count, 0.0)
@@ -98,7 +113,7 @@ fn TwoWay.effects(self, totals: [F64]) -> List<F64> {
   effects
 }
 
-simd fn add_scaled(edit sums: [F64], values: [F64], factor: F64) {
+internal simd fn add_scaled(edit sums: [F64], values: [F64], factor: F64) {
   require sums.size == values.size
 
   for at, value in values { sums[at] += factor * value }

@@ -60,3 +60,12 @@ test "residuals ignore any effects, and add up to 0 in each block and group" (
   expect group_totals.all(total => is_near(total, 0.0))
   expect is_near(math.dot(residuals, values), math.dot(residuals, residuals))
 }
+
+test "a sample's leverage is how far its fitted value follows it" (places: Places) {
+  cells = cells_of(places)
+  two_way = TwoWay(cells, 4, 4)
+  for at, cell in cells {
+    nudge = List.filled_by(cells.size, other => F64(Int(other == at)))
+    expect is_near(two_way.leverage(cell), 1.0 - two_way.fit(nudge, cells).residuals[at])
+  }
+}
