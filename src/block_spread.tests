@@ -60,6 +60,26 @@ test "a group that can't be measured in any block is named and left out" {
   expect result.verdict == :too_few_shuffles
 }
 
+test "a wider product is found when each person tried both, even if some people differ" {
+  odd_ones: List<List<Size>> = each([], [[1, 0]], [[2, 1], [0, 1], [0, 1]])
+  var rng = random.new(1)
+  sites = (List<List<Size>>.filled(30, [1, 1]) + odd_ones).map(counts => Site {
+    center: 2.0 * rng.normal(),
+    counts,
+  })
+
+  study = survey(sites, (group, _) => rng.normal() * F64(1 + 5 * group))
+  result = spread_of(study, Options { trials: 100 })
+  expect result.verdict == :significant and result.scatters[0].group == "b"
+}
+
+test "pairs of different groups raise no alarm by being in different places" {
+  kinds: List<List<Size>> = [[1, 1, 0], [0, 1, 1], [1, 0, 1]]
+  sites = List.filled_by(30, at => Site { center: F64(at % 3 * at), counts: kinds[at % 3] })
+  result = spread_of(survey(sites, (group, _) => F64(100 * group)), Options { trials: 100 })
+  expect result.verdict == :not_significant and is_near(result.f, 0.0)
+}
+
 // Each value, less the mean of those that have its label.
 fn less_means(values: [F64], labels: [Size]) -> List<F64> {
   var totals = [0.0; 16], counts = [0.0; 16]

@@ -31,9 +31,25 @@ internal type Layout {
   internal readonly measured_cells: TwoWay,  // Without those whose center is unknown.
 }
 
+// A tiny block is known only by its samples' groups.
+type Kind = own(Size) | tiny(List<Size>)
+
 // Each sample's block, numbered from 0.
+//
+// A block that has just one subject from each of two groups, as when a person tried two products,
+// says nothing about spread by itself. So such blocks count as one if they have the same groups and
+// equally many samples of each, which means that no group is unevenly shared among them. The same
+// goes for blocks of one subject. Shuffles still stay inside the declared blocks.
 internal fn blocks_for_spread(design: Design) -> List<Size> {
-  number(design.samples.map(sample => sample.block)).numbers
+  var kinds = Map<Size, Kind>()
+  for block, samples in design.samples.group_by(sample => sample.block) {
+    groups = samples.map(sample => design.subject_groups[sample.subject]).sorted()
+    subject_count = Set.of(samples.map(sample => sample.subject)).size
+    is_tiny = subject_count <= 2 and Set.of(groups).size == subject_count
+    kinds[block] = if is_tiny { :tiny(groups) } else { :own(block) }
+  }
+
+  number(design.samples.map(sample => copy kinds[sample.block])).numbers
 }
 
 internal fn Layout.new(design: Design, blocks: [Size]) -> Layout {
