@@ -1,9 +1,8 @@
 // Tests whether some groups are more scattered than others inside the blocks that they share.
 //
-// A sample's radius is its distance to the centroid of its cell, which is its group in its block,
-// or to the nearest thing that a very small cell has (layout.stet).
-// The radii get an analysis of variance by block and group. So neither where a block is nor how
-// scattered it is counts for or against the groups that it holds most of.
+// A sample's radius is its distance to the center of its cell, which is its group in its block
+// (layout.stet). The radii get an analysis of variance by block and group. So neither where a block
+// is nor how scattered it is counts for or against the groups that it holds most of.
 //
 // The shuffles are of samples from which the effects of the blocks and groups have been taken out.
 // Moving every cell onto one centroid would be simpler, but would leave the observed trial unlike
@@ -26,6 +25,9 @@ const noise = 1e-14
 // squared distances that can be millions of times as large as theirs.
 const tie_share = 1e-7
 
+// One subject's samples in one block, and their mean squared distance to their own centroid.
+data Stay { samples: List<Size>, own_square: F64 }
+
 // The radius and the cell of each sample that could be measured in a trial.
 data Radii { values: List<F64>, cells: List<Cell>, imaginary_count: Size }
 
@@ -37,7 +39,8 @@ internal fn test_spread_in_blocks(
 ) -> Dispersion {
   layout = Layout(design, blocks)
   matrix = without_effects(squares, layout, cells_of(blocks, design.labeling()))
-  observed = measure(matrix, layout, [design.labeling()])[0]
+  stays = stays_of(squares, design, blocks)
+  observed = measure(matrix, layout, stays, [design.labeling()])[0]
   sums = observed.sums(layout)
   between_freedom = layout.measured_cells.between_freedom()
   within_freedom = layout.measured_cells.within_freedom(observed.values.size)
@@ -49,7 +52,7 @@ internal fn test_spread_in_blocks(
     (one_in(1), some(1))
   } else {
     p = rank_observed(design, options, tie_share, batch => {
-      measure(matrix, layout, batch).map(radii => radii.sums(layout).unexplained())
+      measure(matrix, layout, stays, batch).map(radii => radii.sums(layout).unexplained())
     })
 
     (p, design.possible_shuffles())
@@ -98,8 +101,21 @@ fn without_effects(squares: Squares, layout: Layout, cells: [Cell]) -> List<List
   matrix
 }
 
+fn stays_of(squares: Squares, design: Design, blocks: [Size]) -> List<Stay> {
+  all = List<Size>.filled_by(blocks.size, at => at)
+  all.group_by(at => (design.samples[at].subject, blocks[at])).map((_, samples) => {
+    total = math.sum_of(samples, a => math.sum_of(samples, b => squares.get(a, b)))
+    Stay { samples, own_square: total / F64(samples.size).powi(2) / 2.0 }
+  })
+}
+
 // The radii under each of a batch of labelings.
-fn measure(matrix: [List<F64>], layout: Layout, labelings: [List<Size>]) -> List<Radii> {
+fn measure(
+  matrix: [List<F64>],
+  layout: Layout,
+  stays: [Stay],
+  labelings: [List<Size>],
+) -> List<Radii> {
   group_count = layout.gauges[0].size
   cells = labelings.map(labeling => cells_of(layout.blocks, labeling))
   by_cell = trials_of(
@@ -114,10 +130,10 @@ fn measure(matrix: [List<F64>], layout: Layout, labelings: [List<Size>]) -> List
     labelings.map(_ => List<List<F64>>())
   }
 
-  List.filled_by(
-    labelings.size,
-    at => radii_of(layout, cells[at], by_cell[at].group_sums, by_group[at]),
-  )
+  List.filled_by(labelings.size, at => {
+    squares = squares_to_centers(layout, cells[at], by_cell[at].group_sums, by_group[at])
+    radii_of(layout, stays, cells[at], squares)
+  })
 }
 
 // For each labeling and each group, the sum of that group's rows of the matrix.
@@ -139,7 +155,12 @@ fn sums_by_group(
 //
 // `to_cell` has the sum of each sample's squared distances to its own cell, and `to_group` to each
 // group.
-fn radii_of(layout: Layout, cells: [Cell], to_cell: [F64], to_group: [List<F64>]) -> Radii {
+fn squares_to_centers(
+  layout: Layout,
+  cells: [Cell],
+  to_cell: [F64],
+  to_group: [List<F64>],
+) -> List<F64> {
   var cell_totals = layout.gauges.map(row => List.filled(row.size, 0.0))
   var group_totals = to_group.map(_ => List.filled(to_group.size, 0.0))
   for at, cell in cells {
@@ -147,26 +168,40 @@ fn radii_of(layout: Layout, cells: [Cell], to_cell: [F64], to_group: [List<F64>]
     for group, sums in to_group { group_totals[group][cell.group] += sums[at] }
   }
 
-  var radii = Radii { values: [], cells: [], imaginary_count: 0 }
-  for at, cell in cells {
-    gauge = layout.gauges[cell.block][cell.group]
-    square = match gauge.center {
-      :centroid(size) => {
-        among = cell_totals[cell.block][cell.group] / (size * size)
-        to_cell[at] / size - among / 2.0
-      }
-      :fitted(weights) => {
-        to = math.sum_of_pairs(weights, to_group, (weight, sums) => weight * sums[at])
-        among =
-          math.sum_of_pairs(weights, group_totals, (weight, row) => weight * math.dot(weights, row))
-        to - among / 2.0
-      }
-      :unknown => continue
+  List.filled_by(cells.size, at => match layout.gauge(cells[at]).center {
+    :centroid(size) => {
+      among = cell_totals[cells[at].block][cells[at].group] / (size * size)
+      to_cell[at] / size - among / 2.0
     }
+    :fitted(weights) => {
+      to = math.sum_of_pairs(weights, to_group, (weight, sums) => weight * sums[at])
+      among =
+        math.sum_of_pairs(weights, group_totals, (weight, row) => weight * math.dot(weights, row))
+      to - among / 2.0
+    }
+    :unknown => 0.0  // `radii_of` leaves these out.
+  })
+}
 
-    if square < -noise { radii.imaginary_count += 1 }
-    radii.values.push(if square <= noise { 0.0 } else { (square / (1.0 - gauge.leverage)).sqrt() })
-    radii.cells.push(cell)
+// Undoes each subject's pull on its center. That shortens the way from the subject's own centroid
+// to the center, but not its samples' distances to each other, so only the first is scaled up.
+fn radii_of(layout: Layout, stays: [Stay], cells: [Cell], squares: [F64]) -> Radii {
+  var radii = Radii { values: [], cells: [], imaginary_count: 0 }
+  for stay in stays {
+    cell = cells[stay.samples[0]]
+    gauge = layout.gauge(cell)
+    if gauge.center is :unknown { continue }
+
+    size = F64(stay.samples.size)
+    pull = size * gauge.leverage
+    to_center = math.sum_of(stay.samples, at => squares[at]) / size - stay.own_square
+    least = noise / (1.0 - pull)
+    for at in stay.samples {
+      square = squares[at] + to_center * pull / (1.0 - pull)
+      if square < -least { radii.imaginary_count += 1 }
+      radii.values.push(if square <= least { 0.0 } else { square.sqrt() })
+      radii.cells.push(cell)
+    }
   }
 
   radii

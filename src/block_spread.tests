@@ -1,4 +1,5 @@
 import random
+import ./design { Design }
 import ./distances { Distances }
 import ./helpers { Site, cloud, design_of, euclidean, is_near, on_line, spread_of, survey }
 import ./probability { Probability }
@@ -78,6 +79,27 @@ test "pairs of different groups raise no alarm by being in different places" {
   sites = List.filled_by(30, at => Site { center: F64(at % 3 * at), counts: kinds[at % 3] })
   result = spread_of(survey(sites, (group, _) => F64(100 * group)), Options { trials: 100 })
   expect result.verdict == :not_significant and is_near(result.f, 0.0)
+}
+
+test "a group with few subjects in each block has its true scatter, however alike their samples are" {
+  // Each of three blocks has two subjects of a and six of b, and each subject has two samples.
+  likeness = each(0.0, 0.5, 1.0)
+  var rng = random.new(1)
+  subjects = cloud(edit rng, 24, 400)
+  points = List.filled_by(
+    48,
+    at => subjects[at / 2].map(x => x * likeness.sqrt() + rng.normal() * (1.0 - likeness).sqrt()),
+  )
+
+  design = Design(
+    List.filled_by(48, at => if at % 16 < 4 { "a" } else { "b" }),
+    blocks: List.filled_by(48, at => "{at / 16}"),
+    subjects: List.filled_by(48, at => "{at / 2}"),
+  )
+
+  // In 400 dimensions, a sample is about 20 from the true center.
+  result = spread_of(Study(Distances.between(points, euclidean), design), Options { trials: 1 })
+  expect result.scatters.all(scatter => 19.0 < scatter.mean_distance < 21.0)
 }
 
 // Each value, less the mean of those that have its label.

@@ -94,6 +94,8 @@ fn gauge_for(cell: Cell, members: [List<Size>], all_cells: TwoWay, group_sizes: 
   Gauge { center: :fitted(weights.map(weight => weight + raise)), leverage }
 }
 
+internal fn Layout.gauge(self, cell: Cell) -> read Gauge { @gauges[cell.block][cell.group] }
+
 internal fn Layout.has_fitted_centers(self) -> Bool {
   @gauges.any(row => row.any(gauge => gauge.center is :fitted(_)))
 }
