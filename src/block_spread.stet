@@ -25,6 +25,9 @@ const noise = 1e-14
 // squared distances that can be millions of times as large as theirs.
 const tie_share = 1e-7
 
+// Scatters settle in a few dozen rounds, unless only a tiny share of the samples links two groups.
+const most_fitting_rounds = 10_000
+
 // One subject's samples in one block, and their mean squared distance to their own centroid.
 data Stay { samples: List<Size>, own_square: F64 }
 
@@ -59,8 +62,7 @@ internal fn test_spread_in_blocks(
   }
 
   Dispersion {
-    scatters: observed.scatters(design.group_names.size)
-      .map(mean => mean.map(x => x * squares.unit)),
+    scatters: observed.scatters(layout).map(mean => mean.map(x => x * squares.unit)),
     imaginary_count: observed.imaginary_count,
     f: if f.is_finite() { f } else { none },
     p,
@@ -212,9 +214,47 @@ fn Radii.sums(self, layout: Layout) -> Sums {
   Sums(fit.between, math.dot(fit.residuals, fit.residuals), @values)
 }
 
-// Each group's mean radius, if it has any.
-fn Radii.scatters(self, group_count: Size) -> List<F64?> {
-  var radii = List.filled(group_count, List<F64>())
-  for at, cell in @cells { radii[cell.group].push(@values[at]) }
-  radii.map(own => if own.is_empty() { none } else { some(math.sum(own) / F64(own.size)) })
+// Each group's mean radius, if it has any, as it would be if the blocks held the groups evenly.
+//
+// A block that's more scattered multiplies its groups' radii, so this fits a factor to each block
+// and each group in turn (iterative proportional fitting). The effects that F tests are added
+// instead, and could give a negative scatter.
+fn Radii.scatters(self, layout: Layout) -> List<F64?> {
+  blocks = @cells.map(cell => cell.block)
+  groups = @cells.map(cell => cell.group)
+  var block_factors = List.filled(layout.gauges.size, 1.0)
+  var group_factors = List.filled(layout.gauges[0].size, 0.0)
+  for _ in 0..most_fitting_rounds {
+    before = group_factors
+    group_factors = ratios(@values, blocks.map(block => block_factors[block]), groups, before.size)
+    block_factors =
+      ratios(@values, groups.map(group => group_factors[group]), blocks, block_factors.size)
+    if math.sum_of_pairs(before, group_factors, (a, b) => (a - b).abs())
+        <= 1e-12 * math.sum(before) {
+      break
+    }
+  }
+
+  scale = ratio(math.sum(@values), math.sum_of(groups, group => group_factors[group]))
+  List.filled_by(group_factors.size, group => if groups.has(group) {
+    some(scale * group_factors[group])
+  } else {
+    none
+  })
+}
+
+// For each label, the ratio of its samples' total radius to the total that's expected of them.
+fn ratios(radii: [F64], expected: [F64], labels: [Size], label_count: Size) -> List<F64> {
+  var totals = List.filled(label_count, (0.0, 0.0))
+  for at, label in labels {
+    totals[label].0 += radii[at]
+    totals[label].1 += expected[at]
+  }
+
+  totals.map(((found, due)) => ratio(found, due))
+}
+
+// Nothing is expected only where nothing is found.
+fn ratio(found: F64, expected: F64) -> F64 {
+  if found == 0.0 { 0.0 } else { found / expected }
 }

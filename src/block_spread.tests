@@ -102,6 +102,29 @@ test "a group with few subjects in each block has its true scatter, however alik
   expect result.scatters.all(scatter => 19.0 < scatter.mean_distance < 21.0)
 }
 
+test "a block's own scatter isn't put down to the group that it holds most of" {
+  // Block 1 is ten times as wide as block 2, and mostly a. In each, b is twice as wide as a.
+  widths = List.filled(6, 10.0) + List.filled(2, 20.0) + List.filled(2, 1.0) + List.filled(6, 2.0)
+
+  // These offsets give each sample its width as its corrected radius.
+  sizes = [6, 6, 6, 6, 6, 6, 2, 2, 2, 2, 6, 6, 6, 6, 6, 6]
+  places =
+    List.filled_by(16, at => F64(at % 2 * 2 - 1) * widths[at] * (1.0 - 1.0 / F64(sizes[at])).sqrt())
+
+  scatters = spread_of(on_line(places, "aaaaaabbaabbbbbb", "1111111122222222")).scatters
+  expect scatters.map(scatter => scatter.group) == ["b", "a"]
+  expect is_near(scatters[0].mean_distance, 9.5) and is_near(scatters[1].mean_distance, 4.75)
+}
+
+test "groups that never share a block each have their own scatter" {
+  places = [1.0, 2.0, 3.0, 16.0, 20.0, 24.0, 9.0, 9.0, 9.0]
+  apart = spread_of(on_line(places, "aaabbbccc", blocks: "111222333")).scatters
+  for at, scatter in spread_of(on_line(places, "aaabbbccc")).scatters {
+    expect apart[at].group == scatter.group
+      and is_near(apart[at].mean_distance, scatter.mean_distance)
+  }
+}
+
 // Each value, less the mean of those that have its label.
 fn less_means(values: [F64], labels: [Size]) -> List<F64> {
   var totals = [0.0; 16], counts = [0.0; 16]
