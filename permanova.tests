@@ -1,4 +1,4 @@
-import ./src/helpers { on_line, stair, survey, uneven_sites }
+import ./src/helpers { Site, on_line, stair, survey, uneven_sites }
 import ./src/model { Subjects, labels_of }
 
 test "a report says what a small design can't decide" {
@@ -36,6 +36,21 @@ test "a report doesn't blame spread for a difference in place at uneven sites" {
   expect report.overall.verdict == :significant
   expect report.spread?.verdict == :not_significant and report.spread?.p == unmoved?.p
   expect not "{report}".contains("may differ only in spread")
+}
+
+test "a check of spread is rough if few of a group's subjects share a block with another group" {
+  shared_count = each(4, 5)
+  alone_count = each(4, 5)
+  is_rough = shared_count == 4 or alone_count == 4
+  sites = [
+    Site { center: 0.0, counts: [20, shared_count, 0] },
+    Site { center: 30.0, counts: [0, 20, 0] },
+    Site { center: 10.0, counts: [0, 0, alone_count] },
+  ]
+
+  report = analyze(survey(sites, (_, at) => stair(at), visits: 2), Options { trials: 20 })
+  expect report.spread?.is_rough == is_rough
+  expect "{report}".contains("fewer than five subjects where it can be compared") == is_rough
 }
 
 test "a report says when spread wasn't tested" {

@@ -20,6 +20,7 @@ test "grazing changes the meadow, and mowing doesn't" {
     mown                       0.0825
     grazed                     0.0823
     fenced                     0.0801
+    Spread is measured and compared within each block.
 
     """
 }

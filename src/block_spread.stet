@@ -13,7 +13,7 @@ import ./design { Design }
 import ./distances { Squares }
 import ./layout { Layout, cells_of }
 import ./probability { one_in }
-import ./spread { Dispersion, Sums }
+import ./spread { Dispersion, Sums, fewest_for_accuracy }
 import ./trials { Options, rank_observed, trials_of }
 import ./two_way { Cell, add_scaled }
 
@@ -67,6 +67,8 @@ internal fn test_spread_in_blocks(
     f: if f.is_finite() { f } else { none },
     p,
     possible_shuffles,
+    is_rough: design.subject_counts().any(count => count < fewest_for_accuracy)
+      or layout.compared_subjects(design).any(count => 0 < count < fewest_for_accuracy),
   }
 }
 

@@ -100,6 +100,19 @@ internal fn Layout.has_fitted_centers(self) -> Bool {
   @gauges.any(row => row.any(gauge => gauge.center is :fitted(_)))
 }
 
+// For each group, how many of its subjects are measured in a block where another group is too.
+internal fn Layout.compared_subjects(self, design: Design) -> List<Size> {
+  is_shared = @gauges.map(row => row.count(gauge => gauge.center is not :unknown) >= 2)
+  var subjects = design.group_names.map(_ => Set<Size>())
+  for at, cell in cells_of(@blocks, design.labeling()) {
+    if is_shared[cell.block] and @gauge(cell).center is not :unknown {
+      _ = subjects[cell.group].add(design.samples[at].subject)
+    }
+  }
+
+  subjects.map(own => own.size)
+}
+
 // Each sample's cell, under a labeling.
 internal fn cells_of(blocks: [Size], labeling: [Size]) -> List<Cell> {
   List.filled_by(blocks.size, at => Cell { block: blocks[at], group: labeling[at] })

@@ -61,8 +61,13 @@ fn spread_text(checked: SpreadComparison?) -> Text {
     unicode.format_table(rows, [:left, :right]).trim_end(),
   ]
 
+  if spread.is_within_blocks {
+    lines.push("Spread is measured and compared within each block.")
+  }
+
   if spread.is_rough {
-    lines.push("A group has fewer than five subjects, so this p may be too low.")
+    place = if spread.is_within_blocks { " where it can be compared" } else { "" }
+    lines.push("A group has fewer than five subjects{place}, so this p may be too low.")
   }
 
   if spread.imaginary_count > 0 {

@@ -29,6 +29,7 @@ internal data Dispersion {
   f: F64?,
   p: Probability,
   possible_shuffles: Int?,
+  is_rough: Bool,
 }
 
 data Group {
@@ -63,6 +64,7 @@ internal fn test_spread(squares: Squares, design: Design, options: Options) -> D
     f: f_ratio(analysis.sums.between, analysis.sums.within, design),
     p,
     possible_shuffles: design.possible_shuffles(),
+    is_rough: subjects.any(count => count < fewest_for_accuracy),
   }
 }
 

@@ -6,7 +6,7 @@ import ./distances { Distances }
 import ./holm
 import ./layout { blocks_for_spread }
 import ./probability { Evidence, Probability, Verdict }
-import ./spread { fewest_for_accuracy, fewest_subjects, test_spread }
+import ./spread { fewest_subjects, test_spread }
 import ./trials { Options }
 import ./variation { Variation, test_variation }
 
@@ -52,8 +52,12 @@ pub data SpreadComparison {
   scatters: List<Scatter>,  // The most scattered group is first.
   left_out: List<Text>,     // The groups that are too small for their spread to be tested.
 
+  // Whether each group was measured from its own centroid in each block, and compared with the
+  // others there. The scatters are then as they'd be if the blocks held the groups evenly.
+  is_within_blocks: Bool = false,
+
   // Whether a group that was tested has fewer than five subjects, which makes `p` tend to be too
-  // low.
+  // low. Within blocks, only those count that could be compared with another group's.
   is_rough: Bool,
 
   // Distances that aren't Euclidean can give a sample a negative squared distance to its centroid.
@@ -136,7 +140,8 @@ pub fn Study.compare_pairs(self, options: Options = Options {}) -> List<PairComp
 }
 
 // Tests whether the groups are unequally scattered, which can make `compare` significant by itself.
-// It covers the groups that have at least three subjects, and is none unless two groups do.
+// It covers the groups that have at least three subjects, and is none unless two groups do. With
+// blocks, groups are only compared inside the blocks that they share.
 pub fn Study.compare_spread(self, options: Options = Options {}) -> SpreadComparison? {
   claim if result is some(spread) {
     spread.verdict == fair_verdict(spread.p, spread.possible_shuffles, options.significance)
@@ -155,7 +160,8 @@ pub fn Study.compare_spread(self, options: Options = Options {}) -> SpreadCompar
   (design, samples) = @design.restricted_to(groups)
   squares = @distances.squares_among(samples)
   blocks = blocks_for_spread(design)
-  dispersion = if blocks.any(block => block != blocks[0]) {
+  is_within_blocks = blocks.any(block => block != blocks[0])
+  dispersion = if is_within_blocks {
     test_spread_in_blocks(squares, design, blocks, options)
   } else {
     test_spread(squares, design, options)
@@ -173,7 +179,8 @@ pub fn Study.compare_spread(self, options: Options = Options {}) -> SpreadCompar
   SpreadComparison {
     scatters: scatters.sorted_by(scatter => -scatter.mean_distance),
     left_out,
-    is_rough: design.subject_counts().any(count => count < fewest_for_accuracy),
+    is_within_blocks,
+    is_rough: dispersion.is_rough,
     imaginary_count: dispersion.imaginary_count,
     f: dispersion.f,
     p: dispersion.p,
