@@ -1,5 +1,7 @@
 // The check of spread, in studies that have blocks.
 import random
+import ./design { Design }
+import ./distances { Distances }
 import ./helpers { Site, spread_of, stair, survey, uneven_sites }
 
 test "groups with the same values at uneven sites are equally scattered" {
@@ -120,4 +122,37 @@ test "meaningless labels are significant about as often as the level says, at an
 
   // 50 are expected, with a standard deviation of 7.
   expect 30 <= alarms <= 75
+}
+
+// Subjects that each visit several sites, which hold a and b unevenly. b is `width` times as wide.
+fn roaming_survey(edit rng: random.Rng, width: F64) -> Study {
+  routes: List<(List<Int>, Int, Int)> = [([0, 1], 9, 3), ([1, 2], 3, 9), ([2, 2], 1, 4)]
+  var places = List<F64>(), groups = List<Text>(), blocks = List<Text>(), subjects = List<Text>()
+  for route, (sites, a_count, b_count) in routes {
+    for at in 0..a_count + b_count {
+      own = rng.normal()
+      for site in sites {
+        offset = own + 0.5 * rng.normal()
+        places.push(F64(20 * site) + if at < a_count { offset } else { width * offset })
+        groups.push(if at < a_count { "a" } else { "b" })
+        blocks.push("{site}")
+        subjects.push("{route} {at}")
+      }
+    }
+  }
+
+  Study(Distances.between(places, (a, b) => (a - b).abs()), Design(groups, blocks, subjects))
+}
+
+test "subjects that visit several sites raise no more alarms, and hide no wider group" {
+  set_time_limit(120s)
+  var rng = random.new(1), alarms = 0
+  for seed in 0..300 {
+    options = Options { trials: 20, significance: 0.1, seed }
+    if spread_of(roaming_survey(edit rng, 1.0), options).verdict == :significant { alarms += 1 }
+  }
+
+  // 30 are expected, with a standard deviation of 5.
+  expect 15 <= alarms <= 45
+  expect spread_of(roaming_survey(edit rng, 5.0), Options { trials: 100 }).verdict == :significant
 }

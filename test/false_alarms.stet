@@ -1,5 +1,6 @@
 // Counts how often the check of spread is significant when the labels mean nothing, in studies
-// whose sites hold the groups unevenly.
+// whose sites hold the groups unevenly. README.md gives the counts.
+import math
 import permanova { Design, Distances, Options, Study }
 import random
 
@@ -8,45 +9,106 @@ const studies = 1000
 // At the 0.05 level, 50 are expected, with a standard deviation of 7.
 const most_alarms = 80
 
-// How many samples of each group each site has.
-const uneven: List<List<Size>> = [[30, 10], [10, 30], [20, 20]]
+// How many subjects of each group each site has.
+type Counts = List<List<Size>>
 
-// Returns whether there were few enough false alarms. `sample` draws a sample for a site.
-fn try_design<T: Owned>(
-  name: Str,
-  counts: [List<Size>],
-  sample: fn(edit random.Rng, Size) -> T,
-  measure: fn(T, T) -> F64,
-) -> Bool {
+const uneven: Counts = [[30, 10], [10, 30], [20, 20]]
+const centers = [0.0, 30.0, 10.0]
+
+// How common each of four species is at each of three sites.
+const abundances = [[30, 10, 5, 2], [3, 8, 25, 14], [12, 15, 12, 6]]
+
+type Sample = List<F64>
+
+type Noise = far_apart | close_together | unequally_wide | skewed | thirty_dimensions | species
+
+fn draw(edit rng: random.Rng, noise: Noise, site: Size) -> Sample {
+  center = centers[site % 3]
+  match noise {
+    :far_apart => [center + rng.normal()]
+    :close_together => [center / 5.0 + rng.normal()]
+    :unequally_wide => [center + rng.normal() * [5.0, 1.0, 2.0][site % 3]]
+    :skewed => [center - (1.0 - rng.float()).ln()]
+    :thirty_dimensions => List.filled_by(30, _ => center + rng.normal())
+    :species =>
+      abundances[site % 3].map(mean => F64(List.filled_by(2 * mean, _ => rng.below(2)).sum()))
+  }
+}
+
+fn distance(noise: Noise, a: Sample, b: Sample) -> F64 {
+  if noise is :species {
+    return math.sum_of_pairs(a, b, (x, y) => (x - y).abs()) / (math.sum(a) + math.sum(b))
+  }
+
+  math.sum_of_pairs(a, b, (x, y) => (x - y) * (x - y)).sqrt()
+}
+
+// A subject's second visit, if it has one, is its first plus normal noise.
+fn count_alarms(counts: Counts, noise: Noise, trials: Int = 100, visits: Size = 1) -> Int {
   var sites = List<Size>(), groups = List<Text>()
   for site, row in counts {
     for group, count in row {
-      sites.grow_by(count, site)
-      groups.grow_by(count, "{group}")
+      sites.grow_by(count * visits, site)
+      groups.grow_by(count * visits, "{group}")
     }
   }
 
-  design = Design(groups, blocks: sites.map(site => "{site}"))
+  blocks = sites.map(site => "{site}")
+  subjects = List.filled_by(sites.size, at => "{at / visits}")
   var rng = random.new(1), alarms = 0
   for seed in 0..studies {
-    samples = sites.map(site => sample(edit rng, site))
-    study = Study(Distances.between(samples, measure), copy design)
-    if study.compare_spread(Options { trials: 400, seed })?.verdict == :significant { alarms += 1 }
+    var samples = List<Sample>()
+    for at, site in sites {
+      sample = if at % visits == 0 {
+        draw(edit rng, noise, site)
+      } else {
+        samples[at - 1].map(x => x + rng.normal())
+      }
+
+      samples.push(sample)
+    }
+
+    study = Study(
+      Distances.between(samples, (a, b) => distance(noise, a, b)),
+      Design(groups, blocks, subjects),
+    )
+    if study.compare_spread(Options { trials, seed })?.verdict == :significant { alarms += 1 }
   }
 
-  Console.print("{name}: {alarms} of {studies}")
-  alarms <= most_alarms
+  alarms
 }
 
-fn gap(a: F64, b: F64) -> F64 { (a - b).abs() }
+// Twelve sites, which have these counts in turn.
+fn many_sites(counts: Counts) -> Counts { List.filled_by(12, site => counts[site % counts.size]) }
 
 fn main() -> u8 {
-  far = [0.0, 30.0, 10.0]
-  near = [0.0, 6.0, 2.0]
-  passed = [
-    try_design("sites far apart", uneven, (edit rng, site) => far[site] + rng.normal(), gap),
-    try_design("sites close together", uneven, (edit rng, site) => near[site] + rng.normal(), gap),
+  results = [
+    ("far apart", count_alarms(uneven, :far_apart, trials: 400)),
+    ("close together", count_alarms(uneven, :close_together, trials: 400)),
+    ("unequally wide", count_alarms(uneven, :unequally_wide)),
+    ("skewed", count_alarms(uneven, :skewed)),
+    ("species", count_alarms(uneven, :species)),
+    ("missing groups", count_alarms([[20, 20, 0], [0, 20, 20], [20, 0, 20]], :far_apart)),
+    ("two visits", count_alarms([[15, 5], [5, 15], [10, 10]], :far_apart, visits: 2)),
+    ("small sites", count_alarms(many_sites([[3, 1], [1, 3]]), :far_apart)),
+    (
+      "small sites, thirty dimensions",
+      count_alarms(many_sites([[3, 1], [1, 3]]), :thirty_dimensions),
+    ),
+    ("small sites, species", count_alarms(many_sites([[3, 1], [1, 3]]), :species)),
   ]
 
-  if passed.has(false) { 1 } else { 0 }
+  // The check is known to be too eager with so few subjects to compare, so these are only shown.
+  five_shared: Counts = [[5, 5], [20, 0], [0, 20]]
+  shown = [
+    ("five shared", count_alarms(five_shared, :far_apart)),
+    ("five shared, skewed", count_alarms(five_shared, :skewed)),
+    (
+      "cells of three, thirty dimensions",
+      count_alarms([[3, 3, 0, 0], [0, 3, 3, 0], [0, 0, 3, 3], [3, 0, 0, 3]], :thirty_dimensions),
+    ),
+  ]
+
+  for (name, alarms) in results[..] + shown { Console.print("{name}: {alarms} of {studies}") }
+  if results.any(((_, alarms)) => alarms > most_alarms) { 1 } else { 0 }
 }
