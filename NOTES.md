@@ -1,13 +1,9 @@
 # Notes
 
 ## Open questions about the spec
-- **May subjects with different numbers of samples trade labels?** That would change the group
-  sizes, so they don't. A study with uneven visits has fewer possible shuffles as a result.
-- **Which adjustment do the pairwise comparisons get?** Holm's, since it holds however the pairs
-  depend on each other.
-- **What is spread measured from?** Each group's centroid, and not its spatial median.
-- **How small a group can be checked for spread?** Three subjects. With fewer than five the check
-  gives too many false alarms, as its standard form does, so the result is marked as rough.
+- **Is a group more scattered if its difference from the others changes from block to block?** No,
+  that's taken as a difference in place (rule 7). But where the group has only one subject in a
+  block, the two can't be told apart, and it counts as spread.
 
 ## Rules that must always hold
 1. A shuffle never changes how many samples a group has, overall or in any block.
@@ -16,14 +12,18 @@
 4. If my design can't reach the significance that I asked for, I'm told so, and not that the groups
    are alike.
 5. When my labels mean nothing, I'm told that they matter no more often than the significance says.
-   The check of spread only comes close to this.
+   The check of spread only comes close to this, but does so however unevenly my blocks hold the
+   groups.
 6. Adjusting for many pairs never makes a pair look more significant.
 7. Groups that only sit in different places aren't reported as unequally scattered.
+8. Moving a whole group to another place doesn't change the check of spread, with or without blocks.
 
 ## Other rules
+- Spread is measured from centroids, and not from spatial medians.
 - Shuffles that only swap whole groups count as one, so two groups of three have 10, and not 20.
 - A shuffle whose leftover variation is within one part in 10^10 of the observed counts as a tie, and
-  so as being as extreme.
+  so as being as extreme. For spread within blocks it's one part in 10^7, and a sample that's within
+  10^-7 of the largest distance from its center is at it.
 - An error of up to a millionth of the largest distance is taken for rounding. A matrix is then read
   from above its diagonal, and a slightly negative distance is 0.
 - A subject whose samples are in two groups is refused. One whose samples are in several blocks is
@@ -36,6 +36,12 @@
 - A group with fewer than three subjects is left out of the check of spread, and named. Unless two
   groups remain, there's no such check.
 - A group's scatter is multiplied by √(n / (n - 1)) for its n subjects, so that a small group doesn't
-  look tight.
+  look tight. Within blocks, each subject's distance from its center is divided by √(1 - w), where w
+  is its weight in that center, and its own samples' distances to each other are left alone.
+- Within blocks, a group's only subject in a block isn't measured if that block has fewer than three
+  subjects, or if nothing else says where the group should be in it. A group that's measured nowhere
+  is left out, and named.
+- Blocks of one subject count as one block for spread, as pairs do, if they have the same group and
+  equally many samples.
 - A sample whose squared distance to its centroid comes out negative is counted as at the centroid,
   and the result says how many were.

@@ -71,7 +71,50 @@ statistic of your own, loop over `Shuffles(design, trials, seed)`, which gives e
   subjects in a group it can be several times too high, and the result has `is_rough` set.
 - Time grows with the trials and with the square of the samples. On four cores, a whole report with
   10,000 trials takes about a second for 1,000 samples, and two minutes and 1.8 GB for 10,000.
-  bench/main.stet measures it.
+  bench/main.stet measures it. If a group has just one subject in some block, the check of spread
+  can take three times as long, and far longer with hundreds of groups.
+
+## Spread with blocks
+Groups are compared inside the blocks that they share. So neither where a block is nor how scattered
+it is counts against the group that it holds most of. The result has `is_within_blocks` set.
+
+- **Each sample's distance** is to its group's centroid in its own block, corrected for how few
+  subjects that rests on. A group's only subject in a block is measured from where the block's and
+  the group's effects would put it, which understates a difference in spread in very small blocks.
+- **F** is for the groups, in an analysis of variance of those distances by block and then by group.
+- **A scatter** is the group's mean distance as it would be if the blocks held the groups evenly. The
+  scatters have the ratios that fit inside the blocks, and average to the mean of all the distances.
+  They leave out the differences between blocks.
+- **A group that shares no block** has a scatter, but takes no part in F. If no two groups can be
+  compared, `possible_shuffles` is 1 and the verdict is `too_few_shuffles`.
+- **A pair,** which is a block with one subject from each of two groups, has no spread of its own to
+  compare. Pairs with the same groups and numbers of samples are measured as one block, so their
+  scatters include the differences between them. If that leaves one block, spread is measured as it
+  is without blocks. Shuffles always stay inside your own blocks.
+- `is_rough` is also set if a group is compared on fewer than five of its subjects.
+
+These are the false alarms at the 0.05 level, in 1,000 simulated studies each, from
+test/false_alarms.stet. Chance alone moves a figure by a point or so. Unless a row says otherwise,
+a sample is one normal measurement with a standard deviation of 1, and sites are at 0, 30 and 10.
+
+| Subjects of each group at each site | Data | False alarms |
+|-|-|-:|
+| 30/10, 10/30, 20/20 | | 5.0% |
+| | Sites at 0, 6 and 2 | 5.0% |
+| | Sites with standard deviations of 5, 1 and 2 | 5.0% |
+| | Skewed (exponential) | 6.2% |
+| | Species counts, with Bray-Curtis distances | 4.6% |
+| 20/20/0, 0/20/20, 20/0/20 | | 5.1% |
+| 15/5, 5/15, 10/10 | Each subject measured twice | 5.6% |
+| 3/1 and 1/3, at six sites each | | 5.5% |
+| | 30 measurements | 3.8% |
+| | Species counts, with Bray-Curtis distances | 5.4% |
+| 5/5, 20/0, 0/20 | | 7.9% |
+| | Skewed (exponential) | 16.9% |
+| 3/3/0/0, 0/3/3/0, 0/0/3/3, 3/0/0/3 | 30 measurements | 17.6% |
+
+As the last three rows show, the check is too eager when each group is compared on only five or six
+subjects, and those results aren't marked as rough.
 
 ## What's proved
 These hold for every call that returns.
@@ -96,7 +139,8 @@ These hold for every call that returns.
   of small generated designs. Random shuffles are tested to be even.
 - R², the F ratios, the scatters and the probabilities, against examples worked by hand and plain
   versions that use coordinates. That includes ties, and that moving a group doesn't change the check
-  of spread.
+  of spread. With blocks, it includes that moving a block of three or more subjects doesn't either,
+  and finding which groups can be compared.
 - Which samples go into each pair's test, Holm's values, and when a pair is out of reach.
-- How often meaningless labels are called significant, by simulation.
+- How often meaningless labels are called significant, by simulation, including at uneven blocks.
 - Reading distances, and the report's wording.
