@@ -4,6 +4,9 @@ import ./distances { Distances }
 import ./helpers { Site, cloud, design_of, euclidean, is_near, on_line, spread_of, survey }
 import ./probability { Probability }
 import ./shuffles { Shuffles }
+import ./spread_model {
+  Geometry, PlainSpread, design_for, drawn_distances, drawn_observations, less_effects, less_means,
+}
 import ./study { Study }
 
 test "on a line, it's Levene's test by block and group" {
@@ -125,27 +128,6 @@ test "groups that never share a block each have their own scatter" {
   }
 }
 
-// Each value, less the mean of those that have its label.
-fn less_means(values: [F64], labels: [Size]) -> List<F64> {
-  var totals = [0.0; 16], counts = [0.0; 16]
-  for at, label in labels {
-    totals[label] += values[at]
-    counts[label] += 1.0
-  }
-
-  List.filled_by(values.size, at => values[at] - totals[labels[at]] / counts[labels[at]])
-}
-
-// Taking out the blocks' and the groups' means in turn closes in on the least-squares residuals.
-fn less_effects(values: [F64], blocks: [Size], groups: [Size]) -> List<F64> {
-  var left = copy values
-  loop {
-    next = less_means(less_means(left, blocks), groups)
-    if math.sum_of_pairs(left, next, (a, b) => (a - b).abs()) < 1e-13 { return next }
-    left = next
-  }
-}
-
 // The F of spread, from each axis's coordinates, in a design whose blocks link all its groups.
 fn plain_f(axes: [List<F64>], blocks: [Size], groups: [Size]) -> F64 {
   cells = List.filled_by(blocks.size, at => Size(blocks[at] * 4 + groups[at]))
@@ -190,4 +172,66 @@ test "it agrees with coordinates, however far each group is moved" (seed: Int, m
   scores = Shuffles(design, 12, seed).map(shuffled => plain_f(axes, blocks, shuffled))
   expect is_near(result.f, scores[0])
   expect result.p == Probability { count: scores.count(f => f >= scores[0] - 1e-9), out_of: 12 }
+}
+
+// Returns how many samples had a negative squared distance to their center, within blocks.
+fn expect_plain_answer(seed: Int, geometry: Geometry) -> Size {
+  var rng = random.new(seed)
+  all = drawn_observations(edit rng, 24)
+  design = design_for(all)
+  distances = drawn_distances(edit rng, all.size, geometry)
+  result = spread_of(Study(distances, design), Options { trials: 6, seed })
+
+  plain = PlainSpread(all, distances)
+  trials = Shuffles(design, 6, seed).map(labeling => plain.trial(labeling))
+  observed = trials[0]
+  expect result.is_within_blocks == plain.is_within_blocks()
+  expect result.imaginary_count == observed.imaginary_count
+  expect if observed.f is some(f) { is_near(result.f, f) } else { result.f is none }
+
+  count = trials.count(trial => trial.unexplained <= observed.unexplained * (1.0 + 1e-7))
+  expect result.p
+    == if observed.can_compare { Probability { count, out_of: trials.size } } else { one_in(1) }
+
+  // The groups that were measured have scatters, which average to the mean of all the radii.
+  var surplus = 0.0, measured = Set<Text>()
+  for at, one in all {
+    radius = observed.radii[at] else continue
+    scatter = result.scatters.first_where(scatter => scatter.group == "{one.group}")
+      else panic("a measured group has no scatter")
+    surplus += scatter.mean_distance - radius
+    _ = measured.add(scatter.group)
+  }
+
+  expect is_near(surplus, 0.0)
+  expect Set.of(result.left_out) == Set.of(design.group_names).difference(measured)
+  if result.is_within_blocks { result.imaginary_count } else { 0 }
+}
+
+test "it agrees with the plain version, for any subjects, pairs and distances" (
+  seed: Int,
+  geometry: Geometry,
+) {
+  _ = expect_plain_answer(seed, geometry)
+}
+
+test "that includes two samples that almost coincide" {
+  _ = expect_plain_answer(10_000, :arbitrary)
+}
+
+test "that includes samples at a negative squared distance from their center" {
+  geometry = each(Geometry.squared, Geometry.arbitrary)
+  expect List.filled_by(12, seed => expect_plain_answer(seed, geometry)).count(count => count > 0)
+    >= 3
+}
+
+test "a sample that no Euclidean space could hold is counted, and put at its cell's centroid" {
+  // In the first cell, the distances are 1, 1 and 4, so the squared radii are 5.5, -2 and 5.5
+  // after the correction. Each of the other cells has two samples that are 1 apart.
+  places = [0.0, 1.0, 2.0, 0.0, 1.0, 0.0, 1.0, 0.0, 1.0]
+  distances = Distances.between(places, (a, b) => (a - b) * (a - b))
+  result = spread_of(Study(distances, design_of("aaabbaabb", blocks: "111112222")))
+  total = 5.0 * result.scatters[0].mean_distance + 4.0 * result.scatters[1].mean_distance
+  expect result.imaginary_count == 1 and result.scatters[0].group == "a"
+  expect is_near(total, 2.0 * F64(5.5).sqrt() + 6.0 * F64(0.5).sqrt())
 }

@@ -1,0 +1,224 @@
+// Drawn designs, and the plainest account of their check of spread, as README.md and NOTES.md
+// describe it. It shares no code with the real one.
+//
+// Distances that aren't Euclidean have no coordinates. So a place is a weight for each sample, and
+// the squared length of the way between two places comes from the distances.
+import math
+import random
+import ./design { Design }
+import ./distances { Distances }
+import ./helpers { cloud, euclidean }
+
+pub data Observation { group: Size, block: Size, subject: Size }
+
+// Up to three sites, a few subjects that visit two of them, and a few pairs or lone subjects in
+// blocks of their own. Each of the two or three groups has at least three subjects.
+pub fn drawn_observations(edit rng: random.Rng, most_samples: Size) -> List<Observation> {
+  loop {
+    groups = rng.between(2, 3)
+    sites = rng.between(0, 3)
+    most_visits = rng.between(1, 2)
+
+    // Each subject's group, and the block of each of its samples.
+    var subjects = List<(Size, List<Size>)>()
+    for site in 0..sites {
+      for group in 0..groups {
+        for _ in 0..rng.below(4) {
+          subjects.push((group, List<Size>.filled(rng.between(1, most_visits), site)))
+        }
+      }
+    }
+
+    for _ in 0..if sites >= 2 and most_visits == 2 { rng.below(5) } else { 0 } {
+      subjects.push((rng.below(groups), [0, 1]))
+    }
+
+    for block in sites..sites + rng.below(6) {
+      visits = List<Size>.filled(rng.between(1, most_visits), block)
+      for _ in 0..min(2, rng.between(1, 4)) { subjects.push((rng.below(groups), visits)) }
+    }
+
+    var all = List<Observation>()
+    for subject, (group, blocks) in subjects {
+      for block in blocks { all.push(Observation { group, block, subject }) }
+    }
+
+    counts = List.filled_by(groups, group => subjects.count(((own, _)) => own == group))
+    if all.size <= most_samples and counts.all(count => count >= 3) {
+      rng.shuffle(edit all)
+      return all
+    }
+  }
+}
+
+pub fn design_for(all: [Observation]) -> Design {
+  Design(
+    all.map(one => "{one.group}"),
+    all.map(one => "{one.block}"),
+    all.map(one => "{one.subject}"),
+  )
+}
+
+// The last two often put a sample at a negative squared distance from its center.
+pub type Geometry = flat | bray_curtis | squared | arbitrary
+
+pub fn drawn_distances(edit rng: random.Rng, size: Size, geometry: Geometry) -> Distances {
+  Distances.between(cloud(edit rng, size, 4), (a, b) => match geometry {
+    :flat => euclidean(a, b)
+    :bray_curtis => math.sum_of_pairs(a, b, (x, y) => (x.exp() - y.exp()).abs())
+      / math.sum_of_pairs(a, b, (x, y) => x.exp() + y.exp())
+    :squared => euclidean(a, b).powi(2)
+    :arbitrary => (1000.0 * math.dot(a, b)).sin().powi(2)
+  })
+}
+
+// Each value, less the mean of those that have its label.
+pub fn less_means(values: [F64], labels: [Size]) -> List<F64> {
+  var totals = [0.0; 32], counts = [0.0; 32]
+  for at, label in labels {
+    totals[label] += values[at]
+    counts[label] += 1.0
+  }
+
+  List.filled_by(values.size, at => values[at] - totals[labels[at]] / counts[labels[at]])
+}
+
+// Taking out the blocks' and the groups' means in turn closes in on the least-squares residuals.
+pub fn less_effects(values: [F64], blocks: [Size], groups: [Size]) -> List<F64> {
+  var left = copy values
+  loop {
+    next = less_means(less_means(left, blocks), groups)
+    if math.sum_of_pairs(left, next, (a, b) => (a - b).abs()) < 1e-13 { return next }
+    left = next
+  }
+}
+
+// The mean of these samples, as a weight for each of `size`.
+fn mean_of(members: [Size], size: Size) -> List<F64> {
+  List.filled_by(size, at => if members.has(at) { 1.0 / F64(members.size) } else { 0.0 })
+}
+
+fn minus(a: [F64], b: [F64]) -> List<F64> { List.filled_by(a.size, at => a[at] - b[at]) }
+
+fn samples_where(size: Size, is_wanted: fn(Size) -> Bool) -> List<Size> {
+  List<Size>.filled_by(size, at => at).filter(is_wanted)
+}
+
+// The block that each sample is measured in. Pairs of one kind share one, and so do lone subjects.
+fn measuring_blocks(all: [Observation]) -> List<Size> {
+  kinds = all.map(one => {
+    inside = all.filter(other => other.block == one.block)
+    subjects = Set.of(inside.map(other => other.subject)).size
+    groups = inside.map(other => other.group).sorted()
+    is_tiny = subjects == 1 or (subjects == 2 and Set.of(groups).size == 2)
+    if is_tiny { "holds {groups}" } else { "is {one.block}" }
+  })
+
+  kinds.map(kind => Size(kinds.find(kind) else panic("it's in the list")))
+}
+
+pub type PlainSpread {
+  distances: Distances,
+  largest: F64,
+  subjects: List<Size>,
+  blocks: List<Size>,
+  observed: List<Size>,
+}
+
+pub data PlainTrial {
+  radii: List<F64?>,  // None for a sample that can't be measured.
+  imaginary_count: Size,
+  unexplained: F64,
+  f: F64?,
+  can_compare: Bool,
+}
+
+pub fn PlainSpread.new(all: [Observation], take distances: Distances) -> PlainSpread {
+  var largest = 0.0
+  for a in 0..all.size {
+    for b in 0..a { largest = max(largest, distances.get(a, b)) }
+  }
+
+  PlainSpread {
+    distances,
+    largest,
+    subjects: all.map(one => one.subject),
+    blocks: measuring_blocks(all),
+    observed: all.map(one => one.group),
+  }
+}
+
+pub fn PlainSpread.is_within_blocks(self) -> Bool { Set.of(@blocks).size > 1 }
+
+// The squared length of the way between two places, once the observed effects are taken out.
+fn PlainSpread.square(self, way: [F64]) -> F64 {
+  weights = less_effects(way, @blocks, @observed)
+  var total = 0.0
+  for a, one in weights {
+    for b in 0..a { total -= one * weights[b] * @distances.get(a, b).powi(2) }
+  }
+
+  total
+}
+
+fn PlainSpread.subject_count(self, members: [Size]) -> Size {
+  Set.of(members.map(at => @subjects[at])).size
+}
+
+// A sample's squared distance to its center, after the correction.
+fn PlainSpread.squared_radius(self, sample: Size, groups: [Size]) -> F64? {
+  size = groups.size
+  block = samples_where(size, at => @blocks[at] == @blocks[sample])
+  cell = block.filter(at => groups[at] == groups[sample])
+  own = cell.filter(at => @subjects[at] == @subjects[sample])
+  place = mean_of([sample], size)
+  count = F64(@subject_count(cell))
+  if not @is_within_blocks() {
+    return @square(minus(place, mean_of(cell, size))) * count / (count - 1.0)
+  }
+
+  center = if count > 1.0 {
+    mean_of(cell, size)
+  } else {
+    minus(place, less_effects(place, @blocks, groups))
+  }
+
+  pull = math.sum_of(own, at => center[at])
+  if count == 1.0 and (@subject_count(block) < 3 or pull > 1.0 - 1e-9) { return none }
+  to_subject = @square(minus(mean_of(own, size), center))
+  square = @square(minus(place, center)) - to_subject + to_subject / (1.0 - pull)
+  is_at_center = (square.abs() * (1.0 - pull)).sqrt() <= 1e-7 * @largest
+  if is_at_center { 0.0 } else { square }
+}
+
+pub fn PlainSpread.trial(self, groups: [Size]) -> PlainTrial {
+  squares = List.filled_by(groups.size, at => @squared_radius(at, groups))
+  radii = squares.map(found => found.map(square => max(square, 0.0).sqrt()))
+  measured = samples_where(groups.size, at => radii[at] is not none)
+  values = radii.filter_map(radius => radius)
+  blocks = measured.map(at => @blocks[at])
+  labels = measured.map(at => groups[at])
+
+  total = math.sum_of(less_means(values, blocks), left => left * left)
+  within = math.sum_of(less_effects(values, blocks, labels), left => left * left)
+
+  // The degrees of freedom are how much of a change in each sample alone is left in its residual.
+  within_freedom = math.sum(List.filled_by(values.size, at => {
+    less_effects(mean_of([at], values.size), blocks, labels)[at]
+  })).round()
+
+  between_freedom = F64(values.size - Set.of(blocks).size) - within_freedom
+
+  is_all_between = within < 1e-15
+  PlainTrial {
+    radii,
+    imaginary_count: squares.count(square => square is some(value) and value < 0.0),
+    unexplained: if total < 1e-15 { 1.0 } else if is_all_between { 0.0 } else { within / total },
+    f: if is_all_between or between_freedom == 0.0 {
+      none
+    } else {
+      (total - within) / between_freedom / (within / within_freedom)
+    },
+    can_compare: between_freedom > 0.0,
+  }
+}
