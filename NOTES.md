@@ -21,6 +21,8 @@
 ## Other rules
 - Spread is measured from centroids, and not from spatial medians.
 - Shuffles that only swap whole groups count as one, so two groups of three have 10, and not 20.
+- For spread within blocks, so do shuffles that tie with the observed one whatever the data, and the
+  count is rounded down. Those ties are only looked for if the trials cover every possible shuffle.
 - A shuffle whose leftover variation is within one part in 10^10 of the observed counts as a tie, and
   so as being as extreme. For spread within blocks it's one part in 10^7, and a sample that's within
   10^-7 of the largest distance from its center is at it.

@@ -23,6 +23,13 @@ test "a report says what a small design can't decide" {
     """
 }
 
+test "a report says that spread is undecided if every shuffle has another that ties with it" {
+  places = [1.0, 2.0, 4.0, 100.0, 300.0, 700.0, 1.0, 3.0, 4.0]
+  report = analyze(on_line(places, "aaabbbaaa", blocks: "111111222"))
+  expect "{report}".contains("spread: undecided: the design has too few possible shuffles")
+  expect "{report}".contains("of 20, from every possible shuffle)\nGroup")
+}
+
 test "a report warns when spread could explain the difference" {
   places = List.filled_by(20, at => F64(if at < 10 { at } else { 20 * at }))
   report = analyze(on_line(places, "a".repeat(10) + "b".repeat(10)), Options { trials: 100 })

@@ -9,6 +9,7 @@
 // all the others when cells are small. Each trial finds its own centers again.
 
 import math
+import random
 import ./design { Design }
 import ./distances { Squares }
 import ./layout { Layout, cells_of }
@@ -24,6 +25,9 @@ const noise = 1e-14
 // This is wider than in trials.stet. Small cells make many ties, and the radii are worked out from
 // squared distances that can be millions of times as large as theirs.
 const tie_share = 1e-7
+
+// Made-up distances are all near 1, so rounding moves what comes of them by far less than this.
+const made_up_noise = 1e-10
 
 // Scatters settle in a few dozen rounds, unless only a tiny share of the samples links two groups.
 const most_fitting_rounds = 10_000
@@ -58,7 +62,7 @@ internal fn test_spread_in_blocks(
       measure(matrix, layout, stays, batch).map(radii => radii.sums(layout).unexplained())
     })
 
-    (p, design.possible_shuffles())
+    (p, shuffles_told_apart(design, layout, options))
   }
 
   Dispersion {
@@ -70,6 +74,34 @@ internal fn test_spread_in_blocks(
     is_rough: design.subject_counts().any(count => count < fewest_for_accuracy)
       or layout.compared_subjects(design).any(count => 0 < count < fewest_for_accuracy),
   }
+}
+
+// The design's possible shuffles, with those that no data could tell apart counted as one.
+//
+// Spread ignores much that the design doesn't. If a and b have three samples each in the only block
+// that they share, swapping them there never changes F, even if a has more samples elsewhere. Such
+// ties are found by trying every shuffle on made-up distances, which are all different. That's
+// only done if the trials are enough for it.
+fn shuffles_told_apart(design: Design, layout: Layout, options: Options) -> Int? {
+  possible = try design.possible_shuffles()
+  if possible > options.trials { return possible }
+
+  var rng = random.new(0)
+  squares = Squares {
+    rows: List.filled_by(design.size(), b => List.filled_by(b, _ => 1.0 - rng.float() / 4.0)),
+    unit: 1.0,
+  }
+
+  matrix = without_effects(squares, layout, cells_of(layout.blocks, design.labeling()))
+  stays = stays_of(squares, design, layout.blocks)
+  observed = measure(matrix, layout, stays, [design.labeling()])[0].angle(layout)
+  ties = rank_observed(design, options, 0.0, batch => {
+    measure(matrix, layout, stays, batch)
+      .map(radii => if (radii.angle(layout) - observed).abs() <= made_up_noise { 0.0 } else { 1.0 })
+  })
+
+  // Rounding down can't promise a lower probability than the ties allow.
+  possible / ties.count
 }
 
 // The full matrix of squared distances that the samples would have if the effects of their blocks
@@ -214,6 +246,18 @@ fn radii_of(layout: Layout, stays: [Stay], cells: [Cell], squares: [F64]) -> Rad
 fn Radii.sums(self, layout: Layout) -> Sums {
   fit = layout.measured_cells.fit(@values, @cells)
   Sums(fit.between, math.dot(fit.residuals, fit.residuals), @values)
+}
+
+// An angle that grows with F. It follows the radii and not their squares, so unlike F it doesn't
+// make two trials much more alike when both are near 0.
+fn Radii.angle(self, layout: Layout) -> F64 {
+  fit = layout.measured_cells.fit(@values, @cells)
+  length_of(fit.between).atan2(length_of(math.dot(fit.residuals, fit.residuals)))
+}
+
+// The root of a sum of squares from made-up distances, or 0 if that's only rounding.
+fn length_of(sum: F64) -> F64 {
+  if sum <= made_up_noise * made_up_noise { 0.0 } else { sum.sqrt() }
 }
 
 // Each group's mean radius, if it has any, as it would be if the blocks held the groups evenly.

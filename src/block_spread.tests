@@ -2,10 +2,11 @@ import random
 import ./design { Design }
 import ./distances { Distances }
 import ./helpers { Site, cloud, design_of, euclidean, is_near, on_line, spread_of, survey }
-import ./probability { Probability }
+import ./probability { Probability, Verdict }
 import ./shuffles { Shuffles }
 import ./spread_model {
-  Geometry, PlainSpread, design_for, drawn_distances, drawn_observations, less_effects, less_means,
+  Geometry, Observation, PlainSpread, design_for, drawn_distances, drawn_observations, less_effects,
+  less_means,
 }
 import ./study { Study }
 
@@ -234,4 +235,70 @@ test "a sample that no Euclidean space could hold is counted, and put at its cel
   total = 5.0 * result.scatters[0].mean_distance + 4.0 * result.scatters[1].mean_distance
   expect result.imaginary_count == 1 and result.scatters[0].group == "a"
   expect is_near(total, 2.0 * F64(5.5).sqrt() + 6.0 * F64(0.5).sqrt())
+}
+
+test "shuffles that spread can't tell apart count as one" {
+  // The first two can swap a and b in block 1. In the last, a cell's two radii are always equal.
+  (groups, blocks, of_design, told_apart) = each(
+    ("aaabbbaaaaa", "11111122222", 20, 10),
+    ("aaabbbab", "11111122", 20, 10),
+    ("aabbccddabcd", "111111112345", 2520, 1),
+  )
+
+  places =
+    List.filled_by(groups.size, at => F64(at * at) * if groups[at] == 'b' { 1000.0 } else { 1.0 })
+  result = spread_of(on_line(places, groups, blocks))
+  expect result.p.out_of == of_design and result.possible_shuffles == told_apart
+  expect result.verdict == :too_few_shuffles
+}
+
+// A drawn design that has from 2 to this many shuffles.
+fn drawn_with_few_shuffles(edit rng: random.Rng, most: Int) -> List<Observation> {
+  loop {
+    all = drawn_observations(edit rng, 16)
+    if design_for(all).possible_shuffles() is some(possible) and 2 <= possible <= most {
+      return all
+    }
+  }
+}
+
+fn expect_ties_counted(seed: Int) {
+  var rng = random.new(seed)
+  all = drawn_with_few_shuffles(edit rng, 80)
+  design = design_for(all)
+  distances = Distances.between(cloud(edit rng, all.size, 20), euclidean)
+  plain = PlainSpread(all, distances)
+  found = Shuffles(design, 80, 0).map(labeling => plain.trial(labeling).unexplained)
+  ties = found.count(score => (score - found[0]).abs() <= 1e-11)
+  expect spread_of(Study(distances, design)).possible_shuffles == found.size / ties
+}
+
+test "the shuffles that always tie with the observed one are those of the plain version" (
+  seed: Int,
+) {
+  expect_ties_counted(seed)
+}
+
+test "that holds where the radii of the groups are equal by design, or almost so by chance" {
+  expect_ties_counted(each(7, 25_229_880_088, -68_072_134_809_063_072))
+}
+
+// This doesn't look at how the shuffles are counted.
+test "groups are only called equally scattered if other data could have shown that they aren't" {
+  set_time_limit(120s)
+  var rng = random.new(1), alike = 0
+  while alike < 25 {
+    design = design_for(drawn_with_few_shuffles(edit rng, 40))
+    var verdicts = List<Verdict>()
+    while verdicts.size < 1000 and verdicts.all(verdict => verdict is :not_significant) {
+      widths = design.group_names.map(_ => (2.0 * rng.normal()).exp())
+      points = design.labeling().map(group => List.filled_by(6, _ => widths[group] * rng.normal()))
+      verdicts.push(spread_of(Study(Distances.between(points, euclidean), design)).verdict)
+    }
+
+    if verdicts[0] is :not_significant {
+      expect verdicts.has(:significant)
+      alike += 1
+    }
+  }
 }

@@ -83,7 +83,8 @@ fn ratio_text(name: Str, ratio: F64?) -> Text {
 }
 
 fn probability_text(p: Probability, possible_shuffles: Int?) -> Text {
-  source = if possible_shuffles == p.out_of { "every possible shuffle" } else { "random shuffles" }
+  is_exact = possible_shuffles is some(possible) and possible <= p.out_of
+  source = if is_exact { "every possible shuffle" } else { "random shuffles" }
   "p = {p} ({p.count.with_commas()} of {p.out_of.with_commas()}, from {source})"
 }
 

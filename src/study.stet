@@ -65,6 +65,8 @@ pub data SpreadComparison {
   imaginary_count: Size,
   f: F64?,  // None if each group's samples are all equally far from its centroid.
   p: Probability,
+
+  // Within blocks, shuffles that this check can't tell apart count as one, if all were tried.
   possible_shuffles: Int?,
   verdict: Verdict,
 }
