@@ -5,8 +5,8 @@ import ./helpers { Site, cloud, design_of, euclidean, is_near, on_line, spread_o
 import ./probability { Probability, Verdict }
 import ./shuffles { Shuffles }
 import ./spread_model {
-  Geometry, Observation, PlainSpread, design_for, drawn_distances, drawn_observations, less_effects,
-  less_means,
+  Geometry, PlainSpread, design_for, drawn_distances, drawn_observations, drawn_with_few_shuffles,
+  less_effects, less_means,
 }
 import ./study { Study }
 
@@ -250,16 +250,6 @@ test "shuffles that spread can't tell apart count as one" {
   result = spread_of(on_line(places, groups, blocks))
   expect result.p.out_of == of_design and result.possible_shuffles == told_apart
   expect result.verdict == :too_few_shuffles
-}
-
-// A drawn design that has from 2 to this many shuffles.
-fn drawn_with_few_shuffles(edit rng: random.Rng, most: Int) -> List<Observation> {
-  loop {
-    all = drawn_observations(edit rng, 16)
-    if design_for(all).possible_shuffles() is some(possible) and 2 <= possible <= most {
-      return all
-    }
-  }
 }
 
 fn expect_ties_counted(seed: Int) {

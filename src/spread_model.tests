@@ -59,6 +59,16 @@ pub fn design_for(all: [Observation]) -> Design {
   )
 }
 
+// A drawn design that has from 2 to this many shuffles.
+pub fn drawn_with_few_shuffles(edit rng: random.Rng, most: Int) -> List<Observation> {
+  loop {
+    all = drawn_observations(edit rng, 16)
+    if design_for(all).possible_shuffles() is some(possible) and 2 <= possible <= most {
+      return all
+    }
+  }
+}
+
 // The last two often put a sample at a negative squared distance from its center.
 pub type Geometry = flat | bray_curtis | squared | arbitrary
 
