@@ -14,6 +14,7 @@ import ./design { Design }
 import ./distances { Squares }
 import ./layout { Layout, cells_of }
 import ./probability { one_in }
+import ./shuffles { tried }
 import ./spread { Dispersion, Sums, fewest_for_accuracy }
 import ./trials { Options, rank_observed, trials_of }
 import ./two_way { Cell, add_scaled }
@@ -38,12 +39,28 @@ data Stay { samples: List<Size>, own_square: F64 }
 // The radius and the cell of each sample that could be measured in a trial.
 data Radii { values: List<F64>, cells: List<Cell>, imaginary_count: Size }
 
+// A count can only be below the design's if every shuffle was tried, and is never above it.
+internal spec fn counts_ties_as_one(count: Int?, of_design: Int?, trials: Int) -> Bool {
+  if of_design is some(most) and most <= trials {
+    count is some(own) and 1 <= own <= most
+  } else {
+    count == of_design
+  }
+}
+
 internal fn test_spread_in_blocks(
   squares: Squares,
   design: Design,
   blocks: [Size],
   options: Options,
 ) -> Dispersion {
+  claim if Layout(design, blocks).measured_cells.between_freedom() == 0 {
+    result.possible_shuffles == 1 and result.p.out_of == 1
+  } else {
+    result.p.out_of == tried(design.possible_shuffles(), options.trials)
+      and counts_ties_as_one(result.possible_shuffles, design.possible_shuffles(), options.trials)
+  }
+
   layout = Layout(design, blocks)
   matrix = without_effects(squares, layout, cells_of(blocks, design.labeling()))
   stays = stays_of(squares, design, blocks)
@@ -83,6 +100,8 @@ internal fn test_spread_in_blocks(
 // ties are found by trying every shuffle on made-up distances, which are all different. That's
 // only done if the trials are enough for it.
 fn shuffles_told_apart(design: Design, layout: Layout, options: Options) -> Int? {
+  claim counts_ties_as_one(result, design.possible_shuffles(), options.trials)
+
   possible = try design.possible_shuffles()
   if possible > options.trials { return possible }
 

@@ -129,6 +129,9 @@ pub fn Design.group_sizes(self) -> List<Size> {
 
 // The number of subjects in each group.
 internal fn Design.subject_counts(self) -> List<Size> {
+  claim result.size == @group_names.size
+  claim every group, count in result { count == @subject_groups.count_of(group) }
+
   var counts = List<Size>.filled(@group_names.size, 0)
   for group in @subject_groups { counts[group] += 1 }
   counts

@@ -26,10 +26,17 @@ spec fn labeled_in_block(samples: [Sample], labeling: [Size], group: Int, block:
     .count(at => samples[at].block == block and labeling[at] == group)
 }
 
+// How many labelings a test tries.
+internal spec fn tried(possible_shuffles: Int?, trials: Int) -> Int {
+  min(possible_shuffles else trials, trials)
+}
+
 // The observed labeling comes first. If there are enough trials for all the possible shuffles then
 // each comes once, and there are no more. Otherwise the rest are drawn at random.
 pub fn Shuffles.new(design: Design, trials: Trials, seed: Int) -> Shuffles {
   claim result.done == 0 and identical(result.design, design)
+  claim result.total == tried(design.possible_shuffles(), trials)
+  claim (result.method is :every_split(_)) == (design.possible_shuffles() == result.total)
 
   (method, total) = if design.possible_shuffles() is some(possible) and possible <= trials {
     (Method.every_split(Tour(design)), possible)

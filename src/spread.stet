@@ -11,6 +11,7 @@ import math
 import ./design { Design }
 import ./distances { Squares }
 import ./probability { Probability }
+import ./shuffles { tried }
 import ./trials { Options, Trial, f_ratio, run_trials }
 
 // One subject is its own centroid, and two are always equally far from theirs.
@@ -47,6 +48,9 @@ internal data Sums { between: F64, within: F64 }
 data Analysis { means: List<F64>, sums: Sums, imaginary_count: Size }
 
 internal fn test_spread(squares: Squares, design: Design, options: Options) -> Dispersion {
+  claim result.possible_shuffles == design.possible_shuffles()
+  claim result.p.out_of == tried(result.possible_shuffles, options.trials)
+
   sizes = design.group_sizes()
   subjects = design.subject_counts()
   groups = List.filled_by(sizes.size, at => Group {

@@ -1,11 +1,12 @@
 // The questions that can be asked of a study.
 
-import ./block_spread { test_spread_in_blocks }
+import ./block_spread { counts_ties_as_one, test_spread_in_blocks }
 import ./design { Design }
 import ./distances { Distances }
 import ./holm
-import ./layout { blocks_for_spread }
+import ./layout { Layout, blocks_for_spread }
 import ./probability { Evidence, Probability, Verdict }
+import ./shuffles { tried }
 import ./spread { fewest_subjects, test_spread }
 import ./trials { Options }
 import ./variation { Variation, test_variation }
@@ -81,6 +82,18 @@ spec fn fair_verdict(p: Probability, possible_shuffles: Int?, significance: F64)
   if F64(p.count) / F64(p.out_of) <= significance { :significant } else { :not_significant }
 }
 
+// Spread is tested on the design's own shuffles, unless its blocks let no two groups be compared.
+spec fn has_shuffles_of(spread: SpreadComparison, design: Design, trials: Int) -> Bool {
+  of_design = design.possible_shuffles()
+  is_in_full = spread.p.out_of == tried(of_design, trials)
+  if not spread.is_within_blocks { return is_in_full and spread.possible_shuffles == of_design }
+  if Layout(design, blocks_for_spread(design)).measured_cells.between_freedom() == 0 {
+    return spread.possible_shuffles == 1
+  }
+
+  is_in_full and counts_ties_as_one(spread.possible_shuffles, of_design, trials)
+}
+
 // The distances and the design have to list the samples in the same order.
 pub fn Study.new(take distances: Distances, take design: Design) -> Study fails SizeMismatch {
   if distances.size() != design.size() {
@@ -92,6 +105,8 @@ pub fn Study.new(take distances: Distances, take design: Design) -> Study fails 
 
 // Tests whether any of the groups differ.
 pub fn Study.compare(self, options: Options = Options {}) -> Comparison {
+  claim result.possible_shuffles == @design.possible_shuffles()
+  claim result.p.out_of == tried(result.possible_shuffles, options.trials)
   claim result.verdict == fair_verdict(result.p, result.possible_shuffles, options.significance)
 
   squares = @distances.squares_among(List<Size>.filled_by(@design.size(), sample => sample))
@@ -149,15 +164,14 @@ pub fn Study.compare_spread(self, options: Options = Options {}) -> SpreadCompar
     spread.verdict == fair_verdict(spread.p, spread.possible_shuffles, options.significance)
   }
 
-  var groups = List<Size>(), left_out = List<Text>()
-  for group, count in @design.subject_counts() {
-    if count >= fewest_subjects {
-      groups.push(group)
-    } else {
-      left_out.push(@design.group_names[group])
-    }
+  // The shuffles are those of the groups that are large enough.
+  spec large = groups_for_spread(@design)
+  claim (result is none) == (large.size < 2)
+  claim if result is some(spread) and @design.restricted_to(large) returns (narrowed, _) {
+    has_shuffles_of(spread, narrowed, options.trials)
   }
 
+  groups = groups_for_spread(@design)
   if groups.size < 2 { return none }
   (design, samples) = @design.restricted_to(groups)
   squares = @distances.squares_among(samples)
@@ -170,6 +184,7 @@ pub fn Study.compare_spread(self, options: Options = Options {}) -> SpreadCompar
   }
 
   var scatters = List<Scatter>()
+  var left_out = @design.group_names.filter(name => not design.group_names.has(name))
   for at, group in design.group_names {
     if dispersion.scatters[at] is some(mean_distance) {
       scatters.push(Scatter { group, mean_distance })
@@ -189,4 +204,14 @@ pub fn Study.compare_spread(self, options: Options = Options {}) -> SpreadCompar
     possible_shuffles: dispersion.possible_shuffles,
     verdict: Evidence(dispersion.p, dispersion.possible_shuffles).verdict(options.significance),
   }
+}
+
+fn groups_for_spread(design: Design) -> List<Size> {
+  claim result == range_list(0, design.group_names.size)
+    .filter(group => design.subject_groups.count_of(group) >= 3)
+
+  counts = design.subject_counts()
+  List<Size>
+    .filled_by(counts.size, group => group)
+    .filter(group => counts[group] >= fewest_subjects)
 }

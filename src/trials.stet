@@ -3,7 +3,7 @@
 import parallel
 import ./design { Design }
 import ./probability { Probability, Significance }
-import ./shuffles { Shuffles, Trials }
+import ./shuffles { Shuffles, Trials, tried }
 
 // Labelings that tie in exact arithmetic can differ by rounding, and missing those ties would make
 // a result look more unusual than it is. Scores that agree to this share are taken as equal.
@@ -30,6 +30,8 @@ internal fn run_trials(
   options: Options,
   unexplained: pure fn(Trial) -> F64,
 ) -> (Trial, Probability) {
+  claim result.1.out_of == tried(design.possible_shuffles(), options.trials)
+
   observed = trials_of(matrix, [design.labeling()])[0]
   p = rank_observed(design, options, tie_share, batch => trials_of(matrix, batch).map(unexplained))
   (observed, p)
@@ -43,6 +45,8 @@ internal fn rank_observed(
   share_for_ties: F64,
   score: pure fn([List<Size>]) -> List<F64>,
 ) -> Probability {
+  claim result.out_of == tried(design.possible_shuffles(), options.trials)
+
   var shuffles = Shuffles(design, options.trials, options.seed)
   [observed] =
     score(next_labelings(edit shuffles, 1)) else panic("there's always an observed labeling")

@@ -8,11 +8,15 @@ import math
 import ./design { Design }
 import ./distances { Squares }
 import ./probability { Probability }
+import ./shuffles { tried }
 import ./trials { Options, Trial, f_ratio, run_trials }
 
 internal data Variation { explained: F64, pseudo_f: F64?, p: Probability, possible_shuffles: Int? }
 
 internal fn test_variation(squares: Squares, design: Design, options: Options) -> Variation {
+  claim result.possible_shuffles == design.possible_shuffles()
+  claim result.p.out_of == tried(result.possible_shuffles, options.trials)
+
   sizes = design.group_sizes()
   (observed, p) = run_trials(squares.rows, design, options, trial => within_groups(trial, sizes))
 
