@@ -75,11 +75,11 @@ internal fn test_spread_in_blocks(
   (p, possible_shuffles) = if between_freedom == 0 {
     (one_in(1), some(1))
   } else {
-    p = rank_observed(design, options, tie_share, batch => {
+    ranking = rank_observed(design, options, tie_share, batch => {
       measure(matrix, layout, stays, batch).map(radii => radii.sums(layout).unexplained())
     })
 
-    (p, shuffles_told_apart(design, layout, options))
+    (ranking.p, shuffles_told_apart(design, layout, options))
   }
 
   Dispersion {
@@ -120,7 +120,7 @@ fn shuffles_told_apart(design: Design, layout: Layout, options: Options) -> Int?
   })
 
   // Rounding down can't promise a lower probability than the ties allow.
-  possible / ties.count
+  possible / ties.p.count
 }
 
 // The full matrix of squared distances that the samples would have if the effects of their blocks

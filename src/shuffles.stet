@@ -17,7 +17,7 @@ pub type Shuffles {
   done: Int,
   pub readonly total: Trials,
 }
-  claim 0 <= @done and (@done > 0 or @subject_groups == @design.subject_groups)
+  claim 0 <= @done <= @total and (@done > 0 or @subject_groups == @design.subject_groups)
   claim have_same_sizes(@design.samples, @subject_groups, @design.subject_groups)
 
 // How many of a block's samples a labeling puts in a group.
@@ -50,6 +50,7 @@ pub fn Shuffles.new(design: Design, trials: Trials, seed: Int) -> Shuffles {
 pub Shuffles is Iterator {
   fn next(edit self) -> List<Size>? {
     claim (result is none) == (old @done >= @total)
+    claim @done == old @done + Int(result is not none) and @total == old @total
 
     // The first trial is the observed labeling.
     claim if result is some(labeling) and old @done == 0 {
@@ -96,6 +97,48 @@ pub Shuffles is Iterator {
 
     labeling
   }
+}
+
+internal fn Shuffles.left(self) -> Int { @total - @done }
+
+// The labelings that are still to come.
+internal spec fn Shuffles.remaining(self) -> [List<Size>] {
+  decreases @total - @done
+  claim result.size <= @total - @done
+
+  (labeling, rest) = @first_and_rest() else return []
+  [labeling] + rest.remaining()
+}
+
+// `next`, in a form that a claim can call.
+internal fn Shuffles.first_and_rest(self) -> (List<Size>, Shuffles)? {
+  claim if result is some((_, rest)) {
+    @done < @total and rest.done == @done + 1 and rest.total == @total
+  }
+
+  var rest = copy self
+  labeling = try rest.next()
+  (labeling, rest)
+}
+
+// The next labelings, up to this many.
+internal fn Shuffles.next_few(edit self, most: Size) -> List<List<Size>> {
+  claim (old self).remaining() == result + @remaining()
+  claim result.size == min(most, old @total - old @done)
+  claim @done == old @done + result.size and @total == old @total
+
+  var labelings = List<List<Size>>()
+  while labelings.size < most {
+    invariant (old self).remaining() == labelings + @remaining()
+    invariant @done == old @done + labelings.size
+      and @total == old @total
+      and labelings.size <= most
+
+    labeling = @next() else break
+    labelings.push(labeling)
+  }
+
+  labelings
 }
 
 // A Fisher-Yates shuffle of each pool.

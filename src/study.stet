@@ -8,7 +8,7 @@ import ./layout { Layout, blocks_for_spread }
 import ./probability { Evidence, Probability, Verdict }
 import ./shuffles { tried }
 import ./spread { fewest_subjects, test_spread }
-import ./trials { Options }
+import ./trials { Options, rank_observed }
 import ./variation { Variation, test_variation }
 
 pub type Study { distances: Distances, design: Design }
@@ -82,6 +82,13 @@ spec fn fair_verdict(p: Probability, possible_shuffles: Int?, significance: F64)
   if F64(p.count) / F64(p.out_of) <= significance { :significant } else { :not_significant }
 }
 
+// The probability came from ranking the observed labeling among this design's shuffles.
+spec fn is_ranked(p: Probability, design: Design, options: Options) -> Bool {
+  any rank_observed(shuffled, asked, _, _) returned ranking {
+    ranking.p == p and identical(shuffled, design) and identical(asked, options)
+  }
+}
+
 // Spread is tested on the design's own shuffles, unless its blocks let no two groups be compared.
 spec fn has_shuffles_of(spread: SpreadComparison, design: Design, trials: Int) -> Bool {
   of_design = design.possible_shuffles()
@@ -105,6 +112,7 @@ pub fn Study.new(take distances: Distances, take design: Design) -> Study fails 
 
 // Tests whether any of the groups differ.
 pub fn Study.compare(self, options: Options = Options {}) -> Comparison {
+  claim is_ranked(result.p, @design, options)
   claim result.possible_shuffles == @design.possible_shuffles()
   claim result.p.out_of == tried(result.possible_shuffles, options.trials)
   claim result.verdict == fair_verdict(result.p, result.possible_shuffles, options.significance)
@@ -169,6 +177,7 @@ pub fn Study.compare_spread(self, options: Options = Options {}) -> SpreadCompar
   claim (result is none) == (large.size < 2)
   claim if result is some(spread) and @design.restricted_to(large) returns (narrowed, _) {
     has_shuffles_of(spread, narrowed, options.trials)
+      and (is_ranked(spread.p, narrowed, options) or spread.p.out_of == 1)
   }
 
   groups = groups_for_spread(@design)

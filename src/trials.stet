@@ -22,6 +22,13 @@ pub data Options { trials: Trials = 10_000, significance: Significance = 0.05, s
 // One labeling, and for each sample the sum of its row of the matrix over its own group.
 internal data Trial { labeling: List<Size>, group_sums: List<F64> }
 
+// A probability, and for the claims, the labelings that it came from and the score of each.
+internal data Ranking {
+  p: Probability,
+  labelings: ProofOnly<List<List<Size>>>,
+  scores: ProofOnly<List<F64>>,
+}
+
 // Returns the observed trial, and how unusual it is. `unexplained` scores a trial by the variation
 // that its labels leave over, so it's never negative, and a lower score is more extreme.
 internal fn run_trials(
@@ -33,8 +40,9 @@ internal fn run_trials(
   claim result.1.out_of == tried(design.possible_shuffles(), options.trials)
 
   observed = trials_of(matrix, [design.labeling()])[0]
-  p = rank_observed(design, options, tie_share, batch => trials_of(matrix, batch).map(unexplained))
-  (observed, p)
+  ranking =
+    rank_observed(design, options, tie_share, batch => trials_of(matrix, batch).map(unexplained))
+  (observed, ranking.p)
 }
 
 // How unusual the observed labeling is. `score` is like `unexplained`, for a batch of labelings
@@ -44,32 +52,52 @@ internal fn rank_observed(
   options: Options,
   share_for_ties: F64,
   score: pure fn([List<Size>]) -> List<F64>,
-) -> Probability {
-  claim result.out_of == tried(design.possible_shuffles(), options.trials)
+) -> Ranking {
+  // Each of the design's shuffles is scored once, in order, so the observed labeling is first.
+  claim result.labelings == Shuffles(design, options.trials, options.seed).remaining()
+  claim result.labelings.size == result.p.out_of and result.scores.size == result.p.out_of
+  claim result.p.out_of == tried(design.possible_shuffles(), options.trials)
+
+  // It counts as one, and so does each other whose score is at most its own, or ties with that.
+  spec limit_of_ties = result.scores[0] * (1.0 + share_for_ties)
+  claim result.p.count == 1 + result.scores[1..].count(other => other <= limit_of_ties)
 
   var shuffles = Shuffles(design, options.trials, options.seed)
-  [observed] =
-    score(next_labelings(edit shuffles, 1)) else panic("there's always an observed labeling")
+  spec all = shuffles.remaining()
+  first = shuffles.next_few(1)
+  [observed] = score(first) else panic("there's always an observed labeling")
   limit = observed * (1.0 + share_for_ties)
 
-  out_of = shuffles.total
   var count = 1
-  for _ in 1..out_of by round_size {
-    labelings = next_labelings(edit shuffles, round_size)
-    counts = parallel.map(labelings.chunks(lanes).list(), batch => {
-      score(batch).count(unexplained => unexplained <= limit)
-    })
+  spec var scored = first
+  spec var later_scores: [F64] = []
+  while shuffles.left() > 0 {
+    invariant shuffles.total == tried(design.possible_shuffles(), options.trials)
+    invariant scored + shuffles.remaining() == all
+    invariant scored.size == shuffles.total - shuffles.left()
+      and later_scores.size == scored.size - 1
+    invariant count == 1 + later_scores.count(other => other <= limit)
 
-    count += counts.sum()
+    labelings = shuffles.next_few(round_size)
+    scores = scores_of(labelings, score)
+    count += scores.count(other => other <= limit)
+    spec scored = scored + labelings
+    spec later_scores = later_scores + scores
   }
 
-  Probability { count, out_of }
+  Ranking {
+    p: Probability { count, out_of: shuffles.total },
+    labelings: proof_only(scored),
+    scores: proof_only([observed] + later_scores),
+  }
 }
 
-fn next_labelings(edit shuffles: Shuffles, most: Size) -> List<List<Size>> {
-  var labelings = List<List<Size>>()
-  while labelings.size < most and shuffles.next() is some(labeling) { labelings.push(labeling) }
-  labelings
+// Shares the labelings among the cores, in batches.
+fn scores_of(labelings: [List<Size>], score: pure fn([List<Size>]) -> List<F64>) -> List<F64> {
+  claim result.size == labelings.size
+
+  batches = parallel.map(labelings.chunks(lanes).list(), batch => score(batch))
+  List.filled_by(labelings.size, at => batches[at / lanes][at % lanes])
 }
 
 // Works out several trials side by side, one in each lane, so that the matrix is read once for all.
