@@ -18,7 +18,10 @@ pub type Design {
   // block. Any other trade would change the size of a group in some block.
   internal readonly pools: List<List<Size>>,
 }
+  claim every sample in @samples { sample.subject < @subject_groups.size }
+  claim every group in @subject_groups { group < @group_names.size }
   claim every pool in @pools { is_pool(@samples, pool) }
+  claim pools_everyone(@samples, @subject_groups.size, @pools)
 
 internal spec fn samples_of(samples: [Sample], subject: Int, block: Int) -> Int {
   samples.count(sample => sample.subject == subject and sample.block == block)
@@ -34,6 +37,25 @@ internal spec fn is_pool(samples: [Sample], pool: [Size]) -> Bool {
   every a in pool {
     every b in pool { are_alike(samples, a, b) }
   }
+}
+
+// No shuffle is held back: each subject has one seat, in the pool of all those that are like it.
+internal spec fn pools_everyone(
+  samples: [Sample],
+  subject_count: Int,
+  pools: [List<Size>],
+) -> Bool {
+  every pool in pools {
+    every subject in pool { subject < subject_count }
+  }
+    and every subject in 0..subject_count { pools.sum(pool => pool.count_of(subject)) == 1 }
+    and every a, one in pools {
+      every b, other in pools {
+        every x in one {
+          every y in other { a == b or not are_alike(samples, x, y) }
+        }
+      }
+    }
 }
 
 pub type DesignError =
@@ -58,6 +80,18 @@ DesignError is Shown {
 // subject's samples together.
 pub fn Design.new(groups: [Text], blocks: [Text]? = none, subjects: [Text]? = none) -> Design
     fails DesignError {
+  // Labels are only refused for the reasons that DesignError lists.
+  claim succeeds
+    == (any group in groups { group != groups[0] }
+      and (if blocks is some(labels) { labels.size == groups.size } else { true })
+      and (if subjects is some(labels) {
+        labels.size == groups.size and every a in 0..groups.size {
+          every b in 0..groups.size { labels[a] != labels[b] or groups[a] == groups[b] }
+        }
+      } else {
+        true
+      }))
+
   // The design has the caller's own groups, blocks and subjects.
   claim if succeeds {
     result.samples.size == groups.size and every at, sample in result.samples {
@@ -98,6 +132,11 @@ pub fn Design.new(groups: [Text], blocks: [Text]? = none, subjects: [Text]? = no
   // Subjects are numbered as they appear, so a new one is always the next in this list.
   var subject_groups = List<Size>()
   for at, subject in subject_of {
+    invariant every group in subject_groups { group < named.labels.size }
+    invariant every known in 0..subject_groups.size {
+      any done in 0..at { subject_of[done] == known }
+    }
+
     invariant subjects is not none or subject_groups.size == at
     invariant every done in 0..at { subject_groups.get(subject_of[done]) == named.numbers[done] }
 
@@ -139,9 +178,18 @@ internal fn Design.subject_counts(self) -> List<Size> {
 
 // The design of just these groups, and the samples that are in it.
 internal fn Design.restricted_to(self, groups: [Size]) -> (Design, List<Size>) {
-  // The samples keep their blocks and their subjects.
+  // It has every sample of these groups and no other, and they keep their groups, their blocks and
+  // their subjects.
   spec narrowed = result.0.samples
   spec originals = result.1
+  claim originals
+    == range_list(0, @samples.size).filter(at => groups.has(@subject_groups[@samples[at].subject]))
+  claim result.0.group_names.size == groups.size
+    and every at, group in groups { result.0.group_names[at] == @group_names[group] }
+  claim every a, one in narrowed {
+    groups[result.0.subject_groups[one.subject]] == @subject_groups[@samples[originals[a]].subject]
+  }
+
   claim narrowed.size == originals.size and originals.all(at => at < @samples.size)
   claim every a, one in narrowed { one.block == @samples[originals[a]].block }
   claim every a, one in narrowed {
@@ -179,6 +227,7 @@ internal fn Design.restricted_to(self, groups: [Size]) -> (Design, List<Size>) {
 
 fn find_pools(samples: [Sample], subject_count: Size) -> List<List<Size>> {
   claim every pool in result { is_pool(samples, pool) }
+  claim pools_everyone(samples, subject_count, result)
 
   var blocks_of = List.filled(subject_count, List<Size>())
   for at, sample in samples {
@@ -193,8 +242,22 @@ fn find_pools(samples: [Sample], subject_count: Size) -> List<List<Size>> {
   }
 
   kinds = number(blocks_of.map(blocks => blocks.sorted()))
+  prove every a in 0..subject_count {
+    every b in 0..subject_count {
+      if are_alike(samples, a, b) { kinds.numbers[a] == kinds.numbers[b] }
+    }
+  } by {
+    prove every block: Size { blocks_of[a].count_of(block) == blocks_of[b].count_of(block) }
+    prove is_permutation(blocks_of[a], blocks_of[b])
+    prove blocks_of[a].sorted() == blocks_of[b].sorted()
+  }
+
   var pools = List.filled(kinds.labels.size, List<Size>())
   for subject, kind in kinds.numbers {
+    invariant every other in 0..subject_count {
+      pools.sum(pool => pool.count_of(other)) == Int(other < subject)
+    }
+
     invariant every at, pool in pools {
       every member in pool { member < subject_count and kinds.numbers[member] == at }
     }

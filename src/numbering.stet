@@ -17,9 +17,12 @@ internal fn number<Label: Key + Copy + Owned>(items: [Label]) -> Numbering<Label
     }
   }
 
+  claim every place in 0..result.labels.size { result.numbers.has(place) }
+
   var known = Map<Label, Size>(), labels = List<Label>(), numbers = List<Size>()
   for at, item in items {
     invariant numbers.size == at
+    invariant every place in 0..labels.size { numbers.has(place) }
     invariant every label, place in known { place < labels.size and labels[place] == label }
     invariant every done in 0..at { known.get(items[done]) == numbers[done] }
 
