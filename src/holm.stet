@@ -1,10 +1,56 @@
 // Holm's adjustment for making many tests. It bounds the chance of any false alarm among them,
 // however they depend on each other.
 
+part proofs/holm
+
 import ./probability { Evidence, Probability, one_in }
 
-// Lowering any test's probability never raises an adjusted one. So the lowest that a test can get
-// after adjusting is what it gets when every test is at its own lowest.
+spec fn at_most(a: Probability, b: Probability) -> Bool { a.count * b.out_of <= b.count * a.out_of }
+
+// Whether a probability is still at most a level once it's multiplied by a number of tests.
+spec fn survives(p: Probability, tests: Int, level: Probability) -> Bool {
+  min(p.count * tests, p.out_of) * level.out_of <= level.count * p.out_of
+}
+
+// Holm's rule, without any sorting. A test passes if it and every test with a lower probability
+// survive being multiplied by the number of tests that are at least as high.
+spec fn passes(all: [Probability], own: Probability, level: Probability) -> Bool {
+  every p in all {
+    if at_most(p, own) { survives(p, all.count(other => at_most(p, other)), level) }
+  }
+}
+
+// Each adjusted probability is the lowest level at which its test passes.
+internal spec fn is_adjustment(adjusted: [Probability], all: [Probability]) -> Bool {
+  adjusted.size == all.size and every at, own in all {
+    every level: Probability { at_most(adjusted[at], level) == passes(all, own, level) }
+  }
+}
+
+spec fn are_at_most(low: [Probability], high: [Probability]) -> Bool {
+  low.size == high.size and every at in 0..low.size { at_most(low[at], high[at]) }
+}
+
+// Lowering any test's probability never raises an adjusted one.
+pub proof fn lowering_never_raises(
+  low: [Probability],
+  high: [Probability],
+  low_adjusted: [Probability],
+  high_adjusted: [Probability],
+) {
+  require is_adjustment(low_adjusted, low),
+    is_adjustment(high_adjusted, high),
+    are_at_most(low, high)
+  claim are_at_most(low_adjusted, high_adjusted)
+
+  prove every at in 0..low.size { at_most(low_adjusted[at], high_adjusted[at]) } by {
+    prove at_most(high_adjusted[at], high_adjusted[at])
+    lower_passes(low, high, at, high_adjusted[at])
+  }
+}
+
+// So the lowest that a test can get after adjusting is what it gets when every test is at its own
+// lowest.
 internal fn adjust_evidence(tests: [Evidence]) -> List<Evidence> {
   claim result.size == tests.size
   claim every at, evidence in tests { not result[at].observed.is_below(evidence.observed) }
@@ -22,19 +68,44 @@ internal fn adjust_evidence(tests: [Evidence]) -> List<Evidence> {
 
 // Multiplies the lowest of n probabilities by n, the next by n - 1 and so on, and then raises any
 // that would have overtaken one before it.
-fn adjust(probabilities: [Probability]) -> List<Probability> {
+internal fn adjust(probabilities: [Probability]) -> List<Probability> {
   claim result.size == probabilities.size
   claim every at, probability in probabilities { not result[at].is_below(probability) }
+  claim is_adjustment(result, probabilities)
 
   var order = List<Size>.filled_by(probabilities.size, at => at)
   order.sort_with((a, b) => probabilities[a].is_below(probabilities[b]))
+  spec sorted = order.map(at => probabilities[at])
+  prove every a in 0..order.size {
+    every b in a + 1..order.size { order[a] != order[b] }
+  }
+
+  prove every at in 0..order.size { order.has(at) }
+  prove is_permutation(sorted, probabilities)
+  prove is_ascending(sorted)
 
   var adjusted = copy probabilities
   for rank, at in order {
+    invariant adjusted.size == probabilities.size
+    invariant every other, probability in probabilities { at_most(probability, adjusted[other]) }
+    invariant every done in 0..rank {
+      every level: Probability {
+        at_most(adjusted[order[done]], level) == passes_in_order(sorted, done + 1, level)
+      }
+    }
+
     adjusted[at] = multiplied(probabilities[at], order.size - rank)
     if rank > 0 and adjusted[at].is_below(adjusted[order[rank - 1]]) {
       adjusted[at] = adjusted[order[rank - 1]]
     }
+  }
+
+  prove every rank in 0..order.size {
+    every level: Probability {
+      passes_in_order(sorted, rank + 1, level) == passes(probabilities, sorted[rank], level)
+    }
+  } by {
+    order_is_unneeded(probabilities, sorted, rank, level)
   }
 
   adjusted
@@ -45,6 +116,9 @@ fn multiplied(probability: Probability, factor: Int) -> Probability {
   require factor >= 1
 
   claim not result.is_below(probability)
+  claim every level: Probability {
+    at_most(result, level) == survives(probability, factor, level)
+  }
 
   Probability {
     ..probability,
