@@ -41,6 +41,11 @@ pub type Shuffles = shuffles.Shuffles
 
 // Compares the groups, each pair of them and their spread. Study has a method for each of those.
 pub fn analyze(study: Study, options: Options = Options {}) -> Report {
+  claim identical(result.significance, options.significance)
+  claim identical(result.overall, study.compare(options))
+  claim identical(result.pairs, study.compare_pairs(options))
+  claim identical(result.spread, study.compare_spread(options))
+
   Report {
     significance: options.significance,
     overall: study.compare(options),

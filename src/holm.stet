@@ -54,6 +54,19 @@ pub proof fn lowering_never_raises(
 internal fn adjust_evidence(tests: [Evidence]) -> List<Evidence> {
   claim result.size == tests.size
   claim every at, evidence in tests { not result[at].observed.is_below(evidence.observed) }
+  claim is_adjustment(
+    result.map(evidence => evidence.observed),
+    tests.map(evidence => evidence.observed),
+  )
+
+  spec for_trials = adjust(tests.map(evidence => evidence.lowest_for_trials))
+  spec for_design =
+    adjust(tests.map(evidence => evidence.lowest_for_design else one_in(Int.max_value())))
+  claim every at, evidence in result {
+    evidence.lowest_for_trials == for_trials[at]
+      and if evidence.lowest_for_design is some(lowest) { lowest == for_design[at] }
+      and (evidence.lowest_for_design is none) == (tests[at].lowest_for_design is none)
+  }
 
   observed = adjust(tests.map(evidence => evidence.observed))
   lowest_for_trials = adjust(tests.map(evidence => evidence.lowest_for_trials))

@@ -1,6 +1,8 @@
+import random
 import ./helpers { on_line }
 import ./model { Subjects, labels_of }
 import ./distances { Distances }
+import ./spread_model { Geometry, design_for, drawn_distances, drawn_with_few_shuffles }
 import ./study { Study }
 import ./probability { Verdict }
 import ./trials { Options }
@@ -53,6 +55,23 @@ test "each pair is tested as if it were the whole study" {
   ).compare()
   expect pairs[1].explained == alone.explained and pairs[1].pseudo_f == alone.pseudo_f
   expect pairs[1].unadjusted_p == alone.p and pairs[1].possible_shuffles == 12
+}
+
+test "that holds for any design and distances" (seed: Int, geometry: Geometry) {
+  var rng = random.new(seed)
+  all = drawn_with_few_shuffles(edit rng, 500)
+  distances = drawn_distances(edit rng, all.size, geometry)
+  for pair in Study(distances, design_for(all)).compare_pairs() {
+    kept = List<Size>
+      .filled_by(all.size, at => at)
+      .filter(at => [pair.first, pair.second].has("{all[at].group}"))
+    alone = Study(
+      Distances.between(kept, (a, b) => distances.get(a, b)),
+      design_for(kept.map(at => all[at])),
+    ).compare()
+    expect pair.explained == alone.explained and pair.pseudo_f == alone.pseudo_f
+    expect pair.unadjusted_p == alone.p and pair.possible_shuffles == alone.possible_shuffles
+  }
 }
 
 test "only the pairs that differ are significant" {

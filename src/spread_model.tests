@@ -9,6 +9,9 @@ import ./design { Design }
 import ./distances { Distances }
 import ./helpers { cloud, euclidean }
 
+// A significance.
+pub type Percent = Int where 1 <= it <= 99
+
 pub data Observation { group: Size, block: Size, subject: Size }
 
 // Up to three sites, a few subjects that visit two of them, and a few pairs or lone subjects in

@@ -5,7 +5,7 @@ import ./design { Design }
 import ./distances { Distances }
 import ./holm
 import ./layout { Layout, blocks_for_spread }
-import ./probability { Evidence, Probability, Verdict }
+import ./probability { Evidence, Probability, Verdict, one_in }
 import ./shuffles { tried }
 import ./spread { fewest_subjects, test_spread }
 import ./trials { Options, rank_observed }
@@ -82,6 +82,39 @@ spec fn fair_verdict(p: Probability, possible_shuffles: Int?, significance: F64)
   if F64(p.count) / F64(p.out_of) <= significance { :significant } else { :not_significant }
 }
 
+// The lowest probability that so many shuffles allow. None stands for more than an Int holds.
+spec fn lowest_for(possible_shuffles: Int?) -> Probability {
+  one_in((possible_shuffles else Int.max_value()).clamp(1, Int.max_value()))
+}
+
+// The same as `fair_verdict` for a pair, given the lowest adjusted probabilities that the design
+// and the trials allow.
+spec fn fair_pair_verdict(
+  pair: PairComparison,
+  for_design: Probability,
+  for_trials: Probability,
+  significance: F64,
+) -> Verdict {
+  if pair.possible_shuffles is not none
+      and F64(for_design.count) / F64(for_design.out_of) > significance {
+    return :too_few_shuffles
+  }
+
+  if F64(for_trials.count) / F64(for_trials.out_of) > significance { return :too_few_trials }
+  if F64(pair.adjusted_p.count) / F64(pair.adjusted_p.out_of) <= significance {
+    :significant
+  } else {
+    :not_significant
+  }
+}
+
+spec fn is_test_of(pair: PairComparison, design: Design, options: Options) -> Bool {
+  design.group_names == [pair.first, pair.second]
+    and pair.possible_shuffles == design.possible_shuffles()
+    and pair.unadjusted_p.out_of == tried(pair.possible_shuffles, options.trials)
+    and is_ranked(pair.unadjusted_p, design, options)
+}
+
 // The probability came from ranking the observed labeling among this design's shuffles.
 spec fn is_ranked(p: Probability, design: Design, options: Options) -> Bool {
   any rank_observed(shuffled, asked, _, _) returned ranking {
@@ -130,26 +163,52 @@ pub fn Study.compare(self, options: Options = Options {}) -> Comparison {
 
 // Tests every pair of groups, under the same blocks and subjects.
 pub fn Study.compare_pairs(self, options: Options = Options {}) -> List<PairComparison> {
+  // Each pair is tested on the shuffles of its own samples.
+  spec pairs = pairs_among(@design.group_names.size)
+  claim result.size == pairs.size
+  claim every at, (first, second) in pairs {
+    if @design.restricted_to([first, second]) returns (narrowed, _) {
+      is_test_of(result[at], narrowed, options)
+    }
+  }
+
+  claim holm.is_adjustment(
+    result.map(pair => pair.adjusted_p),
+    result.map(pair => pair.unadjusted_p),
+  )
   claim every pair in result { not pair.adjusted_p.is_below(pair.unadjusted_p) }
   claim every pair in result {
     if pair.verdict is :significant { pair.adjusted_p.value() <= options.significance }
   }
 
-  names = @design.group_names
-  var tested = List<(Size, Size, Variation)>()
-  for first in 0..names.size {
-    for second in first + 1..names.size {
-      (design, samples) = @design.restricted_to([first, second])
-      tested.push(
-        (first, second, test_variation(@distances.squares_among(samples), design, options))
-      )
-    }
+  // A pair is only called significant or not if it would be significant with every pair at its
+  // lowest probability.
+  spec for_design = holm.adjust(result.map(pair => lowest_for(pair.possible_shuffles)))
+  spec for_trials = holm.adjust(result.map(pair => one_in(pair.unadjusted_p.out_of)))
+  claim every at, pair in result {
+    pair.verdict == fair_pair_verdict(pair, for_design[at], for_trials[at], options.significance)
   }
 
-  adjusted = holm.adjust_evidence(
-    tested.map(((_, _, variation)) => Evidence(variation.p, variation.possible_shuffles))
-  )
-  List.filled_by(tested.size, at => {
+  names = @design.group_names
+  var tested = List<(Size, Size, Variation)>()
+  for done, (first, second) in pairs_among(names.size) {
+    invariant tested.size == done
+    invariant every at, (one, other, variation) in tested {
+      (one, other) == pairs[at]
+        and if @design.restricted_to([one, other]) returns (narrowed, _) {
+          variation.possible_shuffles == narrowed.possible_shuffles()
+            and variation.p.out_of == tried(variation.possible_shuffles, options.trials)
+            and is_ranked(variation.p, narrowed, options)
+        }
+    }
+
+    (design, samples) = @design.restricted_to([first, second])
+    tested.push((first, second, test_variation(@distances.squares_among(samples), design, options)))
+  }
+
+  evidence = tested.map(((_, _, variation)) => Evidence(variation.p, variation.possible_shuffles))
+  adjusted = holm.adjust_evidence(evidence)
+  compared = List.filled_by(tested.size, at => {
     (first, second, variation) = tested[at]
     PairComparison {
       first: names[first],
@@ -162,6 +221,12 @@ pub fn Study.compare_pairs(self, options: Options = Options {}) -> List<PairComp
       verdict: adjusted[at].verdict(options.significance),
     }
   })
+
+  prove compared.map(pair => lowest_for(pair.possible_shuffles))
+    == evidence.map(each => each.lowest_for_design else one_in(Int.max_value()))
+  prove compared.map(pair => one_in(pair.unadjusted_p.out_of))
+    == evidence.map(each => each.lowest_for_trials)
+  compared
 }
 
 // Tests whether the groups are unequally scattered, which can make `compare` significant by itself.
@@ -213,6 +278,35 @@ pub fn Study.compare_spread(self, options: Options = Options {}) -> SpreadCompar
     possible_shuffles: dispersion.possible_shuffles,
     verdict: Evidence(dispersion.p, dispersion.possible_shuffles).verdict(options.significance),
   }
+}
+
+// Every two of this many groups, once.
+fn pairs_among(count: Size) -> List<(Size, Size)> {
+  claim every first: Size {
+    every second: Size {
+      result.count_of((first, second)) == Int(first < second < count)
+    }
+  }
+
+  var pairs = List<(Size, Size)>()
+  for first in 0..count {
+    invariant every a: Size {
+      every b: Size { pairs.count_of((a, b)) == Int(a < first and a < b < count) }
+    }
+
+    for second in first + 1..count {
+      invariant every a: Size {
+        every b: Size {
+          pairs.count_of((a, b))
+            == Int(a < b < count and (a < first or (a == first and b < second)))
+        }
+      }
+
+      pairs.push((first, second))
+    }
+  }
+
+  pairs
 }
 
 fn groups_for_spread(design: Design) -> List<Size> {

@@ -2,15 +2,12 @@
 import random
 import /src/design { Design }
 import /src/distances { Distances }
-import /src/helpers { design_of }
 import /src/shuffles { Shuffles }
 import /src/spread_model {
-  Geometry, Observation, design_for, drawn_distances, drawn_with_few_shuffles,
+  Geometry, Observation, Percent, design_for, drawn_distances, drawn_with_few_shuffles,
 }
 import /src/study { PairComparison, Study }
 import /src/trials { Options }
-
-type Percent = Int where 1 <= it <= 99
 
 // The same samples under each labeling that their design allows. If the labels mean nothing, each
 // of these was equally likely to be the observed one.

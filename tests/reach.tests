@@ -1,0 +1,37 @@
+// Rule 4: a result is undecided exactly when no data could have made it significant.
+import random
+import /src/distances { Distances }
+import /src/probability { Probability, Verdict }
+import /src/spread_model { Geometry, Percent, design_for, drawn_distances, drawn_with_few_shuffles }
+import /src/study { Study }
+import /src/trials { Options }
+
+fn verdicts(study: Study, options: Options) -> List<Verdict> {
+  [study.compare(options).verdict] + study.compare_pairs(options).map(pair => pair.verdict)
+}
+
+test "the best data is significant wherever any data is decided" (
+  seed: Int,
+  geometry: Geometry,
+  percent: Percent,
+) {
+  var rng = random.new(seed)
+  all = drawn_with_few_shuffles(edit rng, 500)
+  design = design_for(all)
+  options = Options { significance: F64(percent) / 100.0 }
+
+  // Only the observed split leaves no variation within its groups.
+  best = Study(Distances.between(all, (a, b) => F64(Int(a.group != b.group))), design)
+  expect best.compare().p.count == 1 and best.compare().p.out_of == design.possible_shuffles()
+
+  study = Study(drawn_distances(edit rng, all.size, geometry), design)
+  expect verdicts(best, options) == verdicts(study, options).map(verdict => {
+    if verdict is :too_few_shuffles { verdict } else { Verdict.significant }
+  })
+
+  // The verdict goes by the count of shuffles, and this goes by what they gave.
+  for pair in best.compare_pairs(options) {
+    expect (pair.verdict is :too_few_shuffles)
+      == (100 * pair.adjusted_p.count > percent * pair.adjusted_p.out_of)
+  }
+}
