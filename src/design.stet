@@ -1,6 +1,6 @@
 // A study's design: which group each sample is in, and which samples may trade their groups.
 
-part counting, trading
+part counting, proofs/counting, trading
 
 import ./numbering { number }
 

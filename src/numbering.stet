@@ -18,10 +18,14 @@ internal fn number<Label: Key + Copy + Owned>(items: [Label]) -> Numbering<Label
   }
 
   claim every place in 0..result.labels.size { result.numbers.has(place) }
+  claim every a, one in result.labels {
+    every b, other in result.labels { a == b or one != other }
+  }
 
   var known = Map<Label, Size>(), labels = List<Label>(), numbers = List<Size>()
   for at, item in items {
     invariant numbers.size == at
+    invariant every place, label in labels { known.get(label) == place }
     invariant every place in 0..labels.size { numbers.has(place) }
     invariant every label, place in known { place < labels.size and labels[place] == label }
     invariant every done in 0..at { known.get(items[done]) == numbers[done] }

@@ -1,5 +1,7 @@
+import random
 import ./helpers { design_of }
 import ./model { Labels, Subjects, all_splits, labels_of, split_of }
+import ./spread_model { design_for, drawn_with_few_shuffles }
 
 fn sizes_in_blocks(labels: Labels, groups: [Text]) -> Map<(Text, Text), Int> {
   var sizes = Map<(Text, Text), Int>()
@@ -68,4 +70,15 @@ test "no split is repeated where several groups could be swapped whole" {
   design = design_of(groups, blocks)
   splits = Shuffles(design, 10_000, 0).map(labeling => split_of(labeling))
   expect splits.size == possible and Set.of(splits).size == possible
+}
+
+// The drawn designs are too large to try every order of, so random shuffles look for a missed
+// split.
+test "no split is repeated or missed in larger designs" (seed: Int) {
+  var rng = random.new(seed)
+  design = design_for(drawn_with_few_shuffles(edit rng, 300))
+  splits = Shuffles(design, 300, 0).map(labeling => split_of(labeling))
+  toured = Set.of(splits)
+  expect design.possible_shuffles() == splits.size and toured.size == splits.size
+  expect Shuffles(design, splits.size - 1, seed).all(labeling => toured.has(split_of(labeling)))
 }
