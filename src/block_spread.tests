@@ -1,13 +1,13 @@
 import random
 import ./design { Design }
 import ./distances { Distances }
+import ./drawn {
+  Geometry, design_for, drawn_distances, drawn_observations, drawn_with_few_shuffles,
+}
 import ./helpers { Site, cloud, design_of, euclidean, is_near, on_line, spread_of, survey }
 import ./probability { Probability, Verdict }
 import ./shuffles { Shuffles }
-import ./spread_model {
-  Geometry, PlainSpread, design_for, drawn_distances, drawn_observations, drawn_with_few_shuffles,
-  less_effects, less_means,
-}
+import ./spread_model { PlainSpread, less_effects, less_means }
 import ./study { Study }
 
 test "on a line, it's Levene's test by block and group" {

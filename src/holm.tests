@@ -1,8 +1,8 @@
 import random
+import ./drawn { Geometry, design_for, drawn_distances, drawn_with_few_shuffles }
 import ./helpers { on_line }
 import ./model { Subjects, labels_of }
 import ./distances { Distances }
-import ./spread_model { Geometry, design_for, drawn_distances, drawn_with_few_shuffles }
 import ./study { Study }
 import ./probability { Verdict }
 import ./trials { Options }

@@ -1,7 +1,7 @@
 import random
+import ./drawn { design_for, drawn_with_few_shuffles }
 import ./helpers { design_of }
 import ./model { Labels, Subjects, all_splits, labels_of, split_of }
-import ./spread_model { design_for, drawn_with_few_shuffles }
 
 fn sizes_in_blocks(labels: Labels, groups: [Text]) -> Map<(Text, Text), Int> {
   var sizes = Map<(Text, Text), Int>()

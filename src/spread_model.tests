@@ -1,89 +1,11 @@
-// Drawn designs, and the plainest account of their check of spread, as README.md and NOTES.md
-// describe it. It shares no code with the real one.
+// The plainest account of the check of spread, as README.md and NOTES.md describe it. It shares no
+// code with the real one.
 //
 // Distances that aren't Euclidean have no coordinates. So a place is a weight for each sample, and
 // the squared length of the way between two places comes from the distances.
 import math
-import random
-import ./design { Design }
 import ./distances { Distances }
-import ./helpers { cloud, euclidean }
-
-// A significance.
-pub type Percent = Int where 1 <= it <= 99
-
-pub data Observation { group: Size, block: Size, subject: Size }
-
-// Up to three sites, a few subjects that visit two of them, and a few pairs or lone subjects in
-// blocks of their own. Each of the two or three groups has at least three subjects.
-pub fn drawn_observations(edit rng: random.Rng, most_samples: Size) -> List<Observation> {
-  loop {
-    groups = rng.between(2, 3)
-    sites = rng.between(0, 3)
-    most_visits = rng.between(1, 2)
-
-    // Each subject's group, and the block of each of its samples.
-    var subjects = List<(Size, List<Size>)>()
-    for site in 0..sites {
-      for group in 0..groups {
-        for _ in 0..rng.below(4) {
-          subjects.push((group, List<Size>.filled(rng.between(1, most_visits), site)))
-        }
-      }
-    }
-
-    for _ in 0..if sites >= 2 and most_visits == 2 { rng.below(5) } else { 0 } {
-      subjects.push((rng.below(groups), [0, 1]))
-    }
-
-    for block in sites..sites + rng.below(6) {
-      visits = List<Size>.filled(rng.between(1, most_visits), block)
-      for _ in 0..min(2, rng.between(1, 4)) { subjects.push((rng.below(groups), visits)) }
-    }
-
-    var all = List<Observation>()
-    for subject, (group, blocks) in subjects {
-      for block in blocks { all.push(Observation { group, block, subject }) }
-    }
-
-    counts = List.filled_by(groups, group => subjects.count(((own, _)) => own == group))
-    if all.size <= most_samples and counts.all(count => count >= 3) {
-      rng.shuffle(edit all)
-      return all
-    }
-  }
-}
-
-pub fn design_for(all: [Observation]) -> Design {
-  Design(
-    all.map(one => "{one.group}"),
-    all.map(one => "{one.block}"),
-    all.map(one => "{one.subject}"),
-  )
-}
-
-// A drawn design that has from 2 to this many shuffles.
-pub fn drawn_with_few_shuffles(edit rng: random.Rng, most: Int) -> List<Observation> {
-  loop {
-    all = drawn_observations(edit rng, 16)
-    if design_for(all).possible_shuffles() is some(possible) and 2 <= possible <= most {
-      return all
-    }
-  }
-}
-
-// The last two often put a sample at a negative squared distance from its center.
-pub type Geometry = flat | bray_curtis | squared | arbitrary
-
-pub fn drawn_distances(edit rng: random.Rng, size: Size, geometry: Geometry) -> Distances {
-  Distances.between(cloud(edit rng, size, 4), (a, b) => match geometry {
-    :flat => euclidean(a, b)
-    :bray_curtis => math.sum_of_pairs(a, b, (x, y) => (x.exp() - y.exp()).abs())
-      / math.sum_of_pairs(a, b, (x, y) => x.exp() + y.exp())
-    :squared => euclidean(a, b).powi(2)
-    :arbitrary => (1000.0 * math.dot(a, b)).sin().powi(2)
-  })
-}
+import ./drawn { Observation }
 
 // Each value, less the mean of those that have its label.
 pub fn less_means(values: [F64], labels: [Size]) -> List<F64> {

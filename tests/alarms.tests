@@ -2,10 +2,10 @@
 import random
 import /src/design { Design }
 import /src/distances { Distances }
-import /src/shuffles { Shuffles }
-import /src/spread_model {
+import /src/drawn {
   Geometry, Observation, Percent, design_for, drawn_distances, drawn_with_few_shuffles,
 }
+import /src/shuffles { Shuffles }
 import /src/study { PairComparison, Study }
 import /src/trials { Options }
 

@@ -1,8 +1,8 @@
 // Rule 4: a result is undecided exactly when no data could have made it significant.
 import random
 import /src/distances { Distances }
+import /src/drawn { Geometry, Percent, design_for, drawn_distances, drawn_with_few_shuffles }
 import /src/probability { Probability, Verdict }
-import /src/spread_model { Geometry, Percent, design_for, drawn_distances, drawn_with_few_shuffles }
 import /src/study { Study }
 import /src/trials { Options }
 
