@@ -98,10 +98,6 @@ fn ways_to_seat(twins: Twins, edit unplaced: [Int]) -> Int? {
   for pool, share in twins.shares {
     invariant total == seatings(twins.groups.size, twins.shares[..pool], old unplaced)
     invariant are_interchangeable == twins.shares[..pool].all(earlier => earlier == 0)
-    invariant every at in 0..unplaced.size {
-      unplaced[at]
-        == (old unplaced)[at] - if at < pool { twins.shares[at] * twins.groups.size } else { 0 }
-    }
 
     proof seatings_grow(twins.groups.size, twins.shares, pool + 1, old unplaced)
     if share == 0 { continue }

@@ -132,12 +132,10 @@ pub fn Design.new(groups: [Text], blocks: [Text]? = none, subjects: [Text]? = no
   // Subjects are numbered as they appear, so a new one is always the next in this list.
   var subject_groups = List<Size>()
   for at, subject in subject_of {
-    invariant every group in subject_groups { group < named.labels.size }
     invariant every known in 0..subject_groups.size {
       any done in 0..at { subject_of[done] == known }
     }
 
-    invariant subjects is not none or subject_groups.size == at
     invariant every done in 0..at { subject_groups.get(subject_of[done]) == named.numbers[done] }
 
     if subject == subject_groups.size { subject_groups.push(named.numbers[at]) }
@@ -231,7 +229,6 @@ fn find_pools(samples: [Sample], subject_count: Size) -> List<List<Size>> {
 
   var blocks_of = List.filled(subject_count, List<Size>())
   for at, sample in samples {
-    invariant blocks_of.size == subject_count
     invariant every subject, blocks in blocks_of {
       every block: Size {
         blocks.count_of(block) == samples_of(samples[..at], subject, block)
@@ -242,22 +239,18 @@ fn find_pools(samples: [Sample], subject_count: Size) -> List<List<Size>> {
   }
 
   kinds = number(blocks_of.map(blocks => blocks.sorted()))
+
+  // Subjects that are alike have the same blocks in some order, so they're of one kind.
   prove every a in 0..subject_count {
     every b in 0..subject_count {
       if are_alike(samples, a, b) { kinds.numbers[a] == kinds.numbers[b] }
     }
   } by {
-    prove every block: Size { blocks_of[a].count_of(block) == blocks_of[b].count_of(block) }
     prove is_permutation(blocks_of[a], blocks_of[b])
-    prove blocks_of[a].sorted() == blocks_of[b].sorted()
   }
 
   var pools = List.filled(kinds.labels.size, List<Size>())
   for subject, kind in kinds.numbers {
-    invariant every other in 0..subject_count {
-      pools.sum(pool => pool.count_of(other)) == Int(other < subject)
-    }
-
     invariant every at, pool in pools {
       every member in pool { member < subject_count and kinds.numbers[member] == at }
     }

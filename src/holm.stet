@@ -44,7 +44,6 @@ pub proof fn lowering_never_raises(
   claim are_at_most(low_adjusted, high_adjusted)
 
   prove every at in 0..low.size { at_most(low_adjusted[at], high_adjusted[at]) } by {
-    prove at_most(high_adjusted[at], high_adjusted[at])
     lower_passes(low, high, at, high_adjusted[at])
   }
 }
@@ -95,12 +94,10 @@ internal fn adjust(probabilities: [Probability]) -> List<Probability> {
 
   prove every at in 0..order.size { order.has(at) }
   prove is_permutation(sorted, probabilities)
-  prove is_ascending(sorted)
+  prove is_ascending(sorted)  // So a test's rank says how many are at least as high, but for ties.
 
   var adjusted = copy probabilities
   for rank, at in order {
-    invariant adjusted.size == probabilities.size
-    invariant every other, probability in probabilities { at_most(probability, adjusted[other]) }
     invariant every done in 0..rank {
       every level: Probability {
         at_most(adjusted[order[done]], level) == passes_in_order(sorted, done + 1, level)

@@ -26,9 +26,7 @@ internal fn number<Label: Key + Copy + Owned>(items: [Label]) -> Numbering<Label
   for at, item in items {
     invariant numbers.size == at
     invariant every place, label in labels { known.get(label) == place }
-    invariant every place in 0..labels.size { numbers.has(place) }
     invariant every label, place in known { place < labels.size and labels[place] == label }
-    invariant every done in 0..at { known.get(items[done]) == numbers[done] }
 
     if known.get(item) is some(number) {
       numbers.push(number)

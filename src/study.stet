@@ -290,10 +290,6 @@ fn pairs_among(count: Size) -> List<(Size, Size)> {
 
   var pairs = List<(Size, Size)>()
   for first in 0..count {
-    invariant every a: Size {
-      every b: Size { pairs.count_of((a, b)) == Int(a < first and a < b < count) }
-    }
-
     for second in first + 1..count {
       invariant every a: Size {
         every b: Size {

@@ -72,7 +72,6 @@ internal fn rank_observed(
   spec var scored = first
   spec var later_scores: [F64] = []
   while shuffles.left() > 0 {
-    invariant shuffles.total == tried(design.possible_shuffles(), options.trials)
     invariant scored + shuffles.remaining() == all
     invariant scored.size == shuffles.total - shuffles.left()
       and later_scores.size == scored.size - 1

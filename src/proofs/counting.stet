@@ -24,38 +24,17 @@ proof fn binomial_by_formula(n: Int, k: Int) {
   if 0 < k < n {
     binomial_by_formula(n - 1, k - 1)
     binomial_by_formula(n - 1, k)
-    prove binomial(n - 1, k - 1) * factorial(k) * factorial(n - k) == k * factorial(n - 1)
-    prove binomial(n - 1, k) * factorial(k) * factorial(n - k) == (n - k) * factorial(n - 1)
   }
-}
-
-proof fn cancel(a: Int, b: Int, factor: Int) {
-  require factor >= 1, a * factor == b * factor
-  claim a == b
 }
 
 proof fn binomial_is_symmetric(n: Int, k: Int) {
   require 0 <= k <= n
   claim binomial(n, k) == binomial(n, n - k)
-
-  binomial_by_formula(n, k)
-  binomial_by_formula(n, n - k)
-  cancel(binomial(n, k), binomial(n, n - k), factorial(k) * factorial(n - k))
 }
 
 proof fn next_binomial(n: Int, k: Int) {
   require 0 <= k < n
   claim binomial(n, k + 1) * (k + 1) == binomial(n, k) * (n - k)
-
-  binomial_by_formula(n, k)
-  binomial_by_formula(n, k + 1)
-  prove factorial(k + 1) == (k + 1) * factorial(k)
-    and factorial(n - k) == (n - k) * factorial(n - k - 1)
-  cancel(
-    binomial(n, k + 1) * (k + 1),
-    binomial(n, k) * (n - k),
-    factorial(k) * factorial(n - k - 1),
-  )
 }
 
 proof fn binomials_grow(n: Int, low: Int, high: Int) {
@@ -95,11 +74,6 @@ proof fn forcing_divides(group_count: Int, share: Int) {
   binomial_by_formula(n, share)
   binomial_by_formula(n - 1, share - 1)
   prove factorial(n) == n * factorial(n - 1) and factorial(share) == share * factorial(share - 1)
-  cancel(
-    binomial(n - 1, share - 1) * group_count,
-    binomial(n, share),
-    factorial(share) * factorial(n - share),
-  )
 }
 
 proof fn forced_deals(group_count: Int, share: Int) {
@@ -175,9 +149,7 @@ proof fn seatings_by_formula(group_count: Int, shares: [Int], before: [Int], aft
     raised_product(orders(earlier), factorial(share), group_count)
     prove orders(before[..pool + 1]) == orders(before[..pool]) * factorial(before[pool])
     prove orders(after[..pool + 1]) == orders(after[..pool]) * factorial(after[pool])
-    if share == 0 {
-      prove repeats_among(group_count, shares) == repeats_among(group_count, earlier)
-    } else {
+    if share > 0 {
       is_first = earlier.all(other => other == 0)
       swaps = if is_first { factorial(group_count) } else { 1 }
       inside = raised(factorial(share), group_count)
@@ -186,7 +158,8 @@ proof fn seatings_by_formula(group_count: Int, shares: [Int], before: [Int], aft
       forced_deals(group_count, share)
       deals_by_formula(group_count, share)
       binomial_by_formula(before[pool], share * group_count)
-      prove dealt * swaps * inside == factorial(share * group_count)
+
+      // Choosing these subjects, dealing them and ordering everyone gives each order of the pool.
       prove (chosen * dealt) * (swaps * inside) * factorial(after[pool]) == factorial(before[pool])
       prove repeats_among(group_count, shares)
         == repeats_among(group_count, earlier) * (swaps * inside)
@@ -245,7 +218,6 @@ proof fn splits_so_far(sets: [Twins], sizes: [Int]) {
 
   if sets.last() is some(last) {
     earlier = sets[..sets.size - 1]
-    room_is_left(sets, sets.size, sizes)
     splits_so_far(earlier, sizes)
     seatings_by_formula(
       last.groups.size,

@@ -29,13 +29,7 @@ proof fn lower_survives(
   claim survives(low, few, level)
 
   if level.count < level.out_of {
-    prove high.count * many * level.out_of <= level.count * high.out_of
     prove high.count * few * level.out_of <= level.count * high.out_of
-    prove low.count * high.out_of * few * level.out_of
-      <= high.count * low.out_of * few * level.out_of
-    prove high.count * few * level.out_of * low.out_of <= level.count * high.out_of * low.out_of
-    prove low.count * few * level.out_of * high.out_of <= level.count * low.out_of * high.out_of
-    prove low.count * few * level.out_of <= level.count * low.out_of
   }
 }
 
@@ -48,9 +42,6 @@ proof fn count_from(sorted: [Probability], p: Probability, first: Int) {
   }
 
   prove every other in sorted[first..] { at_most(p, other) }
-  prove if first > 0 and not at_most(p, sorted[first - 1]) {
-    every other in sorted[..first] { not at_most(p, other) }
-  }
 
   count_join(sorted[..first], sorted[first..], other => at_most(p, other))
 }
@@ -84,10 +75,6 @@ proof fn order_is_unneeded(
   require is_permutation(sorted, all), is_ascending(sorted), 0 <= rank < sorted.size
   claim passes_in_order(sorted, rank + 1, level) == passes(all, sorted[rank], level)
 
-  prove every p in all {
-    all.count(other => at_most(p, other)) == sorted.count(other => at_most(p, other))
-  }
-
   if passes_in_order(sorted, rank + 1, level) {
     prove every p in all {
       if at_most(p, sorted[rank]) { survives(p, sorted.count(other => at_most(p, other)), level) }
@@ -100,13 +87,6 @@ proof fn order_is_unneeded(
     prove every at in 0..rank + 1 { survives(sorted[at], sorted.size - at, level) } by {
       prove all.has(sorted[at])
       count_from(sorted, sorted[at], at)
-      lower_survives(
-        sorted[at],
-        sorted.size - at,
-        sorted[at],
-        sorted.count(other => at_most(sorted[at], other)),
-        level,
-      )
     }
   }
 }
@@ -139,10 +119,8 @@ proof fn survives_from_higher(
 
   if range_list(0, low.size).first_where(k => at_most(p, low[k]) and not at_most(high[at], high[k]))
       is some(k) {
-    fewer_below(high, high[k], high[at])
     survives_from_higher(low, high, k, p, level)
   } else {
-    more_above(low, high, p, high[at])
     lower_survives(
       p,
       low.count(other => at_most(p, other)),
@@ -151,19 +129,4 @@ proof fn survives_from_higher(
       level,
     )
   }
-}
-
-proof fn fewer_below(all: [Probability], low: Probability, high: Probability) {
-  require not at_most(high, low)
-  claim all.count(other => at_most(other, low)) + Int(all.has(high))
-    <= all.count(other => at_most(other, high))
-}
-
-proof fn more_above(low: [Probability], high: [Probability], p: Probability, q: Probability) {
-  require low.size == high.size,
-    every k in 0..low.size {
-      if at_most(p, low[k]) { at_most(q, high[k]) }
-    }
-
-  claim low.count(other => at_most(p, other)) <= high.count(other => at_most(q, other))
 }
