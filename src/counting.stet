@@ -225,7 +225,12 @@ fn choose(n: Int, k: Int) -> Int? {
 
     proof next_binomial(n, taken)
     proof binomials_grow(n, taken + 1, min(k, n - k))
-    total = try total.mul_div(n - taken, taken + 1, :floor)
+
+    // The division is exact, and only overflows if the next coefficient does.
+    prove total * (n - taken) / (taken + 1) == binomial(n, taken + 1)
+    next = total.mul_div(n - taken, taken + 1, :floor)
+    prove is_count(next, binomial(n, taken + 1))
+    total = try next
   }
 
   total
