@@ -87,6 +87,10 @@ it is counts against the group that it holds most of. The result has `is_within_
   They leave out the differences between blocks.
 - **A group that shares no block** has a scatter, but takes no part in F. If no two groups can be
   compared, `possible_shuffles` is 1 and the verdict is `too_few_shuffles`.
+- **Shuffles that always tie** count as one in `possible_shuffles`. If a and b have three samples each
+  in the only block that they share, swapping them there never changes F, so the lowest `p` is 2 in
+  20. Such ties are only looked for when the trials cover every shuffle, and that doubles the time.
+  With fewer trials, a design that has many of them may read as not significant when it can't tell.
 - **A pair,** which is a block with one subject from each of two groups, has no spread of its own to
   compare. Pairs with the same groups and numbers of samples are measured as one block, so their
   scatters include the differences between them. If that leaves one block, spread is measured as it
@@ -118,29 +122,49 @@ subjects, and those results aren't marked as rough.
 
 ## What's proved
 These hold for every call that returns.
-- A design has the groups, blocks and subjects that you labeled. A design that's narrowed to a pair
-  of groups keeps its samples' blocks and subjects.
-- Every shuffle keeps each group's size in each block, and splits no subject.
-- The first shuffle is the observed labeling.
-- The overall and spread verdicts are `too_few_shuffles` exactly when 1 in `possible_shuffles` is
+- **Designs.** Labels are refused exactly when `DesignError` has a reason to. A design has the
+  groups, blocks and subjects that you labeled. One that's narrowed to some groups has all their
+  samples and no others, with their groups, blocks and subjects.
+- **Shuffles.** Each keeps every group's size in every block, and splits no subject. The first is
+  the observed labeling.
+- **The count of possible shuffles** follows its formula. Subjects that have equally many samples in
+  each block are a pool. The count is the number of orders of the pools, divided by the orders of
+  each group's subjects in each pool, and by the orders of groups that can be swapped whole. It's
+  none exactly when that doesn't fit in an Int.
+- **A result's `possible_shuffles`** is its design's. For a pair, that's the design of the two
+  groups, and for spread, that of the groups with at least three subjects. Spread within blocks has
+  two exceptions. Its count is 1, with one trial, if it finds no groups to compare. And if every
+  shuffle was tried, its count may be anything from 1 to the design's.
+- **A result's `p`** is out of the lesser of your trials and that design's count. Those trials are the
+  ones that `Shuffles` gives for that design and your seed. `p` counts the observed one, and each
+  other whose score is as extreme, so it's never zero. The scores themselves are only tested.
+- **The overall and spread verdicts** are `too_few_shuffles` exactly when 1 in `possible_shuffles` is
   above the significance, and otherwise `too_few_trials` exactly when 1 in the trials is. If neither,
-  they're `significant` exactly when `p` is at most the significance. Counting the possible shuffles
-  is only tested.
-- A pair's adjusted probability is never below its unadjusted one, and a pair is only called
-  significant if the adjusted one is at most the significance.
+  they're `significant` exactly when `p` is at most the significance.
+- **Pairs.** Each pair of groups is tested once. Its adjusted probability is Holm's, and is never
+  below its unadjusted one. Its verdict is decided as above, from that and from what Holm's method
+  gives it when every pair is at its lowest probability. No data could give it a lower fraction.
+- A report holds those three results unchanged.
 
 ## What's checked at run time
-- Distances and labels are checked as they come in, and a failure says what's wrong.
-- Each probability is checked to count at least one of its trials, and no more than all of them.
-  That its `value()` is then above zero is proved.
+- Distances are checked as they come in, and so is their number. A failure says what's wrong.
+- A `Probability` that you build is checked to count at least one of its trials, and no more than
+  all of them. That its `value()` is then above zero is proved.
 
 ## What's only tested
-- The count of possible shuffles, and that an exact test tries each once, against trying every order
-  of small generated designs. Random shuffles are tested to be even.
-- R², the F ratios, the scatters and the probabilities, against examples worked by hand and plain
-  versions that use coordinates. That includes ties, and that moving a group doesn't change the check
-  of spread. With blocks, it includes that moving a block of three or more subjects doesn't either,
-  and finding which groups can be compared.
-- Which samples go into each pair's test, Holm's values, and when a pair is out of reach.
-- How often meaningless labels are called significant, by simulation, including at uneven blocks.
+- That the formula counts the different splits, and that an exact test tries each once, against
+  trying every order of small generated designs. Random shuffles are tested to be even.
+- R², the F ratios, the scatters and each trial's score, against examples worked by hand and plain
+  versions. That includes ties, which distances go into each pair's test, and that moving a group
+  doesn't change the check of spread. With blocks, it includes that moving a block of three or more
+  subjects doesn't either.
+- Spread's plain version is compared on drawn designs with subjects, pairs and missing groups, and on
+  distances that aren't Euclidean. That covers which groups can be compared, and which shuffles
+  always tie. For scatters it checks only their average, and their ratios are checked by examples.
+- That a result which isn't undecided could have been significant, on drawn designs whose shuffles
+  are all tried.
+- How often meaningless labels are called significant. For the overall test, and for all the pairs
+  together, that's counted over every labeling of drawn designs, and simulated with random shuffles.
+  The pairs are also tried where some groups really differ. For spread it's simulated, including at
+  uneven blocks.
 - Reading distances, and the report's wording.
