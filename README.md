@@ -87,10 +87,11 @@ it is counts against the group that it holds most of. The result has `is_within_
   They leave out the differences between blocks.
 - **A group that shares no block** has a scatter, but takes no part in F. If no two groups can be
   compared, `possible_shuffles` is 1 and the verdict is `too_few_shuffles`.
-- **Shuffles that always tie** count as one in `possible_shuffles`. If a and b have three samples each
-  in the only block that they share, swapping them there never changes F, so the lowest `p` is 2 in
-  20. Such ties are only looked for when the trials cover every shuffle, and that doubles the time.
-  With fewer trials, a design that has many of them may read as not significant when it can't tell.
+- **Shuffles that always tie** count as one in `possible_shuffles`. Say that a and b have three
+  samples each in one block, and a has more in another. Swapping them in the first never changes F,
+  so the design's 20 shuffles count as 10. Such ties are only looked for when the trials cover every
+  shuffle, and that doubles the time. With fewer trials, a design that has many of them may read as
+  not significant when it can't tell.
 - **A pair,** which is a block with one subject from each of two groups, has no spread of its own to
   compare. Pairs with the same groups and numbers of samples are measured as one block, so their
   scatters include the differences between them. If that leaves one block, spread is measured as it
