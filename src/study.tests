@@ -2,7 +2,7 @@
 import random
 import ./design { Design }
 import ./distances { Distances }
-import ./helpers { Site, spread_of, stair, survey, uneven_sites }
+import ./helpers { Site, cloud, design_of, euclidean, spread_of, stair, survey, uneven_sites }
 
 test "groups with the same values at uneven sites are equally scattered" {
   visits = each(1, 2)
@@ -155,4 +155,23 @@ test "subjects that visit several sites raise no more alarms, and hide no wider 
   // 30 are expected, with a standard deviation of 5.
   expect 15 <= alarms <= 45
   expect spread_of(roaming_survey(edit rng, 5.0), Options { trials: 100 }).verdict == :significant
+}
+
+test "a treatment whose effect differs from site to site isn't taken for a difference in spread" {
+  strength = each(0.0, 5.0)
+  design = design_of("ab".repeat(20), ["1", "2", "3", "4"].map(site => site.repeat(10)).join(""))
+  var rng = random.new(1), alarms = 0
+  for seed in 0..100 {
+    // Each of four sites has five of a and five of b, and moves its b in a direction of its own.
+    effects = cloud(edit rng, 4, 30)
+    points = List.filled_by(40, at => effects[at / 10].map(effect => {
+      rng.normal() + F64(at % 2) * strength * effect
+    }))
+
+    study = Study(Distances.between(points, euclidean), design)
+    if spread_of(study, Options { trials: 20, seed }).verdict == :significant { alarms += 1 }
+  }
+
+  // 5 are expected, with a standard deviation of 2.
+  expect alarms <= 12
 }
