@@ -2,7 +2,9 @@
 import random
 import ./design { Design }
 import ./distances { Distances }
-import ./helpers { Site, cloud, design_of, euclidean, spread_of, stair, survey, uneven_sites }
+import ./helpers {
+  Point, Site, cloud, design_of, euclidean, spread_of, stair, survey, uneven_sites,
+}
 
 test "groups with the same values at uneven sites are equally scattered" {
   visits = each(1, 2)
@@ -174,4 +176,58 @@ test "a treatment whose effect differs from site to site isn't taken for a diffe
 
   // 5 are expected, with a standard deviation of 2.
   expect alarms <= 12
+}
+
+// Whether spread is significant at the 0.1 level when each group has a place of its own at each
+// site, about `apart` from the others. Everything has the same scatter.
+fn is_alarm(
+  edit rng: random.Rng,
+  sites: [Site],
+  dimensions: Size,
+  visits: Size,
+  apart: F64,
+) -> Bool {
+  var points = List<Point>(), groups = List<Text>(), blocks = List<Text>(), subjects = List<Text>()
+  for block, site in sites {
+    for group, count in site.counts {
+      place = List.filled_by(dimensions, _ => apart * rng.normal())
+      for at, own in cloud(edit rng, count, dimensions) {
+        for _ in 0..visits {
+          points.push(List.filled_by(dimensions, axis => place[axis] + own[axis] + rng.normal()))
+          groups.push("{group}")
+          blocks.push("{block}")
+          subjects.push("{block} {group} {at}")
+        }
+      }
+    }
+  }
+
+  study = Study(Distances.between(points, euclidean), Design(groups, blocks, subjects))
+  options = Options { trials: 20, significance: 0.1, seed: rng.below(1_000_000) }
+  spread_of(study, options).verdict == :significant
+}
+
+test "equal scatters are significant about as often as the level says, wherever each group is at each site" {
+  set_time_limit(120s)
+  dimensions = each(1, 12)
+  is_even = each(true, false)
+  var rng = random.new(1), alarms = 0
+  for _ in 0..400 {
+    groups = rng.between(2, 3)
+    sites = List.filled_by(rng.between(3, 5), _ => Site {
+      center: 0.0,
+      counts: if is_even {
+        List<Size>.filled(groups, rng.between(2, 5))
+      } else {
+        List.filled_by(groups, _ => Size(rng.between(2, 5)))
+      },
+    })
+
+    visits = rng.between(1, 2)
+    apart = rng.normal().exp() * 5.0
+    if is_alarm(edit rng, sites, dimensions, visits, apart) { alarms += 1 }
+  }
+
+  // 40 are expected, with a standard deviation of 6. Far fewer would hide real differences.
+  expect 22 <= alarms <= 58
 }
