@@ -82,6 +82,10 @@ it is counts against the group that it holds most of. The result has `is_within_
   subjects that rests on. A group's only subject in a block is measured from where the block's and
   the group's effects would put it, which understates a difference in spread in very small blocks.
 - **F** is for the groups, in an analysis of variance of those distances by block and then by group.
+- **p** comes from shuffling the samples once the effects of blocks and groups are taken out. Groups
+  that are then still further apart in a block than chance would put them are drawn together first.
+  So an effect that differs from block to block isn't taken for spread, except where a group has
+  just one subject in a block.
 - **A scatter** is the group's mean distance as it would be if the blocks held the groups evenly. The
   scatters have the ratios that fit inside the blocks, and average to the mean of all the distances.
   They leave out the differences between blocks.
@@ -104,13 +108,14 @@ a sample is one normal measurement with a standard deviation of 1, and sites are
 
 | Subjects of each group at each site | Data | False alarms |
 |-|-|-:|
-| 30/10, 10/30, 20/20 | | 5.0% |
-| | Sites at 0, 6 and 2 | 5.0% |
-| | Sites with standard deviations of 5, 1 and 2 | 5.0% |
-| | Skewed (exponential) | 6.2% |
-| | Species counts, with Bray-Curtis distances | 4.6% |
+| 30/10, 10/30, 20/20 | | 5.1% |
+| | Sites at 0, 6 and 2 | 5.1% |
+| | Sites with standard deviations of 5, 1 and 2 | 5.1% |
+| | Skewed (exponential) | 6.3% |
+| | Species counts, with Bray-Curtis distances | 4.7% |
 | 20/20/0, 0/20/20, 20/0/20 | | 5.1% |
-| 15/5, 5/15, 10/10 | Each subject measured twice | 5.6% |
+| 15/5, 5/15, 10/10 | Each subject measured twice | 5.7% |
+| 3/3 at twelve sites | 30 measurements, and a different effect at each site | 3.9% |
 | 3/1 and 1/3, at six sites each | | 5.5% |
 | | 30 measurements | 3.8% |
 | | Species counts, with Bray-Curtis distances | 5.4% |

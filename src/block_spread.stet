@@ -4,9 +4,8 @@
 // (layout.stet). The radii get an analysis of variance by block and group. So neither where a block
 // is nor how scattered it is counts for or against the groups that it holds most of.
 //
-// The shuffles are of samples from which the effects of the blocks and groups have been taken out.
-// Moving every cell onto one centroid would be simpler, but would leave the observed trial unlike
-// all the others when cells are small. Each trial finds its own centers again.
+// The shuffles are of samples from which the differences in place have been taken out
+// (residuals.stet). Each trial finds its own centers again.
 
 import math
 import random
@@ -14,6 +13,7 @@ import ./design { Design }
 import ./distances { Squares }
 import ./layout { Layout, cells_of }
 import ./probability { one_in }
+import ./residuals { residuals_of }
 import ./shuffles { tried }
 import ./spread { Dispersion, Sums, fewest_for_accuracy }
 import ./trials { Options, rank_observed, trials_of }
@@ -62,7 +62,7 @@ internal fn test_spread_in_blocks(
   }
 
   layout = Layout(design, blocks)
-  matrix = without_effects(squares, layout, cells_of(blocks, design.labeling()))
+  matrix = residuals_of(squares, design, layout)
   stays = stays_of(squares, design, blocks)
   observed = measure(matrix, layout, stays, [design.labeling()])[0]
   sums = observed.sums(layout)
@@ -111,7 +111,7 @@ fn shuffles_told_apart(design: Design, layout: Layout, options: Options) -> Int?
     unit: 1.0,
   }
 
-  matrix = without_effects(squares, layout, cells_of(layout.blocks, design.labeling()))
+  matrix = residuals_of(squares, design, layout)
   stays = stays_of(squares, design, layout.blocks)
   observed = measure(matrix, layout, stays, [design.labeling()])[0].angle(layout)
   ties = rank_observed(design, options, 0.0, batch => {
@@ -121,39 +121,6 @@ fn shuffles_told_apart(design: Design, layout: Layout, options: Options) -> Int?
 
   // Rounding down can't promise a lower probability than the ties allow.
   possible / ties.p.count
-}
-
-// The full matrix of squared distances that the samples would have if the effects of their blocks
-// and groups were taken out of their coordinates.
-fn without_effects(squares: Squares, layout: Layout, cells: [Cell]) -> List<List<F64>> {
-  // Taking the effects out of each row and each column leaves the residuals' inner products,
-  // times -2.
-  size = cells.size
-  var matrix = List.filled_by(size, a => {
-    layout.all_cells.fit(List.filled_by(size, b => squares.get(a, b)), cells).residuals
-  })
-
-  for a in 0..size {
-    for b in 0..a {
-      matrix.edit_two(a, b, (one, other) => swap(edit one[b], edit other[a]))
-    }
-  }
-
-  for edit row in matrix { row = layout.all_cells.fit(row, cells).residuals }
-
-  diagonal = List.filled_by(size, a => matrix[a][a])
-  for a, edit row in matrix {
-    for b, edit square in row {
-      // A cell is moved whole, so its own distances needn't suffer any rounding.
-      square = if cells[a] == cells[b] {
-        squares.get(a, b)
-      } else {
-        square - (diagonal[a] + diagonal[b]) / 2.0
-      }
-    }
-  }
-
-  matrix
 }
 
 fn stays_of(squares: Squares, design: Design, blocks: [Size]) -> List<Stay> {

@@ -153,6 +153,39 @@ fn plain_f(axes: [List<F64>], blocks: [Size], groups: [Size]) -> F64 {
   (total - within) / F64(between_freedom) / (within / F64(within_freedom))
 }
 
+// The coordinates that are shuffled, given those from which the effects have been taken out.
+fn drawn_together(axes: [List<F64>], blocks: [Size], groups: [Size]) -> List<List<F64>> {
+  all_cells = List.filled_by(blocks.size, at => Size(blocks[at] * 4 + groups[at]))
+  drawn = List<Size>
+    .filled_by(blocks.size, at => at)
+    .filter(at => all_cells.count(cell => cell == all_cells[at]) > 1)
+  cells = drawn.map(at => all_cells[at])
+  own_blocks = drawn.map(at => blocks[at])
+  in_cell = axes.map(axis => less_means(drawn.map(at => axis[at]), cells))
+  in_block = axes.map(axis => less_means(drawn.map(at => axis[at]), own_blocks))
+  shares = own_blocks.map(block => {
+    members = List<Size>.filled_by(drawn.size, at => at).filter(at => own_blocks[at] == block)
+    count = Set.of(members.map(at => cells[at])).size
+    within = math.sum_of(in_cell, axis => math.sum_of(members, at => axis[at].powi(2)))
+    total = math.sum_of(in_block, axis => math.sum_of(members, at => axis[at].powi(2)))
+    f = (total - within) / F64(count - 1) / (within / F64(members.size - count))
+    if count > 1 and f > 1.0 { 1.0 - 1.0 / f.sqrt() } else { 0.0 }
+  })
+
+  List.filled_by(axes.size, axis => {
+    var moves = List.filled(blocks.size, 0.0)
+    for place, at in drawn {
+      moves[at] = shares[place] * (in_cell[axis][place] - in_block[axis][place])
+    }
+
+    left = less_effects(moves, blocks, groups)
+    var moved = List.filled_by(blocks.size, at => axes[axis][at] + moves[at] - left[at])
+    own = less_effects(drawn.map(at => moves[at]), own_blocks, drawn.map(at => groups[at]))
+    for place, at in drawn { moved[at] += own[place] }
+    moved
+  })
+}
+
 test "it agrees with coordinates, however far each group is moved" (seed: Int, moves: [i8; 3]) {
   design = each(
     design_of("abcabcabcaab", blocks: "111111222222"),
@@ -170,8 +203,9 @@ test "it agrees with coordinates, however far each group is moved" (seed: Int, m
     spread_of(Study(Distances.between(moved, euclidean), design), Options { trials: 12, seed })
 
   axes = List.filled_by(2, axis => less_effects(points.map(point => point[axis]), blocks, groups))
-  scores = Shuffles(design, 12, seed).map(shuffled => plain_f(axes, blocks, shuffled))
-  expect is_near(result.f, scores[0])
+  together = drawn_together(axes, blocks, groups)
+  scores = Shuffles(design, 12, seed).map(shuffled => plain_f(together, blocks, shuffled))
+  expect is_near(result.f, scores[0]) and is_near(result.f, plain_f(axes, blocks, groups))
   expect result.p == Probability { count: scores.count(f => f >= scores[0] - 1e-9), out_of: 12 }
 }
 

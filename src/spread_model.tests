@@ -58,6 +58,11 @@ pub type PlainSpread {
   subjects: List<Size>,
   blocks: List<Size>,
   observed: List<Size>,
+
+  // The samples whose cell has two or more subjects, and for each block, the share of the way that
+  // those cells are drawn together.
+  drawn: List<Size> = [],
+  pulls: Map<Size, F64> = Map(),
 }
 
 pub data PlainTrial {
@@ -74,20 +79,73 @@ pub fn PlainSpread.new(all: [Observation], take distances: Distances) -> PlainSp
     for b in 0..a { largest = max(largest, distances.get(a, b)) }
   }
 
-  PlainSpread {
+  unmoved = PlainSpread {
     distances,
     largest,
     subjects: all.map(one => one.subject),
     blocks: measuring_blocks(all),
     observed: all.map(one => one.group),
   }
+
+  drawn = samples_where(all.size, at => unmoved.subject_count(unmoved.cell_of(at)) >= 2)
+  pulls = Map.of(drawn, at => (unmoved.blocks[at], unmoved.pull(unmoved.drawn_beside(at, drawn))))
+  PlainSpread { ..unmoved, drawn, pulls }
+}
+
+fn PlainSpread.cell_of(self, sample: Size) -> List<Size> {
+  samples_where(
+    @blocks.size,
+    at => @blocks[at] == @blocks[sample] and @observed[at] == @observed[sample],
+  )
+}
+
+fn PlainSpread.drawn_beside(self, sample: Size, drawn: [Size]) -> List<Size> {
+  drawn.filter(at => @blocks[at] == @blocks[sample])
+}
+
+// What brings the F of a block's cells against their subjects down to 1.
+fn PlainSpread.pull(self, members: [Size]) -> F64 {
+  size = @blocks.size
+  cells = Set.of(members.map(at => @observed[at])).size
+  if cells < 2 { return 0.0 }
+
+  var between = 0.0, within = 0.0
+  for at in members {
+    cell = mean_of(@cell_of(at), size)
+    own = mean_of(members.filter(other => @subjects[other] == @subjects[at]), size)
+    between += @square(minus(cell, mean_of(members, size))) / F64(cells - 1)
+    within += @square(minus(own, cell)) / F64(@subject_count(members) - cells)
+  }
+
+  if between <= max(within, 0.0) { 0.0 } else { 1.0 - (max(within, 0.0) / between).sqrt() }
+}
+
+// The weights that a way has once the cells are drawn together. Each of the other samples moves as
+// its fitted place does.
+fn PlainSpread.after_pulls(self, way: [F64]) -> List<F64> {
+  var moved = minus(way, less_effects(way, @blocks, @observed))
+  own = less_effects(
+    @drawn.map(at => way[at]),
+    @drawn.map(at => @blocks[at]),
+    @drawn.map(at => @observed[at]),
+  )
+  for place, at in @drawn { moved[at] += own[place] }
+
+  var weights = copy way
+  for at in @drawn {
+    toward = minus(mean_of(@drawn_beside(at, @drawn), way.size), mean_of(@cell_of(at), way.size))
+    for other, edit weight in weights { weight += moved[at] * @pulls[@blocks[at]] * toward[other] }
+  }
+
+  weights
 }
 
 pub fn PlainSpread.is_within_blocks(self) -> Bool { Set.of(@blocks).size > 1 }
 
-// The squared length of the way between two places, once the observed effects are taken out.
+// The squared length of the way between two places, once the observed differences in place are
+// taken out.
 fn PlainSpread.square(self, way: [F64]) -> F64 {
-  weights = less_effects(way, @blocks, @observed)
+  weights = less_effects(@after_pulls(way), @blocks, @observed)
   var total = 0.0
   for a, one in weights {
     for b in 0..a { total -= one * weights[b] * @distances.get(a, b).powi(2) }

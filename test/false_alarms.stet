@@ -20,9 +20,16 @@ const abundances = [[30, 10, 5, 2], [3, 8, 25, 14], [12, 15, 12, 6]]
 
 type Sample = List<F64>
 
-type Noise = far_apart | close_together | unequally_wide | skewed | thirty_dimensions | species
+type Noise =
+  | far_apart
+  | close_together
+  | unequally_wide
+  | skewed
+  | thirty_dimensions
+  | own_places
+  | species
 
-fn draw(edit rng: random.Rng, noise: Noise, site: Size) -> Sample {
+fn draw(edit rng: random.Rng, noise: Noise, site: Size, group: Size) -> Sample {
   center = centers[site % 3]
   match noise {
     :far_apart => [center + rng.normal()]
@@ -30,6 +37,10 @@ fn draw(edit rng: random.Rng, noise: Noise, site: Size) -> Sample {
     :unequally_wide => [center + rng.normal() * [5.0, 1.0, 2.0][site % 3]]
     :skewed => [center - (1.0 - rng.float()).ln()]
     :thirty_dimensions => List.filled_by(30, _ => center + rng.normal())
+    :own_places => {
+      var places = random.new(10 * site + group)
+      List.filled_by(30, _ => 5.0 * places.normal() + rng.normal())
+    }
     :species =>
       abundances[site % 3].map(mean => F64(List.filled_by(2 * mean, _ => rng.below(2)).sum()))
   }
@@ -45,14 +56,15 @@ fn distance(noise: Noise, a: Sample, b: Sample) -> F64 {
 
 // A subject's second visit, if it has one, is its first plus normal noise.
 fn count_alarms(counts: Counts, noise: Noise, trials: Int = 100, visits: Size = 1) -> Int {
-  var sites = List<Size>(), groups = List<Text>()
+  var sites = List<Size>(), groups = List<Size>()
   for site, row in counts {
     for group, count in row {
       sites.grow_by(count * visits, site)
-      groups.grow_by(count * visits, "{group}")
+      groups.grow_by(count * visits, group)
     }
   }
 
+  labels = groups.map(group => "{group}")
   blocks = sites.map(site => "{site}")
   subjects = List.filled_by(sites.size, at => "{at / visits}")
   var rng = random.new(1), alarms = 0
@@ -60,7 +72,7 @@ fn count_alarms(counts: Counts, noise: Noise, trials: Int = 100, visits: Size = 
     var samples = List<Sample>()
     for at, site in sites {
       sample = if at % visits == 0 {
-        draw(edit rng, noise, site)
+        draw(edit rng, noise, site, groups[at])
       } else {
         samples[at - 1].map(x => x + rng.normal())
       }
@@ -70,7 +82,7 @@ fn count_alarms(counts: Counts, noise: Noise, trials: Int = 100, visits: Size = 
 
     study = Study(
       Distances.between(samples, (a, b) => distance(noise, a, b)),
-      Design(groups, blocks, subjects),
+      Design(labels, blocks, subjects),
     )
     if study.compare_spread(Options { trials, seed })?.verdict == :significant { alarms += 1 }
   }
@@ -90,6 +102,7 @@ fn main() -> u8 {
     ("species", count_alarms(uneven, :species)),
     ("missing groups", count_alarms([[20, 20, 0], [0, 20, 20], [20, 0, 20]], :far_apart)),
     ("two visits", count_alarms([[15, 5], [5, 15], [10, 10]], :far_apart, visits: 2)),
+    ("own places", count_alarms(many_sites([[3, 3]]), :own_places)),
     ("small sites", count_alarms(many_sites([[3, 1], [1, 3]]), :far_apart)),
     (
       "small sites, thirty dimensions",
