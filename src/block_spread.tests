@@ -326,3 +326,17 @@ test "groups are only called equally scattered if other data could have shown th
     }
   }
 }
+
+// a and b share one block, where they have 10 splits. Each two of six other groups share a block of
+// two samples, which doubles the shuffles but has no spread to measure.
+fn with_idle_blocks() -> Study {
+  groups = "aaabbb" + "cdcecfcgchdedfdgdhefegehfgfhgh"
+  places =
+    List.filled_by(groups.size, at => F64(at * at) * if groups[at] == 'b' { 1000.0 } else { 1.0 })
+  on_line(places, groups, "111111" + "AABBCCDDEEFFGGHHIIJJKKLLMMNNOO")
+}
+
+test "ties put significance out of reach even if the shuffles are too many to try" {
+  result = spread_of(with_idle_blocks(), Options { trials: 2000 })
+  expect result.p.out_of == 2000 and result.verdict == :too_few_shuffles
+}
