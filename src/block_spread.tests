@@ -307,6 +307,26 @@ test "that holds where the radii of the groups are equal by design, or almost so
   expect_ties_counted(each(7, 25_229_880_088, -68_072_134_809_063_072))
 }
 
+test "with fewer trials than shuffles, ties never pass for a sign that groups are alike" (
+  seed: Int,
+) {
+  var rng = random.new(seed)
+  all = drawn_with_few_shuffles(edit rng, 60)
+  design = design_for(all)
+  distances = Distances.between(cloud(edit rng, all.size, 20), euclidean)
+  trials = (design.possible_shuffles() else panic("they're few")) - 1
+  significance = min(0.99, (1.0 + 2.0 * rng.float()) / F64(trials))
+  study = Study(distances, design)
+  verdict = spread_of(study, Options { trials, significance, seed }).verdict
+  is_out_of_reach = spread_of(study, Options { significance }).verdict is :too_few_shuffles
+
+  plain = PlainSpread(all, distances)
+  found = Shuffles(design, trials, seed).map(labeling => plain.trial(labeling).unexplained)
+  lowest = F64(found.count(score => (score - found[0]).abs() <= 1e-11)) / F64(trials)
+  if verdict is :not_significant { expect lowest <= significance or not is_out_of_reach }
+  if verdict is :too_few_shuffles { expect is_out_of_reach }
+}
+
 // This doesn't look at how the shuffles are counted.
 test "groups are only called equally scattered if other data could have shown that they aren't" {
   set_time_limit(120s)
