@@ -4,10 +4,6 @@
 - **Is a group more scattered if its difference from the others changes from block to block?** No,
   that's taken as a difference in place (rule 7). But where the group has only one subject in a
   block, the two can't be told apart, and it counts as spread.
-- **What should spread within blocks say if its shuffles are too many to try, but most of them always
-  tie?** Those ties are only counted in an exact test, so for now it goes by the design's count. That
-  can fall short of rule 4 if more shuffles tie with the observed one than the trials times the
-  significance, which is 500 by default.
 
 ## Rules that must always hold
 1. A shuffle never changes how many samples a group has, overall or in any block.
@@ -26,7 +22,8 @@
 - Spread is measured from centroids, and not from spatial medians.
 - Shuffles that only swap whole groups count as one, so two groups of three have 10, and not 20.
 - For spread within blocks, the count is divided by the number of shuffles that tie with the observed
-  one whatever the data, and rounded down.
+  one whatever the data, and rounded down. An estimate of that uses your trials, or 100 divided by the
+  significance if that's more, and is good to about a tenth where it decides the verdict.
 - A shuffle whose leftover variation is within one part in 10^10 of the observed counts as a tie, and
   so as being as extreme. For spread within blocks it's one part in 10^7, and a sample that's within
   10^-7 of the largest distance from its center is at it.

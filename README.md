@@ -93,9 +93,9 @@ it is counts against the group that it holds most of. The result has `is_within_
   compared, `possible_shuffles` is 1 and the verdict is `too_few_shuffles`.
 - **Shuffles that always tie** count as one in `possible_shuffles`. Say that a and b have three
   samples each in one block, and a has more in another. Swapping them in the first never changes F,
-  so the design's 20 shuffles count as 10. Such ties are only looked for when the trials cover every
-  shuffle, and that doubles the time. With fewer trials, a design that has many of them may read as
-  not significant when it can't tell.
+  so the design's 20 shuffles count as 10. If the trials cover every shuffle (`is_exact`), such ties
+  are always counted. Otherwise they're estimated when so many trials tie that the result couldn't be
+  significant, and the count is only lowered if that leaves too few. Either at least doubles the time.
 - **A pair,** which is a block with one subject from each of two groups, has no spread of its own to
   compare. Pairs with the same groups and numbers of samples are measured as one block, so their
   scatters include the differences between them. If that leaves one block, spread is measured as it
@@ -139,8 +139,9 @@ These hold for every call that returns.
   none exactly when that doesn't fit in an Int.
 - **A result's `possible_shuffles`** is its design's. For a pair, that's the design of the two
   groups, and for spread, that of the groups with at least three subjects. Spread within blocks has
-  two exceptions. Its count is 1, with one trial, if it finds no groups to compare. And if every
-  shuffle was tried, its count may be anything from 1 to the design's.
+  two exceptions. Its count is 1, with one trial, if it finds no groups to compare. And its count
+  may be anything from 1 to the design's, if every shuffle was tried or the verdict is
+  `too_few_shuffles`.
 - **A result's `p`** is out of the lesser of your trials and that design's count. Those trials are the
   ones that `Shuffles` gives for that design and your seed. `p` counts the observed one, and each
   other whose score is as extreme, so it's never zero. The scores themselves are only tested.

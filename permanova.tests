@@ -30,6 +30,13 @@ test "a report says that spread is undecided if every shuffle has another that t
   expect "{report}".contains("of 20, from every possible shuffle)\nGroup")
 }
 
+test "a report doesn't say that every shuffle was tried if their ties were only estimated" {
+  study = on_line(List.filled_by(15, at => F64(at * at)), "aabbccddeeabcde", "1111111111ABCDE")
+  text = "{analyze(study, Options { trials: 100 })}"
+  expect text.contains("spread: undecided: the design has too few possible shuffles")
+  expect text.contains("(100 of 100, from random shuffles)\nGroup")
+}
+
 test "a report warns when spread could explain the difference" {
   places = List.filled_by(20, at => F64(if at < 10 { at } else { 20 * at }))
   report = analyze(on_line(places, "a".repeat(10) + "b".repeat(10)), Options { trials: 100 })

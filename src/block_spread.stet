@@ -12,7 +12,7 @@ import random
 import ./design { Design }
 import ./distances { Squares }
 import ./layout { Layout, cells_of }
-import ./probability { one_in }
+import ./probability { Probability, one_in }
 import ./residuals { residuals_of }
 import ./shuffles { tried }
 import ./spread { Dispersion, Sums, fewest_for_accuracy }
@@ -30,6 +30,10 @@ const tie_share = 1e-7
 // Made-up distances are all near 1, so rounding moves what comes of them by far less than this.
 const made_up_noise = 1e-10
 
+// Ties are estimated from enough trials to find this many if their share is the significance, which
+// makes the estimate good to about a tenth there.
+const ties_for_estimate = 100.0
+
 // Scatters settle in a few dozen rounds, unless only a tiny share of the samples links two groups.
 const most_fitting_rounds = 10_000
 
@@ -39,13 +43,14 @@ data Stay { samples: List<Size>, own_square: F64 }
 // The radius and the cell of each sample that could be measured in a trial.
 data Radii { values: List<F64>, cells: List<Cell>, imaginary_count: Size }
 
-// A count can only be below the design's if every shuffle was tried, and is never above it.
-internal spec fn counts_ties_as_one(count: Int?, of_design: Int?, trials: Int) -> Bool {
-  if of_design is some(most) and most <= trials {
-    count is some(own) and 1 <= own <= most
-  } else {
-    count == of_design
-  }
+// A count is never above the design's. Unless every shuffle was tried, it's only below it if that
+// puts the significance out of reach.
+internal spec fn counts_ties_as_one(count: Int?, of_design: Int?, options: Options) -> Bool {
+  if count == of_design { return true }
+  own = count else return false
+  most = of_design else Int.max_value()
+  1 <= own <= most
+    and (of_design == tried(of_design, options.trials) or 1.0 / F64(own) > options.significance)
 }
 
 internal fn test_spread_in_blocks(
@@ -58,7 +63,7 @@ internal fn test_spread_in_blocks(
     result.possible_shuffles == 1 and result.p.out_of == 1
   } else {
     result.p.out_of == tried(design.possible_shuffles(), options.trials)
-      and counts_ties_as_one(result.possible_shuffles, design.possible_shuffles(), options.trials)
+      and counts_ties_as_one(result.possible_shuffles, design.possible_shuffles(), options)
   }
 
   layout = Layout(design, blocks)
@@ -79,7 +84,7 @@ internal fn test_spread_in_blocks(
       measure(matrix, layout, stays, batch).map(radii => radii.sums(layout).unexplained())
     })
 
-    (ranking.p, shuffles_told_apart(design, layout, options))
+    (ranking.p, shuffles_told_apart(design, layout, options, ranking.ties))
   }
 
   Dispersion {
@@ -88,22 +93,51 @@ internal fn test_spread_in_blocks(
     f: if f.is_finite() { f } else { none },
     p,
     possible_shuffles,
+    is_exact: between_freedom == 0 or design.possible_shuffles() == p.out_of,
     is_rough: design.subject_counts().any(count => count < fewest_for_accuracy)
       or layout.compared_subjects(design).any(count => 0 < count < fewest_for_accuracy),
   }
 }
 
-// The design's possible shuffles, with those that no data could tell apart counted as one.
+// The design's possible shuffles, with those that no data could tell apart counted as one. `ties`
+// is the share of the trials that tied on the real distances.
 //
 // Spread ignores much that the design doesn't. If a and b have three samples each in the only block
-// that they share, swapping them there never changes F, even if a has more samples elsewhere. Such
-// ties are found by trying every shuffle on made-up distances, which are all different. That's
-// only done if the trials are enough for it.
-fn shuffles_told_apart(design: Design, layout: Layout, options: Options) -> Int? {
-  claim counts_ties_as_one(result, design.possible_shuffles(), options.trials)
+// that they share, swapping them there never changes F, even if a has more samples elsewhere.
+fn shuffles_told_apart(
+  design: Design,
+  layout: Layout,
+  options: Options,
+  ties: Probability,
+) -> Int? {
+  claim counts_ties_as_one(result, design.possible_shuffles(), options)
 
-  possible = try design.possible_shuffles()
-  if possible > options.trials { return possible }
+  // Rounding down can't promise a lower probability than the ties allow.
+  possible = design.possible_shuffles()
+  trials = options.trials
+  if possible is some(all) and all <= trials {
+    return all / share_always_tied(design, layout, options).count
+  }
+
+  // Otherwise it's an estimate, so it's only made if such ties kept these trials from being
+  // significant. The real ties are already counted, and usually rule that out.
+  significance = options.significance
+  if one_in(trials).value() > significance
+      or ties.value() <= significance
+      or share_always_tied(design, layout, options).value() <= significance {
+    return possible
+  }
+
+  enough = max(trials, (ties_for_estimate / significance).to_int_clamped(1, Int.max_value()))
+  always = share_always_tied(design, layout, Options { ..options, trials: enough })
+  told_apart = always.out_of / always.count
+  if one_in(told_apart).value() > significance { told_apart } else { possible }
+}
+
+// The share of the trials that tie with the observed one on made-up distances, which are all
+// different.
+fn share_always_tied(design: Design, layout: Layout, options: Options) -> Probability {
+  claim result.out_of == tried(design.possible_shuffles(), options.trials)
 
   var rng = random.new(0)
   squares = Squares {
@@ -114,13 +148,10 @@ fn shuffles_told_apart(design: Design, layout: Layout, options: Options) -> Int?
   matrix = residuals_of(squares, design, layout)
   stays = stays_of(squares, design, layout.blocks)
   observed = measure(matrix, layout, stays, [design.labeling()])[0].angle(layout)
-  ties = rank_observed(design, options, 0.0, batch => {
+  rank_observed(design, options, 0.0, batch => {
     measure(matrix, layout, stays, batch)
       .map(radii => if (radii.angle(layout) - observed).abs() <= made_up_noise { 0.0 } else { 1.0 })
-  })
-
-  // Rounding down can't promise a lower probability than the ties allow.
-  possible / ties.p.count
+  }).p
 }
 
 fn stays_of(squares: Squares, design: Design, blocks: [Size]) -> List<Stay> {

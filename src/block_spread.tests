@@ -360,3 +360,17 @@ test "ties put significance out of reach even if the shuffles are too many to tr
   result = spread_of(with_idle_blocks(), Options { trials: 2000 })
   expect result.p.out_of == 2000 and result.verdict == :too_few_shuffles
 }
+
+test "those ties are estimated closely, and leave the count alone if the level can be reached" {
+  result = spread_of(with_idle_blocks(), Options { trials: 100 })
+  expect result.possible_shuffles is some(count) and 9 <= count <= 11 and not result.is_exact
+
+  lenient = spread_of(with_idle_blocks(), Options { trials: 100, significance: 0.25 })
+  expect lenient.possible_shuffles == 327_680 and lenient.verdict == :significant
+}
+
+test "ties that only come from the data don't make a design undecided" {
+  study = on_line([0.0; 20], "ab".repeat(10), "1".repeat(10) + "2".repeat(10))
+  result = spread_of(study, Options { trials: 100 })
+  expect result.p.count == 100 and result.verdict == :not_significant
+}

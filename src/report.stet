@@ -23,10 +23,11 @@ pub Report is Shown {
 }
 
 fn overall_text(overall: Comparison, significance: Significance) -> Text {
+  is_exact = overall.possible_shuffles == overall.p.out_of
   """
     Difference between groups, at the {significance} level: {overall.verdict.phrase}
     The labels explain {percent(overall.explained)} of the variation.
-    {ratio_text("pseudo-F", overall.pseudo_f)}{probability_text(overall.p, overall.possible_shuffles)}
+    {ratio_text("pseudo-F", overall.pseudo_f)}{probability_text(overall.p, is_exact)}
     """
 }
 
@@ -57,7 +58,7 @@ fn spread_text(checked: SpreadComparison?) -> Text {
 
   var lines: List<Text> = [
     "Difference in spread: {spread.verdict.phrase}",
-    ratio_text("F", spread.f) + probability_text(spread.p, spread.possible_shuffles),
+    ratio_text("F", spread.f) + probability_text(spread.p, spread.is_exact),
     unicode.format_table(rows, [:left, :right]).trim_end(),
   ]
 
@@ -82,8 +83,7 @@ fn ratio_text(name: Str, ratio: F64?) -> Text {
   if ratio is some(value) { "{name} = {value.to_fixed(2)}, " } else { "" }
 }
 
-fn probability_text(p: Probability, possible_shuffles: Int?) -> Text {
-  is_exact = possible_shuffles is some(possible) and possible <= p.out_of
+fn probability_text(p: Probability, is_exact: Bool) -> Text {
   source = if is_exact { "every possible shuffle" } else { "random shuffles" }
   "p = {p} ({p.count.with_commas()} of {p.out_of.with_commas()}, from {source})"
 }

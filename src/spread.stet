@@ -30,6 +30,7 @@ internal data Dispersion {
   f: F64?,
   p: Probability,
   possible_shuffles: Int?,
+  is_exact: Bool,
   is_rough: Bool,
 }
 
@@ -68,6 +69,7 @@ internal fn test_spread(squares: Squares, design: Design, options: Options) -> D
     f: f_ratio(analysis.sums.between, analysis.sums.within, design),
     p,
     possible_shuffles: design.possible_shuffles(),
+    is_exact: design.possible_shuffles() == p.out_of,
     is_rough: subjects.any(count => count < fewest_for_accuracy),
   }
 }

@@ -67,8 +67,10 @@ pub data SpreadComparison {
   f: F64?,  // None if each group's samples are all equally far from its centroid.
   p: Probability,
 
-  // Within blocks, shuffles that this check can't tell apart count as one, if all were tried.
+  // Within blocks, shuffles that this check can't tell apart count as one. If they weren't all
+  // tried, that's only done where it leaves too few, and the count may be an estimate.
   possible_shuffles: Int?,
+  is_exact: Bool = false,  // Whether every possible shuffle was tried.
   verdict: Verdict,
 }
 
@@ -123,15 +125,15 @@ spec fn is_ranked(p: Probability, design: Design, options: Options) -> Bool {
 }
 
 // Spread is tested on the design's own shuffles, unless its blocks let no two groups be compared.
-spec fn has_shuffles_of(spread: SpreadComparison, design: Design, trials: Int) -> Bool {
+spec fn has_shuffles_of(spread: SpreadComparison, design: Design, options: Options) -> Bool {
   of_design = design.possible_shuffles()
-  is_in_full = spread.p.out_of == tried(of_design, trials)
+  is_in_full = spread.p.out_of == tried(of_design, options.trials)
   if not spread.is_within_blocks { return is_in_full and spread.possible_shuffles == of_design }
   if Layout(design, blocks_for_spread(design)).measured_cells.between_freedom() == 0 {
     return spread.possible_shuffles == 1
   }
 
-  is_in_full and counts_ties_as_one(spread.possible_shuffles, of_design, trials)
+  is_in_full and counts_ties_as_one(spread.possible_shuffles, of_design, options)
 }
 
 // The distances and the design have to list the samples in the same order.
@@ -241,7 +243,7 @@ pub fn Study.compare_spread(self, options: Options = Options {}) -> SpreadCompar
   spec large = groups_for_spread(@design)
   claim (result is none) == (large.size < 2)
   claim if result is some(spread) and @design.restricted_to(large) returns (narrowed, _) {
-    has_shuffles_of(spread, narrowed, options.trials)
+    has_shuffles_of(spread, narrowed, options)
       and (is_ranked(spread.p, narrowed, options) or spread.p.out_of == 1)
   }
 
@@ -276,6 +278,7 @@ pub fn Study.compare_spread(self, options: Options = Options {}) -> SpreadCompar
     f: dispersion.f,
     p: dispersion.p,
     possible_shuffles: dispersion.possible_shuffles,
+    is_exact: dispersion.is_exact,
     verdict: Evidence(dispersion.p, dispersion.possible_shuffles).verdict(options.significance),
   }
 }

@@ -25,6 +25,7 @@ internal data Trial { labeling: List<Size>, group_sums: List<F64> }
 // A probability, and for the claims, the labelings that it came from and the score of each.
 internal data Ranking {
   p: Probability,
+  ties: Probability,  // The share of the trials that tie with the observed one, including itself.
   labelings: ProofOnly<List<List<Size>>>,
   scores: ProofOnly<List<F64>>,
 }
@@ -68,7 +69,7 @@ internal fn rank_observed(
   [observed] = score(first) else panic("there's always an observed labeling")
   limit = observed * (1.0 + share_for_ties)
 
-  var count = 1
+  var count = 1, tie_count = 1
   spec var scored = first
   spec var later_scores: [F64] = []
   while shuffles.left() > 0 {
@@ -80,12 +81,14 @@ internal fn rank_observed(
     labelings = shuffles.next_few(round_size)
     scores = scores_of(labelings, score)
     count += scores.count(other => other <= limit)
+    tie_count += scores.count(other => observed * (1.0 - share_for_ties) <= other <= limit)
     spec scored = scored + labelings
     spec later_scores = later_scores + scores
   }
 
   Ranking {
     p: Probability { count, out_of: shuffles.total },
+    ties: Probability { count: tie_count, out_of: shuffles.total },
     labelings: proof_only(scored),
     scores: proof_only([observed] + later_scores),
   }
