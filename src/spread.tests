@@ -120,3 +120,11 @@ test "a sample that no Euclidean space could hold is counted" {
     spread_of(Study(Distances.between(places, (a, b) => (a - b) * (a - b)), design_of("aaabbb")))
   expect result.imaginary_count == 1 and result.f is some(f) and f > 0.0
 }
+
+test "scores that tie get the same answer when a group is far away" {
+  move = each(0.0, 10_000.0)
+  near = [2.0, 1.0, 2.0, 2.0, 2.0, 2.0]
+  far = [3.0, 0.0, 2.0, 3.0, 0.0, 3.0].map(place => place + move)
+  result = spread_of(on_line(near[..] + far, "aaaaaabbbbbb"))
+  expect result.p == Probability { count: 25, out_of: 462 } and result.verdict == :not_significant
+}
