@@ -1,5 +1,6 @@
 import random
 import ./distances { Distances }
+import ./drawn { Observation, design_for, drawn_observations }
 import ./helpers { Point, cloud, design_of, euclidean, is_near, on_line, spread_of }
 import ./probability { Probability }
 import ./shuffles { Shuffles }
@@ -127,4 +128,23 @@ test "scores that tie get the same answer when a group is far away" {
   far = [3.0, 0.0, 2.0, 3.0, 0.0, 3.0].map(place => place + move)
   result = spread_of(on_line(near[..] + far, "aaaaaabbbbbb"))
   expect result.p == Probability { count: 25, out_of: 462 } and result.verdict == :not_significant
+}
+
+test "moving the groups doesn't change p, in any design and however many scores tie" (
+  seed: Int,
+  moves: [i8; 3],
+  has_blocks: Bool,
+) {
+  var rng = random.new(seed)
+  all = drawn_observations(edit rng, 24)
+    .map(one => Observation { ..one, block: if has_blocks { one.block } else { 0 } })
+
+  places = all.map(_ => F64(rng.below(4)))
+  moved = List.filled_by(all.size, at => places[at] + 40.0 * F64(moves[all[at].group]))
+  [before, after] = [places, moved].map(values => {
+    distances = Distances.between(values, (a, b) => (a - b).abs())
+    spread_of(Study(distances, design_for(all)), Options { trials: 200, seed })
+  }) else panic("there are two")
+
+  expect after.p == before.p and after.verdict == before.verdict
 }
