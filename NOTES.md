@@ -17,6 +17,7 @@
 6. Adjusting for many pairs never makes a pair look more significant.
 7. Groups that only sit in different places aren't reported as unequally scattered.
 8. Moving a whole group to another place doesn't change the check of spread, with or without blocks.
+   That's apart from rounding, which can break ties once groups are over 10,000 scatters apart.
 
 ## Other rules
 - Spread is measured from centroids, and not from spatial medians.
@@ -26,7 +27,8 @@
   significance if that's more, and is good to about a tenth where it decides the verdict.
 - A shuffle whose leftover variation is within one part in 10^10 of the observed counts as a tie, and
   so as being as extreme. For spread within blocks it's one part in 10^7, and a sample that's within
-  10^-7 of the largest distance from its center is at it.
+  10^-7 of the largest distance from its center is at it. For any check of spread, the share grows
+  with the distance between the groups, up to 3 parts in 10^5.
 - An error of up to a millionth of the largest distance is taken for rounding. A matrix is then read
   from above its diagonal, and a slightly negative distance is 0.
 - A subject whose samples are in two groups is refused. One whose samples are in several blocks is

@@ -15,13 +15,9 @@ import ./layout { Layout, cells_of }
 import ./probability { Probability, one_in }
 import ./residuals { residuals_of }
 import ./shuffles { tried }
-import ./spread { Dispersion, Sums, fewest_for_accuracy }
+import ./spread { Dispersion, Rounding, Sums, fewest_for_accuracy, moving_noise }
 import ./trials { Options, rank_observed, trials_of }
 import ./two_way { Cell, add_scaled }
-
-// A squared radius that's this small beside the largest squared distance is only rounding. Its
-// square root would be large enough to break ties between trials.
-const noise = 1e-14
 
 // This is wider than in trials.stet. Small cells make many ties, and the radii are worked out from
 // squared distances that can be millions of times as large as theirs.
@@ -80,7 +76,8 @@ internal fn test_spread_in_blocks(
   (p, possible_shuffles) = if between_freedom == 0 {
     (one_in(1), some(1))
   } else {
-    ranking = rank_observed(design, options, tie_share, batch => {
+    share = max(tie_share, Rounding(matrix).share_of_score)
+    ranking = rank_observed(design, options, share, batch => {
       measure(matrix, layout, stays, batch).map(radii => radii.sums(layout).unexplained())
     })
 
@@ -248,7 +245,7 @@ fn radii_of(layout: Layout, stays: [Stay], cells: [Cell], squares: [F64]) -> Rad
     size = F64(stay.samples.size)
     pull = size * gauge.leverage
     to_center = math.sum_of(stay.samples, at => squares[at]) / size - stay.own_square
-    least = noise / (1.0 - pull)
+    least = moving_noise / (1.0 - pull)
     for at in stay.samples {
       square = squares[at] + to_center * pull / (1.0 - pull)
       if square < -least { radii.imaginary_count += 1 }

@@ -24,6 +24,32 @@ internal const fewest_for_accuracy = 5
 // A squared quantity that's this small beside those it came from is only rounding.
 const noise_share = 1e-12
 
+// Moving the groups leaves an error of up to this share of the largest squared distance in the
+// others. Near 0, its square root would be large enough to break ties between trials.
+internal const moving_noise = 1e-14
+
+// A score's error can be this many times that of a typical squared distance, since its radii can be
+// far smaller.
+const error_growth = 1000.0
+
+// Allowing for more than these shares of a typical squared distance and of a score would make too
+// many ties that aren't real.
+const most_in_square = 1e-6
+const most_in_score = 3e-5
+
+// What rounding may have done to a matrix whose groups have been moved. It's more, the further
+// apart they were for their scatter.
+internal data Rounding { in_square: F64, share_of_score: F64 }
+
+internal fn Rounding.new(matrix: [List<F64>]) -> Rounding {
+  total = math.sum_of(matrix, row => math.sum_of(row, square => square.abs()))
+  typical = total / F64(matrix.size).powi(2)
+  Rounding {
+    in_square: min(moving_noise, most_in_square * typical),
+    share_of_score: min(error_growth * moving_noise / typical, most_in_score),
+  }
+}
+
 internal data Dispersion {
   scatters: List<F64?>,  // Each group's mean distance to its centroid, if it could be measured.
   imaginary_count: Size,
@@ -60,9 +86,17 @@ internal fn test_spread(squares: Squares, design: Design, options: Options) -> D
   })
 
   matrix = centered(squares, design.labeling(), groups)
-  (observed, p) =
-    run_trials(matrix, design, options, trial => analyze(trial, groups).sums.unexplained())
-  analysis = analyze(observed, groups)
+  rounding = Rounding(matrix)
+  (observed, p) = run_trials(
+    matrix,
+    design,
+    options,
+    trial => analyze(trial, groups, rounding.in_square).sums.unexplained(),
+    rounding.share_of_score,
+  )
+
+  // The observed groups are each moved whole, so their own distances have no such error.
+  analysis = analyze(observed, groups, 0.0)
   Dispersion {
     scatters: analysis.means.map(mean => some(mean * squares.unit)),
     imaginary_count: analysis.imaginary_count,
@@ -98,8 +132,9 @@ fn centered(squares: Squares, labeling: [Size], groups: [Group]) -> List<List<F6
   }))
 }
 
-fn analyze(trial: Trial, groups: [Group]) -> Analysis {
-  (distances, imaginary_count) = distances_to_centroids(trial, groups)
+// Each squared distance may be out by `error`.
+fn analyze(trial: Trial, groups: [Group], error: F64) -> Analysis {
+  (distances, imaginary_count) = distances_to_centroids(trial, groups, error)
   means = group_means(distances, trial.labeling, groups)
   overall = math.sum(distances) / F64(distances.size)
   between = math.sum_of_pairs(means, groups, (mean, group) => group.size * (mean - overall).powi(2))
@@ -128,12 +163,12 @@ internal fn Sums.unexplained(self) -> F64 {
 // A sample's squared distance to its centroid is its mean squared distance to its group, less half
 // the group's mean of those. That can be negative if the distances aren't Euclidean, and then the
 // sample is put at the centroid. Also returns how many were.
-fn distances_to_centroids(trial: Trial, groups: [Group]) -> (List<F64>, Size) {
+fn distances_to_centroids(trial: Trial, groups: [Group], error: F64) -> (List<F64>, Size) {
   mean_sums = group_means(trial.group_sums, trial.labeling, groups)
   var distances = List<F64>(), imaginary_count = 0
   for sample, at in trial.labeling {
     excess = trial.group_sums[sample] - mean_sums[at] / 2.0
-    noise = noise_share * mean_sums[at].abs()
+    noise = max(noise_share * mean_sums[at].abs(), error * groups[at].size)
     if excess < -noise { imaginary_count += 1 }
     distances.push(
       if excess <= noise { 0.0 } else { (excess / groups[at].size * groups[at].correction).sqrt() }

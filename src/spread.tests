@@ -4,6 +4,7 @@ import ./drawn { Observation, design_for, drawn_observations }
 import ./helpers { Point, cloud, design_of, euclidean, is_near, on_line, spread_of }
 import ./probability { Probability }
 import ./shuffles { Shuffles }
+import ./spread_model { PlainSpread }
 import ./study { Study }
 
 test "on a line, it's Levene's test" {
@@ -130,21 +131,41 @@ test "scores that tie get the same answer when a group is far away" {
   expect result.p == Probability { count: 25, out_of: 462 } and result.verdict == :not_significant
 }
 
-test "moving the groups doesn't change p, in any design and however many scores tie" (
-  seed: Int,
-  moves: [i8; 3],
-  has_blocks: Bool,
-) {
+fn expect_same_p(seed: Int, moves: [i8; 3], has_blocks: Bool) {
   var rng = random.new(seed)
   all = drawn_observations(edit rng, 24)
     .map(one => Observation { ..one, block: if has_blocks { one.block } else { 0 } })
 
   places = all.map(_ => F64(rng.below(4)))
   moved = List.filled_by(all.size, at => places[at] + 40.0 * F64(moves[all[at].group]))
-  [before, after] = [places, moved].map(values => {
-    distances = Distances.between(values, (a, b) => (a - b).abs())
-    spread_of(Study(distances, design_for(all)), Options { trials: 200, seed })
-  }) else panic("there are two")
+  design = design_for(all)
+  near = Distances.between(places, (a, b) => (a - b).abs())
+  far = Distances.between(moved, (a, b) => (a - b).abs())
+  before = spread_of(Study(near, design), Options { trials: 200, seed })
+  after = spread_of(Study(far, design), Options { trials: 200, seed })
+  if after.p == before.p {
+    expect after.verdict == before.verdict
+    return
+  }
 
-  expect after.p == before.p and after.verdict == before.verdict
+  // Rarely, a run has a score that's nearly a tie, or a radius that's nearly 0, which
+  // NOTES.md lets rounding decide. No real tie may be lost.
+  plain = PlainSpread(all, near, span: (moved.max() else 0.0) - (moved.min() else 0.0))
+  scores = Shuffles(design, 200, seed).map(labeling => plain.trial(labeling).unexplained)
+  expect scores.count(score => score <= scores[0] * (1.0 + 1e-9))
+    <= after.p.count
+    <= scores.count(score => score <= scores[0] * (1.0 + 3e-5))
+}
+
+test "moving the groups doesn't change p, in any design and however many scores tie" (
+  seed: Int,
+  moves: [i8; 3],
+  has_blocks: Bool,
+) {
+  expect_same_p(seed, moves, has_blocks)
+}
+
+test "that holds for ties that rounding once broke, a near tie and a radius of nearly 0" {
+  expect_same_p(each(67_108_867, 67_112_896, 67_130_014), [-36, 85, 0], true)
+  expect_same_p(-26_029_581_710, [-1, 0, -10], true)
 }

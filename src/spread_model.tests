@@ -73,8 +73,13 @@ pub data PlainTrial {
   can_compare: Bool,
 }
 
-pub fn PlainSpread.new(all: [Observation], take distances: Distances) -> PlainSpread {
-  var largest = 0.0
+// `span` stands in for the largest distance, if it's larger.
+pub fn PlainSpread.new(
+  all: [Observation],
+  take distances: Distances,
+  span: F64 = 0.0,
+) -> PlainSpread {
+  var largest = span
   for a in 0..all.size {
     for b in 0..a { largest = max(largest, distances.get(a, b)) }
   }

@@ -32,17 +32,23 @@ internal data Ranking {
 
 // Returns the observed trial, and how unusual it is. `unexplained` scores a trial by the variation
 // that its labels leave over, so it's never negative, and a lower score is more extreme.
+// `rounding` is the share of a score that may be in doubt because the matrix isn't exact.
 internal fn run_trials(
   matrix: [List<F64>],
   design: Design,
   options: Options,
   unexplained: pure fn(Trial) -> F64,
+  rounding: F64 = 0.0,
 ) -> (Trial, Probability) {
   claim result.1.out_of == tried(design.possible_shuffles(), options.trials)
 
   observed = trials_of(matrix, [design.labeling()])[0]
-  ranking =
-    rank_observed(design, options, tie_share, batch => trials_of(matrix, batch).map(unexplained))
+  ranking = rank_observed(
+    design,
+    options,
+    max(tie_share, rounding),
+    batch => trials_of(matrix, batch).map(unexplained),
+  )
   (observed, ranking.p)
 }
 
