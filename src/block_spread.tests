@@ -374,3 +374,19 @@ test "ties that only come from the data don't make a design undecided" {
   result = spread_of(study, Options { trials: 100 })
   expect result.p.count == 100 and result.verdict == :not_significant
 }
+
+test "a group that has a block to itself has its own scatter, whatever the other blocks hold" {
+  width = each(100.0, 1.0)
+  groups = "a".repeat(20) + "b".repeat(4) + "a".repeat(4) + "b".repeat(20) + "c".repeat(10)
+  places = List.filled_by(58, at => {
+    F64(at % 2 * 2 - 1) * (if at < 24 { width } else { 1.0 })
+      * if groups[at] == 'b' { 5.0 } else { 1.0 }
+  })
+
+  result = spread_of(
+    on_line(places, groups, "1".repeat(24) + "2".repeat(24) + "3".repeat(10)),
+    Options { trials: 1 },
+  )
+  alone = result.scatters.first_where(scatter => scatter.group == "c")
+  expect is_near(alone?.mean_distance, F64(10.0 / 9.0).sqrt())
+}
