@@ -2,13 +2,13 @@ import random
 import ./design { Design }
 import ./distances { Distances }
 import ./drawn {
-  Geometry, design_for, drawn_distances, drawn_observations, drawn_with_few_shuffles,
+  Geometry, Observation, design_for, drawn_distances, drawn_observations, drawn_with_few_shuffles,
 }
 import ./helpers { Site, cloud, design_of, euclidean, is_near, on_line, spread_of, survey }
 import ./probability { Probability, Verdict }
 import ./shuffles { Shuffles }
 import ./spread_model { PlainSpread, less_effects, less_means }
-import ./study { Study }
+import ./study { SpreadComparison, Study }
 
 test "on a line, it's Levene's test by block and group" {
   // Each cell has two samples, whose radii are both 1, 3, 2 or 8, before the correction by √2. So b
@@ -389,4 +389,35 @@ test "a group that has a block to itself has its own scatter, whatever the other
   )
   alone = result.scatters.first_where(scatter => scatter.group == "c")
   expect is_near(alone?.mean_distance, F64(10.0 / 9.0).sqrt())
+}
+
+fn spread_at(all: [Observation], places: [F64]) -> SpreadComparison {
+  distances = Distances.between(places, (a, b) => (a - b).abs())
+  spread_of(Study(distances, design_for(all)), Options { trials: 1 })
+}
+
+test "a study's scatters don't change when one that shares no block or group is put beside it" (
+  seed: Int,
+) {
+  var rng = random.new(seed)
+  own = drawn_observations(edit rng, 24)
+  other = drawn_observations(edit rng, 24).map(one => Observation {
+    group: one.group + 100,
+    block: one.block + 100,
+    subject: one.subject + 100,
+  })
+
+  places = (own + other).map(one => rng.normal() * F64(1 + 3 * (one.block % 3)))
+  alone = spread_at(own, places[..own.size])
+
+  // Without blocks, subjects are corrected for in another way.
+  if not alone.is_within_blocks { return }
+  together = spread_at(own + other, places)
+  for scatter in alone.scatters {
+    found = together.scatters.first_where(beside => beside.group == scatter.group)
+      else panic("a group has lost its scatter")
+
+    // A radius of nearly 0 can be out by 1e-7 of the largest distance.
+    expect (found.mean_distance - scatter.mean_distance).abs() <= 1e-4
+  }
 }
