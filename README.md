@@ -87,10 +87,10 @@ it is counts against the group that it holds most of. The result has `is_within_
   So an effect that differs from block to block isn't taken for spread, except where a group has
   just one subject in a block.
 - **A scatter** is the group's mean distance as it would be if the blocks held the groups evenly. The
-  scatters have the ratios that fit inside the blocks, and average to the mean of all the distances.
-  They leave out the differences between blocks.
-- **A group that shares no block** has a scatter, but takes no part in F. If no two groups can be
-  compared, `possible_shuffles` is 1 and the verdict is `too_few_shuffles`.
+  scatters have the ratios that fit inside the blocks. Those of groups that blocks link together
+  average to the mean of those groups' distances. They leave out the differences between blocks.
+- **A group that shares no block** has its mean distance as its scatter, but takes no part in F. If no
+  two groups can be compared, `possible_shuffles` is 1 and the verdict is `too_few_shuffles`.
 - **Shuffles that always tie** count as one in `possible_shuffles`. Say that a and b have three
   samples each in one block, and a has more in another. Swapping them in the first never changes F,
   so the design's 20 shuffles count as 10. If the trials cover every shuffle (`is_exact`), such ties

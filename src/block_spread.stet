@@ -295,12 +295,33 @@ fn Radii.scatters(self, layout: Layout) -> List<F64?> {
     }
   }
 
-  scale = ratio(math.sum(@values), math.sum_of(groups, group => group_factors[group]))
+  // The factors only have a meaning beside those of groups that blocks link them to.
+  sets = linked_sets(@cells, group_factors.size)
+  scales = ratios(
+    @values,
+    groups.map(group => group_factors[group]),
+    groups.map(group => sets[group]),
+    sets.size,
+  )
   List.filled_by(group_factors.size, group => if groups.has(group) {
-    some(scale * group_factors[group])
+    some(scales[sets[group]] * group_factors[group])
   } else {
     none
   })
+}
+
+// A label for each group. Two have the same one if they share a block, or a chain of groups does.
+fn linked_sets(cells: [Cell], group_count: Size) -> List<Size> {
+  var sets = List<Size>.filled_by(group_count, group => group), first_in = Map<Size, Size>()
+  for cell in cells {
+    kept = sets[first_in.get_or_insert(cell.block, cell.group)]
+    joined = sets[cell.group]
+    if joined != kept {
+      sets = sets.map(set => if set == joined { kept } else { set })
+    }
+  }
+
+  sets
 }
 
 // For each label, the ratio of its samples' total radius to the total that's expected of them.
