@@ -421,3 +421,8 @@ test "a study's scatters don't change when one that shares no block or group is 
     expect (found.mean_distance - scatter.mean_distance).abs() <= 1e-4
   }
 }
+
+test "a group that can't be measured is named before a small one that appears later" {
+  places = List.filled_by(13, at => F64(at * at % 7))
+  expect spread_of(on_line(places, "zaaazbbbzcccy", blocks: "1111222233334")).left_out == ["z", "y"]
+}
