@@ -426,3 +426,13 @@ test "a group that can't be measured is named before a small one that appears la
   places = List.filled_by(13, at => F64(at * at % 7))
   expect spread_of(on_line(places, "zaaazbbbzcccy", blocks: "1111222233334")).left_out == ["z", "y"]
 }
+
+test "the groups without a scatter are left out, in the order in which they appear" (seed: Int) {
+  var rng = random.new(seed)
+  var all = drawn_observations(edit rng, 24)
+  all.push(Observation { group: 100, block: all[0].block, subject: 100 })
+  rng.shuffle(edit all)
+  result = spread_at(all, all.map(_ => rng.normal()))
+  expect result.left_out
+    == design_for(all).group_names.filter(name => result.scatters.all(own => own.group != name))
+}
