@@ -51,7 +51,7 @@ pub data Scatter { group: Text, mean_distance: F64 }
 // Whether some groups are more scattered than others, wherever they sit.
 pub data SpreadComparison {
   scatters: List<Scatter>,  // The most scattered group is first.
-  left_out: List<Text>,     // The groups that are too small for their spread to be tested.
+  left_out: List<Text>,     // The groups that are too small, or that no block lets be measured.
 
   // Whether each group was measured from its own centroid in each block, and compared with the
   // others there. The scatters are then as they'd be if the blocks held the groups evenly.
@@ -260,18 +260,15 @@ pub fn Study.compare_spread(self, options: Options = Options {}) -> SpreadCompar
   }
 
   var scatters = List<Scatter>()
-  var left_out = @design.group_names.filter(name => not design.group_names.has(name))
   for at, group in design.group_names {
     if dispersion.scatters[at] is some(mean_distance) {
       scatters.push(Scatter { group, mean_distance })
-    } else {
-      left_out.push(group)
     }
   }
 
   SpreadComparison {
     scatters: scatters.sorted_by(scatter => -scatter.mean_distance),
-    left_out,
+    left_out: @design.group_names.filter(name => scatters.all(scatter => scatter.group != name)),
     is_within_blocks,
     is_rough: dispersion.is_rough,
     imaginary_count: dispersion.imaginary_count,
