@@ -1,9 +1,28 @@
 # Notes
 
 ## Open questions about the spec
+- **Should the overall test and the pairs take out the differences between blocks before they rank
+  the shuffles?** Today they rank the share of all the variation, as the spec words it, and that can
+  miss a plain difference. Say that a/b are 15/5 at a site at 0, and 5/15 at a site at 50, each
+  within 2 of its mean. If b is 10 below a at both, p is 1. If it's 10 above, p is 0.0001. Also, with
+  12 pairs that are each 100,000 times the effect apart, all shuffles count as ties and p is 1.
+  Ranking what the groups explain inside the blocks would find both. It would change p at uneven
+  blocks, where p would no longer be that of `explained`.
+- **Should spread without blocks correct for repeated samples as it does within blocks?** Today it
+  scales a sample's whole distance by the number of subjects, which overstates a group of few
+  subjects if their own samples differ much. With four unrelated samples each, 5 subjects look 7%
+  wider than 20. If they're really 7% tighter, that was found in 0 of 1,000 studies with 30
+  measurements, and in 614 if they're 7% wider. A change would alter answers without blocks.
 - **Is a group more scattered if its difference from the others changes from block to block?** No,
   that's taken as a difference in place (rule 7). But where the group has only one subject in a
-  block, the two can't be told apart, and it counts as spread.
+  block, the two can't be told apart, and it counts as spread. With 3/1 at twelve sites, each of
+  which moves each group by about one standard deviation, spread was significant in 72% of studies
+  with one measurement, and all with 30. The alternative is to leave such subjects out, and then a
+  design with one plot of each treatment at each site has no check of spread.
+- **Should more checks of spread be marked as rough?** Today it takes a group that's compared on
+  fewer than five subjects. Five or six can give 17% false alarms at the 0.05 level, as README.md's
+  table shows, which is hardly close enough for rule 5. Marking those would also mark many small
+  designs whose false alarms are near 5%.
 
 ## Rules that must always hold
 1. A shuffle never changes how many samples a group has, overall or in any block.

@@ -65,14 +65,21 @@ statistic of your own, loop over `Shuffles(design, trials, seed)`, which gives e
 
 - Blocks and subjects only restrict the shuffles. `explained` is a share of all the variation,
   including that between blocks.
+- **If your blocks differ and hold the groups unevenly, `overall` and `pairs` can miss a large
+  difference.** That happens when the group that's lower inside the blocks is mostly in the higher
+  ones. They also miss one that's some 100,000 times smaller than the distances between blocks. In
+  those cases, "not significant" doesn't mean that the groups are alike.
 - Unequal spread alone can make groups differ, so read `spread` beside `overall`.
 - The check of spread is approximate. In simulations at the 0.05 level, it gave 5% false alarms for
   normal data in groups of ten, and 10% for one strongly skewed measurement. With fewer than five
   subjects in a group it can be several times too high, and the result has `is_rough` set.
+- Without blocks, a group of few subjects looks wider than it is if each subject's own samples
+  differ a lot, and the check can then miss that it's tighter.
 - Time grows with the trials and with the square of the samples. On four cores, a whole report with
   10,000 trials takes about a second for 1,000 samples, and two minutes and 1.8 GB for 10,000.
   bench/main.stet measures it. If a group has just one subject in some block, the check of spread
-  can take three times as long, and far longer with hundreds of groups.
+  can take three times as long, and far longer with hundreds of groups: half a minute for 300 groups
+  at three sites.
 
 ## Spread with blocks
 Groups are compared inside the blocks that they share. So neither where a block is nor how scattered
@@ -167,11 +174,13 @@ These hold for every call that returns.
   subjects doesn't either.
 - Spread's plain version is compared on drawn designs with subjects, pairs and missing groups, and on
   distances that aren't Euclidean. That covers which groups can be compared, and which shuffles
-  always tie. For scatters it checks only their average, and their ratios are checked by examples.
+  always tie. For scatters it checks only their average. Their ratios are checked by examples, and
+  drawn designs show that unrelated groups and blocks don't change them.
 - That a result which isn't undecided could have been significant, on drawn designs whose shuffles
-  are all tried.
+  are all tried, and for spread also with fewer trials. Examples check `is_exact` and the estimate of
+  ties.
 - How often meaningless labels are called significant. For the overall test, and for all the pairs
   together, that's counted over every labeling of drawn designs, and simulated with random shuffles.
   The pairs are also tried where some groups really differ. For spread it's simulated, including at
-  uneven blocks.
+  uneven blocks, and where each group has a different place in each block.
 - Reading distances, and the report's wording.
