@@ -1,7 +1,14 @@
-import ./helpers { Site, is_near, on_line, stair, survey }
+import random
+import ./distances { Distances }
+import ./drawn {
+  Geometry, Observation, design_for, drawn_distances, drawn_observations, drawn_sparse,
+}
+import ./helpers { Site, euclidean, is_near, on_line, stair, survey }
 import ./probability { Probability }
+import ./shuffles { Shuffles }
 import ./study { Study }
 import ./trials { Options }
+import ./variation_model { plain_ties, plain_variation }
 
 // Two sites that hold a and b unevenly. Any c has the same values as a.
 fn two_sites(second_center: F64, effect_of_b: F64, has_c: Bool = false) -> Study {
@@ -67,4 +74,87 @@ test "shuffles that always tie count as one" {
   lenient = Options { significance: 0.1 }
   expect study.compare(lenient).verdict == :significant
   expect study.compare_pairs(lenient)[0].verdict == :significant
+}
+
+fn drawn_design(edit rng: random.Rng) -> List<Observation> {
+  if rng.chance(0.5) { drawn_sparse(edit rng, 100_000) } else { drawn_observations(edit rng, 24) }
+}
+
+// Returns the share that's explained.
+fn expect_plain_answer(seed: Int, geometry: Geometry) -> F64 {
+  var rng = random.new(seed)
+  all = drawn_design(edit rng)
+  design = design_for(all)
+  distances = drawn_distances(edit rng, all.size, geometry)
+  result = Study(distances, design).compare(Options { trials: 12, seed })
+
+  blocks = all.map(one => one.block)
+  trials = Shuffles(design, 12, seed).map(groups => plain_variation(distances, blocks, groups))
+  observed = trials[0]
+  expect is_near(result.explained, observed.explained)
+  expect if observed.pseudo_f is some(f) {
+    is_near(result.pseudo_f, f)
+  } else {
+    result.pseudo_f is none
+  }
+
+  count = trials.count(trial => trial.explained >= observed.explained - 1e-10)
+  expect result.p == Probability { count, out_of: trials.size }
+  result.explained
+}
+
+test "it agrees with the plain version, for any design and distances" (
+  seed: Int,
+  geometry: Geometry,
+) {
+  _ = expect_plain_answer(seed, geometry)
+}
+
+test "that includes labels that explain less than nothing, and more than all" {
+  shares = List.filled_by(60, seed => expect_plain_answer(seed, :arbitrary))
+  expect shares.any(share => share < -0.01) and shares.any(share => share > 1.01)
+}
+
+test "the shuffles that always tie are those of the plain version" (seed: Int) {
+  var rng = random.new(seed)
+  all = drawn_sparse(edit rng, 100)
+  design = design_for(all)
+  labelings = Shuffles(design, 100, 0).list()
+  result = Study(drawn_distances(edit rng, all.size, :flat), design).compare()
+  expect result.possible_shuffles
+    == labelings.size / plain_ties(all.map(one => one.block), labelings)
+}
+
+fn is_same(a: F64?, b: F64?) -> Bool {
+  expected = b else return a is none
+  a is some(found) and (found - expected).abs() <= 1e-5 * max(1.0, expected.abs())
+}
+
+// This doesn't look at how the groups are compared.
+test "moving whole blocks changes neither the overall test nor a pair, however many scores tie" (
+  seed: Int,
+  is_on_line: Bool,
+) {
+  var rng = random.new(seed)
+  all = drawn_design(edit rng)
+  dimensions = if is_on_line { 1 } else { 3 }
+  moves = List.filled_by(10, _ => List.filled_by(dimensions, _ => 100.0 * rng.normal()))
+  points = all.map(_ => List.filled_by(dimensions, _ => F64(rng.below(4)) / 10.0))
+  moved = List.filled_by(all.size, at => {
+    List.filled_by(dimensions, axis => points[at][axis] + moves[all[at].block][axis])
+  })
+
+  options = Options { trials: 100, seed }
+  near = Study(Distances.between(points, euclidean), design_for(all))
+  far = Study(Distances.between(moved, euclidean), design_for(all))
+  (before, after) = (near.compare(options), far.compare(options))
+  expect is_same(after.explained, before.explained) and is_same(after.pseudo_f, before.pseudo_f)
+  expect after.p == before.p and after.verdict == before.verdict
+
+  moved_pairs = far.compare_pairs(options)
+  for at, pair in near.compare_pairs(options) {
+    found = moved_pairs[at]
+    expect is_same(found.explained, pair.explained) and is_same(found.pseudo_f, pair.pseudo_f)
+    expect found.unadjusted_p == pair.unadjusted_p and found.verdict == pair.verdict
+  }
 }

@@ -68,6 +68,37 @@ pub fn drawn_with_few_shuffles(edit rng: random.Rng, most: Int) -> List<Observat
   }
 }
 
+// Up to five groups and five blocks, with so few subjects that some groups are barely linked, or
+// not at all. It has up to this many shuffles.
+pub fn drawn_sparse(edit rng: random.Rng, most: Int) -> List<Observation> {
+  loop {
+    groups = rng.between(2, 5)
+    blocks = rng.between(2, 5)
+    var all = List<Observation>()
+    for block in 0..blocks {
+      count = rng.between(1, 3)
+      for _ in 0..rng.between(1, 3) {
+        group = rng.below(groups)
+        for _ in 0..count {
+          subject = all.size
+          all.push(Observation { group, block, subject })
+          if rng.chance(0.1) {
+            all.push(Observation { group, block: rng.below(blocks), subject })
+          }
+        }
+      }
+    }
+
+    if all.size <= 16
+        and all.any(one => one.group != all[0].group)
+        and design_for(all).possible_shuffles() is some(possible)
+        and possible <= most {
+      rng.shuffle(edit all)
+      return all
+    }
+  }
+}
+
 // The last two often put a sample at a negative squared distance from its center.
 pub type Geometry = flat | bray_curtis | squared | arbitrary
 

@@ -26,7 +26,10 @@ fn count_significant(effect: F64) -> Int {
       }
     }
 
-    distances = Distances.between(samples, (a, b) => math.sum_of_pairs(a, b, (x, y) => (x - y) * (x - y)).sqrt())
+    distances = Distances.between(
+      samples,
+      (a, b) => math.sum_of_pairs(a, b, (x, y) => (x - y) * (x - y)).sqrt(),
+    )
     result = Study(distances, Design(groups, blocks: sites)).compare(Options { trials: 400, seed })
     if result.verdict is :significant { significant += 1 }
   }

@@ -1,7 +1,9 @@
 // Rule 4: a result is undecided exactly when no data could have made it significant.
 import random
 import /src/distances { Distances }
-import /src/drawn { Geometry, Percent, design_for, drawn_distances, drawn_with_few_shuffles }
+import /src/drawn {
+  Geometry, Percent, design_for, drawn_distances, drawn_sparse, drawn_with_few_shuffles,
+}
 import /src/probability { Probability, Verdict }
 import /src/study { Study }
 import /src/trials { Options }
@@ -34,4 +36,24 @@ test "the best data is significant wherever any data is decided" (
     expect (pair.verdict is :too_few_shuffles)
       == (100 * pair.adjusted_p.count > percent * pair.adjusted_p.out_of)
   }
+}
+
+test "a design that can't reach the significance says so, with however few trials" (
+  seed: Int,
+  percent: Percent,
+) {
+  var rng = random.new(seed)
+  all = drawn_sparse(edit rng, 500)
+  design = design_for(all)
+  significance = F64(percent) / 200.0
+
+  // With every shuffle tried, no data does better than this.
+  best = Study(Distances.between(all, (a, b) => F64(Int(a.group != b.group))), design)
+  lowest = [best.compare().p] + best.compare_pairs().map(pair => pair.adjusted_p)
+
+  study = Study(drawn_distances(edit rng, all.size, :flat), design)
+  trials = rng.between(1, lowest[0].out_of)
+  expect verdicts(study, Options { trials, significance, seed })
+      .map(verdict => verdict is :too_few_shuffles)
+    == lowest.map(p => p.value() > significance)
 }
