@@ -16,6 +16,7 @@ import ./probability { Probability, one_in }
 import ./residuals { residuals_of }
 import ./shuffles { tried }
 import ./spread { Dispersion, Rounding, Sums, fewest_for_accuracy, moving_noise }
+import ./ties { counts_ties_as_one }
 import ./trials { Options, rank_observed, trials_of }
 import ./two_way { Cell, add_scaled }
 
@@ -38,16 +39,6 @@ data Stay { samples: List<Size>, own_square: F64 }
 
 // The radius and the cell of each sample that could be measured in a trial.
 data Radii { values: List<F64>, cells: List<Cell>, imaginary_count: Size }
-
-// A count is never above the design's. Unless every shuffle was tried, it's only below it if that
-// puts the significance out of reach.
-internal spec fn counts_ties_as_one(count: Int?, of_design: Int?, options: Options) -> Bool {
-  if count == of_design { return true }
-  own = count else return false
-  most = of_design else Int.max_value()
-  1 <= own <= most
-    and (of_design == tried(of_design, options.trials) or 1.0 / F64(own) > options.significance)
-}
 
 internal fn test_spread_in_blocks(
   squares: Squares,

@@ -1,6 +1,6 @@
 // The questions that can be asked of a study.
 
-import ./block_spread { counts_ties_as_one, test_spread_in_blocks }
+import ./block_spread { test_spread_in_blocks }
 import ./design { Design }
 import ./distances { Distances }
 import ./holm
@@ -8,6 +8,7 @@ import ./layout { Layout, blocks_for_spread }
 import ./probability { Evidence, Probability, Verdict, one_in }
 import ./shuffles { tried }
 import ./spread { fewest_subjects, test_spread }
+import ./ties { counts_ties_as_one }
 import ./trials { Options, rank_observed }
 import ./variation { Variation, test_variation }
 
