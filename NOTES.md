@@ -1,13 +1,6 @@
 # Notes
 
 ## Open questions about the spec
-- **Should the overall test and the pairs take out the differences between blocks before they rank
-  the shuffles?** Today they rank the share of all the variation, as the spec words it, and that can
-  miss a plain difference. Say that a/b are 15/5 at a site at 0, and 5/15 at a site at 50, each
-  within 2 of its mean. If b is 10 below a at both, p is 1. If it's 10 above, p is 0.0001. Also, with
-  12 pairs that are each 100,000 times the effect apart, all shuffles count as ties and p is 1.
-  Ranking what the groups explain inside the blocks would find both. It would change p at uneven
-  blocks, where p would no longer be that of `explained`.
 - **Should spread without blocks correct for repeated samples as it does within blocks?** Today it
   scales a sample's whole distance by the number of subjects, which overstates a group of few
   subjects if their own samples differ much. With four unrelated samples each, 5 subjects look 7%
@@ -30,13 +23,14 @@
 3. My own labeling is one of the trials, so I'm never told that a probability is zero.
 4. If my design can't reach the significance that I asked for, I'm told so, and not that the groups
    are alike.
-5. When my labels mean nothing, I'm told that they matter no more often than the significance says.
-   The check of spread only comes close to this, but does so however unevenly my blocks hold the
-   groups.
+5. When my labels mean nothing, I'm told that they matter no more often than the significance says,
+   however unevenly my blocks hold the groups. The check of spread only comes close to this.
 6. Adjusting for many pairs never makes a pair look more significant.
 7. Groups that only sit in different places aren't reported as unequally scattered.
 8. Moving a whole group to another place doesn't change the check of spread, with or without blocks.
    That's apart from rounding, which can break ties once groups are over 10,000 scatters apart.
+9. Moving a whole block to another place doesn't change the overall test or the pairs, apart from
+   rounding.
 
 ## Other rules
 - Spread is measured from centroids, and not from spatial medians.
@@ -48,6 +42,12 @@
   so as being as extreme. For spread within blocks it's one part in 10^7, and a sample that's within
   10^-7 of the largest distance from its center is at it. For any check of spread, the share grows
   with the distance between the groups, up to 3 parts in 10^5.
+- For the overall test and the pairs within blocks, the allowance for ties grows with the distance
+  between the blocks, up to one part in 10^4 of the variation inside them. A share that's that close
+  to 0 or 1 is given as exactly that. Variation inside the blocks counts as none if it's under
+  10^-200 of the largest squared distance.
+- Where the overall test's ties put a tiny significance out of reach, but leave more shuffles than
+  both 10,000 and your trials, you're told that the trials are too few.
 - An error of up to a millionth of the largest distance is taken for rounding. A matrix is then read
   from above its diagonal, and a slightly negative distance is 0.
 - A subject whose samples are in two groups is refused. One whose samples are in several blocks is

@@ -63,12 +63,6 @@ A probability is an exact fraction, `count` in `out_of`, and `value()` gives it 
 statistic of your own, loop over `Shuffles(design, trials, seed)`, which gives each sample's place in
 `design.group_names`.
 
-- Blocks and subjects only restrict the shuffles. `explained` is a share of all the variation,
-  including that between blocks.
-- **If your blocks differ and hold the groups unevenly, `overall` and `pairs` can miss a large
-  difference.** That happens when the group that's lower inside the blocks is mostly in the higher
-  ones. They also miss one that's some 100,000 times smaller than the distances between blocks. In
-  those cases, "not significant" doesn't mean that the groups are alike.
 - Unequal spread alone can make groups differ, so read `spread` beside `overall`.
 - The check of spread is approximate. In simulations at the 0.05 level, it gave 5% false alarms for
   normal data in groups of ten, and 10% for one strongly skewed measurement. With fewer than five
@@ -77,9 +71,38 @@ statistic of your own, loop over `Shuffles(design, trials, seed)`, which gives e
   differ a lot, and the check can then miss that it's tighter.
 - Time grows with the trials and with the square of the samples. On four cores, a whole report with
   10,000 trials takes about a second for 1,000 samples, and two minutes and 1.8 GB for 10,000.
-  bench/main.stet measures it. If a group has just one subject in some block, the check of spread
-  can take three times as long, and far longer with hundreds of groups: half a minute for 300 groups
-  at three sites.
+  bench/main.stet measures it. Blocks add little, unless there are many groups of one or two
+  subjects: 500 groups of two take a second and a half, and not half a second. If a group has just
+  one subject in some block, the check of spread can take three times as long, and far longer with
+  hundreds of groups: half a minute for 300 groups at three sites.
+
+## The overall test and the pairs with blocks
+With two or more blocks, groups are compared inside them, so where a block is doesn't count. The
+overall result has `is_within_blocks` set.
+
+- **`explained`** is a share of the variation inside the blocks, which is the sum of each block's own.
+  The groups' part is how much less is left over when an effect for each group is fitted by least
+  squares, along with one for each block. It's 0 if nothing varies inside the blocks.
+- **`pseudo_f`** sets that part against what's left over, each divided by its degrees of freedom,
+  which allow for groups that no blocks link. It's none if nothing is left over, or if no two groups
+  share a block.
+- **`p`** counts the trials that explain at least as much. Distances that aren't Euclidean can make
+  `explained` negative or above 1. In the second case there's no pseudo-F, but `p` is still valid.
+- **Shuffles that always tie** count as one in `possible_shuffles`. Say that a and b have three
+  samples each in one block, and a has more in another. Swapping them in the first explains just as
+  much, so the design's 20 shuffles count as 10. For two groups, or if the trials cover every shuffle
+  (`is_exact`), such ties are always counted. Otherwise the count is only lowered if that leaves too
+  few.
+- **Rounding doesn't matter until blocks are about 100,000 scatters apart,** where a scatter is a
+  sample's typical distance from its block's centroid. There it moves `explained` by under a
+  millionth, and p by the odd trial. At a million scatters, p can move by 0.01. At ten million, a plain
+  difference is still found, but a p that isn't small can't be trusted, and by a hundred million
+  nothing can. That's for distances in double precision. With the seven digits of single precision,
+  it starts at about ten scatters, and nothing is left by a few thousand.
+
+test/uneven_sites.stet simulates 1,000 noisy studies, whose three sites are far apart and hold two
+groups as 10/3, 3/10 and 6/6. At the 0.05 level it finds a modest difference in 866, and raises 55
+false alarms when there's none.
 
 ## Spread with blocks
 Groups are compared inside the blocks that they share. So neither where a block is nor how scattered
@@ -145,10 +168,11 @@ These hold for every call that returns.
   each group's subjects in each pool, and by the orders of groups that can be swapped whole. It's
   none exactly when that doesn't fit in an Int.
 - **A result's `possible_shuffles`** is its design's. For a pair, that's the design of the two
-  groups, and for spread, that of the groups with at least three subjects. Spread within blocks has
-  two exceptions. Its count is 1, with one trial, if it finds no groups to compare. And its count
-  may be anything from 1 to the design's, if every shuffle was tried or the verdict is
-  `too_few_shuffles`.
+  groups, and for spread, that of the groups with at least three subjects. Within blocks, it may be
+  lower, and finding the ties that lower it is only tested. For a pair, or an overall test of two
+  groups, it's the design's or half of that. For spread, or an overall test of more groups, it may be
+  anything from 1 to the design's, if every shuffle was tried or the verdict is `too_few_shuffles`.
+  It's 1, with one trial, if spread finds no groups to compare.
 - **A result's `p`** is out of the lesser of your trials and that design's count. Those trials are the
   ones that `Shuffles` gives for that design and your seed. `p` counts the observed one, and each
   other whose score is as extreme, so it's never zero. The scores themselves are only tested.
@@ -172,13 +196,15 @@ These hold for every call that returns.
   versions. That includes ties, which distances go into each pair's test, and that moving a group
   doesn't change the check of spread. With blocks, it includes that moving a block of three or more
   subjects doesn't either.
+- The overall test within blocks is compared with a plain version on drawn designs, with subjects,
+  unlinked groups and distances that aren't Euclidean. That covers which shuffles always tie. Drawn
+  designs also show that moving blocks changes neither it nor the pairs.
 - Spread's plain version is compared on drawn designs with subjects, pairs and missing groups, and on
   distances that aren't Euclidean. That covers which groups can be compared, and which shuffles
   always tie. For scatters it checks only their average. Their ratios are checked by examples, and
   drawn designs show that unrelated groups and blocks don't change them.
 - That a result which isn't undecided could have been significant, on drawn designs whose shuffles
-  are all tried, and for spread also with fewer trials. Examples check `is_exact` and the estimate of
-  ties.
+  are all tried, and also with fewer trials. Examples check `is_exact` and spread's estimate of ties.
 - How often meaningless labels are called significant. For the overall test, and for all the pairs
   together, that's counted over every labeling of drawn designs, and simulated with random shuffles.
   The pairs are also tried where some groups really differ. For spread it's simulated, including at

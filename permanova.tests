@@ -5,13 +5,13 @@ test "a report says what a small design can't decide" {
   report = analyze(on_line([1.0, 2.0, 3.0, 16.0, 20.0, 24.0, 9.0], "aaabbbc", blocks: "1111112"))
   expect "{report}" == """
     Difference between groups, at the 0.05 level: undecided: the design has too few possible shuffles
-    The labels explain 93.5% of the variation.
-    pseudo-F = 28.79, p = 0.1000 (1 of 10, from every possible shuffle)
+    The labels explain 93.5% of the variation inside the blocks.
+    pseudo-F = 57.18, p = 0.1000 (1 of 10, from every possible shuffle)
 
     Pair   Explained       p  Adjusted p
     a / b      93.5%  0.1000      0.3000  undecided: the design has too few possible shuffles
-    a / c      94.8%  1.0000      1.0000  undecided: the design has too few possible shuffles
-    b / c      73.9%  1.0000      1.0000  undecided: the design has too few possible shuffles
+    a / c       0.0%  1.0000      1.0000  undecided: the design has too few possible shuffles
+    b / c       0.0%  1.0000      1.0000  undecided: the design has too few possible shuffles
 
     Difference in spread: undecided: the design has too few possible shuffles
     F = 2.12, p = 0.4000 (4 of 10, from every possible shuffle)
@@ -21,6 +21,22 @@ test "a report says what a small design can't decide" {
     c              too small to test
     A group has fewer than five subjects, so this p may be too low.
     """
+}
+
+test "a report says what the labels explain a share of" {
+  blocks = each("", "1111", "1122")
+  text = "{analyze(on_line([1.0, 3.0, 11.0, 14.0], "abab", blocks))}"
+  expect text.contains(
+    if blocks == "1122" { "of the variation inside the blocks.\n" } else { "of the variation.\n" }
+  )
+}
+
+test "a report says whether the overall test tried every shuffle, when some always tie" {
+  (trials, source) = each((20, "every possible shuffle"), (10, "random shuffles"))
+  study = on_line([1.0, 2.0, 3.0, 11.0, 12.0, 13.0, 1.0, 2.0, 3.0], "aaabbbaaa", "111111222")
+  text = "{analyze(study, Options { trials })}"
+  expect text.contains("level: undecided: the design has too few possible shuffles")
+  expect text.contains(" of {trials}, from {source})\n\nPair")
 }
 
 test "a report says that spread is undecided if every shuffle has another that ties with it" {

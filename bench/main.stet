@@ -1,5 +1,5 @@
 // Times each test, with the default 10,000 trials, on made-up samples in equal groups. Its
-// arguments are the number of samples and the number of groups.
+// arguments are the number of samples, the number of groups and the number of blocks.
 import math
 import permanova { Design, Distances, Study }
 import random
@@ -11,13 +11,17 @@ fn timed(name: Str, work: fn() -> Text) {
 }
 
 fn main() -> u8 {
-  [some(size), some(groups)] = Env.args().map(arg => arg.to_int()) else return usage()
-  if not (2 <= groups <= size) { return usage() }
+  [some(size), some(groups), some(blocks)] = Env.args().map(arg => arg.to_int()) else return usage()
+  if not (2 <= groups <= size and 1 <= blocks <= size) { return usage() }
 
   var rng = random.new(1)
   points = List.filled_by(size, _ => List.filled_by(8, _ => rng.normal()))
   distances = Distances.between(points, (a, b) => math.sum_of_pairs(a, b, (x, y) => (x - y).abs()))
-  study = Study(distances, Design(List.filled_by(size, at => "group {at % groups}")))
+  design = Design(
+    List.filled_by(size, at => "group {at % groups}"),
+    blocks: List.filled_by(size, at => "block {at * blocks / size}"),
+  )
+  study = Study(distances, design)
 
   timed("overall", () => "p = {study.compare().p}")
   timed("pairs", () => "{study.compare_pairs().count(pair => pair.verdict is :significant)} differ")
@@ -31,6 +35,6 @@ fn main() -> u8 {
 }
 
 fn usage() -> u8 {
-  Log.line("usage: bench SAMPLES GROUPS")
+  Log.line("usage: bench SAMPLES GROUPS BLOCKS")
   2
 }

@@ -6,13 +6,13 @@ test "grazing changes the meadow, and mowing doesn't" {
   expect code == 0
   expect stdout.out.utf8_lossy() == """
     Difference between groups, at the 0.05 level: significant
-    The labels explain 28.6% of the variation.
-    pseudo-F = 4.21, p = 0.00010 (1 of 10,000, from random shuffles)
+    The labels explain 57.8% of the variation inside the blocks.
+    pseudo-F = 12.33, p = 0.00010 (1 of 10,000, from random shuffles)
 
     Pair             Explained       p  Adjusted p
-    fenced / mown         1.4%  0.7083      0.7083  not significant
-    fenced / grazed      29.3%  0.0015      0.0046  significant
-    mown / grazed        33.3%  0.0015      0.0046  significant
+    fenced / mown         4.8%  0.7083      0.7083  not significant
+    fenced / grazed      58.4%  0.0015      0.0046  significant
+    mown / grazed        65.0%  0.0015      0.0046  significant
 
     Difference in spread: not significant
     F = 0.02, p = 0.9917 (9,917 of 10,000, from random shuffles)

@@ -17,7 +17,7 @@ import ./residuals { residuals_of }
 import ./shuffles { tried }
 import ./spread { Dispersion, Rounding, Sums, fewest_for_accuracy, moving_noise }
 import ./ties { counts_ties_as_one }
-import ./trials { Options, rank_observed, trials_of }
+import ./trials { Options, Tolerance, rank_observed, trials_of }
 import ./two_way { Cell, add_scaled }
 
 // This is wider than in trials.stet. Small cells make many ties, and the radii are worked out from
@@ -68,7 +68,7 @@ internal fn test_spread_in_blocks(
     (one_in(1), some(1))
   } else {
     share = max(tie_share, Rounding(matrix).share_of_score)
-    ranking = rank_observed(design, options, share, batch => {
+    ranking = rank_observed(design, options, Tolerance { share }, batch => {
       measure(matrix, layout, stays, batch).map(radii => radii.sums(layout).unexplained())
     })
 
@@ -136,7 +136,7 @@ fn share_always_tied(design: Design, layout: Layout, options: Options) -> Probab
   matrix = residuals_of(squares, design, layout)
   stays = stays_of(squares, design, layout.blocks)
   observed = measure(matrix, layout, stays, [design.labeling()])[0].angle(layout)
-  rank_observed(design, options, 0.0, batch => {
+  rank_observed(design, options, Tolerance {}, batch => {
     measure(matrix, layout, stays, batch)
       .map(radii => if (radii.angle(layout) - observed).abs() <= made_up_noise { 0.0 } else { 1.0 })
   }).p

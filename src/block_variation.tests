@@ -3,10 +3,11 @@ import ./distances { Distances }
 import ./drawn {
   Geometry, Observation, design_for, drawn_distances, drawn_observations, drawn_sparse,
 }
-import ./helpers { Site, euclidean, is_near, on_line, stair, survey }
+import ./helpers { Site, design_of, euclidean, is_near, on_line, stair, survey }
+import ./model { Subjects, all_splits, labels_of }
 import ./probability { Probability }
 import ./shuffles { Shuffles }
-import ./study { Study }
+import ./study { Comparison, Study }
 import ./trials { Options }
 import ./variation_model { plain_ties, plain_variation }
 
@@ -56,6 +57,27 @@ test "a difference within people is found, even if they're far apart" {
   expect result.p == Probability { count: 1, out_of: 128 } and result.verdict == :significant
 }
 
+test "there's no F if the groups explain all the variation inside the sites" {
+  sites = [
+    Site { center: 0.1, counts: [15, 5] },
+    Site { center: each(0.1, 5000.3), counts: [5, 15] },
+  ]
+  result = survey(sites, (group, _) => 0.7 * F64(group)).compare(Options { trials: 100 })
+  expect result.explained == 1.0 and result.pseudo_f is none and result.p.count == 1
+}
+
+test "nothing is explained if nothing varies inside the blocks, whatever is between them" {
+  (inside, between) = each((0.0, 1.0), (1.0, 2e153))
+  distances = Distances.from_condensed([inside, 0.0, between, between, 0.0, inside])
+  result = Study(distances, design_of("abab", "1122")).compare()
+  expect result.explained == 0.0 and result.pseudo_f is none and result.p.value() == 1.0
+}
+
+test "groups that share no block explain nothing" {
+  result = on_line([1.0, 2.0, 11.0, 13.0], "aabb", "1122").compare()
+  expect result.explained == 0.0 and result.pseudo_f is none and result.verdict == :too_few_shuffles
+}
+
 // Swapping a and b at the first site always ties.
 fn one_shared_site() -> Study {
   on_line([1.0, 2.0, 3.0, 11.0, 12.0, 13.0, 1.0, 2.0, 3.0], "aaabbbaaa", "111111222")
@@ -80,15 +102,18 @@ fn drawn_design(edit rng: random.Rng) -> List<Observation> {
   if rng.chance(0.5) { drawn_sparse(edit rng, 100_000) } else { drawn_observations(edit rng, 24) }
 }
 
-// Returns the share that's explained.
-fn expect_plain_answer(seed: Int, geometry: Geometry) -> F64 {
+// The distances between blocks are multiplied by `stretch`. Returns the share that's explained.
+fn expect_plain_answer(seed: Int, geometry: Geometry, stretch: F64) -> F64 {
   var rng = random.new(seed)
   all = drawn_design(edit rng)
   design = design_for(all)
-  distances = drawn_distances(edit rng, all.size, geometry)
-  result = Study(distances, design).compare(Options { trials: 12, seed })
-
   blocks = all.map(one => one.block)
+  drawn = drawn_distances(edit rng, all.size, geometry)
+  distances = Distances.between(List<Size>.filled_by(all.size, at => at), (a, b) => {
+    drawn.get(a, b) * if blocks[a] == blocks[b] { 1.0 } else { stretch }
+  })
+
+  result = Study(distances, design).compare(Options { trials: 12, seed })
   trials = Shuffles(design, 12, seed).map(groups => plain_variation(distances, blocks, groups))
   observed = trials[0]
   expect is_near(result.explained, observed.explained)
@@ -106,13 +131,37 @@ fn expect_plain_answer(seed: Int, geometry: Geometry) -> F64 {
 test "it agrees with the plain version, for any design and distances" (
   seed: Int,
   geometry: Geometry,
+  is_stretched: Bool,
 ) {
-  _ = expect_plain_answer(seed, geometry)
+  _ = expect_plain_answer(seed, geometry, if is_stretched { 3.0 } else { 1.0 })
 }
 
 test "that includes labels that explain less than nothing, and more than all" {
-  shares = List.filled_by(60, seed => expect_plain_answer(seed, :arbitrary))
+  shares = List.filled_by(60, seed => expect_plain_answer(seed, :arbitrary, 3.0))
   expect shares.any(share => share < -0.01) and shares.any(share => share > 1.01)
+}
+
+test "the probability is the exact share of splits that explain as much" (
+  subjects: Subjects,
+  seed: Int,
+) {
+  labels = labels_of(subjects)
+  design = labels.design() else return
+
+  // Tenths aren't exact as floats, and so few different ones make many ties.
+  var rng = random.new(seed)
+  distances =
+    Distances.between(labels.groups.map(_ => F64(rng.below(5)) / 10.0), (a, b) => (a - b).abs())
+  result = Study(distances, design).compare()
+
+  blocks =
+    labels.blocks.map(block => Size(labels.blocks.find(block) else panic("it's in the list")))
+  splits = all_splits(subjects).map(split => split.map(group => Size(group)))
+  observed = plain_variation(distances, blocks, design.labeling()).explained
+  expect result.p.count == splits.count(
+    split => plain_variation(distances, blocks, split).explained >= observed - 1e-10
+  )
+  expect result.p.out_of == splits.size
 }
 
 test "the shuffles that always tie are those of the plain version" (seed: Int) {
@@ -157,4 +206,24 @@ test "moving whole blocks changes neither the overall test nor a pair, however m
     expect is_same(found.explained, pair.explained) and is_same(found.pseudo_f, pair.pseudo_f)
     expect found.unadjusted_p == pair.unadjusted_p and found.verdict == pair.verdict
   }
+}
+
+// Two uneven sites, where a sample's offset is normal, or else one of three values.
+fn noisy_sites(apart: F64, seed: Int, has_ties: Bool, effect: F64) -> Comparison {
+  var rng = random.new(seed)
+  sites = [Site { center: 0.1, counts: [150, 50] }, Site { center: apart, counts: [50, 150] }]
+  study = survey(sites, (group, _) => {
+    effect * F64(group) + if has_ties { 1.2 * F64(rng.below(3)) } else { rng.normal() }
+  })
+
+  study.compare(Options { trials: 200 })
+}
+
+test "rounding matters no sooner than README.md says" {
+  set_time_limit(120s)
+  (seed, has_ties) = (each(1, 2), each(true, false))
+  near = noisy_sites(0.0, seed, has_ties, 0.0)
+  far = noisy_sites(1e5, seed, has_ties, 0.0)
+  expect (far.explained - near.explained).abs() < 1e-6 and far.p == near.p
+  expect noisy_sites(1e7, seed, has_ties, 0.5).verdict == :significant
 }

@@ -152,6 +152,11 @@ pub fn Design.new(groups: [Text], blocks: [Text]? = none, subjects: [Text]? = no
 // The number of samples.
 pub fn Design.size(self) -> Size { @samples.size }
 
+// Whether the samples are in more than one block.
+internal fn Design.has_blocks(self) -> Bool {
+  @samples.any(sample => sample.block != @samples[0].block)
+}
+
 // The number of each sample's group.
 pub fn Design.labeling(self) -> List<Size> {
   @samples.map(sample => @subject_groups[sample.subject])

@@ -1,5 +1,7 @@
 // The distances between samples, checked as they come in.
 
+import math
+
 // Programs that fill in a whole matrix often leave it slightly lopsided, or its diagonal slightly
 // off zero, most of all in single precision. An error of up to this share of the largest distance
 // is taken for rounding.
@@ -86,6 +88,11 @@ internal data Squares { rows: List<List<F64>>, unit: F64 }
 
 internal fn Squares.get(self, a: Size, b: Size) -> F64 {
   if a == b { 0.0 } else { @rows[max(a, b)][min(a, b)] }
+}
+
+// The sum of the samples' squared distances to their centroid.
+internal fn Squares.variation(self) -> F64 {
+  math.sum_of(@rows, row => math.sum(row)) / F64(@rows.size)
 }
 
 // The squared distances between these samples, which are numbered anew by their place in the list.

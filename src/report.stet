@@ -23,11 +23,11 @@ pub Report is Shown {
 }
 
 fn overall_text(overall: Comparison, significance: Significance) -> Text {
-  is_exact = overall.possible_shuffles == overall.p.out_of
+  place = if overall.is_within_blocks { " inside the blocks" } else { "" }
   """
     Difference between groups, at the {significance} level: {overall.verdict.phrase}
-    The labels explain {percent(overall.explained)} of the variation.
-    {ratio_text("pseudo-F", overall.pseudo_f)}{probability_text(overall.p, is_exact)}
+    The labels explain {percent(overall.explained)} of the variation{place}.
+    {ratio_text("pseudo-F", overall.pseudo_f)}{probability_text(overall.p, overall.is_exact)}
     """
 }
 

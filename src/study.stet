@@ -1,6 +1,7 @@
 // The questions that can be asked of a study.
 
 import ./block_spread { test_spread_in_blocks }
+import ./block_variation { test_variation_in_blocks }
 import ./design { Design }
 import ./distances { Distances }
 import ./holm
@@ -8,7 +9,7 @@ import ./layout { Layout, blocks_for_spread }
 import ./probability { Evidence, Probability, Verdict, one_in }
 import ./shuffles { tried }
 import ./spread { fewest_subjects, test_spread }
-import ./ties { counts_ties_as_one }
+import ./ties { counts_ties_as_one, is_told_apart }
 import ./trials { Options, rank_observed }
 import ./variation { Variation, test_variation }
 
@@ -24,12 +25,19 @@ SizeMismatch is Shown {
 
 // Whether the labels matter.
 pub data Comparison {
-  // The share of all variation that's between the groups (R²). It's 0 if nothing varies, and can be
-  // negative if the distances aren't Euclidean.
+  // The share of the variation that's between the groups (R²). It's 0 if nothing varies. If the
+  // distances aren't Euclidean it can be negative, or within blocks above 1.
   explained: F64,
-  pseudo_f: F64?,  // None if nothing varies within the groups.
+
+  // Whether there are several blocks. `explained` is then a share of the variation inside them.
+  is_within_blocks: Bool = false,
+  pseudo_f: F64?,  // None if nothing is left over, or no two groups share a block.
   p: Probability,
-  possible_shuffles: Int?,  // None if there are more than an Int holds.
+
+  // None if the design has more than an Int holds. Within blocks, shuffles that always tie count as
+  // one. For three or more groups whose shuffles weren't all tried, only where that leaves too few.
+  possible_shuffles: Int?,
+  is_exact: Bool = false,  // Whether every possible shuffle was tried.
   verdict: Verdict,
 }
 
@@ -113,9 +121,23 @@ spec fn fair_pair_verdict(
 
 spec fn is_test_of(pair: PairComparison, design: Design, options: Options) -> Bool {
   design.group_names == [pair.first, pair.second]
-    and pair.possible_shuffles == design.possible_shuffles()
-    and pair.unadjusted_p.out_of == tried(pair.possible_shuffles, options.trials)
-    and is_ranked(pair.unadjusted_p, design, options)
+    and is_tested_on(pair.unadjusted_p, pair.possible_shuffles, design, options)
+}
+
+// The trials are the design's shuffles. So is their count, except for ties within blocks.
+spec fn is_tested_on(
+  p: Probability,
+  possible_shuffles: Int?,
+  design: Design,
+  options: Options,
+) -> Bool {
+  is_ranked(p, design, options)
+    and p.out_of == tried(design.possible_shuffles(), options.trials)
+    and if design.has_blocks() {
+      is_told_apart(possible_shuffles, design, options)
+    } else {
+      possible_shuffles == design.possible_shuffles()
+    }
 }
 
 // The probability came from ranking the observed labeling among this design's shuffles.
@@ -146,20 +168,19 @@ pub fn Study.new(take distances: Distances, take design: Design) -> Study fails 
   Study { distances, design }
 }
 
-// Tests whether any of the groups differ.
+// Tests whether any of the groups differ. With blocks, they're compared inside the blocks.
 pub fn Study.compare(self, options: Options = Options {}) -> Comparison {
-  claim is_ranked(result.p, @design, options)
-  claim result.possible_shuffles == @design.possible_shuffles()
-  claim result.p.out_of == tried(result.possible_shuffles, options.trials)
+  claim is_tested_on(result.p, result.possible_shuffles, @design, options)
   claim result.verdict == fair_verdict(result.p, result.possible_shuffles, options.significance)
 
-  squares = @distances.squares_among(List<Size>.filled_by(@design.size(), sample => sample))
-  variation = test_variation(squares, @design, options)
+  variation = @test_among(List<Size>.filled_by(@design.size(), sample => sample), @design, options)
   Comparison {
     explained: variation.explained,
+    is_within_blocks: @design.has_blocks(),
     pseudo_f: variation.pseudo_f,
     p: variation.p,
     possible_shuffles: variation.possible_shuffles,
+    is_exact: @design.possible_shuffles() == variation.p.out_of,
     verdict: Evidence(variation.p, variation.possible_shuffles).verdict(options.significance),
   }
 }
@@ -199,14 +220,12 @@ pub fn Study.compare_pairs(self, options: Options = Options {}) -> List<PairComp
     invariant every at, (one, other, variation) in tested {
       (one, other) == pairs[at]
         and if @design.restricted_to([one, other]) returns (narrowed, _) {
-          variation.possible_shuffles == narrowed.possible_shuffles()
-            and variation.p.out_of == tried(variation.possible_shuffles, options.trials)
-            and is_ranked(variation.p, narrowed, options)
+          is_tested_on(variation.p, variation.possible_shuffles, narrowed, options)
         }
     }
 
     (design, samples) = @design.restricted_to([first, second])
-    tested.push((first, second, test_variation(@distances.squares_among(samples), design, options)))
+    tested.push((first, second, @test_among(samples, design, options)))
   }
 
   evidence = tested.map(((_, _, variation)) => Evidence(variation.p, variation.possible_shuffles))
@@ -230,6 +249,16 @@ pub fn Study.compare_pairs(self, options: Options = Options {}) -> List<PairComp
   prove compared.map(pair => one_in(pair.unadjusted_p.out_of))
     == evidence.map(each => each.lowest_for_trials)
   compared
+}
+
+// `design` is that of just these samples.
+fn Study.test_among(self, samples: [Size], design: Design, options: Options) -> Variation {
+  squares = @distances.squares_among(samples)
+  if design.has_blocks() {
+    test_variation_in_blocks(squares, design, options)
+  } else {
+    test_variation(squares, design, options)
+  }
 }
 
 // Tests whether the groups are unequally scattered, which can make `compare` significant by itself.

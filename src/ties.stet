@@ -25,9 +25,18 @@ internal spec fn counts_ties_as_one(count: Int?, of_design: Int?, options: Optio
     and (of_design == tried(of_design, options.trials) or 1.0 / F64(own) > options.significance)
 }
 
+// The same, but two groups' count may always be half the design's.
+internal spec fn is_told_apart(count: Int?, design: Design, options: Options) -> Bool {
+  of_design = design.possible_shuffles()
+  if design.group_names.size != 2 { return counts_ties_as_one(count, of_design, options) }
+  count == of_design or (of_design is some(all) and count == all / 2)
+}
+
 // The design's possible shuffles, with those that always tie counted as one. `blocks` has each
 // sample's block, numbered from 0.
 internal fn shuffles_told_apart(design: Design, blocks: [Size], options: Options) -> Int? {
+  claim is_told_apart(result, design, options)
+
   possible = design.possible_shuffles()
 
   // Holm's method can hold a pair to any level, so this count mustn't depend on the significance.
@@ -35,20 +44,23 @@ internal fn shuffles_told_apart(design: Design, blocks: [Size], options: Options
     return possible.map(all => if has_mirror_image(design, blocks) { all / 2 } else { all })
   }
 
-  signer = Signer(blocks, design.group_names.size)
-  if possible is some(all) and all <= options.trials {
-    signatures = Shuffles(design, all, 0).map(labeling => signer.signature(labeling))
-    return all / signatures.count(signature => signature == signatures[0])
-  }
-
-  // Most designs show at once that they have enough. The limit saves a long search at a tiny
-  // significance. A design that has more kinds than that is told that its trials are too few.
+  // Unless every shuffle is tried, the count stops once it's enough, which is at once for most
+  // designs. `most` saves a long search at a tiny significance. A design that has more kinds than
+  // that is told that its trials are too few.
+  is_exact = possible is some(all) and all <= options.trials
   most = max(options.trials, Options {}.trials)
   enough = (1.0 / options.significance).ceil().to_int_clamped(1, most)
+  signer = Signer(blocks, design.group_names.size)
+  var shuffles =
+    Shuffles(design, if is_exact { options.trials } else { draws_per_kind * enough }, 0)
   var kinds = Set<u64>()
-  for labeling in Shuffles(design, draws_per_kind * enough, 0) {
-    kinds.add(signer.signature(labeling))
-    if one_in(kinds.size).value() <= options.significance or kinds.size > most { return possible }
+  while shuffles.left() > 0 {
+    invariant kinds.size <= shuffles.total - shuffles.left()
+    decreases shuffles.left()
+
+    kinds.add(signer.signature(shuffles.next() else panic("one is left")))
+    is_enough = one_in(kinds.size).value() <= options.significance or kinds.size > most
+    if is_enough and not is_exact { return possible }
   }
 
   kinds.size

@@ -19,6 +19,9 @@ type Lanes = [F64; lanes]
 
 pub data Options { trials: Trials = 10_000, significance: Significance = 0.05, seed: Int = 0 }
 
+// A score ties with the observed one if it's within this share of it, or within this amount.
+internal data Tolerance { share: F64 = tie_share, amount: F64 = 0.0 }
+
 // One labeling, and for each sample the sum of its row of the matrix over its own group.
 internal data Trial { labeling: List<Size>, group_sums: List<F64> }
 
@@ -46,18 +49,18 @@ internal fn run_trials(
   ranking = rank_observed(
     design,
     options,
-    max(tie_share, rounding),
+    Tolerance { share: max(tie_share, rounding) },
     batch => trials_of(matrix, batch).map(unexplained),
   )
   (observed, ranking.p)
 }
 
 // How unusual the observed labeling is. `score` is like `unexplained`, for a batch of labelings
-// that `trials_of` can take at once.
+// that `trials_of` can take at once, but may be negative.
 internal fn rank_observed(
   design: Design,
   options: Options,
-  share_for_ties: F64,
+  tolerance: Tolerance,
   score: pure fn([List<Size>]) -> List<F64>,
 ) -> Ranking {
   // Each of the design's shuffles is scored once, in order, so the observed labeling is first.
@@ -66,14 +69,16 @@ internal fn rank_observed(
   claim result.p.out_of == tried(design.possible_shuffles(), options.trials)
 
   // It counts as one, and so does each other whose score is at most its own, or ties with that.
-  spec limit_of_ties = result.scores[0] * (1.0 + share_for_ties)
+  spec limit_of_ties =
+    result.scores[0] + max(tolerance.share * result.scores[0].abs(), tolerance.amount)
   claim result.p.count == 1 + result.scores[1..].count(other => other <= limit_of_ties)
 
   var shuffles = Shuffles(design, options.trials, options.seed)
   spec all = shuffles.remaining()
   first = shuffles.next_few(1)
   [observed] = score(first) else panic("there's always an observed labeling")
-  limit = observed * (1.0 + share_for_ties)
+  slack = max(tolerance.share * observed.abs(), tolerance.amount)
+  limit = observed + slack
 
   var count = 1, tie_count = 1
   spec var scored = first
@@ -87,7 +92,7 @@ internal fn rank_observed(
     labelings = shuffles.next_few(round_size)
     scores = scores_of(labelings, score)
     count += scores.count(other => other <= limit)
-    tie_count += scores.count(other => observed * (1.0 - share_for_ties) <= other <= limit)
+    tie_count += scores.count(other => observed - slack <= other <= limit)
     spec scored = scored + labelings
     spec later_scores = later_scores + scores
   }

@@ -103,6 +103,15 @@ internal fn TwoWay.leverage(self, cell: Cell) -> F64 {
   1.0 / @block_sizes[cell.block] + weights[cell.group] - math.dot(@shares[cell.block], weights)
 }
 
+// The sum of squares that the groups explain is the sum, over every two samples, of the product of
+// how far they exceed their blocks' means, times the weight here for their two groups.
+internal fn TwoWay.product_weights(self) -> List<List<F64>> {
+  List.filled_by(
+    @group_count,
+    group => @effects(List.filled_by(@group_count, other => F64(Int(other == group)))),
+  )
+}
+
 // Each group's effect, given the total by which its samples exceed their blocks' means.
 fn TwoWay.effects(self, totals: [F64]) -> List<F64> {
   var effects = List.filled(@group_count, 0.0)

@@ -3,6 +3,8 @@
 // A set of samples' variation is the sum of their squared distances to their centroid. That equals
 // the sum of the squared distances between them, divided by their number, so it takes no
 // coordinates.
+//
+// This is for samples that are all in one block. block_variation.stet has the test for several.
 
 import math
 import ./design { Design }
@@ -20,7 +22,7 @@ internal fn test_variation(squares: Squares, design: Design, options: Options) -
   sizes = design.group_sizes()
   (observed, p) = run_trials(squares.rows, design, options, trial => within_groups(trial, sizes))
 
-  total = math.sum_of(squares.rows, row => math.sum(row)) / F64(design.size())
+  total = squares.variation()
   within = within_groups(observed, sizes)
   Variation {
     explained: if total == 0.0 { 0.0 } else { (total - within) / total },

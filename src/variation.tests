@@ -1,7 +1,7 @@
 import random
 import ./distances { Distances }
 import ./helpers { design_of, is_near, on_line }
-import ./model { Subjects, all_splits, labels_of }
+import ./model { Subject, Subjects, all_splits, labels_of }
 import ./probability { Probability }
 import ./study { SizeMismatch, Study }
 
@@ -79,10 +79,15 @@ fn exact_within(places: [Int], labeling: [Int]) -> Int {
   total
 }
 
-test "the probability is the exact share of splits that do as well" (
-  subjects: Subjects,
+test "in one block, the probability is the exact share of splits that do as well" (
+  anywhere: Subjects,
   seed: Int,
 ) {
+  subjects = anywhere.map(subject => Subject {
+    ..subject,
+    visits: if subject.visits.blocks.size == 1 { :north } else { :twice_north },
+  })
+
   labels = labels_of(subjects)
   design = labels.design() else return
 

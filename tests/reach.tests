@@ -22,9 +22,11 @@ test "the best data is significant wherever any data is decided" (
   design = design_for(all)
   options = Options { significance: F64(percent) / 100.0 }
 
-  // Only the observed split leaves no variation within its groups.
+  // Only the observed split leaves no variation over, and those that always tie with it.
   best = Study(Distances.between(all, (a, b) => F64(Int(a.group != b.group))), design)
-  expect best.compare().p.count == 1 and best.compare().p.out_of == design.possible_shuffles()
+  overall = best.compare()
+  expect overall.p.out_of == design.possible_shuffles()
+  expect overall.possible_shuffles is some(count) and count * overall.p.count == overall.p.out_of
 
   study = Study(drawn_distances(edit rng, all.size, geometry), design)
   expect verdicts(best, options) == verdicts(study, options).map(verdict => {
