@@ -169,3 +169,19 @@ test "that holds for ties that rounding once broke, a near tie and a radius of n
   expect_same_p(each(67_108_867, 67_112_896, 67_130_014), [-36, 85, 0], true)
   expect_same_p(-26_029_581_710, [-1, 0, -10], true)
 }
+
+test "a group of few subjects isn't wider for their repeated samples" {
+  places = List.filled_by(100, at => [-2.0, -1.0, 1.0, 2.0][at % 4])
+  design = Design(
+    List.filled_by(100, at => if at < 20 { "a" } else { "b" }),
+    subjects: List.filled_by(100, at => "{at / 4}"),
+  )
+
+  result = spread_of(Study(Distances.between(places, (a, b) => (a - b).abs()), design), Options {
+    trials: 200,
+  })
+
+  expect result.scatters.size == 2
+  expect result.scatters.all(scatter => is_near(scatter.mean_distance, 1.5))
+  expect result.verdict == :not_significant
+}
