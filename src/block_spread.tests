@@ -210,9 +210,11 @@ test "it agrees with coordinates, however far each group is moved" (seed: Int, m
 }
 
 // Returns how many samples had a negative squared distance to their center, within blocks.
-fn expect_plain_answer(seed: Int, geometry: Geometry) -> Size {
+fn expect_plain_answer(seed: Int, geometry: Geometry, has_blocks: Bool = true) -> Size {
   var rng = random.new(seed)
   all = drawn_observations(edit rng, 24)
+    .map(one => Observation { ..one, block: if has_blocks { one.block } else { 0 } })
+
   design = design_for(all)
   distances = drawn_distances(edit rng, all.size, geometry)
   result = spread_of(Study(distances, design), Options { trials: 6, seed })
@@ -248,6 +250,10 @@ test "it agrees with the plain version, for any subjects, pairs and distances" (
   geometry: Geometry,
 ) {
   _ = expect_plain_answer(seed, geometry)
+}
+
+test "so does spread without blocks" (seed: Int, geometry: Geometry) {
+  _ = expect_plain_answer(seed, geometry, has_blocks: false)
 }
 
 test "that includes two samples that almost coincide" {
@@ -409,9 +415,6 @@ test "a study's scatters don't change when one that shares no block or group is 
 
   places = (own + other).map(one => rng.normal() * F64(1 + 3 * (one.block % 3)))
   alone = spread_at(own, places[..own.size])
-
-  // Without blocks, subjects are corrected for in another way.
-  if not alone.is_within_blocks { return }
   together = spread_at(own + other, places)
   for scatter in alone.scatters {
     found = together.scatters.first_where(beside => beside.group == scatter.group)

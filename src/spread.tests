@@ -185,3 +185,27 @@ test "a group of few subjects isn't wider for their repeated samples" {
   expect result.scatters.all(scatter => is_near(scatter.mean_distance, 1.5))
   expect result.verdict == :not_significant
 }
+
+// This doesn't look at how the scatters are corrected.
+test "every group has its true scatter, whatever its number of subjects and of samples for each" (
+  seed: Int,
+) {
+  var rng = random.new(seed)
+  likeness = rng.float()
+  var all = List<Observation>()
+  for group in 0..2 {
+    visits = rng.between(1, 4)
+    for _ in 0..rng.between(3, 8) {
+      all.grow_by(visits, Observation { group, block: 0, subject: all.size })
+    }
+  }
+
+  // Each subject and each sample is off the true center along an axis of its own, as noise is in
+  // very many dimensions. So every sample is 1 from that center.
+  distances = Distances.between(all, (a, b) => {
+    (2.0 - if a.subject == b.subject { 2.0 * likeness } else { 0.0 }).sqrt()
+  })
+
+  result = spread_of(Study(distances, design_for(all)), Options { trials: 1 })
+  expect result.scatters.all(scatter => is_near(scatter.mean_distance, 1.0))
+}

@@ -171,10 +171,6 @@ fn PlainSpread.squared_radius(self, sample: Size, groups: [Size]) -> F64? {
   own = cell.filter(at => @subjects[at] == @subjects[sample])
   place = mean_of([sample], size)
   count = F64(@subject_count(cell))
-  if not @is_within_blocks() {
-    return @square(minus(place, mean_of(cell, size))) * count / (count - 1.0)
-  }
-
   center = if count > 1.0 {
     mean_of(cell, size)
   } else {
