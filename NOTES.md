@@ -1,11 +1,6 @@
 # Notes
 
 ## Open questions about the spec
-- **Should spread without blocks correct for repeated samples as it does within blocks?** Today it
-  scales a sample's whole distance by the number of subjects, which overstates a group of few
-  subjects if their own samples differ much. With four unrelated samples each, 5 subjects look 7%
-  wider than 20. If they're really 7% tighter, that was found in 0 of 1,000 studies with 30
-  measurements, and in 614 if they're 7% wider. A change would alter answers without blocks.
 - **Is a group more scattered if its difference from the others changes from block to block?** No,
   that's taken as a difference in place (rule 7). But where the group has only one subject in a
   block, the two can't be told apart, and it counts as spread. With 3/1 at twelve sites, each of
@@ -59,9 +54,9 @@
   lowest probability. Such a pair still counts toward the adjustment of the others.
 - A group with fewer than three subjects is left out of the check of spread, and named. Unless two
   groups remain, there's no such check.
-- A group's scatter is multiplied by √(n / (n - 1)) for its n subjects, so that a small group doesn't
-  look tight. Within blocks, each subject's distance from its center is divided by √(1 - w), where w
-  is its weight in that center, and its own samples' distances to each other are left alone.
+- So that a small group doesn't look tight, each subject's distance from its center is divided by
+  √(1 - w), where w is its weight in that center. Its own samples' distances to each other are left
+  alone. That's the same with and without blocks.
 - Within blocks, a group's only subject in a block isn't measured if that block has fewer than three
   subjects, or if nothing else says where the group should be in it. A group that's measured nowhere
   is left out, and named.

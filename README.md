@@ -67,8 +67,6 @@ statistic of your own, loop over `Shuffles(design, trials, seed)`, which gives e
 - The check of spread is approximate. In simulations at the 0.05 level, it gave 5% false alarms for
   normal data in groups of ten, and 10% for one strongly skewed measurement. With fewer than five
   subjects in a group it can be several times too high, and the result has `is_rough` set.
-- Without blocks, a group of few subjects looks wider than it is if each subject's own samples
-  differ a lot, and the check can then miss that it's tighter.
 - Time grows with the trials and with the square of the samples. On four cores, a whole report with
   10,000 trials takes about a second for 1,000 samples, and two minutes and 1.8 GB for 10,000.
   bench/main.stet measures it. Blocks add little, unless there are many groups of one or two
@@ -145,6 +143,7 @@ a sample is one normal measurement with a standard deviation of 1, and sites are
 | | Species counts, with Bray-Curtis distances | 4.7% |
 | 20/20/0, 0/20/20, 20/0/20 | | 5.1% |
 | 15/5, 5/15, 10/10 | Each subject measured twice | 5.7% |
+| 8/20 at one site | 30 measurements, and each subject measured four times | 4.1% |
 | 3/3 at twelve sites | 30 measurements, and a different effect at each site | 3.9% |
 | 3/1 and 1/3, at six sites each | | 5.5% |
 | | 30 measurements | 3.8% |

@@ -15,7 +15,7 @@ import ./layout { Layout, cells_of }
 import ./probability { Probability, one_in }
 import ./residuals { residuals_of }
 import ./shuffles { tried }
-import ./spread { Dispersion, Rounding, Sums, fewest_for_accuracy, moving_noise }
+import ./spread { Dispersion, Rounding, Stay, Sums, fewest_for_accuracy, moving_noise, stays_of }
 import ./ties { counts_ties_as_one }
 import ./trials { Options, Tolerance, rank_observed, trials_of }
 import ./two_way { Cell, add_scaled }
@@ -33,9 +33,6 @@ const ties_for_estimate = 100.0
 
 // Scatters settle in a few dozen rounds, unless only a tiny share of the samples links two groups.
 const most_fitting_rounds = 10_000
-
-// One subject's samples in one block, and their mean squared distance to their own centroid.
-data Stay { samples: List<Size>, own_square: F64 }
 
 // The radius and the cell of each sample that could be measured in a trial.
 data Radii { values: List<F64>, cells: List<Cell>, imaginary_count: Size }
@@ -142,14 +139,6 @@ fn share_always_tied(design: Design, layout: Layout, options: Options) -> Probab
   }).p
 }
 
-fn stays_of(squares: Squares, design: Design, blocks: [Size]) -> List<Stay> {
-  all = List<Size>.filled_by(blocks.size, at => at)
-  all.group_by(at => (design.samples[at].subject, blocks[at])).map((_, samples) => {
-    total = math.sum_of(samples, a => math.sum_of(samples, b => squares.get(a, b)))
-    Stay { samples, own_square: total / F64(samples.size).powi(2) / 2.0 }
-  })
-}
-
 // The radii under each of a batch of labelings.
 fn measure(
   matrix: [List<F64>],
@@ -224,8 +213,7 @@ fn squares_to_centers(
   })
 }
 
-// Undoes each subject's pull on its center. That shortens the way from the subject's own centroid
-// to the center, but not its samples' distances to each other, so only the first is scaled up.
+// Undoes each subject's pull on its center.
 fn radii_of(layout: Layout, stays: [Stay], cells: [Cell], squares: [F64]) -> Radii {
   var radii = Radii { values: [], cells: [], imaginary_count: 0 }
   for stay in stays {
@@ -233,12 +221,11 @@ fn radii_of(layout: Layout, stays: [Stay], cells: [Cell], squares: [F64]) -> Rad
     gauge = layout.gauge(cell)
     if gauge.center is :unknown { continue }
 
-    size = F64(stay.samples.size)
-    pull = size * gauge.leverage
-    to_center = math.sum_of(stay.samples, at => squares[at]) / size - stay.own_square
+    pull = F64(stay.samples.size) * gauge.leverage
+    hidden = stay.hidden_by(pull, squares)
     least = moving_noise / (1.0 - pull)
     for at in stay.samples {
-      square = squares[at] + to_center * pull / (1.0 - pull)
+      square = squares[at] + hidden
       if square < -least { radii.imaginary_count += 1 }
       radii.values.push(if square <= least { 0.0 } else { square.sqrt() })
       radii.cells.push(cell)

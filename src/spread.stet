@@ -60,12 +60,27 @@ internal data Dispersion {
   is_rough: Bool,
 }
 
-data Group {
-  size: F64,
+// One subject's samples in one block, and their mean squared distance to their own centroid.
+internal data Stay { samples: List<Size>, own_square: F64 }
 
-  // A centroid is drawn toward the subjects that it's the mean of, which makes a small group look
-  // tight. This factor on its squared distances undoes that (Stier et al., 2013).
-  correction: F64,
+internal fn stays_of(squares: Squares, design: Design, blocks: [Size]) -> List<Stay> {
+  all = List<Size>.filled_by(blocks.size, at => at)
+  all.group_by(at => (design.samples[at].subject, blocks[at])).map((_, samples) => {
+    total = math.sum_of(samples, a => math.sum_of(samples, b => squares.get(a, b)))
+    Stay { samples, own_square: total / F64(samples.size).powi(2) / 2.0 }
+  })
+}
+
+// A center is drawn toward the subjects that it's the mean of, which makes a small group look tight
+// (Stier et al., 2013). That shortens the way from a subject's own centroid to the center, but not
+// its samples' distances to each other, so only the first is scaled up.
+//
+// Returns what that adds to each of these samples' `squares` to the center, given the subject's
+// weight in it.
+internal fn Stay.hidden_by(self, pull: F64, squares: [F64]) -> F64 {
+  var total = 0.0
+  for at in @samples { total += squares[at] }
+  (total / F64(@samples.size) - @own_square) * pull / (1.0 - pull)
 }
 
 // The sums of squares of one trial's distances to the centroids.
@@ -78,25 +93,20 @@ internal fn test_spread(squares: Squares, design: Design, options: Options) -> D
   claim result.possible_shuffles == design.possible_shuffles()
   claim result.p.out_of == tried(result.possible_shuffles, options.trials)
 
-  sizes = design.group_sizes()
-  subjects = design.subject_counts()
-  groups = List.filled_by(sizes.size, at => Group {
-    size: F64(sizes[at]),
-    correction: F64(subjects[at]) / F64(subjects[at] - 1),
-  })
-
-  matrix = centered(squares, design.labeling(), groups)
+  sizes = design.group_sizes().map(size => F64(size))
+  stays = stays_of(squares, design, List<Size>.filled(design.size(), 0))
+  matrix = centered(squares, design.labeling(), sizes)
   rounding = Rounding(matrix)
   (observed, p) = run_trials(
     matrix,
     design,
     options,
-    trial => analyze(trial, groups, rounding.in_square).sums.unexplained(),
+    trial => analyze(trial, sizes, stays, rounding.in_square).sums.unexplained(),
     rounding.share_of_score,
   )
 
   // The observed groups are each moved whole, so their own distances have no such error.
-  analysis = analyze(observed, groups, 0.0)
+  analysis = analyze(observed, sizes, stays, 0.0)
   Dispersion {
     scatters: analysis.means.map(mean => some(mean * squares.unit)),
     imaginary_count: analysis.imaginary_count,
@@ -104,22 +114,20 @@ internal fn test_spread(squares: Squares, design: Design, options: Options) -> D
     p,
     possible_shuffles: design.possible_shuffles(),
     is_exact: design.possible_shuffles() == p.out_of,
-    is_rough: subjects.any(count => count < fewest_for_accuracy),
+    is_rough: design.subject_counts().any(count => count < fewest_for_accuracy),
   }
 }
 
 // The full matrix of squared distances that the samples would have if each group were moved so that
 // its centroid was at the origin.
-fn centered(squares: Squares, labeling: [Size], groups: [Group]) -> List<List<F64>> {
+fn centered(squares: Squares, labeling: [Size], sizes: [F64]) -> List<List<F64>> {
   // The mean squared distance from each sample to each group, and from each group to each group.
-  var sample_to = List.filled(labeling.size, List.filled(groups.size, 0.0))
-  var group_to = List.filled(groups.size, List.filled(groups.size, 0.0))
+  var sample_to = List.filled(labeling.size, List.filled(sizes.size, 0.0))
+  var group_to = List.filled(sizes.size, List.filled(sizes.size, 0.0))
   for a, own in labeling {
-    for b, other in labeling {
-      sample_to[a][other] += squares.get(a, b) / groups[other].size
-    }
+    for b, other in labeling { sample_to[a][other] += squares.get(a, b) / sizes[other] }
 
-    for other, mean in sample_to[a] { group_to[own][other] += mean / groups[own].size }
+    for other, mean in sample_to[a] { group_to[own][other] += mean / sizes[own] }
   }
 
   List.filled_by(labeling.size, a => List.filled_by(labeling.size, b => {
@@ -133,11 +141,11 @@ fn centered(squares: Squares, labeling: [Size], groups: [Group]) -> List<List<F6
 }
 
 // Each squared distance may be out by `error`.
-fn analyze(trial: Trial, groups: [Group], error: F64) -> Analysis {
-  (distances, imaginary_count) = distances_to_centroids(trial, groups, error)
-  means = group_means(distances, trial.labeling, groups)
+fn analyze(trial: Trial, sizes: [F64], stays: [Stay], error: F64) -> Analysis {
+  (distances, imaginary_count) = distances_to_centroids(trial, sizes, stays, error)
+  means = group_means(distances, trial.labeling, sizes)
   overall = math.sum(distances) / F64(distances.size)
-  between = math.sum_of_pairs(means, groups, (mean, group) => group.size * (mean - overall).powi(2))
+  between = math.sum_of_pairs(means, sizes, (mean, size) => size * (mean - overall).powi(2))
   within = math.sum_of_pairs(
     distances,
     trial.labeling,
@@ -163,24 +171,40 @@ internal fn Sums.unexplained(self) -> F64 {
 // A sample's squared distance to its centroid is its mean squared distance to its group, less half
 // the group's mean of those. That can be negative if the distances aren't Euclidean, and then the
 // sample is put at the centroid. Also returns how many were.
-fn distances_to_centroids(trial: Trial, groups: [Group], error: F64) -> (List<F64>, Size) {
-  mean_sums = group_means(trial.group_sums, trial.labeling, groups)
-  var distances = List<F64>(), imaginary_count = 0
-  for sample, at in trial.labeling {
-    excess = trial.group_sums[sample] - mean_sums[at] / 2.0
-    noise = max(noise_share * mean_sums[at].abs(), error * groups[at].size)
-    if excess < -noise { imaginary_count += 1 }
-    distances.push(
-      if excess <= noise { 0.0 } else { (excess / groups[at].size * groups[at].correction).sqrt() }
-    )
+fn distances_to_centroids(
+  trial: Trial,
+  sizes: [F64],
+  stays: [Stay],
+  error: F64,
+) -> (List<F64>, Size) {
+  mean_sums = group_means(trial.group_sums, trial.labeling, sizes)
+  squares = List.filled_by(trial.labeling.size, sample => {
+    group = trial.labeling[sample]
+    (trial.group_sums[sample] - mean_sums[group] / 2.0) / sizes[group]
+  })
+
+  noises = List.filled_by(
+    sizes.size,
+    group => max(noise_share * mean_sums[group].abs() / sizes[group], error),
+  )
+  var distances = List.filled(squares.size, 0.0), imaginary_count = 0
+  for stay in stays {
+    group = trial.labeling[stay.samples[0]]
+    pull = F64(stay.samples.size) / sizes[group]
+    hidden = stay.hidden_by(pull, squares)
+    for sample in stay.samples {
+      square = squares[sample] + hidden
+      if square.abs() * (1.0 - pull) <= noises[group] { continue }
+      if square < 0.0 { imaginary_count += 1 } else { distances[sample] = square.sqrt() }
+    }
   }
 
   (distances, imaginary_count)
 }
 
-fn group_means(values: [F64], labeling: [Size], groups: [Group]) -> List<F64> {
-  var means = List.filled(groups.size, 0.0)
+fn group_means(values: [F64], labeling: [Size], sizes: [F64]) -> List<F64> {
+  var means = List.filled(sizes.size, 0.0)
   for sample, group in labeling { means[group] += values[sample] }
-  for at, edit mean in means { mean /= groups[at].size }
+  for at, edit mean in means { mean /= sizes[at] }
   means
 }

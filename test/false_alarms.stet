@@ -102,6 +102,7 @@ fn main() -> u8 {
     ("species", count_alarms(uneven, :species)),
     ("missing groups", count_alarms([[20, 20, 0], [0, 20, 20], [20, 0, 20]], :far_apart)),
     ("two visits", count_alarms([[15, 5], [5, 15], [10, 10]], :far_apart, visits: 2)),
+    ("one site, four visits", count_alarms([[8, 20]], :thirty_dimensions, visits: 4)),
     ("own places", count_alarms(many_sites([[3, 3]]), :own_places)),
     ("small sites", count_alarms(many_sites([[3, 1], [1, 3]]), :far_apart)),
     (
