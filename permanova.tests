@@ -19,7 +19,7 @@ test "a report says what a small design can't decide" {
     b                           3.27
     a                          0.816
     c              too small to test
-    A group has fewer than five subjects, so this p may be too low.
+    A group has fewer than eight subjects, so this p may be too low.
     """
 }
 
@@ -69,9 +69,9 @@ test "a report doesn't blame spread for a difference in place at uneven sites" {
 }
 
 test "a check of spread is rough if few of a group's subjects share a block with another group" {
-  shared_count = each(4, 5)
-  alone_count = each(4, 5)
-  is_rough = shared_count == 4 or alone_count == 4
+  shared_count = each(4, 7, 8)
+  alone_count = each(4, 7, 8)
+  is_rough = shared_count < 8 or alone_count < 8
   sites = [
     Site { center: 0.0, counts: [20, shared_count, 0] },
     Site { center: 30.0, counts: [0, 20, 0] },
@@ -80,7 +80,7 @@ test "a check of spread is rough if few of a group's subjects share a block with
 
   report = analyze(survey(sites, (_, at) => stair(at), visits: 2), Options { trials: 20 })
   expect report.spread?.is_rough == is_rough
-  expect "{report}".contains("fewer than five subjects where it can be compared") == is_rough
+  expect "{report}".contains("fewer than eight subjects where it can be compared") == is_rough
 }
 
 test "a report says when spread wasn't tested" {

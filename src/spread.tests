@@ -21,6 +21,7 @@ test "without blocks, a group that's twice as wide has twice the scatter" {
   expect is_near(result.f, 72.0 / 35.0) and result.p == Probability { count: 26, out_of: 126 }
   expect result.scatters.map(scatter => "{scatter.group} {scatter.mean_distance.to_fixed(2)}")
     == ["b 2.68", "a 1.34"]
+  expect result.is_rough
 }
 
 test "a difference in spread is told apart from one in place" {
@@ -103,10 +104,10 @@ test "groups that are too small are named and left out" {
   expect on_line(places, "aaaccbbb", subjects: "ppqrstuv").compare_spread() is none
 }
 
-test "a check of very small groups says that it's rough" {
-  places = List.filled_by(10, at => F64(at))
-  expect spread_of(on_line(places, "aaaabbbbbb")).is_rough
-  expect not spread_of(on_line(places, "aaaaabbbbb")).is_rough
+test "a check of a group of fewer than eight says that it's rough" {
+  count = each(4, 5, 7, 8)
+  places = List.filled_by(count, at => F64(1 + at)) + List.filled_by(8, at => F64(11 + at))
+  expect spread_of(on_line(places, "a".repeat(count) + "b".repeat(8))).is_rough == (count < 8)
 }
 
 test "rounding isn't taken for a difference in spread" {
@@ -183,7 +184,7 @@ test "a group of few subjects isn't wider for their repeated samples" {
 
   expect result.scatters.size == 2
   expect result.scatters.all(scatter => is_near(scatter.mean_distance, 1.5))
-  expect result.verdict == :not_significant
+  expect result.verdict == :not_significant and result.is_rough
 }
 
 // This doesn't look at how the scatters are corrected.
