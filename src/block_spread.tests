@@ -439,3 +439,42 @@ test "the groups without a scatter are left out, in the order in which they appe
   expect result.left_out
     == design_for(all).group_names.filter(name => result.scatters.all(own => own.group != name))
 }
+
+// One to three sites. Each of two or three groups has from 3 to 12 subjects, and often just one at
+// a site, or none.
+fn drawn_near_eight(edit rng: random.Rng) -> List<Observation> {
+  sizes = [0, 1, 1, 4, 7, 8]
+  visits = rng.between(1, 2)
+  sites = rng.between(1, 3)
+  var all = List<Observation>()
+  for group in 0..rng.between(2, 3) {
+    var counts = List<Int>()
+    while not (3 <= counts.sum() <= 12) {
+      counts = List.filled_by(sites, _ => sizes[rng.below(sizes.size)])
+    }
+
+    for block, count in counts {
+      for _ in 0..count {
+        all.grow_by(visits, Observation { group, block, subject: all.size })
+      }
+    }
+  }
+
+  all
+}
+
+test "a check is rough exactly if a group has, or is compared on, fewer than eight subjects" (
+  seed: Int,
+) {
+  var rng = random.new(seed)
+  all = drawn_near_eight(edit rng)
+  distances = drawn_distances(edit rng, all.size, :flat)
+  compared = PlainSpread(all, distances).compared_samples().map(at => all[at])
+  subjects_in = Map.of(all, one => {
+    own = Set.of(all.filter(other => other.group == one.group).map(other => other.subject))
+    (one.group, (own.size, own.count(subject => compared.any(other => other.subject == subject))))
+  })
+
+  expect spread_of(Study(distances, design_for(all)), Options { trials: 1 }).is_rough
+    == subjects_in.any((_, (has, compared_on)) => has < 8 or 0 < compared_on < 8)
+}

@@ -185,6 +185,18 @@ fn PlainSpread.squared_radius(self, sample: Size, groups: [Size]) -> F64? {
   if is_at_center { 0.0 } else { square }
 }
 
+fn PlainSpread.measured_samples(self) -> List<Size> {
+  samples_where(@blocks.size, at => @squared_radius(at, @observed) is not none)
+}
+
+// Those that are measured in a block where another group is too.
+pub fn PlainSpread.compared_samples(self) -> List<Size> {
+  measured = @measured_samples()
+  measured.filter(
+    at => measured.any(other => @blocks[other] == @blocks[at] and @observed[other] != @observed[at])
+  )
+}
+
 pub fn PlainSpread.trial(self, groups: [Size]) -> PlainTrial {
   squares = List.filled_by(groups.size, at => @squared_radius(at, groups))
   radii = squares.map(found => found.map(square => max(square, 0.0).sqrt()))

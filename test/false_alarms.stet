@@ -54,8 +54,11 @@ fn distance(noise: Noise, a: Sample, b: Sample) -> F64 {
   math.sum_of_pairs(a, b, (x, y) => (x - y) * (x - y)).sqrt()
 }
 
+// The studies that were significant, and those of them that weren't marked as rough.
+data Alarms { all: Int = 0, unmarked: Int = 0 }
+
 // A subject's second visit, if it has one, is its first plus normal noise.
-fn count_alarms(counts: Counts, noise: Noise, trials: Int = 100, visits: Size = 1) -> Int {
+fn count_alarms(counts: Counts, noise: Noise, trials: Int = 100, visits: Size = 1) -> Alarms {
   var sites = List<Size>(), groups = List<Size>()
   for site, row in counts {
     for group, count in row {
@@ -67,7 +70,7 @@ fn count_alarms(counts: Counts, noise: Noise, trials: Int = 100, visits: Size = 
   labels = groups.map(group => "{group}")
   blocks = sites.map(site => "{site}")
   subjects = List.filled_by(sites.size, at => "{at / visits}")
-  var rng = random.new(1), alarms = 0
+  var rng = random.new(1), alarms = Alarms {}
   for seed in 0..studies {
     var samples = List<Sample>()
     for at, site in sites {
@@ -84,7 +87,11 @@ fn count_alarms(counts: Counts, noise: Noise, trials: Int = 100, visits: Size = 
       Distances.between(samples, (a, b) => distance(noise, a, b)),
       Design(labels, blocks, subjects),
     )
-    if study.compare_spread(Options { trials, seed })?.verdict == :significant { alarms += 1 }
+    if study.compare_spread(Options { trials, seed }) is some(spread)
+        and spread.verdict is :significant {
+      alarms.all += 1
+      if not spread.is_rough { alarms.unmarked += 1 }
+    }
   }
 
   alarms
@@ -112,9 +119,9 @@ fn main() -> u8 {
     ("small sites, species", count_alarms(many_sites([[3, 1], [1, 3]]), :species)),
   ]
 
-  // The check is known to be too eager with so few subjects to compare, so these are only shown.
+  // The check is known to be too eager with so few subjects to compare, so it has to say so.
   five_shared: Counts = [[5, 5], [20, 0], [0, 20]]
-  shown = [
+  eager = [
     ("five shared", count_alarms(five_shared, :far_apart)),
     ("five shared, skewed", count_alarms(five_shared, :skewed)),
     (
@@ -123,6 +130,11 @@ fn main() -> u8 {
     ),
   ]
 
-  for (name, alarms) in results[..] + shown { Console.print("{name}: {alarms} of {studies}") }
-  if results.any(((_, alarms)) => alarms > most_alarms) { 1 } else { 0 }
+  for (name, alarms) in results[..] + eager {
+    Console.print("{name}: {alarms.all} of {studies}, {alarms.unmarked} not marked as rough")
+  }
+
+  is_right = results.all(((_, alarms)) => alarms.all <= most_alarms)
+    and eager.all(((_, alarms)) => alarms.unmarked == 0)
+  if is_right { 0 } else { 1 }
 }
