@@ -7,10 +7,6 @@
   which moves each group by about one standard deviation, spread was significant in 72% of studies
   with one measurement, and all with 30. The alternative is to leave such subjects out, and then a
   design with one plot of each treatment at each site has no check of spread.
-- **Should more checks of spread be marked as rough?** Today it takes a group that's compared on
-  fewer than five subjects. Five or six can give 17% false alarms at the 0.05 level, as README.md's
-  table shows, which is hardly close enough for rule 5. Marking those would also mark many small
-  designs whose false alarms are near 5%.
 
 ## Rules that must always hold
 1. A shuffle never changes how many samples a group has, overall or in any block.
@@ -54,6 +50,8 @@
   lowest probability. Such a pair still counts toward the adjustment of the others.
 - A group with fewer than three subjects is left out of the check of spread, and named. Unless two
   groups remain, there's no such check.
+- A group that's left out for having fewer than three subjects doesn't make a check rough. Nor does
+  one of eight or more that's compared in no block.
 - So that a small group doesn't look tight, each subject's distance from its center is divided by
   √(1 - w), where w is its weight in that center. Its own samples' distances to each other are left
   alone. That's the same with and without blocks.

@@ -65,7 +65,7 @@ statistic of your own, loop over `Shuffles(design, trials, seed)`, which gives e
 
 - Unequal spread alone can make groups differ, so read `spread` beside `overall`.
 - The check of spread is approximate. In simulations at the 0.05 level, it gave 5% false alarms for
-  normal data in groups of ten, and 10% for one strongly skewed measurement. With fewer than five
+  normal data in groups of ten, and 10% for one strongly skewed measurement. With fewer than eight
   subjects in a group it can be several times too high, and the result has `is_rough` set.
 - Time grows with the trials and with the square of the samples. On four cores, a whole report with
   10,000 trials takes about a second for 1,000 samples, and two minutes and 1.8 GB for 10,000.
@@ -128,7 +128,7 @@ it is counts against the group that it holds most of. The result has `is_within_
   compare. Pairs with the same groups and numbers of samples are measured as one block, so their
   scatters include the differences between them. If that leaves one block, spread is measured as it
   is without blocks. Shuffles always stay inside your own blocks.
-- `is_rough` is also set if a group is compared on fewer than five of its subjects.
+- `is_rough` is also set if a group is compared on fewer than eight of its subjects.
 
 These are the false alarms at the 0.05 level, in 1,000 simulated studies each, from
 test/false_alarms.stet. Chance alone moves a figure by a point or so. Unless a row says otherwise,
@@ -153,7 +153,7 @@ a sample is one normal measurement with a standard deviation of 1, and sites are
 | 3/3/0/0, 0/3/3/0, 0/0/3/3, 3/0/0/3 | 30 measurements | 17.6% |
 
 As the last three rows show, the check is too eager when each group is compared on only five or six
-subjects, and those results aren't marked as rough.
+subjects, and those results are marked as rough.
 
 ## What's proved
 These hold for every call that returns.

@@ -68,7 +68,7 @@ fn spread_text(checked: SpreadComparison?) -> Text {
 
   if spread.is_rough {
     place = if spread.is_within_blocks { " where it can be compared" } else { "" }
-    lines.push("A group has fewer than five subjects{place}, so this p may be too low.")
+    lines.push("A group has fewer than eight subjects{place}, so this p may be too low.")
   }
 
   if spread.imaginary_count > 0 {

@@ -19,7 +19,7 @@ internal const fewest_subjects = 3
 
 // Moving the groups makes the observed trial a little unlike the others. With fewer subjects than
 // this in a group, that can give several times as many false alarms as the significance says.
-internal const fewest_for_accuracy = 5
+internal const fewest_for_accuracy = 8
 
 // A squared quantity that's this small beside those it came from is only rounding.
 const noise_share = 1e-12

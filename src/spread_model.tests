@@ -9,7 +9,7 @@ import ./drawn { Observation }
 
 // Each value, less the mean of those that have its label.
 pub fn less_means(values: [F64], labels: [Size]) -> List<F64> {
-  var totals = [0.0; 32], counts = [0.0; 32]
+  var totals = [0.0; 80], counts = [0.0; 80]
   for at, label in labels {
     totals[label] += values[at]
     counts[label] += 1.0

@@ -66,7 +66,7 @@ pub data SpreadComparison {
   // others there. The scatters are then as they'd be if the blocks held the groups evenly.
   is_within_blocks: Bool = false,
 
-  // Whether a group that was tested has fewer than five subjects, which makes `p` tend to be too
+  // Whether a group that was tested has fewer than eight subjects, which makes `p` tend to be too
   // low. Within blocks, only those count that could be compared with another group's.
   is_rough: Bool,
 
