@@ -1,12 +1,9 @@
 # Notes
 
 ## Open questions about the spec
-- **Is a group more scattered if its difference from the others changes from block to block?** No,
-  that's taken as a difference in place (rule 7). But where the group has only one subject in a
-  block, the two can't be told apart, and it counts as spread. With 3/1 at twelve sites, each of
-  which moves each group by about one standard deviation, spread was significant in 72% of studies
-  with one measurement, and all with 30. The alternative is to leave such subjects out, and then a
-  design with one plot of each treatment at each site has no check of spread.
+- **Should there be a pseudo-F when less than nothing is left over?** Within blocks, distances that
+  aren't Euclidean can make the groups explain more than 100%. That share is reported as it is, and
+  there's no pseudo-F, since it would be negative for the strongest differences.
 
 ## Rules that must always hold
 1. A shuffle never changes how many samples a group has, overall or in any block.
@@ -17,7 +14,10 @@
 5. When my labels mean nothing, I'm told that they matter no more often than the significance says,
    however unevenly my blocks hold the groups. The check of spread only comes close to this.
 6. Adjusting for many pairs never makes a pair look more significant.
-7. Groups that only sit in different places aren't reported as unequally scattered.
+7. Groups that only sit in different places aren't reported as unequally scattered. The exception is
+   where a group has one subject in a block, since an effect that differs from block to block can't
+   be told from spread there. I'm warned whenever a subject is measured from where its block's and
+   its group's effects would put it.
 8. Moving a whole group to another place doesn't change the check of spread, with or without blocks.
    That's apart from rounding, which can break ties once groups are over 10,000 scatters apart.
 9. Moving a whole block to another place doesn't change the overall test or the pairs, apart from

@@ -113,7 +113,8 @@ it is counts against the group that it holds most of. The result has `is_within_
 - **p** comes from shuffling the samples once the effects of blocks and groups are taken out. Groups
   that are then still further apart in a block than chance would put them are drawn together first.
   So an effect that differs from block to block isn't taken for spread, except where a group has
-  just one subject in a block.
+  just one subject in a block. If any such subject is measured from where the effects would put it,
+  the result has `has_fitted_centers` set, and the report warns of this.
 - **A scatter** is the group's mean distance as it would be if the blocks held the groups evenly. The
   scatters have the ratios that fit inside the blocks. Those of groups that blocks link together
   average to the mean of those groups' distances. They leave out the differences between blocks.
@@ -127,7 +128,8 @@ it is counts against the group that it holds most of. The result has `is_within_
 - **A pair,** which is a block with one subject from each of two groups, has no spread of its own to
   compare. Pairs with the same groups and numbers of samples are measured as one block, so their
   scatters include the differences between them. If that leaves one block, spread is measured as it
-  is without blocks. Shuffles always stay inside your own blocks.
+  is without blocks. Shuffles always stay inside your own blocks. An effect that differs from pair
+  to pair can look like spread too, and the report doesn't warn of that.
 - `is_rough` is also set if a group is compared on fewer than eight of its subjects.
 
 These are the false alarms at the 0.05 level, in 1,000 simulated studies each, from
@@ -199,9 +201,9 @@ These hold for every call that returns.
   unlinked groups and distances that aren't Euclidean. That covers which shuffles always tie. Drawn
   designs also show that moving blocks changes neither it nor the pairs.
 - Spread's plain version is compared on drawn designs with subjects, pairs and missing groups, and on
-  distances that aren't Euclidean. That covers which groups can be compared, and which shuffles
-  always tie. For scatters it checks only their average. Their ratios are checked by examples, and
-  drawn designs show that unrelated groups and blocks don't change them.
+  distances that aren't Euclidean. That covers which groups can be compared, which shuffles always
+  tie, `is_rough` and `has_fitted_centers`. For scatters it checks only their average. Their ratios
+  are checked by examples, and drawn designs show that unrelated groups and blocks don't change them.
 - That a result which isn't undecided could have been significant, on drawn designs whose shuffles
   are all tried, and also with fewer trials. Examples check `is_exact` and spread's estimate of ties.
 - How often meaningless labels are called significant. For the overall test, and for all the pairs

@@ -83,6 +83,33 @@ test "a check of spread is rough if few of a group's subjects share a block with
   expect "{report}".contains("fewer than eight subjects where it can be compared") == is_rough
 }
 
+const look_like_spread = "an effect that differs from block to block can look like spread"
+
+test "a report warns that a lone subject's place in each block can look like spread" {
+  places = List.filled_by(48, at => {
+    site = at / 4
+    F64(10 * site + if at % 4 < 3 { at % 4 - 1 } else if site % 2 == 0 { 3 } else { -3 })
+  })
+
+  sites = "ABCDEFGHIJKL".chars.map(site => "{site}".repeat(4)).join("")
+  report = analyze(on_line(places, "aaab".repeat(12), sites), Options { trials: 1000 })
+  spread = report.spread else panic("the groups are large enough")
+  expect spread.f?.to_fixed(2) == "94.47" and spread.verdict == :significant
+  expect spread.has_fitted_centers and "{report}".contains(look_like_spread)
+}
+
+test "it doesn't where each group has several subjects in a block, or the blocks are pairs" {
+  sites = [Site { center: 0.0, counts: [15, 5] }, Site { center: 50.0, counts: [5, 15] }]
+  people = List.filled_by(16, at => F64(100_000 * (at / 2) + at % 2 * (1 + at / 2 % 2)))
+  study = each(
+    survey(sites, (group, at) => stair(at) - F64(10 * group)),
+    on_line(people, "ab".repeat(8), "0011223344556677"),
+  )
+
+  report = analyze(study, Options { trials: 100 })
+  expect report.spread?.has_fitted_centers == false and not "{report}".contains(look_like_spread)
+}
+
 test "a report says when spread wasn't tested" {
   expect "{analyze(on_line([1.0, 2.0, 3.0, 4.0], "aabb"))}".contains("spread: not tested")
 }

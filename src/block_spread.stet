@@ -81,6 +81,7 @@ internal fn test_spread_in_blocks(
     is_exact: between_freedom == 0 or design.possible_shuffles() == p.out_of,
     is_rough: design.subject_counts().any(count => count < fewest_for_accuracy)
       or layout.compared_subjects(design).any(count => 0 < count < fewest_for_accuracy),
+    has_fitted_centers: layout.has_fitted_centers(),
   }
 }
 

@@ -223,6 +223,7 @@ fn expect_plain_answer(seed: Int, geometry: Geometry, has_blocks: Bool = true) -
   trials = Shuffles(design, 6, seed).map(labeling => plain.trial(labeling))
   observed = trials[0]
   expect result.is_within_blocks == plain.is_within_blocks()
+  expect result.has_fitted_centers == plain.has_fitted_centers()
   expect result.imaginary_count == observed.imaginary_count
   expect if observed.f is some(f) { is_near(result.f, f) } else { result.f is none }
 

@@ -71,6 +71,12 @@ fn spread_text(checked: SpreadComparison?) -> Text {
     lines.push("A group has fewer than eight subjects{place}, so this p may be too low.")
   }
 
+  if spread.has_fitted_centers {
+    lines.push(
+      "A group has just one subject in some block, so an effect that differs from block to block can look like spread."
+    )
+  }
+
   if spread.imaginary_count > 0 {
     samples = spread.imaginary_count.with_noun("sample", "samples")
     lines.push("The distances aren't Euclidean, so {samples} had to be counted as at the centroid.")

@@ -58,6 +58,7 @@ internal data Dispersion {
   possible_shuffles: Int?,
   is_exact: Bool,
   is_rough: Bool,
+  has_fitted_centers: Bool = false,
 }
 
 // One subject's samples in one block, and their mean squared distance to their own centroid.

@@ -189,6 +189,11 @@ fn PlainSpread.measured_samples(self) -> List<Size> {
   samples_where(@blocks.size, at => @squared_radius(at, @observed) is not none)
 }
 
+// Whether any that's measured is its group's only subject in its block.
+pub fn PlainSpread.has_fitted_centers(self) -> Bool {
+  @measured_samples().any(at => @subject_count(@cell_of(at)) == 1)
+}
+
 // Those that are measured in a block where another group is too.
 pub fn PlainSpread.compared_samples(self) -> List<Size> {
   measured = @measured_samples()

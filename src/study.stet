@@ -70,6 +70,11 @@ pub data SpreadComparison {
   // low. Within blocks, only those count that could be compared with another group's.
   is_rough: Bool,
 
+  // Whether any subject, as its group's only one in a block, was measured from where the block's
+  // and the group's effects would put it. An effect that differs by block can then look like
+  // spread.
+  has_fitted_centers: Bool = false,
+
   // Distances that aren't Euclidean can give a sample a negative squared distance to its centroid.
   // This many samples had one, and were counted as being at the centroid.
   imaginary_count: Size,
@@ -301,6 +306,7 @@ pub fn Study.compare_spread(self, options: Options = Options {}) -> SpreadCompar
     left_out: @design.group_names.filter(name => scatters.all(scatter => scatter.group != name)),
     is_within_blocks,
     is_rough: dispersion.is_rough,
+    has_fitted_centers: dispersion.has_fitted_centers,
     imaginary_count: dispersion.imaginary_count,
     f: dispersion.f,
     p: dispersion.p,
