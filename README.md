@@ -68,7 +68,7 @@ statistic of your own, loop over `Shuffles(design, trials, seed)`, which gives e
   normal data in groups of ten, and 10% for one strongly skewed measurement. With fewer than eight
   subjects in a group it can be several times too high, and the result has `is_rough` set.
 - Time grows with the trials and with the square of the samples. On four cores, a whole report with
-  10,000 trials takes about a second for 1,000 samples, and two minutes and 1.8 GB for 10,000.
+  10,000 trials takes about a second for 1,000 samples, and one or two minutes and 1.9 GB for 10,000.
   bench/main.stet measures it. Blocks add little, unless there are many groups of one or two
   subjects: 500 groups of two take a second and a half, and not half a second. If a group has just
   one subject in some block, the check of spread can take three times as long, and far longer with
@@ -95,8 +95,8 @@ overall result has `is_within_blocks` set.
   sample's typical distance from its block's centroid. There it moves `explained` by under a
   millionth, and p by the odd trial. At a million scatters, p can move by 0.01. At ten million, a plain
   difference is still found, but a p that isn't small can't be trusted, and by a hundred million
-  nothing can. That's for distances in double precision. With the seven digits of single precision,
-  it starts at about ten scatters, and nothing is left by a few thousand.
+  nothing can. That's for distances in double precision. If yours have been rounded to single
+  precision, divide those figures by about 20,000.
 
 test/uneven_sites.stet simulates 1,000 noisy studies, whose three sites are far apart and hold two
 groups as 10/3, 3/10 and 6/6. At the 0.05 level it finds a modest difference in 866, and raises 55

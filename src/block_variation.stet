@@ -91,7 +91,8 @@ fn rounding_in(part: F64, inside: F64, squares: Squares) -> F64 {
 }
 
 // The inner product of every two samples' offsets. Row i has those with the samples before it,
-// which are doubled as they stand for both orders, and then its own.
+// which are doubled as they stand for both orders, and then its own. The blocks have to be numbered
+// as they first appear.
 fn offset_products(squares: Squares, blocks: [Size]) -> List<List<F64>> {
   members = List<Size>.filled_by(blocks.size, at => at).group_by(at => blocks[at]).values()
   firsts = blocks.map(block => members[block][0])
