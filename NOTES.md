@@ -1,18 +1,20 @@
 # Notes
 
 ## Open questions about the spec
-- **Should there be a pseudo-F when less than nothing is left over?** Within blocks, distances that
-  aren't Euclidean can make the groups explain more than 100%. That share is reported as it is, and
-  there's no pseudo-F, since it would be negative for the strongest differences.
+- **What do the labels explain when the covariates leave less than nothing?** Distances that aren't
+  Euclidean can make the covariates explain more than 100%. A share of what's left would then have the
+  wrong sign, so it's given as 0, with no pseudo-F. `p` still counts the trials whose groups' part is
+  as large, so that a real difference isn't hidden.
 
 ## Rules that must always hold
 1. A shuffle never changes how many samples a group has, overall or in any block.
 2. A shuffle never splits a subject's samples between groups.
 3. My own labeling is one of the trials, so I'm never told that a probability is zero.
-4. If my design can't reach the significance that I asked for, I'm told so, and not that the groups
-   are alike.
+4. If my design and covariates can't reach the significance that I asked for, I'm told so, and not
+   that the groups are alike.
 5. When my labels mean nothing, I'm told that they matter no more often than the significance says,
-   however unevenly my blocks hold the groups. The check of spread only comes close to this.
+   however unevenly my blocks hold the groups. The check of spread only comes close to this, and so
+   does any test whose covariates go with the groups.
 6. Adjusting for many pairs never makes a pair look more significant.
 7. Groups that only sit in different places aren't reported as unequally scattered. The exception is
    where a group has one subject in a block, since an effect that differs from block to block can't
@@ -22,8 +24,19 @@
    That's apart from rounding, which can break ties once groups are over 10,000 scatters apart.
 9. Moving a whole block to another place doesn't change the overall test or the pairs, apart from
    rounding.
+10. Changing a covariate's unit or zero, or adding to the samples an effect that's in proportion to
+    it, changes no test of the groups or of their spread, apart from rounding.
+11. A covariate that adds nothing to the blocks and the other covariates changes neither the overall
+    test nor the pairs.
+12. If the covariates take any of the groups' degrees of freedom, or none are left over, that test is
+    undecided, with p = 1 and no pseudo-F.
+13. A group doesn't look tight because its covariates range widely, or because the fit matches one of
+    its subjects exactly.
+14. A program that gives no covariates runs unchanged, with the same answers, and no slower. So
+    `Verdict` gains no case, and `Study.new` no failure.
 
 ## Other rules
+- A share above 100% is reported as it is, with no pseudo-F, with or without covariates.
 - Spread is measured from centroids, and not from spatial medians.
 - Shuffles that only swap whole groups count as one, so two groups of three have 10, and not 20.
 - For spread within blocks, the count is divided by the number of shuffles that tie with the observed
