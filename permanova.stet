@@ -6,6 +6,7 @@
 
 pub module
 
+import ./src/covariates
 import ./src/design
 import ./src/distances
 import ./src/probability
@@ -17,6 +18,7 @@ import ./src/trials
 // What goes in.
 pub type Distances = distances.Distances
 pub type Design = design.Design
+pub type Covariate = covariates.Covariate
 pub type Study = studies.Study
 pub type Options = trials.Options
 pub type Trials = shuffles.Trials
@@ -25,6 +27,7 @@ pub type Significance = probability.Significance
 // Why it may be refused.
 pub type DistanceError = distances.DistanceError
 pub type DesignError = design.DesignError
+pub type CovariateError = covariates.CovariateError
 pub type SizeMismatch = studies.SizeMismatch
 
 // What comes out.

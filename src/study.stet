@@ -2,6 +2,7 @@
 
 import ./block_spread { test_spread_in_blocks }
 import ./block_variation { test_variation_in_blocks }
+import ./covariates { Covariate, CovariateError }
 import ./design { Design }
 import ./distances { Distances }
 import ./holm
@@ -13,7 +14,7 @@ import ./ties { counts_ties_as_one, is_told_apart }
 import ./trials { Options, rank_observed }
 import ./variation { Variation, test_variation }
 
-pub type Study { distances: Distances, design: Design }
+pub type Study { distances: Distances, design: Design, covariates: List<Covariate> = [] }
 
 pub data SizeMismatch { measured: Size, labeled: Size }
 
@@ -171,6 +172,18 @@ pub fn Study.new(take distances: Distances, take design: Design) -> Study fails 
   }
 
   Study { distances, design }
+}
+
+// The study with these covariates held equal, as well as any that it already has. Each has to list
+// the samples in the same order as the design.
+pub fn Study.with_covariates(take self, covariates: [Covariate]) -> Study fails CovariateError {
+  var all = take @covariates
+  for covariate in covariates {
+    if covariate.refusal(all, @design.size()) is some(reason) { fail reason }
+    all.push(covariate)
+  }
+
+  Study { distances: @distances, design: @design, covariates: all }
 }
 
 // Tests whether any of the groups differ. With blocks, they're compared inside the blocks.
