@@ -1,5 +1,14 @@
 // What else is known of each sample, such as its depth or its batch, and has to be held equal.
 
+import ./numbering { number }
+import ./regression { Column }
+
+// A caller's number may be out by this share of itself, after a step or two of arithmetic.
+const given_rounding = 4e-16
+
+// A fit may lose this much of a column's value, which is at most 1.
+const fitting_rounding = 1e-14
+
 type Values = numbers(List<F64>) | labels(List<Text>)
 
 pub type Covariate { pub readonly name: Text, values: Values }
@@ -36,4 +45,37 @@ internal fn Covariate.refusal(self, earlier: [Covariate], size: Size) -> Covaria
     :numbers(numbers) if not numbers.all(value => value.is_finite()) => :not_finite(@name)
     else => none
   }
+}
+
+// The columns that fit the covariates on just these samples.
+internal fn columns_among(covariates: [Covariate], samples: [Size]) -> List<Column> {
+  covariates.flat_map(covariate => match covariate.values {
+    :numbers(numbers) => columns_for_numbers(samples.map(at => numbers[at]))
+    :labels(labels) => columns_for_labels(number(samples.map(at => labels[at])).numbers)
+  })
+}
+
+// The column is measured from the first number, in a unit that makes the largest step 1, so that
+// the caller's unit and zero can't matter. A constant has none.
+fn columns_for_numbers(numbers: [F64]) -> List<Column> {
+  // Halving keeps the difference of two huge numbers finite.
+  scale = if largest_in(numbers) > 1.0 { 0.5 } else { 1.0 }
+  steps = numbers.map(value => scale * value - scale * numbers[0])
+  unit = largest_in(steps)
+  if unit == 0.0 { return [] }
+
+  error = given_rounding * (scale * largest_in(numbers) / unit) + fitting_rounding
+  [Column { values: steps.map(step => step / unit), doubt: error * F64(numbers.size).sqrt() }]
+}
+
+// The blocks' effects already stand for the first label's.
+fn columns_for_labels(labels: [Size]) -> List<Column> {
+  List.filled_by(Set.of(labels).size - 1, before => Column {
+    values: labels.map(label => F64(Int(label == before + 1))),
+    doubt: fitting_rounding * F64(labels.size).sqrt(),
+  })
+}
+
+fn largest_in(numbers: [F64]) -> F64 {
+  numbers.map(value => value.abs()).max() else panic("there are samples")
 }
