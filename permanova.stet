@@ -14,6 +14,7 @@ import ./src/report
 import ./src/shuffles
 import ./src/study as studies
 import ./src/trials
+import ./src/variation
 
 // What goes in.
 pub type Distances = distances.Distances
@@ -38,6 +39,7 @@ pub type SpreadComparison = studies.SpreadComparison
 pub type Scatter = studies.Scatter
 pub type Probability = probability.Probability
 pub type Verdict = probability.Verdict
+pub type Obstacle = variation.Obstacle
 
 // The labelings that the tests try, for use with a statistic of your own.
 pub type Shuffles = shuffles.Shuffles

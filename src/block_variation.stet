@@ -22,17 +22,17 @@ const rounding_share = 1e-15
 const uncanceled_samples = 16.0
 
 // Allowing for more than this share of the variation inside the blocks would hide real differences.
-const most_rounding = 1e-4
+internal const most_rounding = 1e-4
 
 // Less variation inside the blocks than this counts as none, since a share of it could overflow.
 // The largest distance is 1.
-const least_inside = 1e-200
+internal const least_inside = 1e-200
 
 // The products are held this many rows at a time, so that each sample's group is looked up once for
 // them all. A strip has an item for each sample up to the last of its rows.
 const width = 16
 
-type Strip = List<[F64; width]>
+internal type Strip = List<[F64; width]>
 
 internal fn test_variation_in_blocks(
   squares: Squares,
@@ -51,12 +51,13 @@ internal fn test_variation_in_blocks(
   inside = math.sum_of(rows, row => row[row.size - 1])
   products = strips_of(rows)
   is_flat = inside < least_inside
-  part = groups_parts(products, weights, [design.labeling()])[0]
+  part = groups_parts(products, [weights[..]], [design.labeling()])[0]
   rounding = if is_flat { 0.0 } else { rounding_in(part, inside, squares) }
 
   // Distances that aren't Euclidean can make the groups' part negative, or more than all there is.
   ranking = rank_observed(design, options, Tolerance { amount: rounding }, batch => {
-    groups_parts(products, weights, batch).map(own => if is_flat { 0.0 } else { inside - own })
+    groups_parts(products, batch.map(_ => weights[..]), batch)
+      .map(own => if is_flat { 0.0 } else { inside - own })
   })
 
   within_freedom = two_way.within_freedom(blocks.size)
@@ -127,7 +128,7 @@ fn steps_from(sample: Size, squares: Squares, firsts: [Size]) -> List<F64> {
 }
 
 // Pads the rows with zeros, and puts each few side by side.
-fn strips_of(rows: [List<F64>]) -> List<Strip> {
+internal fn strips_of(rows: [List<F64>]) -> List<Strip> {
   rows.chunks(width).map(chunk => {
     var strip = List.filled(chunk[chunk.size - 1].size, [0.0; width])
     for lane, row in chunk {
@@ -139,10 +140,14 @@ fn strips_of(rows: [List<F64>]) -> List<Strip> {
 }
 
 // What the groups explain under each of a batch of labelings, which share one pass over the
-// products.
-fn groups_parts(products: [Strip], weights: [List<F64>], labelings: [List<Size>]) -> List<F64> {
+// products. `weights` has those for each labeling.
+internal fn groups_parts(
+  products: [Strip],
+  weights: [[List<F64>]],
+  labelings: [List<Size>],
+) -> List<F64> {
   members = labelings.map(labeling => {
-    var by_group = List.filled(weights.size, List<Size>())
+    var by_group = List.filled(weights[0].size, List<Size>())
     for sample, group in labeling { by_group[group].push(sample) }
     by_group
   })
@@ -150,7 +155,12 @@ fn groups_parts(products: [Strip], weights: [List<F64>], labelings: [List<Size>]
   var parts = List.filled(labelings.size, 0.0)
   for place, strip in products {
     for at, labeling in labelings {
-      parts[at] += weighted_sum(strip, labeling[place * width..strip.size], members[at], weights)
+      parts[at] += weighted_sum(
+        strip,
+        labeling[place * width..strip.size],
+        members[at],
+        weights[at],
+      )
     }
   }
 

@@ -90,6 +90,11 @@ internal fn Squares.get(self, a: Size, b: Size) -> F64 {
   if a == b { 0.0 } else { @rows[max(a, b)][min(a, b)] }
 }
 
+// A row for each sample, with its squared distance to every sample.
+internal fn Squares.full_matrix(self) -> List<List<F64>> {
+  List.filled_by(@rows.size, a => List.filled_by(@rows.size, b => @get(a, b)))
+}
+
 // The sum of the samples' squared distances to their centroid.
 internal fn Squares.variation(self) -> F64 {
   math.sum_of(@rows, row => math.sum(row)) / F64(@rows.size)

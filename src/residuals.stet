@@ -19,7 +19,7 @@ data Pull { cells: List<List<Size>>, share: F64 }
 // The full matrix of squared distances between the moved samples.
 internal fn residuals_of(squares: Squares, design: Design, layout: Layout) -> List<List<F64>> {
   cells = cells_of(layout.blocks, design.labeling())
-  var matrix = List.filled_by(cells.size, a => List.filled_by(cells.size, b => squares.get(a, b)))
+  var matrix = squares.full_matrix()
   move_cells(edit matrix, squares, cells, values => layout.all_cells.fit(values, cells).residuals)
 
   // That leaves how the differences between the groups change from block to block. It can only be
@@ -98,17 +98,8 @@ fn move_cells(
   cells: [Cell],
   move: fn([F64]) -> List<F64>,
 ) {
-  // Applying it to each row and each column gives the new inner products times -2, plus a term for
-  // each row and column that the diagonal takes out again.
-  for edit row in matrix { row = move(row) }
-  for a in 0..matrix.size {
-    for b in 0..a {
-      matrix.edit_two(a, b, (one, other) => swap(edit one[b], edit other[a]))
-    }
-  }
-
-  for edit row in matrix { row = move(row) }
-
+  // The diagonal takes the terms for the rows and columns out again.
+  move_both_ways(edit matrix, move)
   diagonal = List.filled_by(matrix.size, a => matrix[a][a])
   for a, edit row in matrix {
     for b, edit square in row {
@@ -120,4 +111,18 @@ fn move_cells(
       }
     }
   }
+}
+
+// Applies `move` to each row and each column of a matrix of squared distances. That gives the moved
+// samples' inner products times -2. Unless it takes equal values to 0, there's also a term for each
+// row and column.
+internal fn move_both_ways(edit matrix: [List<F64>], move: fn([F64]) -> List<F64>) {
+  for edit row in matrix { row = move(row) }
+  for a in 0..matrix.size {
+    for b in 0..a {
+      matrix.edit_two(a, b, (one, other) => swap(edit one[b], edit other[a]))
+    }
+  }
+
+  for edit row in matrix { row = move(row) }
 }

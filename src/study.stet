@@ -2,17 +2,20 @@
 
 import ./block_spread { test_spread_in_blocks }
 import ./block_variation { test_variation_in_blocks }
-import ./covariates { Covariate, CovariateError }
+import ./covariate_variation { test_variation_with_covariates }
+import ./covariates { Covariate, CovariateError, columns_among }
 import ./design { Design }
 import ./distances { Distances }
 import ./holm
 import ./layout { Layout, blocks_for_spread }
+import ./numbering { number }
 import ./probability { Evidence, Probability, Verdict, one_in }
+import ./regression { Regression }
 import ./shuffles { tried }
 import ./spread { fewest_subjects, test_spread }
 import ./ties { counts_ties_as_one, is_told_apart }
 import ./trials { Options, rank_observed }
-import ./variation { Variation, test_variation }
+import ./variation { Obstacle, Variation, test_variation }
 
 pub type Study { distances: Distances, design: Design, covariates: List<Covariate> = [] }
 
@@ -27,7 +30,8 @@ SizeMismatch is Shown {
 // Whether the labels matter.
 pub data Comparison {
   // The share of the variation that's between the groups (R²). It's 0 if nothing varies. If the
-  // distances aren't Euclidean it can be negative, or within blocks above 1.
+  // distances aren't Euclidean it can be negative, or within blocks above 1. With covariates, it's
+  // a share of what they and the blocks leave, and can be above 1 too.
   explained: F64,
 
   // Whether there are several blocks. `explained` is then a share of the variation inside them.
@@ -40,6 +44,14 @@ pub data Comparison {
   possible_shuffles: Int?,
   is_exact: Bool = false,  // Whether every possible shuffle was tried.
   verdict: Verdict,
+
+  // The share of the variation inside the blocks that the covariates explain together, before the
+  // groups are fitted.
+  explained_by_covariates: F64 = 0.0,
+
+  // If there's one, no shuffles were tried. `p` and `possible_shuffles` are then 1, so the verdict
+  // is `too_few_shuffles`.
+  obstacle: Obstacle? = none,
 }
 
 // Whether two groups differ, from their samples alone. The fields are as in Comparison.
@@ -52,6 +64,7 @@ pub data PairComparison {
   adjusted_p: Probability,  // By Holm's method, for the number of pairs.
   possible_shuffles: Int?,
   verdict: Verdict,  // Of the adjusted probability.
+  obstacle: Obstacle? = none,
 }
 
 // How far a group's samples are from its centroid, in the unit of the distances. It's corrected for
@@ -198,8 +211,10 @@ pub fn Study.compare(self, options: Options = Options {}) -> Comparison {
     pseudo_f: variation.pseudo_f,
     p: variation.p,
     possible_shuffles: variation.possible_shuffles,
-    is_exact: @design.possible_shuffles() == variation.p.out_of,
+    is_exact: variation.obstacle is not none or @design.possible_shuffles() == variation.p.out_of,
     verdict: Evidence(variation.p, variation.possible_shuffles).verdict(options.significance),
+    explained_by_covariates: variation.explained_by_covariates,
+    obstacle: variation.obstacle,
   }
 }
 
@@ -259,6 +274,7 @@ pub fn Study.compare_pairs(self, options: Options = Options {}) -> List<PairComp
       adjusted_p: adjusted[at].observed,
       possible_shuffles: variation.possible_shuffles,
       verdict: adjusted[at].verdict(options.significance),
+      obstacle: variation.obstacle,
     }
   })
 
@@ -272,6 +288,14 @@ pub fn Study.compare_pairs(self, options: Options = Options {}) -> List<PairComp
 // `design` is that of just these samples.
 fn Study.test_among(self, samples: [Size], design: Design, options: Options) -> Variation {
   squares = @distances.squares_among(samples)
+  if not @covariates.is_empty() {
+    blocks = number(design.samples.map(sample => sample.block)).numbers
+    held = Regression.in_blocks(blocks, columns_among(@covariates, samples))
+    if not held.directions.is_empty() {
+      return test_variation_with_covariates(squares, design, held, options)
+    }
+  }
+
   if design.has_blocks() {
     test_variation_in_blocks(squares, design, options)
   } else {

@@ -13,7 +13,21 @@ import ./probability { Probability }
 import ./shuffles { tried }
 import ./trials { Options, Trial, f_ratio, run_trials }
 
-internal data Variation { explained: F64, pseudo_f: F64?, p: Probability, possible_shuffles: Int? }
+// Why a study's covariates leave a test undecided, whatever its data.
+pub table Obstacle | phrase: Str {
+  // They take some of the groups' degrees of freedom, as when a group has a batch to itself.
+  confounded       | "undecided: the groups can't be told from the covariates"
+  no_freedom_left  | "undecided: the groups and covariates leave no degrees of freedom"
+}
+
+internal data Variation {
+  explained: F64,
+  explained_by_covariates: F64 = 0.0,
+  pseudo_f: F64?,
+  p: Probability,
+  possible_shuffles: Int?,
+  obstacle: Obstacle? = none,
+}
 
 internal fn test_variation(squares: Squares, design: Design, options: Options) -> Variation {
   claim result.possible_shuffles == design.possible_shuffles()
