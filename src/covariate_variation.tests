@@ -1,9 +1,15 @@
+import random
 import ./covariate_cases {
   batch_of_its_own, deeper_b, depth, depth_in_other_ways, one_shared_batch, tasting,
 }
+import ./covariate_model { PlainFit, plain_fit }
 import ./covariates { Covariate }
-import ./helpers { is_near, on_line }
+import ./distances { Distances }
+import ./drawn { Geometry, design_for, drawn_any, drawn_covariates, drawn_distances }
+import ./helpers { design_of, is_near, on_line }
 import ./probability { Probability }
+import ./shuffles { Shuffles }
+import ./study { Comparison, Study }
 
 test "groups that only differ in depth explain nothing once it's held equal" {
   before = deeper_b(10.0, 0.0).compare()
@@ -82,4 +88,89 @@ test "the labels explain 0 if the covariates leave nothing" {
   result = study.with_covariates([Covariate.numeric("age", ages)]).compare()
   expect result.explained_by_covariates == 1.0 and result.explained == 0.0
   expect result.pseudo_f is none and result.p == Probability { count: 462, out_of: 462 }
+}
+
+// A pseudo-F is divided by the share that's left over, which magnifies rounding where that's tiny.
+fn expect_same_ratios(explained: F64, pseudo_f: F64?, plain: PlainFit) {
+  expect is_near(explained, plain.explained)
+  expect if plain.pseudo_f is some(f) {
+    is_near(pseudo_f.map(own => own * (1.0 - explained)), f * (1.0 - plain.explained))
+  } else {
+    pseudo_f is none
+  }
+}
+
+fn expect_plain_answer(seed: Int, geometry: Geometry) -> Comparison {
+  var rng = random.new(seed)
+  all = drawn_any(edit rng)
+  drawn = drawn_covariates(edit rng, all)
+  distances = drawn_distances(edit rng, all.size, geometry)
+  design = design_for(all)
+  result =
+    Study(distances, design).with_covariates(drawn.covariates).compare(Options { trials: 8, seed })
+
+  blocks = all.map(one => one.block)
+  trials =
+    Shuffles(design, 8, seed).map(groups => plain_fit(distances, blocks, drawn.columns, groups))
+  observed = trials[0]
+  expect_same_ratios(result.explained, result.pseudo_f, observed)
+  expect is_near(result.explained_by_covariates, observed.explained_by_covariates)
+  expect (result.obstacle == :confounded) == observed.is_confounded
+
+  if observed.is_confounded or not observed.has_freedom {
+    expect result.p.value() == 1.0 and result.verdict == :too_few_shuffles
+  } else {
+    count = trials.count(trial => trial.part >= observed.part - 1e-10)
+    expect result.p == Probability { count, out_of: trials.size } and result.obstacle is none
+  }
+
+  result
+}
+
+test "it agrees with the plain version, for any design, covariates and distances" (
+  seed: Int,
+  geometry: Geometry,
+) {
+  _ = expect_plain_answer(seed, geometry)
+}
+
+test "that includes both obstacles, and shares above 100%" {
+  results = List.filled_by(300, seed => expect_plain_answer(seed, :squared))
+  expect results.any(result => result.obstacle == :confounded)
+  expect results.any(result => result.obstacle == :no_freedom_left)
+  expect results.any(result => result.explained > 1.01 and result.pseudo_f is none)
+}
+
+test "a difference is still found if the covariates explain more than all there is" {
+  // Squaring the differences in depth makes the distances far from Euclidean.
+  distances = Distances.between(List.filled_by(12, at => at), (a, b) => {
+    (F64(a % 6 - b % 6).powi(4) + F64(Int(a / 6 != b / 6))).sqrt()
+  })
+
+  depth_of_each = Covariate.numeric("depth", List.filled_by(12, at => F64(at % 6)))
+  result = Study(distances, design_of("aaaaaabbbbbb")).with_covariates([depth_of_each]).compare()
+  expect result.explained_by_covariates > 1.01 and result.explained == 0.0
+  expect result.pseudo_f is none and result.verdict == :significant
+}
+
+test "each pair is fitted on its own samples" (seed: Int, geometry: Geometry) {
+  var rng = random.new(seed)
+  all = drawn_any(edit rng)
+  drawn = drawn_covariates(edit rng, all)
+  distances = drawn_distances(edit rng, all.size, geometry)
+  study = Study(distances, design_for(all)).with_covariates(drawn.covariates)
+  for pair in study.compare_pairs(Options { trials: 1 }) {
+    own = List<Size>
+      .filled_by(all.size, at => at)
+      .filter(at => "{all[at].group}" == pair.first or "{all[at].group}" == pair.second)
+    plain = plain_fit(
+      Distances.between(own, (a, b) => distances.get(a, b)),
+      own.map(at => all[at].block),
+      drawn.columns.map(column => own.map(at => column[at])),
+      own.map(at => all[at].group),
+    )
+
+    expect_same_ratios(pair.explained, pair.pseudo_f, plain)
+    expect (pair.obstacle == :confounded) == plain.is_confounded
+  }
 }

@@ -1,6 +1,8 @@
 // Studies drawn at random, with every kind of block, subject and distance.
 import math
 import random
+import ./covariate_model { indicators }
+import ./covariates { Covariate }
 import ./design { Design }
 import ./distances { Distances }
 import ./helpers { cloud, euclidean }
@@ -110,4 +112,46 @@ pub fn drawn_distances(edit rng: random.Rng, size: Size, geometry: Geometry) -> 
     :squared => euclidean(a, b).powi(2)
     :arbitrary => (1000.0 * math.dot(a, b)).sin().powi(2)
   })
+}
+
+// Covariates, and the columns that a plain fit takes for them.
+pub data Drawn { covariates: List<Covariate>, columns: List<List<F64>> }
+
+// One to three covariates, which are numbers or labels. They have few different values, and often
+// go with the subjects, the blocks or a group, so that ties and exact fits are common.
+pub fn drawn_covariates(edit rng: random.Rng, all: [Observation]) -> Drawn {
+  var drawn = Drawn { covariates: [], columns: [] }
+  for name in 0..rng.between(1, 3) {
+    kind = rng.below(8)
+    levels = rng.between(2, 6)
+    var of_subjects = Map<Size, Size>()
+    values = all.map(one => Size(match kind {
+      0 => one.block
+      1 => Int(one.group == 0 and rng.chance(0.8))
+      2 => if rng.chance(0.2) { 1 + one.subject } else { 0 }
+      3 | 4 => of_subjects.get_or_insert(one.subject, rng.below(levels))
+      else => rng.below(levels)
+    }))
+
+    if rng.chance(0.4) {
+      drawn.covariates.push(Covariate.labeled("{name}", values.map(value => "{value}")))
+      drawn.columns.append(indicators(values))
+    } else {
+      drawn.covariates.push(Covariate.numeric("{name}", values.map(value => F64(value) / 10.0)))
+      drawn.columns.push(values.map(value => F64(value)))
+    }
+  }
+
+  drawn
+}
+
+// A design of any kind above, which has no blocks as often as not.
+pub fn drawn_any(edit rng: random.Rng) -> List<Observation> {
+  all = if rng.chance(0.3) {
+    drawn_sparse(edit rng, 100_000)
+  } else {
+    drawn_observations(edit rng, 24)
+  }
+
+  if rng.chance(0.5) { all } else { all.map(one => Observation { ..one, block: 0 }) }
 }

@@ -1,0 +1,84 @@
+// The plainest account of a fit with covariates, as README.md describes it. It shares no code with
+// the real one. As in spread_model.tests, a way between two places is a weight for each sample.
+import math
+import ./distances { Distances }
+
+// A column for each label, which is 1 for the samples that have it.
+pub fn indicators(labels: [Size]) -> List<List<F64>> {
+  Set.of(labels).map(own => labels.map(label => F64(Int(label == own))))
+}
+
+// For each sample, the way to it from where a least-squares fit of these columns would put it.
+pub fn ways_from_fit(columns: [List<F64>]) -> List<List<F64>> {
+  size = columns[0].size
+  var ways = List.filled_by(size, a => List.filled_by(size, b => F64(Int(a == b))))
+  for column in columns {
+    left = ways.map(way => math.dot(way, column))
+    square = math.dot(left, left)
+    if square < 1e-12 { continue }
+    ways =
+      List.filled_by(size, a => List.filled_by(size, b => ways[a][b] - left[a] * left[b] / square))
+  }
+
+  ways
+}
+
+pub fn square_of(way: [F64], distances: Distances) -> F64 {
+  var total = 0.0
+  for a, one in way {
+    for b in 0..a { total -= one * way[b] * distances.get(a, b).powi(2) }
+  }
+
+  total
+}
+
+data Leftover { variation: F64, freedom: F64 }
+
+fn leftover(columns: [List<F64>], distances: Distances) -> Leftover {
+  ways = ways_from_fit(columns)
+  Leftover {
+    variation: math.sum_of(ways, way => square_of(way, distances)),
+
+    // How much of a change in each sample alone is left in its residual.
+    freedom: math.sum(List.filled_by(ways.size, at => ways[at][at])).round(),
+  }
+}
+
+pub data PlainFit {
+  part: F64,  // How much less is left over when the groups are fitted too.
+  explained: F64,
+  explained_by_covariates: F64,
+  pseudo_f: F64?,
+  is_confounded: Bool,
+  has_freedom: Bool,
+}
+
+pub fn plain_fit(
+  distances: Distances,
+  blocks: [Size],
+  covariates: [List<F64>],
+  groups: [Size],
+) -> PlainFit {
+  inside = leftover(indicators(blocks), distances)
+  unadjusted = leftover(indicators(blocks) + indicators(groups), distances)
+  held = leftover(indicators(blocks) + covariates, distances)
+  full = leftover(indicators(blocks) + covariates + indicators(groups), distances)
+
+  part = held.variation - full.variation
+  between_freedom = held.freedom - full.freedom
+  is_confounded = between_freedom < inside.freedom - unadjusted.freedom
+  has_f =
+    not is_confounded and between_freedom > 0.0 and min(held.variation, full.variation) > 1e-11
+  PlainFit {
+    part,
+    explained: if held.variation > 1e-11 { part / held.variation } else { 0.0 },
+    explained_by_covariates: if inside.variation > 1e-11 {
+      1.0 - held.variation / inside.variation
+    } else {
+      0.0
+    },
+    pseudo_f: if has_f { part / between_freedom / (full.variation / full.freedom) } else { none },
+    is_confounded,
+    has_freedom: full.freedom > 0.0,
+  }
+}

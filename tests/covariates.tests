@@ -1,0 +1,126 @@
+// Rules 9 to 11: what can be changed without changing a study's results. These don't look at how
+// the covariates are fitted.
+import random
+import /src/covariate_model { indicators }
+import /src/covariates { Covariate }
+import /src/distances { Distances }
+import /src/drawn { Observation, design_for, drawn_any, drawn_covariates }
+import /src/helpers { Point, cloud, euclidean }
+import /src/study { Study }
+import /src/trials { Options }
+
+const options = Options { trials: 40 }
+
+fn study_of(all: [Observation], points: [Point], covariates: [Covariate]) -> Study {
+  Study(Distances.between(points, euclidean), design_for(all)).with_covariates(covariates)
+}
+
+// Tenths aren't exact as floats, and so few different ones make many ties.
+fn drawn_points(edit rng: random.Rng, size: Size) -> List<Point> {
+  if rng.chance(0.5) { return cloud(edit rng, size, 3) }
+  List.filled_by(size, _ => [F64(rng.below(4)) / 10.0])
+}
+
+// Adds an effect in proportion to each column, of about this size.
+fn with_effects(
+  edit rng: random.Rng,
+  points: [Point],
+  columns: [List<F64>],
+  size: F64,
+) -> List<Point> {
+  var moved = copy points
+  for column in columns {
+    slopes = points[0].map(_ => size * rng.normal())
+    for at, edit point in moved {
+      for axis, edit x in point { x += slopes[axis] * column[at] }
+    }
+  }
+
+  moved
+}
+
+fn is_same(a: F64?, b: F64?) -> Bool {
+  expected = b else return a is none
+  a is some(found) and (found - expected).abs() <= 1e-4 * max(1.0, expected.abs())
+}
+
+fn expect_same_groups(one: Study, other: Study) {
+  (before, after) = (one.compare(options), other.compare(options))
+  expect is_same(after.explained, before.explained) and is_same(after.pseudo_f, before.pseudo_f)
+  expect after.p == before.p and after.possible_shuffles == before.possible_shuffles
+  expect after.verdict == before.verdict and after.obstacle == before.obstacle
+
+  other_pairs = other.compare_pairs(options)
+  for at, pair in one.compare_pairs(options) {
+    found = other_pairs[at]
+    expect is_same(found.explained, pair.explained) and is_same(found.pseudo_f, pair.pseudo_f)
+    expect found.adjusted_p == pair.adjusted_p and found.possible_shuffles == pair.possible_shuffles
+    expect found.verdict == pair.verdict and found.obstacle == pair.obstacle
+  }
+}
+
+test "an effect in proportion to the covariates changes no test" (seed: Int) {
+  var rng = random.new(seed)
+  all = drawn_any(edit rng)
+  drawn = drawn_covariates(edit rng, all)
+  points = drawn_points(edit rng, all.size)
+  before = study_of(all, points, drawn.covariates)
+  after = study_of(all, with_effects(edit rng, points, drawn.columns, 10.0), drawn.covariates)
+  expect_same_groups(before, after)
+}
+
+test "nor does a covariate's unit or zero, or giving labels as columns of numbers" (
+  seed: Int,
+  power: i8,
+  zero: i8,
+) {
+  var rng = random.new(seed)
+  all = drawn_any(edit rng)
+  drawn = drawn_covariates(edit rng, all)
+  points = drawn_points(edit rng, all.size)
+  unit = F64(-10.0).powi(power)
+  changed = List.filled_by(drawn.columns.size, at => {
+    Covariate.numeric("{at}", drawn.columns[at].map(value => unit * (value + F64(zero))))
+  })
+
+  expect_same_groups(study_of(all, points, drawn.covariates), study_of(all, points, changed))
+}
+
+test "moving whole blocks changes neither the overall test nor a pair" (seed: Int) {
+  var rng = random.new(seed)
+  all = drawn_any(edit rng)
+  drawn = drawn_covariates(edit rng, all)
+  points = drawn_points(edit rng, all.size)
+  moved = with_effects(edit rng, points, indicators(all.map(one => one.block)), 100.0)
+  expect_same_groups(
+    study_of(all, points, drawn.covariates),
+    study_of(all, moved, drawn.covariates),
+  )
+}
+
+test "nor does a constant, a copy, or a covariate that's fixed within each block" (
+  seed: Int,
+  has_others: Bool,
+) {
+  var rng = random.new(seed)
+  all = drawn_any(edit rng)
+  drawn = drawn_covariates(edit rng, all)
+  points = drawn_points(edit rng, all.size)
+  var idle: List<Covariate> = [
+    Covariate.numeric("constant", all.map(_ => 0.3)),
+    Covariate.numeric("altitude", all.map(one => F64(one.block).sqrt())),
+    Covariate.labeled("region", all.map(one => "{one.block / 2}")),
+  ]
+
+  if has_others {
+    idle.push(Covariate.numeric("copy", drawn.columns[0].map(x => 1.8 * x + 32.0)))
+  }
+
+  others = if has_others { drawn.covariates } else { [] }
+  (before, after) = (study_of(all, points, others), study_of(all, points, idle + others))
+  expect_same_groups(before, after)
+  expect is_same(
+    after.compare(options).explained_by_covariates,
+    before.compare(options).explained_by_covariates,
+  )
+}
