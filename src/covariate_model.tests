@@ -82,3 +82,12 @@ pub fn plain_fit(
     has_freedom: full.freedom > 0.0,
   }
 }
+
+// How many of these labelings leave the same residuals as the first, whatever the data.
+pub fn plain_ties_with(columns: [List<F64>], labelings: [List<Size>]) -> Int {
+  observed = ways_from_fit(columns + indicators(labelings[0])).join([])
+  labelings.count(groups => {
+    ways = ways_from_fit(columns + indicators(groups)).join([])
+    math.sum_of_pairs(ways, observed, (a, b) => (a - b).abs()) < 1e-6
+  })
+}

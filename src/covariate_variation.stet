@@ -6,6 +6,7 @@
 
 import math
 import ./block_variation { groups_parts, least_inside, most_rounding, strips_of }
+import ./covariate_ties { shuffles_with_other_fits }
 import ./design { Design }
 import ./distances { Squares }
 import ./probability { one_in }
@@ -28,12 +29,14 @@ data Weights {
   error_growth: F64,   // How many times the weights may magnify an error, for going with them.
 }
 
-// `held` fits the blocks and the covariates.
+// `held` fits the blocks and the covariates. `level` is the lowest significance that the result may
+// be held to.
 internal fn test_variation_with_covariates(
   squares: Squares,
   design: Design,
   held: Regression,
   options: Options,
+  level: F64,
 ) -> Variation {
   blocks = held.cells.map(cell => cell.block)
   labeling = design.labeling()
@@ -101,7 +104,9 @@ internal fn test_variation_with_covariates(
       (explained / F64(between_freedom)) / ((1.0 - explained) / F64(full.within_freedom()))
     },
     p: ranking.p,
-    possible_shuffles: design.possible_shuffles(),
+    possible_shuffles: shuffles_with_other_fits(design, full, options, level, trial => {
+      Weights(of_blocks, held, trial).lost_freedom == 0
+    }),
   }
 }
 

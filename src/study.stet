@@ -41,6 +41,8 @@ pub data Comparison {
 
   // None if the design has more than an Int holds. Within blocks, shuffles that always tie count as
   // one. For three or more groups whose shuffles weren't all tried, only where that leaves too few.
+  // They do with covariates too. Among more than 10,000 that weren't all tried, that's only where
+  // it leaves too few, and the count is an estimate.
   possible_shuffles: Int?,
   is_exact: Bool = false,  // Whether every possible shuffle was tried.
   verdict: Verdict,
@@ -204,7 +206,8 @@ pub fn Study.compare(self, options: Options = Options {}) -> Comparison {
   claim is_tested_on(result.p, result.possible_shuffles, @design, options)
   claim result.verdict == fair_verdict(result.p, result.possible_shuffles, options.significance)
 
-  variation = @test_among(List<Size>.filled_by(@design.size(), sample => sample), @design, options)
+  samples = List<Size>.filled_by(@design.size(), sample => sample)
+  variation = @test_among(samples, @design, options, options.significance)
   Comparison {
     explained: variation.explained,
     is_within_blocks: @design.has_blocks(),
@@ -247,6 +250,7 @@ pub fn Study.compare_pairs(self, options: Options = Options {}) -> List<PairComp
   }
 
   names = @design.group_names
+  strictest = options.significance / F64(names.size * (names.size - 1) / 2)
   var tested = List<(Size, Size, Variation)>()
   for done, (first, second) in pairs_among(names.size) {
     invariant tested.size == done
@@ -258,7 +262,7 @@ pub fn Study.compare_pairs(self, options: Options = Options {}) -> List<PairComp
     }
 
     (design, samples) = @design.restricted_to([first, second])
-    tested.push((first, second, @test_among(samples, design, options)))
+    tested.push((first, second, @test_among(samples, design, options, strictest)))
   }
 
   evidence = tested.map(((_, _, variation)) => Evidence(variation.p, variation.possible_shuffles))
@@ -285,14 +289,21 @@ pub fn Study.compare_pairs(self, options: Options = Options {}) -> List<PairComp
   compared
 }
 
-// `design` is that of just these samples.
-fn Study.test_among(self, samples: [Size], design: Design, options: Options) -> Variation {
+// `design` is that of just these samples. `level` is the lowest significance that the result may be
+// held to.
+fn Study.test_among(
+  self,
+  samples: [Size],
+  design: Design,
+  options: Options,
+  level: F64,
+) -> Variation {
   squares = @distances.squares_among(samples)
   if not @covariates.is_empty() {
     blocks = number(design.samples.map(sample => sample.block)).numbers
     held = Regression.in_blocks(blocks, columns_among(@covariates, samples))
     if not held.directions.is_empty() {
-      return test_variation_with_covariates(squares, design, held, options)
+      return test_variation_with_covariates(squares, design, held, options, level)
     }
   }
 

@@ -3,7 +3,8 @@ import random
 import /src/design { Design }
 import /src/distances { Distances }
 import /src/drawn {
-  Geometry, Observation, Percent, design_for, drawn_distances, drawn_with_few_shuffles,
+  Geometry, Observation, Percent, design_for, drawn_covariates, drawn_distances,
+  drawn_with_few_shuffles,
 }
 import /src/shuffles { Shuffles }
 import /src/study { PairComparison, Study }
@@ -29,6 +30,22 @@ test "at most that share of a design's labelings is significant, whatever the di
   distances = drawn_distances(edit rng, all.size, geometry)
   options = Options { significance: F64(percent) / 100.0 }
   studies = relabelings(all).map(labeled => Study(distances, design_for(labeled)))
+  alarms = studies.count(study => study.compare(options).verdict is :significant)
+  expect 100 * alarms <= percent * studies.size
+}
+
+test "that holds with covariates too, since each labeling is as likely whatever they are" (
+  seed: Int,
+  geometry: Geometry,
+  percent: Percent,
+) {
+  var rng = random.new(seed)
+  all = drawn_with_few_shuffles(edit rng, 40)
+  distances = drawn_distances(edit rng, all.size, geometry)
+  covariates = drawn_covariates(edit rng, all).covariates
+  options = Options { significance: F64(percent) / 100.0 }
+  studies = relabelings(all)
+    .map(labeled => Study(distances, design_for(labeled)).with_covariates(covariates))
   alarms = studies.count(study => study.compare(options).verdict is :significant)
   expect 100 * alarms <= percent * studies.size
 }

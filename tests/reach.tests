@@ -2,7 +2,8 @@
 import random
 import /src/distances { Distances }
 import /src/drawn {
-  Geometry, Percent, design_for, drawn_distances, drawn_sparse, drawn_with_few_shuffles,
+  Geometry, Observation, Percent, design_for, drawn_covariates, drawn_distances, drawn_sparse,
+  drawn_with_few_shuffles,
 }
 import /src/probability { Probability, Verdict }
 import /src/study { Study }
@@ -54,6 +55,26 @@ test "a design that can't reach the significance says so, with however few trial
   lowest = [best.compare().p] + best.compare_pairs().map(pair => pair.adjusted_p)
 
   study = Study(drawn_distances(edit rng, all.size, :flat), design)
+  trials = rng.between(1, lowest[0].out_of)
+  expect verdicts(study, Options { trials, significance, seed })
+      .map(verdict => verdict is :too_few_shuffles)
+    == lowest.map(p => p.value() > significance)
+}
+
+test "so does one that can't with its covariates" (seed: Int, has_blocks: Bool, percent: Percent) {
+  var rng = random.new(seed)
+  all = drawn_sparse(edit rng, 100)
+    .map(one => Observation { ..one, block: if has_blocks { one.block } else { 0 } })
+  design = design_for(all)
+  if not (design.possible_shuffles() is some(possible) and possible <= 2000) { return }
+  covariates = drawn_covariates(edit rng, all).covariates
+  significance = 1.0 / F64(1 + percent)
+
+  best = Study(Distances.between(all, (a, b) => F64(Int(a.group != b.group))), design)
+    .with_covariates(covariates)
+  lowest = [best.compare().p] + best.compare_pairs().map(pair => pair.adjusted_p)
+
+  study = Study(drawn_distances(edit rng, all.size, :flat), design).with_covariates(covariates)
   trials = rng.between(1, lowest[0].out_of)
   expect verdicts(study, Options { trials, significance, seed })
       .map(verdict => verdict is :too_few_shuffles)

@@ -1,0 +1,66 @@
+// Counts the shuffles that a comparison with covariates can tell apart.
+//
+// As in ties.stet, two labelings tie whatever the data if they can fit just the same patterns. But
+// the covariates stay with their samples, so some labelings have more ties than others. It's those
+// of the observed one that limit its probability.
+
+import random
+import ./design { Design }
+import ./regression { Regression }
+import ./shuffles { Shuffles }
+import ./trials { Options }
+
+// A group that the observed fit can't match has a sum of residuals this small about once in a
+// million made-up measurements, so a few of them rule out a mistake.
+const least_sum = 1e-6
+const measurements = 3
+
+// The design's possible shuffles, divided by the number that always tie with the observed one.
+// `full` fits the blocks, the observed groups and the covariates. `keeps_freedom` says whether a
+// labeling's groups can be told from the covariates.
+//
+// If the shuffles are too many to try then it's an estimate, which is only given if it puts `level`
+// out of reach.
+internal fn shuffles_with_other_fits(
+  design: Design,
+  full: Regression,
+  options: Options,
+  level: F64,
+  keeps_freedom: fn([Size]) -> Bool,
+) -> Int? {
+  possible = design.possible_shuffles()
+  draws = max(options.trials, Options {}.trials)
+  is_exact = possible is some(all) and all <= draws
+
+  // A labeling that ties is settled by the groups of one sample for each degree of freedom in the
+  // fit. In most large designs, that leaves too few to matter.
+  group_count = design.group_names.size
+  most_ties = F64(group_count).pow(F64(full.directions.size + full.two_way.between_freedom()))
+  if not is_exact and most_ties <= level * F64(possible else Int.max_value()) { return possible }
+
+  var rng = random.new(0)
+  made_up = List.filled_by(measurements, _ => full.residuals(full.cells.map(_ => rng.normal())))
+
+  // These begin with the test's own trials.
+  var shuffles = Shuffles(design, draws, options.seed), ties = 1
+  _ = shuffles.next()
+  while shuffles.left() > 0 {
+    decreases shuffles.left()
+
+    labeling = shuffles.next() else panic("one is left")
+    if made_up.all(residuals => explains_none(labeling, group_count, residuals))
+        and keeps_freedom(labeling) {
+      ties += 1
+    }
+  }
+
+  // Rounding down can't promise a lower probability than the ties allow.
+  told_apart = shuffles.total / ties
+  if is_exact or (ties > 1 and 1.0 / F64(told_apart) > level) { told_apart } else { possible }
+}
+
+fn explains_none(labeling: [Size], group_count: Size, residuals: [F64]) -> Bool {
+  var sums = List.filled(group_count, 0.0)
+  for at, group in labeling { sums[group] += residuals[at] }
+  sums.all(sum => sum.abs() < least_sum)
+}
