@@ -56,5 +56,6 @@ pub fn analyze(study: Study, options: Options = Options {}) -> Report {
     overall: study.compare(options),
     pairs: study.compare_pairs(options),
     spread: study.compare_spread(options),
+    covariates: study.covariate_names(),
   }
 }

@@ -1,3 +1,4 @@
+import ./src/covariate_cases { batch_of_its_own, tasting }
 import ./src/helpers { Site, on_line, stair, survey, uneven_sites }
 import ./src/model { Subjects, labels_of }
 
@@ -112,6 +113,29 @@ test "it doesn't where each group has several subjects in a block, or the blocks
 
 test "a report says when spread wasn't tested" {
   expect "{analyze(on_line([1.0, 2.0, 3.0, 4.0], "aabb"))}".contains("spread: not tested")
+}
+
+test "a report names the covariates, and says what each share is of" {
+  expect "{analyze(tasting(true))}".starts_with("""
+    Difference between groups, at the 0.05 level: significant
+    The covariates (warmth, age) explain 98.2% of the variation inside the blocks.
+    The labels explain 99.0% of the variation that the blocks and covariates leave.
+    pseudo-F = 569.06, p = 0.0078 (1 of 128, from every possible shuffle)
+    """)
+}
+
+test "a report says which groups can't be told from the covariates" {
+  expect "{analyze(batch_of_its_own())}".starts_with("""
+    Difference between groups, at the 0.05 level: undecided: the groups can't be told from the covariates
+    The covariates (batch) explain 52.9% of the variation.
+    The labels explain 92.4% of the variation that the covariates leave.
+    p = 1.0000
+
+    Pair   Explained       p  Adjusted p
+    a / b      92.6%  0.0079      0.0238  significant
+    a / c       0.0%  1.0000      1.0000  undecided: the groups can't be told from the covariates
+    b / c       0.0%  1.0000      1.0000  undecided: the groups can't be told from the covariates
+    """)
 }
 
 test "any distances at all give a report with only real numbers" (

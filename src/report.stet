@@ -1,19 +1,25 @@
 // All of a study's results together, and how they read.
 
 import unicode
-import ./probability { Probability, Significance }
+import ./probability { Probability, Significance, Verdict }
 import ./study { Comparison, PairComparison, SpreadComparison }
+import ./variation { Obstacle }
 
 pub data Report {
   significance: Significance,
   overall: Comparison,
   pairs: List<PairComparison>,
-  spread: SpreadComparison?,  // None unless two groups have at least three subjects.
+  spread: SpreadComparison?,    // None unless two groups have at least three subjects.
+  covariates: List<Text> = [],  // The names of those that were held equal.
 }
 
 pub Report is Shown {
   fn text(self) -> Text {
-    var sections = [overall_text(@overall, @significance), pairs_text(@pairs), spread_text(@spread)]
+    var sections = [
+      overall_text(@overall, @significance, @covariates),
+      pairs_text(@pairs),
+      spread_text(@spread),
+    ]
     if @overall.verdict is :significant and @spread?.verdict == :significant {
       sections[2].add("\nThe groups may differ only in spread, and not in where they sit.")
     }
@@ -22,13 +28,37 @@ pub Report is Shown {
   }
 }
 
-fn overall_text(overall: Comparison, significance: Significance) -> Text {
-  place = if overall.is_within_blocks { " inside the blocks" } else { "" }
+fn overall_text(overall: Comparison, significance: Significance, covariates: [Text]) -> Text {
+  verdict = verdict_text(overall.verdict, overall.obstacle)
+  test = if overall.obstacle is none {
+    ratio_text("pseudo-F", overall.pseudo_f) + probability_text(overall.p, overall.is_exact)
+  } else {
+    "p = {overall.p}"
+  }
+
   """
-    Difference between groups, at the {significance} level: {overall.verdict.phrase}
-    The labels explain {percent(overall.explained)} of the variation{place}.
-    {ratio_text("pseudo-F", overall.pseudo_f)}{probability_text(overall.p, overall.is_exact)}
+    Difference between groups, at the {significance} level: {verdict}
+    {shares_text(overall, covariates)}
+    {test}
     """
+}
+
+fn shares_text(overall: Comparison, covariates: [Text]) -> Text {
+  place = if overall.is_within_blocks { " inside the blocks" } else { "" }
+  if covariates.is_empty() {
+    return "The labels explain {percent(overall.explained)} of the variation{place}."
+  }
+
+  names = covariates.join(", ")
+  held = if overall.is_within_blocks { "blocks and covariates" } else { "covariates" }
+  """
+    The covariates ({names}) explain {percent(overall.explained_by_covariates)} of the variation{place}.
+    The labels explain {percent(overall.explained)} of the variation that the {held} leave.
+    """
+}
+
+fn verdict_text(verdict: Verdict, obstacle: Obstacle?) -> Text {
+  if obstacle is some(reason) { reason.phrase } else { verdict.phrase }
 }
 
 fn pairs_text(pairs: [PairComparison]) -> Text {
@@ -39,7 +69,7 @@ fn pairs_text(pairs: [PairComparison]) -> Text {
       percent(pair.explained),
       "{pair.unadjusted_p}",
       "{pair.adjusted_p}",
-      pair.verdict.phrase,
+      verdict_text(pair.verdict, pair.obstacle),
     ])
   }
 

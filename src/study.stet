@@ -201,7 +201,10 @@ pub fn Study.with_covariates(take self, covariates: [Covariate]) -> Study fails 
   Study { distances: @distances, design: @design, covariates: all }
 }
 
-// Tests whether any of the groups differ. With blocks, they're compared inside the blocks.
+pub fn Study.covariate_names(self) -> List<Text> { @covariates.map(covariate => covariate.name) }
+
+// Tests whether any of the groups differ. With blocks, they're compared inside the blocks, and any
+// covariates are held equal.
 pub fn Study.compare(self, options: Options = Options {}) -> Comparison {
   claim is_tested_on(result.p, result.possible_shuffles, @design, options)
   claim result.verdict == fair_verdict(result.p, result.possible_shuffles, options.significance)
@@ -221,7 +224,8 @@ pub fn Study.compare(self, options: Options = Options {}) -> Comparison {
   }
 }
 
-// Tests every pair of groups, under the same blocks and subjects.
+// Tests every pair of groups, under the same blocks and subjects. Covariates are fitted on each
+// pair's own samples.
 pub fn Study.compare_pairs(self, options: Options = Options {}) -> List<PairComparison> {
   // Each pair is tested on the shuffles of its own samples.
   spec pairs = pairs_among(@design.group_names.size)
