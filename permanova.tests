@@ -138,6 +138,11 @@ test "a report says which groups can't be told from the covariates" {
     """)
 }
 
+test "a report says that the covariates were taken out of spread" {
+  expect "{analyze(tasting(false))}".contains("The covariates' effects were taken out")
+  expect not "{analyze(on_line([1.0, 2.0, 3.0, 5.0, 7.0, 9.0], "aaabbb"))}".contains("ovariate")
+}
+
 test "any distances at all give a report with only real numbers" (
   subjects: Subjects,
   values: List<F64>,

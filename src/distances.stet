@@ -84,7 +84,11 @@ pub fn Distances.get(self, a: Size, b: Size) -> F64 {
 
 // Squared distances, in rows like those of Distances. They're measured in a unit that makes the
 // largest 1, since the square of a very large or small distance doesn't fit in a float.
-internal data Squares { rows: List<List<F64>>, unit: F64 }
+internal data Squares {
+  rows: List<List<F64>>,
+  unit: F64,
+  error: F64 = 0.0,  // How far each may be out, if they were worked out from larger ones.
+}
 
 internal fn Squares.get(self, a: Size, b: Size) -> F64 {
   if a == b { 0.0 } else { @rows[max(a, b)][min(a, b)] }

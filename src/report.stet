@@ -18,7 +18,7 @@ pub Report is Shown {
     var sections = [
       overall_text(@overall, @significance, @covariates),
       pairs_text(@pairs),
-      spread_text(@spread),
+      spread_text(@spread, @covariates),
     ]
     if @overall.verdict is :significant and @spread?.verdict == :significant {
       sections[2].add("\nThe groups may differ only in spread, and not in where they sit.")
@@ -76,7 +76,7 @@ fn pairs_text(pairs: [PairComparison]) -> Text {
   unicode.format_table(rows, [:left, :right, :right, :right]).trim_end()
 }
 
-fn spread_text(checked: SpreadComparison?) -> Text {
+fn spread_text(checked: SpreadComparison?, covariates: [Text]) -> Text {
   spread = checked
     else return "Difference in spread: not tested, as that takes two groups of at least three subjects"
   var rows: List<List<Text>> = [["Group", "Mean distance to centroid"]]
@@ -91,6 +91,10 @@ fn spread_text(checked: SpreadComparison?) -> Text {
     ratio_text("F", spread.f) + probability_text(spread.p, spread.is_exact),
     unicode.format_table(rows, [:left, :right]).trim_end(),
   ]
+
+  if not covariates.is_empty() {
+    lines.push("The covariates' effects were taken out before spread was measured.")
+  }
 
   if spread.is_within_blocks {
     lines.push("Spread is measured and compared within each block.")

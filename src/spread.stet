@@ -98,16 +98,17 @@ internal fn test_spread(squares: Squares, design: Design, options: Options) -> D
   stays = stays_of(squares, design, List<Size>.filled(design.size(), 0))
   matrix = centered(squares, design.labeling(), sizes)
   rounding = Rounding(matrix)
+  error = max(rounding.in_square, squares.error)
   (observed, p) = run_trials(
     matrix,
     design,
     options,
-    trial => analyze(trial, sizes, stays, rounding.in_square).sums.unexplained(),
+    trial => analyze(trial, sizes, stays, error).sums.unexplained(),
     rounding.share_of_score,
   )
 
-  // The observed groups are each moved whole, so their own distances have no such error.
-  analysis = analyze(observed, sizes, stays, 0.0)
+  // The observed groups are each moved whole, so that adds no error to their own distances.
+  analysis = analyze(observed, sizes, stays, squares.error)
   Dispersion {
     scatters: analysis.means.map(mean => some(mean * squares.unit)),
     imaginary_count: analysis.imaginary_count,

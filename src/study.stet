@@ -1,5 +1,6 @@
 // The questions that can be asked of a study.
 
+import ./adjustment { Adjustment }
 import ./block_spread { test_spread_in_blocks }
 import ./block_variation { test_variation_in_blocks }
 import ./covariate_variation { test_variation_with_covariates }
@@ -320,7 +321,8 @@ fn Study.test_among(
 
 // Tests whether the groups are unequally scattered, which can make `compare` significant by itself.
 // It covers the groups that have at least three subjects, and is none unless two groups do. With
-// blocks, groups are only compared inside the blocks that they share.
+// blocks, groups are only compared inside the blocks that they share. Any covariates' effects are
+// taken out first.
 pub fn Study.compare_spread(self, options: Options = Options {}) -> SpreadComparison? {
   claim if result is some(spread) {
     spread.verdict == fair_verdict(spread.p, spread.possible_shuffles, options.significance)
@@ -337,8 +339,14 @@ pub fn Study.compare_spread(self, options: Options = Options {}) -> SpreadCompar
   groups = groups_for_spread(@design)
   if groups.size < 2 { return none }
   (design, samples) = @design.restricted_to(groups)
-  squares = @distances.squares_among(samples)
+  var squares = @distances.squares_among(samples)
   blocks = blocks_for_spread(design)
+  columns = columns_among(@covariates, samples)
+  if not columns.is_empty()
+      and not Regression(blocks, design.labeling(), columns).directions.is_empty() {
+    squares = Adjustment(design, blocks, columns).apply(squares)
+  }
+
   is_within_blocks = blocks.any(block => block != blocks[0])
   dispersion = if is_within_blocks {
     test_spread_in_blocks(squares, design, blocks, options)
