@@ -1,5 +1,5 @@
 import ./src/covariate_cases { batch_of_its_own, tasting }
-import ./src/helpers { Site, on_line, stair, survey, uneven_sites }
+import ./src/helpers { Site, letters, on_line, stair, survey, uneven_sites }
 import ./src/model { Subjects, labels_of }
 
 test "a report says what a small design can't decide" {
@@ -141,6 +141,12 @@ test "a report says which groups can't be told from the covariates" {
 test "a report says that the covariates were taken out of spread" {
   expect "{analyze(tasting(false))}".contains("The covariates' effects were taken out")
   expect not "{analyze(on_line([1.0, 2.0, 3.0, 5.0, 7.0, 9.0], "aaabbb"))}".contains("ovariate")
+}
+
+test "a report says how many samples that left out" {
+  study = on_line(List.filled_by(9, at => F64(at * at)), "aaaabbbbb")
+    .with_covariates([Covariate.labeled("batch", letters("xxxxxxxxy"))])
+  expect "{analyze(study)}".contains("That fit matches 1 sample exactly, which had to be left out.")
 }
 
 test "any distances at all give a report with only real numbers" (

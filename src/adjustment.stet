@@ -93,6 +93,21 @@ internal fn Adjustment.new(design: Design, blocks: [Size], columns: [Column]) ->
   Adjustment { subjects, centers, expected, plain_centers, plain_expected }
 }
 
+// Samples that the covariates make the fit match exactly, alone or as a subject, whatever the data.
+// There may be more once these are gone, unless there are none.
+internal fn Adjustment.matched(self) -> List<Size> {
+  all = List<Size>
+    .filled_by(@centers.is_lone.size, at => at)
+    .filter(at => @expected.follows_unlike(@plain_expected, at))
+  if all.is_empty() { return all }
+
+  // A subject with a label of its own leaves the only other in its cell at the centroid too. That
+  // one can be measured as a lone subject, once the first is gone.
+  additive = Expected(@subjects, values => @centers.additive.residuals(values))
+  first = all.filter(at => additive.follows_unlike(@plain_expected, at))
+  if first.is_empty() { all } else { first }
+}
+
 // The squared distances that the samples would have without the covariates' effects.
 internal fn Adjustment.apply(self, squares: Squares) -> Squares {
   observed = @observed(squares)

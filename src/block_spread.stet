@@ -15,7 +15,9 @@ import ./layout { Layout, cells_of }
 import ./probability { Probability, one_in }
 import ./residuals { residuals_of }
 import ./shuffles { tried }
-import ./spread { Dispersion, Rounding, Stay, Sums, fewest_for_accuracy, moving_noise, stays_of }
+import ./spread {
+  Dispersion, Rounding, Stay, Sums, fewest_for_accuracy, moving_noise, stays_of, test_spread,
+}
 import ./ties { counts_ties_as_one }
 import ./trials { Options, Tolerance, rank_observed, trials_of }
 import ./two_way { Cell, add_scaled }
@@ -37,12 +39,27 @@ const most_fitting_rounds = 10_000
 // The radius and the cell of each sample that could be measured in a trial.
 data Radii { values: List<F64>, cells: List<Cell>, imaginary_count: Size }
 
-internal fn test_spread_in_blocks(
+// `blocks` are those that spread is measured in. There may be just one.
+internal fn test_spread_among(
   squares: Squares,
   design: Design,
   blocks: [Size],
   options: Options,
 ) -> Dispersion {
+  if blocks.any(block => block != blocks[0]) {
+    test_spread_in_blocks(squares, design, blocks, options)
+  } else {
+    test_spread(squares, design, options)
+  }
+}
+
+fn test_spread_in_blocks(
+  squares: Squares,
+  design: Design,
+  blocks: [Size],
+  options: Options,
+) -> Dispersion {
+  claim result.is_within_blocks
   claim if Layout(design, blocks).measured_cells.between_freedom() == 0 {
     result.possible_shuffles == 1 and result.p.out_of == 1
   } else {
@@ -81,6 +98,7 @@ internal fn test_spread_in_blocks(
     is_exact: between_freedom == 0 or design.possible_shuffles() == p.out_of,
     is_rough: design.subject_counts().any(count => count < fewest_for_accuracy)
       or layout.compared_subjects(design).any(count => 0 < count < fewest_for_accuracy),
+    is_within_blocks: true,
     has_fitted_centers: layout.has_fitted_centers(),
   }
 }

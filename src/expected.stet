@@ -18,8 +18,15 @@ internal data Squared {
 
 fn Squared.within_subjects(self) -> F64 { math.sum(@of_samples) - @between_subjects }
 
-// What's expected for each unit of variance in the two kinds of noise.
-internal type Expected { own: Squared, shared: Squared }
+// What comes of moving each of some sets of samples by 1, in turn.
+data Response {
+  squared: Squared,  // The total for all the moves.
+  kept: List<F64>,   // For each sample, how much of its own set's move is in its offset.
+}
+
+// The sets are the samples, and the subjects. Each gives what's expected for a unit of variance in
+// that kind of noise.
+internal type Expected { own: Response, shared: Response }
 
 // `subjects` has each one's samples, and `offsets` takes a value for each sample.
 internal fn Expected.new(subjects: [List<Size>], offsets: pure fn([F64]) -> List<F64>) -> Expected {
@@ -29,48 +36,58 @@ internal fn Expected.new(subjects: [List<Size>], offsets: pure fn([F64]) -> List
   Expected { own, shared }
 }
 
-// The total of the squared offsets that come of moving each of these sets of samples by 1.
 fn response_to(
   sets: [List<Size>],
   subjects: [List<Size>],
   offsets: pure fn([F64]) -> List<F64>,
-) -> Squared {
-  size = subjects.sum(own => own.size)
+) -> Response {
+  zeros = List.filled(subjects.sum(own => own.size), 0.0)
   parallel.fold(
     sets.size,
     parts,
-    Squared { of_samples: List.filled(size, 0.0), between_subjects: 0.0 },
+    Response { squared: Squared { of_samples: zeros, between_subjects: 0.0 }, kept: zeros },
     (edit total, place) => {
-      var moves = List.filled(size, 0.0)
+      var moves = copy zeros
       for at in sets[place] { moves[at] = 1.0 }
       moved = offsets(moves)
-      for at, offset in moved { total.of_samples[at] += offset * offset }
-      total.between_subjects += math.sum_of(
+      for at in sets[place] { total.kept[at] = moved[at] }
+      for at, offset in moved { total.squared.of_samples[at] += offset * offset }
+      total.squared.between_subjects += math.sum_of(
         subjects,
         own => math.sum_of(own, at => moved[at]).powi(2) / F64(own.size),
       )
     },
     (edit total, take other) => {
-      add_scaled(edit total.of_samples, other.of_samples, 1.0)
-      total.between_subjects += other.between_subjects
+      add_scaled(edit total.kept, other.kept, 1.0)
+      add_scaled(edit total.squared.of_samples, other.squared.of_samples, 1.0)
+      total.squared.between_subjects += other.squared.between_subjects
     },
   )
 }
 
+// Whether a sample's center follows all of a move of that sample, or of its whole subject, which
+// its other center doesn't.
+internal fn Expected.follows_unlike(self, other: Expected, sample: Size) -> Bool {
+  (@own.follows(sample) and not other.own.follows(sample))
+    or (@shared.follows(sample) and not other.shared.follows(sample))
+}
+
+fn Response.follows(self, sample: Size) -> Bool { @kept[sample].abs() <= rounding }
+
 // Each sample's expected square, if this share of the noise is shared.
 internal fn Expected.of_samples(self, likeness: F64) -> List<F64> {
-  List.filled_by(@own.of_samples.size, at => {
-    likeness * @shared.of_samples[at] + (1.0 - likeness) * @own.of_samples[at]
+  List.filled_by(@own.kept.size, at => {
+    likeness * @shared.squared.of_samples[at] + (1.0 - likeness) * @own.squared.of_samples[at]
   })
 }
 
 // The share of the noise that's shared. It's the mix that would be expected to give the observed
 // variation, both between subjects and within them.
 internal fn Expected.likeness(self, observed: Squared) -> F64 {
-  if @own.within_subjects() <= rounding { return 0.0 }
-  shared = observed.between_subjects * @own.within_subjects()
-    - observed.within_subjects() * @own.between_subjects
-  own = observed.within_subjects() * @shared.between_subjects
-    - observed.between_subjects * @shared.within_subjects()
+  if @own.squared.within_subjects() <= rounding { return 0.0 }
+  shared = observed.between_subjects * @own.squared.within_subjects()
+    - observed.within_subjects() * @own.squared.between_subjects
+  own = observed.within_subjects() * @shared.squared.between_subjects
+    - observed.between_subjects * @shared.squared.within_subjects()
   if shared <= 0.0 { 0.0 } else if own <= 0.0 { 1.0 } else { shared / (shared + own) }
 }

@@ -96,6 +96,11 @@ fn spread_text(checked: SpreadComparison?, covariates: [Text]) -> Text {
     lines.push("The covariates' effects were taken out before spread was measured.")
   }
 
+  if spread.matched_count > 0 {
+    samples = spread.matched_count.with_noun("sample", "samples")
+    lines.push("That fit matches {samples} exactly, which had to be left out.")
+  }
+
   if spread.is_within_blocks {
     lines.push("Spread is measured and compared within each block.")
   }

@@ -58,7 +58,9 @@ internal data Dispersion {
   possible_shuffles: Int?,
   is_exact: Bool,
   is_rough: Bool,
+  is_within_blocks: Bool = false,
   has_fitted_centers: Bool = false,
+  matched_count: Size = 0,
 }
 
 // One subject's samples in one block, and their mean squared distance to their own centroid.

@@ -1,8 +1,8 @@
 // The questions that can be asked of a study.
 
-import ./adjustment { Adjustment }
-import ./block_spread { test_spread_in_blocks }
+import ./block_spread { test_spread_among }
 import ./block_variation { test_variation_in_blocks }
+import ./covariate_spread { adds_to_spread, test_spread_with_covariates }
 import ./covariate_variation { test_variation_with_covariates }
 import ./covariates { Covariate, CovariateError, columns_among }
 import ./design { Design }
@@ -13,7 +13,7 @@ import ./numbering { number }
 import ./probability { Evidence, Probability, Verdict, one_in }
 import ./regression { Regression }
 import ./shuffles { tried }
-import ./spread { fewest_subjects, test_spread }
+import ./spread { fewest_subjects }
 import ./ties { counts_ties_as_one, is_told_apart }
 import ./trials { Options, rank_observed }
 import ./variation { Obstacle, Variation, test_variation }
@@ -103,6 +103,10 @@ pub data SpreadComparison {
   possible_shuffles: Int?,
   is_exact: Bool = false,  // Whether every possible shuffle was tried.
   verdict: Verdict,
+
+  // This many samples were left out, since the covariates' fit matches them or their subjects
+  // exactly.
+  matched_count: Size = 0,
 }
 
 // A result is only called significant or not if the design and the trials could have given either.
@@ -339,19 +343,10 @@ pub fn Study.compare_spread(self, options: Options = Options {}) -> SpreadCompar
   groups = groups_for_spread(@design)
   if groups.size < 2 { return none }
   (design, samples) = @design.restricted_to(groups)
-  var squares = @distances.squares_among(samples)
-  blocks = blocks_for_spread(design)
-  columns = columns_among(@covariates, samples)
-  if not columns.is_empty()
-      and not Regression(blocks, design.labeling(), columns).directions.is_empty() {
-    squares = Adjustment(design, blocks, columns).apply(squares)
-  }
-
-  is_within_blocks = blocks.any(block => block != blocks[0])
-  dispersion = if is_within_blocks {
-    test_spread_in_blocks(squares, design, blocks, options)
+  dispersion = if adds_to_spread(@covariates, samples, design) {
+    test_spread_with_covariates(@distances, @covariates, samples, design, options)
   } else {
-    test_spread(squares, design, options)
+    test_spread_among(@distances.squares_among(samples), design, blocks_for_spread(design), options)
   }
 
   var scatters = List<Scatter>()
@@ -364,7 +359,7 @@ pub fn Study.compare_spread(self, options: Options = Options {}) -> SpreadCompar
   SpreadComparison {
     scatters: scatters.sorted_by(scatter => -scatter.mean_distance),
     left_out: @design.group_names.filter(name => scatters.all(scatter => scatter.group != name)),
-    is_within_blocks,
+    is_within_blocks: dispersion.is_within_blocks,
     is_rough: dispersion.is_rough,
     has_fitted_centers: dispersion.has_fitted_centers,
     imaginary_count: dispersion.imaginary_count,
@@ -373,6 +368,7 @@ pub fn Study.compare_spread(self, options: Options = Options {}) -> SpreadCompar
     possible_shuffles: dispersion.possible_shuffles,
     is_exact: dispersion.is_exact,
     verdict: Evidence(dispersion.p, dispersion.possible_shuffles).verdict(options.significance),
+    matched_count: dispersion.matched_count,
   }
 }
 

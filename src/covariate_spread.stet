@@ -1,0 +1,97 @@
+// Checks spread once the covariates' effects are taken out (adjustment.stet).
+//
+// A sample that the fit matches exactly is at its center whatever the data, so it would make its
+// group look tight. The check is of the other samples, as if they were the whole study.
+
+import ./adjustment { Adjustment }
+import ./block_spread { test_spread_among }
+import ./covariates { Covariate, columns_among }
+import ./design { Design }
+import ./distances { Distances }
+import ./layout { blocks_for_spread }
+import ./numbering { number }
+import ./probability { one_in }
+import ./regression { Regression }
+import ./spread { Dispersion, fewest_subjects }
+import ./trials { Options }
+
+// Whether the covariates add anything to the groups and spread's own blocks. `design` is that of
+// just these samples.
+internal fn adds_to_spread(covariates: [Covariate], samples: [Size], design: Design) -> Bool {
+  if covariates.is_empty() { return false }
+  columns = columns_among(covariates, samples)
+  not Regression(blocks_for_spread(design), design.labeling(), columns).directions.is_empty()
+}
+
+internal fn test_spread_with_covariates(
+  distances: Distances,
+  covariates: [Covariate],
+  samples: [Size],
+  design: Design,
+  options: Options,
+) -> Dispersion {
+  all_blocks = blocks_for_spread(design)
+  var kept = List<Size>.filled_by(design.size(), at => at), matched_count = 0
+
+  // Leaving samples out changes the fit, so that it may match others.
+  loop {
+    decreases kept.size
+
+    narrowed = design_of_samples(design, kept) else return nothing_to_compare(design, matched_count)
+
+    // Pairs that are no longer alike are parted, but what's left of a larger block isn't a pair.
+    own_blocks = blocks_for_spread(narrowed)
+    blocks = number(List.filled_by(kept.size, at => (all_blocks[kept[at]], own_blocks[at]))).numbers
+    originals = kept.map(at => samples[at])
+    adjustment = Adjustment(narrowed, blocks, columns_among(covariates, originals))
+    matched = Set.of(adjustment.matched().map(at => kept[at]))
+    if matched.is_empty() {
+      squares = adjustment.apply(distances.squares_among(originals))
+      dispersion = test_spread_among(squares, narrowed, blocks, options)
+      scatters =
+        design.group_names.map(name => dispersion.scatters[try narrowed.group_names.find(name)])
+      return Dispersion { ..dispersion, scatters, matched_count }
+    }
+
+    matched_count += matched.size
+    kept = in_large_groups(design, kept.filter(at => not matched.has(at)))
+  }
+}
+
+// Those of these samples whose groups have enough subjects among them.
+fn in_large_groups(design: Design, samples: [Size]) -> List<Size> {
+  var counts = List.filled(design.group_names.size, 0)
+  for subject in Set.of(samples.map(at => design.samples[at].subject)) {
+    counts[design.subject_groups[subject]] += 1
+  }
+
+  labeling = design.labeling()
+  samples.filter(at => counts[labeling[at]] >= fewest_subjects)
+}
+
+// None unless the samples are in at least two groups.
+fn design_of_samples(design: Design, samples: [Size]) -> Design? {
+  own = samples.map(at => design.samples[at])
+  groups = own.map(sample => design.group_names[design.subject_groups[sample.subject]])
+  if groups.all(group => group == groups[0]) { return none }
+  Design(
+    groups,
+    own.map(sample => "{sample.block}"),
+    own.map(sample => "{sample.subject}"),
+  ) catch _ {
+    panic("the labels are from a design")
+  }
+}
+
+fn nothing_to_compare(design: Design, matched_count: Size) -> Dispersion {
+  Dispersion {
+    scatters: List<F64?>.filled(design.group_names.size, none),
+    imaginary_count: 0,
+    f: none,
+    p: one_in(1),
+    possible_shuffles: 1,
+    is_exact: true,
+    is_rough: false,
+    matched_count,
+  }
+}
