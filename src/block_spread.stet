@@ -31,7 +31,7 @@ const made_up_noise = 1e-10
 
 // Ties are estimated from enough trials to find this many if their share is the significance, which
 // makes the estimate good to about a tenth there.
-const ties_for_estimate = 100.0
+internal const ties_for_estimate = 100.0
 
 // Scatters settle in a few dozen rounds, unless only a tiny share of the samples links two groups.
 const most_fitting_rounds = 10_000

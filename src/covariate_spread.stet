@@ -10,9 +10,10 @@ import ./design { Design }
 import ./distances { Distances }
 import ./layout { blocks_for_spread }
 import ./numbering { number }
-import ./probability { one_in }
+import ./probability { Evidence, one_in }
 import ./regression { Regression }
 import ./spread { Dispersion, fewest_subjects }
+import ./spread_reach { too_few_for_spread }
 import ./trials { Options }
 
 // Whether the covariates add anything to the groups and spread's own blocks. `design` is that of
@@ -46,8 +47,7 @@ internal fn test_spread_with_covariates(
     adjustment = Adjustment(narrowed, blocks, columns_among(covariates, originals))
     matched = Set.of(adjustment.matched().map(at => kept[at]))
     if matched.is_empty() {
-      squares = adjustment.apply(distances.squares_among(originals))
-      dispersion = test_spread_among(squares, narrowed, blocks, options)
+      dispersion = test_adjusted(distances, originals, adjustment, narrowed, blocks, options)
       scatters =
         design.group_names.map(name => dispersion.scatters[try narrowed.group_names.find(name)])
       return Dispersion { ..dispersion, scatters, matched_count }
@@ -56,6 +56,23 @@ internal fn test_spread_with_covariates(
     matched_count += matched.size
     kept = in_large_groups(design, kept.filter(at => not matched.has(at)))
   }
+}
+
+// `design` is that of just these samples.
+fn test_adjusted(
+  distances: Distances,
+  samples: [Size],
+  adjustment: Adjustment,
+  design: Design,
+  blocks: [Size],
+  options: Options,
+) -> Dispersion {
+  squares = adjustment.apply(distances.squares_among(samples))
+  found = test_spread_among(squares, design, blocks, options)
+  verdict = Evidence(found.p, found.possible_shuffles).verdict(options.significance)
+  if verdict is not :not_significant { return found }
+  possible_shuffles = too_few_for_spread(adjustment, design, blocks, options) else return found
+  Dispersion { ..found, possible_shuffles }
 }
 
 // Those of these samples whose groups have enough subjects among them.

@@ -99,7 +99,8 @@ pub data SpreadComparison {
   p: Probability,
 
   // Within blocks, shuffles that this check can't tell apart count as one. If they weren't all
-  // tried, that's only done where it leaves too few, and the count may be an estimate.
+  // tried, that's only done where it leaves too few, and the count may be an estimate. It's
+  // also lowered if the covariates seem to let no data be significant.
   possible_shuffles: Int?,
   is_exact: Bool = false,  // Whether every possible shuffle was tried.
   verdict: Verdict,

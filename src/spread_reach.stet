@@ -1,0 +1,69 @@
+// Finds out whether a check of spread with covariates could be significant at all.
+//
+// Covariates can rule that out without making any shuffles tie. If each label is shared by one
+// sample of a and one of b, those two are always equally far from their centers, so the observed F
+// is always
+// 0. With few degrees of freedom left, F can only be so large. There's no formula for all such
+//    cases,
+// so this looks for made-up data on which the check is significant.
+
+import math
+import random
+import ./adjustment { Adjustment }
+import ./block_spread { test_spread_among, ties_for_estimate }
+import ./design { Design }
+import ./distances { Squares }
+import ./probability { one_in }
+import ./trials { Options }
+
+// A first look has this many trials divided by the significance. If more than that share of all the
+// shuffles are as extreme, it misses them all with a chance of under 1 in 100,000.
+const first_look = 12.0
+
+// The search makes up this many studies, and more until they have this many samples in all. It's in
+// small ones that only rare data may be significant.
+const fewest_studies = 3
+const searched_samples = 2000
+
+// A count of shuffles that stands for the lowest probability that was found, or none if any made-up
+// data was significant. It's always too few for the significance.
+internal fn too_few_for_spread(
+  adjustment: Adjustment,
+  design: Design,
+  blocks: [Size],
+  options: Options,
+) -> Int? {
+  claim if result is some(count) { count >= 1 and 1.0 / F64(count) > options.significance }
+
+  var rng = random.new(0), lowest = one_in(1)
+  for study in 0..fewest_studies + searched_samples / design.size() {
+    wanted = (if study == 0 { first_look } else { ties_for_estimate }) / options.significance
+    trials = wanted.to_int_clamped(1, max(options.trials, Options {}.trials))
+    squares = adjustment.apply(made_up(edit rng, design, [4, 1][study % 2]))
+    found = test_spread_among(squares, design, blocks, Options { ..options, trials })
+    is_sure = study > 0 or found.is_exact or found.p.count == 1
+    if is_sure and found.p.value() <= options.significance { return none }
+    if is_sure and found.p.is_below(lowest) { lowest = found.p }
+  }
+
+  // Rounding down can't promise a lower probability than was found.
+  count = lowest.out_of / lowest.count
+  if one_in(count).value() > options.significance { count } else { none }
+}
+
+// Normal samples, whose groups have very different widths.
+fn made_up(edit rng: random.Rng, design: Design, dimensions: Size) -> Squares {
+  widths = design.group_names.map(_ => (2.0 * rng.normal()).exp())
+  points =
+    design.labeling().map(group => List.filled_by(dimensions, _ => widths[group] * rng.normal()))
+
+  // No distance is more than twice the furthest sample's from the origin.
+  largest =
+    4.0 * (points.map(point => math.dot(point, point)).max() else panic("there are samples"))
+  Squares {
+    rows: List.filled_by(points.size, b => points[..b].map(point => {
+      math.sum_of_pairs(point, points[b], (x, y) => (x - y) * (x - y)) / largest
+    })),
+    unit: 1.0,
+  }
+}
