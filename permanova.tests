@@ -153,6 +153,7 @@ test "any distances at all give a report with only real numbers" (
   subjects: Subjects,
   values: List<F64>,
   options: Options,
+  ages: List<F64>,
 ) {
   labels = labels_of(subjects)
   design_to_test = labels.design() else return
@@ -161,4 +162,10 @@ test "any distances at all give a report with only real numbers" (
   measured = Distances.between(samples, (a, b) => usable[(a * 7 + b) % usable.size])
   text = "{analyze(Study(measured, design_to_test), options)}"
   expect not text.contains("NaN") and not text.contains("Infinity")
+
+  // So do any covariates at all.
+  finite = ages.filter(age => age.is_finite()) + [1.0]
+  age = Covariate.numeric("age", samples.map(at => finite[at % finite.size]))
+  held = "{analyze(Study(measured, design_to_test).with_covariates([age]), options)}"
+  expect not held.contains("NaN") and not held.contains("Infinity")
 }

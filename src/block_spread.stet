@@ -81,7 +81,7 @@ fn test_spread_in_blocks(
   (p, possible_shuffles) = if between_freedom == 0 {
     (one_in(1), some(1))
   } else {
-    share = max(tie_share, Rounding(matrix).share_of_score)
+    share = max(tie_share, Rounding(matrix, squares.error).share_of_score)
     ranking = rank_observed(design, options, Tolerance { share }, batch => {
       measure(matrix, layout, stays, batch).map(radii => radii.sums(layout).unexplained())
     })

@@ -84,10 +84,14 @@ internal fn Expected.of_samples(self, likeness: F64) -> List<F64> {
 // The share of the noise that's shared. It's the mix that would be expected to give the observed
 // variation, both between subjects and within them.
 internal fn Expected.likeness(self, observed: Squared) -> F64 {
-  if @own.squared.within_subjects() <= rounding { return 0.0 }
-  shared = observed.between_subjects * @own.squared.within_subjects()
-    - observed.within_subjects() * @own.squared.between_subjects
-  own = observed.within_subjects() * @shared.squared.between_subjects
-    - observed.between_subjects * @shared.squared.within_subjects()
+  // Any mix would do if each subject has one sample, or if there's one degree of freedom.
+  if lean(@shared.squared, @own.squared) <= rounding { return 0.0 }
+  shared = lean(observed, @own.squared)
+  own = lean(@shared.squared, observed)
   if shared <= 0.0 { 0.0 } else if own <= 0.0 { 1.0 } else { shared / (shared + own) }
+}
+
+// This is above 0 if more of the one's variation than of the other's is between subjects.
+fn lean(one: Squared, other: Squared) -> F64 {
+  one.between_subjects * other.within_subjects() - one.within_subjects() * other.between_subjects
 }

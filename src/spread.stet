@@ -32,6 +32,10 @@ internal const moving_noise = 1e-14
 // far smaller.
 const error_growth = 1000.0
 
+// A covariate's effect is often hundreds of scatters, where allowing for that much would change p
+// more than rounding does. This covers all but the rare radius that's tiny without being 0.
+const adjusted_error_growth = 1.0
+
 // Allowing for more than these shares of a typical squared distance and of a score would make too
 // many ties that aren't real.
 const most_in_square = 1e-6
@@ -41,12 +45,14 @@ const most_in_score = 3e-5
 // apart they were for their scatter.
 internal data Rounding { in_square: F64, share_of_score: F64 }
 
-internal fn Rounding.new(matrix: [List<F64>]) -> Rounding {
+// `error` is that of the squares that the matrix came from, which is 0 unless they were adjusted.
+internal fn Rounding.new(matrix: [List<F64>], error: F64) -> Rounding {
+  growth = if error > 0.0 { adjusted_error_growth } else { error_growth }
   total = math.sum_of(matrix, row => math.sum_of(row, square => square.abs()))
   typical = total / F64(matrix.size).powi(2)
   Rounding {
-    in_square: min(moving_noise, most_in_square * typical),
-    share_of_score: min(error_growth * moving_noise / typical, most_in_score),
+    in_square: max(min(moving_noise, most_in_square * typical), error),
+    share_of_score: min(growth * moving_noise / typical, most_in_score),
   }
 }
 
@@ -99,13 +105,12 @@ internal fn test_spread(squares: Squares, design: Design, options: Options) -> D
   sizes = design.group_sizes().map(size => F64(size))
   stays = stays_of(squares, design, List<Size>.filled(design.size(), 0))
   matrix = centered(squares, design.labeling(), sizes)
-  rounding = Rounding(matrix)
-  error = max(rounding.in_square, squares.error)
+  rounding = Rounding(matrix, squares.error)
   (observed, p) = run_trials(
     matrix,
     design,
     options,
-    trial => analyze(trial, sizes, stays, error).sums.unexplained(),
+    trial => analyze(trial, sizes, stays, rounding.in_square).sums.unexplained(),
     rounding.share_of_score,
   )
 

@@ -1,4 +1,4 @@
-// Rules 9 to 11: what can be changed without changing a study's results. These don't look at how
+// Rules 8 to 11: what can be changed without changing a study's results. These don't look at how
 // the covariates are fitted.
 import random
 import /src/covariate_model { indicators }
@@ -9,7 +9,8 @@ import /src/helpers { Point, cloud, euclidean }
 import /src/study { Study }
 import /src/trials { Options }
 
-const options = Options { trials: 40 }
+// At so lenient a level, more of these small designs are decided, and sooner.
+const options = Options { trials: 40, significance: 0.5 }
 
 fn study_of(all: [Observation], points: [Point], covariates: [Covariate]) -> Study {
   Study(Distances.between(points, euclidean), design_for(all)).with_covariates(covariates)
@@ -59,6 +60,29 @@ fn expect_same_groups(one: Study, other: Study) {
   }
 }
 
+// `plain` is the first study without its covariates.
+fn expect_same_spread(one: Study, other: Study, plain: Study) {
+  found = other.compare_spread(options)
+  before = one.compare_spread(options) else {
+    expect found is none
+    return
+  }
+
+  after = found else panic("the groups are as large")
+
+  // Covariates that add nothing leave the plain check, whose wider allowance for ties can change p.
+  if plain.compare_spread(options) != before {
+    expect after.p == before.p and after.verdict == before.verdict
+  }
+
+  expect is_same(after.f, before.f)
+  expect after.left_out == before.left_out and after.matched_count == before.matched_count
+  expect after.imaginary_count == 0
+  for at, scatter in before.scatters {
+    expect is_same(after.scatters[at].mean_distance, scatter.mean_distance)
+  }
+}
+
 test "an effect in proportion to the covariates changes no test" (seed: Int) {
   var rng = random.new(seed)
   all = drawn_any(edit rng)
@@ -67,6 +91,7 @@ test "an effect in proportion to the covariates changes no test" (seed: Int) {
   before = study_of(all, points, drawn.covariates)
   after = study_of(all, with_effects(edit rng, points, drawn.columns, 10.0), drawn.covariates)
   expect_same_groups(before, after)
+  expect_same_spread(before, after, study_of(all, points, []))
 }
 
 test "nor does a covariate's unit or zero, or giving labels as columns of numbers" (
@@ -83,7 +108,34 @@ test "nor does a covariate's unit or zero, or giving labels as columns of number
     Covariate.numeric("{at}", drawn.columns[at].map(value => unit * (value + F64(zero))))
   })
 
-  expect_same_groups(study_of(all, points, drawn.covariates), study_of(all, points, changed))
+  (before, after) = (study_of(all, points, drawn.covariates), study_of(all, points, changed))
+  expect_same_groups(before, after)
+  expect_same_spread(before, after, study_of(all, points, []))
+}
+
+fn expect_groups_can_move(seed: Int) {
+  var rng = random.new(seed)
+  all = drawn_any(edit rng)
+  drawn = drawn_covariates(edit rng, all)
+  points = drawn_points(edit rng, all.size)
+  moved = with_effects(edit rng, points, indicators(all.map(one => one.group)), 100.0)
+  expect_same_spread(
+    study_of(all, points, drawn.covariates),
+    study_of(all, moved, drawn.covariates),
+    study_of(all, points, []),
+  )
+}
+
+test "moving whole groups doesn't change the check of spread" (seed: Int) {
+  expect_groups_can_move(seed)
+}
+
+test "too wide an allowance for rounding once made a tie here" {
+  expect_groups_can_move(2_258_632_712)
+}
+
+test "rounding once decided how alike a subject's samples are here" {
+  expect_groups_can_move(2_686_976)
 }
 
 test "moving whole blocks changes neither the overall test nor a pair" (seed: Int) {
