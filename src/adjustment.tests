@@ -1,7 +1,13 @@
 import random
 import ./covariate_cases { deeper_b, depth, depth_in_other_ways }
-import ./covariates { Covariate }
+import ./adjustment_model { plain_adjusted_ways }
+import ./covariate_model { square_of }
+import ./covariates { Covariate, columns_among }
 import ./distances { Distances }
+import ./drawn {
+  Geometry, Observation, design_for, drawn_covariates, drawn_distances, drawn_observations,
+}
+import ./layout { blocks_for_spread }
 import ./helpers { Site, cloud, euclidean, on_line, spread_of }
 import ./study { SpreadComparison, Study }
 import ./trials { Options }
@@ -83,4 +89,32 @@ test "so it does with one subject in each block" {
 test "an effect that differs from site to site doesn't spoil the slopes" {
   sites = List.filled(4, Site { center: 0.0, counts: [4, 4] })
   expect has_true_scatters(wide_ranging(sites, 1, 0.0, apart: each(0.0, 50.0)))
+}
+
+test "it agrees with the plain version, for any subjects, blocks and distances" (
+  seed: Int,
+  geometry: Geometry,
+  has_blocks: Bool,
+) {
+  var rng = random.new(seed)
+  all = drawn_observations(edit rng, 20)
+    .map(one => Observation { ..one, block: if has_blocks { one.block } else { 0 } })
+  drawn = drawn_covariates(edit rng, all)
+  distances = drawn_distances(edit rng, all.size, geometry)
+  design = design_for(all)
+  samples = List<Size>.filled_by(all.size, at => at)
+  adjustment =
+    Adjustment(design, blocks_for_spread(design), columns_among(drawn.covariates, samples))
+
+  plain = plain_adjusted_ways(all, drawn.columns, distances)
+  expect adjustment.matched().is_empty() == (plain is not none)
+  ways = plain else return
+  squares = adjustment.apply(distances.squares_among(samples))
+  for a in samples {
+    for b in 0..a {
+      expected =
+        square_of(samples.map(at => ways[a][at] - ways[b][at]), distances) / squares.unit.powi(2)
+      expect (squares.get(a, b) - expected).abs() <= 1e-6 * max(1.0, expected.abs())
+    }
+  }
 }

@@ -40,7 +40,7 @@ fn samples_where(size: Size, is_wanted: fn(Size) -> Bool) -> List<Size> {
 }
 
 // The block that each sample is measured in. Pairs of one kind share one, and so do lone subjects.
-fn measuring_blocks(all: [Observation]) -> List<Size> {
+pub fn measuring_blocks(all: [Observation]) -> List<Size> {
   kinds = all.map(one => {
     inside = all.filter(other => other.block == one.block)
     subjects = Set.of(inside.map(other => other.subject)).size
