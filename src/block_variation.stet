@@ -83,7 +83,7 @@ internal fn test_variation_in_blocks(
 }
 
 // How far rounding may have moved the groups' part.
-fn rounding_in(part: F64, inside: F64, squares: Squares) -> F64 {
+internal fn rounding_in(part: F64, inside: F64, squares: Squares) -> F64 {
   // The errors in the distances between blocks mostly cancel, unless the groups explain a lot.
   // Adding up also loses a little for each sample.
   size = F64(squares.rows.size)

@@ -5,7 +5,7 @@
 // the covariates, so each trial has weights of its own.
 
 import math
-import ./block_variation { groups_parts, least_inside, most_rounding, strips_of }
+import ./block_variation { groups_parts, least_inside, most_rounding, rounding_in, strips_of }
 import ./covariate_ties { shuffles_with_other_fits }
 import ./design { Design }
 import ./distances { Squares }
@@ -16,8 +16,8 @@ import ./trials { Options, Tolerance, rank_observed }
 import ./two_way { add_scaled }
 import ./variation { Obstacle, Variation }
 
-// A sum of squares may be out by this share of all the variation, including what's been taken out.
-const rounding_share = 1e-14
+// Less than this share of all the variation, including what's been taken out, is only rounding.
+const noise_share = 1e-14
 
 // A covariate can't be told from the groups if they leave less than this share of its length.
 const least_apart = 1e-5
@@ -49,13 +49,20 @@ internal fn test_variation_with_covariates(
   left = math.sum_of(rows, row => row[row.size - 1])
   products = strips_of(rows)
   inside = variation_inside(squares, blocks)
-  noise = rounding_share * squares.variation()
+  noise = noise_share * squares.variation()
   is_flat = inside < least_inside or left.abs() <= noise
 
   of_blocks = full.two_way.product_weights()
   weights = Weights(of_blocks, held, labeling)
   part = groups_parts(products, [weights.rows[..]], [labeling])[0]
-  rounding = min(noise * weights.error_growth.sqrt(), most_rounding * left.abs())
+  rounding = if is_flat {
+    0.0
+  } else {
+    min(
+      rounding_in(part, left.abs(), squares) * weights.error_growth.sqrt(),
+      most_rounding * left.abs(),
+    )
+  }
 
   // Distances that aren't Euclidean can leave less than nothing, which has no shares.
   has_shares = not is_flat and left > 0.0

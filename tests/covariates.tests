@@ -5,7 +5,7 @@ import /src/covariate_model { indicators }
 import /src/covariates { Covariate }
 import /src/distances { Distances }
 import /src/drawn { Observation, design_for, drawn_any, drawn_covariates }
-import /src/helpers { Point, cloud, euclidean }
+import /src/helpers { Point, cloud, euclidean, spread_of }
 import /src/study { Study }
 import /src/trials { Options }
 
@@ -175,4 +175,32 @@ test "nor does a constant, a copy, or a covariate that's fixed within each block
     after.compare(options).explained_by_covariates,
     before.compare(options).explained_by_covariates,
   )
+}
+
+// b lies deeper, and each sample is `slope` times its depth plus noise of about 1, which is normal
+// or else one of three values.
+fn steep(slope: F64, seed: Int, has_ties: Bool, effect: F64) -> Study {
+  var rng = random.new(seed)
+  all = List.filled_by(100, at => Observation { group: at % 2, block: 0, subject: at })
+  depths = all.map(one => F64(one.group) + if has_ties { F64(rng.below(3)) } else { rng.normal() })
+  points = List<Point>.filled_by(100, at => {
+    noise = if has_ties { 1.2 * F64(rng.below(3)) } else { rng.normal() }
+    [slope * depths[at] + effect * F64(at % 2) + noise]
+  })
+
+  study_of(all, points, [Covariate.numeric("depth", depths)])
+}
+
+test "rounding matters no sooner than README.md says" {
+  (seed, has_ties) = (each(1, 2), each(true, false))
+  asked = Options { trials: 500 }
+  flat = steep(0.0, seed, has_ties, 0.0)
+  (before, after) = (flat.compare(asked), steep(1e4, seed, has_ties, 0.0).compare(asked))
+  expect (after.explained - before.explained).abs() < 1e-7 and after.p == before.p
+  expect steep(1e6, seed, has_ties, 1.5).compare(asked).verdict == :significant
+
+  spread = spread_of(flat, asked).p
+  expect (spread_of(steep(100.0, seed, has_ties, 0.0), asked).p.count - spread.count).abs() <= 1
+  expect (spread_of(steep(1e3, seed, has_ties, 0.0), asked).p.value() - spread.value()).abs()
+    < 0.005
 }
