@@ -50,6 +50,7 @@ pub fn analyze(study: Study, options: Options = Options {}) -> Report {
   claim identical(result.overall, study.compare(options))
   claim identical(result.pairs, study.compare_pairs(options))
   claim identical(result.spread, study.compare_spread(options))
+  claim result.covariates == study.covariate_names()
 
   Report {
     significance: options.significance,

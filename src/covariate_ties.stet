@@ -15,6 +15,12 @@ import ./trials { Options }
 const least_sum = 1e-6
 const measurements = 3
 
+// None stands for more than an Int holds.
+internal spec fn is_at_most(count: Int?, of_design: Int?) -> Bool {
+  most = of_design else return true
+  count is some(own) and own <= most
+}
+
 // The design's possible shuffles, divided by the number that always tie with the observed one.
 // `full` fits the blocks, the observed groups and the covariates. `keeps_freedom` says whether a
 // labeling's groups can be told from the covariates.
@@ -28,6 +34,8 @@ internal fn shuffles_with_other_fits(
   level: F64,
   keeps_freedom: fn([Size]) -> Bool,
 ) -> Int? {
+  claim is_at_most(result, design.possible_shuffles())
+
   possible = design.possible_shuffles()
   draws = max(options.trials, Options {}.trials)
   is_exact = possible is some(all) and all <= draws

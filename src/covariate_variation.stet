@@ -6,12 +6,13 @@
 
 import math
 import ./block_variation { groups_parts, least_inside, most_rounding, rounding_in, strips_of }
-import ./covariate_ties { shuffles_with_other_fits }
+import ./covariate_ties { is_at_most, shuffles_with_other_fits }
 import ./design { Design }
 import ./distances { Squares }
 import ./probability { one_in }
 import ./regression { Column, Regression }
 import ./residuals { move_both_ways }
+import ./shuffles { tried }
 import ./trials { Options, Tolerance, rank_observed }
 import ./two_way { add_scaled }
 import ./variation { Obstacle, Variation }
@@ -38,6 +39,13 @@ internal fn test_variation_with_covariates(
   options: Options,
   level: F64,
 ) -> Variation {
+  claim if result.obstacle is none {
+    result.p.out_of == tried(design.possible_shuffles(), options.trials)
+      and is_at_most(result.possible_shuffles, design.possible_shuffles())
+  } else {
+    result.p == one_in(1) and result.possible_shuffles == 1 and result.pseudo_f is none
+  }
+
   blocks = held.cells.map(cell => cell.block)
   labeling = design.labeling()
   full = Regression(blocks, labeling, held.directions.map(direction => Column {

@@ -36,8 +36,17 @@ CovariateError is Shown {
   }
 }
 
+internal spec fn Covariate.is_usable(self, size: Int) -> Bool {
+  match @values {
+    :numbers(numbers) => numbers.size == size and every value in numbers { value.is_finite() }
+    :labels(labels) => labels.size == size
+  }
+}
+
 // Why a study of this many samples can't have this covariate after the earlier ones, if it can't.
 internal fn Covariate.refusal(self, earlier: [Covariate], size: Size) -> CovariateError? {
+  claim (result is none) == (@is_usable(size) and every other in earlier { other.name != @name })
+
   if earlier.any(other => other.name == @name) { return :name_already_used(@name) }
   match @values {
     :numbers(numbers) if numbers.size != size => :wrong_length(@name)

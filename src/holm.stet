@@ -3,7 +3,7 @@
 
 part proofs/holm
 
-import ./probability { Evidence, Probability, one_in }
+import ./probability { Evidence, Probability, certain_is_one, one_in }
 
 spec fn at_most(a: Probability, b: Probability) -> Bool { a.count * b.out_of <= b.count * a.out_of }
 
@@ -58,6 +58,13 @@ internal fn adjust_evidence(tests: [Evidence]) -> List<Evidence> {
     tests.map(evidence => evidence.observed),
   )
 
+  // A test that has only one possible shuffle is out of reach, whatever the others have.
+  claim every at, evidence in tests {
+    if evidence.lowest_for_design == one_in(1) {
+      result[at].lowest_for_design is some(lowest) and lowest.value() == 1.0
+    }
+  }
+
   spec for_trials = adjust(tests.map(evidence => evidence.lowest_for_trials))
   spec for_design =
     adjust(tests.map(evidence => evidence.lowest_for_design else one_in(Int.max_value())))
@@ -71,6 +78,12 @@ internal fn adjust_evidence(tests: [Evidence]) -> List<Evidence> {
   lowest_for_trials = adjust(tests.map(evidence => evidence.lowest_for_trials))
   lowest_for_design =
     adjust(tests.map(evidence => evidence.lowest_for_design else one_in(Int.max_value())))
+  prove every at, lowest in lowest_for_design {
+    if tests[at].lowest_for_design == one_in(1) { lowest.value() == 1.0 }
+  } by {
+    certain_is_one(lowest)
+  }
+
   List.filled_by(tests.size, at => Evidence {
     observed: observed[at],
     lowest_for_trials: lowest_for_trials[at],

@@ -13,6 +13,10 @@ pub fn Probability.value(self) -> F64 {
   F64(@count) / F64(@out_of)
 }
 
+internal proof fn certain_is_one(p: Probability) {
+  claim if p.count == p.out_of { p.value() == 1.0 }
+}
+
 internal fn Probability.is_below(self, other: Probability) -> Bool {
   claim result == (@count * other.out_of < other.count * @out_of)
 

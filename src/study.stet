@@ -3,6 +3,7 @@
 import ./block_spread { test_spread_among }
 import ./block_variation { test_variation_in_blocks }
 import ./covariate_spread { adds_to_spread, test_spread_with_covariates }
+import ./covariate_ties { is_at_most }
 import ./covariate_variation { test_variation_with_covariates }
 import ./covariates { Covariate, CovariateError, columns_among }
 import ./design { Design }
@@ -146,25 +147,41 @@ spec fn fair_pair_verdict(
   }
 }
 
-spec fn is_test_of(pair: PairComparison, design: Design, options: Options) -> Bool {
+spec fn is_test_of(
+  pair: PairComparison,
+  design: Design,
+  options: Options,
+  has_covariates: Bool,
+) -> Bool {
   design.group_names == [pair.first, pair.second]
-    and is_tested_on(pair.unadjusted_p, pair.possible_shuffles, design, options)
+    and is_tested_on(
+      pair.unadjusted_p, pair.possible_shuffles, pair.obstacle, design, options, has_covariates,
+    )
 }
 
-// The trials are the design's shuffles. So is their count, except for ties within blocks.
+// The trials are the design's shuffles. So is their count, except for ties within blocks or with
+// covariates. Only covariates can be an obstacle to trying them.
 spec fn is_tested_on(
   p: Probability,
   possible_shuffles: Int?,
+  obstacle: Obstacle?,
   design: Design,
   options: Options,
+  has_covariates: Bool,
 ) -> Bool {
-  is_ranked(p, design, options)
-    and p.out_of == tried(design.possible_shuffles(), options.trials)
-    and if design.has_blocks() {
-      is_told_apart(possible_shuffles, design, options)
-    } else {
-      possible_shuffles == design.possible_shuffles()
-    }
+  if obstacle is not none {
+    has_covariates and p == one_in(1) and possible_shuffles == 1
+  } else {
+    is_ranked(p, design, options)
+      and p.out_of == tried(design.possible_shuffles(), options.trials)
+      and if has_covariates {
+        is_at_most(possible_shuffles, design.possible_shuffles())
+      } else if design.has_blocks() {
+        is_told_apart(possible_shuffles, design, options)
+      } else {
+        possible_shuffles == design.possible_shuffles()
+      }
+  }
 }
 
 // The probability came from ranking the observed labeling among this design's shuffles.
@@ -198,8 +215,24 @@ pub fn Study.new(take distances: Distances, take design: Design) -> Study fails 
 // The study with these covariates held equal, as well as any that it already has. Each has to list
 // the samples in the same order as the design.
 pub fn Study.with_covariates(take self, covariates: [Covariate]) -> Study fails CovariateError {
+  // They're only refused for the reasons that CovariateError lists, and otherwise all are kept.
+  spec wanted = old @covariates + covariates
+  spec earlier = (old @covariates).size
+  claim succeeds == every at in earlier..wanted.size {
+    wanted[at].is_usable(old @design.size())
+      and every before in 0..at { wanted[before].name != wanted[at].name }
+  }
+
+  claim if succeeds {
+    identical(result.covariates, wanted)
+      and identical(result.design, old @design)
+      and identical(result.distances, old @distances)
+  }
+
   var all = take @covariates
-  for covariate in covariates {
+  for done, covariate in covariates {
+    invariant identical(all, wanted[..earlier + done])
+
     if covariate.refusal(all, @design.size()) is some(reason) { fail reason }
     all.push(covariate)
   }
@@ -207,13 +240,27 @@ pub fn Study.with_covariates(take self, covariates: [Covariate]) -> Study fails 
   Study { distances: @distances, design: @design, covariates: all }
 }
 
+fn Study.has_covariates(self) -> Bool { not @covariates.is_empty() }
+
 pub fn Study.covariate_names(self) -> List<Text> { @covariates.map(covariate => covariate.name) }
 
 // Tests whether any of the groups differ. With blocks, they're compared inside the blocks, and any
 // covariates are held equal.
 pub fn Study.compare(self, options: Options = Options {}) -> Comparison {
-  claim is_tested_on(result.p, result.possible_shuffles, @design, options)
+  claim is_tested_on(
+    result.p,
+    result.possible_shuffles,
+    result.obstacle,
+    @design,
+    options,
+    @has_covariates(),
+  )
   claim result.verdict == fair_verdict(result.p, result.possible_shuffles, options.significance)
+
+  // Groups that can't be told from the covariates are called neither different nor alike.
+  claim if result.obstacle is not none {
+    result.verdict is :too_few_shuffles and result.pseudo_f is none
+  }
 
   samples = List<Size>.filled_by(@design.size(), sample => sample)
   variation = @test_among(samples, @design, options, options.significance)
@@ -238,7 +285,7 @@ pub fn Study.compare_pairs(self, options: Options = Options {}) -> List<PairComp
   claim result.size == pairs.size
   claim every at, (first, second) in pairs {
     if @design.restricted_to([first, second]) returns (narrowed, _) {
-      is_test_of(result[at], narrowed, options)
+      is_test_of(result[at], narrowed, options, @has_covariates())
     }
   }
 
@@ -249,6 +296,10 @@ pub fn Study.compare_pairs(self, options: Options = Options {}) -> List<PairComp
   claim every pair in result { not pair.adjusted_p.is_below(pair.unadjusted_p) }
   claim every pair in result {
     if pair.verdict is :significant { pair.adjusted_p.value() <= options.significance }
+  }
+
+  claim every pair in result {
+    if pair.obstacle is not none { pair.verdict is :too_few_shuffles }
   }
 
   // A pair is only called significant or not if it would be significant with every pair at its
@@ -267,8 +318,19 @@ pub fn Study.compare_pairs(self, options: Options = Options {}) -> List<PairComp
     invariant every at, (one, other, variation) in tested {
       (one, other) == pairs[at]
         and if @design.restricted_to([one, other]) returns (narrowed, _) {
-          is_tested_on(variation.p, variation.possible_shuffles, narrowed, options)
+          is_tested_on(
+            variation.p,
+            variation.possible_shuffles,
+            variation.obstacle,
+            narrowed,
+            options,
+            @has_covariates(),
+          )
         }
+    }
+
+    invariant every (_, _, variation) in tested {
+      if variation.obstacle is not none { variation.possible_shuffles == 1 }
     }
 
     (design, samples) = @design.restricted_to([first, second])
@@ -309,7 +371,7 @@ fn Study.test_among(
   level: F64,
 ) -> Variation {
   squares = @distances.squares_among(samples)
-  if not @covariates.is_empty() {
+  if @has_covariates() {
     blocks = number(design.samples.map(sample => sample.block)).numbers
     held = Regression.in_blocks(blocks, columns_among(@covariates, samples))
     if not held.directions.is_empty() {
@@ -333,10 +395,12 @@ pub fn Study.compare_spread(self, options: Options = Options {}) -> SpreadCompar
     spread.verdict == fair_verdict(spread.p, spread.possible_shuffles, options.significance)
   }
 
-  // The shuffles are those of the groups that are large enough.
+  // The shuffles are those of the groups that are large enough. Covariates may leave samples out.
   spec large = groups_for_spread(@design)
   claim (result is none) == (large.size < 2)
-  claim if result is some(spread) and @design.restricted_to(large) returns (narrowed, _) {
+  claim if not @has_covariates()
+      and result is some(spread)
+      and @design.restricted_to(large) returns (narrowed, _) {
     has_shuffles_of(spread, narrowed, options)
       and (is_ranked(spread.p, narrowed, options) or spread.p.out_of == 1)
   }
