@@ -5,6 +5,8 @@
   Euclidean can make the covariates explain more than 100%. A share of what's left would then have the
   wrong sign, so it's given as 0, with no pseudo-F. `p` still counts the trials whose groups' part is
   as large, so that a real difference isn't hidden.
+- **Should spread be marked as rough when covariates use up much of a group?** It isn't, as that goes
+  by subjects alone. Six wide-ranging covariates on groups of ten give 14% false alarms.
 
 ## Rules that must always hold
 1. A shuffle never changes how many samples a group has, overall or in any block.
@@ -52,6 +54,23 @@
   10^-200 of the largest squared distance.
 - Where the overall test's ties put a tiny significance out of reach, but leave more shuffles than
   both 10,000 and your trials, you're told that the trials are too few.
+- With covariates, the overall test and the pairs allow for ties as they do within blocks, going by
+  what the covariates leave. That counts as nothing if it's under 10^-14 of all the variation. Spread's
+  allowance grows a thousand times more slowly than without them, and a sample that's within 10^-7 of
+  the largest distance from its center is at it.
+- A covariate adds nothing if the blocks and the earlier ones leave no more of it than rounding could,
+  or under one part in 10^9. It can't be told from the groups if they then leave under one part in
+  10^5 of what remains. Covariates that add nothing to a test leave it just as it is without them.
+- A test that has an obstacle still gives its `explained`, and a pair that has one still counts toward
+  the adjustment of the others.
+- The count of shuffles with covariates is rounded down. For spread it's only lowered for them if the
+  result would otherwise be "not significant", and it's then 1 over the lowest p of the made-up data.
+- Spread fits covariates on just the groups that it checks. A lone subject in a block is measured with
+  slopes from one effect for each block and each group. The others' slopes are fitted inside each group
+  in each block, so that rule 7 still holds.
+- The stretch for what covariates use up allows for how alike a subject's samples are. That's
+  estimated once for the whole study.
+- Where spread leaves out one of a pair, its partner is no longer measured with the other pairs.
 - An error of up to a millionth of the largest distance is taken for rounding. A matrix is then read
   from above its diagonal, and a slightly negative distance is 0.
 - A subject whose samples are in two groups is refused. One whose samples are in several blocks is

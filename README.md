@@ -3,6 +3,7 @@ A Stet package that tests whether labeled groups really differ, using only the d
 samples. It compares the distances within and between groups, and then repeats that with the labels
 shuffled in ways that your study's design allows. It reports the share of variation that the labels
 explain, how unusual that is, which pairs of groups differ, and whether one is just more scattered.
+It can hold covariates such as depth or batch equal while it does.
 
 Add it to your program with `stet add PATH/TO/THIS/FOLDER lab/permanova`.
 
@@ -73,6 +74,9 @@ statistic of your own, loop over `Shuffles(design, trials, seed)`, which gives e
   subjects: 500 groups of two take a second and a half, and not half a second. If a group has just
   one subject in some block, the check of spread can take three times as long, and far longer with
   hundreds of groups: half a minute for 300 groups at three sites.
+- With five numeric covariates, a report on 1,000 or 10,000 samples in three groups takes about 1.4
+  times as long, and the second takes 2.3 GB. Each label counts as one more covariate, and 200 take
+  six times as long. With 500 groups of two, five covariates take about five seconds.
 
 ## The overall test and the pairs with blocks
 With two or more blocks, groups are compared inside them, so where a block is doesn't count. The
@@ -157,11 +161,112 @@ a sample is one normal measurement with a standard deviation of 1, and sites are
 As the last three rows show, the check is too eager when each group is compared on only five or six
 subjects, and those results are marked as rough.
 
+## Covariates
+If the groups also differ in depth, age or batch, give the study those as covariates. Each has a
+name, and a number or a label for every sample. They work with any design and distances, and may
+vary within a subject.
+
+```stet
+import lab/permanova { Covariate, Design, Distances, Study }
+
+fn main() {
+  sizes = [11.0, 19.0, 30.0, 40.0, 49.0, 61.0, 11.0, 19.0, 30.0, 40.0, 49.0, 61.0]
+  reefs: List<Text> = ["a", "a", "a", "a", "a", "a", "b", "b", "b", "b", "b", "b"]
+  depths = [1.0, 2.0, 3.0, 4.0, 5.0, 6.0, 4.0, 5.0, 6.0, 7.0, 8.0, 9.0]
+  divers: List<Text> = ["x", "y", "x", "y", "x", "y", "x", "y", "x", "y", "x", "y"]
+
+  study = Study(Distances.between(sizes, (a, b) => (a - b).abs()), Design(reefs))
+    .with_covariates([Covariate.numeric("depth", depths), Covariate.labeled("diver", divers)])
+  Console.print("{permanova.analyze(study)}")
+}
+```
+The reefs have the same sizes, but b's are small for their depth. The report begins:
+```text
+Difference between groups, at the 0.05 level: significant
+The covariates (depth, diver) explain 58.0% of the variation.
+The labels explain 99.5% of the variation that the covariates leave.
+pseudo-F = 1464.41, p = 0.0022 (1 of 462, from every possible shuffle)
+```
+A covariate of the wrong length, with a number that isn't finite, or with a name that's already used
+is refused with a `CovariateError` that names it.
+
+- **Where covariates go with the groups, the significance is only held approximately.** Shuffles move
+  only the groups, and each sample keeps its covariates, so a shuffle doesn't keep that link.
+- **A curved effect stays in,** and can pass for a difference between the groups, unless you add
+  another covariate for it, such as the square.
+- **Rounding doesn't matter until the covariates' effect is about 1,000 scatters,** where a scatter
+  is a sample's typical distance from its fitted place. There it can move a large p of spread by a few
+  thousandths, and at 10,000 scatters by a few hundredths. The overall test and the pairs only start
+  to move at about 100,000. At a million, a plain difference between groups is still found, but spread and a p
+  that isn't small can't be trusted, and by ten million nothing can. With covariates, these figures
+  are also for the distances between blocks, and for spread, between groups. They're for double
+  precision, so divide them by about 20,000 for single.
+
+### The overall test and the pairs
+An effect for each block, a slope for each number and an effect for each label are fitted by least
+squares. Each pair is fitted on its own samples.
+
+- **`explained`** is how much less is left over when the groups are fitted too, as a share of what
+  the blocks and covariates leave. It's 0 if they leave nothing, or less than nothing, as distances
+  that aren't Euclidean can. A share above 1 is given as it is, with no pseudo-F.
+- **`explained_by_covariates`,** in the overall result, is the share of the variation inside the
+  blocks that the covariates explain together, before the groups are fitted. It has no p.
+- **`pseudo_f`** has degrees of freedom that allow for the covariates. One that adds nothing, such as
+  a constant, a copy or one that's fixed within each block, changes none of these numbers.
+- **`p`** counts the trials in which the groups explain at least as much, each fitted anew.
+- **`obstacle`** is `confounded` if the covariates take any of the groups' degrees of freedom, as when
+  a group has a batch to itself. Otherwise it's `no_freedom_left` if none are left over. Such a test is
+  undecided: `p` and `possible_shuffles` are 1, there's no pseudo-F, and the verdict is
+  `too_few_shuffles`. The report gives the reason, and other pairs are still tested.
+- **`possible_shuffles`** is the design's, divided by the number that always tie with your labeling.
+  They're counted if the design has no more shuffles than your trials, or than 10,000. Otherwise
+  they're estimated from that many, and the count is only lowered if that leaves too few.
+
+### Spread
+The covariates' effects are taken out, and then spread is checked as it is without them.
+
+- **The slopes** are fitted along with the groups and spread's own blocks, so where a group sits still
+  doesn't count. A group with two or more subjects in a block is fitted its own centroid there.
+- **Each sample's offset** from its center is stretched to make up for what the fit uses up, so a
+  group whose covariates range widely doesn't look tight.
+- **A sample or subject that the fit matches exactly,** such as the only one with some label, is left
+  out, and `matched_count` says how many samples were. The rest are shuffled among themselves. A group
+  that then has fewer than three subjects is left out too. Unless two remain, the check is undecided.
+- **Covariates can rule out a significant result,** as when each label has just one sample from each
+  group. So before it calls the groups alike, the check looks for made-up data on which it would be
+  significant. If it finds none, the verdict is `too_few_shuffles`.
+
+### False alarms
+These are at the 0.05 level, in 1,000 simulated studies each, from test/covariate_alarms.stet. Unless
+a row says otherwise, a and b have 15 samples of four measurements. Each is twice the depth, plus
+standard normal noise, and depth is normal with a standard deviation of 1. A small study has 10
+subjects in each group, 30 measurements, and three covariates with a standard deviation of 5 in a.
+
+| Test | Study | False alarms |
+|-|-|-:|
+| Overall | b is 1.5 deeper | 5.8% |
+| | b is 5 deeper | 6.9% |
+| | b is 1.5 deeper, and each subject is measured three times | 3.3% |
+| | Small | 4.6% |
+| | b is 1.5 deeper, a ranges twice as widely, and a curve is left in | 17.0% |
+| Spread | b is 1.5 deeper | 4.9% |
+| | Depth ranges three times as widely in a | 4.7% |
+| | Small | 9.4% |
+| | Small, and each subject is measured three times | 6.9% |
+| | Small, at five sites | 9.3% |
+| | Small, with six covariates | 13.8% |
+
+So spread is too eager when the covariates use up much of a small group, and `is_rough` doesn't say
+so. The overall test finds 0.8 added to each of b's measurements in 942 of 1,000 studies. Spread finds
+that b's noise is doubled in 992, though depth ranges three times as widely in a.
+
 ## What's proved
 These hold for every call that returns.
 - **Designs.** Labels are refused exactly when `DesignError` has a reason to. A design has the
   groups, blocks and subjects that you labeled. One that's narrowed to some groups has all their
   samples and no others, with their groups, blocks and subjects.
+- **Covariates** are refused exactly when `CovariateError` has a reason to. Otherwise the study has
+  them all, and the same design and distances.
 - **Shuffles.** Each keeps every group's size in every block, and splits no subject. The first is
   the observed labeling.
 - **The count of possible shuffles** follows its formula. Subjects that have equally many samples in
@@ -173,10 +278,14 @@ These hold for every call that returns.
   lower, and finding the ties that lower it is only tested. For a pair, or an overall test of two
   groups, it's the design's or half of that. For spread, or an overall test of more groups, it may be
   anything from 1 to the design's, if every shuffle was tried or the verdict is `too_few_shuffles`.
-  It's 1, with one trial, if spread finds no groups to compare.
+  It's 1, with one trial, if spread finds no groups to compare. That's all without covariates. With
+  them, it's only proved that the overall test's and a pair's count is at most its design's.
 - **A result's `p`** is out of the lesser of your trials and that design's count. Those trials are the
   ones that `Shuffles` gives for that design and your seed. `p` counts the observed one, and each
-  other whose score is as extreme, so it's never zero. The scores themselves are only tested.
+  other whose score is as extreme, so it's never zero. The scores themselves are only tested, and
+  so is which shuffles spread tries when there are covariates.
+- **A result with an `obstacle`** is the exception. Its `p` and `possible_shuffles` are 1, and its
+  verdict is `too_few_shuffles`. A study without covariates never has one. Finding them is only tested.
 - **The overall and spread verdicts** are `too_few_shuffles` exactly when 1 in `possible_shuffles` is
   above the significance, and otherwise `too_few_trials` exactly when 1 in the trials is. If neither,
   they're `significant` exactly when `p` is at most the significance.
@@ -210,4 +319,9 @@ These hold for every call that returns.
   together, that's counted over every labeling of drawn designs, and simulated with random shuffles.
   The pairs are also tried where some groups really differ. For spread it's simulated, including at
   uneven blocks, and where each group has a different place in each block.
+- With covariates, the overall test, the pairs' shares and ratios, obstacles, ties and the adjustment
+  for spread, against plain versions on drawn designs and distances. Drawn designs also show that a
+  covariate's unit, zero and effect change no test, and that a result which isn't undecided could have
+  been significant. Examples check the estimate of ties, what spread leaves out, that scatters are
+  true where covariates range widely, and which name a refusal gives.
 - Reading distances, and the report's wording.

@@ -3,6 +3,8 @@
 //     distances = Distances.between(samples, measure)
 //     design = Design(treatments, blocks: sites)
 //     report = permanova.analyze(Study(distances, design))
+//
+// To hold a covariate equal, analyze `study.with_covariates([Covariate.numeric("depth", depths)])`.
 
 pub module
 

@@ -1,4 +1,4 @@
-import ./src/covariate_cases { batch_of_its_own, tasting }
+import ./src/covariate_cases { batch_of_its_own, deeper_b, depth, tasting }
 import ./src/helpers { Site, letters, on_line, stair, survey, uneven_sites }
 import ./src/model { Subjects, labels_of }
 
@@ -121,6 +121,16 @@ test "a report names the covariates, and says what each share is of" {
     The covariates (warmth, age) explain 98.2% of the variation inside the blocks.
     The labels explain 99.0% of the variation that the blocks and covariates leave.
     pseudo-F = 569.06, p = 0.0078 (1 of 128, from every possible shuffle)
+    """)
+}
+
+test "README.md's example with covariates gives the report that it shows" {
+  divers = Covariate.labeled("diver", letters("xy".repeat(6)))
+  expect "{analyze(deeper_b(10.0, -30.0).with_covariates([depth(), divers]))}".starts_with("""
+    Difference between groups, at the 0.05 level: significant
+    The covariates (depth, diver) explain 58.0% of the variation.
+    The labels explain 99.5% of the variation that the covariates leave.
+    pseudo-F = 1464.41, p = 0.0022 (1 of 462, from every possible shuffle)
     """)
 }
 
