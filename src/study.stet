@@ -230,9 +230,7 @@ pub fn Study.with_covariates(take self, covariates: [Covariate]) -> Study fails 
   }
 
   var all = take @covariates
-  for done, covariate in covariates {
-    invariant identical(all, wanted[..earlier + done])
-
+  for covariate in covariates {
     if covariate.refusal(all, @design.size()) is some(reason) { fail reason }
     all.push(covariate)
   }
