@@ -1,19 +1,17 @@
 # Notes
 
 ## Open questions about the spec
-- **What do the labels explain when the covariates leave less than nothing?** Distances that aren't
-  Euclidean can make the covariates explain more than 100%. A share of what's left would then have the
-  wrong sign, so it's given as 0, with no pseudo-F. `p` still counts the trials whose groups' part is
-  as large, so that a real difference isn't hidden.
-- **Should spread be marked as rough when covariates use up much of a group?** It isn't, as that goes
-  by subjects alone. Six wide-ranging covariates on groups of ten give 14% false alarms.
+- **What letters should an undecided pair get?** The ticket covers pairs that are significant and
+  pairs that aren't. A shared letter would say that the groups are alike, against rule 4, and different
+  letters would say that they differ. So a report with any undecided pair refuses to give letters, and
+  names the pair and the reason.
 
 ## Rules that must always hold
 1. A shuffle never changes how many samples a group has, overall or in any block.
 2. A shuffle never splits a subject's samples between groups.
 3. My own labeling is one of the trials, so I'm never told that a probability is zero.
 4. If my design and covariates can't reach the significance that I asked for, I'm told so, and not
-   that the groups are alike.
+   that the groups are alike. That goes for letters too.
 5. When my labels mean nothing, I'm told that they matter no more often than the significance says,
    however unevenly my blocks hold the groups. The check of spread only comes close to this, and so
    does any test whose covariates go with the groups.
@@ -36,9 +34,15 @@
     its subjects exactly.
 14. A program that gives no covariates runs unchanged, with the same answers, and no slower. So
     `Verdict` gains no case, and `Study.new` no failure.
+15. Two groups that differ significantly never share a letter.
+16. A program that doesn't ask for letters runs unchanged, with the same answers, and no slower. So
+    they're only worked out when asked for, and `Report` gains no field and no text.
 
 ## Other rules
 - A share above 100% is reported as it is, with no pseudo-F, with or without covariates.
+- Where the covariates leave less than nothing, the labels explain 0, with no pseudo-F. `p` still
+  counts the trials whose groups' part is as large, so that a real difference isn't hidden.
+- Spread is marked as rough by its subjects alone, however much of a group the covariates use up.
 - Spread is measured from centroids, and not from spatial medians.
 - Shuffles that only swap whole groups count as one, so two groups of three have 10, and not 20.
 - For spread within blocks, the count is divided by the number of shuffles that tie with the observed
@@ -94,3 +98,6 @@
   equally many samples.
 - A sample whose squared distance to its centroid comes out negative is counted as at the centroid,
   and the result says how many were.
+- Letters go by the `verdict` of each of a report's `pairs`, and list the groups as they first appear
+  there. If you've edited that list, a missing pair is refused, and one that's listed twice differs if
+  either entry is significant.
