@@ -32,6 +32,7 @@ pub type DistanceError = distances.DistanceError
 pub type DesignError = design.DesignError
 pub type CovariateError = covariates.CovariateError
 pub type SizeMismatch = studies.SizeMismatch
+pub type LettersError = report.LettersError
 
 // What comes out.
 pub type Report = report.Report
@@ -42,6 +43,8 @@ pub type Scatter = studies.Scatter
 pub type Probability = probability.Probability
 pub type Verdict = probability.Verdict
 pub type Obstacle = variation.Obstacle
+pub type Letters = report.Letters
+pub type GroupLetters = report.GroupLetters
 
 // The labelings that the tests try, for use with a statistic of your own.
 pub type Shuffles = shuffles.Shuffles

@@ -1,6 +1,10 @@
 // All of a study's results together, and how they read.
 
+part lettering
+
 import unicode
+import ./cliques { cover }
+import ./numbering { number }
 import ./probability { Probability, Significance, Verdict }
 import ./study { Comparison, PairComparison, SpreadComparison }
 import ./variation { Obstacle }
