@@ -7,6 +7,15 @@ pub data Letters { groups: List<GroupLetters> }  // In the order in which they f
 // The letters are in the order of their names: a to z, then a2 to z2, and so on.
 pub data GroupLetters { name: Text, letters: List<Text> }
 
+pub Letters is Shown {
+  fn text(self) -> Text {
+    var rows: List<List<Text>> = [["Group", "Letters"]]
+    for group in @groups { rows.push([group.name, group.letters.join("")]) }
+
+    unicode.format_table(rows, [:left, :left]).trim_end()
+  }
+}
+
 // Letters call every two groups either alike or different, so they need an answer for each pair.
 pub type LettersError =
   | undecided(PairComparison)  // The first such pair. The report has any others.

@@ -67,6 +67,16 @@ test "groups are listed, and letters named, in the order in which the groups fir
   expect listed(report) == "mid a+b, low a, high b, far c"
 }
 
+test "letters print as a table" {
+  expect "{analyze(mid_first()).letters()}" == """
+    Group  Letters
+    mid    ab
+    low    a
+    high   b
+    far    c
+    """
+}
+
 fn square_at(x: F64, y: F64) -> List<Point> {
   [[x, y], [x, y + 2.0], [x + 2.0, y], [x + 2.0, y + 2.0], [x + 1.0, y + 1.0], [x + 1.0, y + 1.0]]
 }
