@@ -1,10 +1,9 @@
 // All of a study's results together, and how they read.
 
-part lettering
+part lettering, proofs/lettering
 
 import unicode
-import ./cliques { cover }
-import ./numbering { number }
+import ./cliques { Clique, cover, is_full, is_likeness, shared }
 import ./probability { Probability, Significance, Verdict }
 import ./study { Comparison, PairComparison, SpreadComparison }
 import ./variation { Obstacle }
