@@ -32,9 +32,6 @@ proof fn need_carries(
   require are_labeled(groups, cliques, labels), a < groups.size, b < groups.size
   require at < cliques.size, cliques[at].has(a), cliques[at].has(b), shared(cliques, a, b) == 1
   claim is_needed(labels[at], groups)
-
-  prove every other, clique in cliques { other == at or not (clique.has(a) and clique.has(b)) }
-  prove every own in groups[a].letters { groups[b].letters.has(own) == (own == labels[at]) }
 }
 
 proof fn fullness_carries(
