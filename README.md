@@ -78,6 +78,43 @@ statistic of your own, loop over `Shuffles(design, trials, seed)`, which gives e
   times as long, and the second takes 2.3 GB. Each label counts as one more covariate, and 200 take
   six times as long. With 500 groups of two, five covariates take about five seconds.
 
+## Letters for a figure
+`report.letters()` turns the pairs into letters to show over each group. It runs no shuffles, and
+takes about a hundredth of a second for 100 groups.
+
+```stet
+import lab/permanova { Design, Distances, Study }
+
+fn main() {
+  sizes: List<F64> = [1, 2, 3, 4, 5, 6, 4, 5, 6, 7, 8, 9, 7, 8, 9, 10, 11, 12]
+  doses: List<Text> = ["low", "mid", "high"]
+  design = Design(doses.flat_map(dose => List.filled(6, dose)))
+  report = permanova.analyze(Study(Distances.between(sizes, (a, b) => (a - b).abs()), design))
+
+  letters = report.letters()  // This fails if any pair is undecided.
+  Console.print("{letters}")
+  mid = letters.groups[1]
+  Console.print("{mid.name} has {mid.letters.join(" and ")}.")
+}
+```
+```text
+Group  Letters
+low    a
+mid    ab
+high   b
+mid has a and b.
+```
+- **Two groups share a letter** if their pair is not significant after adjusting, and share none if
+  it's significant. The overall test and spread play no part.
+- **Each letter covers as many groups as it can,** and none could be dropped. They may not be the
+  fewest possible, but the same report always gives the same letters.
+- **Groups are listed as they first appear.** Letters are named in order of the first group that each
+  covers, then the second, and so on. After z come a2 to z2, and then a3.
+- **If any pair is undecided, there are no letters,** since they'd show its groups as either alike or
+  different. The call fails with a `LettersError` that names the first such pair and says why. Ask for
+  more trials if that's the reason: at the 0.05 level it takes 20 for each pair, so the default is
+  enough for 32 groups. Otherwise, you can still get letters for a study of the other groups.
+
 ## The overall test and the pairs with blocks
 With two or more blocks, groups are compared inside them, so where a block is doesn't count. The
 overall result has `is_within_blocks` set.
@@ -293,6 +330,11 @@ These hold for every call that returns.
   below its unadjusted one. Its verdict is decided as above, from that and from what Holm's method
   gives it when every pair is at its lowest probability. No data could give it a lower fraction.
 - A report holds those three results unchanged.
+- **Letters** are given exactly when every two groups in the report's pairs have a pair, and no pair
+  is undecided. Each of those groups is then listed once, with at least one letter. Two groups whose
+  pair is significant share no letter. Any other two share one, and their pair is not significant. A
+  group only lacks a letter if it differs from a group that has it. Each letter is all that some two
+  groups share, or all that one group has, so none could be dropped.
 
 ## What's checked at run time
 - Distances are checked as they come in, and so is their number. A failure says what's wrong.
@@ -324,4 +366,6 @@ These hold for every call that returns.
   covariate's unit, zero and effect change no test, and that a result which isn't undecided could have
   been significant. Examples check the estimate of ties, what spread leaves out, that scatters are
   true where covariates range widely, and which name a refusal gives.
+- The order of the groups and their letters, the letters' names, their table, and which pair a refusal
+  names. test/hundred_groups.stet times 100 groups on hard patterns of pairs, and on random ones.
 - Reading distances, and the report's wording.

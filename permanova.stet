@@ -5,6 +5,7 @@
 //     report = permanova.analyze(Study(distances, design))
 //
 // To hold a covariate equal, analyze `study.with_covariates([Covariate.numeric("depth", depths)])`.
+// For letters to show over the groups in a figure, call `report.letters()`.
 
 pub module
 
