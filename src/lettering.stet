@@ -98,7 +98,20 @@ pub fn Report.letters(self) -> Letters fails LettersError {
     every group in result.groups { not group.letters.is_empty() }
   }
 
-  // Groups that differ never share a letter. Any others do, and were found to be alike.
+  // A figure never hides a difference that was found.
+  claim if succeeds {
+    every pair in @pairs {
+      every one in result.groups {
+        every other in result.groups {
+          if pair.verdict is :significant and one.name == pair.first and other.name == pair.second {
+            one.name == other.name or every letter in one.letters { not other.letters.has(letter) }
+          }
+        }
+      }
+    }
+  }
+
+  // Two groups share a letter if they were found to be alike, and otherwise were found to differ.
   claim if succeeds {
     every one in result.groups {
       every other in result.groups {

@@ -1,5 +1,5 @@
-// Gives letters to 100 groups, for the patterns of pairs that are hardest. Each has to be right, and
-// take under a second.
+// Gives letters to 100 groups, for the patterns of pairs that are hardest. Each has to be right,
+// and take under a second.
 import permanova { Design, Distances, GroupLetters, PairComparison, Report, Study }
 import random
 
