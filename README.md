@@ -112,8 +112,10 @@ mid has a and b.
   covers, then the second, and so on. After z come a2 to z2, and then a3.
 - **If any pair is undecided, there are no letters,** since they'd show its groups as either alike or
   different. The call fails with a `LettersError` that names the first such pair and says why. Ask for
-  more trials if that's the reason: at the 0.05 level it takes 20 for each pair, so the default is
-  enough for 32 groups. Otherwise, you can still get letters for a study of the other groups.
+  more trials if that's the reason. Otherwise, you can still get letters for a study of the other groups.
+- **Ask for plenty of trials if you have many groups.** At the 0.05 level it takes 20 for each pair
+  to get any letters, which the default allows for 32 groups. Near that limit, groups that plainly
+  differ can all get the same letter. See the gaps under [What's proved](#whats-proved).
 
 ## The overall test and the pairs with blocks
 With two or more blocks, groups are compared inside them, so where a block is doesn't count. The
@@ -298,43 +300,49 @@ so. The overall test finds 0.8 added to each of b's measurements in 942 of 1,000
 that b's noise is doubled in 992, though depth ranges three times as widely in a.
 
 ## What's proved
-These hold for every call that returns.
-- **Designs.** Labels are refused exactly when `DesignError` has a reason to. A design has the
-  groups, blocks and subjects that you labeled. One that's narrowed to some groups has all their
-  samples and no others, with their groups, blocks and subjects.
-- **Covariates** are refused exactly when `CovariateError` has a reason to. Otherwise the study has
-  them all, and the same design and distances.
+These hold for every call that returns. They're about shuffling, counting and deciding. The
+arithmetic on your distances, including the score that ranks each trial, is only tested.
+
+- **Designs.** Labels are only refused for the reasons that `DesignError` lists, and always for
+  those. A design has the groups, blocks and subjects that you labeled. A pair's design has all of
+  its two groups' samples, and no others.
+- **Covariates** are refused in the same way, for the reasons that `CovariateError` lists. Otherwise
+  the study has them all, and the same design and distances.
 - **Shuffles.** Each keeps every group's size in every block, and splits no subject. The first is
-  the observed labeling.
-- **The count of possible shuffles** follows its formula. Subjects that have equally many samples in
-  each block are a pool. The count is the number of orders of the pools, divided by the orders of
-  each group's subjects in each pool, and by the orders of groups that can be swapped whole. It's
-  none exactly when that doesn't fit in an Int.
-- **A result's `possible_shuffles`** is its design's. For a pair, that's the design of the two
-  groups, and for spread, that of the groups with at least three subjects. Within blocks, it may be
-  lower, and finding the ties that lower it is only tested. For a pair, or an overall test of two
-  groups, it's the design's or half of that. For spread, or an overall test of more groups, it may be
-  anything from 1 to the design's, if every shuffle was tried or the verdict is `too_few_shuffles`.
-  It's 1, with one trial, if spread finds no groups to compare. That's all without covariates. With
-  them, it's only proved that the overall test's and a pair's count is at most its design's.
-- **A result's `p`** is out of the lesser of your trials and that design's count. Those trials are the
-  ones that `Shuffles` gives for that design and your seed. `p` counts the observed one, and each
-  other whose score is as extreme, so it's never zero. The scores themselves are only tested, and
-  so is which shuffles spread tries when there are covariates.
-- **A result with an `obstacle`** is the exception. Its `p` and `possible_shuffles` are 1, and its
-  verdict is `too_few_shuffles`. A study without covariates never has one. Finding them is only tested.
-- **The overall and spread verdicts** are `too_few_shuffles` exactly when 1 in `possible_shuffles` is
-  above the significance, and otherwise `too_few_trials` exactly when 1 in the trials is. If neither,
-  they're `significant` exactly when `p` is at most the significance.
+  your own labeling.
+- **`design.possible_shuffles()`** follows the formula for the ways to deal subjects into groups,
+  where subjects only trade with those that have equally many samples in each block, and swapping
+  whole groups doesn't count. It's none exactly when the count doesn't fit in an Int.
+- **A result's `possible_shuffles`** is never above its design's, and equals it if there are no blocks
+  or covariates. A pair's design has just its two groups, and spread's has the groups with at least
+  three subjects.
+- **`p`** is never zero. It counts your own labeling, and each other trial whose score is as extreme.
+  The trials are those that `Shuffles` gives for that design and your seed. There are as many as you
+  asked for, or as the design has if that's fewer. Spread skips them if it finds no groups to compare.
+- **A result with an `obstacle`** skips them too. Its `p` and `possible_shuffles` are 1, and its verdict
+  is `too_few_shuffles`. A study without covariates never has one.
+- **The overall and spread verdicts** are `too_few_shuffles` if 1 in `possible_shuffles` is above the
+  significance, and otherwise `too_few_trials` if 1 in the trials is. If neither, they're
+  `significant` if `p` is at most the significance, and `not_significant` if it's above.
 - **Pairs.** Each pair of groups is tested once. Its adjusted probability is Holm's, and is never
-  below its unadjusted one. Its verdict is decided as above, from that and from what Holm's method
-  gives it when every pair is at its lowest probability. No data could give it a lower fraction.
-- A report holds those three results unchanged.
-- **Letters** are given exactly when every two groups in the report's pairs have a pair, and no pair
-  is undecided. Each of those groups is then listed once, with at least one letter. Two groups whose
-  pair is significant share no letter. Any other two share one, and their pair is not significant. A
-  group only lacks a letter if it differs from a group that has it. Each letter is all that some two
-  groups share, or all that one group has, so none could be dropped.
+  below its unadjusted one. Its verdict follows the same steps, with each of the three probabilities
+  adjusted by Holm's method first.
+- **A report** holds the overall test, the pairs and spread unchanged.
+- **Letters** are given unless a pair is undecided or missing from the report. Each group is listed
+  once, with at least one letter. Two groups share no letter if their pair is significant, and
+  otherwise share at least one. No letter could cover another group, and none could be dropped.
+
+The proofs leave these gaps:
+- **"Not significant" doesn't always mean that a significant result was possible.** Verdicts assume
+  that your trials could give a `p` of 1 in their number. But random shuffles can repeat your own
+  labeling, and each repeat raises `p`, whatever the data. With many pairs, one repeat can be enough
+  for groups that plainly differ to all be called not significant, and to share a letter. To be safe,
+  ask for at least as many trials as each pair's design has shuffles, or else for many times the
+  20 for each pair that the 0.05 level needs. REVIEWS.md has examples.
+- **Finding obstacles, and the shuffles that always tie, is only tested.** Those lower
+  `possible_shuffles` when there are blocks or covariates, and so decide whether a result is undecided.
+- **For spread with covariates,** it's only proved that `p` isn't zero, and that the verdict follows
+  from `p` and `possible_shuffles`.
 
 ## What's checked at run time
 - Distances are checked as they come in, and so is their number. A failure says what's wrong.
@@ -356,7 +364,8 @@ These hold for every call that returns.
   tie, `is_rough` and `has_fitted_centers`. For scatters it checks only their average. Their ratios
   are checked by examples, and drawn designs show that unrelated groups and blocks don't change them.
 - That a result which isn't undecided could have been significant, on drawn designs whose shuffles
-  are all tried, and also with fewer trials. Examples check `is_exact` and spread's estimate of ties.
+  are all tried. With fewer trials, it's only tested that a design with too few shuffles says so.
+  Examples check `is_exact` and spread's estimate of ties.
 - How often meaningless labels are called significant. For the overall test, and for all the pairs
   together, that's counted over every labeling of drawn designs, and simulated with random shuffles.
   The pairs are also tried where some groups really differ. For spread it's simulated, including at
