@@ -313,9 +313,9 @@ arithmetic on your distances, including the score that ranks each trial, is only
 - **`design.possible_shuffles()`** follows the formula for the ways to deal subjects into groups,
   where subjects only trade with those that have equally many samples in each block, and swapping
   whole groups doesn't count. It's none exactly when the count doesn't fit in an Int.
-- **A result's `possible_shuffles`** is never above its design's, and equals it if there are no blocks
-  or covariates. A pair's design has just its two groups, and spread's has the groups with at least
-  three subjects.
+- **A result's `possible_shuffles`** is never above its design's, and is only below it for a test
+  within blocks or with covariates. A pair's design has just its two groups, and spread's has the
+  groups with at least three subjects.
 - **`p`** is never zero. It counts your own labeling, and each other trial whose score is as extreme.
   The trials are those that `Shuffles` gives for that design and your seed. There are as many as you
   asked for, or as the design has if that's fewer. Spread skips them if it finds no groups to compare.
