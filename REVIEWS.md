@@ -93,3 +93,110 @@ These are as README.md or NOTES.md describes, but could hurt a user.
 - **Many groups take far longer than README.md's second for 1,000 samples.** The pairs of 100 groups
   of ten took 13 s, and 112 s with the 99,000 trials that their letters need.
 - **One undecided pair stops all the letters.** That's already the open question in NOTES.md.
+
+## 2027-01-09, a second review, at dc721a8
+Four more bugs were found, and none is fixed. The code hasn't changed since the review above, so its
+three stand too. Distances and options are as there, but most simulations had 400 or 1,000 trials.
+
+**Tried,** through a caller that isn't committed:
+- Moving groups and blocks, and adding a covariate's effect, with Manhattan, Bray-Curtis and
+  quantitative Jaccard distances, and with rounded ones.
+- False alarms with up to 300 measurements, up to 40 groups, unevenly measured subjects, repeated
+  visits with some missed, blocks with unequal noise, and covariates with skewed data or an outlier.
+- Spread with covariates at levels down to 0.00001. It was only undecided where the design was too small.
+- The time for 1,000 samples in eight designs with covariates. No test took over 9 s.
+- The report's text for tiny, flat, nested and incomplete studies. Nothing panicked.
+
+### 4. With a covariate, one outlier makes groups that don't differ highly significant
+**Input.** Group a has depths 1 to 15, and b has 11 to 25. Each sample is twice its depth, plus 1 if
+the depth is odd. Add 50 to a's sample at depth 15, and give depth as a covariate.
+
+**Right answer.** Not significant. The groups follow one line, apart from one sample. That could have
+been any of the 30, so where it fell can't be much rarer than 1 in 30. Rule 5 says that such a test
+comes close to the significance, and README.md gives 5.8% and 6.9% where the effect is straight.
+
+**What it did.** The overall test and the pair are significant, with p = 1 of 10,000, though pseudo-F
+is only 3.67. The letters are a and b. Spread is "not significant", and there's no warning. The outlier
+makes the groups differ in 10 of its 30 places, with p at most 0.001 in eight. Without it, p is 1.
+
+In these studies, depth and noise are normal with a standard deviation of 1, a sample is twice its
+depth plus noise, and one sample, picked at random, is raised:
+
+| Samples in each group | b is deeper by | Raised by | Overall false alarms in 1,000 |
+|-:|-:|-:|-:|
+| 15 | 1.5 | 0 | 49 |
+| 15 | 1.5 | 10 | 92 |
+| 15 | 1.5 | 20 | 161 |
+| 15 | 1.5 | 50 | 267 |
+| 50 | 1.5 | 50 | 218 |
+| 15 | 0 | 50 | 54 |
+
+### 5. With Bray-Curtis or Manhattan distances, groups that only sit apart are called unequally scattered
+**Input.** Bray-Curtis distances. Each digit is the count of one of three species:
+- a: 784, 289, 995, 973, 645, 634, 734, 866
+- b: 832, 773, 371, 947, 797, 345, 571, 678
+
+Every sample also has 200 of a fourth species. Then, in b alone, replace those with 200 of a fifth.
+No distance inside a group changes.
+
+**Right answer.** Spread is the same both times, by rules 7 and 8, which hold for any distances as
+they're written: F = 0.71, p = 3,129 of 6,435, and not significant.
+
+**What it did.** With the fifth species, F and the scatters are the same, but p is 234 of 6,435, and
+spread is significant. Nothing says that the distances aren't Euclidean. The report ends "The groups
+may differ only in spread, and not in where they sit", of labels that explain 99.9%.
+
+These are false alarms about spread in 1,000 studies of two groups of 15. None was marked as rough:
+
+| Data | Groups together | Groups apart |
+|-|-:|-:|
+| Bray-Curtis, with five Poisson counts of mean 20, and a main species of mean 100. Apart, each group has its own | 50 | 133 |
+| The same, with a main species of mean 500 | 54 | 256 |
+| Manhattan, with five standard normal measurements. Apart, b's first is 100 higher | 43 | 365 |
+
+### 6. With those distances, where a block sits changes the share explained, and can change the verdict
+**Input.** Manhattan distances, and two sites as blocks. Each sample's digits are its x and y:
+- Site 1: a is 96, 73, 66, 65, and b is 74, 48, 54, 44.
+- Site 2: a is 94, 51, 82, 64, and b is 58, 66, 55, 77.
+
+Then add 100 to every x at site 2. No distance inside a site changes.
+
+**Right answer.** The same both times: 25.4% explained, p = 71 of 2,450, and significant. That's rule
+9, and README.md says that "where a block is doesn't count". It allows a share below 0 or above 1 for
+such distances, but not one that depends on where the blocks are.
+
+**What it did.** After the move, the labels explain -70.8%, p is 2,122 of 2,450, and both groups get
+the letter a. With Euclidean distances, the move changes nothing.
+
+It's common with species counts too. Take three sites with six samples of each group, Bray-Curtis
+distances, and five Poisson counts of mean 20, one of which is 26 in b. If every sample also has 500 of
+one main species, the median share in 400 studies is 11%. If each site has its own main species, it's
+197%. The share is then above 100% in 327 studies, and the verdict changes in 32.
+
+Rule 10 fails in the same way. In one study with Manhattan distances, adding 100 times a covariate to
+one of two measurements took the overall p from 0.005 to 0.19, and about tripled the scatters.
+
+### 7. When everyone tries three products, one noisy person makes the products unequally scattered
+**Input.** Twelve people are the blocks, and each has one sample of a, b and c. One person's samples are
+0, 10 and 60, and everyone else's are 0, 1 and 2. Deal each person's samples to the products at random.
+
+**Right answer.** The labels mean nothing, so about 5% of deals should be significant (rule 5).
+README.md says that how scattered a block is doesn't count.
+
+**What it did.** Spread was significant in 1,000 of 1,000 deals, and the overall test in 49. The report
+only warns of an effect that differs from block to block, and here there's no effect.
+
+Unlike bug 2, it happens with normal data. If one person's noise is ten times the others', there were
+164 false alarms in 1,000 with one measurement, 296 with five, and 711 with 30. With 30, five times the
+noise gave 136, and equal noise 51. With two samples of each product from each person, ten times gave 50.
+
+### For the owner to decide
+- **With two products, spread can miss a large difference if the people differ.** With 30 people whose
+  levels have a standard deviation of 100, and noise of 1 for a and 10 for b, one study was "not
+  significant", with scatters of 68.3 for a and 65.8 for b. README.md says that those include the
+  differences between people, but the report doesn't.
+- **Distances that were rounded for a file can raise false alarms about spread.** Euclidean ones with
+  one decimal place gave 120 in 400, for groups with noise of 1 that were 1,000 apart. At 100 apart it
+  was 27. README.md only gives limits for single and double precision, and only as rounding of p.
+- **The report calls every group that spread leaves out "too small to test".** That includes a group
+  of 20 whose samples the covariates match, where more such samples wouldn't help.
