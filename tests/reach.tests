@@ -5,6 +5,7 @@ import /src/drawn {
   Geometry, Observation, Percent, design_for, drawn_covariates, drawn_distances, drawn_sparse,
   drawn_with_few_shuffles,
 }
+import /src/helpers { on_line }
 import /src/probability { Probability, Verdict }
 import /src/study { Study }
 import /src/trials { Options }
@@ -79,4 +80,21 @@ test "so does one that can't with its covariates" (seed: Int, has_blocks: Bool, 
   expect verdicts(study, Options { trials, significance, seed })
       .map(verdict => verdict is :too_few_shuffles)
     == lowest.map(p => p.value() > significance)
+}
+
+// Groups of seven that don't overlap.
+fn plainly_apart(count: Size) -> Study {
+  places = List.filled_by(7 * count, at => F64(100 * (at / 7) + at % 7 + 1))
+  on_line(places, "abcdefgh"[..count].chars.map(group => "{group}".repeat(7)).join(""))
+}
+
+test "groups that plainly differ aren't called alike because a shuffle repeats their labeling" {
+  set_time_limit(120s)
+  for seed in 0..200 {
+    pairs = plainly_apart(8).compare_pairs(Options { trials: 999, seed })
+    expect pairs.all(pair => pair.verdict is :significant | :too_few_trials)
+
+    overall = plainly_apart(2).compare(Options { trials: 1000, significance: 0.001, seed })
+    expect overall.verdict is :significant | :too_few_trials
+  }
 }
