@@ -1,11 +1,13 @@
 // Rule 4: a result is undecided exactly when no data could have made it significant.
 import random
+import /src/covariates { Covariate }
+import /src/design { Design }
 import /src/distances { Distances }
 import /src/drawn {
   Geometry, Observation, Percent, design_for, drawn_covariates, drawn_distances, drawn_sparse,
   drawn_with_few_shuffles,
 }
-import /src/helpers { on_line }
+import /src/helpers { euclidean, on_line, spread_of }
 import /src/probability { Probability, Verdict }
 import /src/study { Study }
 import /src/trials { Options }
@@ -96,5 +98,77 @@ test "groups that plainly differ aren't called alike because a shuffle repeats t
 
     overall = plainly_apart(2).compare(Options { trials: 1000, significance: 0.001, seed })
     expect overall.verdict is :significant | :too_few_trials
+  }
+}
+
+// A drawn design, with or without blocks and covariates, and options whose few random trials only
+// just allow the significance.
+data Plan { design: Design, covariates: List<Covariate>, options: Options }
+
+fn drawn_plan(edit rng: random.Rng) -> Plan {
+  loop {
+    has_blocks = rng.chance(0.6)
+    all = drawn_with_few_shuffles(edit rng, 300)
+      .map(one => Observation { ..one, block: if has_blocks { one.block } else { 0 } })
+    design = design_for(all)
+    possible = design.possible_shuffles() else continue
+    if not 12 <= possible <= 300 { continue }
+
+    trials = rng.between(10, min(possible - 1, 60))
+    return Plan {
+      design,
+      covariates: if rng.chance(0.4) { drawn_covariates(edit rng, all).covariates } else { [] },
+      options: Options {
+        trials,
+        significance: (1.0 + 3.0 * rng.float().powi(2)) / F64(trials),
+        seed: rng.below(1_000_000),
+      },
+    }
+  }
+}
+
+fn Plan.study(self, take distances: Distances) -> Study {
+  Study(distances, @design).with_covariates(@covariates)
+}
+
+test "with the same random trials, the best data is significant wherever any data is decided" (
+  seed: Int,
+  geometry: Geometry,
+) {
+  var rng = random.new(seed)
+  plan = drawn_plan(edit rng)
+  best = plan.study(Distances.between(plan.design.labeling(), (a, b) => F64(Int(a != b))))
+  study = plan.study(drawn_distances(edit rng, plan.design.size(), geometry))
+  expect verdicts(best, plan.options) == verdicts(study, plan.options).map(verdict => {
+    if verdict is :not_significant { Verdict.significant } else { verdict }
+  })
+
+  // The trials are only blamed if they kept the best data from being significant.
+  lowest =
+    [best.compare(plan.options).p] + best.compare_pairs(plan.options).map(pair => pair.adjusted_p)
+  for at, verdict in verdicts(study, plan.options) {
+    if verdict is :too_few_trials { expect lowest[at].value() > plan.options.significance }
+  }
+}
+
+test "groups are only called equally scattered if other data is significant with the same trials" {
+  set_time_limit(120s)
+  var rng = random.new(1), alike = 0
+  while alike < 100 {
+    plan = drawn_plan(edit rng)
+    var found = List<Verdict>()
+    while found.size < 2000 and not found.has(:significant) {
+      widths = plan.design.group_names.map(_ => (2.0 * rng.normal()).exp())
+      dimensions = [1, 4, 30][rng.below(3)]
+      points = plan.design.labeling()
+        .map(group => List.filled_by(dimensions, _ => widths[group] * rng.normal()))
+      found.push(spread_of(plan.study(Distances.between(points, euclidean)), plan.options).verdict)
+      if found[0] is not :not_significant { break }
+    }
+
+    if found[0] is :not_significant {
+      expect found.has(:significant)
+      alike += 1
+    }
   }
 }
