@@ -1,17 +1,14 @@
 # Notes
 
 ## Open questions about the spec
-- **What letters should an undecided pair get?** The ticket covers pairs that are significant and
-  pairs that aren't. A shared letter would say that the groups are alike, against rule 4, and different
-  letters would say that they differ. So a report with any undecided pair refuses to give letters, and
-  names the pair and the reason.
+None.
 
 ## Rules that must always hold
 1. A shuffle never changes how many samples a group has, overall or in any block.
 2. A shuffle never splits a subject's samples between groups.
 3. My own labeling is one of the trials, so I'm never told that a probability is zero.
-4. If my design and covariates can't reach the significance that I asked for, I'm told so, and not
-   that the groups are alike. That goes for letters too.
+4. I'm never told "not significant" when no data could have been significant, with my design, my
+   covariates and the trials that were run. That goes for letters too.
 5. When my labels mean nothing, I'm told that they matter no more often than the significance says,
    however unevenly my blocks hold the groups. The check of spread only comes close to this, and so
    does any test whose covariates go with the groups.
@@ -32,11 +29,11 @@
     undecided, with p = 1 and no pseudo-F.
 13. A group doesn't look tight because its covariates range widely, or because the fit matches one of
     its subjects exactly.
-14. A program that gives no covariates runs unchanged, with the same answers, and no slower. So
-    `Verdict` gains no case, and `Study.new` no failure.
+14. A program that compiled still does. So `Verdict` gains no case, `Study.new` no failure, and a
+    result's new field has a default.
 15. Two groups that differ significantly never share a letter.
-16. A program that doesn't ask for letters runs unchanged, with the same answers, and no slower. So
-    they're only worked out when asked for, and `Report` gains no field and no text.
+16. A program that doesn't ask for letters pays nothing for them. So they're only worked out when
+    asked for, and `Report` has no field and no text for them.
 
 ## Other rules
 - A share above 100% is reported as it is, with no pseudo-F, with or without covariates.
@@ -69,6 +66,8 @@
   the adjustment of the others.
 - The count of shuffles with covariates is rounded down. For spread it's only lowered for them if the
   result would otherwise be "not significant", and it's then 1 over the lowest p of the made-up data.
+  Made-up data that beats each of the first 12 ÷ significance trials is taken to be significant with
+  them all, which is wrong under once in 100,000 times.
 - Spread fits covariates on just the groups that it checks. A lone subject in a block is measured with
   slopes from one effect for each block and each group. The others' slopes are fitted inside each group
   in each block, so that rule 7 still holds.

@@ -64,6 +64,11 @@ A probability is an exact fraction, `count` in `out_of`, and `value()` gives it 
 statistic of your own, loop over `Shuffles(design, trials, seed)`, which gives each sample's place in
 `design.group_names`.
 
+A random shuffle can repeat your own labeling, or tie with it whatever the data, and each that does
+raises `p`. So each result has a `lowest_p`, which no data could have beaten with those trials. If
+that's above the significance, after adjusting for a pair, the verdict is `too_few_trials`. Ask for
+more trials, and if you can, for as many as the result's `possible_shuffles`.
+
 - Unequal spread alone can make groups differ, so read `spread` beside `overall`.
 - The check of spread is approximate. In simulations at the 0.05 level, it gave 5% false alarms for
   normal data in groups of ten, and 10% for one strongly skewed measurement. With fewer than eight
@@ -113,9 +118,9 @@ mid has a and b.
 - **If any pair is undecided, there are no letters,** since they'd show its groups as either alike or
   different. The call fails with a `LettersError` that names the first such pair and says why. Ask for
   more trials if that's the reason. Otherwise, you can still get letters for a study of the other groups.
-- **Ask for plenty of trials if you have many groups.** At the 0.05 level it takes 20 for each pair
-  to get any letters, which the default allows for 32 groups. Near that limit, groups that plainly
-  differ can all get the same letter. See the gaps under [What's proved](#whats-proved).
+- **Ask for plenty of trials if you have many groups.** At the 0.05 level it takes at least 20 for
+  each pair to get any letters, which the default allows for 32 groups. It takes twice as many if one
+  trial repeats a pair's own labeling, three times if two do, and so on.
 
 ## The overall test and the pairs with blocks
 With two or more blocks, groups are compared inside them, so where a block is doesn't count. The
@@ -273,7 +278,8 @@ The covariates' effects are taken out, and then spread is checked as it is witho
   that then has fewer than three subjects is left out too. Unless two remain, the check is undecided.
 - **Covariates can rule out a significant result,** as when each label has just one sample from each
   group. So before it calls the groups alike, the check looks for made-up data on which it would be
-  significant. If it finds none, the verdict is `too_few_shuffles`.
+  significant. If it finds none, the verdict is `too_few_shuffles`, or `too_few_trials` if other trials
+  would have done.
 
 ### False alarms
 These are at the 0.05 level, in 1,000 simulated studies each, from test/covariate_alarms.stet. Unless
@@ -319,10 +325,12 @@ arithmetic on your distances, including the score that ranks each trial, is only
 - **`p`** is never zero. It counts your own labeling, and each other trial whose score is as extreme.
   The trials are those that `Shuffles` gives for that design and your seed. There are as many as you
   asked for, or as the design has if that's fewer. Spread skips them if it finds no groups to compare.
-- **A result with an `obstacle`** skips them too. Its `p` and `possible_shuffles` are 1, and its verdict
+- **`lowest_p`** is out of the same trials. It counts your own labeling, and at least each trial that
+  repeats it, under any names for the groups.
+- **A result with an `obstacle`** skips the trials too. Its `p` and `possible_shuffles` are 1, and its verdict
   is `too_few_shuffles`. A study without covariates never has one.
 - **The overall and spread verdicts** are `too_few_shuffles` if 1 in `possible_shuffles` is above the
-  significance, and otherwise `too_few_trials` if 1 in the trials is. If neither, they're
+  significance, and otherwise `too_few_trials` if `lowest_p` is. If neither, they're
   `significant` if `p` is at most the significance, and `not_significant` if it's above.
 - **Pairs.** Each pair of groups is tested once. Its adjusted probability is Holm's, and is never
   below its unadjusted one. Its verdict follows the same steps, with each of the three probabilities
@@ -333,16 +341,12 @@ arithmetic on your distances, including the score that ranks each trial, is only
   otherwise share at least one. No letter could cover another group, and none could be dropped.
 
 The proofs leave these gaps:
-- **"Not significant" doesn't always mean that a significant result was possible.** Verdicts assume
-  that your trials could give a `p` of 1 in their number. But random shuffles can repeat your own
-  labeling, and each repeat raises `p`, whatever the data. With many pairs, one repeat can be enough
-  for groups that plainly differ to all be called not significant, and to share a letter. To be safe,
-  ask for at least as many trials as each pair's design has shuffles, or else for many times the
-  20 for each pair that the 0.05 level needs. REVIEWS.md has examples.
+- **That some data could reach `lowest_p` is only tested.**
 - **Finding obstacles, and the shuffles that always tie, is only tested.** Those lower
-  `possible_shuffles` when there are blocks or covariates, and so decide whether a result is undecided.
+  `possible_shuffles` and raise `lowest_p` when there are blocks or covariates, and so decide
+  whether a result is undecided.
 - **For spread with covariates,** it's only proved that `p` isn't zero, and that the verdict follows
-  from `p` and `possible_shuffles`.
+  from `p`, `lowest_p` and `possible_shuffles`.
 
 ## What's checked at run time
 - Distances are checked as they come in, and so is their number. A failure says what's wrong.
@@ -363,8 +367,8 @@ The proofs leave these gaps:
   distances that aren't Euclidean. That covers which groups can be compared, which shuffles always
   tie, `is_rough` and `has_fitted_centers`. For scatters it checks only their average. Their ratios
   are checked by examples, and drawn designs show that unrelated groups and blocks don't change them.
-- That a result which isn't undecided could have been significant, on drawn designs whose shuffles
-  are all tried. With fewer trials, it's only tested that a design with too few shuffles says so.
+- That a result which isn't undecided could have been significant, on drawn designs, both with every
+  shuffle and with the same few random trials.
   Examples check `is_exact` and spread's estimate of ties.
 - How often meaningless labels are called significant. For the overall test, and for all the pairs
   together, that's counted over every labeling of drawn designs, and simulated with random shuffles.

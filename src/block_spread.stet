@@ -19,7 +19,7 @@ import ./spread {
   Dispersion, Rounding, Stay, Sums, fewest_for_accuracy, moving_noise, stays_of, test_spread,
 }
 import ./ties { counts_ties_as_one }
-import ./trials { Options, Tolerance, rank_observed, trials_of }
+import ./trials { Options, Ranking, Tolerance, rank_observed, trials_of }
 import ./two_way { Cell, add_scaled }
 
 // This is wider than in trials.stet. Small cells make many ties, and the radii are worked out from
@@ -78,15 +78,20 @@ fn test_spread_in_blocks(
 
   // If no two groups can be compared then no shuffle can be told from another, so they count as
   // one.
-  (p, possible_shuffles) = if between_freedom == 0 {
-    (one_in(1), some(1))
+  (p, lowest_p, possible_shuffles) = if between_freedom == 0 {
+    (one_in(1), one_in(1), some(1))
   } else {
     share = max(tie_share, Rounding(matrix, squares.error).share_of_score)
-    ranking = rank_observed(design, options, Tolerance { share }, batch => {
-      measure(matrix, layout, stays, batch).map(radii => radii.sums(layout).unexplained())
-    })
+    ranking = rank_observed(
+      design,
+      options,
+      Tolerance { share },
+      batch => measure(matrix, layout, stays, batch).map(radii => radii.sums(layout).unexplained()),
+      _ => false,
+    )
 
-    (ranking.p, shuffles_told_apart(design, layout, options, ranking.ties))
+    lowest = lowest_for_trials(design, layout, options, ranking)
+    (ranking.p, lowest, shuffles_told_apart(design, layout, options, lowest))
   }
 
   Dispersion {
@@ -94,6 +99,7 @@ fn test_spread_in_blocks(
     imaginary_count: observed.imaginary_count,
     f: if f.is_finite() { f } else { none },
     p,
+    lowest_p,
     possible_shuffles,
     is_exact: between_freedom == 0 or design.possible_shuffles() == p.out_of,
     is_rough: design.subject_counts().any(count => count < fewest_for_accuracy)
@@ -103,8 +109,25 @@ fn test_spread_in_blocks(
   }
 }
 
-// The design's possible shuffles, with those that no data could tell apart counted as one. `ties`
-// is the share of the trials that tied on the real distances.
+// The share of the trials that tie with the observed one whatever the data. That takes as long
+// again to find, so with random trials it's only done if such ties may have kept them from being
+// significant. The real ties are already counted, and usually rule that out.
+fn lowest_for_trials(
+  design: Design,
+  layout: Layout,
+  options: Options,
+  real: Ranking,
+) -> Probability {
+  claim result.out_of == real.lowest_p.out_of and result.count >= real.lowest_p.count
+
+  may_decide = one_in(options.trials).value() <= options.significance < real.ties.value()
+  if not may_decide and design.possible_shuffles() != real.p.out_of { return real.lowest_p }
+  count = share_always_tied(design, layout, options).count
+  Probability { ..real.lowest_p, count: max(count, real.lowest_p.count) }
+}
+
+// The design's possible shuffles, with those that no data could tell apart counted as one. `lowest`
+// is the share of the trials that are known to be such.
 //
 // Spread ignores much that the design doesn't. If a and b have three samples each in the only block
 // that they share, swapping them there never changes F, even if a has more samples elsewhere.
@@ -112,25 +135,21 @@ fn shuffles_told_apart(
   design: Design,
   layout: Layout,
   options: Options,
-  ties: Probability,
+  lowest: Probability,
 ) -> Int? {
+  proved require lowest.out_of == tried(design.possible_shuffles(), options.trials)
+
   claim counts_ties_as_one(result, design.possible_shuffles(), options)
 
   // Rounding down can't promise a lower probability than the ties allow.
   possible = design.possible_shuffles()
   trials = options.trials
-  if possible is some(all) and all <= trials {
-    return all / share_always_tied(design, layout, options).count
-  }
+  if possible is some(all) and all <= trials { return all / lowest.count }
 
   // Otherwise it's an estimate, so it's only made if such ties kept these trials from being
-  // significant. The real ties are already counted, and usually rule that out.
+  // significant.
   significance = options.significance
-  if one_in(trials).value() > significance
-      or ties.value() <= significance
-      or share_always_tied(design, layout, options).value() <= significance {
-    return possible
-  }
+  if one_in(trials).value() > significance or lowest.value() <= significance { return possible }
 
   enough = max(trials, (ties_for_estimate / significance).to_int_clamped(1, Int.max_value()))
   always = share_always_tied(design, layout, Options { ..options, trials: enough })
@@ -152,10 +171,18 @@ fn share_always_tied(design: Design, layout: Layout, options: Options) -> Probab
   matrix = residuals_of(squares, design, layout)
   stays = stays_of(squares, design, layout.blocks)
   observed = measure(matrix, layout, stays, [design.labeling()])[0].angle(layout)
-  rank_observed(design, options, Tolerance {}, batch => {
-    measure(matrix, layout, stays, batch)
-      .map(radii => if (radii.angle(layout) - observed).abs() <= made_up_noise { 0.0 } else { 1.0 })
-  }).p
+  rank_observed(
+    design,
+    options,
+    Tolerance {},
+    batch => measure(matrix, layout, stays, batch)
+      .map(radii => if (radii.angle(layout) - observed).abs() <= made_up_noise {
+        0.0
+      } else {
+        1.0
+      }),
+    _ => false,
+  ).p
 }
 
 // The radii under each of a batch of labelings.

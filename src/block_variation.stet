@@ -10,7 +10,7 @@ import ./distances { Squares }
 import ./layout { cells_of }
 import ./numbering { number }
 import ./shuffles { tried }
-import ./ties { is_told_apart, shuffles_told_apart }
+import ./ties { Probe, is_told_apart, shuffles_told_apart }
 import ./trials { Options, Tolerance, rank_observed }
 import ./two_way { TwoWay, add_scaled }
 import ./variation { Variation }
@@ -44,8 +44,8 @@ internal fn test_variation_in_blocks(
 
   numbered = number(design.samples.map(sample => sample.block))
   blocks = numbered.numbers
-  two_way =
-    TwoWay(cells_of(blocks, design.labeling()), numbered.labels.size, design.group_names.size)
+  cells = cells_of(blocks, design.labeling())
+  two_way = TwoWay(cells, numbered.labels.size, design.group_names.size)
   weights = two_way.product_weights()
   rows = offset_products(squares, blocks)
   inside = math.sum_of(rows, row => row[row.size - 1])
@@ -54,11 +54,17 @@ internal fn test_variation_in_blocks(
   part = groups_parts(products, [weights[..]], [design.labeling()])[0]
   rounding = if is_flat { 0.0 } else { rounding_in(part, inside, squares) }
 
+  probe = Probe(design, values => two_way.fit(values, cells).residuals)
+
   // Distances that aren't Euclidean can make the groups' part negative, or more than all there is.
-  ranking = rank_observed(design, options, Tolerance { amount: rounding }, batch => {
-    groups_parts(products, batch.map(_ => weights[..]), batch)
-      .map(own => if is_flat { 0.0 } else { inside - own })
-  })
+  ranking = rank_observed(
+    design,
+    options,
+    Tolerance { amount: rounding },
+    batch => groups_parts(products, batch.map(_ => weights[..]), batch)
+      .map(own => if is_flat { 0.0 } else { inside - own }),
+    trial => probe.fits_nothing_new(trial),
+  )
 
   within_freedom = two_way.within_freedom(blocks.size)
   explained = if is_flat or part.abs() <= rounding {
@@ -78,6 +84,7 @@ internal fn test_variation_in_blocks(
       (explained / F64(between_freedom)) / ((1.0 - explained) / F64(within_freedom))
     },
     p: ranking.p,
+    lowest_p: ranking.lowest_p,
     possible_shuffles: shuffles_told_apart(design, blocks, options),
   }
 }

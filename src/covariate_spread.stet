@@ -10,10 +10,10 @@ import ./design { Design }
 import ./distances { Distances }
 import ./layout { blocks_for_spread }
 import ./numbering { number }
-import ./probability { Evidence, one_in }
+import ./probability { one_in }
 import ./regression { Regression }
 import ./spread { Dispersion, fewest_subjects }
-import ./spread_reach { too_few_for_spread }
+import ./spread_reach { with_reach }
 import ./trials { Options }
 
 // Whether the covariates add anything to the groups and spread's own blocks. `design` is that of
@@ -69,10 +69,8 @@ fn test_adjusted(
 ) -> Dispersion {
   squares = adjustment.apply(distances.squares_among(samples))
   found = test_spread_among(squares, design, blocks, options)
-  verdict = Evidence(found.p, found.possible_shuffles).verdict(options.significance)
-  if verdict is not :not_significant { return found }
-  possible_shuffles = too_few_for_spread(adjustment, design, blocks, options) else return found
-  Dispersion { ..found, possible_shuffles }
+  if found.evidence().verdict(options.significance) is not :not_significant { return found }
+  with_reach(found, adjustment, design, blocks, options)
 }
 
 // Those of these samples whose groups have enough subjects among them.
@@ -106,6 +104,7 @@ fn nothing_to_compare(design: Design, matched_count: Size) -> Dispersion {
     imaginary_count: 0,
     f: none,
     p: one_in(1),
+    lowest_p: one_in(1),
     possible_shuffles: 1,
     is_exact: true,
     is_rough: false,

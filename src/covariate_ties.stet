@@ -4,16 +4,10 @@
 // the covariates stay with their samples, so some labelings have more ties than others. It's those
 // of the observed one that limit its probability.
 
-import random
 import ./design { Design }
 import ./regression { Regression }
 import ./shuffles { Shuffles }
 import ./trials { Options }
-
-// A group that the observed fit can't match has a sum of residuals this small about once in a
-// million made-up measurements, so a few of them rule out a mistake.
-const least_sum = 1e-6
-const measurements = 3
 
 // None stands for more than an Int holds.
 internal spec fn is_at_most(count: Int?, of_design: Int?) -> Bool {
@@ -22,8 +16,8 @@ internal spec fn is_at_most(count: Int?, of_design: Int?) -> Bool {
 }
 
 // The design's possible shuffles, divided by the number that always tie with the observed one.
-// `full` fits the blocks, the observed groups and the covariates. `keeps_freedom` says whether a
-// labeling's groups can be told from the covariates.
+// `full` fits the blocks, the observed groups and the covariates. `always_ties` says whether a
+// labeling fits just the same patterns.
 //
 // If the shuffles are too many to try then it's an estimate, which is only given if it puts `level`
 // out of reach.
@@ -32,7 +26,7 @@ internal fn shuffles_with_other_fits(
   full: Regression,
   options: Options,
   level: F64,
-  keeps_freedom: fn([Size]) -> Bool,
+  always_ties: fn([Size]) -> Bool,
 ) -> Int? {
   claim is_at_most(result, design.possible_shuffles())
 
@@ -46,29 +40,16 @@ internal fn shuffles_with_other_fits(
   most_ties = F64(group_count).pow(F64(full.directions.size + full.two_way.between_freedom()))
   if not is_exact and most_ties <= level * F64(possible else Int.max_value()) { return possible }
 
-  var rng = random.new(0)
-  made_up = List.filled_by(measurements, _ => full.residuals(full.cells.map(_ => rng.normal())))
-
   // These begin with the test's own trials.
   var shuffles = Shuffles(design, draws, options.seed), ties = 1
   _ = shuffles.next()
   while shuffles.left() > 0 {
     decreases shuffles.left()
 
-    labeling = shuffles.next() else panic("one is left")
-    if made_up.all(residuals => explains_none(labeling, group_count, residuals))
-        and keeps_freedom(labeling) {
-      ties += 1
-    }
+    if always_ties(shuffles.next() else panic("one is left")) { ties += 1 }
   }
 
   // Rounding down can't promise a lower probability than the ties allow.
   told_apart = shuffles.total / ties
   if is_exact or (ties > 1 and 1.0 / F64(told_apart) > level) { told_apart } else { possible }
-}
-
-fn explains_none(labeling: [Size], group_count: Size, residuals: [F64]) -> Bool {
-  var sums = List.filled(group_count, 0.0)
-  for at, group in labeling { sums[group] += residuals[at] }
-  sums.all(sum => sum.abs() < least_sum)
 }

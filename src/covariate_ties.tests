@@ -1,3 +1,4 @@
+import random
 import ./covariate_cases { one_shared_batch }
 import ./covariate_model { indicators, plain_ties_with }
 import ./covariates { Covariate }

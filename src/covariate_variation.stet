@@ -13,6 +13,7 @@ import ./probability { one_in }
 import ./regression { Column, Regression }
 import ./residuals { move_both_ways }
 import ./shuffles { tried }
+import ./ties { Probe }
 import ./trials { Options, Tolerance, rank_observed }
 import ./two_way { add_scaled }
 import ./variation { Obstacle, Variation }
@@ -93,6 +94,7 @@ internal fn test_variation_with_covariates(
     },
     pseudo_f: none,
     p: one_in(1),
+    lowest_p: one_in(1),
     possible_shuffles: 1,
   }
 
@@ -104,11 +106,18 @@ internal fn test_variation_with_covariates(
     return Variation { ..undecided, obstacle: Obstacle.no_freedom_left }
   }
 
-  ranking = rank_observed(design, options, Tolerance { amount: rounding }, batch => {
-    own = batch.map(trial => Weights(of_blocks, held, trial))
-    groups_parts(products, own.map(each => each.rows[..]), batch)
-      .map(found => if is_flat { 0.0 } else { left - found })
-  })
+  probe = Probe(design, values => full.residuals(values))
+  ranking = rank_observed(
+    design,
+    options,
+    Tolerance { amount: rounding },
+    batch => {
+      own = batch.map(trial => Weights(of_blocks, held, trial))
+      groups_parts(products, own.map(each => each.rows[..]), batch)
+        .map(found => if is_flat { 0.0 } else { left - found })
+    },
+    trial => has_same_fit(trial, probe, of_blocks, held),
+  )
 
   between_freedom = full.two_way.between_freedom()
   Variation {
@@ -119,10 +128,16 @@ internal fn test_variation_with_covariates(
       (explained / F64(between_freedom)) / ((1.0 - explained) / F64(full.within_freedom()))
     },
     p: ranking.p,
+    lowest_p: ranking.lowest_p,
     possible_shuffles: shuffles_with_other_fits(design, full, options, level, trial => {
-      Weights(of_blocks, held, trial).lost_freedom == 0
+      has_same_fit(trial, probe, of_blocks, held)
     }),
   }
+}
+
+// Whether a labeling fits just the patterns that the observed one does.
+fn has_same_fit(labeling: [Size], probe: Probe, of_blocks: [List<F64>], held: Regression) -> Bool {
+  probe.fits_nothing_new(labeling) and Weights(of_blocks, held, labeling).lost_freedom == 0
 }
 
 // Starts from the weights for the blocks alone, and allows for one covariate at a time (Sherman and

@@ -38,7 +38,7 @@ pub table Verdict  | phrase: Str {
   // No data could have been significant under this design, so this says nothing about the groups.
   too_few_shuffles | "undecided: the design has too few possible shuffles"
 
-  // The design has enough shuffles, but too few of them were asked for.
+  // The design has enough shuffles, but no data could have been significant with those tried.
   too_few_trials   | "undecided: too few trials were asked for"
 }
 
@@ -58,10 +58,14 @@ internal fn Evidence.verdict(self, significance: Significance) -> Verdict {
   if @observed.value() <= significance { :significant } else { :not_significant }
 }
 
-internal fn Evidence.new(observed: Probability, possible_shuffles: Int?) -> Evidence {
+internal fn Evidence.new(
+  observed: Probability,
+  lowest_for_trials: Probability,
+  possible_shuffles: Int?,
+) -> Evidence {
   Evidence {
     observed,
-    lowest_for_trials: one_in(observed.out_of),
+    lowest_for_trials,
     lowest_for_design: possible_shuffles.map(possible => one_in(possible)),
   }
 }

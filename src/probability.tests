@@ -1,5 +1,5 @@
 fn verdict(count: Int, out_of: Int, possible_shuffles: Int?) -> Verdict {
-  Evidence(Probability { count, out_of }, possible_shuffles).verdict(0.05)
+  Evidence(Probability { count, out_of }, one_in(out_of), possible_shuffles).verdict(0.05)
 }
 
 test verdict {

@@ -10,7 +10,7 @@
 import math
 import ./design { Design }
 import ./distances { Squares }
-import ./probability { Probability }
+import ./probability { Evidence, Probability }
 import ./shuffles { tried }
 import ./trials { Options, Trial, f_ratio, run_trials }
 
@@ -61,13 +61,16 @@ internal data Dispersion {
   imaginary_count: Size,
   f: F64?,
   p: Probability,
+  lowest_p: Probability,
   possible_shuffles: Int?,
   is_exact: Bool,
   is_rough: Bool,
   is_within_blocks: Bool = false,
   has_fitted_centers: Bool = false,
   matched_count: Size = 0,
-}
+} where lowest_p.out_of == p.out_of
+
+internal fn Dispersion.evidence(self) -> Evidence { Evidence(@p, @lowest_p, @possible_shuffles) }
 
 // One subject's samples in one block, and their mean squared distance to their own centroid.
 internal data Stay { samples: List<Size>, own_square: F64 }
@@ -106,7 +109,7 @@ internal fn test_spread(squares: Squares, design: Design, options: Options) -> D
   stays = stays_of(squares, design, List<Size>.filled(design.size(), 0))
   matrix = centered(squares, design.labeling(), sizes)
   rounding = Rounding(matrix, squares.error)
-  (observed, p) = run_trials(
+  (observed, ranking) = run_trials(
     matrix,
     design,
     options,
@@ -120,9 +123,10 @@ internal fn test_spread(squares: Squares, design: Design, options: Options) -> D
     scatters: analysis.means.map(mean => some(mean * squares.unit)),
     imaginary_count: analysis.imaginary_count,
     f: f_ratio(analysis.sums.between, analysis.sums.within, design),
-    p,
+    p: ranking.p,
+    lowest_p: ranking.lowest_p,
     possible_shuffles: design.possible_shuffles(),
-    is_exact: design.possible_shuffles() == p.out_of,
+    is_exact: design.possible_shuffles() == ranking.p.out_of,
     is_rough: design.subject_counts().any(count => count < fewest_for_accuracy),
   }
 }

@@ -2,10 +2,8 @@
 //
 // Covariates can rule that out without making any shuffles tie. If each label is shared by one
 // sample of a and one of b, those two are always equally far from their centers, so the observed F
-// is always
-// 0. With few degrees of freedom left, F can only be so large. There's no formula for all such
-//    cases,
-// so this looks for made-up data on which the check is significant.
+// is zero. With few degrees of freedom left, F can only be so large. There's no formula for all
+// such cases, so this looks for made-up data on which the check is significant.
 
 import math
 import random
@@ -13,7 +11,8 @@ import ./adjustment { Adjustment }
 import ./block_spread { test_spread_among, ties_for_estimate }
 import ./design { Design }
 import ./distances { Squares }
-import ./probability { one_in }
+import ./probability { Probability, one_in }
+import ./spread { Dispersion }
 import ./trials { Options }
 
 // A first look has this many trials divided by the significance. If more than that share of all the
@@ -25,30 +24,52 @@ const first_look = 12.0
 const fewest_studies = 3
 const searched_samples = 2000
 
-// A count of shuffles that stands for the lowest probability that was found, or none if any made-up
-// data was significant. It's always too few for the significance.
-internal fn too_few_for_spread(
+// The real result, which wasn't significant. It's unchanged if any made-up data is significant with
+// the same trials. Otherwise its `lowest_p` is the lowest that they gave, or its count of shuffles
+// stands for the lowest that other trials gave, if that's too high too.
+internal fn with_reach(
+  take real: Dispersion,
   adjustment: Adjustment,
   design: Design,
   blocks: [Size],
   options: Options,
-) -> Int? {
-  claim if result is some(count) { count >= 1 and 1.0 / F64(count) > options.significance }
+) -> Dispersion {
+  claim result.p == real.p
+  claim result.possible_shuffles == real.possible_shuffles
+    or (result.possible_shuffles is some(count)
+      and count >= 1
+      and 1.0 / F64(count) > options.significance)
 
-  var rng = random.new(0), lowest = one_in(1)
+  var rng = random.new(0), lowest = one_in(1), lowest_p = real.p
   for study in 0..fewest_studies + searched_samples / design.size() {
     wanted = (if study == 0 { first_look } else { ties_for_estimate }) / options.significance
     trials = wanted.to_int_clamped(1, max(options.trials, Options {}.trials))
     squares = adjustment.apply(made_up(edit rng, design, [4, 1][study % 2]))
     found = test_spread_among(squares, design, blocks, Options { ..options, trials })
     is_sure = study > 0 or found.is_exact or found.p.count == 1
-    if is_sure and found.p.value() <= options.significance { return none }
-    if is_sure and found.p.is_below(lowest) { lowest = found.p }
+    if not is_sure { continue }
+    if found.p.is_below(lowest) { lowest = found.p }
+    if found.p.value() > options.significance { continue }
+
+    // Random trials begin alike, however many there are. If none of these was as extreme, then the
+    // real ones are among them, or have had more than a first look.
+    if found.p.count == 1 and not found.is_exact { return real }
+    p = test_spread_among(squares, design, blocks, options).p
+    if p.value() <= options.significance { return real }
+    if p.is_below(lowest_p) { lowest_p = p }
   }
+
+  // More trials are no cure if every shuffle was tried.
+  if real.is_exact { lowest = lowest_p }
 
   // Rounding down can't promise a lower probability than was found.
   count = lowest.out_of / lowest.count
-  if one_in(count).value() > options.significance { count } else { none }
+  is_too_few = one_in(count).value() > options.significance
+  Dispersion {
+    ..real,
+    lowest_p,
+    possible_shuffles: if is_too_few { count } else { real.possible_shuffles },
+  }
 }
 
 // Normal samples, whose groups have very different widths.

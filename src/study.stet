@@ -11,7 +11,7 @@ import ./distances { Distances }
 import ./holm
 import ./layout { Layout, blocks_for_spread }
 import ./numbering { number }
-import ./probability { Evidence, Probability, Verdict, one_in }
+import ./probability { Probability, Verdict, one_in }
 import ./regression { Regression }
 import ./shuffles { tried }
 import ./spread { fewest_subjects }
@@ -20,6 +20,8 @@ import ./trials { Options, rank_observed }
 import ./variation { Obstacle, Variation, test_variation }
 
 pub type Study { distances: Distances, design: Design, covariates: List<Covariate> = [] }
+
+const no_limit = Probability { count: 1, out_of: Int.max_value() }
 
 pub data SizeMismatch { measured: Size, labeled: Size }
 
@@ -56,6 +58,10 @@ pub data Comparison {
   // If there's one, no shuffles were tried. `p` and `possible_shuffles` are then 1, so the verdict
   // is `too_few_shuffles`.
   obstacle: Obstacle? = none,
+
+  // No data could have given a lower `p` with these trials, since this many of them repeat the
+  // observed labeling or always tie with it.
+  lowest_p: Probability = no_limit,
 }
 
 // Whether two groups differ, from their samples alone. The fields are as in Comparison.
@@ -69,6 +75,7 @@ pub data PairComparison {
   possible_shuffles: Int?,
   verdict: Verdict,  // Of the adjusted probability.
   obstacle: Obstacle? = none,
+  lowest_p: Probability = no_limit,  // Before adjusting.
 }
 
 // How far a group's samples are from its centroid, in the unit of the distances. It's corrected for
@@ -109,15 +116,24 @@ pub data SpreadComparison {
   // This many samples were left out, since the covariates' fit matches them or their subjects
   // exactly.
   matched_count: Size = 0,
+
+  // As in Comparison. Within blocks or with covariates, it may only count the repeats, unless more
+  // would leave the result undecided. With covariates it's then the lowest of some made-up data.
+  lowest_p: Probability = no_limit,
 }
 
 // A result is only called significant or not if the design and the trials could have given either.
-spec fn fair_verdict(p: Probability, possible_shuffles: Int?, significance: F64) -> Verdict {
+spec fn fair_verdict(
+  p: Probability,
+  lowest_p: Probability,
+  possible_shuffles: Int?,
+  significance: F64,
+) -> Verdict {
   if possible_shuffles is some(possible) and 1.0 / F64(possible) > significance {
     return :too_few_shuffles
   }
 
-  if 1.0 / F64(p.out_of) > significance { return :too_few_trials }
+  if F64(lowest_p.count) / F64(lowest_p.out_of) > significance { return :too_few_trials }
   if F64(p.count) / F64(p.out_of) <= significance { :significant } else { :not_significant }
 }
 
@@ -155,7 +171,8 @@ spec fn is_test_of(
 ) -> Bool {
   design.group_names == [pair.first, pair.second]
     and is_tested_on(
-      pair.unadjusted_p, pair.possible_shuffles, pair.obstacle, design, options, has_covariates,
+      pair.unadjusted_p, pair.lowest_p, pair.possible_shuffles, pair.obstacle, design, options,
+      has_covariates,
     )
 }
 
@@ -163,6 +180,7 @@ spec fn is_test_of(
 // covariates. Only covariates can be an obstacle to trying them.
 spec fn is_tested_on(
   p: Probability,
+  lowest_p: Probability,
   possible_shuffles: Int?,
   obstacle: Obstacle?,
   design: Design,
@@ -170,9 +188,9 @@ spec fn is_tested_on(
   has_covariates: Bool,
 ) -> Bool {
   if obstacle is not none {
-    has_covariates and p == one_in(1) and possible_shuffles == 1
+    has_covariates and p == one_in(1) and lowest_p == p and possible_shuffles == 1
   } else {
-    is_ranked(p, design, options)
+    is_ranked(p, lowest_p, design, options)
       and p.out_of == tried(design.possible_shuffles(), options.trials)
       and if has_covariates {
         is_at_most(possible_shuffles, design.possible_shuffles())
@@ -184,10 +202,15 @@ spec fn is_tested_on(
   }
 }
 
-// The probability came from ranking the observed labeling among this design's shuffles.
-spec fn is_ranked(p: Probability, design: Design, options: Options) -> Bool {
+// The probability came from ranking the observed labeling among this design's shuffles, and the
+// lowest that's allowed for counts at least the ties that the ranking knew of.
+spec fn is_ranked(p: Probability, lowest_p: Probability, design: Design, options: Options) -> Bool {
   any rank_observed(shuffled, asked, _, _) returned ranking {
-    ranking.p == p and identical(shuffled, design) and identical(asked, options)
+    ranking.p == p
+      and lowest_p.out_of == p.out_of
+      and lowest_p.count >= ranking.lowest_p.count
+      and identical(shuffled, design)
+      and identical(asked, options)
   }
 }
 
@@ -247,13 +270,15 @@ pub fn Study.covariate_names(self) -> List<Text> { @covariates.map(covariate => 
 pub fn Study.compare(self, options: Options = Options {}) -> Comparison {
   claim is_tested_on(
     result.p,
+    result.lowest_p,
     result.possible_shuffles,
     result.obstacle,
     @design,
     options,
     @has_covariates(),
   )
-  claim result.verdict == fair_verdict(result.p, result.possible_shuffles, options.significance)
+  claim result.verdict
+    == fair_verdict(result.p, result.lowest_p, result.possible_shuffles, options.significance)
 
   // Groups that can't be told from the covariates are called neither different nor alike.
   claim if result.obstacle is not none {
@@ -269,9 +294,10 @@ pub fn Study.compare(self, options: Options = Options {}) -> Comparison {
     p: variation.p,
     possible_shuffles: variation.possible_shuffles,
     is_exact: variation.obstacle is not none or @design.possible_shuffles() == variation.p.out_of,
-    verdict: Evidence(variation.p, variation.possible_shuffles).verdict(options.significance),
+    verdict: variation.evidence().verdict(options.significance),
     explained_by_covariates: variation.explained_by_covariates,
     obstacle: variation.obstacle,
+    lowest_p: variation.lowest_p,
   }
 }
 
@@ -303,7 +329,7 @@ pub fn Study.compare_pairs(self, options: Options = Options {}) -> List<PairComp
   // A pair is only called significant or not if it would be significant with every pair at its
   // lowest probability.
   spec for_design = holm.adjust(result.map(pair => lowest_for(pair.possible_shuffles)))
-  spec for_trials = holm.adjust(result.map(pair => one_in(pair.unadjusted_p.out_of)))
+  spec for_trials = holm.adjust(result.map(pair => pair.lowest_p))
   claim every at, pair in result {
     pair.verdict == fair_pair_verdict(pair, for_design[at], for_trials[at], options.significance)
   }
@@ -318,6 +344,7 @@ pub fn Study.compare_pairs(self, options: Options = Options {}) -> List<PairComp
         and if @design.restricted_to([one, other]) returns (narrowed, _) {
           is_tested_on(
             variation.p,
+            variation.lowest_p,
             variation.possible_shuffles,
             variation.obstacle,
             narrowed,
@@ -335,7 +362,7 @@ pub fn Study.compare_pairs(self, options: Options = Options {}) -> List<PairComp
     tested.push((first, second, @test_among(samples, design, options, strictest)))
   }
 
-  evidence = tested.map(((_, _, variation)) => Evidence(variation.p, variation.possible_shuffles))
+  evidence = tested.map(((_, _, variation)) => variation.evidence())
   adjusted = holm.adjust_evidence(evidence)
   compared = List.filled_by(tested.size, at => {
     (first, second, variation) = tested[at]
@@ -349,13 +376,13 @@ pub fn Study.compare_pairs(self, options: Options = Options {}) -> List<PairComp
       possible_shuffles: variation.possible_shuffles,
       verdict: adjusted[at].verdict(options.significance),
       obstacle: variation.obstacle,
+      lowest_p: variation.lowest_p,
     }
   })
 
   prove compared.map(pair => lowest_for(pair.possible_shuffles))
     == evidence.map(each => each.lowest_for_design else one_in(Int.max_value()))
-  prove compared.map(pair => one_in(pair.unadjusted_p.out_of))
-    == evidence.map(each => each.lowest_for_trials)
+  prove compared.map(pair => pair.lowest_p) == evidence.map(each => each.lowest_for_trials)
   compared
 }
 
@@ -390,7 +417,9 @@ fn Study.test_among(
 // taken out first.
 pub fn Study.compare_spread(self, options: Options = Options {}) -> SpreadComparison? {
   claim if result is some(spread) {
-    spread.verdict == fair_verdict(spread.p, spread.possible_shuffles, options.significance)
+    spread.lowest_p.out_of == spread.p.out_of
+      and spread.verdict
+        == fair_verdict(spread.p, spread.lowest_p, spread.possible_shuffles, options.significance)
   }
 
   // The shuffles are those of the groups that are large enough. Covariates may leave samples out.
@@ -400,7 +429,7 @@ pub fn Study.compare_spread(self, options: Options = Options {}) -> SpreadCompar
       and result is some(spread)
       and @design.restricted_to(large) returns (narrowed, _) {
     has_shuffles_of(spread, narrowed, options)
-      and (is_ranked(spread.p, narrowed, options) or spread.p.out_of == 1)
+      and (is_ranked(spread.p, spread.lowest_p, narrowed, options) or spread.p.out_of == 1)
   }
 
   groups = groups_for_spread(@design)
@@ -430,8 +459,9 @@ pub fn Study.compare_spread(self, options: Options = Options {}) -> SpreadCompar
     p: dispersion.p,
     possible_shuffles: dispersion.possible_shuffles,
     is_exact: dispersion.is_exact,
-    verdict: Evidence(dispersion.p, dispersion.possible_shuffles).verdict(options.significance),
+    verdict: dispersion.evidence().verdict(options.significance),
     matched_count: dispersion.matched_count,
+    lowest_p: dispersion.lowest_p,
   }
 }
 

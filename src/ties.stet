@@ -15,6 +15,11 @@ import ./trials { Options }
 // about n in 10^17.
 const draws_per_kind = 40
 
+// A group that the observed fit can't match has a sum of residuals this small about once in a
+// million made-up measurements, so a few of them rule out a mistake.
+const least_sum = 1e-6
+const measurements = 3
+
 // A count is never above the design's. Unless every shuffle was tried, it's only below it if that
 // puts the significance out of reach.
 internal spec fn counts_ties_as_one(count: Int?, of_design: Int?, options: Options) -> Bool {
@@ -81,6 +86,29 @@ fn has_mirror_image(design: Design, blocks: [Size]) -> Bool {
   is_shared.has(true) and is_shared.has(false) and design.pools.all(pool => {
     not visits_shared[pool[0]]
       or 2 * pool.count(subject => design.subject_groups[subject] == 0) == pool.size
+  })
+}
+
+// A quick test of whether one labeling fits nothing that the observed one doesn't. It has what the
+// observed fit leaves of some made-up measurements.
+internal type Probe { residuals: List<List<F64>>, group_count: Size }
+
+internal fn Probe.new(design: Design, residuals_of: fn([F64]) -> List<F64>) -> Probe {
+  var rng = random.new(0)
+  Probe {
+    residuals: List.filled_by(
+      measurements,
+      _ => residuals_of(design.samples.map(_ => rng.normal())),
+    ),
+    group_count: design.group_names.size,
+  }
+}
+
+internal fn Probe.fits_nothing_new(self, labeling: [Size]) -> Bool {
+  @residuals.all(residuals => {
+    var sums = List.filled(@group_count, 0.0)
+    for at, group in labeling { sums[group] += residuals[at] }
+    sums.all(sum => sum.abs() < least_sum)
   })
 }
 

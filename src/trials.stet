@@ -29,6 +29,7 @@ internal data Trial { labeling: List<Size>, group_sums: List<F64> }
 internal data Ranking {
   p: Probability,
   ties: Probability,  // The share of the trials that tie with the observed one, including itself.
+  lowest_p: Probability,  // The share that are known to tie with it whatever the data.
   labelings: ProofOnly<List<List<Size>>>,
   scores: ProofOnly<List<F64>>,
 }
@@ -42,8 +43,8 @@ internal fn run_trials(
   options: Options,
   unexplained: pure fn(Trial) -> F64,
   rounding: F64 = 0.0,
-) -> (Trial, Probability) {
-  claim result.1.out_of == tried(design.possible_shuffles(), options.trials)
+) -> (Trial, Ranking) {
+  claim result.1.p.out_of == tried(design.possible_shuffles(), options.trials)
 
   observed = trials_of(matrix, [design.labeling()])[0]
   ranking = rank_observed(
@@ -51,17 +52,27 @@ internal fn run_trials(
     options,
     Tolerance { share: max(tie_share, rounding) },
     batch => trials_of(matrix, batch).map(unexplained),
+    _ => false,
   )
-  (observed, ranking.p)
+  (observed, ranking)
+}
+
+// Whether a labeling splits the samples as the observed one does, whatever it calls the groups.
+internal spec fn is_repeat(labeling: [Size], observed: [Size]) -> Bool {
+  labeling.size == observed.size and every a in 0..observed.size {
+    every b in 0..observed.size { (labeling[a] == labeling[b]) == (observed[a] == observed[b]) }
+  }
 }
 
 // How unusual the observed labeling is. `score` is like `unexplained`, for a batch of labelings
-// that `trials_of` can take at once, but may be negative.
+// that `trials_of` can take at once, but may be negative. `always_ties` says whether a labeling
+// that isn't a repeat of the observed one has the same score whatever the data.
 internal fn rank_observed(
   design: Design,
   options: Options,
   tolerance: Tolerance,
   score: pure fn([List<Size>]) -> List<F64>,
+  always_ties: pure fn([Size]) -> Bool,
 ) -> Ranking {
   // Each of the design's shuffles is scored once, in order, so the observed labeling is first.
   claim result.labelings == Shuffles(design, options.trials, options.seed).remaining()
@@ -73,6 +84,11 @@ internal fn rank_observed(
     result.scores[0] + max(tolerance.share * result.scores[0].abs(), tolerance.amount)
   claim result.p.count == 1 + result.scores[1..].count(other => other <= limit_of_ties)
 
+  // A trial that repeats the observed labeling is never taken for one that data could beat.
+  claim result.lowest_p.out_of == result.p.out_of
+  claim result.lowest_p.count
+    >= 1 + result.labelings[1..].count(labeling => is_repeat(labeling, result.labelings[0]))
+
   var shuffles = Shuffles(design, options.trials, options.seed)
   spec all = shuffles.remaining()
   first = shuffles.next_few(1)
@@ -80,7 +96,7 @@ internal fn rank_observed(
   slack = max(tolerance.share * observed.abs(), tolerance.amount)
   limit = observed + slack
 
-  var count = 1, tie_count = 1
+  var count = 1, tie_count = 1, lowest_count = 1
   spec var scored = first
   spec var later_scores: [F64] = []
   while shuffles.left() > 0 {
@@ -88,11 +104,13 @@ internal fn rank_observed(
     invariant scored.size == shuffles.total - shuffles.left()
       and later_scores.size == scored.size - 1
     invariant count == 1 + later_scores.count(other => other <= limit)
+    invariant lowest_count >= 1 + scored[1..].count(labeling => is_repeat(labeling, first[0]))
 
     labelings = shuffles.next_few(round_size)
     scores = scores_of(labelings, score)
     count += scores.count(other => other <= limit)
     tie_count += scores.count(other => observed - slack <= other <= limit)
+    lowest_count += count_ties(labelings, first[0], always_ties)
     spec scored = scored + labelings
     spec later_scores = later_scores + scores
   }
@@ -100,9 +118,43 @@ internal fn rank_observed(
   Ranking {
     p: Probability { count, out_of: shuffles.total },
     ties: Probability { count: tie_count, out_of: shuffles.total },
+    lowest_p: Probability { count: lowest_count, out_of: shuffles.total },
     labelings: proof_only(scored),
     scores: proof_only([observed] + later_scores),
   }
+}
+
+fn count_ties(
+  labelings: [List<Size>],
+  observed: [Size],
+  always_ties: pure fn([Size]) -> Bool,
+) -> Size {
+  claim labelings.count(labeling => is_repeat(labeling, observed)) <= result <= labelings.size
+
+  leaders = leaders_in(observed)
+  var count: Size = 0
+  for done, labeling in labelings {
+    invariant labelings[..done].count(each => is_repeat(each, observed)) <= count <= done
+
+    if follows(labeling, leaders) or always_ties(labeling) { count += 1 }
+  }
+
+  count
+}
+
+// For each sample, the first in its group.
+fn leaders_in(labeling: [Size]) -> List<Size> {
+  claim result.size == labeling.size
+  claim every at, leader in result { labeling.get(leader) == labeling[at] }
+
+  labeling.map(group => Size(labeling.find(group) else panic("it's in the list")))
+}
+
+// Whether each sample is in its leader's group. No group is empty, so then no two have merged.
+fn follows(labeling: [Size], leaders: [Size]) -> Bool {
+  claim result == every at, leader in leaders { labeling.get(at) == labeling.get(leader) }
+
+  every at, leader in leaders { labeling[at] == labeling[leader] }
 }
 
 // Shares the labelings among the cores, in batches.

@@ -31,9 +31,9 @@ test "no trial is lost or counted twice where a batch or a round ends" {
   matrix = random_matrix(edit rng, 12, true)
   scores = Shuffles(design, trials, 0).map(labeling => plain_trial(matrix, labeling).group_sums[0])
 
-  (_, p) = run_trials(matrix, design, Options { trials }, trial => trial.group_sums[0])
+  p = run_trials(matrix, design, Options { trials }, trial => trial.group_sums[0]).1.p
   expect p == Probability { count: scores.count(score => score <= scores[0]), out_of: trials }
 
   (_, all_tied) = run_trials(matrix, design, Options { trials }, _ => 0.0)
-  expect all_tied.count == trials
+  expect all_tied.p.count == trials
 }

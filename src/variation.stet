@@ -9,7 +9,7 @@
 import math
 import ./design { Design }
 import ./distances { Squares }
-import ./probability { Probability }
+import ./probability { Evidence, Probability }
 import ./shuffles { tried }
 import ./trials { Options, Trial, f_ratio, run_trials }
 
@@ -25,23 +25,28 @@ internal data Variation {
   explained_by_covariates: F64 = 0.0,
   pseudo_f: F64?,
   p: Probability,
+  lowest_p: Probability,
   possible_shuffles: Int?,
   obstacle: Obstacle? = none,
 }
+
+internal fn Variation.evidence(self) -> Evidence { Evidence(@p, @lowest_p, @possible_shuffles) }
 
 internal fn test_variation(squares: Squares, design: Design, options: Options) -> Variation {
   claim result.possible_shuffles == design.possible_shuffles()
   claim result.p.out_of == tried(result.possible_shuffles, options.trials)
 
   sizes = design.group_sizes()
-  (observed, p) = run_trials(squares.rows, design, options, trial => within_groups(trial, sizes))
+  (observed, ranking) =
+    run_trials(squares.rows, design, options, trial => within_groups(trial, sizes))
 
   total = squares.variation()
   within = within_groups(observed, sizes)
   Variation {
     explained: if total == 0.0 { 0.0 } else { (total - within) / total },
     pseudo_f: f_ratio(total - within, within, design),
-    p,
+    p: ranking.p,
+    lowest_p: ranking.lowest_p,
     possible_shuffles: design.possible_shuffles(),
   }
 }
