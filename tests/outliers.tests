@@ -1,0 +1,23 @@
+// Rule 5, where a sample is far from all the others.
+import permanova { Covariate, Study }
+import /src/helpers { on_line }
+
+// Groups a and b follow one line, and b lies deeper. One sample is then raised by 50.
+fn with_raised(place: Size) -> Study {
+  depths = List.filled_by(30, at => if at < 15 { at + 1 } else { at - 4 })
+  places = List.filled_by(30, at => F64(2 * depths[at] + depths[at] % 2 + 50 * Int(at == place)))
+  on_line(places, "a".repeat(15) + "b".repeat(15))
+    .with_covariates([Covariate.numeric("depth", depths.map(depth => F64(depth)))])
+}
+
+test "with a covariate, one outlier doesn't make like groups differ, wherever it is" {
+  studies = List.filled_by(30, place => with_raised(place))
+  overall = studies.map(study => study.compare())
+  expect overall[14].pseudo_f?.to_fixed(2) == "3.67"
+  for found in [
+    overall.map(own => own.p),
+    studies.map(study => study.compare_pairs()[0].adjusted_p),
+  ] {
+    expect found.count(p => p.value() <= 0.05) <= 3 and found.all(p => p.value() >= 0.01)
+  }
+}
