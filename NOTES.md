@@ -11,7 +11,8 @@ None.
    covariates and the trials that were run. That goes for letters too.
 5. When my labels mean nothing, I'm told that they matter no more often than the significance says,
    however unevenly my blocks hold the groups. The check of spread only comes close to this, and so
-   does any test whose covariates go with the groups.
+   does any test whose covariates go with the groups. Even there, an outlier or yes/no data doesn't
+   get me told that they matter, with no warning, much more often than that.
 6. Adjusting for many pairs never makes a pair look more significant.
 7. Groups that only sit in different places aren't reported as unequally scattered. The exception is
    where a group has one subject in a block, since an effect that differs from block to block can't

@@ -257,7 +257,14 @@ squares. Each pair is fitted on its own samples.
   blocks that the covariates explain together, before the groups are fitted. It has no p.
 - **`pseudo_f`** has degrees of freedom that allow for the covariates. One that adds nothing, such as
   a constant, a copy or one that's fixed within each block, changes none of these numbers.
-- **`p`** counts the trials in which the groups explain at least as much, each fitted anew.
+- **`p`** counts the trials in which the groups explain at least as much, each fitted anew, with an
+  allowance for outliers.
+- **That allowance** is needed since your own labeling leans hardest on some samples, such as the
+  deepest of a shallow group, and no shuffle does. An outlier there gives it a head start. So a trial
+  also counts if it falls short by less than four times that head start, times the share that the
+  groups leave unexplained. A subject only adds to it by the part of its squared residuals that's over
+  four times the mean. This can only raise `p`, and hardly does for normal data. With an outlier it
+  errs on the safe side, so look at that sample if a difference that you expected isn't found.
 - **`obstacle`** is `confounded` if the covariates take any of the groups' degrees of freedom, as when
   a group has a batch to itself. Otherwise it's `no_freedom_left` if none are left over. Such a test is
   undecided: `p` and `possible_shuffles` are 1, there's no pseudo-F, and the verdict is
@@ -293,7 +300,7 @@ subjects in each group, 30 measurements, and three covariates with a standard de
 | | b is 5 deeper | 6.9% |
 | | b is 1.5 deeper, and each subject is measured three times | 3.3% |
 | | Small | 4.6% |
-| | b is 1.5 deeper, a ranges twice as widely, and a curve is left in | 17.0% |
+| | b is 1.5 deeper, a ranges twice as widely, and a curve is left in | 12.7% |
 | Spread | b is 1.5 deeper | 4.9% |
 | | Depth ranges three times as widely in a | 4.7% |
 | | Small | 9.4% |
@@ -304,6 +311,10 @@ subjects in each group, 30 measurements, and three covariates with a standard de
 So spread is too eager when the covariates use up much of a small group, and `is_rough` doesn't say
 so. The overall test finds 0.8 added to each of b's measurements in 942 of 1,000 studies. Spread finds
 that b's noise is doubled in 992, though depth ranges three times as widely in a.
+
+test/outlier_alarms.stet has one measurement, with b 1.5 deeper. With one or two outliers or with
+yes/no data, in a dozen designs, the overall test and the pairs raise at most 2.2% false alarms. With
+no outlier it's 5.2%, and 2 added to all of b is found in 967 of 1,000 studies.
 
 ## What's proved
 These hold for every call that returns. They're about shuffling, counting and deciding. The
@@ -374,8 +385,8 @@ The proofs leave these gaps:
   together, that's counted over every labeling of drawn designs, and simulated with random shuffles.
   The pairs are also tried where some groups really differ. For spread it's simulated, including at
   uneven blocks, and where each group has a different place in each block.
-- With covariates, the overall test, the pairs' shares and ratios, obstacles, ties and the adjustment
-  for spread, against plain versions on drawn designs and distances. Drawn designs also show that a
+- With covariates, the overall test, the pairs' shares and ratios, obstacles, ties, the allowance for
+  outliers and the adjustment for spread, against plain versions on drawn designs and distances. Drawn designs also show that a
   covariate's unit, zero and effect change no test, and that a result which isn't undecided could have
   been significant. Examples check the estimate of ties, what spread leaves out, that scatters are
   true where covariates range widely, and which name a refusal gives.

@@ -83,6 +83,41 @@ pub fn plain_fit(
   }
 }
 
+// How much less than the observed groups a trial may explain, and still count.
+pub fn plain_allowance(
+  distances: Distances,
+  blocks: [Size],
+  covariates: [List<F64>],
+  groups: [Size],
+  subjects: [Size],
+) -> F64 {
+  inside = ways_from_fit(indicators(blocks))
+  unadjusted = ways_from_fit(indicators(blocks) + indicators(groups))
+  held = ways_from_fit(indicators(blocks) + covariates)
+  full = ways_from_fit(indicators(blocks) + covariates + indicators(groups))
+  squares = held.map(way => square_of(way, distances))
+  if math.sum(squares) <= 1e-11 { return 0.0 }
+
+  var head_start = 0.0
+  for a, subject in subjects {
+    own = List<Size>.filled_by(subjects.size, at => at).filter(at => subjects[at] == subject)
+    times_mean =
+      math.sum_of(own, at => squares[at]) / F64(own.size) / (math.sum(squares) / F64(squares.size))
+    if times_mean <= 4.0 { continue }
+    for b in own {
+      apart = List.filled_by(subjects.size, at => held[a][at] - held[b][at])
+      product = (squares[a] + squares[b] - square_of(apart, distances)) / 2.0
+
+      // The weight that the groups' part gives that product, with the covariates and without them.
+      extra = (held[a][b] - full[a][b]) - (inside[a][b] - unadjusted[a][b])
+      head_start += extra * product * (1.0 - 4.0 / times_mean)
+    }
+  }
+
+  left_over = 1.0 - plain_fit(distances, blocks, covariates, groups).explained
+  4.0 * max(head_start, 0.0) * left_over.clamp(0.0, 1.0)
+}
+
 // How many of these labelings leave the same residuals as the first, whatever the data.
 pub fn plain_ties_with(columns: [List<F64>], labelings: [List<Size>]) -> Int {
   observed = ways_from_fit(columns + indicators(labelings[0])).join([])

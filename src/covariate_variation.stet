@@ -9,6 +9,7 @@ import ./block_variation { groups_parts, least_inside, most_rounding, rounding_i
 import ./covariate_ties { is_at_most, shuffles_with_other_fits }
 import ./design { Design }
 import ./distances { Squares }
+import ./head_start { allowance_for_outliers }
 import ./probability { one_in }
 import ./regression { Column, Regression }
 import ./residuals { move_both_ways }
@@ -106,11 +107,17 @@ internal fn test_variation_with_covariates(
     return Variation { ..undecided, obstacle: Obstacle.no_freedom_left }
   }
 
+  allowance = if has_shares {
+    allowance_for_outliers(rows, design, held, full, explained)
+  } else {
+    0.0
+  }
+
   probe = Probe(design, values => full.residuals(values))
   ranking = rank_observed(
     design,
     options,
-    Tolerance { amount: rounding },
+    Tolerance { amount: rounding + allowance },
     batch => {
       own = batch.map(trial => Weights(of_blocks, held, trial))
       groups_parts(products, own.map(each => each.rows[..]), batch)

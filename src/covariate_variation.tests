@@ -2,7 +2,7 @@ import random
 import ./covariate_cases {
   batch_of_its_own, deeper_b, depth, depth_in_other_ways, one_shared_batch, tasting,
 }
-import ./covariate_model { PlainFit, plain_fit }
+import ./covariate_model { PlainFit, plain_allowance, plain_fit }
 import ./covariates { Covariate }
 import ./distances { Distances }
 import ./drawn { Geometry, design_for, drawn_any, drawn_covariates, drawn_distances }
@@ -120,7 +120,9 @@ fn expect_plain_answer(seed: Int, geometry: Geometry) -> Comparison {
   if observed.is_confounded or not observed.has_freedom {
     expect result.p.value() == 1.0 and result.verdict == :too_few_shuffles
   } else {
-    count = trials.count(trial => trial.part >= observed.part - 1e-10)
+    subjects = all.map(one => one.subject)
+    allowance = plain_allowance(distances, blocks, drawn.columns, design.labeling(), subjects)
+    count = trials.count(trial => trial.part >= observed.part - allowance - 1e-10)
     expect result.p == Probability { count, out_of: trials.size } and result.obstacle is none
   }
 
