@@ -34,6 +34,8 @@ pub fn euclidean(a: Point, b: Point) -> F64 {
   math.sum_of_pairs(a, b, (x, y) => (x - y) * (x - y)).sqrt()
 }
 
+pub fn manhattan(a: Point, b: Point) -> F64 { math.sum_of_pairs(a, b, (x, y) => (x - y).abs()) }
+
 pub fn cloud(edit rng: random.Rng, size: Size, dimensions: Size) -> List<Point> {
   List.filled_by(size, _ => List.filled_by(dimensions, _ => rng.normal()))
 }

@@ -1,7 +1,9 @@
 // Rule 7, for distances that aren't Euclidean.
 import math
-import permanova { Distances, Study }
-import /src/helpers { Point, design_of, spread_of }
+import permanova { Distances, Options, Study }
+import random
+import /src/drawn { design_for, drawn_observations }
+import /src/helpers { Point, cloud, design_of, manhattan, spread_of }
 
 fn bray_curtis(a: Point, b: Point) -> F64 {
   math.sum_of_pairs(a, b, (x, y) => (x - y).abs()) / (math.sum(a) + math.sum(b))
@@ -22,4 +24,24 @@ test "a group isn't more scattered for having a main species of its own" {
   expect result.scatters.map(scatter => "{scatter.group} {scatter.mean_distance.to_fixed(4)}")
     == ["b 0.0141", "a 0.0119"]
   expect result.verdict == :not_significant
+}
+
+test "how far apart the groups sit doesn't change p, unless one has a lone subject in some block" (
+  seed: Int,
+) {
+  var rng = random.new(seed)
+  all = drawn_observations(edit rng, 24)
+  points = cloud(edit rng, all.size, 5)
+  places = cloud(edit rng, 3, 5)
+  found = [10.0, 1e3, 1e7].map(scale => {
+    moved = List.filled_by(all.size, at => {
+      List.filled_by(5, axis => points[at][axis] + scale * places[all[at].group][axis])
+    })
+
+    study = Study(Distances.between(moved, manhattan), design_for(all))
+    spread_of(study, Options { trials: 40, significance: 0.5, seed })
+  })
+
+  if found[0].has_fitted_centers { return }
+  expect found.all(result => result.p == found[0].p and result.verdict == found[0].verdict)
 }

@@ -5,6 +5,10 @@ import random
 
 const studies = 1000
 
+// For Bray-Curtis, each measurement stands for a count of about 20. A shift gives every sample that
+// many of a main species, and the second group has one of its own.
+pub type Measure = euclidean | manhattan | bray_curtis
+
 // Each sample's first measurement includes twice its first covariate. The other covariates have no
 // effect.
 pub data Plan {
@@ -17,7 +21,9 @@ pub data Plan {
   covariates: Size = 0,        // Each is normal, with a standard deviation of 1.
   deeper: F64 = 0.0,           // How much higher each group's covariates are than the one before's.
   shift: F64 = 0.0,            // Added to the second group's first measurement.
-  outliers: Size = 0,          // How many subjects, picked at random, have that measurement raised.
+  width: F64 = 1.0,            // The second group's noise is multiplied by this.
+  measure: Measure = :euclidean,
+  outliers: Size = 0,  // How many subjects, picked at random, have that measurement raised.
   raised_by: F64 = 50.0,
 }
 
@@ -39,7 +45,21 @@ fn Plan.noise(self, edit rng: random.Rng) -> F64 {
 }
 
 fn Plan.distance(self, a: [F64], b: [F64]) -> F64 {
-  math.sum_of_pairs(a, b, (x, y) => (x - y) * (x - y)).sqrt()
+  match @measure {
+    :euclidean => math.sum_of_pairs(a, b, (x, y) => (x - y) * (x - y)).sqrt()
+    :manhattan => math.sum_of_pairs(a, b, (x, y) => (x - y).abs())
+    :bray_curtis => math.sum_of_pairs(a, b, (x, y) => (x - y).abs()) / (math.sum(a) + math.sum(b))
+  }
+}
+
+fn Plan.shifted(self, take sample: List<F64>, group: Size) -> List<F64> {
+  if @measure is :bray_curtis {
+    main_species: List<F64> = if group == 1 { [0.0, @shift] } else { [@shift, 0.0] }
+    return sample.map(x => max(20.0 + 4.0 * x, 0.0)) + main_species
+  }
+
+  if group == 1 { sample[0] += @shift }
+  sample
 }
 
 fn Plan.draw(self, edit rng: random.Rng) -> Study {
@@ -55,12 +75,12 @@ fn Plan.draw(self, edit rng: random.Rng) -> Study {
     noises = List.filled_by(@measurements, _ => @noise(edit rng))
     for _ in 0..@visits {
       var sample = noises.map(noise => if @visits > 1 { noise + 0.5 * rng.normal() } else { noise })
-      for axis, edit x in sample { x += centers[subject.site][axis] }
-      if subject.group == 1 { sample[0] += @shift }
+      width = if subject.group == 1 { @width } else { 1.0 }
+      for axis, edit x in sample { x = centers[subject.site][axis] + width * x }
       if outliers.has(at) { sample[0] += @raised_by }
       if @covariates > 0 { sample[0] += 2.0 * covariates[0] }
       for column, value in covariates { columns[column].push(value) }
-      samples.push(sample)
+      samples.push(@shifted(sample, subject.group))
     }
   }
 
@@ -72,6 +92,10 @@ fn Plan.draw(self, edit rng: random.Rng) -> Study {
   )
   Study(Distances.between(samples, (a, b) => @distance(a, b)), design)
     .with_covariates(List.filled_by(columns.size, at => Covariate.numeric("{at}", columns[at])))
+}
+
+pub fn spreads_differ(study: Study, options: Options) -> Bool {
+  study.compare_spread(options)?.verdict == :significant
 }
 
 // Prints how many of the plan's studies something is found in, and returns whether that's from
