@@ -5,7 +5,7 @@ import math
 // Programs that fill in a whole matrix often leave it slightly lopsided, or its diagonal slightly
 // off zero, most of all in single precision. An error of up to this share of the largest distance
 // is taken for rounding.
-const rounding_share = 1e-6
+internal const rounding_share = 1e-6
 
 // How unlike every two samples are. Samples are numbered from 0.
 pub type Distances {

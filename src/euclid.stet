@@ -1,0 +1,60 @@
+// Finds out whether distances are Euclidean, which means that some points would have them.
+
+import math
+import random
+import ./distances { Distances, rounding_share }
+
+// The work grows with the cube of the samples, so more than this many are examined in several lots.
+const most_in_lot = 200
+
+// The squares of exact distances can still be out by this share of the largest.
+const arithmetic_share = 1e-14
+
+// An error isn't taken for rounding if it's over this share of the largest square inside a set.
+const most_inside = 1e-3
+
+// Whether the distances between these samples are Euclidean, apart from rounding. `sets` has a
+// label for each. Otherwise, moving the sets far enough apart would let any distances pass as
+// rounded.
+internal fn is_euclidean(distances: Distances, samples: [Size], sets: [Size]) -> Bool {
+  var largest = 0.0, inside = 0.0
+  for b, set in sets {
+    for a in 0..b {
+      distance = distances.get(samples[a], samples[b])
+      largest = max(largest, distance)
+      if sets[a] == set { inside = max(inside, distance) }
+    }
+  }
+
+  if largest == 0.0 { return true }
+  error = (most_inside * (inside / largest).powi(2)).clamp(arithmetic_share, 2.0 * rounding_share)
+
+  var shuffled = copy samples, rng = random.new(0)
+  rng.shuffle(edit shuffled)
+  shuffled.chunks(samples.size.ceil_div(samples.size.ceil_div(most_in_lot))).all(lot => {
+    // Adding this much to every square makes up for the worst that such errors could do together.
+    slack = error * F64(lot.size)
+    has_points(lot.size, (a, b) => (distances.get(lot[a], lot[b]) / largest).powi(2) + slack)
+  })
+}
+
+// Places each sample in turn, with the first at the origin and a new axis for each other. That's
+// Cholesky's method, and it fails if a sample would need a negative square along its own axis.
+fn has_points(count: Size, square: fn(Size, Size) -> F64) -> Bool {
+  to_first = List.filled_by(count - 1, at => square(0, at + 1))
+  var points = List<List<F64>>()
+  for b, own in to_first {
+    var point = List<F64>()
+    for a, earlier in points {
+      product = (own + to_first[a] - square(a + 1, b + 1)) / 2.0
+      point.push((product - math.dot(point, earlier[..a])) / earlier[a])
+    }
+
+    left = own - math.dot(point, point)
+    if left <= 0.0 { return false }
+    point.push(left.sqrt())
+    points.push(point)
+  }
+
+  true
+}

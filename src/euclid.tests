@@ -1,0 +1,50 @@
+import ./helpers { Point, cloud, euclidean, manhattan }
+
+// The samples take turns at two sites, and the second site is moved along the first axis.
+fn passes(points: [Point], move: F64, measure: fn(Point, Point) -> F64) -> Bool {
+  samples = List<Size>.filled_by(points.size, at => at)
+  moved = samples.map(at => [points[at][0] + move * F64(at % 2)] + points[at][1..])
+  is_euclidean(Distances.between(moved, measure), samples, samples.map(at => Size(at % 2)))
+}
+
+// Whole numbers often coincide, or lie on a line.
+fn drawn_points(edit rng: random.Rng, size: Size) -> List<Point> {
+  points = cloud(edit rng, size, rng.between(1, 40))
+  if rng.chance(0.5) { points } else { points.map(point => point.map(x => x.round())) }
+}
+
+test "the distances between any points pass, in any unit and however far apart" (seed: Int) {
+  var rng = random.new(seed)
+  points = drawn_points(edit rng, rng.between(1, 30))
+  unit = F64(10.0).powi(rng.between(-200, 200))
+  expect passes(points, F64(10.0).powi(rng.between(0, 12)), (a, b) => unit * euclidean(a, b))
+}
+
+test "so they do in single precision, or with errors of a millionth of the largest" (seed: Int) {
+  var rng = random.new(seed)
+  points = cloud(edit rng, rng.between(10, 30), rng.between(1, 5))
+  expect passes(points, 500.0, (a, b) => F64(F32(euclidean(a, b))))
+  expect passes(points, 10.0, (a, b) => euclidean(a, b) + 1e-5 * (1e4 * a[0] * b[0]).sin())
+}
+
+test "Manhattan distances don't, however far apart the sites are" (seed: Int) {
+  var rng = random.new(seed)
+  points = cloud(edit rng, 30, rng.between(2, 5))
+  expect not passes(points, F64(10.0).powi(rng.between(0, 10)), manhattan)
+}
+
+test "nor do three samples that are a little further apart than a line allows" {
+  ends = each(2.0, 2.001)
+  distances = Distances.from_condensed([1.0, ends, 1.0])
+  expect is_euclidean(distances, [0, 1, 2], [0, 0, 0]) == (ends == 2.0)
+}
+
+test "every sample of a large study is examined" {
+  odd_one = each(0, 1, 200, 400)
+  var rng = random.new(1)
+  points = cloud(edit rng, 401, 2)
+  expect passes(points, 0.0, euclidean)
+  expect not passes(points, 0.0, (a, b) => {
+    if a == points[odd_one] or b == points[odd_one] { manhattan(a, b) } else { euclidean(a, b) }
+  })
+}
