@@ -1,7 +1,9 @@
 # Notes
 
 ## Open questions about the spec
-None.
+- **Are the scatters in the ticket's case 5 the wrong way around?** It gives 0.0141 for a and 0.0119
+  for b. For the counts that it lists, the program has always given those to b and a, and a separate
+  calculation agrees. The ticket says that scatters stay as they are, so they have.
 
 ## Rules that must always hold
 1. A shuffle never changes how many samples a group has, overall or in any block.
@@ -14,12 +16,13 @@ None.
    does any test whose covariates go with the groups. Even there, an outlier or yes/no data doesn't
    get me told that they matter, with no warning, much more often than that.
 6. Adjusting for many pairs never makes a pair look more significant.
-7. Groups that only sit in different places aren't reported as unequally scattered. The exception is
+7. Groups that only sit in different places aren't reported as unequally scattered, with any
+   distances and however far apart they are. The exception is
    where a group has one subject in a block, since an effect that differs from block to block can't
    be told from spread there. I'm warned whenever a subject is measured from where its block's and
    its group's effects would put it.
-8. Moving a whole group to another place doesn't change the check of spread, with or without blocks.
-   That's apart from rounding, which can break ties once groups are over 10,000 scatters apart.
+8. With Euclidean distances, moving a whole group doesn't change the check of spread, with or without
+   blocks. That's apart from rounding, which can break ties once groups are over 10,000 scatters apart.
 9. Moving a whole block to another place doesn't change the overall test or the pairs, apart from
    rounding.
 10. Changing a covariate's unit or zero, or adding to the samples an effect that's in proportion to
@@ -98,6 +101,9 @@ None.
   equally many samples.
 - A sample whose squared distance to its centroid comes out negative is counted as at the centroid,
   and the result says how many were.
+- Where spread goes by the distances inside the groups, widths that agree to a millionth of the
+  largest are equal, and a square that covariates make negative is no distance. If a unit has several
+  subjects, or a cell has two, it's the first in the study's order that's shuffled.
 - Letters go by the `verdict` of each of a report's `pairs`, and list the groups as they first appear
   there. If you've edited that list, a missing pair is refused, and one that's listed twice differs if
   either entry is significant.

@@ -205,6 +205,31 @@ a sample is one normal measurement with a standard deviation of 1, and sites are
 As the last three rows show, the check is too eager when each group is compared on only five or six
 subjects, and those results are marked as rough.
 
+## Spread with distances that aren't Euclidean
+The usual check moves the groups onto one centroid and mixes their samples. With Bray-Curtis or
+Manhattan distances, nothing says how far apart the moved samples would be. So `p` then compares only
+the distances inside each group, and the result has `is_from_inside_groups` set. F and the scatters are
+measured as usual. It's also done for groups that are too far apart for double precision, which is
+three million times the largest distance inside one.
+
+- **A subject's width** is what it adds to the mean distance between its group's subjects in its block.
+  That's the mean times their number, less the same without it (a jackknife). So an outlier makes only
+  itself wide. Two subjects have one distance, so only one of them gets a width, and one has none.
+- **`p` and `possible_shuffles`** are those of the overall test on the widths, as if the samples that
+  have one were the whole study. `left_out_of_p` names any group that has a scatter but no widths.
+- **In a thin block,** where no two groups have several subjects, each group's samples count as one
+  subject. It's measured against its group in the other thin blocks with the same groups. So
+  differences between those blocks can hide a difference in spread.
+- **With covariates,** each group is fitted slopes of its own, and loses the samples that they match
+  exactly. A covariate with a large effect can still look like spread if it ranges more widely in one
+  group.
+- **With covariates or `has_fitted_centers`,** that gives up a lot. So the usual check is kept if a short
+  overall test, at a fifth of the significance, is `not_significant`.
+
+test/groups_apart.stet simulates 1,000 studies of each of 14 designs whose groups sit apart. At the
+0.05 level they raise from 2% to 5% false alarms, and doubled noise is found in over 90%. With only three
+or four subjects to a group or a cell, this check misses more than the usual one does.
+
 ## Covariates
 If the groups also differ in depth, age or batch, give the study those as covariates. Each has a
 name, and a number or a label for every sample. They work with any design and distances, and may
@@ -356,7 +381,7 @@ The proofs leave these gaps:
 - **Finding obstacles, and the shuffles that always tie, is only tested.** Those lower
   `possible_shuffles` and raise `lowest_p` when there are blocks or covariates, and so decide
   whether a result is undecided.
-- **For spread with covariates,** it's only proved that `p` isn't zero, and that the verdict follows
+- **For spread with covariates or `is_from_inside_groups`,** it's only proved that `p` isn't zero, and that the verdict follows
   from `p`, `lowest_p` and `possible_shuffles`.
 
 ## What's checked at run time
@@ -378,6 +403,9 @@ The proofs leave these gaps:
   distances that aren't Euclidean. That covers which groups can be compared, which shuffles always
   tie, `is_rough` and `has_fitted_centers`. For scatters it checks only their average. Their ratios
   are checked by examples, and drawn designs show that unrelated groups and blocks don't change them.
+- Spread from the distances inside the groups, against a plain version on drawn designs without
+  covariates, and that moving the groups doesn't change its `p`. With covariates there are examples
+  and simulations. Telling whether distances are Euclidean is tested on drawn points.
 - That a result which isn't undecided could have been significant, on drawn designs, both with every
   shuffle and with the same few random trials.
   Examples check `is_exact` and spread's estimate of ties.

@@ -15,12 +15,13 @@ test "grazing changes the meadow, and mowing doesn't" {
     mown / grazed        65.0%  0.0015      0.0046  significant
 
     Difference in spread: not significant
-    F = 0.02, p = 0.9917 (9,917 of 10,000, from random shuffles)
+    F = 0.02, p = 0.9722 (210 of 216, from every possible shuffle)
     Group   Mean distance to centroid
     mown                       0.0825
     grazed                     0.0823
     fenced                     0.0801
     Spread is measured and compared within each block.
+    This p compares only the distances inside each group, and doesn't come from F.
 
     """
 }

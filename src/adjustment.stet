@@ -29,11 +29,11 @@ type Centers {
   is_lone: List<Bool>,  // Whether each sample's subject is the only one in its cell.
 }
 
-fn Centers.new(design: Design, blocks: [Size], columns: [Column]) -> Centers {
-  labeling = design.labeling()
+// `owners` has each sample's subject.
+fn Centers.new(owners: [Size], labeling: [Size], blocks: [Size], columns: [Column]) -> Centers {
   cells = number(cells_of(blocks, labeling))
   var subjects = cells.labels.map(_ => Set<Size>())
-  for at, cell in cells.numbers { _ = subjects[cell].add(design.samples[at].subject) }
+  for at, cell in cells.numbers { _ = subjects[cell].add(owners[at]) }
 
   Centers {
     additive: Regression(blocks, labeling, columns),
@@ -84,10 +84,27 @@ internal type Adjustment {
 
 // `blocks` are those that spread is measured in.
 internal fn Adjustment.new(design: Design, blocks: [Size], columns: [Column]) -> Adjustment {
-  subjects =
-    List<Size>.filled_by(blocks.size, at => at).group_by(at => design.samples[at].subject).values()
-  centers = Centers(design, blocks, columns)
-  plain_centers = Centers(design, blocks, [])
+  adjustment_for(design.samples.map(sample => sample.subject), design.labeling(), blocks, columns)
+}
+
+// The same for the samples of just one group. `owners` has each one's subject.
+internal fn Adjustment.in_one_group(
+  owners: [Size],
+  blocks: [Size],
+  columns: [Column],
+) -> Adjustment {
+  adjustment_for(owners, List<Size>.filled(owners.size, 0), blocks, columns)
+}
+
+fn adjustment_for(
+  owners: [Size],
+  labeling: [Size],
+  blocks: [Size],
+  columns: [Column],
+) -> Adjustment {
+  subjects = List<Size>.filled_by(blocks.size, at => at).group_by(at => owners[at]).values()
+  centers = Centers(owners, labeling, blocks, columns)
+  plain_centers = Centers(owners, labeling, blocks, [])
   expected = Expected(subjects, values => centers.offsets(values))
   plain_expected = Expected(subjects, values => plain_centers.offsets(values))
   Adjustment { subjects, centers, expected, plain_centers, plain_expected }
@@ -106,6 +123,12 @@ internal fn Adjustment.matched(self) -> List<Size> {
   additive = Expected(@subjects, values => @centers.additive.residuals(values))
   first = all.filter(at => additive.follows_unlike(@plain_expected, at))
   if first.is_empty() { all } else { first }
+}
+
+// How many times as many degrees of freedom the subjects would have without the covariates.
+internal fn Adjustment.freedom_ratio(self) -> F64 {
+  left = @expected.freedom()
+  if left <= rounding { 1.0 } else { @plain_expected.freedom() / left }
 }
 
 // The squared distances that the samples would have without the covariates' effects.

@@ -5,6 +5,7 @@ import ./drawn {
   Geometry, Observation, design_for, drawn_distances, drawn_observations, drawn_with_few_shuffles,
 }
 import ./helpers { Site, cloud, design_of, euclidean, is_near, on_line, spread_of, survey }
+import ./layout { blocks_for_spread }
 import ./probability { Probability, Verdict }
 import ./shuffles { Shuffles }
 import ./spread_model { PlainSpread, less_effects, less_means }
@@ -228,8 +229,13 @@ fn expect_plain_answer(seed: Int, geometry: Geometry, has_blocks: Bool = true) -
   expect if observed.f is some(f) { is_near(result.f, f) } else { result.f is none }
 
   count = trials.count(trial => trial.unexplained <= observed.unexplained * (1.0 + 1e-7))
-  expect result.p
+  squares = distances.squares_among(List<Size>.filled_by(all.size, at => at))
+  usual = test_spread_among(squares, design, blocks_for_spread(design), Options { trials: 6, seed })
+  expect usual.p
     == if observed.can_compare { Probability { count, out_of: trials.size } } else { one_in(1) }
+
+  // inner_spread.tests checks the other p.
+  expect result.p == usual.p or (result.is_from_inside_groups and geometry is not :flat)
 
   // The groups that were measured have scatters, which average to the mean of all the radii.
   var surplus = 0.0, measured = Set<Text>()

@@ -13,7 +13,7 @@ import ./shuffles { tried }
 import ./ties { Probe, is_told_apart, shuffles_told_apart }
 import ./trials { Options, Tolerance, rank_observed }
 import ./two_way { TwoWay, add_scaled }
-import ./variation { Variation }
+import ./variation { Variation, test_variation }
 
 // A sum of squares may be out by this share of the variation that it was worked out from.
 const rounding_share = 1e-15
@@ -34,11 +34,16 @@ const width = 16
 
 internal type Strip = List<[F64; width]>
 
-internal fn test_variation_in_blocks(
-  squares: Squares,
-  design: Design,
-  options: Options,
-) -> Variation {
+// There may be just one block.
+internal fn test_variation_among(squares: Squares, design: Design, options: Options) -> Variation {
+  if design.has_blocks() {
+    test_variation_in_blocks(squares, design, options)
+  } else {
+    test_variation(squares, design, options)
+  }
+}
+
+fn test_variation_in_blocks(squares: Squares, design: Design, options: Options) -> Variation {
   claim is_told_apart(result.possible_shuffles, design, options)
   claim result.p.out_of == tried(design.possible_shuffles(), options.trials)
 

@@ -31,6 +31,8 @@ internal fn test_spread_with_covariates(
   design: Design,
   options: Options,
 ) -> Dispersion {
+  claim not result.is_from_inside_groups
+
   all_blocks = blocks_for_spread(design)
   var kept = List<Size>.filled_by(design.size(), at => at), matched_count = 0
 
@@ -69,8 +71,9 @@ fn test_adjusted(
 ) -> Dispersion {
   squares = adjustment.apply(distances.squares_among(samples))
   found = test_spread_among(squares, design, blocks, options)
-  if found.evidence().verdict(options.significance) is not :not_significant { return found }
-  with_reach(found, adjustment, design, blocks, options)
+  with_reach(found, design, options, (made_up, asked) => {
+    test_spread_among(adjustment.apply(made_up), design, blocks, asked)
+  })
 }
 
 // Those of these samples whose groups have enough subjects among them.
@@ -85,7 +88,7 @@ fn in_large_groups(design: Design, samples: [Size]) -> List<Size> {
 }
 
 // None unless the samples are in at least two groups.
-fn design_of_samples(design: Design, samples: [Size]) -> Design? {
+internal fn design_of_samples(design: Design, samples: [Size]) -> Design? {
   own = samples.map(at => design.samples[at])
   groups = own.map(sample => design.group_names[design.subject_groups[sample.subject]])
   if groups.all(group => group == groups[0]) { return none }

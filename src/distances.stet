@@ -99,6 +99,18 @@ internal fn Squares.full_matrix(self) -> List<List<F64>> {
   List.filled_by(@rows.size, a => List.filled_by(@rows.size, b => @get(a, b)))
 }
 
+// Just these samples' squares, numbered anew and in a unit of their own.
+internal fn Squares.among(self, samples: [Size]) -> Squares {
+  var rows = List.filled_by(samples.size, b => samples[..b].map(a => @get(a, samples[b])))
+  largest = largest_in(rows)
+  if largest == 0.0 { return Squares { rows, unit: @unit } }
+  for edit row in rows {
+    for edit square in row { square /= largest }
+  }
+
+  Squares { rows, unit: @unit * largest.sqrt() }
+}
+
 // The sum of the samples' squared distances to their centroid.
 internal fn Squares.variation(self) -> F64 {
   math.sum_of(@rows, row => math.sum(row)) / F64(@rows.size)

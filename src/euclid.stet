@@ -13,10 +13,19 @@ const arithmetic_share = 1e-14
 // An error isn't taken for rounding if it's over this share of the largest square inside a set.
 const most_inside = 1e-3
 
+// If the largest distance inside a set is under this share of the largest of all, then arithmetic
+// leaves errors of about a hundredth of its samples' squares in those between the sets.
+const least_inside = 3e-7
+
+internal type Shape =
+  | euclidean
+  | not_euclidean
+  | too_far_apart  // Each set is Euclidean, but rounding hides whether they are together.
+
 // Whether the distances between these samples are Euclidean, apart from rounding. `sets` has a
 // label for each. Otherwise, moving the sets far enough apart would let any distances pass as
 // rounded.
-internal fn is_euclidean(distances: Distances, samples: [Size], sets: [Size]) -> Bool {
+internal fn shape_of(distances: Distances, samples: [Size], sets: [Size]) -> Shape {
   var largest = 0.0, inside = 0.0
   for b, set in sets {
     for a in 0..b {
@@ -26,15 +35,30 @@ internal fn is_euclidean(distances: Distances, samples: [Size], sets: [Size]) ->
     }
   }
 
-  if largest == 0.0 { return true }
-  error = (most_inside * (inside / largest).powi(2)).clamp(arithmetic_share, 2.0 * rounding_share)
+  if largest == 0.0 { return :euclidean }
+  allowed = min(most_inside * (inside / largest).powi(2), 2.0 * rounding_share)
+  if not fits(distances, samples, largest, max(allowed, arithmetic_share)) { return :not_euclidean }
+  if allowed >= arithmetic_share or inside == 0.0 { return :euclidean }
 
+  members = List<Size>.filled_by(sets.size, at => at).group_by(at => sets[at])
+  if not members.all(
+    (_, own) => fits(distances, own.map(at => samples[at]), inside, 2.0 * rounding_share)
+  ) {
+    return :not_euclidean
+  }
+
+  if inside < least_inside * largest { :too_far_apart } else { :euclidean }
+}
+
+// Whether each lot of the samples could be points, if each square in this unit may be out by
+// `error`.
+fn fits(distances: Distances, samples: [Size], unit: F64, error: F64) -> Bool {
   var shuffled = copy samples, rng = random.new(0)
   rng.shuffle(edit shuffled)
   shuffled.chunks(samples.size.ceil_div(samples.size.ceil_div(most_in_lot))).all(lot => {
     // Adding this much to every square makes up for the worst that such errors could do together.
     slack = error * F64(lot.size)
-    has_points(lot.size, (a, b) => (distances.get(lot[a], lot[b]) / largest).powi(2) + slack)
+    has_points(lot.size, (a, b) => (distances.get(lot[a], lot[b]) / unit).powi(2) + slack)
   })
 }
 

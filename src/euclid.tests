@@ -1,10 +1,12 @@
 import ./helpers { Point, cloud, euclidean, manhattan }
 
-// The samples take turns at two sites, and the second site is moved along the first axis.
-fn passes(points: [Point], move: F64, measure: fn(Point, Point) -> F64) -> Bool {
+// The samples take turns at two sites, and the second site is moved along the first few axes.
+fn passes(points: [Point], move: F64, measure: fn(Point, Point) -> F64, axes: Size = 1) -> Bool {
   samples = List<Size>.filled_by(points.size, at => at)
-  moved = samples.map(at => [points[at][0] + move * F64(at % 2)] + points[at][1..])
-  is_euclidean(Distances.between(moved, measure), samples, samples.map(at => Size(at % 2)))
+  moved =
+    samples.map(at => points[at][..axes].map(x => x + move * F64(at % 2)) + points[at][axes..])
+  shape_of(Distances.between(moved, measure), samples, samples.map(at => Size(at % 2)))
+    != :not_euclidean
 }
 
 // Whole numbers often coincide, or lie on a line.
@@ -30,13 +32,13 @@ test "so they do in single precision, or with errors of a millionth of the large
 test "Manhattan distances don't, however far apart the sites are" (seed: Int) {
   var rng = random.new(seed)
   points = cloud(edit rng, 30, rng.between(2, 5))
-  expect not passes(points, F64(10.0).powi(rng.between(0, 10)), manhattan)
+  expect not passes(points, F64(10.0).powi(rng.between(0, 14)), manhattan, rng.between(1, 2))
 }
 
 test "nor do three samples that are a little further apart than a line allows" {
   ends = each(2.0, 2.001)
   distances = Distances.from_condensed([1.0, ends, 1.0])
-  expect is_euclidean(distances, [0, 1, 2], [0, 0, 0]) == (ends == 2.0)
+  expect (shape_of(distances, [0, 1, 2], [0, 0, 0]) is :euclidean) == (ends == 2.0)
 }
 
 test "every sample of a large study is examined" {

@@ -74,6 +74,9 @@ internal fn Expected.follows_unlike(self, other: Expected, sample: Size) -> Bool
 
 fn Response.follows(self, sample: Size) -> Bool { @kept[sample].abs() <= rounding }
 
+// In proportion to the degrees of freedom that the centers leave between the subjects.
+internal fn Expected.freedom(self) -> F64 { @shared.squared.between_subjects }
+
 // Each sample's expected square, if this share of the noise is shared.
 internal fn Expected.of_samples(self, likeness: F64) -> List<F64> {
   List.filled_by(@own.kept.size, at => {

@@ -108,6 +108,14 @@ fn spread_text(checked: SpreadComparison?, covariates: [Text]) -> Text {
     lines.push("Spread is measured and compared within each block.")
   }
 
+  if spread.is_from_inside_groups {
+    lines.push("This p compares only the distances inside each group, and doesn't come from F.")
+  }
+
+  if not spread.left_out_of_p.is_empty() {
+    lines.push("It leaves out these groups, which have too few: {spread.left_out_of_p.join(", ")}.")
+  }
+
   if spread.is_rough {
     place = if spread.is_within_blocks { " where it can be compared" } else { "" }
     lines.push("A group has fewer than eight subjects{place}, so this p may be too low.")

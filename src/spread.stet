@@ -68,6 +68,8 @@ internal data Dispersion {
   is_within_blocks: Bool = false,
   has_fitted_centers: Bool = false,
   matched_count: Size = 0,
+  is_from_inside_groups: Bool = false,
+  without_widths: List<Text> = [],  // The groups that then take no part in `p`.
 } where lowest_p.out_of == p.out_of
 
 internal fn Dispersion.evidence(self) -> Evidence { Evidence(@p, @lowest_p, @possible_shuffles) }

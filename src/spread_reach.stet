@@ -7,8 +7,7 @@
 
 import math
 import random
-import ./adjustment { Adjustment }
-import ./block_spread { test_spread_among, ties_for_estimate }
+import ./block_spread { ties_for_estimate }
 import ./design { Design }
 import ./distances { Squares }
 import ./probability { Probability, one_in }
@@ -24,28 +23,29 @@ const first_look = 12.0
 const fewest_studies = 3
 const searched_samples = 2000
 
-// The real result, which wasn't significant. It's unchanged if any made-up data is significant with
-// the same trials. Otherwise its `lowest_p` is the lowest that they gave, or its count of shuffles
+// Changes the real result of `check` if it's "not significant", and no made-up data is significant
+// with the same trials. Its `lowest_p` is then the lowest that they gave, and its count of shuffles
 // stands for the lowest that other trials gave, if that's too high too.
 internal fn with_reach(
   take real: Dispersion,
-  adjustment: Adjustment,
   design: Design,
-  blocks: [Size],
   options: Options,
+  check: fn(Squares, Options) -> Dispersion,
 ) -> Dispersion {
-  claim result.p == real.p
+  claim result.p == real.p and result.is_from_inside_groups == real.is_from_inside_groups
   claim result.possible_shuffles == real.possible_shuffles
     or (result.possible_shuffles is some(count)
       and count >= 1
       and 1.0 / F64(count) > options.significance)
 
+  if real.evidence().verdict(options.significance) is not :not_significant { return real }
+
   var rng = random.new(0), lowest = one_in(1), lowest_p = real.p
   for study in 0..fewest_studies + searched_samples / design.size() {
     wanted = (if study == 0 { first_look } else { ties_for_estimate }) / options.significance
     trials = wanted.to_int_clamped(1, max(options.trials, Options {}.trials))
-    squares = adjustment.apply(made_up(edit rng, design, [4, 1][study % 2]))
-    found = test_spread_among(squares, design, blocks, Options { ..options, trials })
+    squares = made_up(edit rng, design, [4, 1][study % 2])
+    found = check(squares, Options { ..options, trials })
     is_sure = study > 0 or found.is_exact or found.p.count == 1
     if not is_sure { continue }
     if found.p.is_below(lowest) { lowest = found.p }
@@ -54,7 +54,7 @@ internal fn with_reach(
     // Random trials begin alike, however many there are. If none of these was as extreme, then the
     // real ones are among them, or have had more than a first look.
     if found.p.count == 1 and not found.is_exact { return real }
-    p = test_spread_among(squares, design, blocks, options).p
+    p = check(squares, options).p
     if p.value() <= options.significance { return real }
     if p.is_below(lowest_p) { lowest_p = p }
   }

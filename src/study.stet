@@ -1,23 +1,25 @@
 // The questions that can be asked of a study.
 
 import ./block_spread { test_spread_among }
-import ./block_variation { test_variation_in_blocks }
+import ./block_variation { test_variation_among }
 import ./covariate_spread { adds_to_spread, test_spread_with_covariates }
 import ./covariate_ties { is_at_most }
 import ./covariate_variation { test_variation_with_covariates }
 import ./covariates { Covariate, CovariateError, columns_among }
 import ./design { Design }
 import ./distances { Distances }
+import ./euclid { shape_of }
 import ./holm
-import ./layout { Layout, blocks_for_spread }
+import ./inner_spread { test_inner_spread }
+import ./layout { Layout, blocks_for_spread, cells_of }
 import ./numbering { number }
-import ./probability { Probability, Verdict, one_in }
+import ./probability { Probability, Significance, Verdict, one_in }
 import ./regression { Regression }
 import ./shuffles { tried }
-import ./spread { fewest_subjects }
+import ./spread { Dispersion, fewest_subjects }
 import ./ties { counts_ties_as_one, is_told_apart }
 import ./trials { Options, rank_observed }
-import ./variation { Obstacle, Variation, test_variation }
+import ./variation { Obstacle, Variation }
 
 pub type Study { distances: Distances, design: Design, covariates: List<Covariate> = [] }
 
@@ -120,6 +122,12 @@ pub data SpreadComparison {
   // As in Comparison. Within blocks or with covariates, it may only count the repeats, unless more
   // would leave the result undecided. With covariates it's then the lowest of some made-up data.
   lowest_p: Probability = no_limit,
+
+  // Whether `p` compares only the distances inside each group, since those between groups aren't
+  // Euclidean, or are too large to work with. It's then not from `f`, and its shuffles may be of
+  // fewer samples.
+  is_from_inside_groups: Bool = false,
+  left_out_of_p: List<Text> = [],  // Groups that have a scatter, but too few such distances.
 }
 
 // A result is only called significant or not if the design and the trials could have given either.
@@ -215,15 +223,21 @@ spec fn is_ranked(p: Probability, lowest_p: Probability, design: Design, options
 }
 
 // Spread is tested on the design's own shuffles, unless its blocks let no two groups be compared.
-spec fn has_shuffles_of(spread: SpreadComparison, design: Design, options: Options) -> Bool {
+spec fn has_shuffles_of(
+  p: Probability,
+  possible_shuffles: Int?,
+  is_within_blocks: Bool,
+  design: Design,
+  options: Options,
+) -> Bool {
   of_design = design.possible_shuffles()
-  is_in_full = spread.p.out_of == tried(of_design, options.trials)
-  if not spread.is_within_blocks { return is_in_full and spread.possible_shuffles == of_design }
+  is_in_full = p.out_of == tried(of_design, options.trials)
+  if not is_within_blocks { return is_in_full and possible_shuffles == of_design }
   if Layout(design, blocks_for_spread(design)).measured_cells.between_freedom() == 0 {
-    return spread.possible_shuffles == 1
+    return possible_shuffles == 1
   }
 
-  is_in_full and counts_ties_as_one(spread.possible_shuffles, of_design, options)
+  is_in_full and counts_ties_as_one(possible_shuffles, of_design, options)
 }
 
 // The distances and the design have to list the samples in the same order.
@@ -404,11 +418,7 @@ fn Study.test_among(
     }
   }
 
-  if design.has_blocks() {
-    test_variation_in_blocks(squares, design, options)
-  } else {
-    test_variation(squares, design, options)
-  }
+  test_variation_among(squares, design, options)
 }
 
 // Tests whether the groups are unequally scattered, which can make `compare` significant by itself.
@@ -422,24 +432,27 @@ pub fn Study.compare_spread(self, options: Options = Options {}) -> SpreadCompar
         == fair_verdict(spread.p, spread.lowest_p, spread.possible_shuffles, options.significance)
   }
 
-  // The shuffles are those of the groups that are large enough. Covariates may leave samples out.
+  // The shuffles are those of the groups that are large enough. Covariates may leave samples out,
+  // and so may a check that goes by the distances inside the groups.
   spec large = groups_for_spread(@design)
   claim (result is none) == (large.size < 2)
   claim if not @has_covariates()
       and result is some(spread)
+      and not spread.is_from_inside_groups
       and @design.restricted_to(large) returns (narrowed, _) {
-    has_shuffles_of(spread, narrowed, options)
+    has_shuffles_of(spread.p, spread.possible_shuffles, spread.is_within_blocks, narrowed, options)
       and (is_ranked(spread.p, spread.lowest_p, narrowed, options) or spread.p.out_of == 1)
+  }
+
+  // That's never done with distances that were found to be Euclidean.
+  claim if result is some(spread) and spread.is_from_inside_groups {
+    shape_of returned :not_euclidean | :too_far_apart
   }
 
   groups = groups_for_spread(@design)
   if groups.size < 2 { return none }
   (design, samples) = @design.restricted_to(groups)
-  dispersion = if adds_to_spread(@covariates, samples, design) {
-    test_spread_with_covariates(@distances, @covariates, samples, design, options)
-  } else {
-    test_spread_among(@distances.squares_among(samples), design, blocks_for_spread(design), options)
-  }
+  dispersion = @test_spread_of(samples, design, options)
 
   var scatters = List<Scatter>()
   for at, group in design.group_names {
@@ -462,7 +475,51 @@ pub fn Study.compare_spread(self, options: Options = Options {}) -> SpreadCompar
     verdict: dispersion.evidence().verdict(options.significance),
     matched_count: dispersion.matched_count,
     lowest_p: dispersion.lowest_p,
+    is_from_inside_groups: dispersion.is_from_inside_groups,
+    left_out_of_p: dispersion.without_widths.filter(name => scatters.any(own => own.group == name)),
   }
+}
+
+// `design` is that of just these samples.
+fn Study.test_spread_of(self, samples: [Size], design: Design, options: Options) -> Dispersion {
+  claim if not @has_covariates() and not result.is_from_inside_groups {
+    has_shuffles_of(result.p, result.possible_shuffles, result.is_within_blocks, design, options)
+      and (is_ranked(result.p, result.lowest_p, design, options) or result.p.out_of == 1)
+  }
+
+  claim if result.is_from_inside_groups { shape_of returned :not_euclidean | :too_far_apart }
+
+  has_effects = adds_to_spread(@covariates, samples, design)
+  layout = Layout(design, blocks_for_spread(design))
+  has_lone = layout.has_fitted_centers()
+  labeling = design.labeling()
+  sets = if has_lone { labeling } else { number(cells_of(layout.blocks, labeling)).numbers }
+
+  // The distances inside the groups say far less about lone subjects, and about slopes. So with
+  // those, the usual check is kept unless the groups may sit apart.
+  is_inner = shape_of(@distances, samples, sets) is not :euclidean
+    and (not (has_lone or has_effects)
+      or @apartness(samples, design, options) is not :not_significant)
+
+  // One trial is enough to measure F and the scatters.
+  asked = if is_inner { Options { ..options, trials: 1 } } else { options }
+  usual = if has_effects {
+    test_spread_with_covariates(@distances, @covariates, samples, design, asked)
+  } else {
+    test_spread_among(@distances.squares_among(samples), design, layout.blocks, asked)
+  }
+
+  if not is_inner { return usual }
+  held = if has_effects { @covariates[..] } else { [] }
+  test_inner_spread(usual, @distances.squares_among(samples), held, samples, design, options)
+}
+
+// The overall test's verdict on whether the groups plainly sit apart. It's held to a fifth of the
+// significance, since unequal spread alone can make it significant.
+fn Study.apartness(self, samples: [Size], design: Design, options: Options) -> Verdict {
+  level = Significance.of(options.significance / 5.0) else options.significance
+  overall = @test_among(samples, design, options.for_a_look(), level)
+  overall.evidence().verdict(level)
 }
 
 // Every two of this many groups, once.

@@ -19,6 +19,11 @@ type Lanes = [F64; lanes]
 
 pub data Options { trials: Trials = 10_000, significance: Significance = 0.05, seed: Int = 0 }
 
+// The same, with no more trials than tell a probability near the significance to about a tenth.
+internal fn Options.for_a_look(self) -> Options {
+  Options { ..self, trials: (100.0 / @significance).to_int_clamped(1, @trials) }
+}
+
 // A score ties with the observed one if it's within this share of it, or within this amount.
 internal data Tolerance { share: F64 = tie_share, amount: F64 = 0.0 }
 

@@ -13,6 +13,7 @@ fn main() -> u8 {
     ("no blocks", apart),
     ("Bray-Curtis", Plan { ..apart, measure: :bray_curtis, shift: 500.0 }),
     ("a billion apart", Plan { ..apart, shift: 1e9 }),
+    ("Euclidean, a billion apart", Plan { ..apart, shift: 1e9, measure: :euclidean }),
     ("five groups", Plan { ..apart, counts: [[10, 10, 10, 10, 10]] }),
     ("three visits", Plan { ..apart, counts: [[10, 10]], visits: 3 }),
     ("three blocks", blocks),
@@ -20,6 +21,7 @@ fn main() -> u8 {
     ("pairs", Plan { ..blocks, counts: [[1, 1]], rounds: 15 }),
     ("lone subjects", lone),
     ("lone subjects, 3 apart", Plan { ..lone, shift: 3.0 }),
+    ("lone subjects, 2 apart", Plan { ..lone, shift: 2.0 }),
     ("a covariate, in blocks", Plan { ..blocks, covariates: 1 }),
     ("three covariates", Plan { ..apart, counts: [[10, 10]], covariates: 3 }),
   ]

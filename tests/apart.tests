@@ -23,16 +23,22 @@ test "a group isn't more scattered for having a main species of its own" {
   // The ticket has these two the other way around, but b's samples are the further apart.
   expect result.scatters.map(scatter => "{scatter.group} {scatter.mean_distance.to_fixed(4)}")
     == ["b 0.0141", "a 0.0119"]
-  expect result.verdict == :not_significant
+  expect result.verdict == :not_significant and result.is_from_inside_groups
 }
 
 test "how far apart the groups sit doesn't change p, unless one has a lone subject in some block" (
   seed: Int,
+  is_along_one_axis: Bool,
 ) {
   var rng = random.new(seed)
   all = drawn_observations(edit rng, 24)
   points = cloud(edit rng, all.size, 5)
-  places = cloud(edit rng, 3, 5)
+  places = if is_along_one_axis {
+    List<Point>.filled_by(3, group => [F64(10 * group), 0.0, 0.0, 0.0, 0.0])
+  } else {
+    cloud(edit rng, 3, 5)
+  }
+
   found = [10.0, 1e3, 1e7].map(scale => {
     moved = List.filled_by(all.size, at => {
       List.filled_by(5, axis => points[at][axis] + scale * places[all[at].group][axis])
@@ -43,5 +49,8 @@ test "how far apart the groups sit doesn't change p, unless one has a lone subje
   })
 
   if found[0].has_fitted_centers { return }
-  expect found.all(result => result.p == found[0].p and result.verdict == found[0].verdict)
+
+  // Any other move can make the Manhattan distances of a few samples Euclidean.
+  inner = found.filter(result => is_along_one_axis or result.is_from_inside_groups)
+  expect inner.all(result => result.p == inner[0].p and result.verdict == inner[0].verdict)
 }

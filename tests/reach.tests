@@ -7,7 +7,7 @@ import /src/drawn {
   Geometry, Observation, Percent, design_for, drawn_covariates, drawn_distances, drawn_sparse,
   drawn_with_few_shuffles,
 }
-import /src/helpers { euclidean, on_line, spread_of }
+import /src/helpers { euclidean, manhattan, on_line, spread_of }
 import /src/probability { Probability, Verdict }
 import /src/study { Study }
 import /src/trials { Options }
@@ -153,6 +153,7 @@ test "with the same random trials, the best data is significant wherever any dat
 
 test "groups are only called equally scattered if other data is significant with the same trials" {
   set_time_limit(120s)
+  is_euclidean = each(true, false)
   var rng = random.new(1), alike = 0
   while alike < 100 {
     plan = drawn_plan(edit rng)
@@ -162,7 +163,11 @@ test "groups are only called equally scattered if other data is significant with
       dimensions = [1, 4, 30][rng.below(3)]
       points = plan.design.labeling()
         .map(group => List.filled_by(dimensions, _ => widths[group] * rng.normal()))
-      found.push(spread_of(plan.study(Distances.between(points, euclidean)), plan.options).verdict)
+      distances = Distances.between(points, (a, b) => {
+        if is_euclidean { euclidean(a, b) } else { manhattan(a, b) }
+      })
+
+      found.push(spread_of(plan.study(distances), plan.options).verdict)
       if found[0] is not :not_significant { break }
     }
 
