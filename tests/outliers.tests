@@ -21,3 +21,10 @@ test "with a covariate, one outlier doesn't make like groups differ, wherever it
     expect found.count(p => p.value() <= 0.05) <= 3 and found.all(p => p.value() >= 0.01)
   }
 }
+
+test "one outlier doesn't make its group more scattered, with no warning" {
+  places = List.filled_by(30, at => F64(if at == 29 { 300 } else { at + 1 }))
+  report = permanova.analyze(on_line(places, "abc".repeat(10)))
+  expect report.spread?.f?.to_fixed(2) == "3.62"
+  expect report.spread?.verdict == :not_significant or "{report}".contains("p may be too low")
+}
