@@ -6,6 +6,7 @@ import /src/drawn {
   Geometry, Observation, Percent, design_for, drawn_covariates, drawn_distances,
   drawn_with_few_shuffles,
 }
+import /src/helpers { spread_of }
 import /src/shuffles { Shuffles }
 import /src/study { PairComparison, Study }
 import /src/trials { Options }
@@ -48,6 +49,31 @@ test "that holds with covariates too, since each labeling is as likely whatever 
     .map(labeled => Study(distances, design_for(labeled)).with_covariates(covariates))
   alarms = studies.count(study => study.compare(options).verdict is :significant)
   expect 100 * alarms <= percent * studies.size
+}
+
+// The check of spread isn't exact, so it may warn instead. The groups are small, but the warning of
+// that doesn't count here.
+test "at most six fifths of that share is unequally scattered with no warning, whatever the data" (
+  seed: Int,
+  geometry: Geometry?,
+  has_covariates: Bool,
+  percent: Percent,
+) {
+  var rng = random.new(seed)
+  all = drawn_with_few_shuffles(edit rng, 40)
+  distances = if geometry is some(kind) {
+    drawn_distances(edit rng, all.size, kind)
+  } else {
+    places = all.map(_ => if rng.chance(0.2) { 100.0 } else { F64(rng.below(2)) })
+    Distances.between(places, (a, b) => (a - b).abs())
+  }
+
+  covariates = if has_covariates { drawn_covariates(edit rng, all).covariates } else { [] }
+  options = Options { significance: F64(percent) / 100.0 }
+  studies = relabelings(all)
+    .map(labeled => Study(distances, design_for(labeled)).with_covariates(covariates))
+  alarms = studies.count(study => spread_of(study, options).verdict is :significant)
+  expect 500 * alarms <= 6 * percent * studies.size
 }
 
 // The group that really differs, in the tests that have one.
