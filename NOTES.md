@@ -22,7 +22,7 @@
    be told from spread there. I'm warned whenever a subject is measured from where its block's and
    its group's effects would put it.
 8. With Euclidean distances, moving a whole group doesn't change the check of spread, with or without
-   blocks. That's apart from rounding, which can break ties once groups are over 10,000 scatters apart.
+   blocks, though it can change `is_fragile`. That's apart from rounding, which can break ties once groups are over 10,000 scatters apart.
 9. Moving a whole block to another place doesn't change the overall test or the pairs, apart from
    rounding.
 10. Changing a covariate's unit or zero, or adding to the samples an effect that's in proportion to

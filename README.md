@@ -150,6 +150,31 @@ test/uneven_sites.stet simulates 1,000 noisy studies, whose three sites are far 
 groups as 10/3, 3/10 and 6/6. At the 0.05 level it finds a modest difference in 866, and raises 55
 false alarms when there's none.
 
+## Spread with an outlier or yes/no data
+Such data drags a group's centroid away from most of its samples, and the check of spread can then be
+significant in most studies, whatever the labels. Its `p` can't allow for that without depending on
+where the groups sit. So a significant result has `is_fragile` set, and the report says that its p may
+be too low, if either of these holds:
+
+- **One subject is an outlier.** It's the furthest from the fit of blocks, groups and covariates, and
+  has over two thirds of its group's squared residuals. If the distances aren't Euclidean, each group is
+  fitted and examined alone.
+- **A second look doesn't agree.** That shuffles the samples without moving the groups together first,
+  with at most 100 ÷ significance trials. Where covariates go with the groups, it also counts trials
+  that fall short by up to a third. It's ignored if the groups plainly sit apart, which is when the
+  overall test is significant at a fifth of your significance.
+
+If you're warned, don't report a difference in spread from this result alone. Check the outlying
+sample, and run the study again without it, or on logarithms or ranks. With one yes/no measurement,
+spread follows from the share of yeses, so use the overall test.
+
+When the labels mean nothing and don't go with any covariate, results that are significant and not
+fragile are at most 1.2 times as common as the significance says, whatever the data. In
+test/fragile_spread.stet they're at most 7.7% at the 0.05 level, in 16 kinds of study. Normal data
+with a marginal difference in spread is warned of in 2% to 4% of studies, or 8% with a covariate that
+goes with the groups, and hardly ever if the difference is plain. The warning can miss several
+outliers, or one among many covariates, in groups that also sit apart.
+
 ## Spread with blocks
 Groups are compared inside the blocks that they share. So neither where a block is nor how scattered
 it is counts against the group that it holds most of. The result has `is_within_blocks` set.
@@ -411,7 +436,8 @@ The proofs leave these gaps:
   Examples check `is_exact` and spread's estimate of ties.
 - How often meaningless labels are called significant. For the overall test, and for all the pairs
   together, that's counted over every labeling of drawn designs, and simulated with random shuffles.
-  The pairs are also tried where some groups really differ. For spread it's simulated, including at
+  The pairs are also tried where some groups really differ. Spread's alarms that aren't fragile are
+  counted in the same way. All its alarms are simulated, including at
   uneven blocks, and where each group has a different place in each block.
 - With covariates, the overall test, the pairs' shares and ratios, obstacles, ties, the allowance for
   outliers and the adjustment for spread, against plain versions on drawn designs and distances. Drawn designs also show that a

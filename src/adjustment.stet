@@ -11,7 +11,7 @@ import ./expected { Expected, Squared }
 import ./layout { cells_of }
 import ./numbering { number }
 import ./regression { Column, Regression }
-import ./residuals { move_both_ways }
+import ./residuals { move_both_ways, moved_squares }
 import ./spread { moving_noise }
 import ./two_way { rounding }
 
@@ -141,16 +141,8 @@ internal fn Adjustment.apply(self, squares: Squares) -> Squares {
     if square.abs() <= moving_noise { stretches[at] = 0.0 }
   }
 
-  var matrix = squares.full_matrix()
-  move_both_ways(edit matrix, values => @centers.stretched(values, stretches))
-  diagonal = List.filled_by(matrix.size, a => matrix[a][a])
-  Squares {
-    rows: List.filled_by(matrix.size, a => {
-      List.filled_by(a, b => matrix[a][b] - (diagonal[a] + diagonal[b]) / 2.0)
-    }),
-    unit: squares.unit,
-    error: moving_noise,
-  }
+  moved = moved_squares(squares, values => @centers.stretched(values, stretches))
+  Squares { ..moved, error: moving_noise }
 }
 
 fn Adjustment.observed(self, squares: Squares) -> Squared {

@@ -109,6 +109,29 @@ fn test_spread_in_blocks(
   }
 }
 
+// How unusual the observed spread is if the groups are left where they are. The blocks' effects
+// have to have been taken out, and there may be just one block. A trial ties if the groups' share
+// of its radii's variation is within `leeway` of the observed one, as a share of that.
+internal fn rank_as_they_are(
+  squares: Squares,
+  design: Design,
+  blocks: [Size],
+  options: Options,
+  leeway: F64,
+) -> Probability {
+  layout = Layout(design, blocks)
+  matrix = squares.full_matrix()
+  stays = stays_of(squares, design, blocks)
+  rank_observed(
+    design,
+    options,
+    Tolerance { share: leeway, amount: tie_share },
+    batch => measure(matrix, layout, stays, batch)
+      .map(radii => radii.sums(layout).unexplained() - 1.0),
+    _ => false,
+  ).p
+}
+
 // The share of the trials that tie with the observed one whatever the data. That takes as long
 // again to find, so with random trials it's only done if such ties may have kept them from being
 // significant. The real ties are already counted, and usually rule that out.

@@ -121,6 +121,12 @@ fn spread_text(checked: SpreadComparison?, covariates: [Text]) -> Text {
     lines.push("A group has fewer than eight subjects{place}, so this p may be too low.")
   }
 
+  if spread.is_fragile {
+    lines.push(
+      "An outlier or data such as yes/no may be behind this result, so this p may be too low."
+    )
+  }
+
   if spread.has_fitted_centers {
     lines.push(
       "A group has just one subject in some block, so an effect that differs from block to block can look like spread."

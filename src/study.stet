@@ -8,7 +8,8 @@ import ./covariate_variation { test_variation_with_covariates }
 import ./covariates { Covariate, CovariateError, columns_among }
 import ./design { Design }
 import ./distances { Distances }
-import ./euclid { shape_of }
+import ./euclid { Shape, shape_of }
+import ./fragility { has_outlier, holds_unmoved }
 import ./holm
 import ./inner_spread { test_inner_spread }
 import ./layout { Layout, blocks_for_spread, cells_of }
@@ -128,6 +129,10 @@ pub data SpreadComparison {
   // fewer samples.
   is_from_inside_groups: Bool = false,
   left_out_of_p: List<Text> = [],  // Groups that have a scatter, but too few such distances.
+
+  // Whether the result is significant, but may come from an outlier or from data such as yes/no.
+  // `p` may then be too low.
+  is_fragile: Bool = false,
 }
 
 // A result is only called significant or not if the design and the trials could have given either.
@@ -452,7 +457,9 @@ pub fn Study.compare_spread(self, options: Options = Options {}) -> SpreadCompar
   groups = groups_for_spread(@design)
   if groups.size < 2 { return none }
   (design, samples) = @design.restricted_to(groups)
-  dispersion = @test_spread_of(samples, design, options)
+  is_euclidean = shape_for_spread(@distances, samples, design) is :euclidean
+  dispersion = @test_spread_of(samples, design, is_euclidean, options)
+  verdict = dispersion.evidence().verdict(options.significance)
 
   var scatters = List<Scatter>()
   for at, group in design.group_names {
@@ -472,33 +479,48 @@ pub fn Study.compare_spread(self, options: Options = Options {}) -> SpreadCompar
     p: dispersion.p,
     possible_shuffles: dispersion.possible_shuffles,
     is_exact: dispersion.is_exact,
-    verdict: dispersion.evidence().verdict(options.significance),
+    verdict,
     matched_count: dispersion.matched_count,
     lowest_p: dispersion.lowest_p,
     is_from_inside_groups: dispersion.is_from_inside_groups,
     left_out_of_p: dispersion.without_widths.filter(name => scatters.any(own => own.group == name)),
+    is_fragile: verdict is :significant and @is_fragile(samples, design, is_euclidean, options),
   }
 }
 
-// `design` is that of just these samples.
-fn Study.test_spread_of(self, samples: [Size], design: Design, options: Options) -> Dispersion {
+// `design` is that of just these samples, here and below.
+fn shape_for_spread(distances: Distances, samples: [Size], design: Design) -> Shape {
+  blocks = blocks_for_spread(design)
+  labeling = design.labeling()
+  has_lone = Layout(design, blocks).has_fitted_centers()
+  shape_of(
+    distances,
+    samples,
+    if has_lone { labeling } else { number(cells_of(blocks, labeling)).numbers },
+  )
+}
+
+fn Study.test_spread_of(
+  self,
+  samples: [Size],
+  design: Design,
+  is_euclidean: Bool,
+  options: Options,
+) -> Dispersion {
   claim if not @has_covariates() and not result.is_from_inside_groups {
     has_shuffles_of(result.p, result.possible_shuffles, result.is_within_blocks, design, options)
       and (is_ranked(result.p, result.lowest_p, design, options) or result.p.out_of == 1)
   }
 
-  claim if result.is_from_inside_groups { shape_of returned :not_euclidean | :too_far_apart }
+  claim if is_euclidean { not result.is_from_inside_groups }
 
   has_effects = adds_to_spread(@covariates, samples, design)
-  layout = Layout(design, blocks_for_spread(design))
-  has_lone = layout.has_fitted_centers()
-  labeling = design.labeling()
-  sets = if has_lone { labeling } else { number(cells_of(layout.blocks, labeling)).numbers }
+  blocks = blocks_for_spread(design)
 
   // The distances inside the groups say far less about lone subjects, and about slopes. So with
   // those, the usual check is kept unless the groups may sit apart.
-  is_inner = shape_of(@distances, samples, sets) is not :euclidean
-    and (not (has_lone or has_effects)
+  is_inner = not is_euclidean
+    and (not (has_effects or Layout(design, blocks).has_fitted_centers())
       or @apartness(samples, design, options) is not :not_significant)
 
   // One trial is enough to measure F and the scatters.
@@ -506,12 +528,36 @@ fn Study.test_spread_of(self, samples: [Size], design: Design, options: Options)
   usual = if has_effects {
     test_spread_with_covariates(@distances, @covariates, samples, design, asked)
   } else {
-    test_spread_among(@distances.squares_among(samples), design, layout.blocks, asked)
+    test_spread_among(@distances.squares_among(samples), design, blocks, asked)
   }
 
   if not is_inner { return usual }
   held = if has_effects { @covariates[..] } else { [] }
   test_inner_spread(usual, @distances.squares_among(samples), held, samples, design, options)
+}
+
+// Whether a significant check of spread needs a warning.
+fn Study.is_fragile(
+  self,
+  samples: [Size],
+  design: Design,
+  is_euclidean: Bool,
+  options: Options,
+) -> Bool {
+  // A fit of several groups takes the distances between them.
+  is_outlying = if is_euclidean {
+    has_outlier(@distances, @covariates, samples, design)
+  } else {
+    List<Size>.filled_by(design.group_names.size, group => group).any(group => {
+      (alone, own) = design.restricted_to([group])
+      has_outlier(@distances, @covariates, own.map(at => samples[at]), alone)
+    })
+  }
+
+  // Groups that do sit apart would spoil the shuffles in which they aren't moved.
+  is_outlying
+    or not (holds_unmoved(@distances, @covariates, samples, design, options)
+      or @apartness(samples, design, options) is :significant)
 }
 
 // The overall test's verdict on whether the groups plainly sit apart. It's held to a fifth of the

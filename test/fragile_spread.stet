@@ -10,7 +10,11 @@ const most_alarms = 80
 fn is_unwarned(study: Study, options: Options) -> Bool {
   study.compare_spread(options) is some(spread)
     and spread.verdict is :significant
-    and not spread.is_rough
+    and not (spread.is_rough or spread.is_fragile)
+}
+
+fn is_fragile(study: Study, options: Options) -> Bool {
+  study.compare_spread(options)?.is_fragile == true
 }
 
 // The numbers 1 to 29 and 300, dealt at random into three groups of ten.
@@ -45,6 +49,7 @@ fn main() -> u8 {
       "an outlier, Manhattan, a covariate, apart",
       Plan { ..manhattan, outliers: 1, covariates: 1, shift: 100.0 },
     ),
+    ("yes/no, and b far deeper", Plan { ..deeper, chance_of_yes: 0.1, deeper: 4.0 }),
     ("two outliers", Plan { outliers: 2, measurements: 5 }),
     ("two outliers, and a covariate", Plan { ..deeper, outliers: 2 }),
     ("yes/no, twelve groups", Plan { ..twelve, chance_of_yes: 0.2 }),
@@ -67,7 +72,19 @@ fn main() -> u8 {
     ),
   ]
 
+  // These are significant about half the time, which is when a second look is likeliest to
+  // disagree.
+  marginal = Plan { width: 2.0 }
+  ordinary: List<(Str, Plan)> = [
+    ("warned of normal data", marginal),
+    ("warned, five groups", Plan { ..marginal, counts: [[10, 10, 10, 10, 10]], shift: 1.0 }),
+    ("warned, in blocks", Plan { ..marginal, counts: [[5, 5]], rounds: 3, site_range: 100.0 }),
+    ("warned, with a covariate", Plan { ..deeper, width: 2.0 }),
+    ("warned, Bray-Curtis", Plan { measure: :bray_curtis, measurements: 5, width: 1.3 }),
+  ]
+
   results = alike.map(((name, plan)) => check(name, plan, is_unwarned, most: most_alarms))
+    + ordinary.map(((name, plan)) => check(name, plan, is_fragile, most: 100))
     + wider.map(((name, plan)) => check(name, Plan { ..plan, width: 2.0 }, is_unwarned, least: 900))
   if check_deals() and not results.has(false) { 0 } else { 1 }
 }

@@ -72,7 +72,11 @@ test "at most six fifths of that share is unequally scattered with no warning, w
   options = Options { significance: F64(percent) / 100.0 }
   studies = relabelings(all)
     .map(labeled => Study(distances, design_for(labeled)).with_covariates(covariates))
-  alarms = studies.count(study => spread_of(study, options).verdict is :significant)
+  alarms = studies.count(study => {
+    spread = spread_of(study, options)
+    spread.verdict is :significant and not spread.is_fragile
+  })
+
   expect 500 * alarms <= 6 * percent * studies.size
 }
 

@@ -26,5 +26,14 @@ test "one outlier doesn't make its group more scattered, with no warning" {
   places = List.filled_by(30, at => F64(if at == 29 { 300 } else { at + 1 }))
   report = permanova.analyze(on_line(places, "abc".repeat(10)))
   expect report.spread?.f?.to_fixed(2) == "3.62"
-  expect report.spread?.verdict == :not_significant or "{report}".contains("p may be too low")
+  expect report.spread?.is_fragile == true and "{report}".contains("p may be too low")
+}
+
+test "a group that's plainly wider gets no such warning, wherever it sits" {
+  move = each(0.0, 1000.0)
+  places =
+    List.filled_by(30, at => if at % 3 == 2 { move + F64(10 * at - 150) } else { F64(at - 15) })
+  report = permanova.analyze(on_line(places, "abc".repeat(10)))
+  expect report.spread?.verdict == :significant and report.spread?.is_fragile == false
+  expect not "{report}".contains("p may be too low")
 }
