@@ -1,6 +1,10 @@
 // Rules 9 and 10, for distances that aren't Euclidean.
-import permanova { Distances, Probability, Report, Study, analyze }
-import /src/helpers { Point, design_of, euclidean, manhattan }
+import math
+import permanova { Distances, Options, Probability, Report, Study, analyze }
+import random
+import /src/covariate_model { indicators }
+import /src/drawn { Drawn, design_for, drawn_any, drawn_covariates }
+import /src/helpers { Point, cloud, design_of, euclidean, manhattan }
 
 const of_blocks =
   "The distances aren't Euclidean, so these results can depend on where the blocks sit."
@@ -30,4 +34,58 @@ test "with Euclidean ones it doesn't matter, and there's no such warning" {
   expect report.overall.explained.to_fixed(3) == "0.263"
   expect report.overall.p == Probability { count: 46, out_of: 2450 }
   expect not "{report}".contains("Euclidean")
+}
+
+type Measure = straight | city_blocks | largest_step
+
+fn distance(measure: Measure, a: Point, b: Point) -> F64 {
+  match measure {
+    :straight => euclidean(a, b)
+    :city_blocks => manhattan(a, b)
+    :largest_step => max((a[0] - b[0]).abs(), (a[1] - b[1]).abs())
+  }
+}
+
+fn is_warned(report: Report) -> Bool { "{report}".contains("these results can depend on") }
+
+fn shares(report: Report) -> List<F64> {
+  [report.overall.explained] + report.pairs.map(pair => pair.explained)
+}
+
+// This doesn't look at how the distances are examined.
+test "if moving the blocks or adding a covariate's effect changes a share, a report has warned of it" (
+  seed: Int,
+  measure: Measure,
+  has_covariates: Bool,
+) {
+  var rng = random.new(seed)
+  all = drawn_any(edit rng)
+  drawn = if has_covariates {
+    drawn_covariates(edit rng, all)
+  } else {
+    Drawn { covariates: [], columns: [] }
+  }
+
+  points = cloud(edit rng, all.size, 2)
+
+  var moved = copy points
+  size = F64(10.0).powi(rng.between(0, if has_covariates { 2 } else { 5 }))
+  for column in indicators(all.map(one => one.block)) + drawn.columns {
+    slopes = [size * rng.normal(), if rng.chance(0.5) { size * rng.normal() } else { 0.0 }]
+    for at, edit point in moved {
+      for axis, edit x in point { x += slopes[axis] * column[at] }
+    }
+  }
+
+  var reports = List<Report>()
+  for own in [points, moved] {
+    study = Study(Distances.between(own, (a, b) => distance(measure, a, b)), design_for(all))
+    reports.push(analyze(study.with_covariates(drawn.covariates), Options { trials: 1 }))
+  }
+
+  change = math.sum_of_pairs(shares(reports[0]), shares(reports[1]), (a, b) => (a - b).abs())
+  if change > 0.01 { expect reports.any(is_warned) }
+
+  has_places = has_covariates or all.any(one => one.block != all[0].block)
+  if measure is :straight or not has_places { expect not reports.any(is_warned) }
 }
