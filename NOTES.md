@@ -23,10 +23,11 @@
    its group's effects would put it.
 8. With Euclidean distances, moving a whole group doesn't change the check of spread, with or without
    blocks, though it can change `is_fragile`. That's apart from rounding, which can break ties once groups are over 10,000 scatters apart.
-9. Moving a whole block to another place doesn't change the overall test or the pairs, apart from
-   rounding.
-10. Changing a covariate's unit or zero, or adding to the samples an effect that's in proportion to
-    it, changes no test of the groups or of their spread, apart from rounding.
+9. With Euclidean distances, moving a whole block doesn't change the overall test or the pairs, apart
+   from rounding. If other distances let my blocks' places change the answer, I'm told so.
+10. Changing a covariate's unit or zero changes no test of the groups or of their spread, apart from
+    rounding. With Euclidean distances, nor does adding to the samples an effect that's in proportion
+    to it, though that can change `is_fragile`. With others, I'm told that it can.
 11. A covariate that adds nothing to the blocks and the other covariates changes neither the overall
     test nor the pairs.
 12. If the covariates take any of the groups' degrees of freedom, or none are left over, that test is

@@ -123,8 +123,8 @@ mid has a and b.
   trial repeats a pair's own labeling, three times if two do, and so on.
 
 ## The overall test and the pairs with blocks
-With two or more blocks, groups are compared inside them, so where a block is doesn't count. The
-overall result has `is_within_blocks` set.
+With two or more blocks, groups are compared inside them, so with Euclidean distances, where a block
+is doesn't count. The overall result has `is_within_blocks` set.
 
 - **`explained`** is a share of the variation inside the blocks, which is the sum of each block's own.
   The groups' part is how much less is left over when an effect for each group is fitted by least
@@ -176,8 +176,8 @@ goes with the groups, and hardly ever if the difference is plain. The warning ca
 outliers, or one among many covariates, in groups that also sit apart.
 
 ## Spread with blocks
-Groups are compared inside the blocks that they share. So neither where a block is nor how scattered
-it is counts against the group that it holds most of. The result has `is_within_blocks` set.
+Groups are compared inside the blocks that they share. So with Euclidean distances, neither where a
+block is nor how scattered it is counts against the group that it holds most of. The result has `is_within_blocks` set.
 
 - **Each sample's distance** is to its group's centroid in its own block, corrected for how few
   subjects that rests on. A group's only subject in a block is measured from where the block's and
@@ -230,7 +230,26 @@ a sample is one normal measurement with a standard deviation of 1, and sites are
 As the last three rows show, the check is too eager when each group is compared on only five or six
 subjects, and those results are marked as rough.
 
-## Spread with distances that aren't Euclidean
+## Distances that aren't Euclidean
+Distances are Euclidean if some points, in any number of dimensions, would have them. Bray-Curtis,
+Jaccard and Manhattan distances usually aren't. A block's place or a covariate's effect then can't be
+taken out completely, and can change the shares, the ratios, the scatters and the verdicts.
+
+So if a study has several blocks or any covariate, and its distances aren't Euclidean beyond rounding,
+each of its results has `may_depend_on_places` set, and the report says so. That doesn't say how much
+they change. To be free of it, use Euclidean distances: those between Hellinger-transformed counts are,
+and so are the square roots of Manhattan or Jaccard distances. Or else test each block as a study of
+its own, and see whether they agree.
+
+- **Every sample is examined,** but in a study of over 200, only in fixed random lots of up to 200. So
+  a fault that takes two or three particular samples to see can be missed there.
+- **Rounding** is an error of up to a millionth of the largest distance, in every distance at once.
+  Less is allowed if the blocks are far apart for their width, down to what double precision needs. So
+  single-precision distances are warned of once blocks are a few thousand scatters apart, and so are any
+  that were rounded to a few digits. A covariate's effect of over about 10,000 scatters can pass for
+  rounding, and so can the places of tiny blocks that are ten million scatters apart.
+
+### Spread with such distances
 The usual check moves the groups onto one centroid and mixes their samples. With Bray-Curtis or
 Manhattan distances, nothing says how far apart the moved samples would be. So `p` then compares only
 the distances inside each group, and the result has `is_from_inside_groups` set. F and the scatters are
@@ -444,6 +463,9 @@ The proofs leave these gaps:
   covariate's unit, zero and effect change no test, and that a result which isn't undecided could have
   been significant. Examples check the estimate of ties, what spread leaves out, that scatters are
   true where covariates range widely, and which name a refusal gives.
+- That a report warns whenever moving blocks or adding a covariate's effect changes a share, on drawn
+  designs, and never does with Euclidean distances. The tests above of what changes nothing are for
+  Euclidean distances.
 - The order of the groups and their letters, the letters' names, their table, and which pair a refusal
   names. test/hundred_groups.stet times 100 groups on hard patterns of pairs, and on random ones.
 - Reading distances, and the report's wording.

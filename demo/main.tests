@@ -8,6 +8,7 @@ test "grazing changes the meadow, and mowing doesn't" {
     Difference between groups, at the 0.05 level: significant
     The labels explain 57.8% of the variation inside the blocks.
     pseudo-F = 12.33, p = 0.00010 (1 of 10,000, from random shuffles)
+    The distances aren't Euclidean, so this study's results can depend on where the blocks sit.
 
     Pair             Explained       p  Adjusted p
     fenced / mown         4.8%  0.7083      0.7083  not significant

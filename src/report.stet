@@ -42,8 +42,17 @@ fn overall_text(overall: Comparison, significance: Significance, covariates: [Te
   """
     Difference between groups, at the {significance} level: {verdict}
     {shares_text(overall, covariates)}
-    {test}
+    {test}{places_text(overall, covariates)}
     """
+}
+
+// This is about the pairs and spread too.
+fn places_text(overall: Comparison, covariates: [Text]) -> Text {
+  if not overall.may_depend_on_places { return "" }
+  var causes = List<Text>()
+  if overall.is_within_blocks { causes.push("on where the blocks sit") }
+  if not covariates.is_empty() { causes.push("on the covariates' effects") }
+  "\nThe distances aren't Euclidean, so this study's results can depend {causes.join(" and ")}."
 }
 
 fn shares_text(overall: Comparison, covariates: [Text]) -> Text {

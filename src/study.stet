@@ -65,6 +65,10 @@ pub data Comparison {
   // No data could have given a lower `p` with these trials, since this many of them repeat the
   // observed labeling or always tie with it.
   lowest_p: Probability = no_limit,
+
+  // Whether the study has several blocks or any covariate, and distances that aren't Euclidean. The
+  // result can then depend on where the blocks sit, or on the covariates' effects.
+  may_depend_on_places: Bool = false,
 }
 
 // Whether two groups differ, from their samples alone. The fields are as in Comparison.
@@ -79,6 +83,7 @@ pub data PairComparison {
   verdict: Verdict,  // Of the adjusted probability.
   obstacle: Obstacle? = none,
   lowest_p: Probability = no_limit,  // Before adjusting.
+  may_depend_on_places: Bool = false,
 }
 
 // How far a group's samples are from its centroid, in the unit of the distances. It's corrected for
@@ -133,6 +138,7 @@ pub data SpreadComparison {
   // Whether the result is significant, but may come from an outlier or from data such as yes/no.
   // `p` may then be too low.
   is_fragile: Bool = false,
+  may_depend_on_places: Bool = false,  // As in Comparison.
 }
 
 // A result is only called significant or not if the design and the trials could have given either.
@@ -282,6 +288,14 @@ pub fn Study.with_covariates(take self, covariates: [Covariate]) -> Study fails 
 
 fn Study.has_covariates(self) -> Bool { not @covariates.is_empty() }
 
+// Taking out a block's place or a covariate's effect only cancels it if the distances are
+// Euclidean.
+fn Study.may_depend_on_places(self) -> Bool {
+  if not (@design.has_blocks() or @has_covariates()) { return false }
+  samples = List<Size>.filled_by(@design.size(), sample => sample)
+  shape_of(@distances, samples, @design.samples.map(sample => sample.block)) is :not_euclidean
+}
+
 pub fn Study.covariate_names(self) -> List<Text> { @covariates.map(covariate => covariate.name) }
 
 // Tests whether any of the groups differ. With blocks, they're compared inside the blocks, and any
@@ -317,6 +331,7 @@ pub fn Study.compare(self, options: Options = Options {}) -> Comparison {
     explained_by_covariates: variation.explained_by_covariates,
     obstacle: variation.obstacle,
     lowest_p: variation.lowest_p,
+    may_depend_on_places: @may_depend_on_places(),
   }
 }
 
@@ -383,6 +398,7 @@ pub fn Study.compare_pairs(self, options: Options = Options {}) -> List<PairComp
 
   evidence = tested.map(((_, _, variation)) => variation.evidence())
   adjusted = holm.adjust_evidence(evidence)
+  may_depend_on_places = @may_depend_on_places()
   compared = List.filled_by(tested.size, at => {
     (first, second, variation) = tested[at]
     PairComparison {
@@ -396,6 +412,7 @@ pub fn Study.compare_pairs(self, options: Options = Options {}) -> List<PairComp
       verdict: adjusted[at].verdict(options.significance),
       obstacle: variation.obstacle,
       lowest_p: variation.lowest_p,
+      may_depend_on_places,
     }
   })
 
@@ -485,6 +502,7 @@ pub fn Study.compare_spread(self, options: Options = Options {}) -> SpreadCompar
     is_from_inside_groups: dispersion.is_from_inside_groups,
     left_out_of_p: dispersion.without_widths.filter(name => scatters.any(own => own.group == name)),
     is_fragile: verdict is :significant and @is_fragile(samples, design, is_euclidean, options),
+    may_depend_on_places: @may_depend_on_places(),
   }
 }
 

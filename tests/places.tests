@@ -1,13 +1,13 @@
 // Rules 9 and 10, for distances that aren't Euclidean.
 import math
-import permanova { Distances, Options, Probability, Report, Study, analyze }
+import permanova { Covariate, Distances, Options, Probability, Report, Study, analyze }
 import random
 import /src/covariate_model { indicators }
 import /src/drawn { Drawn, design_for, drawn_any, drawn_covariates }
 import /src/helpers { Point, cloud, design_of, euclidean, manhattan }
 
 const of_blocks =
-  "The distances aren't Euclidean, so these results can depend on where the blocks sit."
+  "The distances aren't Euclidean, so this study's results can depend on where the blocks sit."
 
 // `move` is added to every x at the second site.
 fn two_sites(move: F64, measure: fn(Point, Point) -> F64) -> Report {
@@ -36,6 +36,22 @@ test "with Euclidean ones it doesn't matter, and there's no such warning" {
   expect not "{report}".contains("Euclidean")
 }
 
+test "the warning is given however far a site is moved" {
+  expect is_warned(two_sites(each(1e3, 1e6, 1e9, 1e12), manhattan))
+}
+
+test "it names the covariates' effects if there are any" {
+  (blocks, causes) = each(
+    ("", "on the covariates' effects."),
+    ("1122", "on where the blocks sit and on the covariates' effects."),
+  )
+
+  corners: List<Point> = [[0.0, 0.0], [0.0, 1.0], [1.0, 0.0], [1.0, 1.0]]
+  study = Study(Distances.between(corners, manhattan), design_of("abab", blocks))
+    .with_covariates([Covariate.numeric("age", [1.0, 2.0, 4.0, 8.0])])
+  expect "{analyze(study)}".contains("results can depend {causes}\n")
+}
+
 type Measure = straight | city_blocks | largest_step
 
 fn distance(measure: Measure, a: Point, b: Point) -> F64 {
@@ -46,7 +62,13 @@ fn distance(measure: Measure, a: Point, b: Point) -> F64 {
   }
 }
 
-fn is_warned(report: Report) -> Bool { "{report}".contains("these results can depend on") }
+fn is_warned(report: Report) -> Bool {
+  is_said = "{report}".contains("this study's results can depend on")
+  expect report.overall.may_depend_on_places == is_said
+  expect report.pairs.all(pair => pair.may_depend_on_places == is_said)
+  if report.spread is some(spread) { expect spread.may_depend_on_places == is_said }
+  is_said
+}
 
 fn shares(report: Report) -> List<F64> {
   [report.overall.explained] + report.pairs.map(pair => pair.explained)
