@@ -160,7 +160,7 @@ be too low, if either of these holds:
   has over two thirds of its group's squared residuals. If the distances aren't Euclidean, each group is
   fitted and examined alone.
 - **A second look doesn't agree.** That shuffles the samples without moving the groups together first,
-  with at most 100 ÷ significance trials. Where covariates go with the groups, it also counts trials
+  on a quarter of your trials, kept from 200 to 2,000 at the 0.05 level. Where covariates go with the groups, it also counts trials
   that fall short by up to a third. It's ignored if the groups plainly sit apart, which is when the
   overall test is significant at a fifth of your significance.
 

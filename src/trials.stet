@@ -19,9 +19,12 @@ type Lanes = [F64; lanes]
 
 pub data Options { trials: Trials = 10_000, significance: Significance = 0.05, seed: Int = 0 }
 
-// The same, with no more trials than tell a probability near the significance to about a tenth.
+// The same, for a side test that only has to tell whether its probability is above the
+// significance. That takes a quarter of the trials, within limits that tell it to about a third or
+// a tenth.
 internal fn Options.for_a_look(self) -> Options {
-  Options { ..self, trials: (100.0 / @significance).to_int_clamped(1, @trials) }
+  wanted = (F64(@trials) / 4.0).clamp(10.0 / @significance, 100.0 / @significance)
+  Options { ..self, trials: wanted.to_int_clamped(1, @trials) }
 }
 
 // A score ties with the observed one if it's within this share of it, or within this amount.
