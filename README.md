@@ -245,8 +245,8 @@ its own, and see whether they agree.
   a fault that takes two or three particular samples to see can be missed there.
 - **Rounding** is an error of up to a millionth of the largest distance, in every distance at once.
   Less is allowed if the blocks are far apart for their width, down to what double precision needs. So
-  single-precision distances are warned of once blocks are a few thousand scatters apart, and so are any
-  that were rounded to a few digits. A covariate's effect of over about 10,000 scatters can pass for
+  single-precision distances can be warned of once blocks are 90 times as far apart as they're wide,
+  and so can any that were rounded to a few digits. A covariate's effect of over about 10,000 scatters can pass for
   rounding, and so can the places of tiny blocks that are ten million scatters apart.
 
 ### Spread with such distances

@@ -25,8 +25,14 @@ test "the distances between any points pass, in any unit and however far apart" 
 test "so they do in single precision, or with errors of a millionth of the largest" (seed: Int) {
   var rng = random.new(seed)
   points = cloud(edit rng, rng.between(10, 30), rng.between(1, 5))
-  expect passes(points, 500.0, (a, b) => F64(F32(euclidean(a, b))))
-  expect passes(points, 10.0, (a, b) => euclidean(a, b) + 1e-5 * (1e4 * a[0] * b[0]).sin())
+
+  // Less is taken for rounding if the sites are further apart for their width than this.
+  first_site = List.filled_by(points.size / 2, at => points[2 * at])
+  width = first_site.map(point => euclidean(point, points[0])).max() else panic("it has points")
+  expect passes(points, 80.0 * width, (a, b) => F64(F32(euclidean(a, b))))
+  expect passes(points, 10.0 * width, (a, b) => {
+    euclidean(a, b) + 1e-5 * width * (1e4 * a[0] * b[0]).sin()
+  })
 }
 
 test "Manhattan distances don't, however far apart the sites are" (seed: Int) {
