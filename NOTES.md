@@ -17,12 +17,12 @@
    get me told that they matter, with no warning, much more often than that.
 6. Adjusting for many pairs never makes a pair look more significant.
 7. Groups that only sit in different places aren't reported as unequally scattered, with any
-   distances and however far apart they are. The exception is
-   where a group has one subject in a block, since an effect that differs from block to block can't
-   be told from spread there. I'm warned whenever a subject is measured from where its block's and
-   its group's effects would put it.
+   distances and however far apart they are. The exception is where a group has one subject in a block,
+   since an effect that differs from block to block can't be told from spread there. I'm warned whenever
+   a subject is measured from where its block's and its group's effects would put it.
 8. With Euclidean distances, moving a whole group doesn't change the check of spread, with or without
-   blocks, though it can change `is_fragile`. That's apart from rounding, which can break ties once groups are over 10,000 scatters apart.
+   blocks, though it can change `is_fragile`. That's apart from rounding, which can break ties once
+   groups are over 10,000 scatters apart, and changes the method at some millions.
 9. With Euclidean distances, moving a whole block doesn't change the overall test or the pairs, apart
    from rounding. If other distances let my blocks' places change the answer, I'm told so.
 10. Changing a covariate's unit or zero changes no test of the groups or of their spread, apart from

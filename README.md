@@ -67,8 +67,10 @@ statistic of your own, loop over `Shuffles(design, trials, seed)`, which gives e
 A random shuffle can repeat your own labeling, or tie with it whatever the data, and each that does
 raises `p`. So each result has a `lowest_p`, which no data could have beaten with those trials. If
 that's above the significance, after adjusting for a pair, the verdict is `too_few_trials`. Ask for
-more trials, and if you can, for as many as the result's `possible_shuffles`.
+more trials, and if you can, for as many as that test's design has shuffles.
 
+- Read the warnings too. Spread's p may be too low if it has `is_rough` or `is_fragile` set, and any
+  result can have `may_depend_on_places`. Each is a sentence in the report, and is explained below.
 - Unequal spread alone can make groups differ, so read `spread` beside `overall`.
 - The check of spread is approximate. In simulations at the 0.05 level, it gave 5% false alarms for
   normal data in groups of ten, and 10% for one strongly skewed measurement. With fewer than eight
@@ -79,6 +81,8 @@ more trials, and if you can, for as many as the result's `possible_shuffles`.
   subjects: 500 groups of two take a second and a half, and not half a second. If a group has just
   one subject in some block, the check of spread can take three times as long, and far longer with
   hundreds of groups: half a minute for 300 groups at three sites.
+- A significant spread gets a second look, which makes a report take up to 1.4 times as long, or 1.8
+  times with 999 trials. With only 200 it can be 2.6 times.
 - With five numeric covariates, a report on 1,000 or 10,000 samples in three groups takes about 1.4
   times as long, and the second takes 2.3 GB. Each label counts as one more covariate, and 200 take
   six times as long. With 500 groups of two, five covariates take about five seconds.
@@ -160,9 +164,9 @@ be too low, if either of these holds:
   has over two thirds of its group's squared residuals. If the distances aren't Euclidean, each group is
   fitted and examined alone.
 - **A second look doesn't agree.** That shuffles the samples without moving the groups together first,
-  on a quarter of your trials, kept from 200 to 2,000 at the 0.05 level. Where covariates go with the groups, it also counts trials
-  that fall short by up to a third. It's ignored if the groups plainly sit apart, which is when the
-  overall test is significant at a fifth of your significance.
+  on a quarter of your trials, kept from 200 to 2,000 at the 0.05 level. Where covariates go with the
+  groups, it also counts trials that fall short by up to a third. It's ignored if the groups plainly sit
+  apart, which is when the overall test is significant at a fifth of your significance.
 
 If you're warned, don't report a difference in spread from this result alone. Check the outlying
 sample, and run the study again without it, or on logarithms or ranks. With one yes/no measurement,
@@ -171,13 +175,14 @@ spread follows from the share of yeses, so use the overall test.
 When the labels mean nothing and don't go with any covariate, results that are significant and not
 fragile are at most 1.2 times as common as the significance says, whatever the data. In
 test/fragile_spread.stet they're at most 7.7% at the 0.05 level, in 16 kinds of study. Normal data
-with a marginal difference in spread is warned of in 2% to 4% of studies, or 8% with a covariate that
+with a marginal difference in spread is warned of in 2% to 5% of studies, or 9% with a covariate that
 goes with the groups, and hardly ever if the difference is plain. The warning can miss several
 outliers, or one among many covariates, in groups that also sit apart.
 
 ## Spread with blocks
 Groups are compared inside the blocks that they share. So with Euclidean distances, neither where a
-block is nor how scattered it is counts against the group that it holds most of. The result has `is_within_blocks` set.
+block is nor how scattered it is counts against the group that it holds most of. The result has
+`is_within_blocks` set.
 
 - **Each sample's distance** is to its group's centroid in its own block, corrected for how few
   subjects that rests on. A group's only subject in a block is measured from where the block's and
@@ -243,11 +248,11 @@ its own, and see whether they agree.
 
 - **Every sample is examined,** but in a study of over 200, only in fixed random lots of up to 200. So
   a fault that takes two or three particular samples to see can be missed there.
-- **Rounding** is an error of up to a millionth of the largest distance, in every distance at once.
-  Less is allowed if the blocks are far apart for their width, down to what double precision needs. So
-  single-precision distances can be warned of once blocks are 90 times as far apart as they're wide,
-  and so can any that were rounded to a few digits. A covariate's effect of over about 10,000 scatters can pass for
-  rounding, and so can the places of tiny blocks that are ten million scatters apart.
+- **Rounding** is an error of up to a millionth of the largest distance, in every distance at once. Less
+  is allowed if the blocks are far apart for their width, down to what double precision needs. So
+  single-precision distances can be warned of once blocks are 90 times as far apart as they're wide, and
+  so can any that were rounded to a few digits. A covariate's effect of over about 10,000 scatters can
+  pass for rounding, and so can the places of tiny blocks that are ten million scatters apart.
 
 ### Spread with such distances
 The usual check moves the groups onto one centroid and mixes their samples. With Bray-Curtis or
@@ -307,11 +312,11 @@ is refused with a `CovariateError` that names it.
   only the groups, and each sample keeps its covariates, so a shuffle doesn't keep that link.
 - **A curved effect stays in,** and can pass for a difference between the groups, unless you add
   another covariate for it, such as the square.
-- **Rounding doesn't matter until the covariates' effect is about 1,000 scatters,** where a scatter
-  is a sample's typical distance from its fitted place. There it can move a large p of spread by a few
-  thousandths, and at 10,000 scatters by a few hundredths. The overall test and the pairs only start
-  to move at about 100,000. At a million, a plain difference between groups is still found, but spread and a p
-  that isn't small can't be trusted, and by ten million nothing can. With covariates, these figures
+- **Rounding doesn't matter until the covariates' effect is about 1,000 scatters,** where a scatter is a
+  sample's typical distance from its fitted place. There it can move a large p of spread by a few
+  thousandths, and at 10,000 scatters by a few hundredths. The overall test and the pairs only start to
+  move at about 100,000. At a million, a plain difference between groups is still found, but spread and
+  a p that isn't small can't be trusted, and by ten million nothing can. With covariates, these figures
   are also for the distances between blocks, and for spread, between groups. They're for double
   precision, so divide them by about 20,000 for single.
 
@@ -402,13 +407,14 @@ arithmetic on your distances, including the score that ranks each trial, is only
 - **A result's `possible_shuffles`** is never above its design's, and is only below it for a test
   within blocks or with covariates. A pair's design has just its two groups, and spread's has the
   groups with at least three subjects.
-- **`p`** is never zero. It counts your own labeling, and each other trial whose score is as extreme.
+- **`p`** is never zero. It counts your own labeling, and each other trial whose score is as extreme,
+  give or take the allowances for rounding and outliers, whose sizes are only tested.
   The trials are those that `Shuffles` gives for that design and your seed. There are as many as you
   asked for, or as the design has if that's fewer. Spread skips them if it finds no groups to compare.
 - **`lowest_p`** is out of the same trials. It counts your own labeling, and at least each trial that
   repeats it, under any names for the groups.
-- **A result with an `obstacle`** skips the trials too. Its `p` and `possible_shuffles` are 1, and its verdict
-  is `too_few_shuffles`. A study without covariates never has one.
+- **A result with an `obstacle`** skips the trials too. Its `p` and `possible_shuffles` are 1, and its
+  verdict is `too_few_shuffles`. A study without covariates never has one.
 - **The overall and spread verdicts** are `too_few_shuffles` if 1 in `possible_shuffles` is above the
   significance, and otherwise `too_few_trials` if `lowest_p` is. If neither, they're
   `significant` if `p` is at most the significance, and `not_significant` if it's above.
@@ -425,8 +431,9 @@ The proofs leave these gaps:
 - **Finding obstacles, and the shuffles that always tie, is only tested.** Those lower
   `possible_shuffles` and raise `lowest_p` when there are blocks or covariates, and so decide
   whether a result is undecided.
-- **For spread with covariates or `is_from_inside_groups`,** it's only proved that `p` isn't zero, and that the verdict follows
-  from `p`, `lowest_p` and `possible_shuffles`.
+- **For spread with covariates or `is_from_inside_groups`,** it's only proved that `p` isn't zero, that
+  `lowest_p` is out of as many trials, and that the verdict follows from them and `possible_shuffles`.
+- **Which results get `is_fragile` or `may_depend_on_places` is only tested.**
 
 ## What's checked at run time
 - Distances are checked as they come in, and so is their number. A failure says what's wrong.
@@ -459,10 +466,10 @@ The proofs leave these gaps:
   counted in the same way. All its alarms are simulated, including at
   uneven blocks, and where each group has a different place in each block.
 - With covariates, the overall test, the pairs' shares and ratios, obstacles, ties, the allowance for
-  outliers and the adjustment for spread, against plain versions on drawn designs and distances. Drawn designs also show that a
-  covariate's unit, zero and effect change no test, and that a result which isn't undecided could have
-  been significant. Examples check the estimate of ties, what spread leaves out, that scatters are
-  true where covariates range widely, and which name a refusal gives.
+  outliers and the adjustment for spread, against plain versions on drawn designs and distances. Drawn
+  designs also show that a covariate's unit, zero and effect change no test, and that a result which
+  isn't undecided could have been significant. Examples check the estimate of ties, what spread leaves
+  out, that scatters are true where covariates range widely, and which name a refusal gives.
 - That a report warns whenever moving blocks or adding a covariate's effect changes a share, on drawn
   designs, and never does with Euclidean distances. The tests above of what changes nothing are for
   Euclidean distances.

@@ -1,4 +1,6 @@
 # Reviews
+These say what was found at the time. Since then, bugs 1, 4 and 5 have been fixed, and 2, 6 and 7 raise
+a warning. Bug 3 is still open.
 
 ## 2027-01-09, at 5111721
 Three bugs were found, and none is fixed. A sample is a number, a distance is the absolute
