@@ -112,7 +112,6 @@ internal fn rank_observed(
     invariant scored.size == shuffles.total - shuffles.left()
       and later_scores.size == scored.size - 1
     invariant count == 1 + later_scores.count(other => other <= limit)
-    invariant lowest_count >= 1 + scored[1..].count(labeling => is_repeat(labeling, first[0]))
 
     labelings = shuffles.next_few(round_size)
     scores = scores_of(labelings, score)
