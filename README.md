@@ -227,7 +227,7 @@ a sample is one normal measurement with a standard deviation of 1, and sites are
 | 3/3 at twelve sites | 30 measurements, and a different effect at each site | 3.9% |
 | 3/1 and 1/3, at six sites each | | 5.5% |
 | | 30 measurements | 3.8% |
-| | Species counts, with Bray-Curtis distances | 5.4% |
+| | Species counts, with Bray-Curtis distances | 5.3% |
 | 5/5, 20/0, 0/20 | | 7.9% |
 | | Skewed (exponential) | 16.9% |
 | 3/3/0/0, 0/3/3/0, 0/0/3/3, 3/0/0/3 | 30 measurements | 17.6% |
