@@ -1,11 +1,8 @@
 # Notes
 
-## Open questions about the spec
-- **Are the scatters in the ticket's case 5 the wrong way around?** It gives 0.0141 for a and 0.0119
-  for b. For the counts that it lists, the program has always given those to b and a, and a separate
-  calculation agrees. The ticket says that scatters stay as they are, so they have.
-
 ## Rules that must always hold
+The tests' comments refer to these by number. README.md lists the known limits of rules 4 and 5.
+
 1. A shuffle never changes how many samples a group has, overall or in any block.
 2. A shuffle never splits a subject's samples between groups.
 3. My own labeling is one of the trials, so I'm never told that a probability is zero.
@@ -29,7 +26,7 @@
     rounding. With Euclidean distances, nor does adding to the samples an effect that's in proportion
     to it, though that can change `is_fragile`. With others, I'm told that it can.
 11. A covariate that adds nothing to the blocks and the other covariates changes neither the overall
-    test nor the pairs.
+    test nor the pairs. If none adds anything to a test, it's just as it is without them.
 12. If the covariates take any of the groups' degrees of freedom, or none are left over, that test is
     undecided, with p = 1 and no pseudo-F.
 13. A group doesn't look tight because its covariates range widely, or because the fit matches one of
@@ -41,70 +38,63 @@
     asked for, and `Report` has no field and no text for them.
 
 ## Other rules
-- A share above 100% is reported as it is, with no pseudo-F, with or without covariates.
-- Where the covariates leave less than nothing, the labels explain 0, with no pseudo-F. `p` still
-  counts the trials whose groups' part is as large, so that a real difference isn't hidden.
-- Spread is marked as rough by its subjects alone, however much of a group the covariates use up.
-- Spread is measured from centroids, and not from spatial medians.
-- Shuffles that only swap whole groups count as one, so two groups of three have 10, and not 20.
-- For spread within blocks, the count is divided by the number of shuffles that tie with the observed
-  one whatever the data, and rounded down. An estimate of that uses your trials, or 100 divided by the
-  significance if that's more, and is good to about a tenth where it decides the verdict.
-- A shuffle whose leftover variation is within one part in 10^10 of the observed counts as a tie, and
-  so as being as extreme. For spread within blocks it's one part in 10^7, and a sample that's within
-  10^-7 of the largest distance from its center is at it. For any check of spread, the share grows
-  with the distance between the groups, up to 3 parts in 10^5.
-- For the overall test and the pairs within blocks, the allowance for ties grows with the distance
-  between the blocks, up to one part in 10^4 of the variation inside them. A share that's that close
-  to 0 or 1 is given as exactly that. Variation inside the blocks counts as none if it's under
-  10^-200 of the largest squared distance.
-- Where the overall test's ties put a tiny significance out of reach, but leave more shuffles than
-  both 10,000 and your trials, you're told that the trials are too few.
-- With covariates, the overall test and the pairs allow for ties as they do within blocks, going by
-  what the covariates leave. That counts as nothing if it's under 10^-14 of all the variation. Spread's
-  allowance grows a thousand times more slowly than without them, and a sample that's within 10^-7 of
-  the largest distance from its center is at it.
-- A covariate adds nothing if the blocks and the earlier ones leave no more of it than rounding could,
-  or under one part in 10^9. It can't be told from the groups if they then leave under one part in
-  10^5 of what remains. Covariates that add nothing to a test leave it just as it is without them.
-- A test that has an obstacle still gives its `explained`, and a pair that has one still counts toward
-  the adjustment of the others.
-- The count of shuffles with covariates is rounded down. For spread it's only lowered for them if the
-  result would otherwise be "not significant", and it's then 1 over the lowest p of the made-up data.
-  Made-up data that beats each of the first 12 ÷ significance trials is taken to be significant with
-  them all, which is wrong under once in 100,000 times.
-- Spread fits covariates on just the groups that it checks. A lone subject in a block is measured with
-  slopes from one effect for each block and each group. The others' slopes are fitted inside each group
-  in each block, so that rule 7 still holds.
-- The stretch for what covariates use up allows for how alike a subject's samples are. That's
-  estimated once for the whole study.
-- Where spread leaves out one of a pair, its partner is no longer measured with the other pairs.
-- An error of up to a millionth of the largest distance is taken for rounding. A matrix is then read
-  from above its diagonal, and a slightly negative distance is 0.
-- A subject whose samples are in two groups is refused. One whose samples are in several blocks is
-  accepted. A subject's label means the same subject in every block.
-- Labels are compared exactly as they're spelled, and an empty one is a label like any other.
-- Groups and pairs are listed as the groups first appear.
-- If all the distances are 0, the labels explain 0 and the probability is 1.
-- A pair is out of reach if it wouldn't be significant after adjusting even with every pair at its
-  lowest probability. Such a pair still counts toward the adjustment of the others.
-- A group with fewer than three subjects is left out of the check of spread, and named. Unless two
-  groups remain, there's no such check.
-- A group that's left out for having fewer than three subjects doesn't make a check rough. Nor does
-  one of eight or more that's compared in no block.
-- So that a small group doesn't look tight, each subject's distance from its center is divided by
+### What goes in
+- **Distances.** An error of up to a millionth of the largest is taken for rounding. A matrix is then
+  read from above its diagonal, and a slightly negative distance is 0.
+- **Labels** are compared exactly as they're spelled, and an empty one is a label like any other. A
+  subject's label means the same subject in every block, and its samples may be in several blocks.
+- **A covariate adds nothing** if the blocks and the earlier ones leave no more of it than rounding
+  could, or under one part in 10^9. It can't be told from the groups if they then leave under one part
+  in 10^5 of what remains.
+
+### Ties and counts of shuffles
+- **A trial ties** with the observed one, and so is as extreme, if their leftover variation agrees to
+  one part in 10^10, or in 10^7 for spread within blocks. That allowance grows:
+  - for spread, with the distance between the groups, up to 3 parts in 10^5. With covariates it grows
+    a thousand times more slowly.
+  - for the overall test and the pairs, with the distance between the blocks and with the covariates'
+    effects, up to one part in 10^4 of the variation that they leave. A share that's that close to 0
+    or 1 is given as exactly that.
+- **A count of shuffles that's lowered is rounded down.**
+  - Spread within blocks estimates its ties from your trials, or from 100 ÷ significance if that's
+    more. That's good to about a tenth where it decides the verdict.
+  - Spread's count is only lowered for covariates if the result would otherwise be "not significant",
+    and it's then 1 over the lowest p of the made-up data. Made-up data that beats each of the first
+    12 ÷ significance trials is taken to be significant with them all, which is wrong under once in
+    100,000 times.
+  - Where the overall test's ties put a tiny significance out of reach, but leave more shuffles than
+    both 10,000 and your trials, you're told that the trials are too few.
+
+### The overall test and the pairs
+- **If nothing varies, the labels explain 0 and p is 1.** Variation inside the blocks counts as none
+  if it's under 10^-200 of the largest squared distance, and so does what the covariates leave if it's
+  under 10^-14 of all the variation.
+- **Where the covariates leave less than nothing,** there's no pseudo-F, but `p` still counts the trials
+  whose groups' part is as large, so that a real difference isn't hidden.
+- **An undecided test** still gives its `explained`, and an undecided pair still counts toward the
+  adjustment of the others. A pair is out of reach if it wouldn't be significant after adjusting even
+  with every pair at its lowest probability.
+- **Groups and pairs are listed** as the groups first appear. Letters go by the `verdict` of each of a
+  report's `pairs`, and by their order. If you've edited that list, a pair that's listed twice differs
+  if either entry is significant.
+
+### Spread
+- **What's left out.** Within blocks, a group's only subject in a block isn't measured if that block has
+  fewer than three subjects, or if nothing else says where the group should be in it. A group that's
+  measured nowhere is named, like one with fewer than three subjects. The second doesn't make the check
+  rough, and nor does a group of eight or more that's compared in no block. Covariates are fitted on
+  just the groups that are checked. Where one of a pair is left out, its partner is no longer measured
+  with the other pairs.
+- **Blocks of one subject** count as one block, as pairs do, if they have the same group and equally
+  many samples.
+- **So that a small group doesn't look tight,** each subject's distance from its center is divided by
   √(1 - w), where w is its weight in that center. Its own samples' distances to each other are left
-  alone. That's the same with and without blocks.
-- Within blocks, a group's only subject in a block isn't measured if that block has fewer than three
-  subjects, or if nothing else says where the group should be in it. A group that's measured nowhere
-  is left out, and named.
-- Blocks of one subject count as one block for spread, as pairs do, if they have the same group and
-  equally many samples.
-- A sample whose squared distance to its centroid comes out negative is counted as at the centroid,
-  and the result says how many were.
-- Where spread goes by the distances inside the groups, widths that agree to a millionth of the
+  alone. The stretch for what covariates use up allows for how alike a subject's samples are, which is
+  estimated once for the whole study.
+- **With covariates, a lone subject in a block** is measured with slopes from one effect for each block
+  and each group. The others' slopes are fitted inside each group in each block, so that rule 7 holds.
+- **A sample is at its center** if its squared distance to it comes out negative, and with blocks or
+  covariates, if it's within 10^-7 of the largest distance from it.
+- **Where spread goes by the distances inside the groups,** widths that agree to a millionth of the
   largest are equal, and a square that covariates make negative is no distance. If a unit has several
   subjects, or a cell has two, it's the first in the study's order that's shuffled.
-- Letters go by the `verdict` of each of a report's `pairs`, and list the groups as they first appear
-  there. If you've edited that list, a missing pair is refused, and one that's listed twice differs if
-  either entry is significant.

@@ -20,7 +20,6 @@ test "a group isn't more scattered for having a main species of its own" {
   result = spread_of(Study(Distances.between(plots, bray_curtis), design_of("aaaaaaaabbbbbbbb")))
   expect result.f?.to_fixed(2) == "0.71"
 
-  // The ticket has these two the other way around, but b's samples are the further apart.
   expect result.scatters.map(scatter => "{scatter.group} {scatter.mean_distance.to_fixed(4)}")
     == ["b 0.0141", "a 0.0119"]
   expect result.verdict == :not_significant and result.is_from_inside_groups
