@@ -1,5 +1,5 @@
 import ./src/covariate_cases { batch_of_its_own, deeper_b, depth, tasting }
-import ./src/helpers { Site, letters, on_line, stair, survey, uneven_sites }
+import ./src/helpers { Site, design_of, letters, on_line, stair, survey, uneven_sites }
 import ./src/model { Subjects, labels_of }
 
 test "a report says what a small design can't decide" {
@@ -178,4 +178,54 @@ test "any distances at all give a report with only real numbers" (
   age = Covariate.numeric("age", samples.map(at => finite[at % finite.size]))
   held = "{analyze(Study(measured, design_to_test).with_covariates([age]), options)}"
   expect not held.contains("NaN") and not held.contains("Infinity")
+}
+
+test "a report says how many samples had to be counted as at the centroid" {
+  squared = Distances.between([0.0, 1.0, 2.0, 10.0, 10.0, 11.0], (a, b) => (a - b) * (a - b))
+  report = analyze(Study(squared, design_of("aaabbb")))
+  spread = report.spread else panic("the groups are large enough")
+  expect spread.f?.to_fixed(2) == "1.65" and spread.p == Probability { count: 8, out_of: 10 }
+  expect spread.is_from_inside_groups
+  expect "{report}".ends_with(
+    "The distances aren't Euclidean, so 1 sample had to be counted as at the centroid."
+  )
+}
+
+test "a report and its letters say when no degrees of freedom are left" {
+  report = analyze(on_line([1.0, 2.0, 4.0, 8.0], "aabb").with_covariates([
+    Covariate.numeric("depth", [1.0, 2.0, 1.0, 3.0]),
+    Covariate.numeric("age", [1.0, 1.0, 2.0, 1.0]),
+  ]))
+
+  reason = "undecided: the groups and covariates leave no degrees of freedom"
+  expect "{report}".lines()[0].ends_with(reason)
+  expect "{report}".contains("The covariates (depth, age) explain 85.5% of the variation.")
+  expect refusal(() => { _ = report.letters() }) == "there are no letters, as a / b is {reason}"
+}
+
+// What the call's failure says.
+fn refusal<E: Shown>(call: fn() fails E) -> Text {
+  call() catch reason { return "{reason}" }
+  panic("it wasn't refused")
+}
+
+test "a refusal says what's wrong" {
+  expect refusal(() => { _ = design_of("aaa") })
+    == "there have to be at least two groups to compare"
+  expect refusal(() => { _ = Design(letters("aab"), subjects: ["ann", "bo", "bo"]) })
+    == "subject bo is in two groups. To compare within subjects, declare them as blocks"
+
+  three = Distances.from_condensed([1.0, 2.0, 1.0])
+  four = design_of("aabb")
+  expect refusal(() => { _ = Study(three, four) })
+    == "there are distances for 3 samples, but labels for 4"
+  expect refusal(() => { _ = Distances.from_matrix([[0.0, 1.0], [2.0, 0.0]]) })
+    == "the distance from sample 0 to 1 isn't the same as from 1 to 0"
+  expect refusal(() => { _ = Distances.from_condensed([1.0, 2.0]) })
+    == "2 distances can't be one for each pair of samples"
+}
+
+test "a user's number of trials and significance can be checked" {
+  expect Trials.of(0) is none and Trials.of(1) == 1
+  expect Significance.of(each(0.0, 1.0)) is none and Significance.of(0.5) == 0.5
 }

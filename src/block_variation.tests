@@ -98,6 +98,14 @@ test "shuffles that always tie count as one" {
   expect study.compare_pairs(lenient)[0].verdict == :significant
 }
 
+test "the lowest p counts those ties, and not the ones that come from the data" {
+  overall =
+    on_line([1.0, 2.0, 11.0, 3.0, 12.0, 13.0, 1.0, 2.0, 3.0], "aaabbbaaa", "111111222").compare()
+  expect overall.p == Probability { count: 4, out_of: 20 }
+  expect overall.lowest_p == Probability { count: 2, out_of: 20 }
+  expect overall.possible_shuffles == 10 and overall.verdict == :too_few_shuffles
+}
+
 fn drawn_design(edit rng: random.Rng) -> List<Observation> {
   if rng.chance(0.5) { drawn_sparse(edit rng, 100_000) } else { drawn_observations(edit rng, 24) }
 }

@@ -1,9 +1,9 @@
-// Rule 7, for distances that aren't Euclidean.
+// Rule 7, for distances that aren't Euclidean, or are too large to tell.
 import math
-import permanova { Distances, Options, Study }
+import permanova { Distances, Options, Probability, Study }
 import random
 import /src/drawn { design_for, drawn_observations }
-import /src/helpers { Point, cloud, design_of, manhattan, spread_of }
+import /src/helpers { Point, cloud, design_of, manhattan, on_line, spread_of }
 
 fn bray_curtis(a: Point, b: Point) -> F64 {
   math.sum_of_pairs(a, b, (x, y) => (x - y).abs()) / (math.sum(a) + math.sum(b))
@@ -52,4 +52,14 @@ test "how far apart the groups sit doesn't change p, unless one has a lone subje
   // Any other move can make the Manhattan distances of a few samples Euclidean.
   inner = found.filter(result => is_along_one_axis or result.is_from_inside_groups)
   expect inner.all(result => result.p == inner[0].p and result.verdict == inner[0].verdict)
+}
+
+test "Euclidean groups that are too far apart for a float are compared from inside too" {
+  (move, count, is_from_inside) = each((100.0, 26, false), (1e9, 27, true))
+  places = List.filled_by(10, at => if at < 5 { F64(at + 1) } else { F64(2 * at - 8) + move })
+  result = spread_of(on_line(places, "aaaaabbbbb"))
+  expect result.p == Probability { count, out_of: 126 }
+  expect result.is_from_inside_groups == is_from_inside and result.f?.to_fixed(2) == "2.06"
+  expect result.scatters.map(scatter => "{scatter.group} {scatter.mean_distance.to_fixed(2)}")
+    == ["b 2.68", "a 1.34"]
 }

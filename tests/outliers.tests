@@ -37,3 +37,16 @@ test "a group that's plainly wider gets no such warning, wherever it sits" {
   expect report.spread?.verdict == :significant and report.spread?.is_fragile == false
   expect not "{report}".contains("p may be too low")
 }
+
+test "one noisy person among those who tried three products gets two warnings" {
+  places = List.filled_by(36, at => if at < 3 { [0.0, 10.0, 60.0][at] } else { F64(at % 3) })
+  people = "ABCDEFGHIJKL".chars.map(person => "{person}".repeat(3)).join("")
+  report = permanova.analyze(on_line(places, "abc".repeat(12), people))
+  spread = report.spread else panic("the groups are large enough")
+  expect spread.verdict == :significant and spread.f?.to_fixed(2) == "4.84"
+  expect spread.is_fragile and spread.has_fitted_centers and not spread.is_rough
+  expect "{report}".contains("""
+    An outlier or data such as yes/no may be behind this result, so this p may be too low.
+    A group has just one subject in some block, so an effect that differs from block to block can look like spread.
+    """)
+}

@@ -177,3 +177,14 @@ test "groups are only called equally scattered if other data is significant with
     }
   }
 }
+
+test "trials that repeat the labeling leave a plain difference undecided, until all are tried" {
+  (trials, count, verdict) = each((1000, 3, Verdict.too_few_trials), (1716, 1, Verdict.significant))
+  options = Options { trials, significance: 0.001 }
+  p = Probability { count, out_of: trials }
+  overall = plainly_apart(2).compare(options)
+  expect overall.p == p and overall.lowest_p == p and overall.verdict == verdict
+
+  pair = plainly_apart(2).compare_pairs(options)[0]
+  expect pair.unadjusted_p == p and pair.lowest_p == p and pair.verdict == verdict
+}
