@@ -9,7 +9,7 @@ import ./design { Design }
 import ./distances { Squares }
 import ./expected { Expected, Squared }
 import ./layout { cells_of }
-import ./numbering { number }
+import ./numbering { all_places, number, places_by_label }
 import ./regression { Column, Regression }
 import ./residuals { move_both_ways, moved_squares }
 import ./spread { moving_noise }
@@ -102,7 +102,7 @@ fn adjustment_for(
   blocks: [Size],
   columns: [Column],
 ) -> Adjustment {
-  subjects = List<Size>.filled_by(blocks.size, at => at).group_by(at => owners[at]).values()
+  subjects = places_by_label(owners)
   centers = Centers(owners, labeling, blocks, columns)
   plain_centers = Centers(owners, labeling, blocks, [])
   expected = Expected(subjects, values => centers.offsets(values))
@@ -113,8 +113,7 @@ fn adjustment_for(
 // Samples that the covariates make the fit match exactly, alone or as a subject, whatever the data.
 // There may be more once these are gone, unless there are none.
 internal fn Adjustment.matched(self) -> List<Size> {
-  all = List<Size>
-    .filled_by(@centers.is_lone.size, at => at)
+  all = all_places(@centers.is_lone.size)
     .filter(at => @expected.follows_unlike(@plain_expected, at))
   if all.is_empty() { return all }
 

@@ -9,6 +9,7 @@ import ./drawn {
 }
 import ./layout { blocks_for_spread }
 import ./helpers { Site, cloud, euclidean, on_line, spread_of }
+import ./numbering { all_places }
 import ./study { SpreadComparison, Study }
 import ./trials { Options }
 
@@ -102,7 +103,7 @@ test "it agrees with the plain version, for any subjects, blocks and distances" 
   drawn = drawn_covariates(edit rng, all)
   distances = drawn_distances(edit rng, all.size, geometry)
   design = design_for(all)
-  samples = List<Size>.filled_by(all.size, at => at)
+  samples = all_places(all.size)
   adjustment =
     Adjustment(design, blocks_for_spread(design), columns_among(drawn.covariates, samples))
 

@@ -12,6 +12,7 @@ import random
 import ./design { Design }
 import ./distances { Squares }
 import ./layout { Layout, cells_of }
+import ./numbering { all_places }
 import ./probability { Probability, one_in }
 import ./residuals { residuals_of }
 import ./shuffles { tried }
@@ -359,7 +360,7 @@ fn Radii.scatters(self, layout: Layout) -> List<F64?> {
 
 // A label for each group. Two have the same one if they share a block, or a chain of groups does.
 fn linked_sets(cells: [Cell], group_count: Size) -> List<Size> {
-  var sets = List<Size>.filled_by(group_count, group => group), first_in = Map<Size, Size>()
+  var sets = all_places(group_count), first_in = Map<Size, Size>()
   for cell in cells {
     kept = sets[first_in.get_or_insert(cell.block, cell.group)]
     joined = sets[cell.group]

@@ -6,6 +6,7 @@ import ./drawn {
 }
 import ./helpers { Site, cloud, design_of, euclidean, is_near, on_line, spread_of, survey }
 import ./layout { blocks_for_spread }
+import ./numbering { all_places }
 import ./probability { Probability, Verdict }
 import ./shuffles { Shuffles }
 import ./spread_model { PlainSpread, less_effects, less_means }
@@ -229,7 +230,7 @@ fn expect_plain_answer(seed: Int, geometry: Geometry, has_blocks: Bool = true) -
   expect if observed.f is some(f) { is_near(result.f, f) } else { result.f is none }
 
   count = trials.count(trial => trial.unexplained <= observed.unexplained * (1.0 + 1e-7))
-  squares = distances.squares_among(List<Size>.filled_by(all.size, at => at))
+  squares = distances.squares_among(all_places(all.size))
   usual = test_spread_among(squares, design, blocks_for_spread(design), Options { trials: 6, seed })
   expect usual.p
     == if observed.can_compare { Probability { count, out_of: trials.size } } else { one_in(1) }

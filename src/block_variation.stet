@@ -8,7 +8,7 @@ import math
 import ./design { Design }
 import ./distances { Squares }
 import ./layout { cells_of }
-import ./numbering { number }
+import ./numbering { number, places_by_label }
 import ./shuffles { tried }
 import ./ties { Probe, is_told_apart, shuffles_told_apart }
 import ./trials { Options, Tolerance, rank_observed }
@@ -107,7 +107,7 @@ internal fn rounding_in(part: F64, inside: F64, squares: Squares) -> F64 {
 // which are doubled as they stand for both orders, and then its own. The blocks have to be numbered
 // as they first appear.
 fn offset_products(squares: Squares, blocks: [Size]) -> List<List<F64>> {
-  members = List<Size>.filled_by(blocks.size, at => at).group_by(at => blocks[at]).values()
+  members = places_by_label(blocks)
   firsts = blocks.map(block => members[block][0])
   var products = List.filled(blocks.size, List<F64>())
   for own in members {

@@ -5,6 +5,7 @@ import ./drawn {
 }
 import ./helpers { Site, design_of, euclidean, is_near, on_line, stair, survey }
 import ./model { Subjects, all_splits, labels_of }
+import ./numbering { all_places }
 import ./probability { Probability }
 import ./shuffles { Shuffles }
 import ./study { Comparison, Study }
@@ -117,7 +118,7 @@ fn expect_plain_answer(seed: Int, geometry: Geometry, stretch: F64) -> F64 {
   design = design_for(all)
   blocks = all.map(one => one.block)
   drawn = drawn_distances(edit rng, all.size, geometry)
-  distances = Distances.between(List<Size>.filled_by(all.size, at => at), (a, b) => {
+  distances = Distances.between(all_places(all.size), (a, b) => {
     drawn.get(a, b) * if blocks[a] == blocks[b] { 1.0 } else { stretch }
   })
 

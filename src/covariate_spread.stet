@@ -9,7 +9,7 @@ import ./covariates { Covariate, columns_among }
 import ./design { Design }
 import ./distances { Distances }
 import ./layout { blocks_for_spread }
-import ./numbering { number }
+import ./numbering { all_places, number }
 import ./probability { one_in }
 import ./regression { Regression }
 import ./spread { Dispersion, fewest_subjects }
@@ -34,7 +34,7 @@ internal fn test_spread_with_covariates(
   claim not result.is_from_inside_groups
 
   all_blocks = blocks_for_spread(design)
-  var kept = List<Size>.filled_by(design.size(), at => at), matched_count = 0
+  var kept = all_places(design.size()), matched_count = 0
 
   // Leaving samples out changes the fit, so that it may match others.
   loop {

@@ -10,6 +10,7 @@ import ./covariate_ties { is_at_most, shuffles_with_other_fits }
 import ./design { Design }
 import ./distances { Squares }
 import ./head_start { allowance_for_outliers }
+import ./numbering { places_by_label }
 import ./probability { one_in }
 import ./regression { Column, Regression }
 import ./residuals { move_both_ways }
@@ -185,7 +186,7 @@ fn residual_products(squares: Squares, held: Regression) -> List<List<F64>> {
 
 // The sum of the samples' squared distances to their own blocks' centroids.
 fn variation_inside(squares: Squares, blocks: [Size]) -> F64 {
-  members = List<Size>.filled_by(blocks.size, at => at).group_by(at => blocks[at]).values()
+  members = places_by_label(blocks)
   math.sum_of(members, own => {
     math.sum_of(own, a => math.sum_of(own, b => squares.get(a, b))) / F64(2 * own.size)
   })

@@ -7,6 +7,7 @@ import ./covariates { Covariate }
 import ./distances { Distances }
 import ./drawn { Geometry, design_for, drawn_any, drawn_covariates, drawn_distances }
 import ./helpers { design_of, is_near, on_line }
+import ./numbering { all_places }
 import ./probability { Probability }
 import ./shuffles { Shuffles }
 import ./study { Comparison, Study }
@@ -145,7 +146,7 @@ test "that includes both obstacles, and shares above 100%" {
 
 test "a difference is still found if the covariates explain more than all there is" {
   // Squaring the differences in depth makes the distances far from Euclidean.
-  distances = Distances.between(List.filled_by(12, at => at), (a, b) => {
+  distances = Distances.between(all_places(12), (a, b) => {
     (F64(a % 6 - b % 6).powi(4) + F64(Int(a / 6 != b / 6))).sqrt()
   })
 
@@ -162,8 +163,7 @@ test "each pair is fitted on its own samples" (seed: Int, geometry: Geometry) {
   distances = drawn_distances(edit rng, all.size, geometry)
   study = Study(distances, design_for(all)).with_covariates(drawn.covariates)
   for pair in study.compare_pairs(Options { trials: 1 }) {
-    own = List<Size>
-      .filled_by(all.size, at => at)
+    own = all_places(all.size)
       .filter(at => "{all[at].group}" == pair.first or "{all[at].group}" == pair.second)
     plain = plain_fit(
       Distances.between(own, (a, b) => distances.get(a, b)),

@@ -2,7 +2,7 @@
 
 part counting, proofs/counting, trading
 
-import ./numbering { number }
+import ./numbering { all_places, number }
 
 internal data Sample { subject: Size, block: Size }
 
@@ -117,11 +117,7 @@ pub fn Design.new(groups: [Text], blocks: [Text]? = none, subjects: [Text]? = no
     List<Size>.filled(size, 0)
   }
 
-  subject_of = if subjects is some(labels) {
-    number(labels).numbers
-  } else {
-    List<Size>.filled_by(size, i => i)
-  }
+  subject_of = if subjects is some(labels) { number(labels).numbers } else { all_places(size) }
 
   if block_of.size != size { fail DesignError.wrong_number_of_blocks }
   if subject_of.size != size { fail DesignError.wrong_number_of_subjects }

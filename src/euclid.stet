@@ -3,6 +3,7 @@
 import math
 import random
 import ./distances { Distances, rounding_share }
+import ./numbering { places_by_label }
 
 // The work grows with the cube of the samples, so more than this many are examined in several lots.
 const most_in_lot = 200
@@ -40,10 +41,8 @@ internal fn shape_of(distances: Distances, samples: [Size], sets: [Size]) -> Sha
   if not fits(distances, samples, largest, max(allowed, arithmetic_share)) { return :not_euclidean }
   if allowed >= arithmetic_share or inside == 0.0 { return :euclidean }
 
-  members = List<Size>.filled_by(sets.size, at => at).group_by(at => sets[at])
-  if not members.all(
-    (_, own) => fits(distances, own.map(at => samples[at]), inside, 2.0 * rounding_share)
-  ) {
+  if not places_by_label(sets)
+      .all(own => fits(distances, own.map(at => samples[at]), inside, 2.0 * rounding_share)) {
     return :not_euclidean
   }
 

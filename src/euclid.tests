@@ -1,8 +1,9 @@
 import ./helpers { Point, cloud, euclidean, manhattan }
+import ./numbering { all_places }
 
 // The samples take turns at two sites, and the second site is moved along the first few axes.
 fn passes(points: [Point], move: F64, measure: fn(Point, Point) -> F64, axes: Size = 1) -> Bool {
-  samples = List<Size>.filled_by(points.size, at => at)
+  samples = all_places(points.size)
   moved =
     samples.map(at => points[at][..axes].map(x => x + move * F64(at % 2)) + points[at][axes..])
   shape_of(Distances.between(moved, measure), samples, samples.map(at => Size(at % 2)))

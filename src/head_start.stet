@@ -7,6 +7,7 @@
 
 import math
 import ./design { Design }
+import ./numbering { places_by_label }
 import ./regression { Regression }
 
 // A subject is far out if its samples' squared residuals are over this many times the mean.
@@ -27,10 +28,7 @@ internal fn allowance_for_outliers(
   explained: F64,
 ) -> F64 {
   limit = far_out * math.sum_of(products, row => row[row.size - 1]) / F64(products.size)
-  subjects = List<Size>
-    .filled_by(products.size, at => at)
-    .group_by(at => design.samples[at].subject)
-    .values()
+  subjects = places_by_label(design.samples.map(sample => sample.subject))
   head_start = math.sum_of(subjects, own => {
     square = math.sum_of(own, at => products[at][at]) / F64(own.size)
     if square <= limit { return 0.0 }

@@ -3,6 +3,7 @@
 
 part proofs/holm
 
+import ./numbering { all_places }
 import ./probability { Evidence, Probability, certain_is_one, one_in }
 
 spec fn at_most(a: Probability, b: Probability) -> Bool { a.count * b.out_of <= b.count * a.out_of }
@@ -98,7 +99,7 @@ internal fn adjust(probabilities: [Probability]) -> List<Probability> {
   claim every at, probability in probabilities { not result[at].is_below(probability) }
   claim is_adjustment(result, probabilities)
 
-  var order = List<Size>.filled_by(probabilities.size, at => at)
+  var order = all_places(probabilities.size)
   order.sort_with((a, b) => probabilities[a].is_below(probabilities[b]))
   spec sorted = order.map(at => probabilities[at])
   prove every a in 0..order.size {

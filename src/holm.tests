@@ -3,6 +3,7 @@ import ./drawn { Geometry, design_for, drawn_distances, drawn_with_few_shuffles 
 import ./helpers { on_line }
 import ./model { Subjects, labels_of }
 import ./distances { Distances }
+import ./numbering { all_places }
 import ./study { Study }
 import ./probability { Verdict }
 import ./trials { Options }
@@ -62,9 +63,7 @@ test "that holds for any design and distances" (seed: Int, geometry: Geometry) {
   all = drawn_with_few_shuffles(edit rng, 500)
   distances = drawn_distances(edit rng, all.size, geometry)
   for pair in Study(distances, design_for(all)).compare_pairs() {
-    kept = List<Size>
-      .filled_by(all.size, at => at)
-      .filter(at => [pair.first, pair.second].has("{all[at].group}"))
+    kept = all_places(all.size).filter(at => [pair.first, pair.second].has("{all[at].group}"))
     alone = Study(
       Distances.between(kept, (a, b) => distances.get(a, b)),
       design_for(kept.map(at => all[at])),

@@ -13,7 +13,7 @@ import ./covariate_spread { design_of_samples }
 import ./covariates { Covariate, columns_among }
 import ./design { Design }
 import ./distances { Squares }
-import ./numbering { number }
+import ./numbering { all_places, number, places_by_label }
 import ./probability { one_in }
 import ./spread { Dispersion }
 import ./spread_reach { with_reach }
@@ -83,7 +83,7 @@ fn widths_of(groups: [List<Seat>], squares: Squares, covariates: [Covariate]) ->
   var widths = List<F64?>.filled(squares.rows.size, none)
   for all in groups {
     Adjusted { seats, own, stretch } = adjusted(all, squares, covariates) else continue
-    for _, places in List<Size>.filled_by(seats.size, at => at).group_by(at => seats[at].set) {
+    for places in places_by_label(seats.map(seat => seat.set)) {
       units = places.sorted_by(at => seats[at].unit).group_by(at => seats[at].unit).values()
       for place, width in unit_widths(units, own, stretch) {
         // A unit's subjects would all have the same width, so the first stands for them.
@@ -168,7 +168,7 @@ fn compare_widths(
 ) -> Dispersion {
   claim result.is_from_inside_groups
 
-  kept = List<Size>.filled_by(widths.size, at => at).filter(at => widths[at] is not none)
+  kept = all_places(widths.size).filter(at => widths[at] is not none)
   labeling = design.labeling()
   measured = Set.of(kept.map(at => design.group_names[labeling[at]][..]))
   undecided = Dispersion {

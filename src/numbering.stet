@@ -1,10 +1,21 @@
-// Replaces labels with numbers from 0, in the order in which they first appear.
+// Numbers from 0, which stand for labels or for the places in a list.
+
+// The places in a list of this size.
+internal fn all_places(size: Size) -> List<Size> { List.filled_by(size, at => at) }
+
+// For each label, in the order in which they first appear, the places that have it.
+internal fn places_by_label<Label: Key + Copy + Owned>(labels: [Label]) -> List<List<Size>> {
+  all_places(labels.size).group_by(at => labels[at]).values()
+}
+
+expect places_by_label([7, 3, 7, 9]) == [[0, 2], [1], [3]]
 
 internal data Numbering<Label: Key + Copy + Owned> {
   labels: List<Label>,  // Each different label, at its number.
   numbers: List<Size>,  // The number of each item.
 }
 
+// Replaces labels with numbers, in the order in which they first appear.
 internal fn number<Label: Key + Copy + Owned>(items: [Label]) -> Numbering<Label> {
   claim result.numbers.size == items.size
   claim every at, item in items {

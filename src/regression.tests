@@ -2,9 +2,10 @@ import math
 import random
 import ./covariates { Covariate, columns_among }
 import ./helpers { is_near, letters }
+import ./numbering { all_places }
 
 fn regression_on(covariates: [Covariate], blocks: [Size], groups: [Size]) -> Regression {
-  Regression(blocks, groups, columns_among(covariates, List<Size>.filled_by(blocks.size, at => at)))
+  Regression(blocks, groups, columns_among(covariates, all_places(blocks.size)))
 }
 
 // With so few places, generated samples often share a block, a group or a label.

@@ -11,6 +11,7 @@ import math
 import ./design { Design }
 import ./distances { Squares }
 import ./layout { Layout, cells_of }
+import ./numbering { all_places }
 import ./two_way { Cell, TwoWay }
 
 // The samples of each of a block's cells, which move this share of the way to their joint centroid.
@@ -24,9 +25,7 @@ internal fn residuals_of(squares: Squares, design: Design, layout: Layout) -> Li
 
   // That leaves how the differences between the groups change from block to block. It can only be
   // told from scatter in cells that have a centroid of their own.
-  pulled = List<Size>
-    .filled_by(cells.size, at => at)
-    .filter(at => layout.gauge(cells[at]).center is :centroid(_))
+  pulled = all_places(cells.size).filter(at => layout.gauge(cells[at]).center is :centroid(_))
   pulls = pulled
     .group_by(at => cells[at].block)
     .filter_map((_, samples) => pull_for(samples, matrix, design))

@@ -10,6 +10,7 @@
 import math
 import ./design { Design }
 import ./distances { Squares }
+import ./numbering { all_places }
 import ./probability { Evidence, Probability }
 import ./shuffles { tried }
 import ./trials { Options, Trial, f_ratio, run_trials }
@@ -78,11 +79,12 @@ internal fn Dispersion.evidence(self) -> Evidence { Evidence(@p, @lowest_p, @pos
 internal data Stay { samples: List<Size>, own_square: F64 }
 
 internal fn stays_of(squares: Squares, design: Design, blocks: [Size]) -> List<Stay> {
-  all = List<Size>.filled_by(blocks.size, at => at)
-  all.group_by(at => (design.samples[at].subject, blocks[at])).map((_, samples) => {
-    total = math.sum_of(samples, a => math.sum_of(samples, b => squares.get(a, b)))
-    Stay { samples, own_square: total / F64(samples.size).powi(2) / 2.0 }
-  })
+  all_places(blocks.size)
+    .group_by(at => (design.samples[at].subject, blocks[at]))
+    .map((_, samples) => {
+      total = math.sum_of(samples, a => math.sum_of(samples, b => squares.get(a, b)))
+      Stay { samples, own_square: total / F64(samples.size).powi(2) / 2.0 }
+    })
 }
 
 // A center is drawn toward the subjects that it's the mean of, which makes a small group look tight

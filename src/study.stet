@@ -13,7 +13,7 @@ import ./fragility { has_outlier, holds_unmoved }
 import ./holm
 import ./inner_spread { test_inner_spread }
 import ./layout { Layout, blocks_for_spread, cells_of }
-import ./numbering { number }
+import ./numbering { all_places, number }
 import ./probability { Probability, Significance, Verdict, one_in }
 import ./regression { Regression }
 import ./shuffles { tried }
@@ -292,7 +292,7 @@ fn Study.has_covariates(self) -> Bool { not @covariates.is_empty() }
 // Euclidean.
 fn Study.may_depend_on_places(self) -> Bool {
   if not (@design.has_blocks() or @has_covariates()) { return false }
-  samples = List<Size>.filled_by(@design.size(), sample => sample)
+  samples = all_places(@design.size())
   shape_of(@distances, samples, @design.samples.map(sample => sample.block)) is :not_euclidean
 }
 
@@ -318,7 +318,7 @@ pub fn Study.compare(self, options: Options = Options {}) -> Comparison {
     result.verdict is :too_few_shuffles and result.pseudo_f is none
   }
 
-  samples = List<Size>.filled_by(@design.size(), sample => sample)
+  samples = all_places(@design.size())
   variation = @test_among(samples, @design, options, options.significance)
   Comparison {
     explained: variation.explained,
@@ -566,7 +566,7 @@ fn Study.is_fragile(
   is_outlying = if is_euclidean {
     has_outlier(@distances, @covariates, samples, design)
   } else {
-    List<Size>.filled_by(design.group_names.size, group => group).any(group => {
+    all_places(design.group_names.size).any(group => {
       (alone, own) = design.restricted_to([group])
       has_outlier(@distances, @covariates, own.map(at => samples[at]), alone)
     })
@@ -616,7 +616,5 @@ fn groups_for_spread(design: Design) -> List<Size> {
     .filter(group => design.subject_groups.count_of(group) >= 3)
 
   counts = design.subject_counts()
-  List<Size>
-    .filled_by(counts.size, group => group)
-    .filter(group => counts[group] >= fewest_subjects)
+  all_places(counts.size).filter(group => counts[group] >= fewest_subjects)
 }

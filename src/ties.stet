@@ -7,6 +7,7 @@
 
 import random
 import ./design { Design }
+import ./numbering { all_places }
 import ./probability { one_in }
 import ./shuffles { Shuffles, tried }
 import ./trials { Options }
@@ -134,7 +135,7 @@ fn Signer.new(blocks: [Size], group_count: Size) -> Signer {
 // Fits each sample in turn to its made-up value, unless the earlier ones have already settled its
 // value, and returns a weighted sum of the fitted values.
 fn Signer.signature(self, labeling: [Size]) -> u64 {
-  var sets = List<Size>.filled_by(@group_count, group => group)  // Linked groups have the same one.
+  var sets = all_places(@group_count)  // Linked groups have the same one.
   var effects = List.filled(@group_count, u64(0)), total: u64 = 0
   for at, group in labeling {
     anchor = labeling[@firsts[at]]
