@@ -13,7 +13,7 @@ import ./numbering { all_places, number, places_by_label }
 import ./regression { Column, Regression }
 import ./residuals { move_both_ways, moved_squares }
 import ./spread { moving_noise }
-import ./two_way { rounding }
+import ./two_way { weight_noise }
 
 // Each round at least about halves the error in a lone subject's stretch.
 const stretching_rounds = 4
@@ -127,7 +127,7 @@ internal fn Adjustment.matched(self) -> List<Size> {
 // How many times as many degrees of freedom the subjects would have without the covariates.
 internal fn Adjustment.freedom_ratio(self) -> F64 {
   left = @expected.freedom()
-  if left <= rounding { 1.0 } else { @plain_expected.freedom() / left }
+  if left <= weight_noise { 1.0 } else { @plain_expected.freedom() / left }
 }
 
 // The squared distances that the samples would have without the covariates' effects.
@@ -176,5 +176,5 @@ fn Adjustment.stretches(self, likeness: F64) -> List<F64> {
 
 // Takes the squares of the wanted length, and of the length that's expected without a stretch.
 fn stretch_for(wanted: F64, found: F64) -> F64 {
-  if found <= rounding { 0.0 } else { (wanted / found).sqrt() }
+  if found <= weight_noise { 0.0 } else { (wanted / found).sqrt() }
 }

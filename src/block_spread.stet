@@ -25,7 +25,7 @@ import ./two_way { Cell, add_scaled }
 
 // This is wider than in trials.stet. Small cells make many ties, and the radii are worked out from
 // squared distances that can be millions of times as large as theirs.
-const tie_share = 1e-7
+const radii_tie_share = 1e-7
 
 // Made-up distances are all near 1, so rounding moves what comes of them by far less than this.
 const made_up_noise = 1e-10
@@ -82,7 +82,7 @@ fn test_spread_in_blocks(
   (p, lowest_p, possible_shuffles) = if between_freedom == 0 {
     (one_in(1), one_in(1), some(1))
   } else {
-    share = max(tie_share, Rounding(matrix, squares.error).share_of_score)
+    share = max(radii_tie_share, Rounding(matrix, squares.error).share_of_score)
     ranking = rank_observed(
       design,
       options,
@@ -126,7 +126,7 @@ internal fn rank_as_they_are(
   rank_observed(
     design,
     options,
-    Tolerance { share: leeway, amount: tie_share },
+    Tolerance { share: leeway, amount: radii_tie_share },
     batch => measure(matrix, layout, stays, batch)
       .map(radii => radii.sums(layout).unexplained() - 1.0),
     _ => false,

@@ -16,7 +16,7 @@ import ./two_way { TwoWay, add_scaled }
 import ./variation { Variation, test_variation }
 
 // A sum of squares may be out by this share of the variation that it was worked out from.
-const rounding_share = 1e-15
+const sum_rounding_share = 1e-15
 
 // By chance, errors that cancel can still leave as much as those of this many samples.
 const uncanceled_samples = 16.0
@@ -100,7 +100,10 @@ internal fn rounding_in(part: F64, inside: F64, squares: Squares) -> F64 {
   // Adding up also loses a little for each sample.
   size = F64(squares.rows.size)
   uncanceled = min(part.abs() / inside + uncanceled_samples / size, 1.0)
-  min(rounding_share * (uncanceled * squares.variation() + size * inside), most_rounding * inside)
+  min(
+    sum_rounding_share * (uncanceled * squares.variation() + size * inside),
+    most_rounding * inside,
+  )
 }
 
 // The inner product of every two samples' offsets. Row i has those with the samples before it,

@@ -21,7 +21,7 @@ import ./two_way { add_scaled }
 import ./variation { Obstacle, Variation }
 
 // Less than this share of all the variation, including what's been taken out, is only rounding.
-const noise_share = 1e-14
+const variation_noise_share = 1e-14
 
 // A covariate can't be told from the groups if they leave less than this share of its length.
 const least_apart = 1e-5
@@ -60,7 +60,7 @@ internal fn test_variation_with_covariates(
   left = math.sum_of(rows, row => row[row.size - 1])
   products = strips_of(rows)
   inside = variation_inside(squares, blocks)
-  noise = noise_share * squares.variation()
+  noise = variation_noise_share * squares.variation()
   is_flat = inside < least_inside or left.abs() <= noise
 
   of_blocks = full.two_way.product_weights()

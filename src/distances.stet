@@ -5,7 +5,7 @@ import math
 // Programs that fill in a whole matrix often leave it slightly lopsided, or its diagonal slightly
 // off zero, most of all in single precision. An error of up to this share of the largest distance
 // is taken for rounding.
-internal const rounding_share = 1e-6
+internal const input_rounding_share = 1e-6
 
 // How unlike every two samples are. Samples are numbered from 0.
 pub type Distances {
@@ -48,7 +48,7 @@ pub fn Distances.from_matrix(matrix: [List<F64>]) -> Distances fails DistanceErr
   }
 
   distances = Distances.of_pairs(matrix.size, (a, b) => matrix[a][b])
-  tolerance = rounding_share * largest_in(distances.rows)
+  tolerance = input_rounding_share * largest_in(distances.rows)
   for b, row in matrix {
     for a in 0..=b {
       if not row[a].is_finite() { fail DistanceError.not_finite(a, b) }
@@ -137,7 +137,7 @@ fn Distances.of_pairs(size: Size, measure: fn(Size, Size) -> F64) -> Distances {
     if row.find_where(d => not d.is_finite()) is some(a) { fail DistanceError.not_finite(a, b) }
   }
 
-  tolerance = rounding_share * largest_in(distances.rows)
+  tolerance = input_rounding_share * largest_in(distances.rows)
   for b, edit row in distances.rows {
     for a, edit distance in row {
       if distance < -tolerance { fail DistanceError.negative(a, b) }

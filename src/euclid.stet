@@ -2,7 +2,7 @@
 
 import math
 import random
-import ./distances { Distances, rounding_share }
+import ./distances { Distances, input_rounding_share }
 import ./numbering { places_by_label }
 
 // The work grows with the cube of the samples, so more than this many are examined in several lots.
@@ -12,11 +12,11 @@ const most_in_lot = 200
 const arithmetic_share = 1e-14
 
 // An error isn't taken for rounding if it's over this share of the largest square inside a set.
-const most_inside = 1e-3
+const most_error_in_set = 1e-3
 
 // If the largest distance inside a set is under this share of the largest of all, then arithmetic
 // leaves errors of about a hundredth of its samples' squares in those between the sets.
-const least_inside = 3e-7
+const least_set_width = 3e-7
 
 internal type Shape =
   | euclidean
@@ -37,16 +37,16 @@ internal fn shape_of(distances: Distances, samples: [Size], sets: [Size]) -> Sha
   }
 
   if largest == 0.0 { return :euclidean }
-  allowed = min(most_inside * (inside / largest).powi(2), 2.0 * rounding_share)
+  allowed = min(most_error_in_set * (inside / largest).powi(2), 2.0 * input_rounding_share)
   if not fits(distances, samples, largest, max(allowed, arithmetic_share)) { return :not_euclidean }
   if allowed >= arithmetic_share or inside == 0.0 { return :euclidean }
 
   if not places_by_label(sets)
-      .all(own => fits(distances, own.map(at => samples[at]), inside, 2.0 * rounding_share)) {
+      .all(own => fits(distances, own.map(at => samples[at]), inside, 2.0 * input_rounding_share)) {
     return :not_euclidean
   }
 
-  if inside < least_inside * largest { :too_far_apart } else { :euclidean }
+  if inside < least_set_width * largest { :too_far_apart } else { :euclidean }
 }
 
 // Whether each lot of the samples could be points, if each square in this unit may be out by

@@ -5,7 +5,7 @@
 
 import math
 import parallel
-import ./two_way { add_scaled, rounding }
+import ./two_way { add_scaled, weight_noise }
 
 // How many parts the work is split into, to be shared among the cores.
 const parts = 16
@@ -72,7 +72,7 @@ internal fn Expected.follows_unlike(self, other: Expected, sample: Size) -> Bool
     or (@shared.follows(sample) and not other.shared.follows(sample))
 }
 
-fn Response.follows(self, sample: Size) -> Bool { @kept[sample].abs() <= rounding }
+fn Response.follows(self, sample: Size) -> Bool { @kept[sample].abs() <= weight_noise }
 
 // In proportion to the degrees of freedom that the centers leave between the subjects.
 internal fn Expected.freedom(self) -> F64 { @shared.squared.between_subjects }
@@ -88,7 +88,7 @@ internal fn Expected.of_samples(self, likeness: F64) -> List<F64> {
 // variation, both between subjects and within them.
 internal fn Expected.likeness(self, observed: Squared) -> F64 {
   // Any mix would do if each subject has one sample, or if there's one degree of freedom.
-  if lean(@shared.squared, @own.squared) <= rounding { return 0.0 }
+  if lean(@shared.squared, @own.squared) <= weight_noise { return 0.0 }
   shared = lean(observed, @own.squared)
   own = lean(@shared.squared, observed)
   if shared <= 0.0 { 0.0 } else if own <= 0.0 { 1.0 } else { shared / (shared + own) }

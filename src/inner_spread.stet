@@ -20,7 +20,7 @@ import ./spread_reach { with_reach }
 import ./trials { Options }
 
 // Widths that agree to this share of the largest only differ by rounding.
-const noise_share = 1e-6
+const width_noise_share = 1e-6
 
 // A block is thin unless two groups have several subjects in it. Each group's samples there then
 // count as one unit, which is measured against its units in other thin blocks with the same groups.
@@ -198,7 +198,7 @@ fn squares_between(widths: [F64]) -> Squares {
   Squares {
     rows: List.filled_by(widths.size, b => widths[..b].map(width => {
       gap = (width - widths[b]).abs()
-      if gap <= noise_share * largest { 0.0 } else { (gap / largest).powi(2) }
+      if gap <= width_noise_share * largest { 0.0 } else { (gap / largest).powi(2) }
     })),
     unit: 1.0,
   }

@@ -4,7 +4,7 @@
 import math
 import ./design { Design }
 import ./numbering { number }
-import ./two_way { Cell, TwoWay, rounding }
+import ./two_way { Cell, TwoWay, weight_noise }
 
 internal type Center =
   // The centroid of the cell's own samples, of which there are this many.
@@ -86,7 +86,7 @@ fn gauge_for(cell: Cell, members: [List<Size>], all_cells: TwoWay, group_sizes: 
   // Two subjects are always equally far from the middle of their block, and a subject that alone
   // decides its fitted place is always at it.
   leverage = all_cells.leverage(cell)
-  if Set.of(members.join([])).size < 3 or size * leverage > 1.0 - rounding { return unknown }
+  if Set.of(members.join([])).size < 3 or size * leverage > 1.0 - weight_noise { return unknown }
 
   // The samples add up to 0, so raising all the weights alike doesn't move the place.
   weights = all_cells.weights(cell)

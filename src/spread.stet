@@ -23,7 +23,7 @@ internal const fewest_subjects = 3
 internal const fewest_for_accuracy = 8
 
 // A squared quantity that's this small beside those it came from is only rounding.
-const noise_share = 1e-12
+const radius_noise_share = 1e-12
 
 // Moving the groups leaves an error of up to this share of the largest squared distance in the
 // others. Near 0, its square root would be large enough to break ties between trials.
@@ -174,7 +174,7 @@ fn analyze(trial: Trial, sizes: [F64], stays: [Stay], error: F64) -> Analysis {
 
 internal fn Sums.new(between: F64, within: F64, distances: [F64]) -> Sums {
   // Where the distances are all equal, a ratio of two rounding errors could be anything.
-  noise = noise_share * math.dot(distances, distances)
+  noise = radius_noise_share * math.dot(distances, distances)
   Sums {
     between: if between <= noise { 0.0 } else { between },
     within: if within <= noise { 0.0 } else { within },
@@ -202,7 +202,7 @@ fn distances_to_centroids(
 
   noises = List.filled_by(
     sizes.size,
-    group => max(noise_share * mean_sums[group].abs() / sizes[group], error),
+    group => max(radius_noise_share * mean_sums[group].abs() / sizes[group], error),
   )
   var distances = List.filled(squares.size, 0.0), imaginary_count = 0
   for stay in stays {

@@ -7,7 +7,7 @@ import ./shuffles { Shuffles, Trials, tried }
 
 // Labelings that tie in exact arithmetic can differ by rounding, and missing those ties would make
 // a result look more unusual than it is. Scores that agree to this share are taken as equal.
-const tie_share = 1e-10
+const score_tie_share = 1e-10
 
 // How many trials share one pass over the matrix.
 const lanes = 16
@@ -28,7 +28,7 @@ internal fn Options.for_a_look(self) -> Options {
 }
 
 // A score ties with the observed one if it's within this share of it, or within this amount.
-internal data Tolerance { share: F64 = tie_share, amount: F64 = 0.0 }
+internal data Tolerance { share: F64 = score_tie_share, amount: F64 = 0.0 }
 
 // One labeling, and for each sample the sum of its row of the matrix over its own group.
 internal data Trial { labeling: List<Size>, group_sums: List<F64> }
@@ -58,7 +58,7 @@ internal fn run_trials(
   ranking = rank_observed(
     design,
     options,
-    Tolerance { share: max(tie_share, rounding) },
+    Tolerance { share: max(score_tie_share, rounding) },
     batch => trials_of(matrix, batch).map(unexplained),
     _ => false,
   )

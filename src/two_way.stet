@@ -5,9 +5,10 @@
 
 import math
 
-// What's left of a group's comparisons, once the earlier groups' are taken out, is either 0 or at
-// least about 1 over the number of groups. Anything below this is 0, apart from rounding.
-internal const rounding = 1e-7
+// A weight, a leverage or anything else that's worked out without the distances is taken to be 0
+// if it's below this. What's left of a group's comparisons, once the earlier groups' are taken out,
+// is either 0 or at least about 1 over the number of groups.
+internal const weight_noise = 1e-7
 
 // One group in one block.
 internal data Cell { block: Size, group: Size }
@@ -50,7 +51,7 @@ internal fn TwoWay.new(cells: [Cell], block_count: Size, group_count: Size) -> T
     contrast[group] = 1.0
     for earlier in contrasts { add_scaled(edit contrast, earlier, -math.dot(row, earlier)) }
     left = math.dot(row, contrast)
-    if left > rounding { contrasts.push(contrast.map(weight => weight / left.sqrt())) }
+    if left > weight_noise { contrasts.push(contrast.map(weight => weight / left.sqrt())) }
   }
 
   TwoWay { block_sizes, shares, group_count, contrasts }
