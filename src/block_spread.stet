@@ -13,7 +13,7 @@ import ./design { Design }
 import ./distances { Squares }
 import ./layout { Layout, cells_of }
 import ./numbering { all_places }
-import ./probability { Probability, one_in }
+import ./probability { Evidence, Probability, no_evidence, one_in }
 import ./residuals { residuals_of }
 import ./shuffles { tried }
 import ./spread {
@@ -62,10 +62,10 @@ fn test_spread_in_blocks(
 ) -> Dispersion {
   claim result.is_within_blocks
   claim if Layout(design, blocks).measured_cells.between_freedom() == 0 {
-    result.possible_shuffles == 1 and result.p.out_of == 1
+    result.evidence == no_evidence
   } else {
-    result.p.out_of == tried(design.possible_shuffles(), options.trials)
-      and counts_ties_as_one(result.possible_shuffles, design.possible_shuffles(), options)
+    result.evidence.p.out_of == tried(design.possible_shuffles(), options.trials)
+      and counts_ties_as_one(result.evidence.possible_shuffles, design.possible_shuffles(), options)
   }
 
   layout = Layout(design, blocks)
@@ -77,10 +77,8 @@ fn test_spread_in_blocks(
   within_freedom = layout.measured_cells.within_freedom(observed.values.size)
   f = (sums.between / F64(between_freedom)) / (sums.within / F64(within_freedom))
 
-  // If no two groups can be compared then no shuffle can be told from another, so they count as
-  // one.
-  (p, lowest_p, possible_shuffles) = if between_freedom == 0 {
-    (one_in(1), one_in(1), some(1))
+  evidence = if between_freedom == 0 {
+    no_evidence
   } else {
     share = max(radii_tie_share, Rounding(matrix, squares.error).share_of_score)
     ranking = rank_observed(
@@ -92,17 +90,17 @@ fn test_spread_in_blocks(
     )
 
     lowest = lowest_for_trials(design, layout, options, ranking)
-    (ranking.p, lowest, shuffles_told_apart(design, layout, options, lowest))
+    Evidence {
+      ..ranking.evidence(shuffles_told_apart(design, layout, options, lowest)),
+      lowest_p: lowest,
+    }
   }
 
   Dispersion {
     scatters: observed.scatters(layout).map(mean => mean.map(x => x * squares.unit)),
     imaginary_count: observed.imaginary_count,
     f: if f.is_finite() { f } else { none },
-    p,
-    lowest_p,
-    possible_shuffles,
-    is_exact: between_freedom == 0 or design.possible_shuffles() == p.out_of,
+    evidence,
     is_rough: design.subject_counts().any(count => count < fewest_for_accuracy)
       or layout.compared_subjects(design).any(count => 0 < count < fewest_for_accuracy),
     is_within_blocks: true,

@@ -232,11 +232,11 @@ fn expect_plain_answer(seed: Int, geometry: Geometry, has_blocks: Bool = true) -
   count = trials.count(trial => trial.unexplained <= observed.unexplained * (1.0 + 1e-7))
   squares = distances.squares_among(all_places(all.size))
   usual = test_spread_among(squares, design, blocks_for_spread(design), Options { trials: 6, seed })
-  expect usual.p
+  expect usual.evidence.p
     == if observed.can_compare { Probability { count, out_of: trials.size } } else { one_in(1) }
 
   // inner_spread.tests checks the other p.
-  expect result.p == usual.p or (result.is_from_inside_groups and geometry is not :flat)
+  expect result.p == usual.evidence.p or (result.is_from_inside_groups and geometry is not :flat)
 
   // The groups that were measured have scatters, which average to the mean of all the radii.
   var surplus = 0.0, measured = Set<Text>()

@@ -44,8 +44,8 @@ internal fn test_variation_among(squares: Squares, design: Design, options: Opti
 }
 
 fn test_variation_in_blocks(squares: Squares, design: Design, options: Options) -> Variation {
-  claim is_told_apart(result.possible_shuffles, design, options)
-  claim result.p.out_of == tried(design.possible_shuffles(), options.trials)
+  claim is_told_apart(result.evidence.possible_shuffles, design, options)
+  claim result.evidence.p.out_of == tried(design.possible_shuffles(), options.trials)
 
   numbered = number(design.samples.map(sample => sample.block))
   blocks = numbered.numbers
@@ -88,9 +88,7 @@ fn test_variation_in_blocks(squares: Squares, design: Design, options: Options) 
     } else {
       (explained / F64(between_freedom)) / ((1.0 - explained) / F64(within_freedom))
     },
-    p: ranking.p,
-    lowest_p: ranking.lowest_p,
-    possible_shuffles: shuffles_told_apart(design, blocks, options),
+    evidence: ranking.evidence(shuffles_told_apart(design, blocks, options)),
   }
 }
 

@@ -10,7 +10,7 @@ import ./design { Design }
 import ./distances { Distances }
 import ./layout { blocks_for_spread }
 import ./numbering { all_places, number }
-import ./probability { one_in }
+import ./probability { no_evidence }
 import ./regression { Regression }
 import ./spread { Dispersion, fewest_subjects }
 import ./spread_reach { with_reach }
@@ -71,9 +71,11 @@ fn test_adjusted(
 ) -> Dispersion {
   squares = adjustment.apply(distances.squares_among(samples))
   found = test_spread_among(squares, design, blocks, options)
-  with_reach(found, design, options, (made_up, asked) => {
-    test_spread_among(adjustment.apply(made_up), design, blocks, asked)
+  evidence = with_reach(found.evidence, design, options, (made_up, asked) => {
+    test_spread_among(adjustment.apply(made_up), design, blocks, asked).evidence
   })
+
+  Dispersion { ..found, evidence }
 }
 
 // Those of these samples whose groups have enough subjects among them.
@@ -106,10 +108,7 @@ fn nothing_to_compare(design: Design, matched_count: Size) -> Dispersion {
     scatters: List<F64?>.filled(design.group_names.size, none),
     imaginary_count: 0,
     f: none,
-    p: one_in(1),
-    lowest_p: one_in(1),
-    possible_shuffles: 1,
-    is_exact: true,
+    evidence: no_evidence,
     is_rough: false,
     matched_count,
   }

@@ -11,7 +11,7 @@ import ./design { Design }
 import ./distances { Squares }
 import ./head_start { allowance_for_outliers }
 import ./numbering { places_by_label }
-import ./probability { one_in }
+import ./probability { no_evidence }
 import ./regression { Column, Regression }
 import ./residuals { move_both_ways }
 import ./shuffles { tried }
@@ -43,10 +43,10 @@ internal fn test_variation_with_covariates(
   level: F64,
 ) -> Variation {
   claim if result.obstacle is none {
-    result.p.out_of == tried(design.possible_shuffles(), options.trials)
-      and is_at_most(result.possible_shuffles, design.possible_shuffles())
+    result.evidence.p.out_of == tried(design.possible_shuffles(), options.trials)
+      and is_at_most(result.evidence.possible_shuffles, design.possible_shuffles())
   } else {
-    result.p == one_in(1) and result.possible_shuffles == 1 and result.pseudo_f is none
+    result.evidence == no_evidence and result.pseudo_f is none
   }
 
   blocks = held.cells.map(cell => cell.block)
@@ -95,9 +95,7 @@ internal fn test_variation_with_covariates(
       (inside - left) / inside
     },
     pseudo_f: none,
-    p: one_in(1),
-    lowest_p: one_in(1),
-    possible_shuffles: 1,
+    evidence: no_evidence,
   }
 
   if weights.lost_freedom > 0 or full.directions.size < held.directions.size {
@@ -135,11 +133,9 @@ internal fn test_variation_with_covariates(
     } else {
       (explained / F64(between_freedom)) / ((1.0 - explained) / F64(full.within_freedom()))
     },
-    p: ranking.p,
-    lowest_p: ranking.lowest_p,
-    possible_shuffles: shuffles_with_other_fits(design, full, options, level, trial => {
+    evidence: ranking.evidence(shuffles_with_other_fits(design, full, options, level, trial => {
       has_same_fit(trial, probe, of_blocks, held)
-    }),
+    })),
   }
 }
 

@@ -4,7 +4,9 @@
 part proofs/holm
 
 import ./numbering { all_places }
-import ./probability { Evidence, Probability, certain_is_one, one_in }
+import ./probability {
+  Evidence, Probability, Significance, Verdict, certain_is_one, one_in, verdict_for,
+}
 
 spec fn at_most(a: Probability, b: Probability) -> Bool { a.count * b.out_of <= b.count * a.out_of }
 
@@ -49,47 +51,54 @@ pub proof fn lowering_never_raises(
   }
 }
 
-// So the lowest that a test can get after adjusting is what it gets when every test is at its own
-// lowest.
-internal fn adjust_evidence(tests: [Evidence]) -> List<Evidence> {
+// One test's result, once the others are allowed for.
+internal data Adjusted { p: Probability, verdict: Verdict }
+
+// By that lemma, the lowest that a test can get after adjusting is what it gets when every test is
+// at its own lowest.
+internal fn adjust_evidence(tests: [Evidence], significance: Significance) -> List<Adjusted> {
   claim result.size == tests.size
-  claim every at, evidence in tests { not result[at].observed.is_below(evidence.observed) }
-  claim is_adjustment(
-    result.map(evidence => evidence.observed),
-    tests.map(evidence => evidence.observed),
-  )
+  claim every at, evidence in tests { not result[at].p.is_below(evidence.p) }
+  claim is_adjustment(result.map(adjusted => adjusted.p), tests.map(evidence => evidence.p))
 
   // A test that has only one possible shuffle is out of reach, whatever the others have.
   claim every at, evidence in tests {
-    if evidence.lowest_for_design == one_in(1) {
-      result[at].lowest_for_design is some(lowest) and lowest.value() == 1.0
-    }
+    if evidence.possible_shuffles == 1 { result[at].verdict is :too_few_shuffles }
   }
 
-  spec for_trials = adjust(tests.map(evidence => evidence.lowest_for_trials))
-  spec for_design =
-    adjust(tests.map(evidence => evidence.lowest_for_design else one_in(Int.max_value())))
-  claim every at, evidence in result {
-    evidence.lowest_for_trials == for_trials[at]
-      and if evidence.lowest_for_design is some(lowest) { lowest == for_design[at] }
-      and (evidence.lowest_for_design is none) == (tests[at].lowest_for_design is none)
+  spec trial_limits = adjust(tests.map(evidence => evidence.lowest_p))
+  spec design_limits = adjust(tests.map(evidence => lowest_for_design(evidence)))
+  claim every at, adjusted in result {
+    adjusted.verdict == verdict_for(
+      adjusted.p,
+      trial_limits[at],
+      tests[at].possible_shuffles.map(_ => design_limits[at]),
+      significance,
+    )
   }
 
-  observed = adjust(tests.map(evidence => evidence.observed))
-  lowest_for_trials = adjust(tests.map(evidence => evidence.lowest_for_trials))
-  lowest_for_design =
-    adjust(tests.map(evidence => evidence.lowest_for_design else one_in(Int.max_value())))
-  prove every at, lowest in lowest_for_design {
-    if tests[at].lowest_for_design == one_in(1) { lowest.value() == 1.0 }
+  observed = adjust(tests.map(evidence => evidence.p))
+  for_trials = adjust(tests.map(evidence => evidence.lowest_p))
+  for_design = adjust(tests.map(evidence => lowest_for_design(evidence)))
+  prove every at, lowest in for_design {
+    if tests[at].possible_shuffles == 1 { lowest.value() == 1.0 }
   } by {
     certain_is_one(lowest)
   }
 
-  List.filled_by(tests.size, at => Evidence {
-    observed: observed[at],
-    lowest_for_trials: lowest_for_trials[at],
-    lowest_for_design: tests[at].lowest_for_design.map(_ => lowest_for_design[at]),
+  List.filled_by(tests.size, at => Adjusted {
+    p: observed[at],
+    verdict: verdict_for(
+      observed[at],
+      for_trials[at],
+      tests[at].possible_shuffles.map(_ => for_design[at]),
+      significance,
+    ),
   })
+}
+
+internal fn lowest_for_design(evidence: Evidence) -> Probability {
+  one_in(evidence.possible_shuffles else Int.max_value())
 }
 
 // Multiplies the lowest of n probabilities by n, the next by n - 1 and so on, and then raises any

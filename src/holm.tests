@@ -5,7 +5,6 @@ import ./model { Subjects, labels_of }
 import ./distances { Distances }
 import ./numbering { all_places }
 import ./study { Study }
-import ./probability { Verdict }
 import ./trials { Options }
 
 fn in_100(counts: [Int]) -> List<Probability> {

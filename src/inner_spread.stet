@@ -14,7 +14,7 @@ import ./covariates { Covariate, columns_among }
 import ./design { Design }
 import ./distances { Squares }
 import ./numbering { all_places, number, places_by_label }
-import ./probability { one_in }
+import ./probability { Evidence, no_evidence }
 import ./spread { Dispersion }
 import ./spread_reach { with_reach }
 import ./trials { Options }
@@ -49,11 +49,21 @@ internal fn test_inner_spread(
 
   labeling = design.labeling()
   groups = seats_of(samples, design).group_by(seat => labeling[seat.sample]).values()
-  found = compare_widths(usual, widths_of(groups, squares, covariates), design, options)
-  if covariates.is_empty() { return found }
-  with_reach(found, design, options, (made_up, asked) => {
-    compare_widths(usual, widths_of(groups, made_up, covariates), design, asked)
-  })
+  widths = widths_of(groups, squares, covariates)
+  var evidence = compare_widths(widths, design, options)
+  if not covariates.is_empty() {
+    evidence = with_reach(evidence, design, options, (made_up, asked) => {
+      compare_widths(widths_of(groups, made_up, covariates), design, asked)
+    })
+  }
+
+  measured = Set.of(places_with(widths).map(at => design.group_names[labeling[at]][..]))
+  Dispersion {
+    ..usual,
+    evidence,
+    is_from_inside_groups: true,
+    without_widths: design.group_names.filter(name => not measured.has(name)),
+  }
 }
 
 fn seats_of(samples: [Size], design: Design) -> List<Seat> {
@@ -160,37 +170,14 @@ fn mean_distance(one: [Size], other: [Size], squares: Squares) -> F64 {
 }
 
 // The samples that have widths are shuffled as if they were the whole study.
-fn compare_widths(
-  usual: Dispersion,
-  widths: [F64?],
-  design: Design,
-  options: Options,
-) -> Dispersion {
-  claim result.is_from_inside_groups
+fn compare_widths(widths: [F64?], design: Design, options: Options) -> Evidence {
+  narrowed = design_of_samples(design, places_with(widths)) else return no_evidence
+  squares = squares_between(widths.filter_map(width => width))
+  test_variation_among(squares, narrowed, options).evidence
+}
 
-  kept = all_places(widths.size).filter(at => widths[at] is not none)
-  labeling = design.labeling()
-  measured = Set.of(kept.map(at => design.group_names[labeling[at]][..]))
-  undecided = Dispersion {
-    ..usual,
-    p: one_in(1),
-    lowest_p: one_in(1),
-    possible_shuffles: 1,
-    is_exact: true,
-    is_from_inside_groups: true,
-    without_widths: design.group_names.filter(name => not measured.has(name)),
-  }
-
-  narrowed = design_of_samples(design, kept) else return undecided
-  found =
-    test_variation_among(squares_between(widths.filter_map(width => width)), narrowed, options)
-  Dispersion {
-    ..undecided,
-    p: found.p,
-    lowest_p: found.lowest_p,
-    possible_shuffles: found.possible_shuffles,
-    is_exact: narrowed.possible_shuffles() == found.p.out_of,
-  }
+fn places_with(widths: [F64?]) -> List<Size> {
+  all_places(widths.size).filter(at => widths[at] is not none)
 }
 
 fn squares_between(widths: [F64]) -> Squares {

@@ -3,7 +3,7 @@ import random
 import ./distances { Distances }
 import ./drawn { Geometry, Observation, design_for, drawn_distances, drawn_observations }
 import ./helpers { Point, cloud, design_of, letters, manhattan, spread_of }
-import ./probability { Probability }
+import ./probability { Probability, one_in }
 import ./shuffles { Shuffles }
 import ./study { Study }
 import ./variation_model { plain_variation }

@@ -42,32 +42,37 @@ pub table Verdict  | phrase: Str {
   too_few_trials   | "undecided: too few trials were asked for"
 }
 
-// A test's probability, beside the lowest that any data could have given it.
+// What a test's trials showed, beside the best that any data could have done.
 internal data Evidence {
-  observed: Probability,
-  lowest_for_trials: Probability,
-  lowest_for_design: Probability?,  // None if the design has too many shuffles to count.
+  p: Probability,
+  lowest_p: Probability,    // No data could have given a lower `p` with these trials.
+  possible_shuffles: Int?,  // None if the design has too many to count.
+  is_exact: Bool,           // Whether every possible shuffle was tried.
+} where lowest_p.out_of == p.out_of
+
+// For a test that has nothing to compare. No shuffle can be told from another, so they count as
+// one.
+internal const no_evidence = Evidence {
+  p: one_in(1),
+  lowest_p: one_in(1),
+  possible_shuffles: 1,
+  is_exact: true,
 }
 
 internal fn Evidence.verdict(self, significance: Significance) -> Verdict {
-  if @lowest_for_design is some(lowest) and lowest.value() > significance {
-    return :too_few_shuffles
-  }
-
-  if @lowest_for_trials.value() > significance { return :too_few_trials }
-  if @observed.value() <= significance { :significant } else { :not_significant }
+  verdict_for(@p, @lowest_p, @possible_shuffles.map(possible => one_in(possible)), significance)
 }
 
-internal fn Evidence.new(
-  observed: Probability,
-  lowest_for_trials: Probability,
-  possible_shuffles: Int?,
-) -> Evidence {
-  Evidence {
-    observed,
-    lowest_for_trials,
-    lowest_for_design: possible_shuffles.map(possible => one_in(possible)),
-  }
+// Takes a probability, and the lowest that the trials and the design allow.
+internal fn verdict_for(
+  p: Probability,
+  for_trials: Probability,
+  for_design: Probability?,
+  significance: Significance,
+) -> Verdict {
+  if for_design is some(lowest) and lowest.value() > significance { return :too_few_shuffles }
+  if for_trials.value() > significance { return :too_few_trials }
+  if p.value() <= significance { :significant } else { :not_significant }
 }
 
 internal fn one_in(out_of: Int) -> Probability { Probability { count: 1, out_of } }

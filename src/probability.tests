@@ -1,5 +1,6 @@
 fn verdict(count: Int, out_of: Int, possible_shuffles: Int?) -> Verdict {
-  Evidence(Probability { count, out_of }, one_in(out_of), possible_shuffles).verdict(0.05)
+  p = Probability { count, out_of }
+  Evidence { p, lowest_p: one_in(out_of), possible_shuffles, is_exact: false }.verdict(0.05)
 }
 
 test verdict {

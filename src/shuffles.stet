@@ -99,6 +99,9 @@ pub Shuffles is Iterator {
   }
 }
 
+// Whether each possible shuffle comes once.
+internal fn Shuffles.is_exact(self) -> Bool { @method is :every_split(_) }
+
 internal fn Shuffles.left(self) -> Int { @total - @done }
 
 // The labelings that are still to come.

@@ -11,7 +11,7 @@ import math
 import ./design { Design }
 import ./distances { Squares }
 import ./numbering { all_places }
-import ./probability { Evidence, Probability }
+import ./probability { Evidence }
 import ./shuffles { tried }
 import ./trials { Options, Trial, f_ratio, run_trials }
 
@@ -61,19 +61,14 @@ internal data Dispersion {
   scatters: List<F64?>,  // Each group's mean distance to its centroid, if it could be measured.
   imaginary_count: Size,
   f: F64?,
-  p: Probability,
-  lowest_p: Probability,
-  possible_shuffles: Int?,
-  is_exact: Bool,
+  evidence: Evidence,
   is_rough: Bool,
   is_within_blocks: Bool = false,
   has_fitted_centers: Bool = false,
   matched_count: Size = 0,
   is_from_inside_groups: Bool = false,
   without_widths: List<Text> = [],  // The groups that then take no part in `p`.
-} where lowest_p.out_of == p.out_of
-
-internal fn Dispersion.evidence(self) -> Evidence { Evidence(@p, @lowest_p, @possible_shuffles) }
+}
 
 // One subject's samples in one block, and their mean squared distance to their own centroid.
 internal data Stay { samples: List<Size>, own_square: F64 }
@@ -106,8 +101,8 @@ internal data Sums { between: F64, within: F64 }
 data Analysis { means: List<F64>, sums: Sums, imaginary_count: Size }
 
 internal fn test_spread(squares: Squares, design: Design, options: Options) -> Dispersion {
-  claim result.possible_shuffles == design.possible_shuffles()
-  claim result.p.out_of == tried(result.possible_shuffles, options.trials)
+  claim result.evidence.possible_shuffles == design.possible_shuffles()
+  claim result.evidence.p.out_of == tried(result.evidence.possible_shuffles, options.trials)
 
   sizes = design.group_sizes().map(size => F64(size))
   stays = stays_of(squares, design, List<Size>.filled(design.size(), 0))
@@ -127,10 +122,7 @@ internal fn test_spread(squares: Squares, design: Design, options: Options) -> D
     scatters: analysis.means.map(mean => some(mean * squares.unit)),
     imaginary_count: analysis.imaginary_count,
     f: f_ratio(analysis.sums.between, analysis.sums.within, design),
-    p: ranking.p,
-    lowest_p: ranking.lowest_p,
-    possible_shuffles: design.possible_shuffles(),
-    is_exact: design.possible_shuffles() == ranking.p.out_of,
+    evidence: ranking.evidence(design.possible_shuffles()),
     is_rough: design.subject_counts().any(count => count < fewest_for_accuracy),
   }
 }

@@ -10,8 +10,7 @@ import random
 import ./block_spread { ties_for_estimate }
 import ./design { Design }
 import ./distances { Squares }
-import ./probability { Probability, one_in }
-import ./spread { Dispersion }
+import ./probability { Evidence, one_in }
 import ./trials { Options }
 
 // A first look has this many trials divided by the significance. If more than that share of all the
@@ -27,18 +26,18 @@ const searched_samples = 2000
 // with the same trials. Its `lowest_p` is then the lowest that they gave, and its count of shuffles
 // stands for the lowest that other trials gave, if that's too high too.
 internal fn with_reach(
-  take real: Dispersion,
+  real: Evidence,
   design: Design,
   options: Options,
-  check: fn(Squares, Options) -> Dispersion,
-) -> Dispersion {
-  claim result.p == real.p and result.is_from_inside_groups == real.is_from_inside_groups
+  check: fn(Squares, Options) -> Evidence,
+) -> Evidence {
+  claim result.p == real.p
   claim result.possible_shuffles == real.possible_shuffles
     or (result.possible_shuffles is some(count)
       and count >= 1
       and 1.0 / F64(count) > options.significance)
 
-  if real.evidence().verdict(options.significance) is not :not_significant { return real }
+  if real.verdict(options.significance) is not :not_significant { return real }
 
   var rng = random.new(0), lowest = one_in(1), lowest_p = real.p
   for study in 0..fewest_studies + searched_samples / design.size() {
@@ -65,7 +64,7 @@ internal fn with_reach(
   // Rounding down can't promise a lower probability than was found.
   count = lowest.out_of / lowest.count
   is_too_few = one_in(count).value() > options.significance
-  Dispersion {
+  Evidence {
     ..real,
     lowest_p,
     possible_shuffles: if is_too_few { count } else { real.possible_shuffles },

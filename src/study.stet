@@ -324,13 +324,13 @@ pub fn Study.compare(self, options: Options = Options {}) -> Comparison {
     explained: variation.explained,
     is_within_blocks: @design.has_blocks(),
     pseudo_f: variation.pseudo_f,
-    p: variation.p,
-    possible_shuffles: variation.possible_shuffles,
-    is_exact: variation.obstacle is not none or @design.possible_shuffles() == variation.p.out_of,
-    verdict: variation.evidence().verdict(options.significance),
+    p: variation.evidence.p,
+    possible_shuffles: variation.evidence.possible_shuffles,
+    is_exact: variation.evidence.is_exact,
+    verdict: variation.evidence.verdict(options.significance),
     explained_by_covariates: variation.explained_by_covariates,
     obstacle: variation.obstacle,
-    lowest_p: variation.lowest_p,
+    lowest_p: variation.evidence.lowest_p,
     may_depend_on_places: @may_depend_on_places(),
   }
 }
@@ -377,9 +377,9 @@ pub fn Study.compare_pairs(self, options: Options = Options {}) -> List<PairComp
       (one, other) == pairs[at]
         and if @design.restricted_to([one, other]) returns (narrowed, _) {
           is_tested_on(
-            variation.p,
-            variation.lowest_p,
-            variation.possible_shuffles,
+            variation.evidence.p,
+            variation.evidence.lowest_p,
+            variation.evidence.possible_shuffles,
             variation.obstacle,
             narrowed,
             options,
@@ -389,15 +389,15 @@ pub fn Study.compare_pairs(self, options: Options = Options {}) -> List<PairComp
     }
 
     invariant every (_, _, variation) in tested {
-      if variation.obstacle is not none { variation.possible_shuffles == 1 }
+      if variation.obstacle is not none { variation.evidence.possible_shuffles == 1 }
     }
 
     (design, samples) = @design.restricted_to([first, second])
     tested.push((first, second, @test_among(samples, design, options, strictest)))
   }
 
-  evidence = tested.map(((_, _, variation)) => variation.evidence())
-  adjusted = holm.adjust_evidence(evidence)
+  evidence = tested.map(((_, _, variation)) => variation.evidence)
+  adjusted = holm.adjust_evidence(evidence, options.significance)
   may_depend_on_places = @may_depend_on_places()
   compared = List.filled_by(tested.size, at => {
     (first, second, variation) = tested[at]
@@ -406,19 +406,19 @@ pub fn Study.compare_pairs(self, options: Options = Options {}) -> List<PairComp
       second: names[second],
       explained: variation.explained,
       pseudo_f: variation.pseudo_f,
-      unadjusted_p: variation.p,
-      adjusted_p: adjusted[at].observed,
-      possible_shuffles: variation.possible_shuffles,
-      verdict: adjusted[at].verdict(options.significance),
+      unadjusted_p: variation.evidence.p,
+      adjusted_p: adjusted[at].p,
+      possible_shuffles: variation.evidence.possible_shuffles,
+      verdict: adjusted[at].verdict,
       obstacle: variation.obstacle,
-      lowest_p: variation.lowest_p,
+      lowest_p: variation.evidence.lowest_p,
       may_depend_on_places,
     }
   })
 
   prove compared.map(pair => lowest_for(pair.possible_shuffles))
-    == evidence.map(each => each.lowest_for_design else one_in(Int.max_value()))
-  prove compared.map(pair => pair.lowest_p) == evidence.map(each => each.lowest_for_trials)
+    == evidence.map(each => holm.lowest_for_design(each))
+  prove compared.map(pair => pair.lowest_p) == evidence.map(each => each.lowest_p)
   compared
 }
 
@@ -476,7 +476,7 @@ pub fn Study.compare_spread(self, options: Options = Options {}) -> SpreadCompar
   (design, samples) = @design.restricted_to(groups)
   is_euclidean = shape_for_spread(@distances, samples, design) is :euclidean
   dispersion = @test_spread_of(samples, design, is_euclidean, options)
-  verdict = dispersion.evidence().verdict(options.significance)
+  verdict = dispersion.evidence.verdict(options.significance)
 
   var scatters = List<Scatter>()
   for at, group in design.group_names {
@@ -493,12 +493,12 @@ pub fn Study.compare_spread(self, options: Options = Options {}) -> SpreadCompar
     has_fitted_centers: dispersion.has_fitted_centers,
     imaginary_count: dispersion.imaginary_count,
     f: dispersion.f,
-    p: dispersion.p,
-    possible_shuffles: dispersion.possible_shuffles,
-    is_exact: dispersion.is_exact,
+    p: dispersion.evidence.p,
+    possible_shuffles: dispersion.evidence.possible_shuffles,
+    is_exact: dispersion.evidence.is_exact,
     verdict,
     matched_count: dispersion.matched_count,
-    lowest_p: dispersion.lowest_p,
+    lowest_p: dispersion.evidence.lowest_p,
     is_from_inside_groups: dispersion.is_from_inside_groups,
     left_out_of_p: dispersion.without_widths.filter(name => scatters.any(own => own.group == name)),
     is_fragile: verdict is :significant and @is_fragile(samples, design, is_euclidean, options),
@@ -526,8 +526,9 @@ fn Study.test_spread_of(
   options: Options,
 ) -> Dispersion {
   claim if not @has_covariates() and not result.is_from_inside_groups {
-    has_shuffles_of(result.p, result.possible_shuffles, result.is_within_blocks, design, options)
-      and (is_ranked(result.p, result.lowest_p, design, options) or result.p.out_of == 1)
+    found = result.evidence
+    has_shuffles_of(found.p, found.possible_shuffles, result.is_within_blocks, design, options)
+      and (is_ranked(found.p, found.lowest_p, design, options) or found.p.out_of == 1)
   }
 
   claim if is_euclidean { not result.is_from_inside_groups }
@@ -583,7 +584,7 @@ fn Study.is_fragile(
 fn Study.apartness(self, samples: [Size], design: Design, options: Options) -> Verdict {
   level = Significance.of(options.significance / 5.0) else options.significance
   overall = @test_among(samples, design, options.for_a_look(), level)
-  overall.evidence().verdict(level)
+  overall.evidence.verdict(level)
 }
 
 // Every two of this many groups, once.

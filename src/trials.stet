@@ -2,7 +2,7 @@
 
 import parallel
 import ./design { Design }
-import ./probability { Probability, Significance }
+import ./probability { Evidence, Probability, Significance }
 import ./shuffles { Shuffles, Trials, tried }
 
 // Labelings that tie in exact arithmetic can differ by rounding, and missing those ties would make
@@ -38,8 +38,14 @@ internal data Ranking {
   p: Probability,
   ties: Probability,  // The share of the trials that tie with the observed one, including itself.
   lowest_p: Probability,  // The share that are known to tie with it whatever the data.
+  is_exact: Bool,
   labelings: ProofOnly<List<List<Size>>>,
   scores: ProofOnly<List<F64>>,
+}
+
+// Each test counts its own possible shuffles.
+internal fn Ranking.evidence(self, possible_shuffles: Int?) -> Evidence {
+  Evidence { p: @p, lowest_p: @lowest_p, possible_shuffles, is_exact: @is_exact }
 }
 
 // Returns the observed trial, and how unusual it is. `unexplained` scores a trial by the variation
@@ -126,6 +132,7 @@ internal fn rank_observed(
     p: Probability { count, out_of: shuffles.total },
     ties: Probability { count: tie_count, out_of: shuffles.total },
     lowest_p: Probability { count: lowest_count, out_of: shuffles.total },
+    is_exact: shuffles.is_exact(),
     labelings: proof_only(scored),
     scores: proof_only([observed] + later_scores),
   }

@@ -9,7 +9,7 @@
 import math
 import ./design { Design }
 import ./distances { Squares }
-import ./probability { Evidence, Probability }
+import ./probability { Evidence }
 import ./shuffles { tried }
 import ./trials { Options, Trial, f_ratio, run_trials }
 
@@ -24,17 +24,13 @@ internal data Variation {
   explained: F64,
   explained_by_covariates: F64 = 0.0,
   pseudo_f: F64?,
-  p: Probability,
-  lowest_p: Probability,
-  possible_shuffles: Int?,
+  evidence: Evidence,
   obstacle: Obstacle? = none,
 }
 
-internal fn Variation.evidence(self) -> Evidence { Evidence(@p, @lowest_p, @possible_shuffles) }
-
 internal fn test_variation(squares: Squares, design: Design, options: Options) -> Variation {
-  claim result.possible_shuffles == design.possible_shuffles()
-  claim result.p.out_of == tried(result.possible_shuffles, options.trials)
+  claim result.evidence.possible_shuffles == design.possible_shuffles()
+  claim result.evidence.p.out_of == tried(result.evidence.possible_shuffles, options.trials)
 
   sizes = design.group_sizes()
   (observed, ranking) =
@@ -45,9 +41,7 @@ internal fn test_variation(squares: Squares, design: Design, options: Options) -
   Variation {
     explained: if total == 0.0 { 0.0 } else { (total - within) / total },
     pseudo_f: f_ratio(total - within, within, design),
-    p: ranking.p,
-    lowest_p: ranking.lowest_p,
-    possible_shuffles: design.possible_shuffles(),
+    evidence: ranking.evidence(design.possible_shuffles()),
   }
 }
 
