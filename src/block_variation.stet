@@ -9,30 +9,13 @@ import ./design { Design }
 import ./distances { Squares }
 import ./layout { cells_of }
 import ./numbering { number, places_by_label }
+import ./products { groups_parts, strips_of, total_of }
+import ./shares { Share, least_inside, rounding_in }
 import ./shuffles { tried }
 import ./ties { Probe, is_told_apart, shuffles_told_apart }
 import ./trials { Options, Tolerance, rank_observed }
 import ./two_way { TwoWay, add_scaled }
 import ./variation { Variation, test_variation }
-
-// A sum of squares may be out by this share of the variation that it was worked out from.
-const sum_rounding_share = 1e-15
-
-// By chance, errors that cancel can still leave as much as those of this many samples.
-const uncanceled_samples = 16.0
-
-// Allowing for more than this share of the variation inside the blocks would hide real differences.
-internal const most_rounding = 1e-4
-
-// Less variation inside the blocks than this counts as none, since a share of it could overflow.
-// The largest distance is 1.
-internal const least_inside = 1e-200
-
-// The products are held this many rows at a time, so that each sample's group is looked up once for
-// them all. A strip has an item for each sample up to the last of its rows.
-const width = 16
-
-internal type Strip = List<[F64; width]>
 
 // There may be just one block.
 internal fn test_variation_among(squares: Squares, design: Design, options: Options) -> Variation {
@@ -53,7 +36,7 @@ fn test_variation_in_blocks(squares: Squares, design: Design, options: Options) 
   two_way = TwoWay(cells, numbered.labels.size, design.group_names.size)
   weights = two_way.product_weights()
   rows = offset_products(squares, blocks)
-  inside = math.sum_of(rows, row => row[row.size - 1])
+  inside = total_of(rows)
   products = strips_of(rows)
   is_flat = inside < least_inside
   part = groups_parts(products, [weights[..]], [design.labeling()])[0]
@@ -71,42 +54,23 @@ fn test_variation_in_blocks(squares: Squares, design: Design, options: Options) 
     trial => probe.fits_nothing_new(trial),
   )
 
-  within_freedom = two_way.within_freedom(blocks.size)
-  explained = if is_flat or part.abs() <= rounding {
-    0.0
-  } else if within_freedom == 0 or (inside - part).abs() <= rounding {
-    1.0
-  } else {
-    part / inside
+  share = Share {
+    part,
+    whole: if is_flat { none } else { inside },
+    rounding,
+    between_freedom: two_way.between_freedom(),
+    within_freedom: two_way.within_freedom(blocks.size),
   }
 
-  between_freedom = two_way.between_freedom()
   Variation {
-    explained,
-    pseudo_f: if is_flat or explained >= 1.0 or between_freedom == 0 {
-      none
-    } else {
-      (explained / F64(between_freedom)) / ((1.0 - explained) / F64(within_freedom))
-    },
+    explained: share.explained(),
+    pseudo_f: share.pseudo_f(),
     evidence: ranking.evidence(shuffles_told_apart(design, blocks, options)),
   }
 }
 
-// How far rounding may have moved the groups' part.
-internal fn rounding_in(part: F64, inside: F64, squares: Squares) -> F64 {
-  // The errors in the distances between blocks mostly cancel, unless the groups explain a lot.
-  // Adding up also loses a little for each sample.
-  size = F64(squares.rows.size)
-  uncanceled = min(part.abs() / inside + uncanceled_samples / size, 1.0)
-  min(
-    sum_rounding_share * (uncanceled * squares.variation() + size * inside),
-    most_rounding * inside,
-  )
-}
-
-// The inner product of every two samples' offsets. Row i has those with the samples before it,
-// which are doubled as they stand for both orders, and then its own. The blocks have to be numbered
-// as they first appear.
+// The inner product of every two samples' offsets, in rows as in products.stet. The blocks have to
+// be numbered as they first appear.
 fn offset_products(squares: Squares, blocks: [Size]) -> List<List<F64>> {
   members = places_by_label(blocks)
   firsts = blocks.map(block => members[block][0])
@@ -138,67 +102,4 @@ fn offset_products(squares: Squares, blocks: [Size]) -> List<List<F64>> {
 // block.
 fn steps_from(sample: Size, squares: Squares, firsts: [Size]) -> List<F64> {
   List.filled_by(firsts.size, at => squares.get(sample, at) - squares.get(sample, firsts[at]))
-}
-
-// Pads the rows with zeros, and puts each few side by side.
-internal fn strips_of(rows: [List<F64>]) -> List<Strip> {
-  rows.chunks(width).map(chunk => {
-    var strip = List.filled(chunk[chunk.size - 1].size, [0.0; width])
-    for lane, row in chunk {
-      for at, value in row { strip[at][lane] = value }
-    }
-
-    strip
-  })
-}
-
-// What the groups explain under each of a batch of labelings, which share one pass over the
-// products. `weights` has those for each labeling.
-internal fn groups_parts(
-  products: [Strip],
-  weights: [[List<F64>]],
-  labelings: [List<Size>],
-) -> List<F64> {
-  members = labelings.map(labeling => {
-    var by_group = List.filled(weights[0].size, List<Size>())
-    for sample, group in labeling { by_group[group].push(sample) }
-    by_group
-  })
-
-  var parts = List.filled(labelings.size, 0.0)
-  for place, strip in products {
-    for at, labeling in labelings {
-      parts[at] += weighted_sum(
-        strip,
-        labeling[place * width..strip.size],
-        members[at],
-        weights[at],
-      )
-    }
-  }
-
-  parts
-}
-
-// `groups` has the group of each of the strip's rows, and `members` each group's samples, in order.
-simd fn weighted_sum(
-  strip: Strip,
-  groups: [Size],
-  members: [List<Size>],
-  weights: [List<F64>],
-) -> F64 {
-  var own = [0; width], totals = [0.0; width]
-  for lane, group in groups { own[lane] = group }
-  for group, samples in members {
-    if samples[0] >= strip.size { continue }
-    var sums = [0.0; width]
-    for sample in samples {
-      if sample >= strip.size { break }
-      for lane in 0..width { sums[lane] += strip[sample][lane] }
-    }
-
-    for lane in 0..width { totals[lane] += sums[lane] * weights[own[lane]][group] }
-  }
-
-  math.sum(totals)
 }

@@ -5,15 +5,16 @@
 // the covariates, so each trial has weights of its own.
 
 import math
-import ./block_variation { groups_parts, least_inside, most_rounding, rounding_in, strips_of }
 import ./covariate_ties { is_at_most, shuffles_with_other_fits }
 import ./design { Design }
 import ./distances { Squares }
 import ./head_start { allowance_for_outliers }
 import ./numbering { places_by_label }
 import ./probability { no_evidence }
+import ./products { Strip, groups_parts, strips_of, total_of }
 import ./regression { Column, Regression }
 import ./residuals { move_both_ways }
+import ./shares { Share, least_inside, rounding_in }
 import ./shuffles { tried }
 import ./ties { Probe }
 import ./trials { Options, Tolerance, rank_observed }
@@ -33,6 +34,15 @@ data Weights {
   error_growth: F64,   // How many times the weights may magnify an error, for going with them.
 }
 
+// What the blocks and covariates leave of the samples.
+data Leftover {
+  rows: List<List<F64>>,  // Their inner products, as in products.stet.
+  products: List<Strip>,
+  total: F64,     // Distances that aren't Euclidean can make this negative.
+  is_flat: Bool,  // Whether it's only rounding.
+  explained_by_covariates: F64,
+}
+
 // `held` fits the blocks and the covariates. `level` is the lowest significance that the result may
 // be held to.
 internal fn test_variation_with_covariates(
@@ -49,94 +59,104 @@ internal fn test_variation_with_covariates(
     result.evidence == no_evidence and result.pseudo_f is none
   }
 
-  blocks = held.cells.map(cell => cell.block)
   labeling = design.labeling()
-  full = Regression(blocks, labeling, held.directions.map(direction => Column {
-    ..direction,
-    doubt: least_apart,
-  }))
-
-  rows = residual_products(squares, held)
-  left = math.sum_of(rows, row => row[row.size - 1])
-  products = strips_of(rows)
-  inside = variation_inside(squares, blocks)
-  noise = variation_noise_share * squares.variation()
-  is_flat = inside < least_inside or left.abs() <= noise
-
+  full = with_groups(held, labeling)
   of_blocks = full.two_way.product_weights()
   weights = Weights(of_blocks, held, labeling)
-  part = groups_parts(products, [weights.rows[..]], [labeling])[0]
-  rounding = if is_flat {
-    0.0
-  } else {
-    min(
-      rounding_in(part, left.abs(), squares) * weights.error_growth.sqrt(),
-      most_rounding * left.abs(),
-    )
-  }
-
-  // Distances that aren't Euclidean can leave less than nothing, which has no shares.
-  has_shares = not is_flat and left > 0.0
-  explained = if not has_shares or part.abs() <= rounding {
-    0.0
-  } else if full.within_freedom() == 0 or (left - part).abs() <= rounding {
-    1.0
-  } else {
-    part / left
-  }
-
-  undecided = Variation {
-    explained,
-    explained_by_covariates: if inside < least_inside or (inside - left).abs() <= noise {
-      0.0
-    } else if is_flat {
-      1.0
-    } else {
-      (inside - left) / inside
-    },
+  left = Leftover(squares, held)
+  share = left.share_of(labeling, weights, full, squares)
+  untested = Variation {
+    explained: share.explained(),
+    explained_by_covariates: left.explained_by_covariates,
     pseudo_f: none,
     evidence: no_evidence,
+    obstacle: obstacle_to(weights, held, full),
   }
 
-  if weights.lost_freedom > 0 or full.directions.size < held.directions.size {
-    return Variation { ..undecided, obstacle: Obstacle.confounded }
-  }
+  if untested.obstacle is not none { return untested }
 
-  if full.within_freedom() == 0 {
-    return Variation { ..undecided, obstacle: Obstacle.no_freedom_left }
-  }
-
-  allowance = if has_shares {
-    allowance_for_outliers(rows, design, held, full, explained)
-  } else {
+  allowance = if share.whole is none {
     0.0
+  } else {
+    allowance_for_outliers(left.rows, design, held, full, untested.explained)
   }
 
   probe = Probe(design, values => full.residuals(values))
   ranking = rank_observed(
     design,
     options,
-    Tolerance { amount: rounding + allowance },
-    batch => {
-      own = batch.map(trial => Weights(of_blocks, held, trial))
-      groups_parts(products, own.map(each => each.rows[..]), batch)
-        .map(found => if is_flat { 0.0 } else { left - found })
-    },
+    Tolerance { amount: share.rounding + allowance },
+    batch => left.unexplained(batch, batch.map(trial => Weights(of_blocks, held, trial))),
     trial => has_same_fit(trial, probe, of_blocks, held),
   )
 
-  between_freedom = full.two_way.between_freedom()
+  possible_shuffles = shuffles_with_other_fits(design, full, options, level, trial => {
+    has_same_fit(trial, probe, of_blocks, held)
+  })
+
   Variation {
-    ..undecided,
-    pseudo_f: if not has_shares or explained >= 1.0 or between_freedom == 0 {
-      none
-    } else {
-      (explained / F64(between_freedom)) / ((1.0 - explained) / F64(full.within_freedom()))
-    },
-    evidence: ranking.evidence(shuffles_with_other_fits(design, full, options, level, trial => {
-      has_same_fit(trial, probe, of_blocks, held)
-    })),
+    ..untested,
+    pseudo_f: share.pseudo_f(),
+    evidence: ranking.evidence(possible_shuffles),
   }
+}
+
+// Fits the groups too, and drops any covariate that can't be told from them.
+fn with_groups(held: Regression, labeling: [Size]) -> Regression {
+  columns = held.directions.map(direction => Column { ..direction, doubt: least_apart })
+  Regression(held.cells.map(cell => cell.block), labeling, columns)
+}
+
+// `weights` are those of the observed labeling.
+fn obstacle_to(weights: Weights, held: Regression, full: Regression) -> Obstacle? {
+  if weights.lost_freedom > 0 or full.directions.size < held.directions.size { return :confounded }
+  if full.within_freedom() == 0 { :no_freedom_left } else { none }
+}
+
+fn Leftover.new(squares: Squares, held: Regression) -> Leftover {
+  rows = residual_products(squares, held)
+  total = total_of(rows)
+  inside = variation_inside(squares, held.cells.map(cell => cell.block))
+  noise = variation_noise_share * squares.variation()
+  is_flat = inside < least_inside or total.abs() <= noise
+  explained_by_covariates = if inside < least_inside or (inside - total).abs() <= noise {
+    0.0
+  } else if is_flat {
+    1.0
+  } else {
+    (inside - total) / inside
+  }
+
+  products = strips_of(rows)
+  Leftover { rows, products, total, is_flat, explained_by_covariates }
+}
+
+// What the observed groups explain of it. Less than nothing has no shares.
+fn Leftover.share_of(
+  self,
+  labeling: List<Size>,
+  weights: Weights,
+  full: Regression,
+  squares: Squares,
+) -> Share {
+  part = groups_parts(@products, [weights.rows[..]], [labeling])[0]
+  Share {
+    part,
+    whole: if not @is_flat and @total > 0.0 { @total } else { none },
+    rounding: if @is_flat {
+      0.0
+    } else {
+      rounding_in(part, @total.abs(), squares, weights.error_growth)
+    },
+    between_freedom: full.two_way.between_freedom(),
+    within_freedom: full.within_freedom(),
+  }
+}
+
+// What each of a batch of labelings leaves of it, given each one's weights.
+fn Leftover.unexplained(self, labelings: [List<Size>], weights: [Weights]) -> List<F64> {
+  groups_parts(@products, weights.map(own => own.rows[..]), labelings)
+    .map(part => if @is_flat { 0.0 } else { @total - part })
 }
 
 // Whether a labeling fits just the patterns that the observed one does.
@@ -168,8 +188,7 @@ fn Weights.new(of_blocks: [List<F64>], held: Regression, labeling: [Size]) -> We
   weights
 }
 
-// The inner products of what the fit leaves of every two samples, in rows as `strips_of` takes
-// them.
+// The inner products of what the fit leaves of every two samples.
 fn residual_products(squares: Squares, held: Regression) -> List<List<F64>> {
   var matrix = squares.full_matrix()
 

@@ -8,6 +8,7 @@
 import math
 import ./design { Design }
 import ./numbering { places_by_label }
+import ./products { total_of }
 import ./regression { Regression }
 
 // A subject is far out if its samples' squared residuals are over this many times the mean.
@@ -18,8 +19,8 @@ const far_out = 4.0
 const margin = 4.0
 
 // How much less than the observed groups a trial may explain, and still count as being as extreme.
-// `products` has the inner products of what `held` leaves of the samples, in rows as `strips_of`
-// takes them, and `full` fits the groups too.
+// `products` has the inner products of what `held` leaves of the samples, in rows as in
+// products.stet, and `full` fits the groups too.
 internal fn allowance_for_outliers(
   products: [List<F64>],
   design: Design,
@@ -27,7 +28,7 @@ internal fn allowance_for_outliers(
   full: Regression,
   explained: F64,
 ) -> F64 {
-  limit = far_out * math.sum_of(products, row => row[row.size - 1]) / F64(products.size)
+  limit = far_out * total_of(products) / F64(products.size)
   subjects = places_by_label(design.samples.map(sample => sample.subject))
   head_start = math.sum_of(subjects, own => {
     square = math.sum_of(own, at => products[at][at]) / F64(own.size)
