@@ -9,9 +9,9 @@ import ./design { Design }
 import ./distances { Squares }
 import ./expected { Expected, Squared }
 import ./layout { cells_of }
+import ./moving { move_both_ways, moved_squares }
 import ./numbering { all_places, number, places_by_label }
 import ./regression { Column, Regression }
-import ./residuals { move_both_ways, moved_squares }
 import ./spread { moving_noise }
 import ./two_way { weight_noise }
 

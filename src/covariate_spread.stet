@@ -40,7 +40,7 @@ internal fn test_spread_with_covariates(
   loop {
     decreases kept.size
 
-    narrowed = design_of_samples(design, kept) else return nothing_to_compare(design, matched_count)
+    narrowed = design.among(kept) else return nothing_to_compare(design, matched_count)
 
     // Pairs that are no longer alike are parted, but what's left of a larger block isn't a pair.
     own_blocks = blocks_for_spread(narrowed)
@@ -87,20 +87,6 @@ fn in_large_groups(design: Design, samples: [Size]) -> List<Size> {
 
   labeling = design.labeling()
   samples.filter(at => counts[labeling[at]] >= fewest_subjects)
-}
-
-// None unless the samples are in at least two groups.
-internal fn design_of_samples(design: Design, samples: [Size]) -> Design? {
-  own = samples.map(at => design.samples[at])
-  groups = own.map(sample => design.group_names[design.subject_groups[sample.subject]])
-  if groups.all(group => group == groups[0]) { return none }
-  Design(
-    groups,
-    own.map(sample => "{sample.block}"),
-    own.map(sample => "{sample.subject}"),
-  ) catch _ {
-    panic("the labels are from a design")
-  }
 }
 
 fn nothing_to_compare(design: Design, matched_count: Size) -> Dispersion {

@@ -9,11 +9,11 @@ import ./covariate_ties { is_at_most, shuffles_with_other_fits }
 import ./design { Design }
 import ./distances { Squares }
 import ./head_start { allowance_for_outliers }
+import ./moving { move_both_ways }
 import ./numbering { places_by_label }
 import ./probability { no_evidence }
 import ./products { Strip, groups_parts, strips_of, total_of }
 import ./regression { Column, Regression }
-import ./residuals { move_both_ways }
 import ./shares { Share, least_inside, rounding_in }
 import ./shuffles { tried }
 import ./ties { Probe }

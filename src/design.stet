@@ -203,6 +203,35 @@ internal fn Design.restricted_to(self, groups: [Size]) -> (Design, List<Size>) {
     if groups.has(group) { kept.push(at) }
   }
 
+  (@cut_down(kept, groups), kept)
+}
+
+// The design of just these samples, as if they were the whole study. It's none unless they're in at
+// least two groups.
+internal fn Design.among(self, kept: [Size]) -> Design? {
+  spec groups_of = kept.map(at => @subject_groups[@samples[at].subject])
+  claim (result is none) == every group in groups_of { group == groups_of[0] }
+  claim if result is some(narrowed) { is_cut_from(narrowed, self, kept) }
+
+  groups = number(kept.map(at => @subject_groups[@samples[at].subject])).labels
+  if groups.size < 2 { none } else { @cut_down(kept, groups) }
+}
+
+// It has these samples of the whole, and they keep their groups, their blocks and their subjects.
+spec fn is_cut_from(narrowed: Design, whole: Design, kept: [Size]) -> Bool {
+  narrowed.samples.size == kept.size and every a, one in narrowed.samples {
+    original = whole.samples[kept[a]]
+    narrowed.group_names[narrowed.subject_groups[one.subject]]
+        == whole.group_names[whole.subject_groups[original.subject]]
+      and one.block == original.block
+      and every b, other in narrowed.samples {
+        (one.subject == other.subject) == (original.subject == whole.samples[kept[b]].subject)
+      }
+  }
+}
+
+// `groups` are those of the kept samples, in the order that they're to have.
+fn Design.cut_down(self, kept: [Size], groups: [Size]) -> Design {
   subjects = number(kept.map(at => @samples[at].subject))
   samples = List.filled_by(kept.size, at => Sample {
     subject: subjects.numbers[at],
@@ -213,15 +242,7 @@ internal fn Design.restricted_to(self, groups: [Size]) -> (Design, List<Size>) {
     subject => Size(groups.find(@subject_groups[subject]) else panic("its samples were kept"))
   )
   pools = find_pools(samples, subject_groups.size)
-  (
-    Design {
-      group_names: groups.map(group => @group_names[group]),
-      samples,
-      subject_groups,
-      pools,
-    },
-    kept,
-  )
+  Design { group_names: groups.map(group => @group_names[group]), samples, subject_groups, pools }
 }
 
 fn find_pools(samples: [Sample], subject_count: Size) -> List<List<Size>> {

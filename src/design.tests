@@ -17,6 +17,12 @@ test "subjects may only trade groups if they have equally many samples in each b
   expect design_of("aabbaa", blocks: "122111", subjects: "ppqqrr").pools == [[0, 1], [2]]
 }
 
+test "the design of some samples is the one that their labels alone would give" {
+  design = design_of("abcabcb", blocks: "1112222", subjects: "pqrpstu")
+  expect design.among([1, 3, 4, 6]) == design_of("babb", blocks: "1222", subjects: "qpsu")
+  expect design.among([0, 3]) is none and design.among([]) is none
+}
+
 test "a design that makes no sense is refused" {
   expect design_of(each("", "a", "aaa")) fails :fewer_than_two_groups
   expect design_of("aab", blocks: each("11", "1111")) fails :wrong_number_of_blocks

@@ -11,8 +11,8 @@ import ./covariates { Covariate, columns_among }
 import ./design { Design }
 import ./distances { Distances }
 import ./layout { blocks_for_spread }
+import ./moving { move_both_ways, moved_squares }
 import ./regression { Regression }
-import ./residuals { move_both_ways, moved_squares }
 import ./trials { Options }
 
 // An outlier has over this share of what the fit leaves of its group.

@@ -9,7 +9,6 @@
 import math
 import ./adjustment { Adjustment }
 import ./block_variation { test_variation_among }
-import ./covariate_spread { design_of_samples }
 import ./covariates { Covariate, columns_among }
 import ./design { Design }
 import ./distances { Squares }
@@ -171,7 +170,7 @@ fn mean_distance(one: [Size], other: [Size], squares: Squares) -> F64 {
 
 // The samples that have widths are shuffled as if they were the whole study.
 fn compare_widths(widths: [F64?], design: Design, options: Options) -> Evidence {
-  narrowed = design_of_samples(design, places_with(widths)) else return no_evidence
+  narrowed = design.among(places_with(widths)) else return no_evidence
   squares = squares_between(widths.filter_map(width => width))
   test_variation_among(squares, narrowed, options).evidence
 }
