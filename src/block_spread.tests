@@ -1,3 +1,4 @@
+import math
 import random
 import ./design { Design }
 import ./distances { Distances }
@@ -7,7 +8,7 @@ import ./drawn {
 import ./helpers { Site, cloud, design_of, euclidean, is_near, on_line, spread_of, survey }
 import ./layout { blocks_for_spread }
 import ./numbering { all_places }
-import ./probability { Probability, Verdict }
+import ./probability { Probability, Verdict, one_in }
 import ./shuffles { Shuffles }
 import ./spread_model { PlainSpread, less_effects, less_means }
 import ./study { SpreadComparison, Study }

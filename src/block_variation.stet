@@ -5,6 +5,7 @@
 // how many samples a group has in a block, so the weights depend only on two samples' groups.
 
 import math
+import ./block_ties { is_told_apart, shuffles_in_blocks }
 import ./design { Design }
 import ./distances { Squares }
 import ./layout { cells_of }
@@ -12,7 +13,7 @@ import ./numbering { number, places_by_label }
 import ./products { groups_parts, strips_of, total_of }
 import ./shares { Share, least_inside, rounding_in }
 import ./shuffles { tried }
-import ./ties { Probe, is_told_apart, shuffles_told_apart }
+import ./ties { Probe }
 import ./trials { Options, Tolerance, rank_observed }
 import ./two_way { TwoWay, add_scaled }
 import ./variation { Variation, test_variation }
@@ -65,7 +66,7 @@ fn test_variation_in_blocks(squares: Squares, design: Design, options: Options) 
   Variation {
     explained: share.explained(),
     pseudo_f: share.pseudo_f(),
-    evidence: ranking.evidence(shuffles_told_apart(design, blocks, options)),
+    evidence: ranking.evidence(shuffles_in_blocks(design, blocks, options)),
   }
 }
 

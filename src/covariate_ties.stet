@@ -1,8 +1,8 @@
 // Counts the shuffles that a comparison with covariates can tell apart.
 //
-// As in ties.stet, two labelings tie whatever the data if they can fit just the same patterns. But
-// the covariates stay with their samples, so some labelings have more ties than others. It's those
-// of the observed one that limit its probability.
+// As in block_ties.stet, two labelings tie whatever the data if they can fit just the same
+// patterns. But the covariates stay with their samples, so some labelings have more ties than
+// others. It's those of the observed one that limit its probability.
 
 import ./design { Design }
 import ./regression { Regression }
@@ -21,7 +21,7 @@ internal spec fn is_at_most(count: Int?, of_design: Int?) -> Bool {
 //
 // If the shuffles are too many to try then it's an estimate, which is only given if it puts `level`
 // out of reach.
-internal fn shuffles_with_other_fits(
+internal fn shuffles_with_covariates(
   design: Design,
   full: Regression,
   options: Options,
@@ -31,7 +31,7 @@ internal fn shuffles_with_other_fits(
   claim is_at_most(result, design.possible_shuffles())
 
   possible = design.possible_shuffles()
-  draws = max(options.trials, Options {}.trials)
+  draws = options.most_searched()
   is_exact = possible is some(all) and all <= draws
 
   // A labeling that ties is settled by the groups of one sample for each degree of freedom in the

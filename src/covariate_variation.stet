@@ -5,7 +5,7 @@
 // the covariates, so each trial has weights of its own.
 
 import math
-import ./covariate_ties { is_at_most, shuffles_with_other_fits }
+import ./covariate_ties { is_at_most, shuffles_with_covariates }
 import ./design { Design }
 import ./distances { Squares }
 import ./head_start { allowance_for_outliers }
@@ -90,7 +90,7 @@ internal fn test_variation_with_covariates(
     trial => has_same_fit(trial, probe, of_blocks, held),
   )
 
-  possible_shuffles = shuffles_with_other_fits(design, full, options, level, trial => {
+  possible_shuffles = shuffles_with_covariates(design, full, options, level, trial => {
     has_same_fit(trial, probe, of_blocks, held)
   })
 

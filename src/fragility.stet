@@ -6,14 +6,17 @@
 // result stands, and these only decide whether to warn of it.
 
 import math
-import ./block_spread { rank_as_they_are }
+import ./block_spread { radii_tie_share }
 import ./covariates { Covariate, columns_among }
 import ./design { Design }
-import ./distances { Distances }
-import ./layout { blocks_for_spread }
+import ./distances { Distances, Squares }
+import ./layout { Layout, blocks_for_spread }
 import ./moving { move_both_ways, moved_squares }
+import ./probability { Probability }
+import ./radii { measure }
 import ./regression { Regression }
-import ./trials { Options }
+import ./spread { stays_of }
+import ./trials { Options, Tolerance, rank_observed }
 
 // An outlier has over this share of what the fit leaves of its group.
 const outlier_share = 2.0 / 3.0
@@ -65,4 +68,29 @@ internal fn holds_unmoved(
   leeway = most_leeway * min(link, 1.0)
   p = rank_as_they_are(squares, design, blocks, options.for_a_look(), leeway)
   p.value() <= options.significance
+}
+
+// How unusual the observed spread is if the groups are left where they are. The blocks' effects
+// have to have been taken out, and there may be just one block. A trial ties if the groups' share
+// of its radii's variation is within `leeway` of the observed one, as a share of that.
+fn rank_as_they_are(
+  squares: Squares,
+  design: Design,
+  blocks: [Size],
+  options: Options,
+  leeway: F64,
+) -> Probability {
+  layout = Layout(design, blocks)
+  matrix = squares.full_matrix()
+  stays = stays_of(squares, design, blocks)
+
+  // A lower score is more extreme, so it's the groups' share, negated. The share that they leave
+  // would rank the trials alike, but `leeway` would then be a share of the wrong thing.
+  rank_observed(
+    design,
+    options,
+    Tolerance { share: leeway, amount: radii_tie_share },
+    batch => measure(matrix, layout, stays, batch).map(radii => -radii.sums(layout).explained()),
+    _ => false,
+  ).p
 }

@@ -177,6 +177,8 @@ internal fn Sums.unexplained(self) -> F64 {
   if @between == 0.0 { 1.0 } else { @within / (@within + @between) }
 }
 
+internal fn Sums.explained(self) -> F64 { 1.0 - @unexplained() }
+
 // A sample's squared distance to its centroid is its mean squared distance to its group, less half
 // the group's mean of those. That can be negative if the distances aren't Euclidean, and then the
 // sample is put at the centroid. Also returns how many were.

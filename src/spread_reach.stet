@@ -7,10 +7,10 @@
 
 import math
 import random
-import ./block_spread { ties_for_estimate }
 import ./design { Design }
 import ./distances { Squares }
 import ./probability { Evidence, one_in }
+import ./ties { ties_for_estimate }
 import ./trials { Options }
 
 // A first look has this many trials divided by the significance. If more than that share of all the
@@ -42,7 +42,7 @@ internal fn with_reach(
   var rng = random.new(0), lowest = one_in(1), lowest_p = real.p
   for study in 0..fewest_studies + searched_samples / design.size() {
     wanted = (if study == 0 { first_look } else { ties_for_estimate }) / options.significance
-    trials = wanted.to_int_clamped(1, max(options.trials, Options {}.trials))
+    trials = wanted.to_int_clamped(1, options.most_searched())
     squares = made_up(edit rng, design, [4, 1][study % 2])
     found = check(squares, Options { ..options, trials })
     is_sure = study > 0 or found.is_exact or found.p.count == 1

@@ -1,6 +1,7 @@
 // The questions that can be asked of a study.
 
 import ./block_spread { test_spread_among }
+import ./block_ties { is_told_apart }
 import ./block_variation { test_variation_among }
 import ./covariate_spread { adds_to_spread, test_spread_with_covariates }
 import ./covariate_ties { is_at_most }
@@ -18,7 +19,7 @@ import ./probability { Probability, Significance, Verdict, one_in }
 import ./regression { Regression }
 import ./shuffles { tried }
 import ./spread { Dispersion, fewest_subjects }
-import ./ties { counts_ties_as_one, is_told_apart }
+import ./ties { counts_ties_as_one }
 import ./trials { Options, rank_observed }
 import ./variation { Obstacle, Variation }
 

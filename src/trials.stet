@@ -4,6 +4,7 @@ import parallel
 import ./design { Design }
 import ./probability { Evidence, Probability, Significance }
 import ./shuffles { Shuffles, Trials, tried }
+import ./ties { count_ties, is_repeat }
 
 // Labelings that tie in exact arithmetic can differ by rounding, and missing those ties would make
 // a result look more unusual than it is. Scores that agree to this share are taken as equal.
@@ -26,6 +27,9 @@ internal fn Options.for_a_look(self) -> Options {
   wanted = (F64(@trials) / 4.0).clamp(10.0 / @significance, 100.0 / @significance)
   Options { ..self, trials: wanted.to_int_clamped(1, @trials) }
 }
+
+// How far a search for what the design allows may go. Asking for few trials mustn't cut it short.
+internal fn Options.most_searched(self) -> Trials { max(@trials, Options {}.trials) }
 
 // A score ties with the observed one if it's within this share of it, or within this amount.
 internal data Tolerance { share: F64 = score_tie_share, amount: F64 = 0.0 }
@@ -71,13 +75,6 @@ internal fn run_trials(
   (observed, ranking)
 }
 
-// Whether a labeling splits the samples as the observed one does, whatever it calls the groups.
-internal spec fn is_repeat(labeling: [Size], observed: [Size]) -> Bool {
-  labeling.size == observed.size and every a in 0..observed.size {
-    every b in 0..observed.size { (labeling[a] == labeling[b]) == (observed[a] == observed[b]) }
-  }
-}
-
 // How unusual the observed labeling is. `score` is like `unexplained`, for a batch of labelings
 // that `trials_of` can take at once, but may be negative. `always_ties` says whether a labeling
 // that isn't a repeat of the observed one has the same score whatever the data.
@@ -97,6 +94,8 @@ internal fn rank_observed(
   spec limit_of_ties =
     result.scores[0] + max(tolerance.share * result.scores[0].abs(), tolerance.amount)
   claim result.p.count == 1 + result.scores[1..].count(other => other <= limit_of_ties)
+
+  claim result.ties.out_of == result.p.out_of
 
   // A trial that repeats the observed labeling is never taken for one that data could beat.
   claim result.lowest_p.out_of == result.p.out_of
@@ -136,39 +135,6 @@ internal fn rank_observed(
     labelings: proof_only(scored),
     scores: proof_only([observed] + later_scores),
   }
-}
-
-fn count_ties(
-  labelings: [List<Size>],
-  observed: [Size],
-  always_ties: pure fn([Size]) -> Bool,
-) -> Size {
-  claim labelings.count(labeling => is_repeat(labeling, observed)) <= result <= labelings.size
-
-  leaders = leaders_in(observed)
-  var count: Size = 0
-  for done, labeling in labelings {
-    invariant labelings[..done].count(each => is_repeat(each, observed)) <= count <= done
-
-    if follows(labeling, leaders) or always_ties(labeling) { count += 1 }
-  }
-
-  count
-}
-
-// For each sample, the first in its group.
-fn leaders_in(labeling: [Size]) -> List<Size> {
-  claim result.size == labeling.size
-  claim every at, leader in result { labeling.get(leader) == labeling[at] }
-
-  labeling.map(group => Size(labeling.find(group) else panic("it's in the list")))
-}
-
-// Whether each sample is in its leader's group. No group is empty, so then no two have merged.
-fn follows(labeling: [Size], leaders: [Size]) -> Bool {
-  claim result == every at, leader in leaders { labeling.get(at) == labeling.get(leader) }
-
-  every at, leader in leaders { labeling[at] == labeling[leader] }
 }
 
 // Shares the labelings among the cores, in batches.

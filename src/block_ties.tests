@@ -3,7 +3,7 @@ import ./helpers { design_of }
 import ./variation_model { plain_ties }
 
 fn told_apart(design: Design, options: Options = Options {}) -> Int? {
-  shuffles_told_apart(design, design.samples.map(sample => sample.block), options)
+  shuffles_in_blocks(design, design.samples.map(sample => sample.block), options)
 }
 
 test "groups can be swapped unnoticed in a block that's their only link" {
