@@ -14,6 +14,7 @@ import ./src/design
 import ./src/distances
 import ./src/probability
 import ./src/report
+import ./src/results
 import ./src/shuffles
 import ./src/study as studies
 import ./src/trials
@@ -37,10 +38,10 @@ pub type LettersError = report.LettersError
 
 // What comes out.
 pub type Report = report.Report
-pub type Comparison = studies.Comparison
-pub type PairComparison = studies.PairComparison
-pub type SpreadComparison = studies.SpreadComparison
-pub type Scatter = studies.Scatter
+pub type Comparison = results.Comparison
+pub type PairComparison = results.PairComparison
+pub type SpreadComparison = results.SpreadComparison
+pub type Scatter = results.Scatter
 pub type Probability = probability.Probability
 pub type Verdict = probability.Verdict
 pub type Obstacle = variation.Obstacle

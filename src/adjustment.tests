@@ -10,7 +10,8 @@ import ./drawn {
 import ./layout { blocks_for_spread }
 import ./helpers { Site, cloud, euclidean, on_line, spread_of }
 import ./numbering { all_places }
-import ./study { SpreadComparison, Study }
+import ./results { SpreadComparison }
+import ./study { Study }
 import ./trials { Options }
 
 test "depth isn't taken for scatter, whatever its slope and however it's given" {

@@ -9,9 +9,10 @@ import ./helpers { Site, cloud, design_of, euclidean, is_near, on_line, spread_o
 import ./layout { blocks_for_spread }
 import ./numbering { all_places }
 import ./probability { Probability, Verdict, one_in }
+import ./results { SpreadComparison }
 import ./shuffles { Shuffles }
 import ./spread_model { PlainSpread, less_effects, less_means }
-import ./study { SpreadComparison, Study }
+import ./study { Study }
 
 test "on a line, it's Levene's test by block and group" {
   // Each cell has two samples, whose radii are both 1, 3, 2 or 8, before the correction by √2. So b

@@ -7,8 +7,9 @@ import ./helpers { Site, design_of, euclidean, is_near, on_line, stair, survey }
 import ./model { Subjects, all_splits, labels_of }
 import ./numbering { all_places }
 import ./probability { Probability }
+import ./results { Comparison }
 import ./shuffles { Shuffles }
-import ./study { Comparison, Study }
+import ./study { Study }
 import ./trials { Options }
 import ./variation_model { plain_ties, plain_variation }
 

@@ -1,6 +1,7 @@
 import random
 import ./helpers { cloud, design_of, euclidean, letters, on_line, spread_of }
-import ./study { SpreadComparison, Study }
+import ./results { SpreadComparison }
+import ./study { Study }
 
 // The first few of the same made-up samples, which each have a depth.
 fn checked(groups: Str, blocks: Str, subjects: Str, batches: Str) -> SpreadComparison {

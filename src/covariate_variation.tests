@@ -9,8 +9,9 @@ import ./drawn { Geometry, design_for, drawn_any, drawn_covariates, drawn_distan
 import ./helpers { design_of, is_near, on_line }
 import ./numbering { all_places }
 import ./probability { Probability }
+import ./results { Comparison }
 import ./shuffles { Shuffles }
-import ./study { Comparison, Study }
+import ./study { Study }
 
 test "groups that only differ in depth explain nothing once it's held equal" {
   before = deeper_b(10.0, 0.0).compare()

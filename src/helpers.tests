@@ -2,7 +2,8 @@ import math
 import random
 import ./design { Design }
 import ./distances { Distances }
-import ./study { SpreadComparison, Study }
+import ./results { SpreadComparison }
+import ./study { Study }
 import ./trials { Options }
 
 // One label for each letter.

@@ -5,7 +5,7 @@ part lettering, proofs/lettering
 import unicode
 import ./cliques { Clique, cover, is_full, is_likeness, shared }
 import ./probability { Probability, Significance, Verdict }
-import ./study { Comparison, PairComparison, SpreadComparison }
+import ./results { Comparison, PairComparison, SpreadComparison }
 import ./variation { Obstacle }
 
 pub data Report {

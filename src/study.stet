@@ -1,10 +1,8 @@
 // The questions that can be asked of a study.
 
 import ./block_spread { test_spread_among }
-import ./block_ties { is_told_apart }
 import ./block_variation { test_variation_among }
 import ./covariate_spread { adds_to_spread, test_spread_with_covariates }
-import ./covariate_ties { is_at_most }
 import ./covariate_variation { test_variation_with_covariates }
 import ./covariates { Covariate, CovariateError, columns_among }
 import ./design { Design }
@@ -15,17 +13,17 @@ import ./holm
 import ./inner_spread { test_inner_spread }
 import ./layout { Layout, blocks_for_spread, cells_of }
 import ./numbering { all_places, number }
-import ./probability { Probability, Significance, Verdict, one_in }
+import ./probability { Significance, Verdict }
+import ./promises {
+  fair_pair_verdict, fair_verdict, has_shuffles_of, is_ranked, is_test_of, is_tested_on, lowest_for,
+}
 import ./regression { Regression }
-import ./shuffles { tried }
+import ./results { Comparison, PairComparison, Scatter, SpreadComparison }
 import ./spread { Dispersion, fewest_subjects }
-import ./ties { counts_ties_as_one }
-import ./trials { Options, rank_observed }
-import ./variation { Obstacle, Variation }
+import ./trials { Options }
+import ./variation { Variation }
 
 pub type Study { distances: Distances, design: Design, covariates: List<Covariate> = [] }
-
-const no_limit = Probability { count: 1, out_of: Int.max_value() }
 
 pub data SizeMismatch { measured: Size, labeled: Size }
 
@@ -33,223 +31,6 @@ SizeMismatch is Shown {
   fn text(self) -> Text {
     "there are distances for {@measured} samples, but labels for {@labeled}"
   }
-}
-
-// Whether the labels matter.
-pub data Comparison {
-  // The share of the variation that's between the groups (R²). It's 0 if nothing varies. If the
-  // distances aren't Euclidean it can be negative, or within blocks above 1. With covariates, it's
-  // a share of what they and the blocks leave, and can be above 1 too.
-  explained: F64,
-
-  // Whether there are several blocks. `explained` is then a share of the variation inside them.
-  is_within_blocks: Bool = false,
-  pseudo_f: F64?,  // None if nothing is left over, or no two groups share a block.
-  p: Probability,
-
-  // None if the design has more than an Int holds. Within blocks, shuffles that always tie count as
-  // one. For three or more groups whose shuffles weren't all tried, only where that leaves too few.
-  // They do with covariates too. Among more than 10,000 that weren't all tried, that's only where
-  // it leaves too few, and the count is an estimate.
-  possible_shuffles: Int?,
-  is_exact: Bool = false,  // Whether every possible shuffle was tried.
-  verdict: Verdict,
-
-  // The share of the variation inside the blocks that the covariates explain together, before the
-  // groups are fitted.
-  explained_by_covariates: F64 = 0.0,
-
-  // If there's one, no shuffles were tried. `p` and `possible_shuffles` are then 1, so the verdict
-  // is `too_few_shuffles`.
-  obstacle: Obstacle? = none,
-
-  // No data could have given a lower `p` with these trials, since this many of them repeat the
-  // observed labeling or always tie with it.
-  lowest_p: Probability = no_limit,
-
-  // Whether the study has several blocks or any covariate, and distances that aren't Euclidean. The
-  // result can then depend on where the blocks sit, or on the covariates' effects.
-  may_depend_on_places: Bool = false,
-}
-
-// Whether two groups differ, from their samples alone. The fields are as in Comparison.
-pub data PairComparison {
-  first: Text,
-  second: Text,
-  explained: F64,
-  pseudo_f: F64?,
-  unadjusted_p: Probability,
-  adjusted_p: Probability,  // By Holm's method, for the number of pairs.
-  possible_shuffles: Int?,
-  verdict: Verdict,  // Of the adjusted probability.
-  obstacle: Obstacle? = none,
-  lowest_p: Probability = no_limit,  // Before adjusting.
-  may_depend_on_places: Bool = false,
-}
-
-// How far a group's samples are from its centroid, in the unit of the distances. It's corrected for
-// the group's size, so that small and large groups can be compared.
-pub data Scatter { group: Text, mean_distance: F64 }
-
-// Whether some groups are more scattered than others, wherever they sit.
-pub data SpreadComparison {
-  scatters: List<Scatter>,  // The most scattered group is first.
-  left_out: List<Text>,     // The groups that are too small, or that no block lets be measured.
-
-  // Whether each group was measured from its own centroid in each block, and compared with the
-  // others there. The scatters are then as they'd be if the blocks held the groups evenly.
-  is_within_blocks: Bool = false,
-
-  // Whether a group that was tested has fewer than eight subjects, which makes `p` tend to be too
-  // low. Within blocks, only those count that could be compared with another group's.
-  is_rough: Bool,
-
-  // Whether any subject, as its group's only one in a block, was measured from where the block's
-  // and the group's effects would put it. An effect that differs by block can then look like
-  // spread.
-  has_fitted_centers: Bool = false,
-
-  // Distances that aren't Euclidean can give a sample a negative squared distance to its centroid.
-  // This many samples had one, and were counted as being at the centroid.
-  imaginary_count: Size,
-  f: F64?,  // None if each group's samples are all equally far from its centroid.
-  p: Probability,
-
-  // Within blocks, shuffles that this check can't tell apart count as one. If they weren't all
-  // tried, that's only done where it leaves too few, and the count may be an estimate. It's
-  // also lowered if the covariates seem to let no data be significant.
-  possible_shuffles: Int?,
-  is_exact: Bool = false,  // Whether every possible shuffle was tried.
-  verdict: Verdict,
-
-  // This many samples were left out, since the covariates' fit matches them or their subjects
-  // exactly.
-  matched_count: Size = 0,
-
-  // As in Comparison. Within blocks or with covariates, it may only count the repeats, unless more
-  // would leave the result undecided. With covariates it's then the lowest of some made-up data.
-  lowest_p: Probability = no_limit,
-
-  // Whether `p` compares only the distances inside each group, since those between groups aren't
-  // Euclidean, or are too large to work with. It's then not from `f`, and its shuffles may be of
-  // fewer samples.
-  is_from_inside_groups: Bool = false,
-  left_out_of_p: List<Text> = [],  // Groups that have a scatter, but too few such distances.
-
-  // Whether the result is significant, but may come from an outlier or from data such as yes/no.
-  // `p` may then be too low.
-  is_fragile: Bool = false,
-  may_depend_on_places: Bool = false,  // As in Comparison.
-}
-
-// A result is only called significant or not if the design and the trials could have given either.
-spec fn fair_verdict(
-  p: Probability,
-  lowest_p: Probability,
-  possible_shuffles: Int?,
-  significance: F64,
-) -> Verdict {
-  if possible_shuffles is some(possible) and 1.0 / F64(possible) > significance {
-    return :too_few_shuffles
-  }
-
-  if F64(lowest_p.count) / F64(lowest_p.out_of) > significance { return :too_few_trials }
-  if F64(p.count) / F64(p.out_of) <= significance { :significant } else { :not_significant }
-}
-
-// The lowest probability that so many shuffles allow. None stands for more than an Int holds.
-spec fn lowest_for(possible_shuffles: Int?) -> Probability {
-  one_in((possible_shuffles else Int.max_value()).clamp(1, Int.max_value()))
-}
-
-// The same as `fair_verdict` for a pair, given the lowest adjusted probabilities that the design
-// and the trials allow.
-spec fn fair_pair_verdict(
-  pair: PairComparison,
-  for_design: Probability,
-  for_trials: Probability,
-  significance: F64,
-) -> Verdict {
-  if pair.possible_shuffles is not none
-      and F64(for_design.count) / F64(for_design.out_of) > significance {
-    return :too_few_shuffles
-  }
-
-  if F64(for_trials.count) / F64(for_trials.out_of) > significance { return :too_few_trials }
-  if F64(pair.adjusted_p.count) / F64(pair.adjusted_p.out_of) <= significance {
-    :significant
-  } else {
-    :not_significant
-  }
-}
-
-spec fn is_test_of(
-  pair: PairComparison,
-  design: Design,
-  options: Options,
-  has_covariates: Bool,
-) -> Bool {
-  design.group_names == [pair.first, pair.second]
-    and is_tested_on(
-      pair.unadjusted_p, pair.lowest_p, pair.possible_shuffles, pair.obstacle, design, options,
-      has_covariates,
-    )
-}
-
-// The trials are the design's shuffles. So is their count, except for ties within blocks or with
-// covariates. Only covariates can be an obstacle to trying them.
-spec fn is_tested_on(
-  p: Probability,
-  lowest_p: Probability,
-  possible_shuffles: Int?,
-  obstacle: Obstacle?,
-  design: Design,
-  options: Options,
-  has_covariates: Bool,
-) -> Bool {
-  if obstacle is not none {
-    has_covariates and p == one_in(1) and lowest_p == p and possible_shuffles == 1
-  } else {
-    is_ranked(p, lowest_p, design, options)
-      and p.out_of == tried(design.possible_shuffles(), options.trials)
-      and if has_covariates {
-        is_at_most(possible_shuffles, design.possible_shuffles())
-      } else if design.has_blocks() {
-        is_told_apart(possible_shuffles, design, options)
-      } else {
-        possible_shuffles == design.possible_shuffles()
-      }
-  }
-}
-
-// The probability came from ranking the observed labeling among this design's shuffles, and the
-// lowest that's allowed for counts at least the ties that the ranking knew of.
-spec fn is_ranked(p: Probability, lowest_p: Probability, design: Design, options: Options) -> Bool {
-  any rank_observed(shuffled, asked, _, _) returned ranking {
-    ranking.p == p
-      and lowest_p.out_of == p.out_of
-      and lowest_p.count >= ranking.lowest_p.count
-      and identical(shuffled, design)
-      and identical(asked, options)
-  }
-}
-
-// Spread is tested on the design's own shuffles, unless its blocks let no two groups be compared.
-spec fn has_shuffles_of(
-  p: Probability,
-  possible_shuffles: Int?,
-  is_within_blocks: Bool,
-  design: Design,
-  options: Options,
-) -> Bool {
-  of_design = design.possible_shuffles()
-  is_in_full = p.out_of == tried(of_design, options.trials)
-  if not is_within_blocks { return is_in_full and possible_shuffles == of_design }
-  if Layout(design, blocks_for_spread(design)).measured_cells.between_freedom() == 0 {
-    return possible_shuffles == 1
-  }
-
-  is_in_full and counts_ties_as_one(possible_shuffles, of_design, options)
 }
 
 // The distances and the design have to list the samples in the same order.

@@ -7,8 +7,9 @@ import /src/drawn {
   drawn_with_few_shuffles,
 }
 import /src/helpers { spread_of }
+import /src/results { PairComparison }
 import /src/shuffles { Shuffles }
-import /src/study { PairComparison, Study }
+import /src/study { Study }
 import /src/trials { Options }
 
 // The same samples under each labeling that their design allows. If the labels mean nothing, each
