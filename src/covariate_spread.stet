@@ -5,34 +5,28 @@
 
 import ./adjustment { Adjustment }
 import ./block_spread { test_spread_among }
-import ./covariates { Covariate, columns_among }
 import ./design { Design }
-import ./distances { Distances }
 import ./layout { blocks_for_spread }
 import ./numbering { all_places, number }
 import ./probability { no_evidence }
 import ./regression { Regression }
+import ./selection { Selection }
 import ./spread { Dispersion, fewest_subjects }
 import ./spread_reach { with_reach }
 import ./trials { Options }
 
-// Whether the covariates add anything to the groups and spread's own blocks. `design` is that of
-// just these samples.
-internal fn adds_to_spread(covariates: [Covariate], samples: [Size], design: Design) -> Bool {
-  if covariates.is_empty() { return false }
-  columns = columns_among(covariates, samples)
-  not Regression(blocks_for_spread(design), design.labeling(), columns).directions.is_empty()
+// Whether the covariates add anything to the groups and spread's own blocks.
+internal fn adds_to_spread(selection: Selection) -> Bool {
+  if selection.covariates.is_empty() { return false }
+  design = selection.design
+  fit = Regression(blocks_for_spread(design), design.labeling(), selection.columns())
+  not fit.directions.is_empty()
 }
 
-internal fn test_spread_with_covariates(
-  distances: Distances,
-  covariates: [Covariate],
-  samples: [Size],
-  design: Design,
-  options: Options,
-) -> Dispersion {
+internal fn test_spread_with_covariates(selection: Selection, options: Options) -> Dispersion {
   claim not result.is_from_inside_groups
 
+  design = selection.design
   all_blocks = blocks_for_spread(design)
   var kept = all_places(design.size()), matched_count = 0
 
@@ -45,11 +39,12 @@ internal fn test_spread_with_covariates(
     // Pairs that are no longer alike are parted, but what's left of a larger block isn't a pair.
     own_blocks = blocks_for_spread(narrowed)
     blocks = number(List.filled_by(kept.size, at => (all_blocks[kept[at]], own_blocks[at]))).numbers
-    originals = kept.map(at => samples[at])
-    adjustment = Adjustment(narrowed, blocks, columns_among(covariates, originals))
+    originals = kept.map(at => selection.samples[at])
+    rest = Selection { ..selection, samples: originals, design: narrowed }
+    adjustment = Adjustment(narrowed, blocks, rest.columns())
     matched = Set.of(adjustment.matched().map(at => kept[at]))
     if matched.is_empty() {
-      dispersion = test_adjusted(distances, originals, adjustment, narrowed, blocks, options)
+      dispersion = test_adjusted(rest, adjustment, blocks, options)
       scatters =
         design.group_names.map(name => dispersion.scatters[try narrowed.group_names.find(name)])
       return Dispersion { ..dispersion, scatters, matched_count }
@@ -60,16 +55,14 @@ internal fn test_spread_with_covariates(
   }
 }
 
-// `design` is that of just these samples.
 fn test_adjusted(
-  distances: Distances,
-  samples: [Size],
+  selection: Selection,
   adjustment: Adjustment,
-  design: Design,
   blocks: [Size],
   options: Options,
 ) -> Dispersion {
-  squares = adjustment.apply(distances.squares_among(samples))
+  design = selection.design
+  squares = adjustment.apply(selection.squares())
   found = test_spread_among(squares, design, blocks, options)
   evidence = with_reach(found.evidence, design, options, (made_up, asked) => {
     test_spread_among(adjustment.apply(made_up), design, blocks, asked).evidence

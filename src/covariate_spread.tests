@@ -1,4 +1,6 @@
 import random
+import ./covariates { Covariate }
+import ./distances { Distances }
 import ./helpers { cloud, design_of, euclidean, letters, on_line, spread_of }
 import ./results { SpreadComparison }
 import ./study { Study }

@@ -7,16 +7,18 @@
 
 import math
 import ./block_spread { radii_tie_share }
-import ./covariates { Covariate, columns_among }
 import ./design { Design }
-import ./distances { Distances, Squares }
+import ./distances { Squares }
 import ./layout { Layout, blocks_for_spread }
 import ./moving { move_both_ways, moved_squares }
+import ./numbering { all_places }
 import ./probability { Probability }
 import ./radii { measure }
 import ./regression { Regression }
+import ./selection { Selection }
 import ./spread { stays_of }
 import ./trials { Options, Tolerance, rank_observed }
+import ./variation_choice { apartness }
 
 // An outlier has over this share of what the fit leaves of its group.
 const outlier_share = 2.0 / 3.0
@@ -26,16 +28,33 @@ const outlier_share = 2.0 / 3.0
 // this share times the share of the covariates that the groups explain.
 const most_leeway = 1.0 / 3.0
 
-// Whether the subject that's furthest from the fit is an outlier. `design` is that of just these
-// samples, and may have only one group.
-internal fn has_outlier(
-  distances: Distances,
-  covariates: [Covariate],
-  samples: [Size],
-  design: Design,
-) -> Bool {
-  fit = Regression(blocks_for_spread(design), design.labeling(), columns_among(covariates, samples))
-  var matrix = distances.squares_among(samples).full_matrix()
+// Whether a significant check of spread needs a warning.
+internal fn is_fragile(selection: Selection, is_euclidean: Bool, options: Options) -> Bool {
+  // A fit of several groups takes the distances between them.
+  is_outlying = if is_euclidean {
+    has_outlier(selection)
+  } else {
+    has_outlier_in_a_group(selection)
+  }
+
+  // Groups that do sit apart would spoil the shuffles in which they aren't moved.
+  is_outlying
+    or not (holds_unmoved(selection, options) or apartness(selection, options) is :significant)
+}
+
+fn has_outlier_in_a_group(selection: Selection) -> Bool {
+  all_places(selection.design.group_names.size).any(group => {
+    (design, own) = selection.design.restricted_to([group])
+    samples = own.map(at => selection.samples[at])
+    has_outlier(Selection { ..selection, samples, design })
+  })
+}
+
+// Whether the subject that's furthest from the fit is an outlier. There may be only one group.
+fn has_outlier(selection: Selection) -> Bool {
+  design = selection.design
+  fit = Regression(blocks_for_spread(design), design.labeling(), selection.columns())
+  var matrix = selection.squares().full_matrix()
   move_both_ways(edit matrix, values => fit.residuals(values))
 
   var of_subjects = design.subject_groups.map(_ => 0.0)
@@ -52,16 +71,11 @@ internal fn has_outlier(
 
 // Whether spread is also significant when the groups aren't moved. What's shuffled then owes
 // nothing to the labels, so if they mean nothing, that's exactly as rare as it should be.
-internal fn holds_unmoved(
-  distances: Distances,
-  covariates: [Covariate],
-  samples: [Size],
-  design: Design,
-  options: Options,
-) -> Bool {
+fn holds_unmoved(selection: Selection, options: Options) -> Bool {
+  design = selection.design
   blocks = blocks_for_spread(design)
-  held = Regression.in_blocks(blocks, columns_among(covariates, samples))
-  squares = moved_squares(distances.squares_among(samples), values => held.residuals(values))
+  held = Regression.in_blocks(blocks, selection.columns())
+  squares = moved_squares(selection.squares(), values => held.residuals(values))
   groups = Regression(blocks, design.labeling(), [])
   link =
     math.sum_of(held.directions, along => groups.two_way.fit(along.values, groups.cells).between)

@@ -14,6 +14,7 @@ import ./design { Design }
 import ./distances { Squares }
 import ./numbering { all_places, number, places_by_label }
 import ./probability { Evidence, no_evidence }
+import ./selection { Selection }
 import ./spread { Dispersion }
 import ./spread_reach { with_reach }
 import ./trials { Options }
@@ -34,21 +35,18 @@ data Seat {
   unit: Size,
 }
 
-// `usual` is what the usual check measured, which keeps its F and its scatters. `squares` and
-// `design` are those of just these samples.
+// `usual` is what the usual check measured, which keeps its F and its scatters.
 internal fn test_inner_spread(
   usual: Dispersion,
-  squares: Squares,
-  covariates: [Covariate],
-  samples: [Size],
-  design: Design,
+  selection: Selection,
   options: Options,
 ) -> Dispersion {
   claim result.is_from_inside_groups
 
+  Selection { covariates, samples, design, .. } = selection
   labeling = design.labeling()
   groups = seats_of(samples, design).group_by(seat => labeling[seat.sample]).values()
-  widths = widths_of(groups, squares, covariates)
+  widths = widths_of(groups, selection.squares(), covariates)
   var evidence = compare_widths(widths, design, options)
   if not covariates.is_empty() {
     evidence = with_reach(evidence, design, options, (made_up, asked) => {

@@ -68,6 +68,7 @@ internal data Dispersion {
   matched_count: Size = 0,
   is_from_inside_groups: Bool = false,
   without_widths: List<Text> = [],  // The groups that then take no part in `p`.
+  is_fragile: Bool = false,
 }
 
 // One subject's samples in one block, and their mean squared distance to their own centroid.

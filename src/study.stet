@@ -1,27 +1,21 @@
 // The questions that can be asked of a study.
 
-import ./block_spread { test_spread_among }
-import ./block_variation { test_variation_among }
-import ./covariate_spread { adds_to_spread, test_spread_with_covariates }
-import ./covariate_variation { test_variation_with_covariates }
-import ./covariates { Covariate, CovariateError, columns_among }
+import ./covariates { Covariate, CovariateError }
 import ./design { Design }
 import ./distances { Distances }
-import ./euclid { Shape, shape_of }
-import ./fragility { has_outlier, holds_unmoved }
+import ./euclid { shape_of }
 import ./holm
-import ./inner_spread { test_inner_spread }
-import ./layout { Layout, blocks_for_spread, cells_of }
-import ./numbering { all_places, number }
-import ./probability { Significance, Verdict }
+import ./numbering { all_places }
 import ./promises {
   fair_pair_verdict, fair_verdict, has_shuffles_of, is_ranked, is_test_of, is_tested_on, lowest_for,
 }
-import ./regression { Regression }
 import ./results { Comparison, PairComparison, Scatter, SpreadComparison }
-import ./spread { Dispersion, fewest_subjects }
+import ./selection { Selection }
+import ./spread { fewest_subjects }
+import ./spread_choice { check_spread }
 import ./trials { Options }
 import ./variation { Variation }
+import ./variation_choice { test_groups }
 
 pub type Study { distances: Distances, design: Design, covariates: List<Covariate> = [] }
 
@@ -101,7 +95,7 @@ pub fn Study.compare(self, options: Options = Options {}) -> Comparison {
   }
 
   samples = all_places(@design.size())
-  variation = @test_among(samples, @design, options, options.significance)
+  variation = test_groups(@select(samples, @design), options, options.significance)
   Comparison {
     explained: variation.explained,
     is_within_blocks: @design.has_blocks(),
@@ -175,7 +169,7 @@ pub fn Study.compare_pairs(self, options: Options = Options {}) -> List<PairComp
     }
 
     (design, samples) = @design.restricted_to([first, second])
-    tested.push((first, second, @test_among(samples, design, options, strictest)))
+    tested.push((first, second, test_groups(@select(samples, design), options, strictest)))
   }
 
   evidence = tested.map(((_, _, variation)) => variation.evidence)
@@ -204,25 +198,9 @@ pub fn Study.compare_pairs(self, options: Options = Options {}) -> List<PairComp
   compared
 }
 
-// `design` is that of just these samples. `level` is the lowest significance that the result may be
-// held to.
-fn Study.test_among(
-  self,
-  samples: [Size],
-  design: Design,
-  options: Options,
-  level: F64,
-) -> Variation {
-  squares = @distances.squares_among(samples)
-  if @has_covariates() {
-    blocks = number(design.samples.map(sample => sample.block)).numbers
-    held = Regression.in_blocks(blocks, columns_among(@covariates, samples))
-    if not held.directions.is_empty() {
-      return test_variation_with_covariates(squares, design, held, options, level)
-    }
-  }
-
-  test_variation_among(squares, design, options)
+// `design` is that of just these samples.
+fn Study.select(self, samples: [Size], design: Design) -> Selection {
+  Selection { distances: @distances, covariates: @covariates, samples, design }
 }
 
 // Tests whether the groups are unequally scattered, which can make `compare` significant by itself.
@@ -256,9 +234,7 @@ pub fn Study.compare_spread(self, options: Options = Options {}) -> SpreadCompar
   groups = groups_for_spread(@design)
   if groups.size < 2 { return none }
   (design, samples) = @design.restricted_to(groups)
-  is_euclidean = shape_for_spread(@distances, samples, design) is :euclidean
-  dispersion = @test_spread_of(samples, design, is_euclidean, options)
-  verdict = dispersion.evidence.verdict(options.significance)
+  dispersion = check_spread(@select(samples, design), options)
 
   var scatters = List<Scatter>()
   for at, group in design.group_names {
@@ -278,95 +254,14 @@ pub fn Study.compare_spread(self, options: Options = Options {}) -> SpreadCompar
     p: dispersion.evidence.p,
     possible_shuffles: dispersion.evidence.possible_shuffles,
     is_exact: dispersion.evidence.is_exact,
-    verdict,
+    verdict: dispersion.evidence.verdict(options.significance),
     matched_count: dispersion.matched_count,
     lowest_p: dispersion.evidence.lowest_p,
     is_from_inside_groups: dispersion.is_from_inside_groups,
     left_out_of_p: dispersion.without_widths.filter(name => scatters.any(own => own.group == name)),
-    is_fragile: verdict is :significant and @is_fragile(samples, design, is_euclidean, options),
+    is_fragile: dispersion.is_fragile,
     may_depend_on_places: @may_depend_on_places(),
   }
-}
-
-// `design` is that of just these samples, here and below.
-fn shape_for_spread(distances: Distances, samples: [Size], design: Design) -> Shape {
-  blocks = blocks_for_spread(design)
-  labeling = design.labeling()
-  has_lone = Layout(design, blocks).has_fitted_centers()
-  shape_of(
-    distances,
-    samples,
-    if has_lone { labeling } else { number(cells_of(blocks, labeling)).numbers },
-  )
-}
-
-fn Study.test_spread_of(
-  self,
-  samples: [Size],
-  design: Design,
-  is_euclidean: Bool,
-  options: Options,
-) -> Dispersion {
-  claim if not @has_covariates() and not result.is_from_inside_groups {
-    found = result.evidence
-    has_shuffles_of(found.p, found.possible_shuffles, result.is_within_blocks, design, options)
-      and (is_ranked(found.p, found.lowest_p, design, options) or found.p.out_of == 1)
-  }
-
-  claim if is_euclidean { not result.is_from_inside_groups }
-
-  has_effects = adds_to_spread(@covariates, samples, design)
-  blocks = blocks_for_spread(design)
-
-  // The distances inside the groups say far less about lone subjects, and about slopes. So with
-  // those, the usual check is kept unless the groups may sit apart.
-  is_inner = not is_euclidean
-    and (not (has_effects or Layout(design, blocks).has_fitted_centers())
-      or @apartness(samples, design, options) is not :not_significant)
-
-  // One trial is enough to measure F and the scatters.
-  asked = if is_inner { Options { ..options, trials: 1 } } else { options }
-  usual = if has_effects {
-    test_spread_with_covariates(@distances, @covariates, samples, design, asked)
-  } else {
-    test_spread_among(@distances.squares_among(samples), design, blocks, asked)
-  }
-
-  if not is_inner { return usual }
-  held = if has_effects { @covariates[..] } else { [] }
-  test_inner_spread(usual, @distances.squares_among(samples), held, samples, design, options)
-}
-
-// Whether a significant check of spread needs a warning.
-fn Study.is_fragile(
-  self,
-  samples: [Size],
-  design: Design,
-  is_euclidean: Bool,
-  options: Options,
-) -> Bool {
-  // A fit of several groups takes the distances between them.
-  is_outlying = if is_euclidean {
-    has_outlier(@distances, @covariates, samples, design)
-  } else {
-    all_places(design.group_names.size).any(group => {
-      (alone, own) = design.restricted_to([group])
-      has_outlier(@distances, @covariates, own.map(at => samples[at]), alone)
-    })
-  }
-
-  // Groups that do sit apart would spoil the shuffles in which they aren't moved.
-  is_outlying
-    or not (holds_unmoved(@distances, @covariates, samples, design, options)
-      or @apartness(samples, design, options) is :significant)
-}
-
-// The overall test's verdict on whether the groups plainly sit apart. It's held to a fifth of the
-// significance, since unequal spread alone can make it significant.
-fn Study.apartness(self, samples: [Size], design: Design, options: Options) -> Verdict {
-  level = Significance.of(options.significance / 5.0) else options.significance
-  overall = @test_among(samples, design, options.for_a_look(), level)
-  overall.evidence.verdict(level)
 }
 
 // Every two of this many groups, once.
