@@ -28,6 +28,8 @@ internal fn with_spread_ties(
   layout: Layout,
   options: Options,
 ) -> Evidence {
+  proved require real.lowest_p.out_of == tried(design.possible_shuffles(), options.trials)
+
   lowest_p = lowest_for_trials(design, layout, options, real)
   Evidence { ..real.evidence(shuffles_for_spread(design, layout, options, lowest_p)), lowest_p }
 }
