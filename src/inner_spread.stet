@@ -11,9 +11,10 @@ import ./adjustment { Adjustment }
 import ./block_variation { test_variation_among }
 import ./covariates { Covariate, columns_among }
 import ./design { Design }
-import ./distances { Squares }
+import ./distances { Distances, Squares }
 import ./numbering { all_places, number, places_by_label }
 import ./probability { Evidence, no_evidence }
+import ./promises { is_tested_among }
 import ./selection { Selection }
 import ./spread { Dispersion }
 import ./spread_reach { with_reach }
@@ -35,6 +36,17 @@ data Seat {
   unit: Size,
 }
 
+// For the claims: the samples that have a width when there are no covariates. `design` is that of
+// just `samples`, and the result has places in it. Only the tests check that these are the right
+// ones.
+internal fn samples_with_widths(
+  distances: Distances,
+  samples: [Size],
+  design: Design,
+) -> List<Size> {
+  places_with(widths_of(seats_by_group(samples, design), distances.squares_among(samples), []))
+}
+
 // `usual` is what the usual check measured, which keeps its F and its scatters.
 internal fn test_inner_spread(
   usual: Dispersion,
@@ -42,10 +54,18 @@ internal fn test_inner_spread(
   options: Options,
 ) -> Dispersion {
   claim result.is_from_inside_groups
+  claim if selection.covariates.is_empty()
+      and samples_with_widths(
+        selection.distances, selection.samples, selection.design,
+      ) returns kept {
+    found = result.evidence
+    is_tested_among(
+      found.p, found.lowest_p, found.possible_shuffles, selection.design, kept, options,
+    )
+  }
 
   Selection { covariates, samples, design, .. } = selection
-  labeling = design.labeling()
-  groups = seats_of(samples, design).group_by(seat => labeling[seat.sample]).values()
+  groups = seats_by_group(samples, design)
   widths = widths_of(groups, selection.squares(), covariates)
   var evidence = compare_widths(widths, design, options)
   if not covariates.is_empty() {
@@ -54,6 +74,7 @@ internal fn test_inner_spread(
     })
   }
 
+  labeling = design.labeling()
   measured = Set.of(places_with(widths).map(at => design.group_names[labeling[at]][..]))
   Dispersion {
     ..usual,
@@ -61,6 +82,11 @@ internal fn test_inner_spread(
     is_from_inside_groups: true,
     without_widths: design.group_names.filter(name => not measured.has(name)),
   }
+}
+
+fn seats_by_group(samples: [Size], design: Design) -> List<List<Seat>> {
+  labeling = design.labeling()
+  seats_of(samples, design).group_by(seat => labeling[seat.sample]).values()
 }
 
 fn seats_of(samples: [Size], design: Design) -> List<Seat> {
@@ -168,6 +194,15 @@ fn mean_distance(one: [Size], other: [Size], squares: Squares) -> F64 {
 
 // The samples that have widths are shuffled as if they were the whole study.
 fn compare_widths(widths: [F64?], design: Design, options: Options) -> Evidence {
+  claim is_tested_among(
+    result.p,
+    result.lowest_p,
+    result.possible_shuffles,
+    design,
+    places_with(widths),
+    options,
+  )
+
   narrowed = design.among(places_with(widths)) else return no_evidence
   squares = squares_between(widths.filter_map(width => width))
   test_variation_among(squares, narrowed, options).evidence

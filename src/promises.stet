@@ -128,3 +128,20 @@ internal spec fn has_shuffles_of(
 
   is_in_full and counts_ties_as_one(possible_shuffles, of_design, options)
 }
+
+// The kept samples are tested as if they were the whole study. That's only skipped if no two groups
+// have any.
+internal spec fn is_tested_among(
+  p: Probability,
+  lowest_p: Probability,
+  possible_shuffles: Int?,
+  design: Design,
+  kept: [Size],
+  options: Options,
+) -> Bool {
+  if design.among(kept) is some(narrowed) {
+    is_tested_on(p, lowest_p, possible_shuffles, none, narrowed, options, false)
+  } else {
+    p == one_in(1) and lowest_p == p and possible_shuffles == 1
+  }
+}

@@ -9,10 +9,10 @@ import ./block_spread { test_spread_among }
 import ./covariate_spread { adds_to_spread, test_spread_with_covariates }
 import ./euclid { shape_of }
 import ./fragility { is_fragile }
-import ./inner_spread { test_inner_spread }
+import ./inner_spread { samples_with_widths, test_inner_spread }
 import ./layout { Layout, blocks_for_spread, cells_of }
 import ./numbering { number }
-import ./promises { has_shuffles_of, is_ranked }
+import ./promises { has_shuffles_of, is_ranked, is_tested_among }
 import ./selection { Selection }
 import ./spread { Dispersion }
 import ./trials { Options }
@@ -36,6 +36,17 @@ internal fn check_spread(selection: Selection, options: Options) -> Dispersion {
     has_shuffles_of(
       found.p, found.possible_shuffles, result.is_within_blocks, selection.design, options,
     ) and (is_ranked(found.p, found.lowest_p, selection.design, options) or found.p.out_of == 1)
+  }
+
+  claim if selection.covariates.is_empty()
+      and result.is_from_inside_groups
+      and samples_with_widths(
+        selection.distances, selection.samples, selection.design,
+      ) returns kept {
+    found = result.evidence
+    is_tested_among(
+      found.p, found.lowest_p, found.possible_shuffles, selection.design, kept, options,
+    )
   }
 
   situation = Situation(selection)

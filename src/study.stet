@@ -5,9 +5,11 @@ import ./design { Design }
 import ./distances { Distances }
 import ./euclid { shape_of }
 import ./holm
+import ./inner_spread { samples_with_widths }
 import ./numbering { all_places }
 import ./promises {
-  fair_pair_verdict, fair_verdict, has_shuffles_of, is_ranked, is_test_of, is_tested_on, lowest_for,
+  fair_pair_verdict, fair_verdict, has_shuffles_of, is_ranked, is_test_of, is_tested_among,
+  is_tested_on, lowest_for,
 }
 import ./results { Comparison, PairComparison, Scatter, SpreadComparison }
 import ./selection { Selection }
@@ -214,8 +216,7 @@ pub fn Study.compare_spread(self, options: Options = Options {}) -> SpreadCompar
         == fair_verdict(spread.p, spread.lowest_p, spread.possible_shuffles, options.significance)
   }
 
-  // The shuffles are those of the groups that are large enough. Covariates may leave samples out,
-  // and so may a check that goes by the distances inside the groups.
+  // The shuffles are those of the groups that are large enough. Covariates may leave samples out.
   spec large = groups_for_spread(@design)
   claim (result is none) == (large.size < 2)
   claim if not @has_covariates()
@@ -224,6 +225,15 @@ pub fn Study.compare_spread(self, options: Options = Options {}) -> SpreadCompar
       and @design.restricted_to(large) returns (narrowed, _) {
     has_shuffles_of(spread.p, spread.possible_shuffles, spread.is_within_blocks, narrowed, options)
       and (is_ranked(spread.p, spread.lowest_p, narrowed, options) or spread.p.out_of == 1)
+  }
+
+  // A check that goes by the distances inside the groups shuffles their samples that have widths.
+  claim if not @has_covariates()
+      and result is some(spread)
+      and spread.is_from_inside_groups
+      and @design.restricted_to(large) returns (narrowed, places)
+      and samples_with_widths(@distances, places, narrowed) returns kept {
+    is_tested_among(spread.p, spread.lowest_p, spread.possible_shuffles, narrowed, kept, options)
   }
 
   // That's never done with distances that were found to be Euclidean.
