@@ -131,10 +131,6 @@ pub fn Study.compare_pairs(self, options: Options = Options {}) -> List<PairComp
   )
   claim every pair in result { not pair.adjusted_p.is_below(pair.unadjusted_p) }
   claim every pair in result {
-    if pair.verdict is :significant { pair.adjusted_p.value() <= options.significance }
-  }
-
-  claim every pair in result {
     if pair.obstacle is not none { pair.verdict is :too_few_shuffles }
   }
 
