@@ -73,7 +73,6 @@ proof fn forcing_divides(group_count: Int, share: Int) {
   n = group_count * share
   binomial_by_formula(n, share)
   binomial_by_formula(n - 1, share - 1)
-  prove factorial(n) == n * factorial(n - 1) and factorial(share) == share * factorial(share - 1)
 }
 
 proof fn forced_deals(group_count: Int, share: Int) {

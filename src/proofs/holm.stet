@@ -85,7 +85,6 @@ proof fn order_is_unneeded(
 
   if passes(all, sorted[rank], level) {
     prove every at in 0..rank + 1 { survives(sorted[at], sorted.size - at, level) } by {
-      prove all.has(sorted[at])
       count_from(sorted, sorted[at], at)
     }
   }
