@@ -8,11 +8,12 @@ import ./drawn {
   Geometry, Observation, design_for, drawn_covariates, drawn_distances, drawn_observations,
 }
 import ./layout { blocks_for_spread }
-import ./helpers { Site, cloud, euclidean, on_line, spread_of }
+import ./helpers { Site, cloud, on_line, spread_of }
 import ./numbering { all_places }
 import ./results { SpreadComparison }
 import ./study { Study }
 import ./trials { Options }
+import /test/simulated/measures { euclidean }
 
 test "depth isn't taken for scatter, whatever its slope and however it's given" {
   expect spread_of(deeper_b(10.0, -30.0)).scatters[0].mean_distance.to_fixed(1) == "16.4"

@@ -5,7 +5,7 @@ import ./distances { Distances }
 import ./drawn {
   Geometry, Observation, design_for, drawn_distances, drawn_observations, drawn_with_few_shuffles,
 }
-import ./helpers { Site, cloud, design_of, euclidean, is_near, on_line, spread_of, survey }
+import ./helpers { Site, cloud, design_of, is_near, on_line, spread_of, survey }
 import ./layout { blocks_for_spread }
 import ./numbering { all_places }
 import ./probability { Probability, Verdict, one_in }
@@ -13,6 +13,7 @@ import ./results { SpreadComparison }
 import ./shuffles { Shuffles }
 import ./spread_model { PlainSpread, less_effects, less_means }
 import ./study { Study }
+import /test/simulated/measures { euclidean }
 
 test "on a line, it's Levene's test by block and group" {
   // Each cell has two samples, whose radii are both 1, 3, 2 or 8, before the correction by √2. So b

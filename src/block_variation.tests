@@ -3,7 +3,7 @@ import ./distances { Distances }
 import ./drawn {
   Geometry, Observation, design_for, drawn_distances, drawn_observations, drawn_sparse,
 }
-import ./helpers { Site, design_of, euclidean, is_near, on_line, stair, survey }
+import ./helpers { Site, design_of, is_near, on_line, stair, survey }
 import ./model { Subjects, all_splits, labels_of }
 import ./numbering { all_places }
 import ./probability { Probability }
@@ -12,6 +12,7 @@ import ./shuffles { Shuffles }
 import ./study { Study }
 import ./trials { Options }
 import ./variation_model { plain_ties, plain_variation }
+import /test/simulated/measures { euclidean }
 
 // Two sites that hold a and b unevenly. Any c has the same values as a.
 fn two_sites(second_center: F64, effect_of_b: F64, has_c: Bool = false) -> Study {

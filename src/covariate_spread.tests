@@ -1,9 +1,10 @@
 import random
 import ./covariates { Covariate }
 import ./distances { Distances }
-import ./helpers { cloud, design_of, euclidean, letters, on_line, spread_of }
+import ./helpers { cloud, design_of, letters, on_line, spread_of }
 import ./results { SpreadComparison }
 import ./study { Study }
+import /test/simulated/measures { euclidean }
 
 // The first few of the same made-up samples, which each have a depth.
 fn checked(groups: Str, blocks: Str, subjects: Str, batches: Str) -> SpreadComparison {

@@ -5,7 +5,8 @@ import ./covariate_model { indicators }
 import ./covariates { Covariate }
 import ./design { Design }
 import ./distances { Distances }
-import ./helpers { cloud, euclidean }
+import ./helpers { cloud }
+import /test/simulated/measures { euclidean }
 
 // A significance.
 pub type Percent = Int where 1 <= it <= 99

@@ -1,5 +1,6 @@
-import ./helpers { Point, cloud, euclidean, manhattan }
+import ./helpers { cloud }
 import ./numbering { all_places }
+import /test/simulated/measures { Point, euclidean, manhattan }
 
 // The samples take turns at two sites, and the second site is moved along the first few axes.
 fn passes(points: [Point], move: F64, measure: fn(Point, Point) -> F64, axes: Size = 1) -> Bool {

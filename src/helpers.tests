@@ -1,10 +1,10 @@
-import math
 import random
 import ./design { Design }
 import ./distances { Distances }
 import ./results { SpreadComparison }
 import ./study { Study }
 import ./trials { Options }
+import /test/simulated/measures { Point }
 
 // One label for each letter.
 pub fn letters(text: Str) -> List<Text> { text.chars.map(letter => "{letter}") }
@@ -28,14 +28,6 @@ pub fn on_line(places: [F64], groups: Str, blocks: Str = "", subjects: Str = "")
 pub fn is_near(actual: F64?, expected: F64) -> Bool {
   actual is some(value) and (value - expected).abs() <= 1e-9 * max(1.0, expected.abs())
 }
-
-pub type Point = List<F64>
-
-pub fn euclidean(a: Point, b: Point) -> F64 {
-  math.sum_of_pairs(a, b, (x, y) => (x - y) * (x - y)).sqrt()
-}
-
-pub fn manhattan(a: Point, b: Point) -> F64 { math.sum_of_pairs(a, b, (x, y) => (x - y).abs()) }
 
 pub fn cloud(edit rng: random.Rng, size: Size, dimensions: Size) -> List<Point> {
   List.filled_by(size, _ => List.filled_by(dimensions, _ => rng.normal()))

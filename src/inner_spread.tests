@@ -2,11 +2,12 @@ import permanova
 import random
 import ./distances { Distances }
 import ./drawn { Geometry, Observation, design_for, drawn_distances, drawn_observations }
-import ./helpers { Point, cloud, design_of, letters, manhattan, spread_of }
+import ./helpers { cloud, design_of, letters, spread_of }
 import ./probability { Probability, one_in }
 import ./shuffles { Shuffles }
 import ./study { Study }
 import ./variation_model { plain_variation }
+import /test/simulated/measures { Point, manhattan }
 
 // The plainest account of a sample's width, as README.md describes it.
 fn plain_width(all: [Observation], distances: Distances, sample: Size) -> F64? {

@@ -1,11 +1,12 @@
 import random
 import ./distances { Distances }
 import ./drawn { Observation, design_for, drawn_observations }
-import ./helpers { Point, cloud, design_of, euclidean, is_near, on_line, spread_of }
+import ./helpers { cloud, design_of, is_near, on_line, spread_of }
 import ./probability { Probability }
 import ./shuffles { Shuffles }
 import ./spread_model { PlainSpread }
 import ./study { Study }
+import /test/simulated/measures { Point, euclidean }
 
 test "on a line, it's Levene's test" {
   // The distances to the centroids are 1, 0, 1 and 4, 0, 4, before the correction by √(3/2).

@@ -2,9 +2,10 @@ import random
 import ./covariates { Covariate }
 import ./distances { Distances }
 import ./drawn { design_for, drawn_covariates, drawn_with_few_shuffles }
-import ./helpers { cloud, design_of, euclidean, spread_of }
+import ./helpers { cloud, design_of, spread_of }
 import ./probability { Verdict }
 import ./study { Study }
+import /test/simulated/measures { euclidean }
 
 fn noisy(groups: Str, covariates: [Covariate]) -> Study {
   var rng = random.new(1)

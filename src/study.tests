@@ -2,9 +2,8 @@
 import random
 import ./design { Design }
 import ./distances { Distances }
-import ./helpers {
-  Point, Site, cloud, design_of, euclidean, spread_of, stair, survey, uneven_sites,
-}
+import ./helpers { Site, cloud, design_of, spread_of, stair, survey, uneven_sites }
+import /test/simulated/measures { Point, euclidean }
 
 test "groups with the same values at uneven sites are equally scattered" {
   visits = each(1, 2)

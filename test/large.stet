@@ -1,8 +1,8 @@
 // Runs a study of a realistic size: 300 subjects at 10 sites, each measured twice, in three groups.
 // Group 1 sits apart from the others, and group 2 is twice as scattered.
-import math
 import permanova { Design, Distances, Options, Study }
 import random
+import ./simulated/measures { euclidean }
 
 const size = 600
 
@@ -14,8 +14,7 @@ fn main() -> u8 {
     else => rng.normal() * 2.0
   }))
 
-  distances =
-    Distances.between(points, (a, b) => math.sum_of_pairs(a, b, (x, y) => (x - y) * (x - y)).sqrt())
+  distances = Distances.between(points, euclidean)
   design = Design(
     List.filled_by(size, at => "group {at / 2 % 3}"),
     blocks: List.filled_by(size, at => "site {at / 60}"),

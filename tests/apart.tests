@@ -1,13 +1,9 @@
 // Rule 7, for distances that aren't Euclidean, or are too large to tell.
-import math
 import permanova { Distances, Options, Probability, Study }
 import random
 import /src/drawn { design_for, drawn_observations }
-import /src/helpers { Point, cloud, design_of, manhattan, on_line, spread_of }
-
-fn bray_curtis(a: Point, b: Point) -> F64 {
-  math.sum_of_pairs(a, b, (x, y) => (x - y).abs()) / (math.sum(a) + math.sum(b))
-}
+import /src/helpers { cloud, design_of, on_line, spread_of }
+import /test/simulated/measures { Point, bray_curtis, manhattan }
 
 test "a group isn't more scattered for having a main species of its own" {
   main_species_of_b: Point = each([200.0, 0.0], [0.0, 200.0])

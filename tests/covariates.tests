@@ -5,9 +5,10 @@ import /src/covariate_model { indicators }
 import /src/covariates { Covariate }
 import /src/distances { Distances }
 import /src/drawn { Observation, design_for, drawn_any, drawn_covariates }
-import /src/helpers { Point, cloud, euclidean, spread_of }
+import /src/helpers { cloud, spread_of }
 import /src/study { Study }
 import /src/trials { Options }
+import /test/simulated/measures { Point, euclidean }
 
 // At so lenient a level, more of these small designs are decided, and sooner.
 const options = Options { trials: 40, significance: 0.5 }

@@ -3,7 +3,7 @@ import permanova {
   Covariate, Design, Distances, Options, PairComparison, Probability, Report, Study, analyze,
 }
 import /src/covariate_cases { batch_of_its_own }
-import /src/helpers { Point, euclidean }
+import /test/simulated/measures { Point, euclidean }
 
 fn study_of(groups: [(Str, List<Point>)]) -> Study {
   points = groups.flat_map(((_, samples)) => samples)

@@ -4,7 +4,8 @@ import permanova { Covariate, Distances, Options, Probability, Report, Study, an
 import random
 import /src/covariate_model { indicators }
 import /src/drawn { Drawn, design_for, drawn_any, drawn_covariates }
-import /src/helpers { Point, cloud, design_of, euclidean, manhattan }
+import /src/helpers { cloud, design_of }
+import /test/simulated/measures { Point, euclidean, manhattan }
 
 const of_blocks =
   "The distances aren't Euclidean, so this study's results can depend on where the blocks sit."

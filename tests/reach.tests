@@ -7,10 +7,11 @@ import /src/drawn {
   Geometry, Observation, Percent, design_for, drawn_covariates, drawn_distances, drawn_sparse,
   drawn_with_few_shuffles,
 }
-import /src/helpers { euclidean, manhattan, on_line, spread_of }
+import /src/helpers { on_line, spread_of }
 import /src/probability { Probability, Verdict }
 import /src/study { Study }
 import /src/trials { Options }
+import /test/simulated/measures { euclidean, manhattan }
 
 fn verdicts(study: Study, options: Options) -> List<Verdict> {
   [study.compare(options).verdict] + study.compare_pairs(options).map(pair => pair.verdict)

@@ -1,7 +1,7 @@
 // Noisy studies of many designs, for the scripts that count how often a test is significant.
-import math
 import permanova { Covariate, Design, Distances, Options, Study }
 import random
+import ./measures { Point, bray_curtis, euclidean, manhattan }
 
 const studies = 1000
 
@@ -44,11 +44,11 @@ fn Plan.noise(self, edit rng: random.Rng) -> F64 {
   if @chance_of_yes is some(chance) { F64(Int(rng.chance(chance))) } else { rng.normal() }
 }
 
-fn Plan.distance(self, a: [F64], b: [F64]) -> F64 {
+fn Plan.distance(self, a: Point, b: Point) -> F64 {
   match @measure {
-    :euclidean => math.sum_of_pairs(a, b, (x, y) => (x - y) * (x - y)).sqrt()
-    :manhattan => math.sum_of_pairs(a, b, (x, y) => (x - y).abs())
-    :bray_curtis => math.sum_of_pairs(a, b, (x, y) => (x - y).abs()) / (math.sum(a) + math.sum(b))
+    :euclidean => euclidean(a, b)
+    :manhattan => manhattan(a, b)
+    :bray_curtis => bray_curtis(a, b)
   }
 }
 
