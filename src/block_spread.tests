@@ -5,10 +5,12 @@ import ./distances { Distances }
 import ./drawn {
   Geometry, Observation, design_for, drawn_distances, drawn_observations, drawn_with_few_shuffles,
 }
-import ./helpers { Site, cloud, design_of, is_near, on_line, spread_of, survey }
+import ./helpers {
+  Site, cloud, design_of, expect_spread_in_reach, is_near, on_line, spread_of, survey,
+}
 import ./layout { blocks_for_spread }
 import ./numbering { all_places }
-import ./probability { Probability, Verdict, one_in }
+import ./probability { Probability, one_in }
 import ./results { SpreadComparison }
 import ./shuffles { Shuffles }
 import ./spread_model { PlainSpread, less_effects, less_means }
@@ -344,23 +346,16 @@ test "with fewer trials than shuffles, ties never pass for a sign that groups ar
   if verdict is :too_few_shuffles { expect is_out_of_reach }
 }
 
-// This doesn't look at how the shuffles are counted.
 test "groups are only called equally scattered if other data could have shown that they aren't" {
   set_time_limit(120s)
   var rng = random.new(1), alike = 0
   while alike < 25 {
     design = design_for(drawn_with_few_shuffles(edit rng, 40))
-    var verdicts = List<Verdict>()
-    while verdicts.size < 1000 and verdicts.all(verdict => verdict is :not_significant) {
-      widths = design.group_names.map(_ => (2.0 * rng.normal()).exp())
-      points = design.labeling().map(group => List.filled_by(6, _ => widths[group] * rng.normal()))
-      verdicts.push(spread_of(Study(Distances.between(points, euclidean), design)).verdict)
-    }
+    is_alike = expect_spread_in_reach(edit rng, design, [6], 1000, points => {
+      spread_of(Study(Distances.between(points, euclidean), design)).verdict
+    })
 
-    if verdicts[0] is :not_significant {
-      expect verdicts.has(:significant)
-      alike += 1
-    }
+    if is_alike { alike += 1 }
   }
 }
 

@@ -185,10 +185,8 @@ test "the shuffles that always tie are those of the plain version" (seed: Int) {
     == labelings.size / plain_ties(all.map(one => one.block), labelings)
 }
 
-fn is_same(a: F64?, b: F64?) -> Bool {
-  expected = b else return a is none
-  a is some(found) and (found - expected).abs() <= 1e-5 * max(1.0, expected.abs())
-}
+// How much rounding may change a result when the blocks are moved.
+const rounding = 1e-5
 
 // This doesn't look at how the groups are compared.
 test "moving whole blocks changes neither the overall test nor a pair, however many scores tie" (
@@ -208,13 +206,15 @@ test "moving whole blocks changes neither the overall test nor a pair, however m
   near = Study(Distances.between(points, euclidean), design_for(all))
   far = Study(Distances.between(moved, euclidean), design_for(all))
   (before, after) = (near.compare(options), far.compare(options))
-  expect is_same(after.explained, before.explained) and is_same(after.pseudo_f, before.pseudo_f)
+  expect is_near(after.explained, before.explained, rounding)
+    and is_near(after.pseudo_f, before.pseudo_f, rounding)
   expect after.p == before.p and after.verdict == before.verdict
 
   moved_pairs = far.compare_pairs(options)
   for at, pair in near.compare_pairs(options) {
     found = moved_pairs[at]
-    expect is_same(found.explained, pair.explained) and is_same(found.pseudo_f, pair.pseudo_f)
+    expect is_near(found.explained, pair.explained, rounding)
+      and is_near(found.pseudo_f, pair.pseudo_f, rounding)
     expect found.unadjusted_p == pair.unadjusted_p and found.verdict == pair.verdict
   }
 }

@@ -1,6 +1,7 @@
 import random
 import ./design { Design }
 import ./distances { Distances }
+import ./probability { Verdict }
 import ./results { SpreadComparison }
 import ./study { Study }
 import ./trials { Options }
@@ -25,8 +26,10 @@ pub fn on_line(places: [F64], groups: Str, blocks: Str = "", subjects: Str = "")
   Study(Distances.between(places, (a, b) => (a - b).abs()), design_of(groups, blocks, subjects))
 }
 
-pub fn is_near(actual: F64?, expected: F64) -> Bool {
-  actual is some(value) and (value - expected).abs() <= 1e-9 * max(1.0, expected.abs())
+// Whether both are none, or they agree to this share. It's a share of 1 for numbers below that.
+pub fn is_near(actual: F64?, expected: F64?, share: F64 = 1e-9) -> Bool {
+  wanted = expected else return actual is none
+  actual is some(value) and (value - wanted).abs() <= share * max(1.0, wanted.abs())
 }
 
 pub fn cloud(edit rng: random.Rng, size: Size, dimensions: Size) -> List<Point> {
@@ -74,4 +77,28 @@ pub fn stair(at: Size) -> F64 { F64(at % 5 - 2) }
 
 pub fn spread_of(study: Study, options: Options = Options {}) -> SpreadComparison {
   study.compare_spread(options) else panic("the groups are large enough")
+}
+
+// Checks spread on one made-up study after another, whose groups have very different widths.
+// Returns whether the first is "not significant", and if so, expects a later one to be significant.
+// It doesn't look at how the program decides that.
+pub fn expect_spread_in_reach(
+  edit rng: random.Rng,
+  design: Design,
+  dimensions: [Size],  // Each study has one of these.
+  most_studies: Size,
+  verdict_for: fn([Point]) -> Verdict,
+  allows_undecided: Bool = false,  // For the studies in between.
+) -> Bool {
+  for study in 0..most_studies {
+    widths = design.group_names.map(_ => (2.0 * rng.normal()).exp())
+    size = dimensions[rng.below(dimensions.size)]
+    points = design.labeling().map(group => List.filled_by(size, _ => widths[group] * rng.normal()))
+    verdict = verdict_for(points)
+    if study == 0 and verdict is not :not_significant { return false }
+    if verdict is :significant { return true }
+    expect verdict is :not_significant or allows_undecided
+  }
+
+  panic("no study was significant")
 }

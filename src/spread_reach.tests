@@ -2,7 +2,7 @@ import random
 import ./covariates { Covariate }
 import ./distances { Distances }
 import ./drawn { design_for, drawn_covariates, drawn_with_few_shuffles }
-import ./helpers { cloud, design_of, spread_of }
+import ./helpers { cloud, design_of, expect_spread_in_reach, spread_of }
 import ./probability { Verdict }
 import ./study { Study }
 import /test/simulated/measures { euclidean }
@@ -27,7 +27,7 @@ test "so it is if the covariates leave only one degree of freedom, but not if th
     == if count == 9 { Verdict.too_few_shuffles } else { Verdict.not_significant }
 }
 
-// This doesn't look at how the search is made, and draws other data.
+// This draws other data than the program's own search does.
 test "with covariates, groups are only called equally scattered if other data could have shown that they aren't" {
   set_time_limit(120s)
   var rng = random.new(1), alike = 0
@@ -35,19 +35,12 @@ test "with covariates, groups are only called equally scattered if other data co
     all = drawn_with_few_shuffles(edit rng, 40)
     covariates = drawn_covariates(edit rng, all).covariates
     design = design_for(all)
-    var verdicts = List<Verdict>()
-    while verdicts.size < 1000 and verdicts.all(verdict => verdict is :not_significant) {
-      widths = design.group_names.map(_ => (2.0 * rng.normal()).exp())
-      dimensions = rng.between(1, 6)
-      points = design.labeling()
-        .map(group => List.filled_by(dimensions, _ => widths[group] * rng.normal()))
-      study = Study(Distances.between(points, euclidean), design).with_covariates(covariates)
-      verdicts.push(spread_of(study).verdict)
-    }
+    is_alike = expect_spread_in_reach(edit rng, design, [1, 2, 3, 4, 5, 6], 1000, points => {
+      spread_of(
+        Study(Distances.between(points, euclidean), design).with_covariates(covariates)
+      ).verdict
+    })
 
-    if verdicts[0] is :not_significant {
-      expect verdicts.has(:significant)
-      alike += 1
-    }
+    if is_alike { alike += 1 }
   }
 }

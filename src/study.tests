@@ -2,7 +2,7 @@
 import random
 import ./design { Design }
 import ./distances { Distances }
-import ./helpers { Site, cloud, design_of, spread_of, stair, survey, uneven_sites }
+import ./helpers { Site, cloud, design_of, is_near, spread_of, stair, survey, uneven_sites }
 import /test/simulated/measures { Point, euclidean }
 
 test "groups with the same values at uneven sites are equally scattered" {
@@ -58,16 +58,16 @@ fn noisy_survey(sites: [Site], seed: Int, visits: Size, moves: [i8; 3] = [0; 3])
 
 // A radius is a square root, so rounding can move one that's nearly 0 by 1e-7 of the largest
 // distance, which is some hundreds here.
-fn is_same(a: F64, b: F64) -> Bool { (a - b).abs() <= 1e-4 * max(1.0, b.abs()) }
+const rounding = 1e-4
 
 fn expect_same_spread(one: Study, other: Study) {
   before = spread_of(one, Options { trials: 40 })
   after = spread_of(other, Options { trials: 40 })
   expect after.p == before.p and after.verdict == before.verdict
-  expect is_same(after.f else -1.0, before.f else -1.0)
+  expect is_near(after.f, before.f, rounding)
   expect after.scatters.size == before.scatters.size
   for at, scatter in before.scatters {
-    expect is_same(after.scatters[at].mean_distance, scatter.mean_distance)
+    expect is_near(after.scatters[at].mean_distance, scatter.mean_distance, rounding)
   }
 }
 

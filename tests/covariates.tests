@@ -5,7 +5,7 @@ import /src/covariate_model { indicators }
 import /src/covariates { Covariate }
 import /src/distances { Distances }
 import /src/drawn { Observation, design_for, drawn_any, drawn_covariates }
-import /src/helpers { cloud, spread_of }
+import /src/helpers { cloud, is_near, spread_of }
 import /src/study { Study }
 import /src/trials { Options }
 import /test/simulated/measures { Point, euclidean }
@@ -41,21 +41,21 @@ fn with_effects(
   moved
 }
 
-fn is_same(a: F64?, b: F64?) -> Bool {
-  expected = b else return a is none
-  a is some(found) and (found - expected).abs() <= 1e-4 * max(1.0, expected.abs())
-}
+// How much rounding may change a result when the samples are moved.
+const rounding = 1e-4
 
 fn expect_same_groups(one: Study, other: Study) {
   (before, after) = (one.compare(options), other.compare(options))
-  expect is_same(after.explained, before.explained) and is_same(after.pseudo_f, before.pseudo_f)
+  expect is_near(after.explained, before.explained, rounding)
+    and is_near(after.pseudo_f, before.pseudo_f, rounding)
   expect after.p == before.p and after.possible_shuffles == before.possible_shuffles
   expect after.verdict == before.verdict and after.obstacle == before.obstacle
 
   other_pairs = other.compare_pairs(options)
   for at, pair in one.compare_pairs(options) {
     found = other_pairs[at]
-    expect is_same(found.explained, pair.explained) and is_same(found.pseudo_f, pair.pseudo_f)
+    expect is_near(found.explained, pair.explained, rounding)
+      and is_near(found.pseudo_f, pair.pseudo_f, rounding)
     expect found.adjusted_p == pair.adjusted_p and found.possible_shuffles == pair.possible_shuffles
     expect found.verdict == pair.verdict and found.obstacle == pair.obstacle
   }
@@ -76,11 +76,11 @@ fn expect_same_spread(one: Study, other: Study, plain: Study) {
     expect after.p == before.p and after.verdict == before.verdict
   }
 
-  expect is_same(after.f, before.f)
+  expect is_near(after.f, before.f, rounding)
   expect after.left_out == before.left_out and after.matched_count == before.matched_count
   expect after.imaginary_count == 0
   for at, scatter in before.scatters {
-    expect is_same(after.scatters[at].mean_distance, scatter.mean_distance)
+    expect is_near(after.scatters[at].mean_distance, scatter.mean_distance, rounding)
   }
 }
 
@@ -172,9 +172,10 @@ test "nor does a constant, a copy, or a covariate that's fixed within each block
   others = if has_others { drawn.covariates } else { [] }
   (before, after) = (study_of(all, points, others), study_of(all, points, idle + others))
   expect_same_groups(before, after)
-  expect is_same(
+  expect is_near(
     after.compare(options).explained_by_covariates,
     before.compare(options).explained_by_covariates,
+    rounding,
   )
 }
 

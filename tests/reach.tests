@@ -7,7 +7,7 @@ import /src/drawn {
   Geometry, Observation, Percent, design_for, drawn_covariates, drawn_distances, drawn_sparse,
   drawn_with_few_shuffles,
 }
-import /src/helpers { on_line, spread_of }
+import /src/helpers { expect_spread_in_reach, on_line, spread_of }
 import /src/probability { Probability, Verdict }
 import /src/study { Study }
 import /src/trials { Options }
@@ -158,24 +158,17 @@ test "groups are only called equally scattered if other data is significant with
   var rng = random.new(1), alike = 0
   while alike < 100 {
     plan = drawn_plan(edit rng)
-    var found = List<Verdict>()
-    while found.size < 2000 and not found.has(:significant) {
-      widths = plan.design.group_names.map(_ => (2.0 * rng.normal()).exp())
-      dimensions = [1, 4, 30][rng.below(3)]
-      points = plan.design.labeling()
-        .map(group => List.filled_by(dimensions, _ => widths[group] * rng.normal()))
+
+    // With Manhattan distances, the data decides which check runs, and one may be undecided.
+    is_alike = expect_spread_in_reach(edit rng, plan.design, [1, 4, 30], 2000, points => {
       distances = Distances.between(points, (a, b) => {
         if is_euclidean { euclidean(a, b) } else { manhattan(a, b) }
       })
 
-      found.push(spread_of(plan.study(distances), plan.options).verdict)
-      if found[0] is not :not_significant { break }
-    }
+      spread_of(plan.study(distances), plan.options).verdict
+    }, allows_undecided: true)
 
-    if found[0] is :not_significant {
-      expect found.has(:significant)
-      alike += 1
-    }
+    if is_alike { alike += 1 }
   }
 }
 
