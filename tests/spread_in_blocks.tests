@@ -1,8 +1,10 @@
-// The check of spread, in studies that have blocks.
+// Rules 5, 7 and 8, for the check of spread in studies that have blocks.
 import random
-import ./design { Design }
-import ./distances { Distances }
-import ./helpers { Site, cloud, design_of, is_near, spread_of, stair, survey, uneven_sites }
+import /src/design { Design }
+import /src/distances { Distances }
+import /src/helpers { Site, cloud, design_of, is_near, spread_of, stair, survey, uneven_sites }
+import /src/study { Study }
+import /src/trials { Options }
 import /test/simulated/measures { Point, euclidean }
 
 test "groups with the same values at uneven sites are equally scattered" {
