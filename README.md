@@ -151,7 +151,7 @@ is doesn't count. The overall result has `is_within_blocks` set.
   precision, divide those figures by about 20,000.
 
 test/uneven_sites.stet simulates 1,000 noisy studies, whose three sites are far apart and hold two
-groups as 10/3, 3/10 and 6/6. At the 0.05 level it finds a modest difference in 866, and raises 55
+groups as 10/3, 3/10 and 6/6. At the 0.05 level it finds a modest difference in 880, and raises 49
 false alarms when there's none.
 
 ## Spread with an outlier or yes/no data
@@ -370,20 +370,20 @@ subjects in each group, 30 measurements, and three covariates with a standard de
 
 | Test | Study | False alarms |
 |-|-|-:|
-| Overall | b is 1.5 deeper | 5.8% |
-| | b is 5 deeper | 6.9% |
-| | b is 1.5 deeper, and each subject is measured three times | 3.3% |
-| | Small | 4.6% |
-| | b is 1.5 deeper, a ranges twice as widely, and a curve is left in | 12.7% |
-| Spread | b is 1.5 deeper | 4.9% |
-| | Depth ranges three times as widely in a | 4.7% |
-| | Small | 9.4% |
-| | Small, and each subject is measured three times | 6.9% |
-| | Small, at five sites | 9.3% |
-| | Small, with six covariates | 13.8% |
+| Overall | b is 1.5 deeper | 5.2% |
+| | b is 5 deeper | 5.5% |
+| | b is 1.5 deeper, and each subject is measured three times | 3.2% |
+| | Small | 4.9% |
+| | b is 1.5 deeper, a ranges twice as widely, and a curve is left in | 12.5% |
+| Spread | b is 1.5 deeper | 4.7% |
+| | Depth ranges three times as widely in a | 5.2% |
+| | Small | 9.7% |
+| | Small, and each subject is measured three times | 8.1% |
+| | Small, at five sites | 7.4% |
+| | Small, with six covariates | 13.4% |
 
 So spread is too eager when the covariates use up much of a small group, and `is_rough` doesn't say
-so. The overall test finds 0.8 added to each of b's measurements in 942 of 1,000 studies. Spread finds
+so. The overall test finds 0.8 added to each of b's measurements in 917 of 1,000 studies. Spread finds
 that b's noise is doubled in 992, though depth ranges three times as widely in a.
 
 test/outlier_alarms.stet has one measurement, with b 1.5 deeper. With one or two outliers or with

@@ -36,7 +36,7 @@ fn main() -> u8 {
   outlier = Plan { outliers: 1 }
   deeper = Plan { covariates: 1, deeper: 1.5 }
   twelve = Plan { counts: [List<Size>.filled(12, 10)] }
-  people = Plan { counts: [[1, 1, 1]], rounds: 15, site_range: 3.0 }
+  people = Plan { counts: [[1, 1, 1]], rounds: 15, places: :drawn(3.0) }
   manhattan = Plan { measure: :manhattan, measurements: 5 }
   alike: List<(Str, Plan)> = [
     ("an outlier, and groups apart", Plan { ..outlier, shift: 100.0 }),
@@ -49,14 +49,14 @@ fn main() -> u8 {
       "an outlier, Manhattan, a covariate, apart",
       Plan { ..manhattan, outliers: 1, covariates: 1, shift: 100.0 },
     ),
-    ("yes/no, and b far deeper", Plan { ..deeper, chance_of_yes: 0.1, deeper: 4.0 }),
+    ("yes/no, and b far deeper", Plan { ..deeper, noise: :yes_no(0.1), deeper: 4.0 }),
     ("two outliers", Plan { outliers: 2, measurements: 5 }),
     ("two outliers, and a covariate", Plan { ..deeper, outliers: 2 }),
-    ("yes/no, twelve groups", Plan { ..twelve, chance_of_yes: 0.2 }),
-    ("even yes/no, twelve groups", Plan { ..twelve, chance_of_yes: 0.5 }),
-    ("yes/no, with lone subjects", Plan { ..people, chance_of_yes: 0.2 }),
-    ("yes/no, and a covariate", Plan { ..deeper, chance_of_yes: 0.1 }),
-    ("rare yes/no, and a covariate", Plan { ..deeper, chance_of_yes: 0.05 }),
+    ("yes/no, twelve groups", Plan { ..twelve, noise: :yes_no(0.2) }),
+    ("even yes/no, twelve groups", Plan { ..twelve, noise: :yes_no(0.5) }),
+    ("yes/no, with lone subjects", Plan { ..people, noise: :yes_no(0.2) }),
+    ("yes/no, and a covariate", Plan { ..deeper, noise: :yes_no(0.1) }),
+    ("rare yes/no, and a covariate", Plan { ..deeper, noise: :yes_no(0.05) }),
   ]
 
   apart = Plan { measurements: 5, shift: 100.0 }
@@ -78,7 +78,7 @@ fn main() -> u8 {
   ordinary: List<(Str, Plan)> = [
     ("warned of normal data", marginal),
     ("warned, five groups", Plan { ..marginal, counts: [[10, 10, 10, 10, 10]], shift: 1.0 }),
-    ("warned, in blocks", Plan { ..marginal, counts: [[5, 5]], rounds: 3, site_range: 100.0 }),
+    ("warned, in blocks", Plan { ..marginal, counts: [[5, 5]], rounds: 3, places: :drawn(100.0) }),
     ("warned, with a covariate", Plan { ..deeper, width: 2.0 }),
     ("warned, Bray-Curtis", Plan { measure: :bray_curtis, measurements: 5, width: 1.3 }),
   ]

@@ -7,7 +7,7 @@ const most_alarms = 80
 
 fn main() -> u8 {
   apart = Plan { measure: :manhattan, measurements: 5, shift: 100.0 }
-  blocks = Plan { ..apart, counts: [[5, 5]], rounds: 3, site_range: 3.0 }
+  blocks = Plan { ..apart, counts: [[5, 5]], rounds: 3, places: :drawn(3.0) }
   lone = Plan { ..blocks, counts: [[3, 1]], rounds: 12 }
   alike: List<(Str, Plan)> = [
     ("no blocks", apart),
@@ -30,7 +30,7 @@ fn main() -> u8 {
     ("wider", apart),
     ("wider, in blocks", blocks),
     ("wider, in cells of two", Plan { ..blocks, counts: [[2, 2]], rounds: 10 }),
-    ("wider, with lone subjects", Plan { ..lone, site_range: 0.0 }),
+    ("wider, with lone subjects", Plan { ..lone, places: :drawn(0.0) }),
     ("wider, with lone subjects, not apart", Plan { ..lone, shift: 0.0 }),
     ("wider, with a covariate", Plan { ..apart, covariates: 1 }),
   ]
