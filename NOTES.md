@@ -1,7 +1,7 @@
 # Notes
 
 ## Rules that must always hold
-The tests' comments refer to these by number. README.md lists the known limits of rules 4 and 5.
+The tests' comments refer to these by number. README.md and METHODS.md give their known limits.
 
 1. A shuffle never changes how many samples a group has, overall or in any block.
 2. A shuffle never splits a subject's samples between groups.
@@ -26,7 +26,7 @@ The tests' comments refer to these by number. README.md lists the known limits o
     rounding. With Euclidean distances, nor does adding to the samples an effect that's in proportion
     to it, though that can change `is_fragile`. With others, I'm told that it can.
 11. A covariate that adds nothing to the blocks and the other covariates changes neither the overall
-    test nor the pairs. If none adds anything to a test, it's just as it is without them.
+    test nor the pairs.
 12. If the covariates take any of the groups' degrees of freedom, or none are left over, that test is
     undecided, with p = 1 and no pseudo-F.
 13. A group doesn't look tight because its covariates range widely, or because the fit matches one of
@@ -45,7 +45,7 @@ The tests' comments refer to these by number. README.md lists the known limits o
   subject's label means the same subject in every block, and its samples may be in several blocks.
 - **A covariate adds nothing** if the blocks and the earlier ones leave no more of it than rounding
   could, or under one part in 10^9. It can't be told from the groups if they then leave under one part
-  in 10^5 of what remains.
+  in 10^5 of what remains. If none adds anything to a test, that test runs as it does without them.
 
 ### Ties and counts of shuffles
 - **A trial ties** with the observed one, and so is as extreme, if their leftover variation agrees to
@@ -81,10 +81,10 @@ The tests' comments refer to these by number. README.md lists the known limits o
 ### Spread
 - **What's left out.** Within blocks, a group's only subject in a block isn't measured if that block has
   fewer than three subjects, or if nothing else says where the group should be in it. A group that's
-  measured nowhere is named, like one with fewer than three subjects. The second doesn't make the check
-  rough, and nor does a group of eight or more that's compared in no block. Covariates are fitted on
-  just the groups that are checked. Where one of a pair is left out, its partner is no longer measured
-  with the other pairs.
+  measured nowhere is left out, and named. The check isn't rough for a group that's left out for having
+  fewer than three subjects, or for one of eight or more that's compared in no block. Covariates are
+  fitted on just the groups that are checked. Where one of a pair is left out, its partner is no longer
+  measured with the other pairs.
 - **Blocks of one subject** count as one block, as pairs do, if they have the same group and equally
   many samples.
 - **So that a small group doesn't look tight,** each subject's distance from its center is divided by

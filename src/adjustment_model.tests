@@ -1,4 +1,4 @@
-// The plainest account of how covariates are taken out for spread, as README.md and NOTES.md
+// The plainest account of how covariates are taken out for spread, as METHODS.md and NOTES.md
 // describe it. It shares no code with the real one. A list of ways has one for each sample.
 import math
 import ./covariate_model { indicators, square_of, ways_from_fit }

@@ -230,7 +230,7 @@ fn noisy_sites(apart: F64, seed: Int, has_ties: Bool, effect: F64) -> Comparison
   study.compare(Options { trials: 200 })
 }
 
-test "rounding matters no sooner than README.md says" {
+test "rounding matters no sooner than METHODS.md says" {
   set_time_limit(120s)
   (seed, has_ties) = (each(1, 2), each(true, false))
   near = noisy_sites(0.0, seed, has_ties, 0.0)

@@ -1,4 +1,4 @@
-// The plainest account of a fit with covariates, as README.md describes it. It shares no code with
+// The plainest account of a fit with covariates, as METHODS.md describes it. It shares no code with
 // the real one. As in spread_model.tests, a way between two places is a weight for each sample.
 import math
 import ./distances { Distances }

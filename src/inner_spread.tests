@@ -9,7 +9,7 @@ import ./study { Study }
 import ./variation_model { plain_variation }
 import /test/simulated/measures { Point, manhattan }
 
-// The plainest account of a sample's width, as README.md describes it.
+// The plainest account of a sample's width, as METHODS.md describes it.
 fn plain_width(all: [Observation], distances: Distances, sample: Size) -> F64? {
   places = List<Size>.filled_by(all.size, at => at)
   own = all[sample]

@@ -1,4 +1,4 @@
-// The plainest account of the check of spread, as README.md and NOTES.md describe it. It shares no
+// The plainest account of the check of spread, as METHODS.md and NOTES.md describe it. It shares no
 // code with the real one.
 //
 // Distances that aren't Euclidean have no coordinates. So a place is a weight for each sample, and

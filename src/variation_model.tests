@@ -1,4 +1,4 @@
-// The plainest account of the overall test, as README.md and NOTES.md describe it. It shares no
+// The plainest account of the overall test, as METHODS.md and NOTES.md describe it. It shares no
 // code with the real one. As in spread_model.tests, a way between two places is a weight for each
 // sample.
 import math

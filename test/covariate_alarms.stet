@@ -1,4 +1,4 @@
-// Counts how often each test is significant in noisy studies with covariates. README.md gives the
+// Counts how often each test is significant in noisy studies with covariates. METHODS.md gives the
 // counts.
 import permanova { Options, Study }
 import ./simulated/plan { Plan, check, groups_differ, spreads_differ }

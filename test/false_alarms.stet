@@ -1,5 +1,5 @@
 // Counts how often the check of spread is significant when the labels mean nothing, in studies
-// whose sites hold the groups unevenly. README.md gives the counts.
+// whose sites hold the groups unevenly. METHODS.md gives the counts.
 import permanova { Options, Study }
 import ./simulated/plan { Plan, check, spreads_differ }
 

@@ -1,5 +1,5 @@
 // Counts how often outliers or yes/no data get groups called unequally scattered with no warning.
-// README.md gives the counts.
+// METHODS.md gives the counts.
 import permanova { Design, Distances, Options, Study }
 import random
 import ./simulated/plan { Plan, check }

@@ -1,5 +1,5 @@
 // Counts how often groups that sit far apart are called unequally scattered, with distances that
-// aren't Euclidean. README.md gives the counts.
+// aren't Euclidean. METHODS.md gives the counts.
 import ./simulated/plan { Plan, check, spreads_differ }
 
 // At the 0.05 level, 50 are expected, with a standard deviation of 7.

@@ -1,5 +1,5 @@
 // Counts how often groups that go with a covariate are called different, when outliers or yes/no
-// data are all that there is. README.md gives the counts.
+// data are all that there is. METHODS.md gives the counts.
 import permanova { Options, Study }
 import ./simulated/plan { Plan, check, groups_differ }
 

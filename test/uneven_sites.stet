@@ -1,5 +1,5 @@
 // Counts how often the overall test is significant in noisy surveys, whose three sites differ a lot
-// and hold a and b unevenly. README.md gives the counts.
+// and hold a and b unevenly. METHODS.md gives the counts.
 import ./simulated/plan { Plan, check, groups_differ }
 
 fn main() -> u8 {

@@ -193,7 +193,7 @@ fn steep(slope: F64, seed: Int, has_ties: Bool, effect: F64) -> Study {
   study_of(all, points, [Covariate.numeric("depth", depths)])
 }
 
-test "rounding matters no sooner than README.md says" {
+test "rounding matters no sooner than METHODS.md says" {
   (seed, has_ties) = (each(1, 2), each(true, false))
   asked = Options { trials: 500 }
   flat = steep(0.0, seed, has_ties, 0.0)
